@@ -1,0 +1,34 @@
+// A small catalog that the tests of the rules share.
+import time
+import ./bulletin { Bulletin, Remedy, Serial, SerialRange }
+import ./catalog { ModuleType }
+import ./ids { BulletinId, KitId, ModelId, ModuleId, TypeId }
+import ./inventory { Module }
+import ./verdict { Build }
+
+pub const wrapper = ModelId(1)
+pub const old_jaws = ModuleType { id: TypeId(1), code: "SJ-1", name: "Jaws", station: :sealing }
+pub const new_jaws = ModuleType { id: TypeId(2), code: "SJ-2", name: "Jaws", station: :sealing }
+pub const best_jaws = ModuleType { id: TypeId(3), code: "SJ-3", name: "Jaws", station: :sealing }
+pub const old_drive = ModuleType { id: TypeId(4), code: "DR-1", name: "Motor", station: :drive }
+pub const new_drive = ModuleType { id: TypeId(5), code: "DR-2", name: "Servo", station: :drive }
+pub const curtain = ModuleType { id: TypeId(6), code: "GD-1", name: "Curtain", station: :guard }
+pub const hundreds = SerialRange { first: 100, last: 199 }
+pub const day = time.Date.of(2026, 3, 9) else panic("that's a date")
+
+pub fn bulletin_for(id: Int, target: ModuleType, remedy: Remedy, kits: List<Int> = []) -> Bulletin {
+  Bulletin {
+    id: BulletinId(id),
+    number: "SB-{id}",
+    title: "",
+    target: target.id,
+    remedy,
+    kits: kits.map(kit => KitId(kit)),
+  }
+}
+
+pub fn build_of(serial: Serial?, types: [ModuleType]) -> Build {
+  modules =
+    types.map(it => Module { id: ModuleId(Int(it.id)), type_id: it.id, station: it.station })
+  Build { model: wrapper, serial, modules }
+}

@@ -1,0 +1,112 @@
+// Works out which bulletins apply to a machine. No answer is ever stored, so none can be out of
+// date after a swap.
+import ./bulletin { Bulletin, Serial }
+import ./ids { ModelId, TypeId }
+import ./inventory { Module }
+
+// All that a bulletin can ask about a machine.
+pub data Build { model: ModelId, serial: Serial?, modules: List<Module> }
+
+pub fn Build.has(self, type_id: TypeId) -> Bool {
+  claim result == any module in @modules { module.type_id == type_id }
+
+  @modules.any(module => module.type_id == type_id)
+}
+
+// Why a bulletin doesn't apply.
+pub type Exemption = withdrawn | other_model | other_serial | lacks(TypeId) | has(TypeId)
+
+pub type Verdict = open | check_on_site | done | exempt(Exemption)
+
+pub fn Verdict.is_outstanding(self) -> Bool { self is :open | :check_on_site }
+
+// Whether the machine would need the work if its serial number were in range.
+pub spec fn needs_work(bulletin: Bulletin, build: Build) -> Bool {
+  not bulletin.is_withdrawn
+    and (bulletin.models.is_empty() or bulletin.models.has(build.model))
+    and (any module in build.modules {
+      module.type_id == bulletin.target
+        and every made in module.modifications { made.bulletin != bulletin.id }
+    })
+    and (every type_id in bulletin.together_with { build.has(type_id) })
+    and (every type_id in bulletin.unless { not build.has(type_id) })
+}
+
+pub fn judge(bulletin: Bulletin, build: Build) -> Verdict {
+  spec is_in_range = if build.serial is some(serial) {
+    bulletin.covers_serial(serial)
+  } else {
+    bulletin.serials.is_empty()
+  }
+
+  spec is_in_doubt = build.serial is none and not bulletin.serials.is_empty()
+  claim (result == :open) == (needs_work(bulletin, build) and is_in_range)
+  claim (result == :check_on_site) == (needs_work(bulletin, build) and is_in_doubt)
+
+  if bulletin.is_withdrawn { return :exempt(:withdrawn) }
+  if not bulletin.covers_model(build.model) { return :exempt(:other_model) }
+  if build.serial is some(serial) and not bulletin.covers_serial(serial) {
+    return :exempt(:other_serial)
+  }
+
+  if not build.has_unmodified_target(bulletin) {
+    return if build.has_remedy(bulletin) { :done } else { :exempt(:lacks(bulletin.target)) }
+  }
+
+  if bulletin.together_with.first_where(it => not build.has(it)) is some(missing) {
+    return :exempt(:lacks(missing))
+  }
+
+  if bulletin.unless.first_where(it => build.has(it)) is some(fitted) {
+    return :exempt(:has(fitted))
+  }
+
+  if build.serial is none and not bulletin.serials.is_empty() { :check_on_site } else { :open }
+}
+
+fn Build.has_unmodified_target(self, bulletin: Bulletin) -> Bool {
+  @modules.any(
+    module => module.type_id == bulletin.target and not module.is_modified_for(bulletin.id)
+  )
+}
+
+fn Build.has_remedy(self, bulletin: Bulletin) -> Bool {
+  if bulletin.remedy is :swap(replacement) and @has(replacement) { return true }
+  @modules.any(module => module.is_modified_for(bulletin.id))
+}
+
+// The answer for a whole machine. One with no modules on record is `unsurveyed`, since no bulletin
+// could match it, and calling it clear would mislead.
+pub table Standing | label: Str {
+  open             | "Work due"
+  check_on_site    | "Check on site"
+  unsurveyed       | "No modules recorded"
+  clear            | "Clear"
+}
+
+pub fn standing(bulletins: [Bulletin], build: Build) -> Standing {
+  claim (result == :check_on_site) == (build.serial is none)
+  claim (result == :clear)
+    == (build.serial is not none
+      and not build.modules.is_empty()
+      and every bulletin in bulletins { not judge(bulletin, build).is_outstanding() })
+
+  if build.serial is none { return :check_on_site }
+  if build.modules.is_empty() { return :unsurveyed }
+  if bulletins.any(bulletin => judge(bulletin, build).is_outstanding()) { :open } else { :clear }
+}
+
+// Whatever the nameplate turns out to say, the engineer was warned of the work before the trip.
+pub proof fn an_unknown_serial_hides_no_work(bulletin: Bulletin, build: Build, found: Serial) {
+  claim if judge(bulletin, Build { ..build, serial: found }).is_outstanding() {
+    judge(bulletin, Build { ..build, serial: none }).is_outstanding()
+  }
+}
+
+// On whichever machine a modified module ends up, nobody is sent to modify it again.
+pub proof fn no_modification_is_asked_for_twice(bulletin: Bulletin, build: Build) {
+  spec targets = build.modules.filter(module => module.type_id == bulletin.target)
+  claim if every module in targets { module.is_modified_for(bulletin.id) } {
+    not judge(bulletin, build).is_outstanding()
+  }
+}
