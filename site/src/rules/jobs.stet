@@ -1,0 +1,130 @@
+// Turns a machine's outstanding bulletins into jobs. Several bulletins may call for one job.
+import ./bulletin { Bulletin }
+import ./ids { BulletinId, MachineId, TypeId }
+import ./inventory { Module }
+import ./verdict { Build, judge }
+
+// How sure it is that something will be needed. The surest comes first.
+pub table Need | label: Str {
+  due          | "Due"
+  if_confirmed | "Check on site"
+  follow_up    | "Follow-up"
+}
+
+pub fn Need.is_surer_than(self, other: Need) -> Bool { Int(self) < Int(other) }
+
+pub type Work = swap(from: TypeId, to: TypeId) | modify(BulletinId)
+pub data Job { machine: MachineId, work: Work }
+
+// One bulletin's call for work on one machine.
+pub data Call { machine: MachineId, bulletin: Bulletin, need: Need }
+
+pub fn Call.job(self) -> Job {
+  work: Work = match @bulletin.remedy {
+    :swap(replacement) => :swap(@bulletin.target, replacement)
+    :modify => :modify(@bulletin.id)
+  }
+
+  Job { machine: @machine, work }
+}
+
+// Two bulletins share a job just when they call for the same swap on the same machine.
+pub proof fn only_the_same_swap_is_shared(one: Call, other: Call) {
+  require one.bulletin.id != other.bulletin.id
+  claim (one.job() == other.job())
+    == (one.machine == other.machine
+      and one.bulletin.remedy is :swap(_)
+      and one.bulletin.remedy == other.bulletin.remedy
+      and one.bulletin.target == other.bulletin.target)
+}
+
+// What's outstanding on a machine, and then what doing that work would open.
+pub fn calls_for(machine: MachineId, build: Build, bulletins: [Bulletin]) -> List<Call> {
+  claim every bulletin in bulletins {
+    if judge(bulletin, build) == :open { result.has(Call { machine, bulletin, need: :due }) }
+  }
+
+  claim every bulletin in bulletins {
+    if judge(bulletin, build) == :check_on_site {
+      result.has(Call { machine, bulletin, need: :if_confirmed })
+    }
+  }
+
+  claim every call in result {
+    if call.need == :due { judge(call.bulletin, build) == :open }
+  }
+
+  open = bulletins.filter(bulletin => judge(bulletin, build) == :open)
+  unsure = bulletins.filter(bulletin => judge(bulletin, build) == :check_on_site)
+
+  // The nameplate may rule the unsure work in or out, so look ahead both ways.
+  opened = follow_ups(open, build, bulletins) + follow_ups(open + unsure, build, bulletins)
+  later = bulletins.filter(it => opened.has(it.id) and not judge(it, build).is_outstanding())
+
+  open.map(bulletin => Call { machine, bulletin, need: :due })
+    + unsure.map(bulletin => Call { machine, bulletin, need: :if_confirmed })
+    + later.map(bulletin => Call { machine, bulletin, need: :follow_up })
+}
+
+// The bulletins that open once the planned swaps are made, those that their swaps open, and so on.
+// Each is taken up once, so this ends even if two bulletins undo each other.
+fn follow_ups(planned: [Bulletin], build: Build, bulletins: [Bulletin]) -> List<BulletinId> {
+  var waiting = bulletins.filter(bulletin => not judge(bulletin, build).is_outstanding())
+  var future = after_swaps(planned, build)
+  var found = List<BulletinId>()
+  loop {
+    opened = waiting.filter(bulletin => judge(bulletin, future).is_outstanding())
+    if opened.is_empty() { return found }
+    found += opened.map(bulletin => bulletin.id)
+    waiting.retain(bulletin => not found.has(bulletin.id))
+    future = after_swaps(opened, future)
+  }
+}
+
+// If two bulletins want different replacements for one module, the result has both, so that the
+// follow-ups of either choice are found.
+fn after_swaps(planned: [Bulletin], build: Build) -> Build {
+  Build { ..build, modules: build.modules.flat_map(module => successors(module, planned)) }
+}
+
+fn successors(module: Module, planned: [Bulletin]) -> List<Module> {
+  var replacements = List<Module>()
+  for bulletin in planned {
+    if bulletin.target == module.type_id and bulletin.remedy is :swap(type_id) {
+      replacements.push(Module { ..module, type_id, modifications: [] })
+    }
+  }
+
+  if replacements.is_empty() { [module] } else { replacements }
+}
+
+// A job as an engineer reads it, with all the bulletins that call for it.
+pub data JobCard { key job: Job, target: TypeId, need: Need, bulletins: List<Bulletin> }
+
+pub fn job_cards(calls: [Call]) -> List<JobCard> {
+  var cards = Map<Job, JobCard>()
+  for call in calls {
+    blank = JobCard {
+      job: call.job(),
+      target: call.bulletin.target,
+      need: call.need,
+      bulletins: [],
+    }
+
+    edit card = cards.get_or_insert(call.job(), blank)
+    card.bulletins.push(call.bulletin)
+    if call.need.is_surer_than(card.need) { card.need = call.need }
+  }
+
+  cards.values()
+}
+
+// The replacement, if some other job swaps out the very module that this one is for.
+pub fn JobCard.rival_swap(self, cards: [JobCard]) -> TypeId? {
+  for other in cards {
+    if other.job == @job or other.job.machine != @job.machine { continue }
+    if other.job.work is :swap(from, to) and from == @target { return to }
+  }
+
+  none
+}

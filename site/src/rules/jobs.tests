@@ -1,0 +1,53 @@
+import ./fixtures {
+  best_jaws, build_of, bulletin_for, hundreds, new_drive, new_jaws, old_drive, old_jaws,
+}
+
+const machine = MachineId(1)
+const to_new_jaws = bulletin_for(1, old_jaws, :swap(new_jaws.id))
+
+fn needs(build: Build, bulletins: [Bulletin]) -> List<Text> {
+  calls_for(machine, build, bulletins).map(call => "{call.bulletin.number} {call.need.name}")
+}
+
+test "a chain of swaps is followed to its end" {
+  bulletins = [
+    bulletin_for(3, best_jaws, :modify),
+    bulletin_for(2, new_jaws, :swap(best_jaws.id)),
+    to_new_jaws,
+  ]
+  expect needs(build_of(150, [old_jaws]), bulletins)
+    == ["SB-1 due", "SB-3 follow_up", "SB-2 follow_up"]
+}
+
+test "two bulletins that undo each other are each listed once" {
+  bulletins = [to_new_jaws, bulletin_for(2, new_jaws, :swap(old_jaws.id))]
+  expect needs(build_of(150, [old_jaws]), bulletins) == ["SB-1 due", "SB-2 follow_up"]
+}
+
+test "a follow-up that depends on an unsure swap is found whichever way the nameplate reads" {
+  bulletins = [
+    to_new_jaws,
+    Bulletin { ..bulletin_for(2, old_drive, :swap(new_drive.id)), serials: [hundreds] },
+    Bulletin { ..bulletin_for(3, new_jaws, :modify), together_with: [old_drive.id] },
+    Bulletin { ..bulletin_for(4, new_jaws, :modify), together_with: [new_drive.id] },
+  ]
+
+  fitted = [old_jaws, old_drive]
+  expect needs(build_of(150, fitted), bulletins) == ["SB-1 due", "SB-2 due", "SB-4 follow_up"]
+  expect needs(build_of(300, fitted), bulletins) == ["SB-1 due", "SB-3 follow_up"]
+  expect needs(build_of(none, fitted), bulletins)
+    == ["SB-1 due", "SB-2 if_confirmed", "SB-3 follow_up", "SB-4 follow_up"]
+}
+
+test "one card has both bulletins for a swap, and is as sure as the surer of them" {
+  unsure = Bulletin { ..bulletin_for(2, old_jaws, :swap(new_jaws.id)), serials: [hundreds] }
+  cards =
+    job_cards(calls_for(machine, build_of(none, [old_jaws]), [unsure, to_new_jaws]).reversed())
+  expect cards.map(card => (card.need, card.bulletins.size)) == [(Need.due, 2)]
+}
+
+test "a card knows when another job swaps its module out" {
+  bulletins = [to_new_jaws, bulletin_for(2, old_jaws, :modify), bulletin_for(3, old_drive, :modify)]
+  cards = job_cards(calls_for(machine, build_of(150, [old_jaws, old_drive]), bulletins))
+  expect cards.map(card => card.rival_swap(cards)) == [none, new_jaws.id, none]
+}
