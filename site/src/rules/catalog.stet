@@ -25,3 +25,7 @@ pub data Part is Json { key id: PartId, number: Text, name: Text }
 pub type Quantity = Int where 1 <= it <= 1_000_000, "Enter a whole number from 1 to 1,000,000."
 pub data KitLine is Json { part: PartId, quantity: Quantity }
 pub data Kit is Json { key id: KitId, number: Text, name: Text, lines: List<KitLine> }
+
+pub fn Kit.quantity_of(self, part: PartId) -> Int {
+  @lines.sum(line => if line.part == part { line.quantity } else { 0 })
+}
