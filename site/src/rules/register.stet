@@ -1,0 +1,63 @@
+// Everything that's saved, and the questions that the page asks of it.
+import json { Json }
+import ./bulletin { Bulletin, Serial }
+import ./catalog { Kit, Model, ModuleType, Part, Station }
+import ./history { Entry }
+import ./ids { BulletinId, CustomerId, KitId, MachineId, ModelId, PartId, SiteId, TypeId }
+import ./inventory { Inventory, Module }
+import ./verdict { Build }
+
+pub data Customer is Json { key id: CustomerId, name: Text }
+
+pub data Site is Json {
+  key id: SiteId,
+  customer: CustomerId,
+  name: Text,
+  address: Text = "",
+  notes: Text = "",
+}
+
+pub data Machine is Json {
+  key id: MachineId,
+  site: SiteId,
+  name: Text,
+  model: ModelId,
+  serial: Serial?,
+}
+
+pub data Register is Json {
+  customers: Map<CustomerId, Customer> = Map(),
+  sites: Map<SiteId, Site> = Map(),
+  machines: Map<MachineId, Machine> = Map(),
+  bulletins: Map<BulletinId, Bulletin> = Map(),
+  models: Map<ModelId, Model> = Map(),
+  types: Map<TypeId, ModuleType> = Map(),
+  kits: Map<KitId, Kit> = Map(),
+  parts: Map<PartId, Part> = Map(),
+  // This has no default, so that some unrelated JSON file can't pass for an empty register.
+  inventory: Inventory,
+  history: List<Entry> = [],
+  next_id: Int = 1,
+}
+
+pub fn Register.new() -> Register { Register { inventory: Inventory() } }
+
+pub fn Register.build_of(self, machine: Machine) -> Build {
+  claim result.serial == machine.serial and result.model == machine.model
+  claim every module in result.modules { module.machine == machine.id }
+  claim every _, module in @inventory.modules {
+    if module.machine == machine.id { result.modules.has(module) }
+  }
+
+  Build { model: machine.model, serial: machine.serial, modules: @inventory.fitted_to(machine.id) }
+}
+
+pub fn Register.module_at(self, machine: MachineId, station: Station) -> Module? {
+  @inventory.fitted_to(machine).first_where(module => module.station == station)
+}
+
+pub fn Register.bulletins_by_urgency(self) -> List<Bulletin> {
+  claim is_permutation(result, @bulletins.values())
+
+  @bulletins.values().sorted_by(bulletin => (Int(bulletin.urgency), bulletin.number[..]))
+}
