@@ -24,7 +24,7 @@ pub data Entry is Json {
   machine: MachineId?,
   modules: List<ModuleId>,
   text: Text,
-  shifts: List<Shift>,
+  shifts: List<Shift> = [],
 }
 
 table effect_of(verdict: Verdict) -> Effect {

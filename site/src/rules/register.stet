@@ -61,3 +61,7 @@ pub fn Register.bulletins_by_urgency(self) -> List<Bulletin> {
 
   @bulletins.values().sorted_by(bulletin => (Int(bulletin.urgency), bulletin.number[..]))
 }
+
+pub fn Register.full_name(self, machine: Machine) -> Text {
+  "{machine.name} at {@sites[machine.site].name}"
+}

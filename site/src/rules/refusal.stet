@@ -1,0 +1,17 @@
+// Why a change wasn't made.
+pub type Refusal =
+  | gone
+  | in_use(by: Text)
+  | duplicate(what: Text)
+  | already_done
+  | contradiction(why: Text)
+
+pub fn Refusal.message(self) -> Text {
+  match self {
+    :gone => "Something that this refers to has been changed or deleted, perhaps in another tab."
+    :in_use(user) => "{user} still refers to it."
+    :duplicate(what) => "The register already has {what}."
+    :already_done => "That has already been recorded."
+    :contradiction(why) => why
+  }
+}

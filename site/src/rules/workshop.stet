@@ -1,0 +1,111 @@
+// The work that an engineer does on modules, and what the log says about it.
+import time
+import ./history { Entry }
+import ./ids { BulletinId, MachineId, ModuleId, TypeId }
+import ./inventory { Modification, Module }
+import ./refusal { Refusal }
+import ./register { Register }
+
+pub type Operation =
+  | stock(TypeId)
+  | fit_new(TypeId, MachineId)
+  | fit(ModuleId, MachineId)
+  | take_off(ModuleId, MachineId)
+  | modify(ModuleId, BulletinId)
+  | strike_out(ModuleId, BulletinId)
+
+// Returns an entry for each machine that was touched.
+pub fn carry_out(edit register: Register, operation: Operation, day: time.Date) -> List<Entry> {
+  // However modules are moved about, each keeps exactly the modifications that it had.
+  claim if operation is not (:modify(_, _) | :strike_out(_, _)) {
+    every id, module in old register.inventory.modules {
+      register.inventory.modules.get(id)?.modifications == module.modifications
+    }
+  }
+
+  claim if succeeds and operation is :fit(id, machine) {
+    register.inventory.modules.get(id) is some(module) and module.machine == machine
+  }
+
+  match operation {
+    :stock(type_id) => {
+      added = add_module(edit register, type_id)
+      [entry_for(added, "Booked {name_of(register, added)} into the store.", day)]
+    }
+    :fit_new(type_id, machine) => {
+      added = add_module(edit register, type_id)
+      fit(edit register, added, machine, day)
+    }
+    :fit(id, machine) => fit(edit register, find(register, id), machine, day)
+    :take_off(id, machine) => [take_off(edit register, find(register, id), machine, day)]
+    :modify(id, bulletin) => [modify(edit register, find(register, id), bulletin, day)]
+    :strike_out(id, bulletin) => [strike_out(edit register, find(register, id), bulletin, day)]
+  }
+}
+
+fn find(register: Register, id: ModuleId) -> Module {
+  register.inventory.modules.get(id) else fail Refusal.gone
+}
+
+fn add_module(edit register: Register, type_id: TypeId) -> Module {
+  id = register.inventory.add(register.types.get(type_id) else fail Refusal.gone)
+  register.inventory.modules[id]
+}
+
+fn fit(
+  edit register: Register,
+  incoming: Module,
+  machine: MachineId,
+  day: time.Date,
+) -> List<Entry> {
+  if incoming.machine == machine { fail Refusal.already_done }
+  (name, place) = (name_of(register, incoming), place_of(register, machine))
+  var entries: List<Entry> = [
+    Entry { day, machine, modules: [incoming.id], text: "Fitted {name} to {place}." },
+  ]
+  if register.module_at(machine, incoming.station) is some(outgoing) {
+    entries[0].modules.push(outgoing.id)
+    entries[0].text += " {name_of(register, outgoing)} went to the store."
+  }
+
+  if incoming.machine is some(donor) {
+    entries.push(Entry { day, machine: donor, modules: [], text: "Gave {name} to {place}." })
+  }
+
+  register.inventory.fit(incoming.id, machine)
+  entries
+}
+
+fn take_off(edit register: Register, module: Module, machine: MachineId, day: time.Date) -> Entry {
+  if module.machine != machine { fail Refusal.already_done }
+  text = "Took {name_of(register, module)} off {place_of(register, machine)}, and into the store."
+  register.inventory.take_off(machine, module.station)
+  entry_for(module, text, day)
+}
+
+fn modify(edit register: Register, module: Module, id: BulletinId, day: time.Date) -> Entry {
+  bulletin = register.bulletins.get(id) else fail Refusal.gone
+  if bulletin.remedy != :modify or bulletin.target != module.type_id { fail Refusal.gone }
+  if module.is_modified_for(id) { fail Refusal.already_done }
+  register.inventory.modify(module.id, Modification { bulletin: id, day })
+  entry_for(module, "Modified {name_of(register, module)} as {bulletin.number} prescribes.", day)
+}
+
+fn strike_out(edit register: Register, module: Module, id: BulletinId, day: time.Date) -> Entry {
+  bulletin = register.bulletins.get(id) else fail Refusal.gone
+  if not module.is_modified_for(id) { fail Refusal.already_done }
+  register.inventory.strike_out(module.id, id)
+  entry_for(module, "Struck {bulletin.number} off the record of {name_of(register, module)}.", day)
+}
+
+fn entry_for(module: Module, text: Str, day: time.Date) -> Entry {
+  Entry { day, machine: module.machine, modules: [module.id], text }
+}
+
+fn name_of(register: Register, module: Module) -> Text {
+  "{register.types[module.type_id].code} ({module.tag()})"
+}
+
+fn place_of(register: Register, id: MachineId) -> Text {
+  register.full_name(register.machines.get(id) else fail Refusal.gone)
+}

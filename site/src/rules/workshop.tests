@@ -1,0 +1,47 @@
+import ./fixtures { day, new_jaws, north, old_jaws, small_register, south }
+
+const first = ModuleId(1)
+const second = ModuleId(2)
+
+// North has new jaws, which have been modified, and South has old ones.
+fn fitted_register() -> Register {
+  var register = small_register()
+  _ = carry_out(edit register, :fit_new(new_jaws.id, north.id), day)
+  _ = carry_out(edit register, :fit_new(old_jaws.id, south.id), day)
+  _ = carry_out(edit register, :modify(first, BulletinId(2)), day)
+  register
+}
+
+test "a move is logged on both machines" {
+  var register = fitted_register()
+  entries = carry_out(edit register, :fit(first, south.id), day)
+  expect entries.map(entry => entry.machine) == [south.id, north.id]
+  expect entries.map(entry => entry.text) == [
+    "Fitted SJ-2 (M-0001) to South at Ulm. SJ-1 (M-0002) went to the store.",
+    "Gave SJ-2 (M-0001) to South at Ulm.",
+  ]
+}
+
+test "work that's already on record is refused" {
+  var register = fitted_register()
+  repeated = each(
+    Operation.fit(first, north.id),
+    Operation.modify(first, BulletinId(2)),
+    Operation.take_off(first, south.id),
+    Operation.strike_out(second, BulletinId(2)),
+  )
+  expect carry_out(edit register, repeated, day) fails Refusal.already_done
+  expect register == fitted_register()
+}
+
+test "a swap can't be recorded as a modification, and nor can another type's bulletin" {
+  var register = fitted_register()
+  expect carry_out(edit register, :modify(second, BulletinId(each(1, 2))), day) fails Refusal.gone
+}
+
+test "striking out one modification leaves the others" {
+  var register = fitted_register()
+  register.inventory.modify(first, Modification { bulletin: BulletinId(9), day })
+  _ = carry_out(edit register, :strike_out(first, BulletinId(2)), day)
+  expect find(register, first).modifications.map(made => made.bulletin) == [BulletinId(9)]
+}
