@@ -1,0 +1,56 @@
+// The one path by which a register changes.
+import time
+import ./history { Entry, shifts_between }
+import ./ids { TypeId }
+import ./links { Ref, is_sound }
+import ./records { Record }
+import ./refusal { Refusal }
+import ./register { Machine, Register }
+import ./workshop { Operation }
+
+pub type Change =
+  | work(Operation)
+  | save(Record)
+  | add_machine(Machine, modules: List<TypeId>)
+  | delete(Ref)
+
+// `entries` are the ones that the change added to the register's history.
+pub data Outcome { register: Register, entries: List<Entry> }
+
+// Works on a copy, so a refusal changes nothing, and a form can show the outcome before it's saved.
+pub fn apply(before: Register, change: Change, day: time.Date) -> Outcome {
+  var register = before, entries = List<Entry>()
+  match change {
+    :work(operation) => entries = workshop.carry_out(edit register, operation, day)
+    :save(record) => {
+      records.save(edit register, record)
+      if record is :machine(machine) and serial_entry(before, machine, day) is some(entry) {
+        entries.push(entry)
+      }
+    }
+    :add_machine(machine, types) => {
+      records.save(edit register, :machine(machine))
+      for id in types {
+        _ = workshop.carry_out(edit register, :fit_new(id, machine.id), day)
+      }
+    }
+    :delete(ref) => records.delete(edit register, ref)
+  }
+
+  if not is_sound(register) { fail Refusal.gone }
+  for edit entry in entries { note_shifts(edit entry, before, register) }
+  register.history += entries
+  Outcome { register, entries }
+}
+
+fn serial_entry(before: Register, machine: Machine, day: time.Date) -> Entry? {
+  if (try before.machines.get(machine.id)).serial == machine.serial { return none }
+  serial = machine.serial.map(number => "{number}") else "unknown"
+  Entry { day, machine: machine.id, modules: [], text: "Recorded the serial number as {serial}." }
+}
+
+fn note_shifts(edit entry: Entry, before: Register, after: Register) {
+  id = entry.machine else return
+  (was, now) = (before.build_of(before.machines[id]), after.build_of(after.machines[id]))
+  entry.shifts = shifts_between(was, now, after.bulletins_by_urgency())
+}

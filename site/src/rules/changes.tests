@@ -1,0 +1,81 @@
+import ./bulletin { Bulletin }
+import ./catalog { ModuleType }
+import ./fixtures {
+  best_jaws, bulletin_for, day, new_jaws, north, old_drive, old_jaws, small_register, south,
+}
+import ./ids { BulletinId, CustomerId, ModuleId, SiteId }
+import ./register { Customer }
+
+// Makes the change, and returns what it did to the bulletins of each machine that it touched.
+fn make(edit register: Register, change: Change) -> List<Text> {
+  outcome = apply(register, change, day)
+  register = outcome.register
+  outcome.entries.map(entry => entry.shifts.map(shift => shift.label()).join(", "))
+}
+
+test "a modified module closes a bulletin on its next machine without opening its own" {
+  var register = small_register()
+  expect make(edit register, :work(:fit_new(old_jaws.id, north.id))) == ["Opens SB-1"]
+  expect make(edit register, :work(:fit_new(old_jaws.id, south.id))) == ["Opens SB-1"]
+  expect make(edit register, :work(:fit_new(new_jaws.id, north.id))) == ["Closes SB-1, Opens SB-2"]
+  expect make(edit register, :work(:modify(ModuleId(3), BulletinId(2)))) == ["Closes SB-2"]
+  expect make(edit register, :work(:fit(ModuleId(3), south.id))) == ["Closes SB-1", ""]
+
+  // The machine that it left keeps no credit for the work.
+  expect make(edit register, :work(:fit_new(new_jaws.id, north.id))) == ["Opens SB-2"]
+}
+
+test "a deleted machine takes only its own modules with it" {
+  var register = small_register()
+  for machine in [north, south] {
+    _ = make(edit register, :work(:fit_new(old_jaws.id, machine.id)))
+  }
+
+  _ = make(edit register, :delete(:machine(north.id)))
+  expect register.inventory.modules.keys() == [ModuleId(2)]
+  expect make(edit register, :delete(:site(south.site))) fails Refusal.in_use("South")
+}
+
+test "names and serial numbers can't be repeated, though any number may be unknown" {
+  var register = small_register()
+  expect make(edit register, :save(:customer(Customer {
+    id: CustomerId(10),
+    name: " ACME",
+  }))) fails Refusal.duplicate(_)
+
+  expect make(edit register, :save(:machine(Machine {
+    ..south,
+    serial: north.serial,
+  }))) fails Refusal.duplicate(_)
+
+  for it in [north, south] {
+    _ = make(edit register, :save(:machine(Machine { ..it, serial: none })))
+  }
+}
+
+test "a record can't refer to one that has gone" {
+  moved = Machine { ..north, site: SiteId(9) }
+  expect apply(small_register(), :save(:machine(moved)), day) fails Refusal.gone
+}
+
+test "a bulletin that could never apply, or never be completed, is refused" {
+  rework = bulletin_for(10, old_jaws, :modify)
+  bulletin = each(
+    Bulletin { ..rework, together_with: [new_jaws.id] },
+    Bulletin { ..rework, unless: [old_jaws.id] },
+    Bulletin { ..rework, together_with: [old_drive.id], unless: [old_drive.id] },
+    Bulletin { ..rework, remedy: :swap(old_jaws.id) },
+    Bulletin { ..rework, remedy: :swap(old_drive.id) },
+  )
+
+  expect apply(small_register(), :save(:bulletin(bulletin)), day) fails Refusal.contradiction(_)
+}
+
+test "a module type can change its station only while it's unused" {
+  var register = small_register()
+  _ = make(edit register, :save(:module_type(ModuleType { ..best_jaws, station: :guard })))
+  expect make(edit register, :save(:module_type(ModuleType {
+    ..new_jaws,
+    station: :guard,
+  }))) fails Refusal.contradiction(_)
+}

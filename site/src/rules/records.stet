@@ -1,0 +1,128 @@
+// Adding, editing and deleting the records that people type in.
+import unicode
+import ./bulletin { Bulletin }
+import ./catalog { Kit, Model, ModuleType, Part }
+import ./ids { MachineId }
+import ./links { Ref }
+import ./refusal { Refusal }
+import ./register { Customer, Machine, Register, Site }
+
+pub type Record =
+  | customer(Customer)
+  | site(Site)
+  | machine(Machine)
+  | bulletin(Bulletin)
+  | model(Model)
+  | module_type(ModuleType)
+  | kit(Kit)
+  | part(Part)
+
+// Adds the record, or replaces the one that has its id.
+pub fn save(edit register: Register, record: Record) {
+  if duplicate_of(register, record) is some(what) { fail Refusal.duplicate(what) }
+  if record is :bulletin(bulletin) { check_conditions(register, bulletin) }
+  if record is :module_type(module_type) { check_station(register, module_type) }
+
+  match record {
+    :customer(it) => register.customers[it.id] = it
+    :site(it) => register.sites[it.id] = it
+    :machine(it) => register.machines[it.id] = it
+    :bulletin(it) => register.bulletins[it.id] = it
+    :model(it) => register.models[it.id] = it
+    :module_type(it) => register.types[it.id] = it
+    :kit(it) => register.kits[it.id] = it
+    :part(it) => register.parts[it.id] = it
+  }
+
+  register.next_id += 1
+}
+
+// Describes another record that people couldn't tell from this one.
+fn duplicate_of(register: Register, record: Record) -> Text? {
+  match record {
+    :customer(it) if is_taken(register.customers, it.id, it.name, other => other.name) =>
+      "a customer of that name"
+    :site(it) if is_taken(register.sites, it.id, it.name, other => other.name) =>
+      "a site of that name"
+    :machine(it) if has_twin(register, it) => "a machine of that model with that serial number"
+    :bulletin(it) if is_taken(register.bulletins, it.id, it.number, other => other.number) =>
+      "a bulletin with that number"
+    :model(it) if is_taken(register.models, it.id, it.code, other => other.code) =>
+      "a model with that code"
+    :module_type(it) if is_taken(register.types, it.id, it.code, other => other.code) =>
+      "a module type with that code"
+    :kit(it) if is_taken(register.kits, it.id, it.number, other => other.number) =>
+      "a kit with that number"
+    :part(it) if is_taken(register.parts, it.id, it.number, other => other.number) =>
+      "a part with that number"
+    else => none
+  }
+}
+
+fn is_taken<K: Key, V>(records: Map<K, V>, own_id: K, name: Str, name_of: fn(V) -> Text) -> Bool {
+  wanted = unicode.name_key(name)
+  records.any((id, other) => id != own_id and unicode.name_key(name_of(other)) == wanted)
+}
+
+fn has_twin(register: Register, machine: Machine) -> Bool {
+  machine.serial is not none and register.machines.any((id, other) => {
+    id != machine.id and other.model == machine.model and other.serial == machine.serial
+  })
+}
+
+// A bulletin that no machine could match would leave every machine looking clear.
+fn check_conditions(register: Register, bulletin: Bulletin) {
+  required = (bulletin.together_with + [bulletin.target]).map(
+    id => register.types.get(id) else fail Refusal.gone
+  )
+  for wanted in required {
+    if bulletin.unless.has(wanted.id) {
+      fail Refusal.contradiction("{wanted.code} can't be both required and ruled out.")
+    }
+
+    if required.first_where(it => it.id != wanted.id and it.station == wanted.station)
+        is some(rival) {
+      fail Refusal.contradiction(
+        "{wanted.code} and {rival.code} share a station, so no machine has both."
+      )
+    }
+  }
+
+  :swap(id) = bulletin.remedy else return
+  replacement = register.types.get(id) else fail Refusal.gone
+  if id == bulletin.target or replacement.station != register.types[bulletin.target].station {
+    fail Refusal.contradiction("The replacement has to be another type for the same station.")
+  }
+}
+
+fn check_station(register: Register, module_type: ModuleType) {
+  saved = register.types.get(module_type.id) else return
+  if saved.station != module_type.station
+      and Ref.module_type(saved.id).user_in(register) is not none {
+    fail Refusal.contradiction("{saved.code} is in use, so its station can't be changed.")
+  }
+}
+
+// A machine takes its modules with it. Any other record has to be unused.
+pub fn delete(edit register: Register, ref: Ref) {
+  if ref is :machine(id) { scrap_modules(edit register, id) }
+  if ref.user_in(register) is some(user) {
+    fail Refusal.in_use(user.name_in(register) else panic("a link's owner is in the register"))
+  }
+
+  match ref {
+    :customer(id) => register.customers.swap_remove(id)
+    :site(id) => register.sites.swap_remove(id)
+    :machine(id) => register.machines.swap_remove(id)
+    :module(id) => register.inventory.scrap(id)
+    :bulletin(id) => register.bulletins.swap_remove(id)
+    :model(id) => register.models.swap_remove(id)
+    :module_type(id) => register.types.swap_remove(id)
+    :kit(id) => register.kits.swap_remove(id)
+    :part(id) => register.parts.swap_remove(id)
+  }
+}
+
+fn scrap_modules(edit register: Register, machine: MachineId) {
+  for module in register.inventory.fitted_to(machine) { register.inventory.scrap(module.id) }
+}
