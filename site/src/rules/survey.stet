@@ -1,0 +1,45 @@
+// A machine with all its answers worked out, ready to be drawn.
+import ./bulletin { Bulletin }
+import ./catalog { Station }
+import ./register { Machine, Register }
+import ./verdict { Build, Standing, Verdict, judge, standing }
+
+pub data Finding { bulletin: Bulletin, verdict: Verdict }
+pub data Survey { machine: Machine, build: Build, standing: Standing, findings: List<Finding> }
+
+pub fn survey_of(register: Register, machine: Machine) -> Survey {
+  claim (result.standing == :check_on_site) == (machine.serial is none)
+  claim if result.standing == :clear {
+    every bulletin in register.bulletins.values() {
+      not judge(bulletin, register.build_of(machine)).is_outstanding()
+    }
+  }
+
+  (build, bulletins) = (register.build_of(machine), register.bulletins_by_urgency())
+  findings = bulletins.map(bulletin => Finding { bulletin, verdict: judge(bulletin, build) })
+  Survey { machine, standing: standing(bulletins, build), build, findings }
+}
+
+pub fn Survey.open(self) -> List<Bulletin> {
+  @findings.filter(finding => finding.verdict == :open).map(finding => finding.bulletin)
+}
+
+pub fn Survey.open_for_safety(self) -> Int {
+  @open().count(bulletin => bulletin.urgency == :safety)
+}
+
+pub table Condition | label: Str {
+  open              | "work due"
+  check_on_site     | "check on site"
+  modified          | "modified"
+  plain             | "nothing due"
+  vacant            | "empty"
+}
+
+pub fn Survey.condition_at(self, station: Station) -> Condition {
+  module = @build.modules.first_where(it => it.station == station) else return :vacant
+  verdicts = @findings.filter(it => it.bulletin.target == module.type_id).map(it => it.verdict)
+  if verdicts.has(:open) { return :open }
+  if verdicts.has(:check_on_site) { return :check_on_site }
+  if module.modifications.is_empty() { :plain } else { :modified }
+}

@@ -1,0 +1,63 @@
+// The first screen: every customer's sites, and how each machine stands.
+import ../parts/drawing { Thumbnail }
+import ../parts/labels { SurveyBadges, model_and_serial }
+import ../rules/register { Site }
+import ../shell { Shell }
+import ../store
+
+view Sites() at "/" in Shell {
+  <title>"Sites · Retrofit Register"</title>
+  <header>
+    <hgroup>
+      <h1>"Where are you going next?"</h1>
+      <p>"Choose a site to see its outstanding work, and what to pack."</p>
+    </hgroup>
+  </header>
+  <Totals/>
+  <div class="sites">
+    for customer in store.customers {
+      for site in store.sites if site.customer == customer.id { <SiteCard site={site}/> }
+    }
+  </div>
+}
+
+view Totals() {
+  <dl class="stats">
+    <div><dt>"Machines"</dt><dd>"{store.surveys.size}"</dd></div>
+    <div>
+      <dt>"With work due"</dt><dd>"{store.surveys.count(it => not it.open().is_empty())}"</dd>
+    </div>
+    <div>
+      <dt>"With safety work due"</dt>
+      <dd>"{store.surveys.count(it => it.open_for_safety() > 0)}"</dd>
+    </div>
+    <div>
+      <dt>"To check on site"</dt>
+      <dd>"{store.surveys.count(it => it.standing == :check_on_site)}"</dd>
+    </div>
+    <div><dt>"Clear"</dt><dd>"{store.surveys.count(it => it.standing == :clear)}"</dd></div>
+  </dl>
+}
+
+view SiteCard(site: Site) {
+  live surveys = store.surveys.filter(survey => survey.machine.site == site.id)
+
+  <article class="card site">
+    <header class="row">
+      <hgroup>
+        <h2>{site.name}</h2>
+        <p>{store.register.customers[site.customer].name}</p>
+      </hgroup>
+    </header>
+    if @surveys.is_empty() { <p class="muted">"No machines are recorded here yet."</p> }
+    for survey in @surveys key survey.machine.id {
+      <div class="machine">
+        <Thumbnail survey={survey}/>
+        <span class="name">
+          <strong>{survey.machine.name}</strong><small>{model_and_serial(survey.machine)}</small>
+        </span>
+        <SurveyBadges survey={survey}/>
+      </div>
+    }
+  </article>
+}
