@@ -8,7 +8,7 @@
 
   /* These three mean the same on every screen and in every drawing. */
   --due: light-dark(#d03a22, #ff7a63);
-  --doubt: light-dark(#bd8200, #f2bb3c);
+  --doubt: light-dark(#d69200, #f2bb3c);
   --done: light-dark(#1c8653, #4ccb8c);
 
   --steel: light-dark(#5d7382, #8fa5b3);
@@ -16,9 +16,13 @@
   --frame-edge: light-dark(#c9d3d9, #3a4852);
 }
 
-@media screen {
-  body { background: light-dark(#f4f6f7, #0d1317) }
-}
-
 main { overflow-wrap: anywhere }
-.badges { display: inline-flex; flex-wrap: wrap; gap: 0.3rem; vertical-align: middle }
+.badges { display: inline-flex; flex-wrap: wrap; gap: 0.3rem; vertical-align: middle; letter-spacing: 0 }
+.code { font-family: var(--font-code); font-size: 0.92em; font-weight: 600; white-space: nowrap }
+.banner { display: flex; flex-wrap: wrap; align-items: center; justify-content: space-between; gap: 0.5rem 1rem }
+.bulletin-line { display: flex; flex-wrap: wrap; align-items: baseline; gap: 0.1rem 0.6rem }
+
+.urgency { font-size: 0.78rem; white-space: nowrap; color: var(--muted-foreground) }
+.urgency.danger { color: var(--due); font-weight: 600 }
+.urgency svg { display: inline; width: 1em; height: 1em; margin-inline-end: 0.25em; vertical-align: -0.12em }
+.columns { --column-width: 19rem }

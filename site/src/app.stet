@@ -1,5 +1,6 @@
 // Each screen has a file in screens/. The rules that they all go by are in rules/.
 import calls { CallError }
+import ./screens/machine
 import ./screens/sites
 import ./shell { Shell }
 

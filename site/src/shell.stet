@@ -4,7 +4,7 @@ import router
 
 pub view Shell(children: view()) {
   <div class="shell">
-    <header>
+    <header class="dark">
       <a class="brand" href="/"><Icon name={icons.wrench}/>"Retrofit Register"</a>
       <nav>
         <a href="/" aria-current={current("sites")}><Icon name={icons.map_pin}/>"Sites"</a>

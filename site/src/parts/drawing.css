@@ -18,6 +18,26 @@
 .is-vacant { --wash: 0% }
 .is-vacant path { stroke-dasharray: 3 7; opacity: 0.6 }
 
+figure { margin-inline: 0 }
+.scroller { overflow-x: auto }
+.diagram { min-width: 38rem; max-width: 60rem; margin-inline: auto }
+text { text-anchor: middle; font-size: 13px; fill: var(--muted-foreground) }
+.type { font-size: 16px; font-weight: 700; fill: color-mix(in srgb, var(--ink) 75%, var(--foreground)) }
+
+figcaption { --gap: 0.4rem 1.1rem; font-size: 0.8rem; color: var(--muted-foreground) }
+.legend { display: inline-flex; align-items: center; gap: 0.4rem }
+
+.legend::before {
+  content: "";
+  width: 0.8rem;
+  height: 0.8rem;
+  border: 1.5px solid var(--ink);
+  border-radius: 3px;
+  background: color-mix(in srgb, var(--ink) var(--wash), var(--card));
+}
+
+.legend.is-vacant::before { border-style: dashed }
+
 @media (max-width: 40rem) {
   .thumbnail { width: 5.5rem }
 }

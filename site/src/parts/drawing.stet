@@ -1,6 +1,7 @@
 // A side view of a machine, with each station colored by what's outstanding there.
 import ../rules/catalog { Station }
-import ../rules/survey { Survey }
+import ../rules/survey { Condition, Survey }
+import ../store
 
 // `body` is an SVG path that's filled, and `lines` one that's only stroked.
 data Shape { body: Literal, lines: Literal }
@@ -53,4 +54,57 @@ pub view Thumbnail(survey: Survey) {
       <g class="station is-{survey.condition_at(station).name}"><Glyph station={station}/></g>
     }
   </svg>
+}
+
+data Point { x: Int, y: Int }
+
+fn point(x: Int, y: Int) -> Point { Point { x, y } }
+
+table caption_at(station: Station) -> Point {
+  :infeed  => point(124, 228)
+  :film    => point(120, 68)
+  :forming => point(294, 216)
+  :sealing => point(422, 216)
+  :cutting => point(534, 216)
+  :coding  => point(656, 216)
+  :outfeed => point(836, 228)
+  :drive   => point(520, 286)
+  :control => point(876, 62)
+  :guard   => point(478, 38)
+}
+
+// A sign goes with each color, for those who can't tell the colors apart.
+table sign_of(condition: Condition) -> Str {
+  :open             => " !"
+  :check_on_site    => " ?"
+  :modified         => " ✓"
+  :plain or :vacant => ""
+}
+
+pub view Diagram(survey: Survey) {
+  <figure class="card">
+    <div class="scroller">
+      <svg class="drawing diagram" viewBox="0 16 960 328" role="group" aria-label="Stations">
+        <Frame/>
+        for station in Station.all { <LabeledStation survey={survey} station={station}/> }
+      </svg>
+    </div>
+    <figcaption class="row">
+      for condition in Condition.all {
+        <span class="station legend is-{condition.name}">{condition.label}</span>
+      }
+    </figcaption>
+  </figure>
+}
+
+view LabeledStation(survey: Survey, station: Station) {
+  live condition = survey.condition_at(station)
+  live code = survey.module_at(station).map(it => store.register.types[it.type_id].code) else "–"
+  live place = caption_at(station)
+
+  <g class="station is-{@condition.name}" aria-label="{station.label}: {@code}, {@condition.label}">
+    <Glyph station={station}/>
+    <text x={@place.x} y={@place.y}>{station.label}</text>
+    <text class="type" x={@place.x} y={@place.y + 19}>"{@code}{sign_of(@condition)}"</text>
+  </g>
 }

@@ -1,7 +1,10 @@
 // The words and badges that several screens share.
+import icons { Icon }
+import ../rules/bulletin { Bulletin, Urgency }
+import ../rules/history { Effect, Shift }
 import ../rules/register { Machine }
 import ../rules/survey { Survey }
-import ../rules/verdict { Standing }
+import ../rules/verdict { Standing, Verdict }
 import ../store
 
 pub fn model_and_serial(machine: Machine) -> Text {
@@ -27,4 +30,50 @@ pub view SurveyBadges(survey: Survey) {
     if @open_count > 0 { <span class="badge danger">"{@open_count} open"</span> }
     if survey.standing != :open { <StandingBadge standing={survey.standing}/> }
   </span>
+}
+
+pub view VerdictBadge(verdict: Verdict) {
+  match verdict {
+    :open => <span class="badge danger">"Open"</span>
+    :check_on_site => <span class="badge warning">"Check on site"</span>
+    :done => <span class="badge success">"Done"</span>
+    :exempt(_) => <span class="badge">"Doesn't apply"</span>
+  }
+}
+
+pub view UrgencyMark(urgency: Urgency) {
+  <span class="urgency" class.danger={urgency == :safety}>
+    if urgency == :safety { <Icon name={icons.triangle_alert}/> }
+    {urgency.label}
+  </span>
+}
+
+pub view BulletinLine(bulletin: Bulletin) {
+  <div class="bulletin-line">
+    <a class="code" href="/bulletins/{Int(bulletin.id)}">{bulletin.number}</a>
+    <span>{bulletin.title}</span>
+    <UrgencyMark urgency={bulletin.urgency}/>
+  </div>
+}
+
+table effect_tone(effect: Effect) -> Literal {
+  :closed   => "success"
+  :opened   => "danger"
+  :in_doubt => "warning"
+}
+
+pub view ShiftBadges(shifts: [Shift]) {
+  <span class="badges">
+    for i, shift in shifts key i {
+      <span class="badge {effect_tone(shift.effect)}">{shift.label()}</span>
+    }
+  </span>
+}
+
+pub view NotFound(what: Str) {
+  <title>"Not found · Retrofit Register"</title>
+  <div class="empty">
+    <h1>"That {what} isn't in the register"</h1>
+    <a href="/">"Go to the sites"</a>
+  </div>
 }

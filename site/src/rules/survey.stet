@@ -1,6 +1,7 @@
 // A machine with all its answers worked out, ready to be drawn.
 import ./bulletin { Bulletin }
 import ./catalog { Station }
+import ./inventory { Module }
 import ./register { Machine, Register }
 import ./verdict { Build, Standing, Verdict, judge, standing }
 
@@ -36,8 +37,12 @@ pub table Condition | label: Str {
   vacant            | "empty"
 }
 
+pub fn Survey.module_at(self, station: Station) -> Module? {
+  @build.modules.first_where(module => module.station == station)
+}
+
 pub fn Survey.condition_at(self, station: Station) -> Condition {
-  module = @build.modules.first_where(it => it.station == station) else return :vacant
+  module = @module_at(station) else return :vacant
   verdicts = @findings.filter(it => it.bulletin.target == module.type_id).map(it => it.verdict)
   if verdicts.has(:open) { return :open }
   if verdicts.has(:check_on_site) { return :check_on_site }

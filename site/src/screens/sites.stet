@@ -51,13 +51,13 @@ view SiteCard(site: Site) {
     </header>
     if @surveys.is_empty() { <p class="muted">"No machines are recorded here yet."</p> }
     for survey in @surveys key survey.machine.id {
-      <div class="machine">
+      <a class="machine" href="/machines/{Int(survey.machine.id)}">
         <Thumbnail survey={survey}/>
         <span class="name">
           <strong>{survey.machine.name}</strong><small>{model_and_serial(survey.machine)}</small>
         </span>
         <SurveyBadges survey={survey}/>
-      </div>
+      </a>
     }
   </article>
 }

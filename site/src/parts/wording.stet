@@ -1,0 +1,58 @@
+// Puts what the rules have worked out into an engineer's words.
+import locale
+import ../rules/bulletin { Bulletin, SerialRange }
+import ../rules/ids { TypeId }
+import ../rules/inventory { Module }
+import ../rules/verdict { Build, Verdict }
+import ../store
+
+pub fn type_code(id: TypeId) -> Text { store.register.types[id].code }
+pub fn type_name(id: TypeId) -> Text { "{type_code(id)} {store.register.types[id].name}" }
+
+pub fn serials_of(bulletin: Bulletin) -> Text {
+  if bulletin.serials.is_empty() { "All" } else { bulletin.serials.map(range_text).join(", ") }
+}
+
+fn range_text(range: SerialRange) -> Text {
+  last = range.last else return "{range.first} onward"
+  if last == range.first { "{last}" } else { "{range.first}–{last}" }
+}
+
+pub fn models_of(bulletin: Bulletin) -> Text {
+  if bulletin.models.is_empty() { return "All" }
+  bulletin.models.map(id => store.register.models[id].code).join(", ")
+}
+
+pub fn remedy_of(bulletin: Bulletin) -> Text {
+  match bulletin.remedy {
+    :modify => "Modify {type_code(bulletin.target)}"
+    :swap(replacement) => "Swap {type_code(bulletin.target)} for {type_code(replacement)}"
+  }
+}
+
+pub fn explain(bulletin: Bulletin, build: Build, verdict: Verdict) -> Text {
+  match verdict {
+    :open => "{remedy_of(bulletin)}."
+    :check_on_site => "{remedy_of(bulletin)} if the nameplate reads {serials_of(bulletin)}."
+    :done => how_done(bulletin, build)
+    :exempt(:withdrawn) => "The factory has withdrawn it."
+    :exempt(:other_model) => "It's only for {models_of(bulletin)}."
+    :exempt(:other_serial) => "It's only for serial numbers {serials_of(bulletin)}."
+    :exempt(:lacks(id)) => "No {type_code(id)} is fitted."
+    :exempt(:has(id)) => "It isn't needed with {type_code(id)}."
+  }
+}
+
+fn how_done(bulletin: Bulletin, build: Build) -> Text {
+  for module in build.modules {
+    if module.modifications.first_where(it => it.bulletin == bulletin.id) is some(made) {
+      return "{module.tag()} was modified on {locale.date(made.day)}."
+    }
+  }
+
+  "The replacement is fitted."
+}
+
+pub fn modifications_of(module: Module) -> Text {
+  module.modifications.map(made => store.register.bulletins[made.bulletin].number).join(", ")
+}

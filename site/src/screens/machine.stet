@@ -1,0 +1,127 @@
+// One machine: what's fitted, how each bulletin stands and why, and what has been done to it.
+import fields
+import extra/data_table
+import ../parts/drawing { Diagram }
+import ../parts/labels { BulletinLine, NotFound, SurveyBadges, VerdictBadge, model_and_serial }
+import ../parts/timeline { Timeline }
+import ../parts/wording
+import ../rules/catalog { Station }
+import ../rules/ids { MachineId }
+import ../rules/survey { Finding, Survey }
+import ../shell { Shell }
+import ../store
+
+view MachineScreen(id: Int) at "/machines/{id}" in Shell {
+  if store.surveys.first_where(it => it.machine.id == MachineId(id)) is some(survey) {
+    <title>"{survey.machine.name} · Retrofit Register"</title>
+    <Heading survey={survey}/>
+    <Diagram survey={survey}/>
+    <div class="columns">
+      <Bulletins survey={survey}/>
+      <Timeline
+        entries={store.register.history.filter(entry => entry.machine == survey.machine.id)}
+      />
+    </div>
+    <FittedModules survey={survey}/>
+  } else {
+    <NotFound what="machine"/>
+  }
+}
+
+view Heading(survey: Survey) {
+  live site = store.register.sites[survey.machine.site]
+
+  <header>
+    <hgroup>
+      <h1>"{survey.machine.name} " <SurveyBadges survey={survey}/></h1>
+      <p>
+        "{model_and_serial(survey.machine)} · {store.register.customers[@site.customer].name}, "
+        <a href="/sites/{Int(@site.id)}">{@site.name}</a>
+      </p>
+    </hgroup>
+  </header>
+  if survey.standing == :check_on_site {
+    <div class="alert warning banner">
+      <span>
+        "The serial number is unknown, so this machine can't be cleared until someone reads its nameplate."
+      </span>
+    </div>
+  }
+}
+
+view Bulletins(survey: Survey) {
+  live outstanding = survey.findings.filter(it => it.verdict.is_outstanding())
+  live done = survey.findings.filter(it => it.verdict == :done)
+  live exempt = survey.findings.filter(it => it.verdict is :exempt(_))
+
+  <section class="wide" tabindex="-1">
+    <h2>"Bulletins"</h2>
+    if @outstanding.is_empty() {
+      <p class="muted">"None is outstanding for the modules on record."</p>
+    }
+    <ul class="list findings">
+      for finding in @outstanding + @done key finding.bulletin.id {
+        <FindingRow survey={survey} finding={finding}/>
+      }
+    </ul>
+    if not @exempt.is_empty() {
+      <details>
+        <summary>"Why the others don't apply ({@exempt.size})"</summary>
+        <ul class="list">
+          for finding in @exempt key finding.bulletin.id {
+            <FindingRow survey={survey} finding={finding}/>
+          }
+        </ul>
+      </details>
+    }
+  </section>
+}
+
+view FindingRow(survey: Survey, finding: Finding) {
+  <li>
+    <div>
+      <BulletinLine bulletin={finding.bulletin}/>
+      <small>{wording.explain(finding.bulletin, survey.build, finding.verdict)}</small>
+    </div>
+    <VerdictBadge verdict={finding.verdict}/>
+  </li>
+}
+
+data StationRow {
+  station: Station,
+  label: Text,
+  fitted: Text = "Empty",
+  tag: Text = "",
+  module: Int? = none,
+  modifications: Text = "",
+}
+
+pub StationRow is fields.Fields
+
+fn row_for(survey: Survey, station: Station) -> StationRow {
+  module = survey.module_at(station) else return StationRow { station, label: station.label }
+  StationRow {
+    station,
+    label: station.label,
+    fitted: wording.type_name(module.type_id),
+    tag: module.tag(),
+    module: Int(module.id),
+    modifications: wording.modifications_of(module),
+  }
+}
+
+view FittedModules(survey: Survey) {
+  live columns = [
+    data_table.column("label", "Station"),
+    data_table.column("fitted", "Type"),
+    data_table.column("tag", "Module"),
+    data_table.column("modifications", "Modifications"),
+  ]
+  live rows = Station.all.map(station => row_for(survey, station))
+  live table = data_table.table(@rows, row => row.label, @columns)
+
+  <section>
+    <h2>"Fitted today"</h2>
+    <data_table.Table table={@table} label="Fitted modules"/>
+  </section>
+}
