@@ -49,8 +49,10 @@ pub fn judge(bulletin: Bulletin, build: Build) -> Verdict {
     return :exempt(:other_serial)
   }
 
-  if not build.has_unmodified_target(bulletin) {
-    return if build.has_remedy(bulletin) { :done } else { :exempt(:lacks(bulletin.target)) }
+  is_untouched = build.has_unmodified_target(bulletin)
+  if not is_untouched and build.has(bulletin.target) { return :done }
+  if not is_untouched and not build.has_replacement(bulletin) {
+    return :exempt(:lacks(bulletin.target))
   }
 
   if bulletin.together_with.first_where(it => not build.has(it)) is some(missing) {
@@ -61,6 +63,7 @@ pub fn judge(bulletin: Bulletin, build: Build) -> Verdict {
     return :exempt(:has(fitted))
   }
 
+  if not is_untouched { return :done }
   if build.serial is none and not bulletin.serials.is_empty() { :check_on_site } else { :open }
 }
 
@@ -70,9 +73,8 @@ fn Build.has_unmodified_target(self, bulletin: Bulletin) -> Bool {
   )
 }
 
-fn Build.has_remedy(self, bulletin: Bulletin) -> Bool {
-  if bulletin.remedy is :swap(replacement) and @has(replacement) { return true }
-  @modules.any(module => module.is_modified_for(bulletin.id))
+fn Build.has_replacement(self, bulletin: Bulletin) -> Bool {
+  bulletin.remedy is :swap(replacement) and @has(replacement)
 }
 
 // The answer for a whole machine. One with no modules on record is `unsurveyed`, since no bulletin

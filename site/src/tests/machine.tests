@@ -5,17 +5,15 @@ with test_tabs
 test "a machine's screen says how each bulletin stands, and why" {
   tab = open_tab("/machines/5")
   expect tab.texts(css("h1")) == ["Butter wrapper Clear"]
-  expect tab.texts(css(".findings .code")) == ["SB-2304", "SB-2502", "SB-2411"]
-  expect tab.texts(css(".findings small")) == [
-    "The replacement is fitted.",
-    "M-0111 was modified on Jun 3, 2025.",
-    "The replacement is fitted.",
-  ]
+  expect tab.texts(css(".findings .code")) == ["SB-2304", "SB-2502"]
+  expect tab.texts(css(".findings small"))
+    == ["The replacement is fitted.", "M-0111 was modified on Jun 3, 2025."]
 
-  tab.click("Why the others don't apply (3)")
+  tab.click("Why the others don't apply (4)")
   expect tab.texts(css("details small")) == [
     "It's only for serial numbers 1000–1299, 2000–2199.",
     "It's only for TF 700.",
+    "No DR-3 is fitted.",
     "No FU-2 is fitted.",
   ]
 
