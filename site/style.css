@@ -26,3 +26,9 @@ main { overflow-wrap: anywhere }
 .urgency.danger { color: var(--due); font-weight: 600 }
 .urgency svg { display: inline; width: 1em; height: 1em; margin-inline-end: 0.25em; vertical-align: -0.12em }
 .columns { --column-width: 19rem }
+
+.tools { --gap: 0.15rem; flex-wrap: nowrap }
+
+/* It hangs from the top, so that its fields stay put when a preview or a message appears. */
+dialog.editor { width: min(36rem, 100vw - 1.5rem); max-width: none; max-height: 90dvh; margin: 5dvh auto auto }
+.fields { display: grid; grid-template-columns: repeat(auto-fit, minmax(11rem, 1fr)); gap: 1rem; align-items: start }

@@ -1,6 +1,10 @@
 // The frame round every screen.
 import icons { Icon }
 import router
+import widgets/toasts
+import widgets/tooltips
+import ./forms/forms { OpenForm }
+import ./store
 
 pub view Shell(children: view()) {
   <div class="shell">
@@ -9,8 +13,31 @@ pub view Shell(children: view()) {
       <nav>
         <a href="/" aria-current={current("sites")}><Icon name={icons.map_pin}/>"Sites"</a>
       </nav>
+      <div class="row tools">
+        <button
+          class="ghost icon"
+          aria-label="Undo"
+          data-tip="Undo"
+          disabled={not store.can_undo}
+          on.click={store.undo_change()}
+        >
+          <Icon name={icons.undo_2}/>
+        </button>
+        <button
+          class="ghost icon"
+          aria-label="Redo"
+          data-tip="Redo"
+          disabled={not store.can_redo}
+          on.click={store.redo_change()}
+        >
+          <Icon name={icons.redo_2}/>
+        </button>
+      </div>
     </header>
     <main class="flow">children()</main>
+    <OpenForm/>
+    <toasts.ToastList/>
+    <tooltips.Tooltips/>
   </div>
 }
 

@@ -1,6 +1,13 @@
 // The register as this browser has saved it.
+import json
 import locale
 import storage
+import time
+import extra/undo
+import widgets/toasts
+import ./rules/changes { Change }
+import ./rules/history { Entry }
+import ./rules/links { is_sound }
 import ./rules/register { Register }
 import ./rules/survey { Survey, survey_of }
 import ./sample/sample { sample_register }
@@ -8,16 +15,85 @@ import ./sample/sample { sample_register }
 const first_register = sample_register()
 
 // The area `:unsent` is the one that outlasts a crash of the browser.
-live saved = storage.slot("register", first_register, area: :unsent)
+live saved = storage.slot(
+  "register",
+  first_register,
+  from_text: read_register,
+  area: :unsent,
+  on.outside_change: @steps.clear(),
+)
+
+// A state of the register, with the words for the change that led to it.
+data Step { register: Register, label: Text }
+
+// Another tab's change clears these, since Undo would otherwise erase it.
+var steps = undo.History<Step>.new(max_steps: 50)
+var last_label = ""
+
+pub live can_undo = @steps.can_undo()
+pub live can_redo = @steps.can_redo()
 
 pub live register = @saved.value
 
 pub live customers = in_order(@register.customers.values(), it => it.name)
 pub live sites = in_order(@register.sites.values(), it => it.name)
 pub live machines = in_order(@register.machines.values(), it => it.name)
+pub live types = in_order(@register.types.values(), it => it.code)
 pub live surveys = @machines.map(machine => survey_of(@register, machine))
 
 fn in_order<T: Copy + Owned>(take items: List<T>, text_of: fn(T) -> Text) -> List<T> {
   locale.sort_by(edit items, text_of)
   items
+}
+
+pub fn read_register(text: Str) -> Register? {
+  loaded = try json.try_decode<Register>(text)
+  if is_sound(loaded) { loaded } else { none }
+}
+
+pub fn today() -> time.Date {
+  locale.local_date(Clock.now()) else panic("the device has no date")
+}
+
+// Saves a change, or fails with a Refusal. `label` says what was done, as in "Swap recorded".
+pub fn commit(change: Change, label: Str, day: time.Date) {
+  before = copy @register
+  entries = @saved.change(current => {
+    outcome = changes.apply(current, change, day)
+    current = outcome.register
+    outcome.entries
+  })
+
+  remember(before, label)
+  toasts.show("{label}.{effects_of(entries)}", kind: :success)
+}
+
+// The first entry is for the machine that was worked on.
+fn effects_of(entries: [Entry]) -> Text {
+  entry = entries.first() else return ""
+  entry.shifts.map(shift => " {shift.label()}.").join("")
+}
+
+fn remember(before: Register, label: Str) {
+  @steps.record(Step { register: before, label: @last_label })
+  @last_label = label
+}
+
+pub fn undo_change() {
+  var step = Step { register: @register, label: @last_label }
+  if not @steps.undo(edit step) { return }
+  toasts.show("Undone: {@last_label}.")
+  go_to(step)
+}
+
+pub fn redo_change() {
+  var step = Step { register: @register, label: @last_label }
+  if not @steps.redo(edit step) { return }
+  toasts.show("Redone: {step.label}.")
+  go_to(step)
+}
+
+fn go_to(step: Step) {
+  @saved.set(step.register)
+  @last_label = step.label
 }

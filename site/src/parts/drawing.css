@@ -21,6 +21,8 @@
 figure { margin-inline: 0 }
 .scroller { overflow-x: auto }
 .diagram { min-width: 38rem; max-width: 60rem; margin-inline: auto }
+[role="button"] { cursor: pointer }
+[role="button"]:is(:hover, :focus-visible) { stroke-width: 4 }
 text { text-anchor: middle; font-size: 13px; fill: var(--muted-foreground) }
 .type { font-size: 16px; font-weight: 700; fill: color-mix(in srgb, var(--ink) 75%, var(--foreground)) }
 

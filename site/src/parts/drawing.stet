@@ -81,28 +81,39 @@ table sign_of(condition: Condition) -> Str {
   :plain or :vacant => ""
 }
 
-pub view Diagram(survey: Survey) {
+pub view Diagram(survey: Survey, on.pick: Station) {
   <figure class="card">
     <div class="scroller">
       <svg class="drawing diagram" viewBox="0 16 960 328" role="group" aria-label="Stations">
         <Frame/>
-        for station in Station.all { <LabeledStation survey={survey} station={station}/> }
+        for station in Station.all {
+          <LabeledStation survey={survey} station={station} on.pick={on.pick(station)}/>
+        }
       </svg>
     </div>
     <figcaption class="row">
       for condition in Condition.all {
         <span class="station legend is-{condition.name}">{condition.label}</span>
       }
+      <span class="end">"Choose a station to record a swap."</span>
     </figcaption>
   </figure>
 }
 
-view LabeledStation(survey: Survey, station: Station) {
+view LabeledStation(survey: Survey, station: Station, on.pick) {
   live condition = survey.condition_at(station)
   live code = survey.module_at(station).map(it => store.register.types[it.type_id].code) else "–"
   live place = caption_at(station)
 
-  <g class="station is-{@condition.name}" aria-label="{station.label}: {@code}, {@condition.label}">
+  <g
+    class="station is-{@condition.name}"
+    aria-label="{station.label}: {@code}, {@condition.label}"
+    role="button"
+    tabindex="0"
+    on.click={on.pick()}
+    on.keydown.enter.prevent={on.pick()}
+    on.keydown.space.prevent={on.pick()}
+  >
     <Glyph station={station}/>
     <text x={@place.x} y={@place.y}>{station.label}</text>
     <text class="type" x={@place.x} y={@place.y + 19}>"{@code}{sign_of(@condition)}"</text>

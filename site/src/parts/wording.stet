@@ -56,3 +56,8 @@ fn how_done(bulletin: Bulletin, build: Build) -> Text {
 pub fn modifications_of(module: Module) -> Text {
   module.modifications.map(made => store.register.bulletins[made.bulletin].number).join(", ")
 }
+
+pub fn place_of(module: Module) -> Text {
+  id = module.machine else return "In the store"
+  store.register.full_name(store.register.machines[id])
+}

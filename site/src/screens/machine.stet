@@ -1,6 +1,8 @@
 // One machine: what's fitted, how each bulletin stands and why, and what has been done to it.
 import fields
 import extra/data_table
+import ../forms/forms
+import ../forms/work { RecordButton }
 import ../parts/drawing { Diagram }
 import ../parts/labels { BulletinLine, NotFound, SurveyBadges, VerdictBadge, model_and_serial }
 import ../parts/timeline { Timeline }
@@ -15,7 +17,7 @@ view MachineScreen(id: Int) at "/machines/{id}" in Shell {
   if store.surveys.first_where(it => it.machine.id == MachineId(id)) is some(survey) {
     <title>"{survey.machine.name} · Retrofit Register"</title>
     <Heading survey={survey}/>
-    <Diagram survey={survey}/>
+    <Diagram survey={survey} on.pick={forms.show(:swap(survey.machine.id, value, none))}/>
     <div class="columns">
       <Bulletins survey={survey}/>
       <Timeline
@@ -84,6 +86,9 @@ view FindingRow(survey: Survey, finding: Finding) {
       <small>{wording.explain(finding.bulletin, survey.build, finding.verdict)}</small>
     </div>
     <VerdictBadge verdict={finding.verdict}/>
+    if finding.verdict.is_outstanding() {
+      <RecordButton machine={survey.machine} bulletin={finding.bulletin}/>
+    }
   </li>
 }
 

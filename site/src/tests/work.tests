@@ -1,0 +1,97 @@
+import test_tabs { css, open_tab }
+
+with test_tabs
+
+const used = "One from the store or another machine"
+const modified_jaws = "M-0111 · SJ-45 with SB-2502 · Butter wrapper at Wangen"
+
+test "a swap closes two bulletins and opens a third, as its preview said" {
+  tab = open_tab("/machines/1")
+  tab.click("Record SB-2304 on Line 1 wrapper")
+  expect tab.texts(css(".preview .badge")) == ["Closes SB-2304", "Closes SB-2411", "Opens SB-2502"]
+  tab.type("Done on", "2020-02-03")
+  tab.click("Record swap")
+  expect tab.is_visible("Swap recorded. Closes SB-2304. Closes SB-2411. Opens SB-2502.")
+
+  tab.reload()
+  expect tab.texts(css(".findings .code")) == ["SB-2507", "SB-2502", "SB-2304", "SB-2411"]
+  expect tab.texts(css(".findings .badge")) == ["Open", "Open", "Done", "Done"]
+  expect tab.texts(css(".timeline small")) == ["Feb 3, 2020"]
+
+  tab.click("Record SB-2502 on Line 1 wrapper")
+  tab.click("Record modification")
+  expect tab.texts(css("h1")) == ["Line 1 wrapper 1 open"]
+}
+
+test "modified jaws bring their modification to another machine, and leave none behind" {
+  tab = open_tab("/machines/7")
+  tab.click("Sealing: SJ-45, work due")
+  tab.click(used)
+  tab.type("Used module", "butter")
+  tab.click(modified_jaws)
+  expect tab.texts(css(".preview > div")) == [
+    "Biscuit wrapper at Lübeck Closes SB-2502",
+    "Butter wrapper at Wangen No bulletin opens or closes.",
+  ]
+
+  tab.click("Record swap")
+  expect tab.is_visible("M-0111 was modified on Jun 3, 2025.")
+
+  tab.visit("/machines/5")
+  tab.click("Sealing: –, empty")
+  tab.click("New SJ-45 Long-dwell jaws")
+  tab.click("Record swap")
+  expect tab.is_visible("Swap recorded. Opens SB-2502.")
+}
+
+test "a swap at one station can close a bulletin on another" {
+  tab = open_tab("/machines/1")
+  tab.press_in("Cutting: CK-2, nothing due", "enter")
+  tab.click(each("New CK-3 Braked knife", "Nothing"))
+  tab.click("Record swap")
+  expect tab.is_visible("Swap recorded. Closes SB-2507.")
+}
+
+test "typing over a picked module, or choosing again, takes the pick back" {
+  tab = open_tab("/machines/7")
+  tab.click("Sealing: SJ-45, work due")
+  tab.click(used)
+  tab.type("Used module", "butter")
+  tab.click(modified_jaws)
+  if each(true, false) {
+    tab.type("Used module", "something else")
+  } else {
+    tab.click("Nothing")
+    tab.click(used)
+  }
+
+  tab.click("Record swap")
+  expect tab.is_visible("Fill in the form first.")
+}
+
+test "a canceled swap changes nothing, and a recorded one can be undone and redone" {
+  tab = open_tab("/machines/6")
+  tab.click("Record SB-2601 on Slice packer")
+  tab.press("escape")
+  expect tab.is_disabled("Undo")
+
+  tab.click("Record SB-2601 on Slice packer")
+  tab.double_click("Record swap")
+  expect tab.texts(css("h1")) == ["Slice packer Clear"] and tab.count(css(".timeline li")) == 1
+  tab.click("Undo")
+  expect tab.texts(css("h1")) == ["Slice packer 1 open"] and tab.count(css(".timeline li")) == 0
+  tab.click("Redo")
+  expect tab.texts(css("h1")) == ["Slice packer Clear"]
+}
+
+test "two tabs can't record one modification twice, or undo each other's work" {
+  (one, other) = (open_tab("/machines/7"), open_tab("/machines/7"))
+  other.click("Record SB-2609 on Biscuit wrapper")
+  other.click("Record modification")
+  for tab in [one, other] { tab.click("Record SB-2502 on Biscuit wrapper") }
+  for tab in [one, other] { tab.click("Record modification") }
+
+  expect other.is_visible("That has already been recorded.")
+  other.click("Cancel")
+  expect other.texts(css("h1")) == ["Biscuit wrapper Clear"] and other.is_disabled("Undo")
+}
