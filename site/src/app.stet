@@ -2,6 +2,7 @@
 import calls { CallError }
 import ./screens/machine
 import ./screens/sites
+import ./screens/trip
 import ./shell { Shell }
 
 view Missing(error: CallError) at else in Shell {

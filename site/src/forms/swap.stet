@@ -68,21 +68,23 @@ view ModulePicker(machine: MachineId, station: Station, edit picked: ModuleId?) 
   var typed = ""
   live offered = candidates(machine, station, if @picked is none { @typed } else { "" })
 
-  <Combobox
-    aria-label="Used module"
-    placeholder="Search by tag, type or place"
-    text={@typed}
-    options={@offered}
-    on.input={(@typed, @picked) = (value, none)}
-    on.pick={(@typed, @picked) = (describe(value), value.id)}
-  >
-    view row(module) { {describe(module)} }
-  </Combobox>
-  if @picked is some(id)
-      and store.register.inventory.modules.get(id) is some(module)
-      and module.machine is not none {
-    <small class="muted">"This leaves the station empty on {wording.place_of(module)}."</small>
-  }
+  <div class="picker">
+    <Combobox
+      aria-label="Used module"
+      placeholder="Search by tag, type or place"
+      text={@typed}
+      options={@offered}
+      on.input={(@typed, @picked) = (value, none)}
+      on.pick={(@typed, @picked) = (describe(value), value.id)}
+    >
+      view row(module) { {describe(module)} }
+    </Combobox>
+    if @picked is some(id)
+        and store.register.inventory.modules.get(id) is some(module)
+        and module.machine is not none {
+      <small class="muted">"This leaves the station empty on {wording.place_of(module)}."</small>
+    }
+  </div>
 }
 
 // Those in the store come first.

@@ -1,4 +1,5 @@
 // The first screen: every customer's sites, and how each machine stands.
+import icons { Icon }
 import ../parts/drawing { Thumbnail }
 import ../parts/labels { SurveyBadges, model_and_serial }
 import ../rules/register { Site }
@@ -48,6 +49,9 @@ view SiteCard(site: Site) {
         <h2>{site.name}</h2>
         <p>{store.register.customers[site.customer].name}</p>
       </hgroup>
+      <a class="button end" href="/sites/{Int(site.id)}" aria-label="Plan a trip to {site.name}">
+        "Plan a trip"<Icon name={icons.arrow_right}/>
+      </a>
     </header>
     if @surveys.is_empty() { <p class="muted">"No machines are recorded here yet."</p> }
     for survey in @surveys key survey.machine.id {

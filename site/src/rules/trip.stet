@@ -1,0 +1,47 @@
+// The outstanding work at one site, and what to pack for it.
+import ./ids { SiteId }
+import ./jobs { Call, JobCard, calls_for, job_cards }
+import ./packing { Tally, count_kit, count_part, picks_for }
+import ./register { Register }
+import ./verdict { judge }
+
+// A kit or a part, and how many to take.
+pub data Line { number: Text, name: Text, tally: Tally }
+pub data Trip { jobs: List<JobCard>, kits: List<Line>, parts: List<Line> }
+
+pub fn calls_at(register: Register, site: SiteId) -> List<Call> {
+  // No outstanding bulletin on any of the site's machines is left off the trip.
+  claim every machine in register.machines.values() {
+    every bulletin in register.bulletins.values() {
+      if machine.site == site and judge(bulletin, register.build_of(machine)).is_outstanding() {
+        any call in result { call.machine == machine.id and call.bulletin == bulletin }
+      }
+    }
+  }
+
+  bulletins = register.bulletins_by_urgency()
+  machines = register.machines.values().filter(machine => machine.site == site)
+  machines.flat_map(machine => calls_for(machine.id, register.build_of(machine), bulletins))
+}
+
+pub fn plan_trip(register: Register, site: SiteId) -> Trip {
+  calls = calls_at(register, site)
+  picks = picks_for(calls)
+  kits = register.kits.map((id, kit) => Line {
+    number: kit.number,
+    name: kit.name,
+    tally: count_kit(picks, id),
+  })
+
+  parts = register.parts.map((id, part) => Line {
+    number: part.number,
+    name: part.name,
+    tally: count_part(picks, register.kits, id),
+  })
+
+  Trip { jobs: job_cards(calls), kits: needed(kits), parts: needed(parts) }
+}
+
+fn needed(lines: [Line]) -> List<Line> {
+  lines.filter(line => line.tally.total() > 0).sorted_by(line => line.number[..])
+}

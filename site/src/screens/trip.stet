@@ -1,0 +1,144 @@
+// One site: the work that's outstanding there, machine by machine, and then what to pack.
+import icons { Icon }
+import ../forms/work { RecordButton }
+import ../parts/drawing { Thumbnail }
+import ../parts/labels { BulletinLine, NotFound, SurveyBadges, model_and_serial }
+import ../parts/wording
+import ../rules/ids { KitId, SiteId }
+import ../rules/jobs { JobCard, Need }
+import ../rules/register { Machine, Site }
+import ../rules/survey { Survey }
+import ../rules/trip { plan_trip }
+import ../shell { Shell }
+import ../store
+import ./packing_list { PackingList }
+
+view TripScreen(id: Int) at "/sites/{id}" in Shell {
+  if store.register.sites.get(SiteId(id)) is some(site) {
+    <Plan site={site}/>
+  } else {
+    <NotFound what="site"/>
+  }
+}
+
+view Plan(site: Site) {
+  live plan = plan_trip(store.register, site.id)
+  live surveys =
+    store.surveys.filter(it => it.machine.site == site.id).sorted_by(it => Int(it.standing))
+
+  <title>"Trip to {site.name} · Retrofit Register"</title>
+  <Heading site={site}/>
+  <dl class="stats">
+    <div><dt>"Jobs due"</dt><dd>"{@plan.jobs.count(job => job.need == :due)}"</dd></div>
+    <div><dt>"Jobs that may follow"</dt><dd>"{@plan.jobs.count(job => job.need != :due)}"</dd></div>
+    <div>
+      <dt>"Nameplates to read"</dt><dd>"{@surveys.count(it => it.standing == :check_on_site)}"</dd>
+    </div>
+    <div><dt>"Kits to pack"</dt><dd>"{@plan.kits.sum(kit => kit.tally.total())}"</dd></div>
+  </dl>
+  <section tabindex="-1">
+    <h2>"Work on site"</h2>
+    if @surveys.is_empty() { <p class="empty">"No machines are recorded here yet."</p> }
+    for survey in @surveys key survey.machine.id {
+      <Stop
+        survey={survey}
+        cards={@plan.jobs.filter(card => card.job.machine == survey.machine.id)}
+      />
+    }
+  </section>
+  <PackingList site={site} plan={@plan}/>
+}
+
+view Heading(site: Site) {
+  live facts = [store.register.customers[site.customer].name, site.address, site.notes]
+
+  <header>
+    <hgroup>
+      <h1>"Trip to {site.name}"</h1>
+      <p>{@facts.filter(fact => not fact.is_empty()).join(" · ")}</p>
+    </hgroup>
+    <div class="row">
+      <button class="primary" on.click={Window.print()}><Icon name={icons.printer}/>"Print"</button>
+    </div>
+  </header>
+}
+
+view Stop(survey: Survey, cards: [JobCard]) {
+  <article class="stop">
+    <div class="machine">
+      <h3><a href="/machines/{Int(survey.machine.id)}">{survey.machine.name}</a></h3>
+      <small class="muted">{model_and_serial(survey.machine)}</small>
+      <SurveyBadges survey={survey}/>
+      if not cards.is_empty() { <Thumbnail survey={survey}/> }
+    </div>
+    <ul>
+      match survey.standing {
+        :check_on_site => <li class="need-if_confirmed">
+          <strong>"Read the serial number off the nameplate"</strong>
+        </li>
+        :unsurveyed => <li class="need-if_confirmed">
+          <strong>"Record which modules are fitted"</strong>
+        </li>
+        :clear => <li class="muted">"Nothing is outstanding."</li>
+        :open => {}
+      }
+      for card in cards {
+        <JobRow machine={survey.machine} card={card} cards={cards}/>
+      }
+    </ul>
+  </article>
+}
+
+table need_tone(need: Need) -> Literal {
+  :due          => "danger"
+  :if_confirmed => "warning"
+  :follow_up    => "primary"
+}
+
+view JobRow(machine: Machine, card: JobCard, cards: [JobCard]) {
+  lead = card.bulletins.first() else return
+
+  <li class="job need-{card.need.name}">
+    <div>
+      <h4>
+        "{wording.remedy_of(lead)} "
+        <span class="badge {need_tone(card.need)}">{card.need.label}</span>
+      </h4>
+      for bulletin in card.bulletins { <BulletinLine bulletin={bulletin}/> }
+      <small class="muted">{notes_on(card, cards)}</small>
+    </div>
+    if card.need != :follow_up { <RecordButton machine={machine} bulletin={lead}/> }
+  </li>
+}
+
+fn notes_on(card: JobCard, cards: [JobCard]) -> Text {
+  var notes: List<Text> = [kits_for(card)]
+  if card.need == :if_confirmed {
+    notes.push("It's needed only if the serial number is in range.")
+  }
+
+  if card.need == :follow_up { notes.push("It applies only after the swaps above.") }
+  if card.rival_swap(cards) is some(replacement) {
+    notes.push(
+      "Another job swaps this module for {wording.type_code(replacement)}, so you may not need both."
+    )
+  }
+
+  notes.join(" ")
+}
+
+fn kits_for(card: JobCard) -> Text {
+  var numbers = List<Text>()
+  for id in Set.of(card.bulletins.flat_map(bulletin => bulletin.kits)) {
+    numbers.push(store.register.kits[id].number)
+  }
+
+  if numbers.is_empty() { return "No kit is listed." }
+  sharing = if card.bulletins.size > 1 {
+    ", counted once for {card.bulletins.size} bulletins"
+  } else {
+    ""
+  }
+
+  "Takes {numbers.join(" + ")}{sharing}."
+}
