@@ -31,6 +31,7 @@ main { overflow-wrap: anywhere }
 
 /* It hangs from the top, so that its fields stay put when a preview or a message appears. */
 dialog.editor { width: min(36rem, 100vw - 1.5rem); max-width: none; max-height: 90dvh; margin: 5dvh auto auto }
+.apart { margin-inline-end: auto }
 .fields { display: grid; grid-template-columns: repeat(auto-fit, minmax(11rem, 1fr)); gap: 1rem; align-items: start }
 
 /* A combobox goes in one of these. Directly in a form, its list would add a gap while it's open. */

@@ -38,6 +38,7 @@ pub live register = @saved.value
 pub live customers = in_order(@register.customers.values(), it => it.name)
 pub live sites = in_order(@register.sites.values(), it => it.name)
 pub live machines = in_order(@register.machines.values(), it => it.name)
+pub live models = in_order(@register.models.values(), it => it.code)
 pub live types = in_order(@register.types.values(), it => it.code)
 pub live surveys = @machines.map(machine => survey_of(@register, machine))
 

@@ -2,6 +2,7 @@
 import time
 import widgets/dialog
 import ../rules/changes { Change }
+import ../rules/links { Ref }
 import ../store
 import ./forms
 
@@ -13,6 +14,7 @@ pub view Editor(
   done: Str,
   submit: Str = "Save",
   day: time.Date? = none,
+  deletes: Ref? = none,
   children: view(),
 ) {
   var problem = ""
@@ -23,7 +25,26 @@ pub view Editor(
       return
     }
 
-    store.commit(wanted, done, day else store.today()) catch refusal {
+    commit(wanted, done)
+  }
+
+  action delete(record: Ref) {
+    skip if running
+
+    name = record.name_in(store.register) else return
+    detail = if record is :machine(_) { "Its modules are deleted with it." } else { "" }
+    if await dialog.confirm(
+      "Delete {name}?",
+      detail: detail,
+      accept: "Yes, delete",
+      is_destructive: true,
+    ) {
+      commit(:delete(record), "Deleted {name}")
+    }
+  }
+
+  fn commit(wanted: Change, label: Str) {
+    store.commit(wanted, label, day else store.today()) catch refusal {
       @problem = refusal.message()
       return
     }
@@ -38,9 +59,28 @@ pub view Editor(
       children()
       if not @problem.is_empty() { <p class="alert danger" role="alert">{@problem}</p> }
       <footer>
+        if deletes is some(record) {
+          <button type="button" class="ghost danger apart" on.click={delete(record)}>
+            "Delete"
+          </button>
+        }
         <button type="button" on.click={forms.close()}>"Cancel"</button>
         <button class="primary">{submit}</button>
       </footer>
     </form>
   </dialog.AlertDialog>
+}
+
+// Adds `record` if it isn't in the register yet, and otherwise edits or deletes it.
+pub view RecordEditor(noun: Str, record: Ref, change: Change?, children: view()) {
+  live name = record.name_in(store.register)
+
+  <Editor
+    title={@name.map(it => "Edit {it}") else "New {noun}"}
+    change={change}
+    done="Saved the {noun}"
+    deletes={@name.map(_ => record)}
+  >
+    children()
+  </Editor>
 }

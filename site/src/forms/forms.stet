@@ -1,11 +1,21 @@
 // Which form is open. There's at most one, and any screen can ask for it.
 import router
 import ../rules/catalog { Station }
-import ../rules/ids { BulletinId, MachineId, ModuleId, TypeId }
+import ../rules/ids { BulletinId, MachineId, ModuleId, SiteId, TypeId }
+import ../rules/register { Customer, Machine, Site }
+import ./customers { CustomerForm, SiteForm }
+import ./machines { MachineForm, SerialForm }
 import ./swap { SwapForm }
 import ./work { ModificationForm }
 
-pub type Form = swap(MachineId, Station, suggested: TypeId?) | modification(ModuleId, BulletinId)
+// A form that's given none for its record adds a new one.
+pub type Form =
+  | swap(MachineId, Station, suggested: TypeId?)
+  | modification(ModuleId, BulletinId)
+  | serial(MachineId)
+  | customer(Customer?)
+  | site(Site?)
+  | machine(Machine?, SiteId?)
 
 var open: Form? = none
 
@@ -28,5 +38,9 @@ pub view OpenForm() {
       suggested={suggested}
     />
     :modification(module, bulletin) => <ModificationForm module={module} bulletin={bulletin}/>
+    :serial(id) => <SerialForm id={id}/>
+    :customer(saved) => <CustomerForm key={saved?.id} saved={saved}/>
+    :site(saved) => <SiteForm key={saved?.id} saved={saved}/>
+    :machine(saved, site) => <MachineForm key={saved?.id} saved={saved} at_site={site}/>
   }
 }

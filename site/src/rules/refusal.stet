@@ -9,7 +9,7 @@ pub type Refusal =
 pub fn Refusal.message(self) -> Text {
   match self {
     :gone => "Something that this refers to has been changed or deleted, perhaps in another tab."
-    :in_use(user) => "{user} still refers to it."
+    :in_use(user) => "It can't be deleted while {user} refers to it."
     :duplicate(what) => "The register already has {what}."
     :already_done => "That has already been recorded."
     :contradiction(why) => why

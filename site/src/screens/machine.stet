@@ -1,7 +1,9 @@
 // One machine: what's fitted, how each bulletin stands and why, and what has been done to it.
 import fields
+import icons { Icon }
 import extra/data_table
 import ../forms/forms
+import ../forms/machines { SerialButton }
 import ../forms/work { RecordButton }
 import ../parts/drawing { Diagram }
 import ../parts/labels { BulletinLine, NotFound, SurveyBadges, VerdictBadge, model_and_serial }
@@ -41,12 +43,16 @@ view Heading(survey: Survey) {
         <a href="/sites/{Int(@site.id)}">{@site.name}</a>
       </p>
     </hgroup>
+    <button on.click={forms.show(:machine(survey.machine, @site.id))}>
+      <Icon name={icons.pencil}/>"Edit machine"
+    </button>
   </header>
   if survey.standing == :check_on_site {
     <div class="alert warning banner">
       <span>
         "The serial number is unknown, so this machine can't be cleared until someone reads its nameplate."
       </span>
+      <SerialButton machine={survey.machine}/>
     </div>
   }
 }

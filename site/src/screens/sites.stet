@@ -1,8 +1,11 @@
 // The first screen: every customer's sites, and how each machine stands.
 import icons { Icon }
+import ../forms/forms
 import ../parts/drawing { Thumbnail }
 import ../parts/labels { SurveyBadges, model_and_serial }
-import ../rules/register { Site }
+import ../parts/record_table { RecordRow, RecordTable }
+import ../rules/ids { CustomerId }
+import ../rules/register { Customer, Site }
 import ../shell { Shell }
 import ../store
 
@@ -13,13 +16,32 @@ view Sites() at "/" in Shell {
       <h1>"Where are you going next?"</h1>
       <p>"Choose a site to see its outstanding work, and what to pack."</p>
     </hgroup>
+    <button on.click={forms.show(:site(none))}><Icon name={icons.plus}/>"Add site"</button>
   </header>
   <Totals/>
+  if store.sites.is_empty() {
+    <p class="empty">"There are no sites yet. Add a customer, and then its first site."</p>
+  }
   <div class="sites">
     for customer in store.customers {
       for site in store.sites if site.customer == customer.id { <SiteCard site={site}/> }
     }
   </div>
+  <section>
+    <h2>"Customers"</h2>
+    <RecordTable
+      noun="customer"
+      headings={["Customer", "Sites"]}
+      rows={store.customers.map(customer => row_for(customer))}
+      on.add={forms.show(:customer(none))}
+      on.edit={forms.show(:customer(store.register.customers[CustomerId(value)]))}
+    />
+  </section>
+}
+
+fn row_for(customer: Customer) -> RecordRow {
+  names = store.sites.filter(site => site.customer == customer.id).map(site => site.name)
+  RecordRow { id: Int(customer.id), first: customer.name, second: names.join(", ") }
 }
 
 view Totals() {

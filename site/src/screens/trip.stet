@@ -1,5 +1,7 @@
 // One site: the work that's outstanding there, machine by machine, and then what to pack.
 import icons { Icon }
+import ../forms/forms
+import ../forms/machines { SerialButton }
 import ../forms/work { RecordButton }
 import ../parts/drawing { Thumbnail }
 import ../parts/labels { BulletinLine, NotFound, SurveyBadges, model_and_serial }
@@ -58,6 +60,12 @@ view Heading(site: Site) {
       <p>{@facts.filter(fact => not fact.is_empty()).join(" · ")}</p>
     </hgroup>
     <div class="row">
+      <button class="ghost" on.click={forms.show(:site(site))}>
+        <Icon name={icons.pencil}/>"Edit site"
+      </button>
+      <button class="ghost" on.click={forms.show(:machine(none, site.id))}>
+        <Icon name={icons.plus}/>"Add machine"
+      </button>
       <button class="primary" on.click={Window.print()}><Icon name={icons.printer}/>"Print"</button>
     </div>
   </header>
@@ -75,6 +83,7 @@ view Stop(survey: Survey, cards: [JobCard]) {
       match survey.standing {
         :check_on_site => <li class="need-if_confirmed">
           <strong>"Read the serial number off the nameplate"</strong>
+          <SerialButton machine={survey.machine}/>
         </li>
         :unsurveyed => <li class="need-if_confirmed">
           <strong>"Record which modules are fitted"</strong>

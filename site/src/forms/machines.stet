@@ -1,0 +1,95 @@
+// The forms for a machine, and for its serial number alone.
+import ../rules/bulletin { Serial }
+import ../rules/catalog { Station }
+import ../rules/changes { Change }
+import ../rules/ids { MachineId, ModelId, SiteId, TypeId }
+import ../rules/register { Machine }
+import ../store
+import ./editor { Editor, RecordEditor }
+import ./forms
+import ./inputs { NameField, SelectField, filled }
+
+pub view MachineForm(saved: Machine?, at_site: SiteId?) {
+  var name = saved?.name else ""
+  var site = at_site.map(it => Int(it))
+  var model = saved.map(machine => Int(machine.model))
+  var serial: Serial? = saved?.serial
+  var types = List<Int?>.filled(Station.all.size, none)
+  live id = saved?.id else MachineId(store.register.next_id)
+
+  fn change() -> Change? {
+    machine = Machine {
+      id: @id,
+      site: SiteId(try @site),
+      name: try filled(@name),
+      model: ModelId(try @model),
+      serial: @serial,
+    }
+
+    if saved is not none { return :save(:machine(machine)) }
+    :add_machine(machine, @types.filter_map(chosen => chosen.map(it => TypeId(it))))
+  }
+
+  <RecordEditor noun="machine" record={:machine(@id)} change={change()}>
+    <div class="fields">
+      <NameField label="Name" text={edit @name}/>
+      <SelectField
+        label="Site"
+        chosen={edit @site}
+        options={store.sites.map(it => (Int(it.id), it.name))}
+        if_none="Add a site first."
+      />
+      <SelectField
+        label="Model"
+        chosen={edit @model}
+        options={store.models.map(it => (Int(it.id), "{it.code} {it.name}"))}
+      />
+      <label>
+        "Serial number" <input inputmode="numeric" placeholder="Unknown" value={edit @serial}/>
+      </label>
+    </div>
+    if saved is none {
+      <h3>"Modules fitted today"</h3>
+      <div class="fields">
+        for i, station in Station.all key i {
+          <StationField station={station} chosen={edit @types[i]}/>
+        }
+      </div>
+    }
+  </RecordEditor>
+}
+
+view StationField(station: Station, edit chosen: Int?) {
+  <label>
+    {station.label}
+    <select aria-label={station.label} value={edit @chosen}>
+      <option value="">"Empty"</option>
+      for it in store.types if it.station == station {
+        <option value="{Int(it.id)}">"{it.code} {it.name}"</option>
+      }
+    </select>
+  </label>
+}
+
+pub view SerialButton(machine: Machine) {
+  <button
+    class="small"
+    aria-label="Enter serial number of {machine.name}"
+    on.click={forms.show(:serial(machine.id))}
+  >
+    "Enter serial number"
+  </button>
+}
+
+pub view SerialForm(id: MachineId) {
+  var serial: Serial? = none
+
+  fn change() -> Change? {
+    machine = try store.register.machines.get(id)
+    :save(:machine(Machine { ..machine, serial: try @serial }))
+  }
+
+  <Editor title="What does the nameplate say?" done="Serial number recorded" change={change()}>
+    <label>"Serial number" <input inputmode="numeric" required value={edit @serial}/></label>
+  </Editor>
+}

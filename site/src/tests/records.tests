@@ -1,0 +1,93 @@
+import test_tabs { css, open_tab }
+
+with test_tabs
+
+test "the nameplate decides whether the unsure work is due" {
+  (serial, toast, figures) = each(
+    ("1499", "Serial number recorded. Opens SB-2304.", "5 2 0 8"),
+    ("1500", "Serial number recorded. Closes SB-2304.", "4 1 0 6"),
+  )
+
+  tab = open_tab("/sites/1")
+  tab.click("Enter serial number of Line 2 wrapper")
+  tab.type("Serial number", serial)
+  tab.click("Save")
+  expect tab.is_visible(toast)
+  expect tab.texts(css(".stats dd")).join(" ") == figures
+}
+
+test "a serial number that's mistyped, or is another machine's, isn't saved" {
+  tab = open_tab("/machines/10")
+  tab.click("Edit machine")
+  tab.type("Serial number", each("16x0", "-5", "1240"))
+  tab.click("Save")
+  expect tab.is_visible("Edit Toffee wrapper")
+  tab.click("Cancel")
+  expect tab.has_text(css("hgroup"), "no. 1620") and tab.is_disabled("Undo")
+}
+
+test "a clear machine stops being clear when its serial number is erased" {
+  tab = open_tab("/machines/10")
+  tab.click("Edit machine")
+  tab.type("Serial number", "")
+  tab.click("Save")
+  expect tab.texts(css("h1")) == ["Toffee wrapper Check on site"]
+}
+
+test "a new customer's machine is judged as soon as it's added" {
+  tab = open_tab("/")
+  tab.click("Add customer")
+  tab.type("Name", "   ")
+  tab.click("Save")
+  expect tab.is_visible("Fill in the form first.")
+  tab.type("Name", "Brezel AG")
+  tab.click("Save")
+
+  tab.click("Add site")
+  tab.type(css("dialog select"), "Brezel AG")
+  tab.type("Name", "Ulm")
+  tab.click("Save")
+  tab.click("Plan a trip to Ulm")
+  expect tab.is_visible("No machines are recorded here yet.")
+
+  (sealing, badge) = each(("SJ-40 Rotary jaws", "1 open"), ("Empty", "No modules recorded"))
+  tab.click("Add machine")
+  tab.type("Name", "Pretzel bagger")
+  tab.type("Model", "VB 500 Bagger")
+  tab.type("Serial number", "1000")
+  tab.type("Sealing", sealing)
+  tab.click("Save")
+  expect tab.texts(css(".stop .machine")) == ["Pretzel bagger VB 500 · no. 1000 {badge}"]
+}
+
+test "a site with machines can't be deleted" {
+  tab = open_tab("/sites/4")
+  tab.click("Edit site")
+  tab.click("Delete")
+  tab.click("Yes, delete")
+  expect tab.is_visible("It can't be deleted while Toffee wrapper refers to it.")
+}
+
+test "a swap on a machine that another tab deleted is refused, and Undo brings the machine back" {
+  (one, other) = (open_tab("/machines/6"), open_tab("/machines/6"))
+  other.click("Record SB-2601 on Slice packer")
+  one.click("Edit machine")
+  one.click("Delete")
+  one.click("Yes, delete")
+  expect one.is_visible("That machine isn't in the register")
+
+  other.click("Record swap")
+  expect other.has_text(css("form .alert"), "changed or deleted")
+  one.click("Undo")
+  expect one.texts(css("h1")) == ["Slice packer 1 open"]
+}
+
+test "Back closes a half-filled form, which starts afresh next time" {
+  tab = open_tab("/")
+  tab.click("Plan a trip to Breda")
+  tab.click("Edit site")
+  tab.type("Name", "Bre")
+  tab.back()
+  tab.click("Add site")
+  expect tab.value("Name") == ""
+}
