@@ -22,6 +22,12 @@ main { overflow-wrap: anywhere }
 .banner { display: flex; flex-wrap: wrap; align-items: center; justify-content: space-between; gap: 0.5rem 1rem }
 .bulletin-line { display: flex; flex-wrap: wrap; align-items: baseline; gap: 0.1rem 0.6rem }
 
+.facts { display: flex; flex-wrap: wrap; gap: 0.8rem 2.5rem }
+.facts > div { display: block; margin: 0; padding: 0; border: none }
+.facts dt { font-size: 0.8rem; color: var(--muted-foreground) }
+.facts dd { margin: 0; font-weight: 600 }
+.facts .urgency { font-size: inherit }
+
 .urgency { font-size: 0.78rem; white-space: nowrap; color: var(--muted-foreground) }
 .urgency.danger { color: var(--due); font-weight: 600 }
 .urgency svg { display: inline; width: 1em; height: 1em; margin-inline-end: 0.25em; vertical-align: -0.12em }

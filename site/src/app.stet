@@ -1,5 +1,7 @@
 // Each screen has a file in screens/. The rules that they all go by are in rules/.
 import calls { CallError }
+import ./screens/bulletin
+import ./screens/bulletins
 import ./screens/machine
 import ./screens/sites
 import ./screens/trip

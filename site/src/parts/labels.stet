@@ -32,14 +32,22 @@ pub view SurveyBadges(survey: Survey) {
   </span>
 }
 
-pub view VerdictBadge(verdict: Verdict) {
-  match verdict {
-    :open => <span class="badge danger">"Open"</span>
-    :check_on_site => <span class="badge warning">"Check on site"</span>
-    :done => <span class="badge success">"Done"</span>
-    :exempt(_) => <span class="badge">"Doesn't apply"</span>
-  }
+// A verdict without its reason, in the order that they're listed.
+pub table Answer | label: Str      | tone: Literal {
+  open           | "Open"          | "danger"
+  check_on_site  | "Check on site" | "warning"
+  done           | "Done"          | "success"
+  exempt         | "Doesn't apply" | "muted"
 }
+
+pub table answer_for(verdict: Verdict) -> Answer {
+  :open          => :open
+  :check_on_site => :check_on_site
+  :done          => :done
+  :exempt(_)     => :exempt
+}
+
+pub view AnswerBadge(answer: Answer) { <span class="badge {answer.tone}">{answer.label}</span> }
 
 pub view UrgencyMark(urgency: Urgency) {
   <span class="urgency" class.danger={urgency == :safety}>

@@ -13,7 +13,7 @@ pub fn serials_of(bulletin: Bulletin) -> Text {
   if bulletin.serials.is_empty() { "All" } else { bulletin.serials.map(range_text).join(", ") }
 }
 
-fn range_text(range: SerialRange) -> Text {
+pub fn range_text(range: SerialRange) -> Text {
   last = range.last else return "{range.first} onward"
   if last == range.first { "{last}" } else { "{range.first}–{last}" }
 }

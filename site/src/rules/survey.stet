@@ -48,3 +48,14 @@ pub fn Survey.condition_at(self, station: Station) -> Condition {
   if verdicts.has(:check_on_site) { return :check_on_site }
   if module.modifications.is_empty() { :plain } else { :modified }
 }
+
+// How one bulletin stands on one machine.
+pub data Case { machine: Machine, build: Build, verdict: Verdict }
+
+pub fn cases_of(bulletin: Bulletin, surveys: [Survey]) -> List<Case> {
+  surveys.map(survey => Case {
+    machine: survey.machine,
+    build: survey.build,
+    verdict: judge(bulletin, survey.build),
+  })
+}

@@ -6,7 +6,9 @@ import ../forms/forms
 import ../forms/machines { SerialButton }
 import ../forms/work { RecordButton }
 import ../parts/drawing { Diagram }
-import ../parts/labels { BulletinLine, NotFound, SurveyBadges, VerdictBadge, model_and_serial }
+import ../parts/labels {
+  AnswerBadge, BulletinLine, NotFound, SurveyBadges, answer_for, model_and_serial,
+}
 import ../parts/timeline { Timeline }
 import ../parts/wording
 import ../rules/catalog { Station }
@@ -91,7 +93,7 @@ view FindingRow(survey: Survey, finding: Finding) {
       <BulletinLine bulletin={finding.bulletin}/>
       <small>{wording.explain(finding.bulletin, survey.build, finding.verdict)}</small>
     </div>
-    <VerdictBadge verdict={finding.verdict}/>
+    <AnswerBadge answer={answer_for(finding.verdict)}/>
     if finding.verdict.is_outstanding() {
       <RecordButton machine={survey.machine} bulletin={finding.bulletin}/>
     }
