@@ -42,7 +42,8 @@ dialog.editor { width: min(36rem, 100vw - 1.5rem); max-width: none; max-height: 
 
 /* A combobox goes in one of these. Directly in a form, its list would add a gap while it's open. */
 .picker { display: grid }
-.picker > label, .picker > small { margin-block: 0.35rem }
+.picker > label { margin-block-end: 0.375rem }
+.picker > small { margin-block-start: 0.375rem }
 
 @media print {
   main button:not(th *), .tools { display: none }

@@ -6,8 +6,8 @@ import ../rules/links { Ref }
 import ../store
 import ./forms
 
-// `change` is none until the fields are complete, and `done` is what the toast says afterward. The
-// change is dated today unless there's a `day`.
+// `change` is none until the fields are complete, and `hint` may say what they lack. `done` is what
+// the toast says afterward. The change is dated today unless there's a `day`.
 pub view Editor(
   title: Str,
   change: Change?,
@@ -15,13 +15,14 @@ pub view Editor(
   submit: Str = "Save",
   day: time.Date? = none,
   deletes: Ref? = none,
+  hint: Str? = none,
   children: view(),
 ) {
   var problem = ""
 
   fn save() {
     wanted = change else {
-      @problem = "Fill in the form first."
+      @problem = hint else "Fill in the form first."
       return
     }
 
@@ -72,12 +73,19 @@ pub view Editor(
 }
 
 // Adds `record` if it isn't in the register yet, and otherwise edits or deletes it.
-pub view RecordEditor(noun: Str, record: Ref, change: Change?, children: view()) {
+pub view RecordEditor(
+  noun: Str,
+  record: Ref,
+  change: Change?,
+  hint: Str? = none,
+  children: view(),
+) {
   live name = record.name_in(store.register)
 
   <Editor
     title={@name.map(it => "Edit {it}") else "New {noun}"}
     change={change}
+    hint={hint}
     done="Saved the {noun}"
     deletes={@name.map(_ => record)}
   >

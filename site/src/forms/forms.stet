@@ -1,8 +1,10 @@
 // Which form is open. There's at most one, and any screen can ask for it.
 import router
+import ../rules/bulletin { Bulletin }
 import ../rules/catalog { Station }
 import ../rules/ids { BulletinId, MachineId, ModuleId, SiteId, TypeId }
 import ../rules/register { Customer, Machine, Site }
+import ./bulletin_form { BulletinForm }
 import ./customers { CustomerForm, SiteForm }
 import ./machines { MachineForm, SerialForm }
 import ./swap { SwapForm }
@@ -16,6 +18,7 @@ pub type Form =
   | customer(Customer?)
   | site(Site?)
   | machine(Machine?, SiteId?)
+  | bulletin(Bulletin?)
 
 var open: Form? = none
 
@@ -42,5 +45,6 @@ pub view OpenForm() {
     :customer(saved) => <CustomerForm key={saved?.id} saved={saved}/>
     :site(saved) => <SiteForm key={saved?.id} saved={saved}/>
     :machine(saved, site) => <MachineForm key={saved?.id} saved={saved} at_site={site}/>
+    :bulletin(saved) => <BulletinForm key={saved?.id} saved={saved}/>
   }
 }

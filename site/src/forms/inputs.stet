@@ -1,5 +1,8 @@
 // The fields that several forms use.
+import page
+import text_search
 import unicode
+import widgets/combobox { MultiSelect, Option }
 
 // The text without the spaces round it, or none if that leaves nothing.
 pub fn filled(text: Str) -> Text? {
@@ -27,3 +30,25 @@ pub view SelectField(
     if options.is_empty() { <small>{if_none}</small> }
   </label>
 }
+
+// Chooses any number of records. `if_empty` says what it means to choose none.
+pub view ChipsField(label: Str, if_empty: Str, edit chosen: List<Int>, options: [(Int, Text)]) {
+  var search = ""
+  var field_id = page.uuid()
+  live chips = options.filter(((id, _)) => @chosen.has(id))
+  live matches = options.filter(((_, name)) => text_search.contains(name, @search))
+
+  <div class="picker">
+    <label for="chips-{@field_id}">{label}</label>
+    <MultiSelect
+      id="chips-{@field_id}"
+      placeholder={if @chips.is_empty() { if_empty }}
+      chosen={@chips.map(to_option)}
+      options={@matches.map(to_option)}
+      on.search={@search = value}
+      on.change={@chosen = value.filter_map(option => option.value.to_int())}
+    />
+  </div>
+}
+
+fn to_option(choice: (Int, Text)) -> Option { Option { value: "{choice.0}", label: choice.1 } }

@@ -1,8 +1,8 @@
 // A line of serial numbers, with a bulletin's ranges shaded and a pin for each machine.
 import ../rules/bulletin { Serial, SerialRange }
+import ../rules/serial_text
 import ../rules/survey { Case }
 import ./labels { answer_for }
-import ./wording
 
 // Neighboring pins take turns at this many heights, so that they don't hide each other.
 const pin_heights = 3
@@ -46,7 +46,7 @@ view Band(range: SerialRange, scale: Scale) {
   live right = range.last.map(last => scale.place(last)) else 100.0
 
   <div class="range" style.left="{@left}%" style.width="{@right - @left}%">
-    <span>{wording.range_text(range)}</span>
+    <span>{serial_text.write([range])}</span>
   </div>
 }
 

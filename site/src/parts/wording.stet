@@ -1,8 +1,9 @@
 // Puts what the rules have worked out into an engineer's words.
 import locale
-import ../rules/bulletin { Bulletin, SerialRange }
+import ../rules/bulletin { Bulletin }
 import ../rules/ids { TypeId }
 import ../rules/inventory { Module }
+import ../rules/serial_text
 import ../rules/verdict { Build, Verdict }
 import ../store
 
@@ -10,12 +11,7 @@ pub fn type_code(id: TypeId) -> Text { store.register.types[id].code }
 pub fn type_name(id: TypeId) -> Text { "{type_code(id)} {store.register.types[id].name}" }
 
 pub fn serials_of(bulletin: Bulletin) -> Text {
-  if bulletin.serials.is_empty() { "All" } else { bulletin.serials.map(range_text).join(", ") }
-}
-
-pub fn range_text(range: SerialRange) -> Text {
-  last = range.last else return "{range.first} onward"
-  if last == range.first { "{last}" } else { "{range.first}–{last}" }
+  if bulletin.serials.is_empty() { "All" } else { serial_text.write(bulletin.serials) }
 }
 
 pub fn models_of(bulletin: Bulletin) -> Text {

@@ -1,6 +1,8 @@
 // One bulletin: what it prescribes, and how it stands on each machine.
 import fields
+import icons { Icon }
 import extra/data_table { DataTable }
+import ../forms/forms
 import ../parts/labels { Answer, AnswerBadge, NotFound, UrgencyMark, answer_for }
 import ../parts/serial_ruler { SerialRuler }
 import ../parts/wording
@@ -28,6 +30,9 @@ view Notice(bulletin: Bulletin) {
       <h1>"{bulletin.number}: {bulletin.title}"</h1>
       <p>{bulletin.details}</p>
     </hgroup>
+    <button on.click={forms.show(:bulletin(bulletin))}>
+      <Icon name={icons.pencil}/>"Edit bulletin"
+    </button>
   </header>
   if bulletin.is_withdrawn {
     <p class="alert">"The factory has withdrawn this bulletin, so it applies to no machine."</p>

@@ -1,6 +1,8 @@
 // Every bulletin, and how far it has been carried out.
 import fields
+import icons { Icon }
 import extra/data_table { DataTable }
+import ../forms/forms
 import ../parts/labels { UrgencyMark }
 import ../parts/wording
 import ../rules/bulletin { Bulletin, Urgency }
@@ -53,6 +55,7 @@ view Bulletins() at "/bulletins" in Shell {
     <hgroup>
       <h1>"Bulletins"</h1><p>"The factory's notices, and how many machines each one concerns."</p>
     </hgroup>
+    <button on.click={forms.show(:bulletin(none))}><Icon name={icons.plus}/>"Add bulletin"</button>
   </header>
   <DataTable table={@table} label="Bulletins" empty="There are no bulletins yet.">
     view cell(row, field) {

@@ -1,4 +1,4 @@
-import test_tabs { css, open_tab }
+import test_tabs { css, open_tab, role }
 
 with test_tabs
 
@@ -36,4 +36,54 @@ test "the ruler's shading covers just the pins that are in range" {
   shaded =
     pins.filter(pin => band.x <= tab.bounding_box(css(".pin", text: pin)).x <= band.x + band.width)
   expect shaded == ["1240", "1388", "1410"]
+}
+
+test "a new bulletin opens on the machines that match, and shares their swap's kit" {
+  tab = open_tab("/bulletins")
+  tab.click("Add bulletin")
+  tab.type(role(:field, "Number"), "SB-2701")
+  tab.type(role(:field, "Title"), "Jaws crack")
+  tab.type("Module to work on", "SJ-40 Rotary jaws")
+  tab.type("What to do", "Swap it for SJ-45")
+  tab.type("Serial numbers", "1700-1200")
+  tab.click("Save")
+  expect tab.is_visible("The serial numbers can't be read.")
+
+  tab.type("Serial numbers", "1200-1700")
+  expect tab.is_visible("This would be open on 3 machines, with 1 more to check on site.")
+  tab.type("Not with any of", "touch")
+  tab.click("PC-7 Touch control")
+  expect tab.is_visible("This would be open on 2 machines, with 1 more to check on site.")
+  tab.type("Kits", "4501")
+  tab.click("K-4501 Long-dwell jaw conversion")
+  tab.click("Save")
+
+  tab.visit("/sites/1")
+  expect tab.is_visible("Takes K-4501 + K-4510, counted once for 3 bulletins.")
+  expect tab.texts(css("#kits tbody tr"))[1] == "K-4501 Long-dwell jaw conversion 2 1 0 3"
+}
+
+test "saving a bulletin untouched keeps every condition" {
+  tab = open_tab("/bulletins/{each(1..=5)}")
+  before = tab.texts(css("hgroup, .facts"))
+  tab.click("Edit bulletin")
+  tab.click("Save")
+  expect tab.is_visible("Saved the bulletin.") and tab.texts(css("hgroup, .facts")) == before
+}
+
+test "choosing another module forgets the replacement for the last one" {
+  tab = open_tab("/bulletins/1")
+  tab.click("Edit bulletin")
+  tab.type("Module to work on", "DR-1 Line shaft")
+  tab.click("Save")
+  expect tab.texts(css(".facts dd"))[1] == "Modify DR-1"
+}
+
+test "a withdrawn bulletin leaves its machines clear" {
+  tab = open_tab("/bulletins/5")
+  tab.click("Edit bulletin")
+  tab.click("Withdrawn by the factory")
+  tab.click("Save")
+  tab.click("Slice packer")
+  expect tab.texts(css("h1")) == ["Slice packer Clear"]
 }

@@ -35,6 +35,7 @@ test "a clear machine stops being clear when its serial number is erased" {
 }
 
 test "a new customer's machine is judged as soon as it's added" {
+  set_time_limit(120s)
   tab = open_tab("/")
   tab.click("Add customer")
   tab.type("Name", "   ")

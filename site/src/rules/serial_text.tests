@@ -1,0 +1,11 @@
+test "ranges read back as they were written" (ranges: List<SerialRange>) {
+  expect read(write(ranges)) == ranges
+}
+
+test "ranges can be typed with hyphens, semicolons and spaces" {
+  expect read(" 10 - 19;25, 30-").map(ranges => write(ranges)) == "10–19, 25, 30 onward"
+}
+
+test "text that could mean something else is refused" {
+  expect read(each("20-10", "-20", "1,000-1,499", "1.000", "10 20", "1-2-3", "10;", "all")) is none
+}
