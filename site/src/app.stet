@@ -2,6 +2,7 @@
 import calls { CallError }
 import ./screens/bulletin
 import ./screens/bulletins
+import ./screens/catalog_screen
 import ./screens/machine
 import ./screens/sites
 import ./screens/trip

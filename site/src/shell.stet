@@ -16,6 +16,9 @@ pub view Shell(children: view()) {
         <a href="/bulletins" aria-current={current("bulletins")}>
           <Icon name={icons.file_text}/>"Bulletins"
         </a>
+        <a href="/catalog" aria-current={current("catalog")}>
+          <Icon name={icons.book_open}/>"Catalog"
+        </a>
       </nav>
       <div class="row tools">
         <button

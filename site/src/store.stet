@@ -41,6 +41,7 @@ pub live machines = in_order(@register.machines.values(), it => it.name)
 pub live models = in_order(@register.models.values(), it => it.code)
 pub live types = in_order(@register.types.values(), it => it.code)
 pub live kits = in_order(@register.kits.values(), it => it.number)
+pub live parts = in_order(@register.parts.values(), it => it.number)
 pub live surveys = @machines.map(machine => survey_of(@register, machine))
 
 fn in_order<T: Copy + Owned>(take items: List<T>, text_of: fn(T) -> Text) -> List<T> {

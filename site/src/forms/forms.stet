@@ -1,10 +1,11 @@
 // Which form is open. There's at most one, and any screen can ask for it.
 import router
 import ../rules/bulletin { Bulletin }
-import ../rules/catalog { Station }
+import ../rules/catalog { Kit, Model, ModuleType, Part, Station }
 import ../rules/ids { BulletinId, MachineId, ModuleId, SiteId, TypeId }
 import ../rules/register { Customer, Machine, Site }
 import ./bulletin_form { BulletinForm }
+import ./catalog_forms { KitForm, ModelForm, PartForm, TypeForm }
 import ./customers { CustomerForm, SiteForm }
 import ./machines { MachineForm, SerialForm }
 import ./swap { SwapForm }
@@ -19,6 +20,10 @@ pub type Form =
   | site(Site?)
   | machine(Machine?, SiteId?)
   | bulletin(Bulletin?)
+  | model(Model?)
+  | module_type(ModuleType?)
+  | part(Part?)
+  | kit(Kit?)
 
 var open: Form? = none
 
@@ -46,5 +51,9 @@ pub view OpenForm() {
     :site(saved) => <SiteForm key={saved?.id} saved={saved}/>
     :machine(saved, site) => <MachineForm key={saved?.id} saved={saved} at_site={site}/>
     :bulletin(saved) => <BulletinForm key={saved?.id} saved={saved}/>
+    :model(saved) => <ModelForm key={saved?.id} saved={saved}/>
+    :module_type(saved) => <TypeForm key={saved?.id} saved={saved}/>
+    :part(saved) => <PartForm key={saved?.id} saved={saved}/>
+    :kit(saved) => <KitForm key={saved?.id} saved={saved}/>
   }
 }
