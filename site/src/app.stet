@@ -4,6 +4,8 @@ import ./screens/bulletin
 import ./screens/bulletins
 import ./screens/catalog_screen
 import ./screens/machine
+import ./screens/module
+import ./screens/modules
 import ./screens/sites
 import ./screens/trip
 import ./shell { Shell }

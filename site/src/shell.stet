@@ -13,6 +13,7 @@ pub view Shell(children: view()) {
       <a class="brand" href="/"><Icon name={icons.wrench}/>"Retrofit Register"</a>
       <nav>
         <a href="/" aria-current={current("sites")}><Icon name={icons.map_pin}/>"Sites"</a>
+        <a href="/modules" aria-current={current("modules")}><Icon name={icons.boxes}/>"Modules"</a>
         <a href="/bulletins" aria-current={current("bulletins")}>
           <Icon name={icons.file_text}/>"Bulletins"
         </a>

@@ -3,11 +3,13 @@ import router
 import ../rules/bulletin { Bulletin }
 import ../rules/catalog { Kit, Model, ModuleType, Part, Station }
 import ../rules/ids { BulletinId, MachineId, ModuleId, SiteId, TypeId }
+import ../rules/inventory { Module }
 import ../rules/register { Customer, Machine, Site }
 import ./bulletin_form { BulletinForm }
 import ./catalog_forms { KitForm, ModelForm, PartForm, TypeForm }
 import ./customers { CustomerForm, SiteForm }
 import ./machines { MachineForm, SerialForm }
+import ./module_forms { ScrapForm, SpareForm, StrikeOutForm }
 import ./swap { SwapForm }
 import ./work { ModificationForm }
 
@@ -15,6 +17,9 @@ import ./work { ModificationForm }
 pub type Form =
   | swap(MachineId, Station, suggested: TypeId?)
   | modification(ModuleId, BulletinId)
+  | strike_out(ModuleId, BulletinId)
+  | spare
+  | scrap(Module)
   | serial(MachineId)
   | customer(Customer?)
   | site(Site?)
@@ -46,6 +51,9 @@ pub view OpenForm() {
       suggested={suggested}
     />
     :modification(module, bulletin) => <ModificationForm module={module} bulletin={bulletin}/>
+    :strike_out(module, bulletin) => <StrikeOutForm module={module} bulletin={bulletin}/>
+    :spare => <SpareForm/>
+    :scrap(module) => <ScrapForm module={module}/>
     :serial(id) => <SerialForm id={id}/>
     :customer(saved) => <CustomerForm key={saved?.id} saved={saved}/>
     :site(saved) => <SiteForm key={saved?.id} saved={saved}/>

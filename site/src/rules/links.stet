@@ -34,6 +34,10 @@ pub fn Ref.name_in(self, register: Register) -> Text? {
 
 // A record that refers to this one, and so stops it from being deleted.
 pub fn Ref.user_in(self, register: Register) -> Ref? {
+  if self is :module(id) and register.inventory.modules.get(id)?.machine is some(machine) {
+    return :machine(machine)
+  }
+
   links(register).first_where(link => link.needs.has(self))?.owner
 }
 

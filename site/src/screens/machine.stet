@@ -129,12 +129,29 @@ view FittedModules(survey: Survey) {
     data_table.column("fitted", "Type"),
     data_table.column("tag", "Module"),
     data_table.column("modifications", "Modifications"),
+    data_table.actions_column("Swap", width: 80),
   ]
   live rows = Station.all.map(station => row_for(survey, station))
   live table = data_table.table(@rows, row => row.label, @columns)
 
   <section>
     <h2>"Fitted today"</h2>
-    <data_table.Table table={@table} label="Fitted modules"/>
+    <data_table.Table table={@table} label="Fitted modules">
+      view cell(row, field) {
+        if field == "tag" and row.module is some(id) {
+          <a class="code" href="/modules/{id}">{row.tag}</a>
+        } else if field == "actions" {
+          <button
+            class="small ghost"
+            aria-label="Swap {row.label}"
+            on.click={forms.show(:swap(survey.machine.id, row.station, none))}
+          >
+            "Swap"
+          </button>
+        } else {
+          {@table.cell_text(row, field)}
+        }
+      }
+    </data_table.Table>
   </section>
 }

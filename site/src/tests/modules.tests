@@ -1,0 +1,60 @@
+import test_tabs { css, open_tab }
+
+with test_tabs
+
+test "a spare that's modified in the workshop opens nothing when it's fitted" {
+  tab = open_tab("/modules")
+  tab.click("Add a spare")
+  tab.type("Module type", "SJ-45 Long-dwell jaws")
+  tab.click("Add")
+  tab.click("M-0113")
+  tab.click("Record SB-2502")
+  tab.click("Record modification")
+
+  tab.visit("/machines/1")
+  tab.click("Sealing: SJ-40, work due")
+  tab.click("One from the store or another machine")
+  tab.type("Used module", "0113")
+  tab.click("M-0113 · SJ-45 with SB-2502 · In the store")
+  tab.click("Record swap")
+  expect tab.is_visible("Swap recorded. Closes SB-2304. Closes SB-2411.")
+
+  tab.click("M-0113")
+  expect tab.texts(css(".timeline li > span:not(.badges)")) == [
+    "Fitted SJ-45 (M-0113) to Line 1 wrapper at Kempten. SJ-40 (M-0004) went to the store.",
+    "Modified SJ-45 (M-0113) as SB-2502 prescribes.",
+    "Booked SJ-45 (M-0113) into the store.",
+  ]
+}
+
+test "the list says where each module is" {
+  expect open_tab("/modules").texts(css("tbody tr"))[..2] == [
+    "M-0112 PC-7 Touch control Control In the store",
+    "M-0111 SJ-45 Long-dwell jaws Sealing Butter wrapper at Wangen SB-2502",
+  ]
+}
+
+test "striking out a modification opens its bulletin again" {
+  tab = open_tab("/modules/111")
+  tab.click("Strike out SB-2502")
+  tab.click("Strike it out")
+  expect tab.is_visible("Modification struck out. Opens SB-2502.")
+}
+
+test "a spare can be scrapped, unless another tab has fitted it meanwhile" {
+  tab = open_tab("/modules/112")
+  tab.click("Scrap")
+  is_fitted = each(false, true)
+  if is_fitted {
+    other = open_tab("/machines/6")
+    other.click("Control: PC-5, work due")
+    other.click("One from the store or another machine")
+    other.type("Used module", "0112")
+    other.click("M-0112 · PC-7 · In the store")
+    other.click("Record swap")
+  }
+
+  tab.click("Scrap it")
+  expect tab.is_visible("That module isn't in the register") == not is_fitted
+  expect tab.is_visible("It can't be deleted while Slice packer refers to it.") == is_fitted
+}
