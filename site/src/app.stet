@@ -1,5 +1,6 @@
 // Each screen has a file in screens/. The rules that they all go by are in rules/.
 import calls { CallError }
+import widgets/dialog
 import ./screens/bulletin
 import ./screens/bulletins
 import ./screens/catalog_screen
@@ -9,6 +10,10 @@ import ./screens/modules
 import ./screens/sites
 import ./screens/trip
 import ./shell { Shell }
+import ./store
+
+// The whole register is never replaced without a yes.
+claim before store.replace_all(_, _) { dialog.confirm returned true }
 
 view Missing(error: CallError) at else in Shell {
   <title>"Not found · Retrofit Register"</title>

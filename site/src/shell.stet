@@ -4,6 +4,7 @@ import router
 import widgets/dialog
 import widgets/toasts
 import widgets/tooltips
+import ./backup { BackupMenu, StorageWarnings }
 import ./forms/forms { OpenForm }
 import ./store
 
@@ -40,9 +41,13 @@ pub view Shell(children: view()) {
         >
           <Icon name={icons.redo_2}/>
         </button>
+        <BackupMenu/>
       </div>
     </header>
-    <main class="flow">children()</main>
+    <main class="flow">
+      <StorageWarnings/>
+      children()
+    </main>
     <OpenForm/>
     <dialog.ConfirmDialog/>
     <toasts.ToastList/>

@@ -12,14 +12,17 @@ import ./rules/register { Register }
 import ./rules/survey { Survey, survey_of }
 import ./sample/sample { sample_register }
 
-const first_register = sample_register()
+const storage_key = "register"
+
+pub const first_register = sample_register()
 
 // The area `:unsent` is the one that outlasts a crash of the browser.
 live saved = storage.slot(
-  "register",
+  storage_key,
   first_register,
   from_text: read_register,
   area: :unsent,
+  shows_notice: false,
   on.outside_change: @steps.clear(),
 )
 
@@ -34,6 +37,8 @@ pub live can_undo = @steps.can_undo()
 pub live can_redo = @steps.can_redo()
 
 pub live register = @saved.value
+pub live is_unreadable = @saved.is_unreadable
+pub live has_save_failed = @saved.has_failed
 
 pub live customers = in_order(@register.customers.values(), it => it.name)
 pub live sites = in_order(@register.sites.values(), it => it.name)
@@ -53,6 +58,8 @@ pub fn read_register(text: Str) -> Register? {
   loaded = try json.try_decode<Register>(text)
   if is_sound(loaded) { loaded } else { none }
 }
+
+pub fn saved_text() -> Text { Storage.get(:unsent, storage_key) else "" }
 
 pub fn today() -> time.Date {
   locale.local_date(Clock.now()) else panic("the device has no date")
@@ -75,6 +82,12 @@ pub fn commit(change: Change, label: Str, day: time.Date) {
 fn effects_of(entries: [Entry]) -> Text {
   entry = entries.first() else return ""
   entry.shifts.map(shift => " {shift.label()}.").join("")
+}
+
+pub fn replace_all(replacement: Register, label: Str) {
+  remember(@register, label)
+  @saved.set(replacement)
+  toasts.show("{label}.", kind: :success)
 }
 
 fn remember(before: Register, label: Str) {

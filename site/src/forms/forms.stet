@@ -1,5 +1,6 @@
 // Which form is open. There's at most one, and any screen can ask for it.
 import router
+import ../backup { RestoreForm }
 import ../rules/bulletin { Bulletin }
 import ../rules/catalog { Kit, Model, ModuleType, Part, Station }
 import ../rules/ids { BulletinId, MachineId, ModuleId, SiteId, TypeId }
@@ -29,6 +30,7 @@ pub type Form =
   | module_type(ModuleType?)
   | part(Part?)
   | kit(Kit?)
+  | restore
 
 var open: Form? = none
 
@@ -63,5 +65,6 @@ pub view OpenForm() {
     :module_type(saved) => <TypeForm key={saved?.id} saved={saved}/>
     :part(saved) => <PartForm key={saved?.id} saved={saved}/>
     :kit(saved) => <KitForm key={saved?.id} saved={saved}/>
+    :restore => <RestoreForm/>
   }
 }

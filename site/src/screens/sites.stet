@@ -1,5 +1,6 @@
 // The first screen: every customer's sites, and how each machine stands.
 import icons { Icon }
+import ../backup { SampleNote }
 import ../forms/forms
 import ../parts/drawing { Thumbnail }
 import ../parts/labels { SurveyBadges, model_and_serial }
@@ -18,9 +19,12 @@ view Sites() at "/" in Shell {
     </hgroup>
     <button on.click={forms.show(:site(none))}><Icon name={icons.plus}/>"Add site"</button>
   </header>
+  <SampleNote/>
   <Totals/>
   if store.sites.is_empty() {
-    <p class="empty">"There are no sites yet. Add a customer, and then its first site."</p>
+    <p class="empty">
+      "There are no sites yet. Add a customer below, and then its first site. Its machines will need models and module types from the catalog."
+    </p>
   }
   <div class="sites">
     for customer in store.customers {

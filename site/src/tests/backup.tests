@@ -1,0 +1,74 @@
+import test_tabs { css, open_tab }
+
+with test_tabs
+
+test "a backup brings back recorded work after the register has been emptied" {
+  tab = open_tab("/sites/2")
+  tab.click("Record SB-2601 on Slice packer")
+  tab.click("Record swap")
+  tab.click("Backup")
+  tab.click("Download a backup")
+  tab.click("Sites")
+  tab.click("Backup")
+  tab.click("Start an empty register")
+  tab.click("Replace")
+  expect tab.texts(css(".stats dd")) == ["0", "0", "0", "0", "0"]
+
+  tab.add_file("backup.json", "application/json", tab.downloads()[0].body)
+  tab.click("Backup")
+  tab.click("Restore a backup")
+  tab.drop_files(css(".drop-zone"), ["backup.json"])
+  expect tab.is_visible("It has 0 machines now, and would have 11.")
+  tab.click("Replace")
+  tab.reload()
+  expect tab.texts(css(".stats dd")) == ["11", "5", "3", "2", "5"]
+}
+
+test "emptying the register can be declined, or undone" {
+  tab = open_tab("/")
+  tab.click("Start your own register")
+  tab.click("Cancel")
+  expect tab.count(css(".site")) == 4
+  tab.click("Start your own register")
+  tab.click("Replace")
+  for (screen, things) in [
+    ("Modules", "modules"), ("Bulletins", "bulletins"), ("Catalog", "kits"),
+  ] {
+    tab.click(screen)
+    expect tab.is_visible("There are no {things} yet.")
+  }
+
+  tab.click("Undo")
+  tab.click("Sites")
+  expect tab.count(css(".site")) == 4
+}
+
+test "a file that isn't a whole register is refused" {
+  orphan = `{"inventory":{"modules":[],"last_id":0},"next_id":9,"sites":[[1,{"id":1,"customer":2,"name":"Ulm"}]]}`
+  text = each("", "\{}", "not JSON", orphan)
+  tab = open_tab("/")
+  tab.add_file("other.json", "application/json", text.bytes)
+  tab.click("Backup")
+  tab.click("Restore a backup")
+  tab.drop_files(css(".drop-zone"), ["other.json"])
+  expect tab.has_text(css("dialog .alert"), "nothing was changed") and tab.count(css(".site")) == 4
+}
+
+test "saved text that can't be read is reported, and can be rescued" {
+  tab = open_tab("/")
+  tab.store(:unsent, "register", "damaged")
+  tab.reload()
+  tab.click("Download what was saved")
+  expect tab.downloads()[0].text() == "damaged"
+}
+
+test "a change that the browser couldn't save is reported, and is still in a backup" {
+  tab = open_tab("/machines/6")
+  tab.set_storage_full(true)
+  tab.click("Record SB-2601 on Slice packer")
+  tab.click("Record swap")
+  expect tab.has_text(css("main > .alert"), "couldn't save the latest change")
+  tab.click("Backup")
+  tab.click("Download a backup")
+  expect tab.downloads()[0].text().contains("Fitted PC-7 (M-0113) to Slice packer")
+}
