@@ -13,3 +13,16 @@ test "the first screen shows how each of the sample's machines stands" {
     "Powder bagger VB 500 · no. 1410 1 open",
   ]
 }
+
+test "the search finds a machine by its serial number, and the keys undo and redo" {
+  tab = open_tab("/")
+  tab.press("ctrl+k")
+  tab.type(css("dialog input"), "3022")
+  tab.press("enter")
+  tab.click("Record SB-2601 on Slice packer")
+  tab.click("Record swap")
+  tab.press("ctrl+z")
+  expect tab.texts(css("h1")) == ["Slice packer 1 open"]
+  tab.press("ctrl+shift+z")
+  expect tab.texts(css("h1")) == ["Slice packer Clear"]
+}

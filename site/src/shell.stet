@@ -2,14 +2,21 @@
 import icons { Icon }
 import router
 import widgets/dialog
+import widgets/shortcuts
 import widgets/toasts
 import widgets/tooltips
 import ./backup { BackupMenu, StorageWarnings }
+import ./commands { Search }
 import ./forms/forms { OpenForm }
 import ./store
 
 pub view Shell(children: view()) {
-  <div class="shell">
+  var listener = shortcuts.Listener()
+
+  <div
+    class="shell"
+    on.keydown={if @listener.press(event, commands.keys) is some(id) { commands.run(id) }}
+  >
     <header class="dark">
       <a class="brand" href="/"><Icon name={icons.wrench}/>"Retrofit Register"</a>
       <nav>
@@ -22,33 +29,14 @@ pub view Shell(children: view()) {
           <Icon name={icons.book_open}/>"Catalog"
         </a>
       </nav>
-      <div class="row tools">
-        <button
-          class="ghost icon"
-          aria-label="Undo"
-          data-tip="Undo"
-          disabled={not store.can_undo}
-          on.click={store.undo_change()}
-        >
-          <Icon name={icons.undo_2}/>
-        </button>
-        <button
-          class="ghost icon"
-          aria-label="Redo"
-          data-tip="Redo"
-          disabled={not store.can_redo}
-          on.click={store.redo_change()}
-        >
-          <Icon name={icons.redo_2}/>
-        </button>
-        <BackupMenu/>
-      </div>
+      <Tools/>
     </header>
     <main class="flow">
       <StorageWarnings/>
       children()
     </main>
     <OpenForm/>
+    <Search/>
     <dialog.ConfirmDialog/>
     <toasts.ToastList/>
     <tooltips.Tooltips/>
@@ -56,5 +44,38 @@ pub view Shell(children: view()) {
 }
 
 fn current(section: Str) -> Literal? {
-  if (router.segments().first() else "sites") == section { "page" } else { none }
+  shown = router.segments().first() else "sites"
+  if shown == section or (shown == "machines" and section == "sites") { "page" } else { none }
+}
+
+view Tools() {
+  <div class="row tools">
+    <button
+      class="ghost icon"
+      aria-label="Find"
+      data-tip="Find a site, a machine or a bulletin"
+      on.click={commands.run(:search)}
+    >
+      <Icon name={icons.search}/>
+    </button>
+    <button
+      class="ghost icon"
+      aria-label="Undo"
+      data-tip="Undo"
+      disabled={not store.can_undo}
+      on.click={store.undo_change()}
+    >
+      <Icon name={icons.undo_2}/>
+    </button>
+    <button
+      class="ghost icon"
+      aria-label="Redo"
+      data-tip="Redo"
+      disabled={not store.can_redo}
+      on.click={store.redo_change()}
+    >
+      <Icon name={icons.redo_2}/>
+    </button>
+    <BackupMenu/>
+  </div>
 }
