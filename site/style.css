@@ -20,6 +20,9 @@ main { overflow-wrap: anywhere }
 .badges { display: inline-flex; flex-wrap: wrap; gap: 0.3rem; vertical-align: middle; letter-spacing: 0 }
 .code { font-family: var(--font-code); font-size: 0.92em; font-weight: 600; white-space: nowrap }
 .banner { display: flex; flex-wrap: wrap; align-items: center; justify-content: space-between; gap: 0.5rem 1rem }
+.banner button { background: var(--card); border-color: var(--border) }
+.list small { white-space: normal }
+.stats { margin-block: 1.5rem }
 .bulletin-line { display: flex; flex-wrap: wrap; align-items: baseline; gap: 0.1rem 0.6rem }
 
 .facts { display: flex; flex-wrap: wrap; gap: 0.8rem 2.5rem }
@@ -45,6 +48,12 @@ dialog.editor { width: min(36rem, 100vw - 1.5rem); max-width: none; max-height: 
 .picker > label { margin-block-end: 0.375rem }
 .picker > small { margin-block-start: 0.375rem }
 
+@media screen and (max-width: 40rem) {
+  .stats { display: flex; flex-wrap: wrap; gap: 0.75rem }
+  .stats > div { display: grid; flex: 1; align-content: space-between; min-width: 3.5rem }
+  .stats dt { font-size: 0.75rem }
+}
+
 @media print {
-  main button:not(th *), .tools { display: none }
+  main button:not(th *), .shell > header { display: none }
 }

@@ -19,8 +19,7 @@
 .is-vacant path { stroke-dasharray: 3 7; opacity: 0.6 }
 
 figure { margin-inline: 0 }
-.scroller { overflow-x: auto }
-.diagram { min-width: 38rem; max-width: 60rem; margin-inline: auto }
+.diagram { max-width: 60rem; margin-inline: auto }
 [role="button"] { cursor: pointer }
 [role="button"]:is(:hover, :focus-visible) { stroke-width: 4 }
 text { text-anchor: middle; font-size: 13px; fill: var(--muted-foreground) }
@@ -42,4 +41,7 @@ figcaption { --gap: 0.4rem 1.1rem; font-size: 0.8rem; color: var(--muted-foregro
 
 @media (max-width: 40rem) {
   .thumbnail { width: 5.5rem }
+  .diagram { stroke-width: 3 }
+  text:not(.type) { display: none }
+  .type { font-size: 28px }
 }

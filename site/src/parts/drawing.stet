@@ -83,14 +83,12 @@ table sign_of(condition: Condition) -> Str {
 
 pub view Diagram(survey: Survey, on.pick: Station) {
   <figure class="card">
-    <div class="scroller">
-      <svg class="drawing diagram" viewBox="0 16 960 328" role="group" aria-label="Stations">
-        <Frame/>
-        for station in Station.all {
-          <LabeledStation survey={survey} station={station} on.pick={on.pick(station)}/>
-        }
-      </svg>
-    </div>
+    <svg class="drawing diagram" viewBox="0 16 960 328" role="group" aria-label="Stations">
+      <Frame/>
+      for station in Station.all {
+        <LabeledStation survey={survey} station={station} on.pick={on.pick(station)}/>
+      }
+    </svg>
     <figcaption class="row">
       for condition in Condition.all {
         <span class="station legend is-{condition.name}">{condition.label}</span>

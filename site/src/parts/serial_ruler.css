@@ -1,6 +1,6 @@
 figure { margin-inline: 0; overflow-x: auto }
 figcaption { font-size: 0.8rem }
-.ruler { position: relative; min-width: 36rem; height: 100px; margin-block-end: 2.2rem; border-block-end: 2px solid var(--steel) }
+.ruler { position: relative; height: 100px; margin-block-end: 2.2rem; border-block-end: 2px solid var(--steel) }
 
 .range {
   position: absolute;

@@ -59,9 +59,9 @@ view Lines(label: Str, lines: [Line]) {
   live columns = [
     data_table.column("number", label, cell_class: "code"),
     data_table.column("name", "Name", cell_class: "wrap"),
-    data_table.column("due", "Due"),
-    data_table.column("if_confirmed", "Check on site"),
-    data_table.column("follow_up", "Follow-up"),
+    data_table.column("due", "Due", cell_class: "wide-only"),
+    data_table.column("if_confirmed", "Check on site", cell_class: "wide-only"),
+    data_table.column("follow_up", "Follow-up", cell_class: "wide-only"),
     data_table.column("total", "Pack"),
   ]
   live table = data_table.table(lines.map(row_for), row => row.number, @columns, is_paged: false)
