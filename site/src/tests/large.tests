@@ -1,0 +1,57 @@
+import json
+import test_tabs { css, open_tab }
+import ../rules/bulletin { Bulletin }
+import ../rules/ids { BulletinId, MachineId, SiteId }
+import ../rules/register { Machine, Register, Site }
+import ../sample/sample { sample_register }
+
+with test_tabs
+
+// Adds 50 sites, each with ten copies of the sample's first machine, and ten copies of each
+// bulletin.
+fn large_register() -> Register {
+  original = sample_register()
+  var large = Register { ..original, next_id: 10_000 }
+  for number in 100..150 {
+    site = Site { ..original.sites[SiteId(1)], id: SiteId(number), name: "Plant {number}" }
+    large.sites[site.id] = site
+    for line in 0..10 {
+      add_copy(edit large, original, MachineId(number * 10 + line), site.id)
+    }
+  }
+
+  for number in 100..160 {
+    id = BulletinId(number)
+    large.bulletins[id] = Bulletin {
+      ..original.bulletins.value_at(number % 6),
+      id,
+      number: "SB-{number}",
+    }
+  }
+
+  large
+}
+
+fn add_copy(edit large: Register, original: Register, id: MachineId, site: SiteId) {
+  machine = original.machines[MachineId(1)]
+  large.machines[id] = Machine { ..machine, id, site, name: "Line {Int(id)}", serial: Int(id) }
+  for module in original.inventory.fitted_to(machine.id) {
+    added = large.inventory.add(original.types[module.type_id])
+    large.inventory.fit(added, id)
+  }
+}
+
+test "a register of 500 machines and 66 bulletins can be opened and worked on" {
+  set_time_limit(5m)
+  tab = open_tab("/sites/120")
+  tab.store(:unsent, "register", json.encode(large_register()))
+  tab.reload()
+
+  // Each machine has one shared swap with two kits, 11 hood locks and 11 cut-outs to follow.
+  expect tab.texts(css(".stats dd")) == ["120", "110", "0", "240"]
+  tab.click("Record SB-2507 on Line 1200")
+  tab.click("Record modification")
+  expect tab.texts(css(".stats dd")) == ["119", "110", "0", "239"]
+  tab.click("Sites")
+  expect tab.texts(css(".stats dd")) == ["511", "507", "503", "2", "3"]
+}
