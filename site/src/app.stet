@@ -1,5 +1,6 @@
 // Each screen has a file in screens/. The rules that they all go by are in rules/.
 import calls { CallError }
+import site
 import widgets/dialog
 import ./screens/bulletin
 import ./screens/bulletins
@@ -11,6 +12,9 @@ import ./screens/sites
 import ./screens/trip
 import ./shell { Shell }
 import ./store
+
+// A factory floor often has no signal, so the page keeps a copy of itself.
+const config = site.Config { offline: site.Offline { files: ["icon.svg"] } }
 
 // The whole register is never replaced without a yes.
 claim before store.replace_all(_, _) { dialog.confirm returned true }
