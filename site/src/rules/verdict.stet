@@ -26,7 +26,9 @@ pub spec fn needs_work(bulletin: Bulletin, build: Build) -> Bool {
     and (bulletin.models.is_empty() or bulletin.models.has(build.model))
     and (any module in build.modules {
       module.type_id == bulletin.target
-        and every made in module.modifications { made.bulletin != bulletin.id }
+        and if bulletin.remedy == :modify {
+          every made in module.modifications { made.bulletin != bulletin.id }
+        }
     })
     and (every type_id in bulletin.together_with { build.has(type_id) })
     and (every type_id in bulletin.unless { not build.has(type_id) })
@@ -49,9 +51,9 @@ pub fn judge(bulletin: Bulletin, build: Build) -> Verdict {
     return :exempt(:other_serial)
   }
 
-  is_untouched = build.has_unmodified_target(bulletin)
-  if not is_untouched and build.has(bulletin.target) { return :done }
-  if not is_untouched and not build.has_replacement(bulletin) {
+  is_untreated = build.has_untreated_target(bulletin)
+  if not is_untreated and build.has(bulletin.target) { return :done }
+  if not is_untreated and not build.has_replacement(bulletin) {
     return :exempt(:lacks(bulletin.target))
   }
 
@@ -63,14 +65,14 @@ pub fn judge(bulletin: Bulletin, build: Build) -> Verdict {
     return :exempt(:has(fitted))
   }
 
-  if not is_untouched { return :done }
+  if not is_untreated { return :done }
   if build.serial is none and not bulletin.serials.is_empty() { :check_on_site } else { :open }
 }
 
-fn Build.has_unmodified_target(self, bulletin: Bulletin) -> Bool {
-  @modules.any(
-    module => module.type_id == bulletin.target and not module.is_modified_for(bulletin.id)
-  )
+// If a bulletin is revised to call for a swap, the modification that it once asked for won't do.
+fn Build.has_untreated_target(self, bulletin: Bulletin) -> Bool {
+  if bulletin.remedy is :swap(_) { return @has(bulletin.target) }
+  @modules.any(it => it.type_id == bulletin.target and not it.is_modified_for(bulletin.id))
 }
 
 fn Build.has_replacement(self, bulletin: Bulletin) -> Bool {
@@ -107,6 +109,8 @@ pub proof fn an_unknown_serial_hides_no_work(bulletin: Bulletin, build: Build, f
 
 // On whichever machine a modified module ends up, nobody is sent to modify it again.
 pub proof fn no_modification_is_asked_for_twice(bulletin: Bulletin, build: Build) {
+  require bulletin.remedy == :modify
+
   spec targets = build.modules.filter(module => module.type_id == bulletin.target)
   claim if every module in targets { module.is_modified_for(bulletin.id) } {
     not judge(bulletin, build).is_outstanding()

@@ -44,6 +44,12 @@ test "a modification completes only its own bulletin" {
   expect judge(bulletin_for(2, old_jaws, :modify), build) == :open
 }
 
+test "a bulletin that's revised from a modification to a swap opens again" {
+  var build = build_of(150, [old_jaws])
+  build.modules[0].modifications.push(Modification { bulletin: rework.id, day })
+  expect judge(Bulletin { ..rework, remedy: :swap(new_jaws.id) }, build) == :open
+}
+
 test "a swap is done once its replacement is fitted" {
   expect judge(bulletin_for(1, old_jaws, :swap(new_jaws.id)), build_of(150, [new_jaws])) == :done
 }
