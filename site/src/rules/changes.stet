@@ -19,6 +19,17 @@ pub data Outcome { register: Register, entries: List<Entry> }
 
 // Works on a copy, so a refusal changes nothing, and a form can show the outcome before it's saved.
 pub fn apply(before: Register, change: Change, day: time.Date) -> Outcome {
+  // Only recording a modification, or striking one out, changes what any module has had done.
+  claim if succeeds and change is not (:work(:modify(_, _)) | :work(:strike_out(_, _))) {
+    every id, module in before.inventory.modules {
+      if result.register.inventory.modules.get(id) is some(kept) {
+        kept.modifications == module.modifications
+      } else {
+        change is :delete(_)
+      }
+    }
+  }
+
   var register = before, entries = List<Entry>()
   match change {
     :work(operation) => entries = workshop.carry_out(edit register, operation, day)
