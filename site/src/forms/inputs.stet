@@ -31,7 +31,8 @@ pub view SelectField(
   </label>
 }
 
-// Chooses any number of records. `if_empty` says what it means to choose none.
+// Chooses any number of records. `if_empty` says what it means to choose none. The pattern stops
+// the form while words are typed but not picked, which would otherwise be dropped unnoticed.
 pub view ChipsField(label: Str, if_empty: Str, edit chosen: List<Int>, options: [(Int, Text)]) {
   var search = ""
   var field_id = page.uuid()
@@ -43,6 +44,8 @@ pub view ChipsField(label: Str, if_empty: Str, edit chosen: List<Int>, options: 
     <MultiSelect
       id="chips-{@field_id}"
       placeholder={if @chips.is_empty() { if_empty }}
+      pattern=" *"
+      title="Pick one from the list, or clear what you typed."
       chosen={@chips.map(to_option)}
       options={@matches.map(to_option)}
       on.search={@search = value}

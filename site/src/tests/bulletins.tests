@@ -87,3 +87,11 @@ test "a withdrawn bulletin leaves its machines clear" {
   tab.click("Slice packer")
   expect tab.texts(css("h1")) == ["Slice packer Clear"]
 }
+
+test "a kit that's typed but not picked stops the form" {
+  tab = open_tab("/bulletins/6")
+  tab.click("Edit bulletin")
+  tab.type("Kits", "K-7100")
+  tab.click("Save")
+  expect tab.is_visible("Edit SB-2609") and tab.value("Kits") == "K-7100"
+}
