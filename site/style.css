@@ -48,7 +48,7 @@ dialog.editor { width: min(36rem, 100vw - 1.5rem); max-width: none; max-height: 
 .picker > label { margin-block-end: 0.375rem }
 .picker > small { margin-block-start: 0.375rem }
 
-@media screen and (max-width: 40rem) {
+@media print, (max-width: 48rem) {
   .stats { display: flex; flex-wrap: wrap; gap: 0.75rem }
   .stats > div { display: grid; flex: 1; align-content: space-between; min-width: 3.5rem }
   .stats dt { font-size: 0.75rem }

@@ -24,3 +24,8 @@ figcaption { font-size: 0.8rem }
 .pin { position: absolute; inset-block-end: 0; border-inline-start: 1px solid var(--steel) }
 .pin a { position: absolute; z-index: 1; translate: -50%; max-width: none; white-space: nowrap; outline: 1px solid; text-decoration: none }
 .pin a:focus-visible { outline-width: 3px }
+
+.crowded .pin { border-color: transparent }
+.crowded .pin a { width: 7px; min-width: 0; height: 7px; min-height: 0; padding: 0; outline: none; background: currentColor; font-size: 0 }
+.crowded .pin .muted { z-index: 0; color: var(--frame-edge) }
+.crowded .pin a:is(:hover, :focus-visible) { z-index: 2; scale: 2 }

@@ -7,6 +7,9 @@ import ./labels { answer_for }
 // Neighboring pins take turns at this many heights, so that they don't hide each other.
 const pin_heights = 3
 
+// With more machines than this, the labels would pile up, so the pins are drawn as dots.
+const max_labeled = 24
+
 data Scale { low: Serial, high: Serial }
 
 // Returns a percentage of the ruler's width. The ends are left free for an open range to run into.
@@ -27,7 +30,7 @@ pub view SerialRuler(ranges: [SerialRange], cases: [Case]) {
   scale = scale_for(ranges, cases) else return
 
   <figure class="card">
-    <div class="ruler">
+    <div class="ruler" class.crowded={cases.size > max_labeled}>
       if ranges.is_empty() { <div class="range everything"></div> }
       for i, range in ranges key i { <Band range={range} scale={scale}/> }
       for i, case in cases.sorted_by(it => it.machine.serial else 0) key case.machine.id {
