@@ -18,7 +18,11 @@ pub type Exemption = withdrawn | other_model | other_serial | lacks(TypeId) | ha
 
 pub type Verdict = open | check_on_site | done | exempt(Exemption)
 
-pub fn Verdict.is_outstanding(self) -> Bool { self is :open | :check_on_site }
+pub fn Verdict.is_outstanding(self) -> Bool {
+  claim result == (self is not (:done | :exempt(_)))
+
+  self is :open | :check_on_site
+}
 
 // Whether the machine would need the work if its serial number were in range.
 pub spec fn needs_work(bulletin: Bulletin, build: Build) -> Bool {
