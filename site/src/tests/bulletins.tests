@@ -95,3 +95,9 @@ test "a kit that's typed but not picked stops the form" {
   tab.click("Save")
   expect tab.is_visible("Edit SB-2609") and tab.value("Kits") == "K-7100"
 }
+
+test "a range with no end is shaded past the last machine" {
+  tab = open_tab("/bulletins/5")
+  band = tab.bounding_box(css(".range"))
+  expect band.x < tab.bounding_box(css(".pin", text: "3105")).x < band.x + band.width
+}

@@ -36,6 +36,7 @@ test "the list says where each module is" {
 
 test "striking out a modification opens its bulletin again" {
   tab = open_tab("/modules/111")
+  expect tab.texts(css(".list .code, .list .badge")) == ["SB-2502", "Done Jun 3, 2025"]
   tab.click("Strike out SB-2502")
   tab.click("Strike it out")
   expect tab.is_visible("Modification struck out. Opens SB-2502.")

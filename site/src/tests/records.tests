@@ -92,3 +92,28 @@ test "Back closes a half-filled form, which starts afresh next time" {
   tab.click("Add site")
   expect tab.value("Name") == ""
 }
+
+test "a site keeps its address and notes when it passes to another customer" {
+  tab = open_tab("/sites/1")
+  tab.click("Edit site")
+  tab.type("Customer", "Van Doorn Zoetwaren")
+  tab.click("Save")
+  expect tab.is_visible(
+    "Van Doorn Zoetwaren · Illerau 12, 87437 Kempten · Ask for Frau Brandl at gate 2."
+  )
+  tab.click("Sites")
+  expect tab.texts(css("tbody tr")) == [
+    "Alpenhof Molkerei Wangen",
+    "Nordkorn Backwaren Lübeck",
+    "Van Doorn Zoetwaren Breda, Kempten",
+  ]
+}
+
+test "a machine takes its outstanding work to another site" {
+  tab = open_tab("/machines/6")
+  tab.click("Edit machine")
+  tab.type("Site", "Breda")
+  tab.click("Save")
+  tab.click("Breda")
+  expect tab.texts(css(".job h4")) == ["Swap PC-5 for PC-7 Due"]
+}
