@@ -26,6 +26,13 @@ pub type Quantity = Int where 1 <= it <= 1_000_000, "Enter a whole number from 1
 pub data KitLine is Json { part: PartId, quantity: Quantity }
 pub data Kit is Json { key id: KitId, number: Text, name: Text, lines: List<KitLine> }
 
+// A kit may list one part on several lines, and all of them count.
+pub spec fn parts_in(kit: Kit, part: PartId) -> Int {
+  kit.lines.filter(line => line.part == part).sum(line => line.quantity)
+}
+
 pub fn Kit.quantity_of(self, part: PartId) -> Int {
+  claim result == parts_in(self, part)
+
   @lines.sum(line => if line.part == part { line.quantity } else { 0 })
 }

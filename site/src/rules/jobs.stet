@@ -11,7 +11,11 @@ pub table Need | label: Str {
   follow_up    | "Follow-up"
 }
 
-pub fn Need.is_surer_than(self, other: Need) -> Bool { Int(self) < Int(other) }
+pub fn Need.is_surer_than(self, other: Need) -> Bool {
+  claim result == (self != other and (self == :due or other == :follow_up))
+
+  Int(self) < Int(other)
+}
 
 pub type Work = swap(from: TypeId, to: TypeId) | modify(BulletinId)
 pub data Job { machine: MachineId, work: Work }

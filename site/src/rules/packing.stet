@@ -1,5 +1,5 @@
 // The combined parts list for a trip.
-import ./catalog { Kit }
+import ./catalog { Kit, parts_in }
 import ./ids { KitId, PartId }
 import ./jobs { Call, Job, Need }
 
@@ -39,7 +39,11 @@ pub fn picks_for(calls: [Call]) -> Map<Pick, Need> {
 // How many of something to take, by how sure it is that they'll be needed.
 pub data Tally { due: Int = 0, if_confirmed: Int = 0, follow_up: Int = 0 }
 
-pub fn Tally.total(self) -> Int { @due + @if_confirmed + @follow_up }
+pub fn Tally.total(self) -> Int {
+  claim result == @due + @if_confirmed + @follow_up
+
+  @due + @if_confirmed + @follow_up
+}
 
 fn Tally.add(edit self, need: Need, count: Int) {
   match need {
@@ -49,9 +53,17 @@ fn Tally.add(edit self, need: Need, count: Int) {
   }
 }
 
+// How many of a kit belong in one column.
+pub spec fn kits_needed(picks: Map<Pick, Need>, kit: KitId, need: Need) -> Int {
+  picks.entry_list().count(it => it.key.kit == kit and it.value == need)
+}
+
 pub fn count_kit(picks: Map<Pick, Need>, kit: KitId) -> Tally {
   // There's one kit for each job that needs it.
   claim result.total() == picks.keys().count(pick => pick.kit == kit)
+  claim result.due == kits_needed(picks, kit, :due)
+  claim result.if_confirmed == kits_needed(picks, kit, :if_confirmed)
+  claim result.follow_up == kits_needed(picks, kit, :follow_up)
 
   var tally = Tally {}
   for pick, need in picks {
@@ -61,9 +73,26 @@ pub fn count_kit(picks: Map<Pick, Need>, kit: KitId) -> Tally {
   tally
 }
 
+// How many of a part belong in one column.
+pub spec fn parts_needed(
+  picks: Map<Pick, Need>,
+  kits: Map<KitId, Kit>,
+  part: PartId,
+  need: Need,
+) -> Int {
+  picks.entry_list().sum(it => if it.value == need and kits.get(it.key.kit) is some(kit) {
+    parts_in(kit, part)
+  } else {
+    0
+  })
+}
+
 pub fn count_part(picks: Map<Pick, Need>, kits: Map<KitId, Kit>, part: PartId) -> Tally {
   require every pick, _ in picks { kits.has(pick.kit) }
   claim result.total() == picks.keys().sum(pick => kits[pick.kit].quantity_of(part))
+  claim result.due == parts_needed(picks, kits, part, :due)
+  claim result.if_confirmed == parts_needed(picks, kits, part, :if_confirmed)
+  claim result.follow_up == parts_needed(picks, kits, part, :follow_up)
 
   var tally = Tally {}
   for pick, need in picks { tally.add(need, kits[pick.kit].quantity_of(part)) }

@@ -43,6 +43,18 @@ test "a part is added up over every kit that has it" {
     == Tally { due: 7, if_confirmed: 4 }
 }
 
+test "a part that a kit lists on two lines is counted from both" {
+  (screw, seal) = (PartId(1), PartId(2))
+  lines: List<KitLine> = [
+    KitLine { part: screw, quantity: 4 },
+    KitLine { part: seal, quantity: 1 },
+    KitLine { part: screw, quantity: 3 },
+  ]
+
+  kits = Map.of([KitId(1)], id => (id, Kit { id, number: "", name: "", lines }))
+  expect count_part(picks_for([call_on(1, swap)]), kits, screw) == Tally { due: 7 }
+}
+
 // There are few of each, so that generated calls often overlap.
 type Few = Int where 0 <= it <= 2
 data Drawn { machine: Few, remedy: Few, kits: List<Few>, need: Need }
