@@ -1,5 +1,4 @@
 // The register as this browser has saved it.
-import json
 import locale
 import storage
 import time
@@ -7,7 +6,7 @@ import extra/undo
 import widgets/toasts
 import ./rules/changes { Change }
 import ./rules/history { Entry }
-import ./rules/links { is_sound }
+import ./rules/loading { read_register }
 import ./rules/register { Register }
 import ./rules/survey { Survey, survey_of }
 import ./sample/sample { sample_register }
@@ -52,11 +51,6 @@ pub live surveys = @machines.map(machine => survey_of(@register, machine))
 fn in_order<T: Copy + Owned>(take items: List<T>, text_of: fn(T) -> Text) -> List<T> {
   locale.sort_by(edit items, text_of)
   items
-}
-
-pub fn read_register(text: Str) -> Register? {
-  loaded = try json.try_decode<Register>(text)
-  if is_sound(loaded) { loaded } else { none }
 }
 
 pub fn saved_text() -> Text { Storage.get(:unsent, storage_key) else "" }

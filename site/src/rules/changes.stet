@@ -19,6 +19,8 @@ pub data Outcome { register: Register, entries: List<Entry> }
 
 // Works on a copy, so a refusal changes nothing, and a form can show the outcome before it's saved.
 pub fn apply(before: Register, change: Change, day: time.Date) -> Outcome {
+  claim if succeeds { is_sound(result.register) }
+
   // Only recording a modification, or striking one out, changes what any module has had done.
   claim if succeeds and change is not (:work(:modify(_, _)) | :work(:strike_out(_, _))) {
     every id, module in before.inventory.modules {

@@ -1,8 +1,8 @@
 // A small catalog that the tests of the rules share.
 import time
 import ./bulletin { Bulletin, Remedy, Serial, SerialRange }
-import ./catalog { Model, ModuleType }
-import ./ids { BulletinId, CustomerId, KitId, MachineId, ModelId, ModuleId, SiteId, TypeId }
+import ./catalog { Kit, KitLine, Model, ModuleType, Part, Quantity }
+import ./ids { BulletinId, CustomerId, KitId, MachineId, ModelId, ModuleId, PartId, SiteId, TypeId }
 import ./inventory { Module }
 import ./register { Customer, Machine, Register, Site }
 import ./verdict { Build }
@@ -25,6 +25,18 @@ pub fn bulletin_for(id: Int, target: ModuleType, remedy: Remedy, kits: List<Int>
     target: target.id,
     remedy,
     kits: kits.map(kit => KitId(kit)),
+  }
+}
+
+pub fn part_for(id: Int) -> Part { Part { id: PartId(id), number: "P-{id}", name: "Part {id}" } }
+
+// Each line is a part's id and its quantity.
+pub fn kit_for(id: Int, lines: [(Int, Quantity)]) -> Kit {
+  Kit {
+    id: KitId(id),
+    number: "K-{id}",
+    name: "Kit {id}",
+    lines: lines.map(((part, quantity)) => KitLine { part: PartId(part), quantity }),
   }
 }
 

@@ -38,3 +38,10 @@ test "saved text with two modules at one station isn't loaded" {
   expect json.try_decode<Inventory>(saved) == inventory
   expect json.try_decode<Inventory>(saved.replace(`"machine":2`, `"machine":1`)) is none
 }
+
+test "saved text in which two modules have one tag, or soon would, isn't loaded" {
+  (ids, last_id, is_loaded) = each(([1, 2], 2, true), ([1, 1], 2, false), ([1, 2], 1, false))
+  modules = ids.map(id => Module { id: ModuleId(id), type_id: sealer.id, station: :sealing })
+  saved = json.encode(SavedInventory { modules, last_id })
+  expect (json.try_decode<Inventory>(saved) is not none) == is_loaded
+}

@@ -1,4 +1,8 @@
+import json
 import test_tabs { css, open_tab }
+import ../rules/ids { MachineId }
+import ../rules/register { Machine }
+import ../sample/sample { sample_register }
 
 with test_tabs
 
@@ -52,6 +56,19 @@ test "a file that isn't a whole register is refused" {
   tab.click("Restore a backup")
   tab.drop_files(css(".drop-zone"), ["other.json"])
   expect tab.has_text(css("dialog .alert"), "nothing was changed") and tab.count(css(".site")) == 4
+}
+
+test "a backup in which the next new machine would overwrite an old one is refused" {
+  var register = sample_register()
+  id = MachineId(register.next_id)
+  register.machines[id] = Machine { ..register.machines[MachineId(2)], id }
+
+  tab = open_tab("/")
+  tab.add_file("backup.json", "application/json", json.encode(register).bytes)
+  tab.click("Backup")
+  tab.click("Restore a backup")
+  tab.drop_files(css(".drop-zone"), ["backup.json"])
+  expect tab.has_text(css("dialog .alert"), "nothing was changed")
 }
 
 test "saved text that can't be read is reported, and can be rescued" {

@@ -1,0 +1,11 @@
+// Reading a register from this browser's storage, or from a backup that anyone may have edited.
+import json
+import ./links { is_sound }
+import ./register { Register }
+
+pub fn read_register(text: Str) -> Register? {
+  claim if result is some(register) { is_sound(register) }
+
+  loaded = try json.try_decode<Register>(text)
+  if is_sound(loaded) { loaded } else { none }
+}
