@@ -19,6 +19,24 @@ pub type Record =
 
 // Adds the record, or replaces the one that has its id.
 pub fn save(edit register: Register, record: Record) {
+  // A serial number is unique within its model, and any number of them may be unknown.
+  claim if record is :machine(machine) {
+    fails == any id, other in old register.machines {
+      id != machine.id
+        and other.model == machine.model
+        and other.serial is some(serial)
+        and machine.serial == serial
+    }
+  }
+
+  claim if record is :site(site) {
+    fails == any id, other in old register.sites {
+      id != site.id and unicode.name_key(other.name) == unicode.name_key(site.name)
+    }
+  }
+
+  claim if fails { identical(register, old register) }
+
   if duplicate_of(register, record) is some(what) { fail Refusal.duplicate(what) }
   if record is :bulletin(bulletin) { check_conditions(register, bulletin) }
   if record is :module_type(module_type) { check_station(register, module_type) }
