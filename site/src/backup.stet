@@ -6,7 +6,7 @@ import uploads
 import widgets/dialog
 import widgets/menus
 import ./forms/forms
-import ./rules/loading { read_register }
+import ./rules/loading { read_backup }
 import ./rules/register { Register }
 import ./store
 
@@ -53,7 +53,7 @@ pub view RestoreForm() {
 
     file = files.first() else return
     @problem = ""
-    if await Files.read_text(file) is some(text) and read_register(text) is some(restored) {
+    if await Files.read_text(file) is some(text) and read_backup(text) is some(restored) {
       replace_with(restored, "the backup")
     } else {
       @problem = "That file isn't a complete backup of a register, so nothing was changed."

@@ -1,6 +1,7 @@
 // Reading a register from this browser's storage, or from a backup that anyone may have edited.
 import json
 import ./links { is_sound }
+import ./records
 import ./register { Register }
 
 pub fn read_register(text: Str) -> Register? {
@@ -8,4 +9,11 @@ pub fn read_register(text: Str) -> Register? {
 
   loaded = try json.try_decode<Register>(text)
   if is_sound(loaded) { loaded } else { none }
+}
+
+pub fn read_backup(text: Str) -> Register? {
+  claim if result is some(register) { is_sound(register) }
+
+  loaded = try read_register(text)
+  if records.could_be_typed_in(loaded) { loaded } else { none }
 }

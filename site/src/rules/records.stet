@@ -121,6 +121,27 @@ fn check_station(register: Register, module_type: ModuleType) {
   }
 }
 
+// Whether `save` would accept every record. It doesn't compare each pair, which would be slow.
+pub fn could_be_typed_in(register: Register) -> Bool {
+  for _, bulletin in register.bulletins {
+    check_conditions(register, bulletin) catch _ { return false }
+  }
+
+  nameplates = register.machines.filter_map((_, it) => it.serial.map(serial => (it.model, serial)))
+  Set.of(nameplates).size == nameplates.size
+    and all_differ(register.customers, it => it.name)
+    and all_differ(register.sites, it => it.name)
+    and all_differ(register.bulletins, it => it.number)
+    and all_differ(register.models, it => it.code)
+    and all_differ(register.types, it => it.code)
+    and all_differ(register.kits, it => it.number)
+    and all_differ(register.parts, it => it.number)
+}
+
+fn all_differ<K: Key, V>(records: Map<K, V>, name_of: fn(V) -> Text) -> Bool {
+  Set.of(records.map((_, record) => unicode.name_key(name_of(record)))).size == records.size
+}
+
 // A machine takes its modules with it. Any other record has to be unused.
 pub fn delete(edit register: Register, ref: Ref) {
   if ref is :machine(id) { scrap_modules(edit register, id) }

@@ -1,0 +1,50 @@
+import ./bulletin { Serial }
+import ./catalog { Model }
+import ./fixtures {
+  bulletin_for, kit_for, new_jaws, north, old_jaws, part_for, small_register, south,
+}
+import ./ids { BulletinId, CustomerId, KitId, ModelId, PartId, SiteId }
+import ./register { Customer, Site }
+
+const bagger = ModelId(2)
+
+fn two_of_everything() -> Register {
+  var it = small_register()
+  it.customers[CustomerId(2)] = Customer { id: CustomerId(2), name: "Brezel" }
+  it.sites[SiteId(2)] = Site { id: SiteId(2), customer: CustomerId(2), name: "Kiel" }
+  it.models[bagger] = Model { id: bagger, code: "VB", name: "Bagger" }
+  for id in 1..=2 {
+    it.kits[KitId(id)] = kit_for(id, [])
+    it.parts[PartId(id)] = part_for(id)
+  }
+
+  it
+}
+
+test "a backup may have unknown serial numbers, or one number on two models" {
+  var it = two_of_everything()
+  (serial, model) = each<(Serial?, ModelId)>((none, north.model), (north.serial, bagger))
+  for id in [north.id, south.id] { it.machines[id].serial = serial }
+  it.machines[south.id].model = model
+  expect read_backup(json.encode(it)) == it
+}
+
+test "a backup with something that the forms would refuse isn't restored" {
+  var it = two_of_everything()
+  match each(1..=9) {
+    1 => it.machines[south.id].serial = north.serial
+    2 => it.customers[CustomerId(2)].name = "ACME"
+    3 => it.sites[SiteId(2)].name = "ulm"
+    4 => it.bulletins[BulletinId(2)].number = "sb-1"
+    5 => it.models[bagger].code = "fw"
+    6 => it.types[new_jaws.id].code = "sj-1"
+    7 => it.kits[KitId(2)].number = "k-1"
+    8 => it.parts[PartId(2)].number = "p-1"
+    else => it.bulletins[BulletinId(1)].unless = [old_jaws.id]
+  }
+
+  expect read_backup(json.encode(it)) is none
+
+  // Someone who restored one like it in the past can still open their register, and mend it.
+  expect read_register(json.encode(it)) == it
+}
