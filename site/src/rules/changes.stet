@@ -32,6 +32,21 @@ pub fn apply(before: Register, change: Change, day: time.Date) -> Outcome {
     }
   }
 
+  // Those two change just that modification, on just that module.
+  claim if succeeds and change is :work(operation) {
+    every id, module in before.inventory.modules {
+      result.register.inventory.modules.get(id) is some(kept)
+        and kept.modifications == workshop.modifications_after(operation, day, module)
+        and kept.machine == workshop.place_after(operation, before, module)
+    }
+  }
+
+  claim if succeeds {
+    every id, module in result.register.inventory.modules {
+      before.inventory.modules.has(id) or module.modifications.is_empty()
+    }
+  }
+
   var register = before, entries = List<Entry>()
   match change {
     :work(operation) => entries = workshop.carry_out(edit register, operation, day)

@@ -23,6 +23,8 @@ pub fn Module.is_at(self, machine: MachineId, station: Station) -> Bool {
 }
 
 pub fn Module.is_modified_for(self, bulletin: BulletinId) -> Bool {
+  claim result == any made in @modifications { made.bulletin == bulletin }
+
   @modifications.any(modification => modification.bulletin == bulletin)
 }
 
@@ -50,6 +52,7 @@ pub fn Inventory.add(edit self, module_type: ModuleType) -> ModuleId {
   claim not (old @modules).has(result)
   claim @modules.get(result) is some(added) and added.modifications.is_empty()
   claim every id, module in old @modules { @modules.get(id) == module }
+  claim every id, _ in @modules { id == result or (old @modules).has(id) }
 
   @last_id += 1
   id = ModuleId(@last_id)
@@ -72,6 +75,7 @@ pub fn Inventory.take_off(edit self, machine: MachineId, station: Station) {
 // Fits a module from the store or from another machine. The one that it replaces goes to the store.
 pub fn Inventory.fit(edit self, incoming: ModuleId, machine: MachineId) {
   require @modules.has(incoming)
+  claim every id, _ in @modules { (old @modules).has(id) }
 
   // The module arrives with all its modifications, and only the one that it replaces is moved.
   claim every id, module in old @modules {
@@ -105,6 +109,8 @@ pub fn Inventory.modify(edit self, modified: ModuleId, modification: Modificatio
 // Strikes out a modification that was recorded by mistake.
 pub fn Inventory.strike_out(edit self, modified: ModuleId, bulletin: BulletinId) {
   require @modules.has(modified)
+  claim @modules.get(modified)?.modifications
+    == (old @modules[modified].modifications).filter(made => made.bulletin != bulletin)
   claim every id, module in old @modules { id == modified or @modules.get(id) == module }
 
   @modules[modified].modifications.retain(modification => modification.bulletin != bulletin)

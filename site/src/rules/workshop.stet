@@ -14,6 +14,35 @@ pub type Operation =
   | modify(ModuleId, BulletinId)
   | strike_out(ModuleId, BulletinId)
 
+// What a module has had done, once the operation is on record.
+pub spec fn modifications_after(
+  operation: Operation,
+  day: time.Date,
+  module: Module,
+) -> [Modification] {
+  match operation {
+    :modify(id, bulletin) if id == module.id =>
+      module.modifications + [Modification { bulletin, day }]
+    :strike_out(id, bulletin) if id == module.id =>
+      module.modifications.filter(made => made.bulletin != bulletin)
+    else => module.modifications
+  }
+}
+
+// The machine that a module is on, once the operation is on record.
+pub spec fn place_after(operation: Operation, before: Register, module: Module) -> MachineId? {
+  match operation {
+    :fit(id, machine) if id == module.id => machine
+    :fit(id, machine)
+      if module.machine == machine
+        and before.inventory.modules.get(id)?.station == module.station => none
+    :fit_new(id, machine)
+      if module.machine == machine and before.types.get(id)?.station == module.station => none
+    :take_off(id, _) if id == module.id => none
+    else => module.machine
+  }
+}
+
 // Returns an entry for each machine that was touched.
 pub fn carry_out(edit register: Register, operation: Operation, day: time.Date) -> List<Entry> {
   // However modules are moved about, each keeps exactly the modifications that it had.
@@ -25,6 +54,26 @@ pub fn carry_out(edit register: Register, operation: Operation, day: time.Date) 
 
   claim if succeeds and operation is :fit(id, machine) {
     register.inventory.modules.get(id) is some(module) and module.machine == machine
+  }
+
+  claim if succeeds {
+    every id, module in old register.inventory.modules {
+      register.inventory.modules.get(id) is some(kept)
+        and kept.modifications == modifications_after(operation, day, module)
+    }
+  }
+
+  claim if succeeds {
+    every id, module in old register.inventory.modules {
+      register.inventory.modules.get(id) is some(kept)
+        and kept.type_id == module.type_id
+        and kept.machine == place_after(operation, old register, module)
+    }
+  }
+
+  // A new module gets no credit for work on the one that it replaces.
+  claim every id, module in register.inventory.modules {
+    (old register.inventory.modules).has(id) or module.modifications.is_empty()
   }
 
   match operation {
