@@ -1,12 +1,12 @@
 // The one path by which a register changes.
 import time
-import ./history { Entry, shifts_between }
+import ./history { Entry, are_shifts_between, shifts_between }
 import ./ids { TypeId }
 import ./links { Ref, is_sound }
 import ./records { Record }
 import ./refusal { Refusal }
 import ./register { Machine, Register }
-import ./workshop { Operation }
+import ./workshop { Operation, covers_changes }
 
 pub type Change =
   | work(Operation)
@@ -16,6 +16,20 @@ pub type Change =
 
 // `entries` are the ones that the change added to the register's history.
 pub data Outcome { register: Register, entries: List<Entry> }
+
+// The entry says just what happened to its machine's bulletins.
+spec fn reports_shifts(entry: Entry, before: Register, after: Register) -> Bool {
+  if entry.machine is some(id) {
+    before.machines.get(id) is some(was)
+      and after.machines.get(id) is some(now)
+      and are_shifts_between(
+        entry.shifts,
+        before.build_of(was),
+        after.build_of(now),
+        after.bulletins.values(),
+      )
+  }
+}
 
 // Works on a copy, so a refusal changes nothing, and a form can show the outcome before it's saved.
 pub fn apply(before: Register, change: Change, day: time.Date) -> Outcome {
@@ -46,6 +60,18 @@ pub fn apply(before: Register, change: Change, day: time.Date) -> Outcome {
       before.inventory.modules.has(id) or module.modifications.is_empty()
     }
   }
+
+  // Work is reported for each machine that it touches, even one that only gives a module away.
+  claim if succeeds and change is :work(_) {
+    covers_changes(result.entries, before.inventory, result.register.inventory)
+      and covers_changes(result.entries, result.register.inventory, before.inventory)
+  }
+
+  claim if succeeds {
+    every entry in result.entries { reports_shifts(entry, before, result.register) }
+  }
+
+  claim if succeeds { result.register.history == before.history + result.entries }
 
   var register = before, entries = List<Entry>()
   match change {
@@ -78,6 +104,8 @@ fn serial_entry(before: Register, machine: Machine, day: time.Date) -> Entry? {
 }
 
 fn note_shifts(edit entry: Entry, before: Register, after: Register) {
+  claim entry.machine == old entry.machine and reports_shifts(entry, before, after)
+
   id = entry.machine else return
   (was, now) = (before.build_of(before.machines[id]), after.build_of(after.machines[id]))
   entry.shifts = shifts_between(was, now, after.bulletins_by_urgency())

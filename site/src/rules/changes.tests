@@ -25,6 +25,16 @@ test "a modified module closes a bulletin on its next machine without opening it
   expect make(edit register, :work(:fit_new(new_jaws.id, north.id))) == ["Opens SB-2"]
 }
 
+test "the machine that gives a module away is told what that closes and opens on it" {
+  var register = small_register()
+  unguarded = Bulletin { ..bulletin_for(3, old_drive, :modify), unless: [new_jaws.id] }
+  _ = make(edit register, :save(:bulletin(unguarded)))
+  for it in [new_jaws, old_drive] { _ = make(edit register, :work(:fit_new(it.id, north.id))) }
+
+  expect make(edit register, :work(:fit(ModuleId(1), south.id)))
+    == ["Opens SB-2", "Closes SB-2, Opens SB-3"]
+}
+
 test "a deleted machine takes only its own modules with it" {
   var register = small_register()
   for machine in [north, south] {

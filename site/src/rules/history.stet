@@ -33,8 +33,40 @@ table effect_of(verdict: Verdict) -> Effect {
   :done or :exempt(_) => :closed
 }
 
+// Whether a bulletin that goes from one verdict to another should be reported with this effect.
+spec fn has_effect(was: Verdict, now: Verdict, effect: Effect) -> Bool {
+  match effect {
+    :closed => was.is_outstanding() and not now.is_outstanding()
+    :opened => was != :open and now == :open
+    :in_doubt => was != :check_on_site and now == :check_on_site
+  }
+}
+
+// The shifts name every bulletin that opened, closed or fell into doubt, and no other.
+pub spec fn are_shifts_between(
+  shifts: [Shift],
+  before: Build,
+  after: Build,
+  bulletins: [Bulletin],
+) -> Bool {
+  (every it in bulletins {
+    every effect: Effect {
+      if has_effect(judge(it, before), judge(it, after), effect) {
+        shifts.has(Shift { number: it.number, effect })
+      }
+    }
+  })
+    and every shift in shifts {
+      any it in bulletins {
+        it.number == shift.number and has_effect(judge(it, before), judge(it, after), shift.effect)
+      }
+    }
+}
+
 // Those that closed come first.
 pub fn shifts_between(before: Build, after: Build, bulletins: [Bulletin]) -> List<Shift> {
+  claim are_shifts_between(result, before, after, bulletins)
+
   var shifts = List<Shift>()
   for bulletin in bulletins {
     effect = effect_of(judge(bulletin, after))

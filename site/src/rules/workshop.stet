@@ -2,7 +2,7 @@
 import time
 import ./history { Entry }
 import ./ids { BulletinId, MachineId, ModuleId, TypeId }
-import ./inventory { Modification, Module }
+import ./inventory { Inventory, Modification, Module }
 import ./refusal { Refusal }
 import ./register { Register }
 
@@ -43,6 +43,15 @@ pub spec fn place_after(operation: Operation, before: Register, module: Module) 
   }
 }
 
+// There's an entry for each machine on which some module of `one` isn't just as it is in `other`.
+pub spec fn covers_changes(entries: [Entry], one: Inventory, other: Inventory) -> Bool {
+  every id, module in one.modules {
+    if module.machine is not none and other.modules.get(id) != module {
+      any entry in entries { entry.machine == module.machine }
+    }
+  }
+}
+
 // Returns an entry for each machine that was touched.
 pub fn carry_out(edit register: Register, operation: Operation, day: time.Date) -> List<Entry> {
   // However modules are moved about, each keeps exactly the modifications that it had.
@@ -75,6 +84,16 @@ pub fn carry_out(edit register: Register, operation: Operation, day: time.Date) 
   claim every id, module in register.inventory.modules {
     (old register.inventory.modules).has(id) or module.modifications.is_empty()
   }
+
+  claim if succeeds {
+    covers_changes(result, old register.inventory, register.inventory)
+  }
+
+  claim if succeeds {
+    covers_changes(result, register.inventory, old register.inventory)
+  }
+
+  claim identical(register, Register { ..old register, inventory: register.inventory })
 
   match operation {
     :stock(type_id) => {

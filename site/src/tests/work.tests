@@ -44,6 +44,25 @@ test "modified jaws bring their modification to another machine, and leave none 
   expect tab.is_visible("Swap recorded. Opens SB-2502.")
 }
 
+test "taking another machine's module shows what that opens there, before and afterward" {
+  tab = open_tab("/machines/3")
+  tab.click("Record SB-2304 on Powder bagger")
+  tab.click("Record swap")
+
+  // The bagger's new jaws need no cut-out only because it has the touch control.
+  tab.visit("/machines/6")
+  tab.click("Control: PC-5, work due")
+  tab.click(used)
+  tab.type("Used module", "powder")
+  tab.click("M-0029 · PC-7 · Powder bagger at Kempten")
+  expect tab.texts(css(".preview > div"))
+    == ["Slice packer at Wangen Closes SB-2601", "Powder bagger at Kempten Opens SB-2502"]
+
+  tab.click("Record swap")
+  tab.visit("/machines/3")
+  expect tab.texts(css(".timeline .badges")) == ["Opens SB-2502", "Closes SB-2304"]
+}
+
 test "a swap at one station can close a bulletin on another" {
   tab = open_tab("/machines/1")
   tab.press_in("Cutting: CK-2, nothing due", "enter")
