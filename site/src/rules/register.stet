@@ -45,6 +45,7 @@ pub fn Register.new() -> Register { Register { inventory: Inventory() } }
 pub fn Register.build_of(self, machine: Machine) -> Build {
   claim result.serial == machine.serial and result.model == machine.model
   claim every module in result.modules { module.machine == machine.id }
+  claim every module in result.modules { @inventory.modules.get(module.id) == module }
   claim every _, module in @inventory.modules {
     if module.machine == machine.id { result.modules.has(module) }
   }

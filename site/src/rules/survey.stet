@@ -16,6 +16,11 @@ pub fn survey_of(register: Register, machine: Machine) -> Survey {
     }
   }
 
+  // Each bulletin is listed once, with its verdict for today's modules.
+  claim result.machine == machine and result.build == register.build_of(machine)
+  claim is_permutation(result.findings.map(it => it.bulletin), register.bulletins.values())
+  claim every it in result.findings { it.verdict == judge(it.bulletin, result.build) }
+
   (build, bulletins) = (register.build_of(machine), register.bulletins_by_urgency())
   findings = bulletins.map(bulletin => Finding { bulletin, verdict: judge(bulletin, build) })
   Survey { machine, standing: standing(bulletins, build), build, findings }

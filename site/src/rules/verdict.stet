@@ -38,6 +38,25 @@ pub spec fn needs_work(bulletin: Bulletin, build: Build) -> Bool {
     and (every type_id in bulletin.unless { not build.has(type_id) })
 }
 
+spec fn is_true_reason(reason: Exemption, bulletin: Bulletin, build: Build) -> Bool {
+  match reason {
+    :withdrawn => bulletin.is_withdrawn
+    :other_model => not bulletin.models.is_empty() and not bulletin.models.has(build.model)
+    :other_serial => build.serial is some(serial) and not bulletin.covers_serial(serial)
+    :lacks(id) => (id == bulletin.target or bulletin.together_with.has(id)) and not build.has(id)
+    :has(id) => bulletin.unless.has(id) and build.has(id)
+  }
+}
+
+spec fn is_carried_out(bulletin: Bulletin, build: Build) -> Bool {
+  match bulletin.remedy {
+    :swap(replacement) => build.has(replacement) and not build.has(bulletin.target)
+    :modify => any module in build.modules {
+      module.type_id == bulletin.target and module.is_modified_for(bulletin.id)
+    }
+  }
+}
+
 pub fn judge(bulletin: Bulletin, build: Build) -> Verdict {
   spec is_in_range = if build.serial is some(serial) {
     bulletin.covers_serial(serial)
@@ -48,6 +67,8 @@ pub fn judge(bulletin: Bulletin, build: Build) -> Verdict {
   spec is_in_doubt = build.serial is none and not bulletin.serials.is_empty()
   claim (result == :open) == (needs_work(bulletin, build) and is_in_range)
   claim (result == :check_on_site) == (needs_work(bulletin, build) and is_in_doubt)
+  claim if result == :done { is_carried_out(bulletin, build) }
+  claim if result is :exempt(reason) { is_true_reason(reason, bulletin, build) }
 
   if bulletin.is_withdrawn { return :exempt(:withdrawn) }
   if not bulletin.covers_model(build.model) { return :exempt(:other_model) }
