@@ -54,3 +54,16 @@ pub fn Bulletin.covers_serial(self, serial: Serial) -> Bool {
 
   @serials.is_empty() or @serials.any(range => range.has(serial))
 }
+
+// The first serial number of each stretch that the bulletins all treat alike.
+pub fn telling_serials(bulletins: [Bulletin]) -> List<Serial> {
+  var serials: List<Serial> = [0]
+  for range in bulletins.flat_map(bulletin => bulletin.serials) {
+    if not serials.has(range.first) { serials.push(range.first) }
+    if range.last is some(last) and last < Int.max_value() and not serials.has(last + 1) {
+      serials.push(last + 1)
+    }
+  }
+
+  serials
+}

@@ -1,5 +1,5 @@
 // Turns a machine's outstanding bulletins into jobs. Several bulletins may call for one job.
-import ./bulletin { Bulletin }
+import ./bulletin { Bulletin, Serial, telling_serials }
 import ./ids { BulletinId, MachineId, TypeId }
 import ./inventory { Module }
 import ./verdict { Build, judge }
@@ -61,8 +61,14 @@ pub fn calls_for(machine: MachineId, build: Build, bulletins: [Bulletin]) -> Lis
   open = bulletins.filter(bulletin => judge(bulletin, build) == :open)
   unsure = bulletins.filter(bulletin => judge(bulletin, build) == :check_on_site)
 
-  // The nameplate may rule the unsure work in or out, so look ahead both ways.
-  opened = follow_ups(open, build, bulletins) + follow_ups(open + unsure, build, bulletins)
+  // The nameplate may rule some of the unsure work in and the rest out, so try each reading.
+  readings: List<Serial> = if build.serial is some(serial) {
+    [serial]
+  } else {
+    telling_serials(bulletins)
+  }
+
+  opened = readings.flat_map(serial => follow_ups(Build { ..copy build, serial }, bulletins))
   later = bulletins.filter(it => opened.has(it.id) and not judge(it, build).is_outstanding())
 
   open.map(bulletin => Call { machine, bulletin, need: :due })
@@ -72,7 +78,8 @@ pub fn calls_for(machine: MachineId, build: Build, bulletins: [Bulletin]) -> Lis
 
 // The bulletins that open once the planned swaps are made, those that their swaps open, and so on.
 // Each is taken up once, so this ends even if two bulletins undo each other.
-fn follow_ups(planned: [Bulletin], build: Build, bulletins: [Bulletin]) -> List<BulletinId> {
+fn follow_ups(build: Build, bulletins: [Bulletin]) -> List<BulletinId> {
+  planned = bulletins.filter(bulletin => judge(bulletin, build).is_outstanding())
   var waiting = bulletins.filter(bulletin => not judge(bulletin, build).is_outstanding())
   var future = after_swaps(planned, build)
   var found = List<BulletinId>()

@@ -1,8 +1,10 @@
+import ./bulletin { SerialRange }
 import ./fixtures {
   best_jaws, build_of, bulletin_for, hundreds, new_drive, new_jaws, old_drive, old_jaws,
 }
 
 const machine = MachineId(1)
+const two_hundreds = SerialRange { first: 200, last: 299 }
 const to_new_jaws = bulletin_for(1, old_jaws, :swap(new_jaws.id))
 
 fn needs(build: Build, bulletins: [Bulletin]) -> List<Text> {
@@ -37,6 +39,34 @@ test "a follow-up that depends on an unsure swap is found whichever way the name
   expect needs(build_of(300, fitted), bulletins) == ["SB-1 due", "SB-3 follow_up"]
   expect needs(build_of(none, fitted), bulletins)
     == ["SB-1 due", "SB-2 if_confirmed", "SB-3 follow_up", "SB-4 follow_up"]
+}
+
+test "a follow-up is found if the nameplate could rule one unsure swap in and another out" {
+  bulletins = [
+    Bulletin { ..to_new_jaws, serials: [hundreds] },
+    Bulletin { ..bulletin_for(2, old_drive, :swap(new_drive.id)), serials: [two_hundreds] },
+    Bulletin { ..bulletin_for(3, new_jaws, :modify), together_with: [old_drive.id] },
+  ]
+
+  fitted = [old_jaws, old_drive]
+  expect needs(build_of(150, fitted), bulletins) == ["SB-1 due", "SB-3 follow_up"]
+  expect needs(build_of(none, fitted), bulletins)
+    == ["SB-1 if_confirmed", "SB-2 if_confirmed", "SB-3 follow_up"]
+}
+
+test "a follow-up isn't listed if no one serial number leads to it" {
+  bulletins = [
+    Bulletin { ..to_new_jaws, serials: [hundreds] },
+    Bulletin { ..bulletin_for(2, new_jaws, :modify), serials: [two_hundreds] },
+  ]
+
+  expect needs(build_of(none, [old_jaws]), bulletins) == ["SB-1 if_confirmed"]
+}
+
+test "a range that ends at the highest number has no number after it to try" {
+  endless = Bulletin { ..to_new_jaws, serials: [SerialRange { first: 100, last: Int.max_value() }] }
+  expect needs(build_of(none, [old_jaws]), [endless, bulletin_for(2, new_jaws, :modify)])
+    == ["SB-1 if_confirmed", "SB-2 follow_up"]
 }
 
 test "one card has both bulletins for a swap, and is as sure as the surer of them" {

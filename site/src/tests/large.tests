@@ -1,6 +1,6 @@
 import json
 import test_tabs { css, open_tab }
-import ../rules/bulletin { Bulletin }
+import ../rules/bulletin { Bulletin, SerialRange }
 import ../rules/ids { BulletinId, MachineId, SiteId }
 import ../rules/register { Machine, Register, Site }
 import ../sample/sample { sample_register }
@@ -54,4 +54,21 @@ test "a register of 500 machines and 66 bulletins can be opened and worked on" {
   expect tab.texts(css(".stats dd")) == ["119", "110", "0", "239"]
   tab.click("Sites")
   expect tab.texts(css(".stats dd")) == ["511", "507", "503", "2", "3"]
+}
+
+test "a trip can be planned for ten unknown serial numbers and 60 different ranges" {
+  set_time_limit(5m)
+  var large = large_register()
+  for line in 1200..1210 { large.machines[MachineId(line)].serial = none }
+  for number in 100..160 {
+    range = SerialRange { first: number * 10, last: number * 10 + 604 }
+    large.bulletins[BulletinId(number)].serials = [range]
+  }
+
+  tab = open_tab("/sites/120")
+  tab.store(:unsent, "register", json.encode(large))
+  tab.reload()
+
+  // The jobs are those of the test above, but none of them is sure.
+  expect tab.texts(css(".stats dd")) == ["0", "230", "10", "240"]
 }
