@@ -68,45 +68,50 @@ pub fn calls_for(machine: MachineId, build: Build, bulletins: [Bulletin]) -> Lis
     telling_serials(bulletins)
   }
 
-  opened = readings.flat_map(serial => follow_ups(Build { ..copy build, serial }, bulletins))
-  later = bulletins.filter(it => opened.has(it.id) and not judge(it, build).is_outstanding())
+  opened = readings.flat_map(serial => forecast(Build { ..copy build, serial }, bulletins))
+  later = bulletins.filter(it => opened.has(it) and not judge(it, build).is_outstanding())
 
   open.map(bulletin => Call { machine, bulletin, need: :due })
     + unsure.map(bulletin => Call { machine, bulletin, need: :if_confirmed })
     + later.map(bulletin => Call { machine, bulletin, need: :follow_up })
 }
 
-// The bulletins that open once the planned swaps are made, those that their swaps open, and so on.
-// Each is taken up once, so this ends even if two bulletins undo each other.
-fn follow_ups(build: Build, bulletins: [Bulletin]) -> List<BulletinId> {
-  planned = bulletins.filter(bulletin => judge(bulletin, build).is_outstanding())
-  var waiting = bulletins.filter(bulletin => not judge(bulletin, build).is_outstanding())
-  var future = after_swaps(planned, build)
-  var found = List<BulletinId>()
-  loop {
-    opened = waiting.filter(bulletin => judge(bulletin, future).is_outstanding())
-    if opened.is_empty() { return found }
-    found += opened.map(bulletin => bulletin.id)
-    waiting.retain(bulletin => not found.has(bulletin.id))
-    future = after_swaps(opened, future)
+// The bulletins that are open, those that open once their swaps are made, and so on. Each is taken
+// up once, so this ends even if two bulletins undo each other.
+fn forecast(build: Build, waiting: [Bulletin]) -> List<Bulletin> {
+  planned = waiting.filter(bulletin => judge(bulletin, build) == :open)
+  if planned.all(bulletin => bulletin.remedy == :modify) { return planned }
+  rest = waiting.filter(bulletin => judge(bulletin, build) != :open)
+  planned + after_swaps(planned, build).flat_map(future => forecast(future, rest))
+}
+
+// If two bulletins want different replacements for one module, there's a result for each choice.
+fn after_swaps(planned: [Bulletin], build: Build) -> List<Build> {
+  var futures: List<Build> = [build]
+  for at, module in build.modules {
+    choices = replacements_for(module, planned)
+    if choices.is_empty() { continue }
+    futures = futures.flat_map(future => choices.map(type_id => with_new(future, at, type_id)))
   }
+
+  futures
 }
 
-// If two bulletins want different replacements for one module, the result has both, so that the
-// follow-ups of either choice are found.
-fn after_swaps(planned: [Bulletin], build: Build) -> Build {
-  Build { ..build, modules: build.modules.flat_map(module => successors(module, planned)) }
-}
-
-fn successors(module: Module, planned: [Bulletin]) -> List<Module> {
-  var replacements = List<Module>()
+fn replacements_for(module: Module, planned: [Bulletin]) -> List<TypeId> {
+  var types = List<TypeId>()
   for bulletin in planned {
-    if bulletin.target == module.type_id and bulletin.remedy is :swap(type_id) {
-      replacements.push(Module { ..module, type_id, modifications: [] })
+    if bulletin.target == module.type_id and bulletin.remedy is :swap(id) and not types.has(id) {
+      types.push(id)
     }
   }
 
-  if replacements.is_empty() { [module] } else { replacements }
+  types
+}
+
+fn with_new(build: Build, at: Int, type_id: TypeId) -> Build {
+  var future = build
+  future.modules[at] = Module { ..build.modules[at], type_id, modifications: [] }
+  future
 }
 
 // A job as an engineer reads it, with all the bulletins that call for it.

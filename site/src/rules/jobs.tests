@@ -69,6 +69,17 @@ test "a range that ends at the highest number has no number after it to try" {
     == ["SB-1 if_confirmed", "SB-2 follow_up"]
 }
 
+test "a follow-up of one replacement is found, though a rival replacement would rule it out" {
+  bulletins = [
+    to_new_jaws,
+    bulletin_for(2, old_jaws, :swap(best_jaws.id)),
+    Bulletin { ..bulletin_for(3, old_drive, :modify), unless: [old_jaws.id, best_jaws.id] },
+  ]
+
+  expect needs(build_of(150, [old_jaws, old_drive]), bulletins)
+    == ["SB-1 due", "SB-2 due", "SB-3 follow_up"]
+}
+
 test "one card has both bulletins for a swap, and is as sure as the surer of them" {
   unsure = Bulletin { ..bulletin_for(2, old_jaws, :swap(new_jaws.id)), serials: [hundreds] }
   cards =
