@@ -1,0 +1,199 @@
+// Compares whole trips with a plain model, which is written from README.md and calls no rule.
+import random { Rng }
+import ./bulletin { Bulletin, Serial, SerialRange }
+import ./catalog { ModuleType, Station }
+import ./fixtures { bulletin_for, day, kit_for, part_for }
+import ./ids { MachineId, ModelId, TypeId }
+import ./inventory { Modification, Module }
+import ./jobs { Need }
+import ./register { Machine }
+
+// There's little of everything, so that bulletins often overlap, compete and lead to each other.
+const top_serial = 4
+const stations = 3
+const types_per_station = 3
+
+fn type_at(station: Int, version: Int) -> ModuleType {
+  id = TypeId(station * types_per_station + version)
+  ModuleType { id, code: "", name: "", station: Station.all[station] }
+}
+
+fn draw_type(edit rng: Rng, station: Int) -> ModuleType {
+  type_at(station % stations, rng.below(types_per_station))
+}
+
+fn draw_bulletin(edit rng: Rng, id: Int) -> Bulletin {
+  station = rng.below(stations)
+  (target, replacement) = (draw_type(edit rng, station), draw_type(edit rng, station))
+  var it = bulletin_for(
+    id,
+    target,
+    if replacement == target { :modify } else { :swap(replacement.id) },
+    kits: List.filled_by(rng.below(4), _ => rng.below(3)),
+  )
+  for _ in 0..rng.below(3) {
+    first = rng.below(top_serial)
+    last: Serial? = if rng.chance(0.3) { none } else { first + rng.below(top_serial - first) }
+    it.serials.push(SerialRange { first, last })
+  }
+
+  if rng.chance(0.3) { it.together_with.push(draw_type(edit rng, station + 1).id) }
+  for _ in 0..rng.below(3) { it.unless.push(draw_type(edit rng, station + 2).id) }
+  if rng.chance(0.2) { it.models.push(ModelId(rng.below(2))) }
+  it.is_withdrawn = rng.chance(0.1)
+  it
+}
+
+fn draw_machine(edit rng: Rng, edit register: Register, id: MachineId) {
+  serial: Serial? = if rng.chance(0.5) { none } else { rng.below(top_serial + 1) }
+  (site, model) = (SiteId(rng.below(2)), ModelId(rng.below(2)))
+  register.machines[id] = Machine { id, site, name: "", model, serial }
+  for station in 0..stations {
+    module_type = draw_type(edit rng, station)
+    module = register.inventory.add(module_type)
+    if rng.chance(0.9) { register.inventory.fit(module, id) }
+    for bulletin, it in register.bulletins {
+      if it.target == module_type.id and rng.chance(0.3) {
+        register.inventory.modify(module, Modification { bulletin, day })
+      }
+    }
+  }
+}
+
+fn draw_register(seed: Int) -> Register {
+  var rng = random.new(seed), register = Register()
+  for id in reverse 0..3 {
+    part = part_for(id)
+    kit = kit_for(id, List.filled_by(rng.below(4), _ => (rng.below(3), 1 + rng.below(9))))
+    register.parts[part.id] = part
+    register.kits[kit.id] = kit
+  }
+
+  for id in 0..rng.below(25) {
+    bulletin = draw_bulletin(edit rng, id)
+    register.bulletins[bulletin.id] = bulletin
+  }
+
+  for id in 0..rng.below(9) { draw_machine(edit rng, edit register, MachineId(id)) }
+
+  register
+}
+
+fn applies(it: Bulletin, model: ModelId, serial: Int, modules: [Module]) -> Bool {
+  types = modules.map(module => module.type_id)
+  target = modules.first_where(module => module.type_id == it.target) else return false
+  is_done = it.remedy == :modify and target.modifications.any(made => made.bulletin == it.id)
+  is_in_range = it.serials.any(range => range.first <= serial <= (range.last else top_serial))
+  not it.is_withdrawn
+    and not is_done
+    and (it.models.is_empty() or it.models.has(model))
+    and (it.serials.is_empty() or is_in_range)
+    and it.together_with.all(id => types.has(id))
+    and not it.unless.any(id => types.has(id))
+}
+
+// An engineer makes the swaps on her list, looks for what has opened, and makes a new list. This is
+// every bulletin that she could meet, whichever she picks of two swaps for one module.
+data Visit { modules: List<Module>, listed: List<Bulletin> = [], met: List<Bulletin> = [] }
+
+fn could_meet(
+  bulletins: [Bulletin],
+  model: ModelId,
+  serial: Int,
+  modules: [Module],
+) -> List<Bulletin> {
+  var visits: List<Visit> = [Visit { modules }], met = List<Bulletin>()
+  loop {
+    visit = visits.pop() else return met
+    if visit.listed.first_where(it => it.remedy != :modify) is some(next) {
+      for it in visit.listed.filter(other => other.target == next.target) {
+        if it.remedy is :swap(type_id) { visits.push(swapped(visit, it.target, type_id)) }
+      }
+    } else {
+      listed =
+        bulletins.filter(it => not visit.met.has(it) and applies(it, model, serial, visit.modules))
+      met += listed
+      if not listed.is_empty() {
+        visits.push(Visit { ..visit, met: visit.met + listed, listed })
+      }
+    }
+  }
+}
+
+fn swapped(visit: Visit, from: TypeId, type_id: TypeId) -> Visit {
+  modules = visit.modules.map(it => if it.type_id == from {
+    Module { ..it, type_id, modifications: [] }
+  } else {
+    it
+  })
+
+  Visit { ..visit, modules, listed: visit.listed.filter(it => it.target != from) }
+}
+
+data Wanted { job: Text, bulletin: Bulletin, need: Need }
+
+fn job_name(machine: MachineId, it: Bulletin) -> Text {
+  :swap(to) = it.remedy else return "{Int(machine)}: {it.number}"
+  "{Int(machine)}: {Int(it.target)} to {Int(to)}"
+}
+
+fn wanted_on(register: Register, machine: Machine) -> List<Wanted> {
+  bulletins = register.bulletins.values()
+  modules = register.inventory.modules.values().filter(it => it.machine == machine.id)
+  serials = List.filled_by(top_serial + 1, it => it).filter(it => it == (machine.serial else it))
+  met = serials.flat_map(serial => could_meet(bulletins, machine.model, serial, modules))
+  bulletins.filter(it => met.has(it)).map(bulletin => {
+    need: Need = if not serials.any(serial => applies(bulletin, machine.model, serial, modules)) {
+      :follow_up
+    } else if machine.serial is none and not bulletin.serials.is_empty() {
+      :if_confirmed
+    } else {
+      :due
+    }
+
+    Wanted { job: job_name(machine.id, bulletin), bulletin, need }
+  })
+}
+
+// Lays the kits out one at a time, the surest first, and skips one that its job already has.
+fn lay_out(register: Register, wanted: [Wanted]) -> List<Text> {
+  var things = List<Text>(), packed = Set<Text>()
+  for it in wanted.sorted_by(other => Int(other.need)) {
+    for kit in it.bulletin.kits.map(id => register.kits[id]) {
+      if not packed.add("{it.job} {kit.number}") { continue }
+      things.push("{kit.number} {kit.name} {it.need.name}")
+      for line in kit.lines {
+        part = register.parts[line.part]
+        things += List.filled(line.quantity, "{part.number} {part.name} {it.need.name}")
+      }
+    }
+  }
+
+  things.sorted()
+}
+
+fn one_by_one(line: Line) -> List<Text> {
+  List.filled(line.tally.due, "{line.number} {line.name} due")
+    + List.filled(line.tally.follow_up, "{line.number} {line.name} follow_up")
+    + List.filled(line.tally.if_confirmed, "{line.number} {line.name} if_confirmed")
+}
+
+test "a trip has the jobs, kits and parts that playing out the visit gives" (seed: Int) {
+  register = draw_register(seed)
+  for site in [SiteId(0), SiteId(1)] {
+    machines = register.machines.values().filter(it => it.site == site)
+    wanted = machines.flat_map(machine => wanted_on(register, machine))
+    trip = plan_trip(register, site)
+
+    expect trip.jobs.size == Set.of(wanted.map(it => it.job)).size
+    for card in trip.jobs {
+      sharing = wanted.filter(it => it.job == job_name(card.job.machine, card.bulletins[0]))
+      expect card.bulletins.sorted_by(it => Int(it.id)) == sharing.map(it => it.bulletin)
+      expect sharing.min_by(it => Int(it.need))?.need == card.need
+    }
+
+    lines = trip.kits + trip.parts
+    expect lines.flat_map(one_by_one) == lay_out(register, wanted)
+    expect lines.all(line => line.tally != Tally {})
+  }
+}
