@@ -55,15 +55,53 @@ pub fn Bulletin.covers_serial(self, serial: Serial) -> Bool {
   @serials.is_empty() or @serials.any(range => range.has(serial))
 }
 
+pub spec fn are_treated_alike(one: Serial, other: Serial, bulletins: [Bulletin]) -> Bool {
+  every it in bulletins { it.covers_serial(one) == it.covers_serial(other) }
+}
+
 // The first serial number of each stretch that the bulletins all treat alike.
 pub fn telling_serials(bulletins: [Bulletin]) -> List<Serial> {
+  claim every serial: Serial {
+    any tried in result { are_treated_alike(serial, tried, bulletins) }
+  }
+
   var serials: List<Serial> = [0]
-  for range in bulletins.flat_map(bulletin => bulletin.serials) {
+  ranges = bulletins.flat_map(bulletin => bulletin.serials)
+  for at, range in ranges {
+    invariant serials.has(0) and every done in ranges[..at] { has_both_edges(serials, done) }
+
     if not serials.has(range.first) { serials.push(range.first) }
     if range.last is some(last) and last < Int.max_value() and not serials.has(last + 1) {
       serials.push(last + 1)
     }
   }
 
+  prove every serial: Serial {
+    any tried in serials { are_treated_alike(serial, tried, bulletins) }
+  } by {
+    count_down_to_an_edge(serial, serials, bulletins)
+  }
+
   serials
+}
+
+spec fn has_both_edges(serials: [Serial], range: SerialRange) -> Bool {
+  serials.has(range.first)
+    and if range.last is some(last) and last < Int.max_value() {
+      any it in serials { it == last + 1 }
+    }
+}
+
+proof fn count_down_to_an_edge(serial: Serial, edges: [Serial], bulletins: [Bulletin]) {
+  require edges.has(0)
+  require every it in bulletins {
+    every range in it.serials { has_both_edges(edges, range) }
+  }
+
+  claim any edge in edges { are_treated_alike(serial, edge, bulletins) }
+
+  if not edges.has(serial) {
+    count_down_to_an_edge(serial - 1, edges, bulletins)
+    prove are_treated_alike(serial, serial - 1, bulletins)
+  }
 }

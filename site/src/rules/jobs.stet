@@ -1,7 +1,7 @@
 // Turns a machine's outstanding bulletins into jobs. Several bulletins may call for one job.
-import ./bulletin { Bulletin, Serial, telling_serials }
+import ./bulletin { Bulletin, Serial }
 import ./ids { BulletinId, MachineId, TypeId }
-import ./inventory { Module }
+import ./look_ahead { could_come_up, forecast }
 import ./verdict { Build, judge }
 
 // How sure it is that something will be needed. The surest comes first.
@@ -42,6 +42,16 @@ pub proof fn only_the_same_swap_is_shared(one: Call, other: Call) {
       and one.bulletin.target == other.bulletin.target)
 }
 
+// Whether a trip should have this bulletin for this machine, and be this sure of it.
+pub spec fn is_needed(bulletin: Bulletin, need: Need, build: Build, bulletins: [Bulletin]) -> Bool {
+  bulletins.has(bulletin) and match need {
+    :due => judge(bulletin, build) == :open
+    :if_confirmed => judge(bulletin, build) == :check_on_site
+    :follow_up =>
+      not judge(bulletin, build).is_outstanding() and could_come_up(bulletin, build, bulletins)
+  }
+}
+
 // What's outstanding on a machine, and then what doing that work would open.
 pub fn calls_for(machine: MachineId, build: Build, bulletins: [Bulletin]) -> List<Call> {
   claim every bulletin in bulletins {
@@ -54,21 +64,19 @@ pub fn calls_for(machine: MachineId, build: Build, bulletins: [Bulletin]) -> Lis
     }
   }
 
+  claim every bulletin in bulletins {
+    if is_needed(bulletin, :follow_up, build, bulletins) {
+      result.has(Call { machine, bulletin, need: :follow_up })
+    }
+  }
+
   claim every call in result {
-    if call.need == :due { judge(call.bulletin, build) == :open }
+    call.machine == machine and is_needed(call.bulletin, call.need, build, bulletins)
   }
 
   open = bulletins.filter(bulletin => judge(bulletin, build) == :open)
   unsure = bulletins.filter(bulletin => judge(bulletin, build) == :check_on_site)
-
-  // The nameplate may rule some of the unsure work in and the rest out, so try each reading.
-  readings: List<Serial> = if build.serial is some(serial) {
-    [serial]
-  } else {
-    telling_serials(bulletins)
-  }
-
-  opened = readings.flat_map(serial => forecast(Build { ..copy build, serial }, bulletins))
+  opened = forecast(build, bulletins)
   later = bulletins.filter(it => opened.has(it) and not judge(it, build).is_outstanding())
 
   open.map(bulletin => Call { machine, bulletin, need: :due })
@@ -76,42 +84,19 @@ pub fn calls_for(machine: MachineId, build: Build, bulletins: [Bulletin]) -> Lis
     + later.map(bulletin => Call { machine, bulletin, need: :follow_up })
 }
 
-// The bulletins that are open, those that open once their swaps are made, and so on. Each is taken
-// up once, so this ends even if two bulletins undo each other.
-fn forecast(build: Build, waiting: [Bulletin]) -> List<Bulletin> {
-  planned = waiting.filter(bulletin => judge(bulletin, build) == :open)
-  if planned.all(bulletin => bulletin.remedy == :modify) { return planned }
-  rest = waiting.filter(bulletin => judge(bulletin, build) != :open)
-  planned + after_swaps(planned, build).flat_map(future => forecast(future, rest))
-}
-
-// If two bulletins want different replacements for one module, there's a result for each choice.
-fn after_swaps(planned: [Bulletin], build: Build) -> List<Build> {
-  var futures: List<Build> = [build]
-  for at, module in build.modules {
-    choices = replacements_for(module, planned)
-    if choices.is_empty() { continue }
-    futures = futures.flat_map(future => choices.map(type_id => with_new(future, at, type_id)))
-  }
-
-  futures
-}
-
-fn replacements_for(module: Module, planned: [Bulletin]) -> List<TypeId> {
-  var types = List<TypeId>()
-  for bulletin in planned {
-    if bulletin.target == module.type_id and bulletin.remedy is :swap(id) and not types.has(id) {
-      types.push(id)
-    }
-  }
-
-  types
-}
-
-fn with_new(build: Build, at: Int, type_id: TypeId) -> Build {
-  var future = build
-  future.modules[at] = Module { ..build.modules[at], type_id, modifications: [] }
-  future
+// Whatever the nameplate turns out to say, the work that it leads to was on the trip.
+pub proof fn an_unknown_serial_hides_no_call(
+  bulletin: Bulletin,
+  need: Need,
+  build: Build,
+  bulletins: [Bulletin],
+  found: Serial,
+) {
+  require build.serial is none
+  require is_needed(bulletin, need, Build { ..build, serial: found }, bulletins)
+  claim is_needed(bulletin, :due, build, bulletins)
+    or is_needed(bulletin, :if_confirmed, build, bulletins)
+    or is_needed(bulletin, :follow_up, build, bulletins)
 }
 
 // A job as an engineer reads it, with all the bulletins that call for it.

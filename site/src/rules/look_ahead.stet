@@ -1,0 +1,173 @@
+// Which bulletins an engineer may meet on a machine, as one swap opens the next.
+import ./bulletin { Bulletin, Serial, are_treated_alike, telling_serials }
+import ./inventory { Module }
+import ./verdict { Build, judge }
+
+// Whether making the planned swaps, with new modules, could turn `modules` into `future`.
+spec fn is_outcome(future: [Module], planned: [Bulletin], modules: [Module]) -> Bool {
+  future.size == modules.size
+    and every at in 0..modules.size { is_successor(future[at], planned, modules[at]) }
+}
+
+spec fn is_successor(next: Module, planned: [Bulletin], module: Module) -> Bool {
+  if any it in planned { it.target == module.type_id and it.remedy != :modify } {
+    next == Module { ..module, type_id: next.type_id, modifications: [] } and any it in planned {
+      it.target == module.type_id and it.remedy == :swap(next.type_id)
+    }
+  } else {
+    next == module
+  }
+}
+
+// Whether a bulletin is open, or could be once the open swaps are made, then theirs, and so on.
+spec fn comes_up(bulletin: Bulletin, build: Build, waiting: [Bulletin]) -> Bool {
+  decreases waiting.size
+
+  // Nobody packs for a bulletin that's withdrawn, or meant for other machines.
+  claim if result {
+    not bulletin.is_withdrawn
+      and bulletin.covers_model(build.model)
+      and if build.serial is some(serial) { bulletin.covers_serial(serial) }
+  }
+
+  open = waiting.filter(it => judge(it, build) == :open)
+  rest = waiting.filter(it => judge(it, build) != :open)
+  if open.has(bulletin) { return true }
+  if open.all(it => it.remedy == :modify) { return false }
+  any modules: List<Module> {
+    is_outcome(modules, open, build.modules)
+      and comes_up(bulletin, Build { ..build, modules }, rest)
+  }
+}
+
+// The same, for some serial number that the nameplate could show.
+pub spec fn could_come_up(bulletin: Bulletin, build: Build, bulletins: [Bulletin]) -> Bool {
+  any serial: Serial {
+    (build.serial is none or build.serial == serial)
+      and comes_up(bulletin, Build { ..build, serial }, bulletins)
+  }
+}
+
+pub fn forecast(build: Build, bulletins: [Bulletin]) -> List<Bulletin> {
+  claim every it in result { could_come_up(it, build, bulletins) }
+  claim every it in bulletins {
+    if could_come_up(it, build, bulletins) { result.has(it) }
+  }
+
+  if build.serial is not none { return play_out(build, bulletins) }
+
+  // The nameplate may rule some of the unsure work in and the rest out, so try each reading.
+  readings = telling_serials(bulletins)
+  found = readings.flat_map(serial => play_out(Build { ..copy build, serial }, bulletins))
+  prove every it in bulletins {
+    every serial: Serial {
+      if comes_up(it, Build { ..build, serial }, bulletins) { found.has(it) }
+    }
+  } by {
+    if readings.first_where(other => are_treated_alike(serial, other, bulletins)) is some(tried) {
+      alike_serials_lead_alike(it, build, bulletins, serial, tried)
+    }
+  }
+
+  found
+}
+
+// The bulletins that are open, those that open once their swaps are made, and so on. Each is taken
+// up once, so this ends even if two bulletins undo each other.
+fn play_out(build: Build, waiting: [Bulletin]) -> List<Bulletin> {
+  claim every bulletin in result { comes_up(bulletin, build, waiting) }
+  claim every bulletin: Bulletin {
+    if comes_up(bulletin, build, waiting) { result.has(bulletin) }
+  }
+
+  planned = waiting.filter(bulletin => judge(bulletin, build) == :open)
+  if planned.all(bulletin => bulletin.remedy == :modify) { return planned }
+  rest = waiting.filter(bulletin => judge(bulletin, build) != :open)
+  futures = after_swaps(planned, build.modules)
+  var found = List<Bulletin>()
+  for at, modules in futures {
+    invariant every it in found { comes_up(it, build, waiting) }
+    invariant every done in futures[..at] {
+      every it: Bulletin {
+        if comes_up(it, Build { ..build, modules: done }, rest) { found.has(it) }
+      }
+    }
+
+    found += play_out(Build { ..build, modules: copy modules }, rest)
+  }
+
+  planned + found
+}
+
+// If two bulletins want different replacements for one module, there's a result for each choice.
+fn after_swaps(planned: [Bulletin], modules: [Module]) -> List<List<Module>> {
+  claim every future in result { is_outcome(future, planned, modules) }
+  claim every future: List<Module> {
+    if is_outcome(future, planned, modules) { result.has(future) }
+  }
+
+  if modules.is_empty() { return [[]] }
+  last = modules.size - 1
+  (starts, ends) = (after_swaps(planned, modules[..last]), successors(modules[last], planned))
+  futures = starts.flat_map(start => ends.map(end => start + [end]))
+  prove every future: List<Module> {
+    if is_outcome(future, planned, modules) { futures.has(future) }
+  } by {
+    prove is_outcome(future[..last], planned, modules[..last])
+    prove starts.has(future[..last]) and ends.has(future[last])
+    prove future == future[..last] + [future[last]]
+  }
+
+  futures
+}
+
+fn successors(module: Module, planned: [Bulletin]) -> List<Module> {
+  claim every next: Module { result.has(next) == is_successor(next, planned, module) }
+
+  var replacements = List<Module>()
+  for at, bulletin in planned {
+    invariant every next in replacements { is_successor(next, planned, module) }
+    invariant every it in planned[..at] {
+      if it.target == module.type_id and it.remedy is :swap(type_id) {
+        replacements.has(Module { ..module, type_id, modifications: [] })
+      }
+    }
+
+    if bulletin.target == module.type_id and bulletin.remedy is :swap(type_id) {
+      replacement = Module { ..module, type_id, modifications: [] }
+      if not replacements.has(replacement) { replacements.push(replacement) }
+    }
+  }
+
+  if replacements.is_empty() { [module] } else { replacements }
+}
+
+// A serial number matters only by which bulletins cover it.
+proof fn alike_serials_lead_alike(
+  bulletin: Bulletin,
+  build: Build,
+  waiting: [Bulletin],
+  one: Serial,
+  other: Serial,
+) {
+  require are_treated_alike(one, other, waiting)
+  decreases waiting.size
+  claim if comes_up(bulletin, Build { ..build, serial: one }, waiting) {
+    comes_up(bulletin, Build { ..build, serial: other }, waiting)
+  }
+
+  (first, second) = (Build { ..build, serial: one }, Build { ..build, serial: other })
+  prove every it in waiting { (judge(it, first) == :open) == (judge(it, second) == :open) }
+  filter_same(waiting, it => judge(it, first) == :open, it => judge(it, second) == :open)
+  filter_same(waiting, it => judge(it, first) != :open, it => judge(it, second) != :open)
+  rest = waiting.filter(it => judge(it, first) != :open)
+  if rest.size < waiting.size {
+    prove every modules: List<Module> {
+      if comes_up(bulletin, Build { ..first, modules }, rest) {
+        comes_up(bulletin, Build { ..second, modules }, rest)
+      }
+    } by {
+      alike_serials_lead_alike(bulletin, Build { ..build, modules }, rest, one, other)
+    }
+  }
+}
