@@ -1,6 +1,6 @@
 // The outstanding work at one site, and what to pack for it.
 import ./ids { SiteId }
-import ./jobs { Call, JobCard, calls_for, job_cards }
+import ./jobs { Call, JobCard, calls_for, is_needed, job_cards }
 import ./packing { Tally, count_kit, count_part, picks_for }
 import ./register { Register }
 import ./verdict { judge }
@@ -8,6 +8,20 @@ import ./verdict { judge }
 // A kit or a part, and how many to take.
 pub data Line { number: Text, name: Text, tally: Tally }
 pub data Trip { jobs: List<JobCard>, kits: List<Line>, parts: List<Line> }
+
+// Whether one of the site's machines needs this work, and needs it just this surely.
+spec fn is_wanted_at(call: Call, register: Register, site: SiteId) -> Bool {
+  any machine in register.machines.values() {
+    machine.site == site
+      and machine.id == call.machine
+      and is_needed(
+        call.bulletin,
+        call.need,
+        register.build_of(machine),
+        register.bulletins_by_urgency(),
+      )
+  }
+}
 
 pub fn calls_at(register: Register, site: SiteId) -> List<Call> {
   // No outstanding bulletin on any of the site's machines is left off the trip.
@@ -17,6 +31,11 @@ pub fn calls_at(register: Register, site: SiteId) -> List<Call> {
         any call in result { call.machine == machine.id and call.bulletin == bulletin }
       }
     }
+  }
+
+  claim every call in result { is_wanted_at(call, register, site) }
+  claim every call: Call {
+    if is_wanted_at(call, register, site) { result.has(call) }
   }
 
   bulletins = register.bulletins_by_urgency()
