@@ -102,9 +102,34 @@ pub proof fn an_unknown_serial_hides_no_call(
 // A job as an engineer reads it, with all the bulletins that call for it.
 pub data JobCard { key job: Job, target: TypeId, need: Need, bulletins: List<Bulletin> }
 
+pub spec fn JobCard.shows(self, call: Call) -> Bool {
+  @job == call.job() and @bulletins.has(call.bulletin) and not call.need.is_surer_than(@need)
+}
+
+pub spec fn JobCard.shows_only(self, calls: [Call]) -> Bool {
+  (any call in calls { call.job() == @job and call.need == @need })
+    and every bulletin in @bulletins {
+      any call in calls { call.job() == @job and call.bulletin == bulletin }
+    }
+}
+
+// Each job has one card, with all of its bulletins, and is as sure as the surest of them.
+pub spec fn are_cards_for(cards: [JobCard], calls: [Call]) -> Bool {
+  cards.all_distinct(card => card.job)
+    and (every call in calls {
+      any card in cards { card.shows(call) }
+    })
+    and (every card in cards { card.shows_only(calls) })
+}
+
 pub fn job_cards(calls: [Call]) -> List<JobCard> {
+  claim are_cards_for(result, calls)
+
   var cards = Map<Job, JobCard>()
-  for call in calls {
+  for at, call in calls {
+    invariant every job, it in cards { it.job == job and it.shows_only(calls) }
+    invariant every done in calls[..at] { cards.get(done.job()) is some(it) and it.shows(done) }
+
     blank = JobCard {
       job: call.job(),
       target: call.bulletin.target,

@@ -1,7 +1,7 @@
 // The outstanding work at one site, and what to pack for it.
-import ./ids { SiteId }
-import ./jobs { Call, JobCard, calls_for, is_needed, job_cards }
-import ./packing { Tally, count_kit, count_part, picks_for }
+import ./ids { KitId, SiteId }
+import ./jobs { Call, JobCard, Need, are_cards_for, calls_for, is_needed, job_cards }
+import ./packing { Pick, Tally, count_kit, count_part, kits_needed, parts_needed, picks_for }
 import ./register { Register }
 import ./verdict { judge }
 
@@ -43,24 +43,102 @@ pub fn calls_at(register: Register, site: SiteId) -> List<Call> {
   machines.flat_map(machine => calls_for(machine.id, register.build_of(machine), bulletins))
 }
 
+spec fn takes(card: JobCard, kit: KitId) -> Bool {
+  any bulletin in card.bulletins { bulletin.kits.has(kit) }
+}
+
+// Whether `listed` has each of the catalog's lines once, apart from those with nothing to take.
+spec fn lists_the_needed(listed: [Line], catalog: [Line]) -> Bool {
+  is_permutation(
+    listed,
+    catalog.filter(it => it.tally.due + it.tally.if_confirmed + it.tally.follow_up > 0),
+  )
+}
+
 pub fn plan_trip(register: Register, site: SiteId) -> Trip {
+  spec wanted = picks_for(calls_at(register, site))
+  claim are_cards_for(result.jobs, calls_at(register, site))
+
+  // A kit is counted once for each job on the trip that takes it, however many bulletins say so.
+  claim every id, _ in register.kits {
+    count_kit(wanted, id).total() == result.jobs.count(card => takes(card, id))
+  }
+
+  // The lists that the engineer packs from leave nothing out, and have nothing twice.
+  claim lists_the_needed(result.kits, kit_lines(register, wanted))
+  claim lists_the_needed(result.parts, part_lines(register, wanted))
+
   calls = calls_at(register, site)
   picks = picks_for(calls)
-  kits = register.kits.map((id, kit) => Line {
+  (kits, parts) = (kit_lines(register, picks), part_lines(register, picks))
+  cards = job_cards(calls)
+  prove every id, _ in register.kits {
+    picks.keys().count(pick => pick.kit == id) == cards.count(card => takes(card, id))
+  } by {
+    each_card_has_one_pick(calls, picks, cards, id)
+  }
+
+  Trip { jobs: cards, kits: needed(kits), parts: needed(parts) }
+}
+
+fn kit_lines(register: Register, picks: Map<Pick, Need>) -> List<Line> {
+  claim result.size == register.kits.size
+  claim every at, kit in register.kits.entry_list() {
+    result[at].number == kit.value.number
+      and result[at].name == kit.value.name
+      and result[at].tally.due == kits_needed(picks, kit.key, :due)
+      and result[at].tally.if_confirmed == kits_needed(picks, kit.key, :if_confirmed)
+      and result[at].tally.follow_up == kits_needed(picks, kit.key, :follow_up)
+  }
+
+  register.kits.map((id, kit) => Line {
     number: kit.number,
     name: kit.name,
     tally: count_kit(picks, id),
   })
+}
 
-  parts = register.parts.map((id, part) => Line {
+fn part_lines(register: Register, picks: Map<Pick, Need>) -> List<Line> {
+  claim result.size == register.parts.size
+  claim every at, part in register.parts.entry_list() {
+    result[at].number == part.value.number
+      and result[at].name == part.value.name
+      and result[at].tally.due == parts_needed(picks, register.kits, part.key, :due)
+      and result[at].tally.if_confirmed
+        == parts_needed(picks, register.kits, part.key, :if_confirmed)
+      and result[at].tally.follow_up == parts_needed(picks, register.kits, part.key, :follow_up)
+  }
+
+  register.parts.map((id, part) => Line {
     number: part.number,
     name: part.name,
     tally: count_part(picks, register.kits, id),
   })
-
-  Trip { jobs: job_cards(calls), kits: needed(kits), parts: needed(parts) }
 }
 
 fn needed(lines: [Line]) -> List<Line> {
+  claim lists_the_needed(result, lines)
+
   lines.filter(line => line.tally.total() > 0).sorted_by(line => line.number[..])
+}
+
+proof fn each_card_has_one_pick(
+  calls: [Call],
+  picks: Map<Pick, Need>,
+  cards: [JobCard],
+  kit: KitId,
+) {
+  require picks_for(calls) returns _ and identical(picks_for(calls), picks)
+  require are_cards_for(cards, calls)
+  claim picks.keys().count(pick => pick.kit == kit) == cards.count(card => takes(card, kit))
+
+  packed = picks.keys().filter(pick => pick.kit == kit)
+  takers = cards.filter(card => takes(card, kit))
+  prove every pick in packed {
+    any card in takers { card.job == pick.job }
+  }
+
+  prove every card in takers { picks.has(Pick { job: card.job, kit }) }
+  pigeonhole(packed, pick => pick.job, takers.map(card => card.job))
+  pigeonhole(takers, card => Pick { job: card.job, kit }, packed)
 }
