@@ -61,6 +61,15 @@ pub fn apply(before: Register, change: Change, day: time.Date) -> Outcome {
     }
   }
 
+  // Editing a record moves no module. Deleting one scraps just that spare, or that machine's own.
+  claim if succeeds and change is :save(_) { result.register.inventory == before.inventory }
+  claim if succeeds and change is :delete(ref) {
+    every id, module in before.inventory.modules {
+      result.register.inventory.modules.get(id)
+        == if records.goes_with(module, ref) { none } else { some(module) }
+    }
+  }
+
   // Work is reported for each machine that it touches, even one that only gives a module away.
   claim if succeeds and change is :work(_) {
     covers_changes(result.entries, before.inventory, result.register.inventory)

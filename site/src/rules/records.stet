@@ -6,6 +6,7 @@ import ./ids { MachineId }
 import ./links { Ref }
 import ./refusal { Refusal }
 import ./register { Customer, Machine, Register, Site }
+import ./inventory
 
 pub type Record =
   | customer(Customer)
@@ -142,8 +143,21 @@ fn all_differ<K: Key, V>(records: Map<K, V>, name_of: fn(V) -> Text) -> Bool {
   Set.of(records.map((_, record) => unicode.name_key(name_of(record)))).size == records.size
 }
 
+// A fitted module is deleted only with its machine, and a spare only by itself.
+pub spec fn goes_with(module: inventory.Module, deleted: Ref) -> Bool {
+  if module.machine is some(id) { deleted == :machine(id) } else { deleted == :module(module.id) }
+}
+
 // A machine takes its modules with it. Any other record has to be unused.
 pub fn delete(edit register: Register, ref: Ref) {
+  claim every id, _ in register.inventory.modules { (old register.inventory.modules).has(id) }
+  claim register.history == old register.history
+  claim if succeeds {
+    every id, module in old register.inventory.modules {
+      register.inventory.modules.get(id) == if goes_with(module, ref) { none } else { some(module) }
+    }
+  }
+
   if ref is :machine(id) { scrap_modules(edit register, id) }
   if ref.user_in(register) is some(user) {
     fail Refusal.in_use(user.name_in(register) else panic("a link's owner is in the register"))
@@ -163,5 +177,18 @@ pub fn delete(edit register: Register, ref: Ref) {
 }
 
 fn scrap_modules(edit register: Register, machine: MachineId) {
-  for module in register.inventory.fitted_to(machine) { register.inventory.scrap(module.id) }
+  claim every id, _ in register.inventory.modules { (old register.inventory.modules).has(id) }
+  claim every id, it in old register.inventory.modules {
+    register.inventory.modules.get(id) == if it.machine == machine { none } else { some(it) }
+  }
+
+  fitted = register.inventory.fitted_to(machine)
+  for at, module in fitted {
+    invariant every done in fitted[..at] { not register.inventory.modules.has(done.id) }
+    invariant every id, it in old register.inventory.modules {
+      it.machine == machine or register.inventory.modules.get(id) == it
+    }
+
+    register.inventory.scrap(module.id)
+  }
 }

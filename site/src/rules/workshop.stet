@@ -3,6 +3,7 @@ import time
 import ./history { Entry }
 import ./ids { BulletinId, MachineId, ModuleId, TypeId }
 import ./inventory { Inventory, Modification, Module }
+import ./links { is_whole }
 import ./refusal { Refusal }
 import ./register { Register }
 
@@ -13,6 +14,24 @@ pub type Operation =
   | take_off(ModuleId, MachineId)
   | modify(ModuleId, BulletinId)
   | strike_out(ModuleId, BulletinId)
+
+// Whether everything that the work names is there, and it isn't on record already.
+spec fn is_possible(operation: Operation, register: Register) -> Bool {
+  modules = register.inventory.modules
+  match operation {
+    :stock(type_id) => register.types.has(type_id)
+    :fit_new(type_id, machine) => register.types.has(type_id) and register.machines.has(machine)
+    :fit(id, machine) =>
+      modules.get(id) is some(it) and it.machine != machine and register.machines.has(machine)
+    :take_off(id, machine) => modules.get(id) is some(it) and it.machine == machine
+    :modify(id, bulletin) => modules.get(id) is some(it)
+      and register.bulletins.get(bulletin) is some(notice)
+      and notice.remedy == :modify
+      and notice.target == it.type_id
+      and not it.is_modified_for(bulletin)
+    :strike_out(id, bulletin) => modules.get(id) is some(it) and it.is_modified_for(bulletin)
+  }
+}
 
 // What a module has had done, once the operation is on record.
 pub spec fn modifications_after(
@@ -54,6 +73,8 @@ pub spec fn covers_changes(entries: [Entry], one: Inventory, other: Inventory) -
 
 // Returns an entry for each machine that was touched.
 pub fn carry_out(edit register: Register, operation: Operation, day: time.Date) -> List<Entry> {
+  claim if is_whole(old register) { succeeds == is_possible(operation, old register) }
+
   // However modules are moved about, each keeps exactly the modifications that it had.
   claim if operation is not (:modify(_, _) | :strike_out(_, _)) {
     every id, module in old register.inventory.modules {
