@@ -1,9 +1,11 @@
+import json
 import ./bulletin { Bulletin }
 import ./catalog { ModuleType }
 import ./fixtures {
   best_jaws, bulletin_for, day, new_jaws, north, old_drive, old_jaws, small_register, south,
 }
 import ./ids { BulletinId, CustomerId, ModuleId, SiteId }
+import ./loading { read_backup }
 import ./register { Customer }
 
 // Makes the change, and returns what it did to the bulletins of each machine that it touched.
@@ -88,4 +90,90 @@ test "a module type can change its station only while it's unused" {
     ..new_jaws,
     station: :guard,
   }))) fails Refusal.contradiction(_)
+}
+
+// The claims say what a change does if it's accepted. This also shows that the right ones are.
+type Few = Int where 0 <= it <= 2
+type Side = Int where 0 <= it <= 1
+
+type Step =
+  | fit_new(Few, Side)
+  | move(Few, Side)
+  | take_off(Few, Side)
+  | modify(Few)
+  | strike_out(Few)
+  | scrap(Few)
+
+data Plain { id: ModuleId, kind: ModuleType, on: Side? = none, is_modified: Bool = false }
+
+const kinds = [new_jaws, old_jaws, old_drive]
+const sides = [north.id, south.id]
+
+fn put_on(edit modules: List<Plain>, at: Int, side: Side) {
+  station = modules[at].kind.station
+  for edit it in modules {
+    if it.on == side and it.kind.station == station { it.on = none }
+  }
+
+  modules[at].on = side
+}
+
+// Takes the step in the plain list. Returns it as a change, and whether that should be accepted.
+fn take_step(edit modules: List<Plain>, edit made: Int, step: Step) -> (Change, Bool)? {
+  match step {
+    :fit_new(kind, side) => {
+      made += 1
+      modules.push(Plain { id: ModuleId(made), kind: kinds[kind] })
+      put_on(edit modules, modules.size - 1, side)
+      (:work(:fit_new(kinds[kind].id, sides[side])), true)
+    }
+    :move(at, side) => {
+      it = try modules.get(at)
+      put_on(edit modules, at, side)
+      (:work(:fit(it.id, sides[side])), it.on != side)
+    }
+    :take_off(at, side) => {
+      it = try modules.get(at)
+      if it.on == side { modules[at].on = none }
+      (:work(:take_off(it.id, sides[side])), it.on == side)
+    }
+    :modify(at) => {
+      it = try modules.get(at)
+      modules[at].is_modified = it.kind == new_jaws
+      (:work(:modify(it.id, BulletinId(2))), it.kind == new_jaws and not it.is_modified)
+    }
+    :strike_out(at) => {
+      it = try modules.get(at)
+      modules[at].is_modified = false
+      (:work(:strike_out(it.id, BulletinId(2))), it.is_modified)
+    }
+    :scrap(at) => {
+      it = try modules.get(at)
+      if it.on is none { modules.remove(at) }
+      (:delete(:module(it.id)), it.on is none)
+    }
+  }
+}
+
+test "any run of work agrees with a plain list, and can be restored from a backup" (
+  steps: List<Step>,
+) {
+  var register = small_register(), modules = List<Plain>(), made = 0
+  for step in steps {
+    (change, is_accepted) = take_step(edit modules, edit made, step) else continue
+    if is_accepted {
+      expect make(edit register, change) succeeds
+    } else {
+      expect make(edit register, change) fails _
+    }
+
+    expect register.inventory.modules.size == modules.size
+    for it in modules {
+      module = register.inventory.modules[it.id]
+      expect module.type_id == it.kind.id and module.machine == it.on.map(side => sides[side])
+      expect module.modifications.size == Int(it.is_modified)
+    }
+  }
+
+  expect read_backup(json.encode(register)) == register
 }
