@@ -88,6 +88,18 @@ test "a withdrawn bulletin leaves its machines clear" {
   expect tab.texts(css("h1")) == ["Slice packer Clear"]
 }
 
+test "a withdrawn bulletin stays so when it's edited, and stays on the module that had it done" {
+  tab = open_tab("/bulletins/3")
+  tab.click("Edit bulletin")
+  tab.click("Withdrawn by the factory")
+  tab.click("Save")
+  tab.click("Edit bulletin")
+  tab.click("Save")
+  expect tab.is_visible("The factory has withdrawn this bulletin, so it applies to no machine.")
+  tab.visit("/modules/111")
+  expect tab.texts(css(".list .code, .list .badge")) == ["SB-2502", "Done Jun 3, 2025"]
+}
+
 test "a kit that's typed but not picked stops the form" {
   tab = open_tab("/bulletins/6")
   tab.click("Edit bulletin")

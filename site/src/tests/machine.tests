@@ -29,6 +29,16 @@ test "the drawing tells work that's due from work that depends on the nameplate"
 
   expect tab.texts(css(".is-open .type")) == ["FU-2 !"]
   expect tab.texts(css(".findings .badge")) == ["Check on site", "Open"]
+  expect tab.texts(css(".findings small"))
+    == ["Swap SJ-40 for SJ-45 if the nameplate reads 1000–1499.", "Modify FU-2."]
+}
+
+test "a bulletin that another module rules out names that module" {
+  tab = open_tab("/machines/3")
+  tab.click("Record SB-2304 on Powder bagger")
+  tab.click("Record swap")
+  tab.click(css("summary"))
+  expect tab.is_visible("It isn't needed with PC-7.")
 }
 
 test "a machine with an unknown serial number isn't cleared, though no bulletin matches its modules" {

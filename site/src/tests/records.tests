@@ -32,6 +32,8 @@ test "a clear machine stops being clear when its serial number is erased" {
   tab.type("Serial number", "")
   tab.click("Save")
   expect tab.texts(css("h1")) == ["Toffee wrapper Check on site"]
+  expect tab.texts(css(".timeline li > span"))
+    == ["Recorded the serial number as unknown.", "Check on site: SB-2304"]
 }
 
 test "a new customer's machine is judged as soon as it's added" {
@@ -59,6 +61,29 @@ test "a new customer's machine is judged as soon as it's added" {
   tab.type("Sealing", sealing)
   tab.click("Save")
   expect tab.texts(css(".stop .machine")) == ["Pretzel bagger VB 500 · no. 1000 {badge}"]
+  expect tab.is_visible("Record which modules are fitted") == (sealing == "Empty")
+}
+
+test "a new machine has every module that was chosen, and is judged by their combination" {
+  tab = open_tab("/sites/4")
+  tab.click("Add machine")
+  tab.type("Name", "Mint wrapper")
+  tab.type("Model", "FW 320 Flow wrapper")
+  tab.type("Film unwind", "FU-2 Automatic splicer")
+  tab.type("Cutting", "CK-2 Free-running knife")
+  tab.type("Guard", "GD-1 Hinged hood")
+  tab.click("Save")
+  expect tab.texts(css(".job h4")) == ["Modify FU-2 Due", "Modify GD-1 Check on site"]
+}
+
+test "a machine stays if its deletion is declined" {
+  tab = open_tab("/machines/6")
+  tab.click("Edit machine")
+  tab.click("Delete")
+  expect tab.is_visible("Its modules are deleted with it.")
+  tab.press("escape")
+  tab.reload()
+  expect tab.texts(css("h1")) == ["Slice packer 1 open"]
 }
 
 test "a site with machines can't be deleted" {

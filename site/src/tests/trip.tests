@@ -58,6 +58,28 @@ test "the parts list can be downloaded" {
     == ["100-0620;Cap screw M6 × 20;24;8;0;32", "100-1116;Cable gland M16;2;0;2;4"]
 }
 
+test "the kits can be downloaded" {
+  tab = open_tab("/sites/1")
+  tab.click("Download kits")
+  expect tab.downloads()[0].text().replace("\"", "").replace("\u{feff}", "").lines() == [
+    "Number;Name;Due;Check on site;Follow-up;Pack",
+    "K-2200;Dancer arm reinforcement;1;0;0;1",
+    "K-4501;Long-dwell jaw conversion;2;1;0;3",
+    "K-4510;Servo synchronization;1;0;0;1",
+    "K-4520;Thermal cut-out;0;0;2;2",
+    "K-7100;Hood lock;1;0;0;1",
+  ]
+}
+
+test "a job that isn't due says what it waits for, and a follow-up can't be recorded yet" {
+  tab = open_tab("/sites/1")
+  expect tab.texts(css(".job.need-if_confirmed small"))
+    == ["Takes K-4501. It's needed only if the serial number is in range."]
+  expect tab.texts(css(".job.need-follow_up small"))[0]
+    == "Takes K-4520. It applies only after the swaps above."
+  expect tab.count(css(".job button")) == 5 and tab.count(css(".need-follow_up button")) == 0
+}
+
 test "a site whose machines are clear has nothing to pack" {
   tab = open_tab("/sites/4")
   expect tab.texts(css(".stats dd")) == ["0", "0", "0", "0"]
