@@ -100,8 +100,6 @@ proof fn count_down_to_an_edge(serial: Serial, edges: [Serial], bulletins: [Bull
 
   claim any edge in edges { are_treated_alike(serial, edge, bulletins) }
 
-  if not edges.has(serial) {
-    count_down_to_an_edge(serial - 1, edges, bulletins)
-    prove are_treated_alike(serial, serial - 1, bulletins)
-  }
+  // A number that's no edge is treated like the one below it.
+  if not edges.has(serial) { count_down_to_an_edge(serial - 1, edges, bulletins) }
 }

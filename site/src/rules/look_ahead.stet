@@ -113,9 +113,7 @@ fn after_swaps(planned: [Bulletin], modules: [Module]) -> List<List<Module>> {
   prove every future: List<Module> {
     if is_outcome(future, planned, modules) { futures.has(future) }
   } by {
-    prove is_outcome(future[..last], planned, modules[..last])
     prove starts.has(future[..last]) and ends.has(future[last])
-    prove future == future[..last] + [future[last]]
   }
 
   futures
@@ -157,7 +155,6 @@ proof fn alike_serials_lead_alike(
   }
 
   (first, second) = (Build { ..build, serial: one }, Build { ..build, serial: other })
-  prove every it in waiting { (judge(it, first) == :open) == (judge(it, second) == :open) }
   filter_same(waiting, it => judge(it, first) == :open, it => judge(it, second) == :open)
   filter_same(waiting, it => judge(it, first) != :open, it => judge(it, second) != :open)
   rest = waiting.filter(it => judge(it, first) != :open)

@@ -122,6 +122,7 @@ fn needed(lines: [Line]) -> List<Line> {
   lines.filter(line => line.tally.total() > 0).sorted_by(line => line.number[..])
 }
 
+// The picks of a kit pair off with the cards that take it, so neither outnumbers the other.
 proof fn each_card_has_one_pick(
   calls: [Call],
   picks: Map<Pick, Need>,
