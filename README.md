@@ -18,29 +18,48 @@ It opens with a made-up sample. To see what it does:
 
 Customers, sites, machines, modules, bulletins and the catalog can all be maintained. Ctrl+K finds a site, a machine or a bulletin, and Ctrl+Z undoes a change until the page is reloaded.
 
-The register is kept in this browser only, so download a backup from the menu at the top right. Restoring one replaces the whole register, and doesn't merge. After one visit, the built page opens without a network.
+The register is kept in this browser only, so download a backup from the menu at the top right. Restoring one replaces the whole register, and doesn't merge. A backup is refused if it has been edited to repeat a name or a serial number, or to hold a bulletin that could never apply. After one visit, the built page opens without a network.
 
 ## The rules
 
-The rules are in site/src/rules, which has no vars or views.
+The rules are in site/src/rules, which has no vars or views. A proof covers the calls that return. That none panics or runs for ever is only tested.
 
-| Rule | Proved | Only tested |
-|-|-|-|
-| **Bulletins follow today's modules** | A bulletin is open exactly when it isn't withdrawn, the model, serial number and combination of modules match, and its work isn't done. A machine is judged by all of its own modules and no others. No station holds two modules. | Telling "Done" from "Doesn't apply", the reasons given, and the report of what a swap opened and closed. |
-| **An unknown serial number never clears a machine** | Such a machine's answer is always "Check on site". Any bulletin that some serial number would open is shown as outstanding. A clear machine has nothing outstanding. | Reading the serial numbers and ranges that people type. |
-| **A modification travels with its module** | A fitted module arrives with its modifications, and only the one that it replaces is moved. No change alters a module's modifications, except recording one or striking one out. No machine is asked for a modification that its module already has. | Which modification is recorded or struck out, and the history. |
-| **A kit is counted once for the same swap** | Two bulletins share a job exactly when they call for the same swap on the same machine. Each kit that a job calls for is counted once, and no other is. Every outstanding bulletin at a site calls for work on its trip. | Passing that work to the count and listing the result, the split into columns, the quantities of parts, and finding follow-ups. |
+**Bulletins follow today's modules** (verdict, survey, history, changes)
 
-It's also proved that restoring, emptying or loading the sample waits for a yes. That no record refers to a missing one is checked at every change and load.
+- Proved: A bulletin is open exactly when it isn't withdrawn, the model, serial number and combination of modules match, and its work isn't done. "Done" means that the replacement or the modification is there, and each reason for "Doesn't apply" is true. A machine is judged against every bulletin, by all of its own modules and no others. No station holds two modules.
+- Proved: Work on a module is logged for each machine that it touches, even one that only gives the module away. Each entry names just the bulletins that opened, closed or fell into doubt there. No change rewrites an earlier entry.
+- Only tested: Choosing between "Done" and "Doesn't apply" when both are true, an entry's date, words and modules, and that a new serial number is logged.
 
-All that the screens show is only tested, and so are the forms, saving, Undo, backups and two tabs at once. The page tests compare figures and lists with counts made by hand, and try a register of 500 machines. The print layout and opening offline were only tried by hand, in Chromium.
+**An unknown serial number never clears a machine** (verdict, survey, jobs)
+
+- Proved: Such a machine's answer is always "Check on site". Any bulletin that some serial number would open is outstanding, and any follow-up that it would lead to is on the trip. A clear machine has nothing outstanding.
+- Only tested: Reading the serial numbers and ranges that people type.
+
+**A modification travels with its module** (inventory, workshop, changes)
+
+- Proved: A fitted module arrives with its modifications, and only the one that it replaces is moved. Recording a modification adds just that one to just that module, and striking it out removes just that one. No other change alters any, and a new module has none. A fitted module is deleted only with its machine. No machine is asked for a modification that its module already has. Work is refused if it's on record already, or doesn't suit the module.
+- Only tested: That all other work is accepted. The proof of that stops before the last check, for broken links. That a new machine gets the modules chosen for it.
+
+**A kit is counted once for the same swap** (jobs, look_ahead, packing, trip)
+
+- Proved: A trip has all the work for its site's machines, and no other. A bulletin is "Due" exactly when it's open, "Check on site" when that depends on the nameplate, and "Follow-up" when it's neither, but the swaps could open it. Two bulletins share a job exactly when they call for the same swap on the same machine. Each job is listed once, as sure as its surest bulletin.
+- Proved: The packing list has one of a kit for each job that takes it, in the column of the surest bulletin that names it for that job. Each column of a part adds up every line of those kits. Each kit and part that's needed is listed once, under its own number and name, and no other is.
+- Only tested: The order of the lists, and the warning that you may not need both of two jobs. Generated trips are also compared with a plain model that plays out the visit.
+
+**The records fit together** (links, records, loading)
+
+- Checked at every change and load: No record refers to a missing one, and none has an id that a new record will be given. It's proved that this check is made, and that a register which passes it has neither fault.
+- Proved: Saving a machine is refused as a repeat exactly when another of its model has its serial number, and a site when another has its name. Restoring, emptying or loading the sample waits for a yes, if the page behaves as Stet's experimental model of pages says.
+- Only tested: That a sound register passes the check, that a form gives a new record the next id, the other names that can't be repeated, refusing a bulletin that could never apply, holding a backup to the forms' rules, and asking before a deletion.
+
+Every proof stops short of the screen. All that the screens show is only tested, and so are the forms, downloads, saving, Undo, backups and two tabs at once. The page tests compare figures and lists with counts made by hand, and try a register of 500 machines. The print layout and opening offline were only tried by hand, in Chromium.
 
 ## Where the brief was silent
 
 - A bulletin for **all** serial numbers is open even if the number is unknown, and one whose modules aren't fitted doesn't apply. Either way, the machine stays "Check on site".
 - A machine with no modules on record isn't called clear. An empty station on any other machine is taken to be really empty.
 - "The same swap" is the same type out and the same type in, on one machine. A kit that only one of the bulletins names is still packed. Two modifications each use up their own kit. So do swaps for different replacements, and the trip warns that you may not need both.
-- The packing list includes kits for work that depends on the nameplate, and for **follow-ups**, which are the bulletins that the planned swaps will open. Each has its own column. The forecast assumes that the planned swaps are all made, with new modules.
+- The packing list includes kits for work that depends on the nameplate, and for **follow-ups**, which are the bulletins that the planned swaps will open. Each has its own column. The forecast assumes that the planned swaps are all made, with new modules, and then the swaps that those open. It covers every serial number that an unread nameplate could show, and either choice where two swaps compete for one module.
 - A machine has ten stations, and every model is drawn alike. A serial number is a whole number, and is unique within its model. No two sites share a name.
 - A module that comes off goes to one shared store. Deleting a machine deletes its modules. Nothing else can be deleted while it's in use, so a bulletin that a module carries has to be withdrawn instead.
 - Work takes effect in the order that it's recorded, whatever date it's given.
