@@ -22,7 +22,7 @@ The register is kept in this browser only, so download a backup from the menu at
 
 ## The rules
 
-The rules are in site/src/rules, which has no vars or views. A proof covers the calls that return. That none panics or runs for ever is only tested.
+The rules are in site/src/rules, which has no vars or views. A proof covers the calls that return. That none panics or runs for ever is only tested. The claims about a change leave out Undo and replacing the whole register.
 
 **Bulletins follow today's modules** (verdict, survey, history, changes)
 
