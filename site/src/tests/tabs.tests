@@ -1,0 +1,45 @@
+// Two tabs share one register, and neither may lose what the other has saved.
+import test_tabs { BrowserTab, css, open_tab }
+
+with test_tabs
+
+fn add_customer(tab: BrowserTab, name: Str) {
+  tab.click("Add customer")
+  tab.type("Name", name)
+  tab.click("Save")
+}
+
+fn saved_text(tab: BrowserTab) -> Text { tab.stored(:unsent, "register") else "" }
+
+// Another tab adds Brezel AG, and this one doesn't hear of it, as happens while it's frozen.
+fn miss_a_save(tab: BrowserTab) {
+  other = open_tab("/", browser: "other")
+  other.store(:unsent, "register", tab.stored(:unsent, "register"))
+  add_customer(other, "Brezel AG")
+  tab.store(:unsent, "register", saved_text(other), is_heard: false)
+}
+
+test "a new customer doesn't replace one that its tab hasn't heard of" {
+  tab = open_tab("/")
+  miss_a_save(tab)
+  add_customer(tab, "Zwieback KG")
+  expect saved_text(tab).contains("Brezel AG")
+}
+
+test "Undo doesn't erase a customer that its tab hasn't heard of" {
+  tab = open_tab("/")
+  add_customer(tab, "Zwieback KG")
+  miss_a_save(tab)
+  tab.click("Undo")
+  expect saved_text(tab).contains("Brezel AG")
+}
+
+test "undoing a change that couldn't be saved doesn't erase what another tab has saved since" {
+  (tab, other) = (open_tab("/"), open_tab("/"))
+  tab.set_storage_full(true)
+  add_customer(tab, "Zwieback KG")
+  tab.set_storage_full(false)
+  add_customer(other, "Brezel AG")
+  tab.click("Undo")
+  expect saved_text(other).contains("Brezel AG")
+}
