@@ -43,3 +43,42 @@ test "undoing a change that couldn't be saved doesn't erase what another tab has
   tab.click("Undo")
   expect saved_text(other).contains("Brezel AG")
 }
+
+type Write = record | work | deletion | undo | redo | replacement
+
+// Takes every step but the last, and returns the button for that.
+fn lead_up_to(tab: BrowserTab, write: Write) -> Text {
+  clicks: List<Text> = match write {
+    :record => ["Edit Zwieback KG", "Save"]
+    :work => ["Plan a trip to Wangen", "Record SB-2601 on Slice packer", "Record swap"]
+    :deletion => ["Edit Zwieback KG", "Delete", "Yes, delete"]
+    :undo => ["Undo"]
+    :redo => ["Undo", "Redo"]
+    :replacement => ["Backup", "Start an empty register", "Replace"]
+  }
+
+  last = clicks.size - 1
+  for target in clicks[..last] { tab.click(target) }
+
+  clicks[last]
+}
+
+test "nothing is written over a register that the tab wasn't showing" {
+  tab = open_tab("/")
+  add_customer(tab, "Zwieback KG")
+  button = lead_up_to(tab, Write.all[each(0..Write.all.size)])
+  miss_a_save(tab)
+  theirs = saved_text(tab)
+  tab.click(button)
+  expect saved_text(tab) == theirs
+  expect tab.has_text(css("body"), "Another tab has changed the register")
+  expect tab.is_disabled("Undo") and tab.is_disabled("Redo")
+}
+
+test "a backup has a save that its tab hadn't heard of" {
+  tab = open_tab("/")
+  miss_a_save(tab)
+  tab.click("Backup")
+  tab.click("Download a backup")
+  expect tab.downloads()[0].text() == saved_text(tab)
+}
