@@ -13,15 +13,18 @@ import ./store
 pub view BackupMenu() {
   <menus.Menu class="ghost icon" aria-label="Backup" data-tip="Backup">
     view label() { <Icon name={icons.database}/> }
-    <menus.MenuItem on.click={download(json.encode(store.register))}>
-      "Download a backup"
-    </menus.MenuItem>
+    <menus.MenuItem on.click={download_backup()}>"Download a backup"</menus.MenuItem>
     <menus.MenuItem on.click={forms.show(:restore)}>"Restore a backup"</menus.MenuItem>
     <menus.MenuItem on.click={start_afresh()}>"Start an empty register"</menus.MenuItem>
     <menus.MenuItem on.click={replace_with(store.first_register, "the sample")}>
       "Load the sample"
     </menus.MenuItem>
   </menus.Menu>
+}
+
+fn download_backup() {
+  store.catch_up()
+  download(json.encode(store.register))
 }
 
 fn download(text: Str) {

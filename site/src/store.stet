@@ -7,6 +7,7 @@ import widgets/toasts
 import ./rules/changes { Change }
 import ./rules/history { Entry }
 import ./rules/loading { read_register }
+import ./rules/refusal { Refusal }
 import ./rules/register { Register }
 import ./rules/survey { Survey, survey_of }
 import ./sample/sample { sample_register }
@@ -59,17 +60,28 @@ pub fn today() -> time.Date {
   locale.local_date(Clock.now()) else panic("the device has no date")
 }
 
+// A tab that's frozen doesn't hear of another's saves.
+pub fn catch_up() { @saved.read_again() }
+
+// Every id, preview and Undo step comes from the register that this tab shows. So if another has
+// been saved meanwhile, this refuses, and shows that one.
+pub fn write(next: Register) {
+  shown = copy @register
+  @saved.change(current => {
+    if current != shown { fail Refusal.out_of_date }
+    current = copy next
+  }) catch refusal {
+    catch_up()
+    @steps.clear()
+    fail refusal
+  }
+}
+
 // Saves a change, or fails with a Refusal. `label` says what was done, as in "Swap recorded".
 pub fn commit(change: Change, label: Str, day: time.Date) {
-  before = copy @register
-  entries = @saved.change(current => {
-    outcome = changes.apply(current, change, day)
-    current = outcome.register
-    outcome.entries
-  })
-
-  remember(before, label)
-  toasts.show("{label}.{effects_of(entries)}", kind: :success)
+  outcome = changes.apply(@register, change, day)
+  write_step(outcome.register, label)
+  toasts.show("{label}.{effects_of(outcome.entries)}", kind: :success)
 }
 
 // The first entry is for the machine that was worked on.
@@ -79,31 +91,31 @@ fn effects_of(entries: [Entry]) -> Text {
 }
 
 pub fn replace_all(replacement: Register, label: Str) {
-  remember(@register, label)
-  @saved.set(replacement)
+  write_step(replacement, label) catch refusal { return report(refusal) }
   toasts.show("{label}.", kind: :success)
 }
 
-fn remember(before: Register, label: Str) {
-  @steps.record(Step { register: before, label: @last_label })
+fn write_step(next: Register, label: Str) {
+  before = Step { register: @register, label: @last_label }
+  write(next)
+  @steps.record(before)
   @last_label = label
 }
 
 pub fn undo_change() {
   var step = Step { register: @register, label: @last_label }
-  if not @steps.undo(edit step) { return }
-  toasts.show("Undone: {@last_label}.")
-  go_to(step)
+  if @steps.undo(edit step) { go_to(step, "Undone: {@last_label}.") }
 }
 
 pub fn redo_change() {
   var step = Step { register: @register, label: @last_label }
-  if not @steps.redo(edit step) { return }
-  toasts.show("Redone: {step.label}.")
-  go_to(step)
+  if @steps.redo(edit step) { go_to(step, "Redone: {step.label}.") }
 }
 
-fn go_to(step: Step) {
-  @saved.set(step.register)
+fn go_to(step: Step, news: Str) {
+  write(step.register) catch refusal { return report(refusal) }
   @last_label = step.label
+  toasts.show(news)
 }
+
+fn report(refusal: Refusal) { toasts.show(refusal.message(), kind: :error) }

@@ -24,6 +24,11 @@ test "a new customer doesn't replace one that its tab hasn't heard of" {
   miss_a_save(tab)
   add_customer(tab, "Zwieback KG")
   expect saved_text(tab).contains("Brezel AG")
+
+  // The form has kept what was typed, and a second try is saved.
+  tab.click("Save")
+  tab.reload()
+  expect tab.is_visible("Edit Brezel AG") and tab.is_visible("Edit Zwieback KG")
 }
 
 test "Undo doesn't erase a customer that its tab hasn't heard of" {
@@ -81,4 +86,15 @@ test "a backup has a save that its tab hadn't heard of" {
   tab.click("Backup")
   tab.click("Download a backup")
   expect tab.downloads()[0].text() == saved_text(tab)
+}
+
+test "a change that couldn't be saved is still in its tab's backup after another tab has saved" {
+  (tab, other) = (open_tab("/"), open_tab("/"))
+  tab.set_storage_full(true)
+  add_customer(tab, "Zwieback KG")
+  tab.set_storage_full(false)
+  add_customer(other, "Brezel AG")
+  tab.click("Backup")
+  tab.click("Download a backup")
+  expect tab.downloads()[0].text().contains("Zwieback KG")
 }
