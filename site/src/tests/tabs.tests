@@ -98,3 +98,24 @@ test "a change that couldn't be saved is still in its tab's backup after another
   tab.click("Download a backup")
   expect tab.downloads()[0].text().contains("Zwieback KG")
 }
+
+test "renaming a machine doesn't put back a serial number that another tab has corrected" {
+  (tab, other) = (open_tab("/machines/10"), open_tab("/machines/10"))
+  for it in [tab, other] { it.click("Edit machine") }
+  other.type("Serial number", "1260")
+  other.click("Save")
+  tab.type("Name", "Fudge wrapper")
+  tab.click("Save")
+  expect other.texts(css("h1")) == ["Toffee wrapper 1 open"]
+  expect tab.has_text(css("form .alert"), "since this form was opened")
+}
+
+test "an open form doesn't bring back a machine that another tab has deleted" {
+  (tab, other) = (open_tab("/machines/1"), open_tab("/machines/1"))
+  for it in [tab, other] { it.click("Edit machine") }
+  other.click("Delete")
+  other.click("Yes, delete")
+  tab.click("Save")
+  expect other.texts(css("h1")) == ["That machine isn't in the register"]
+  expect tab.has_text(css("form .alert"), "since this form was opened")
+}
