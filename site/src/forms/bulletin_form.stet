@@ -2,6 +2,7 @@
 import ../rules/bulletin { Bulletin, Remedy, Urgency }
 import ../rules/changes { Change }
 import ../rules/ids { BulletinId, KitId, ModelId, TypeId }
+import ../rules/records { Record }
 import ../rules/serial_text
 import ../rules/survey { cases_of }
 import ../store
@@ -48,7 +49,7 @@ pub view BulletinForm(saved: Bulletin?) {
     hint={
       if serial_text.read(@serials) is none { "The serial numbers can't be read." } else { none }
     }
-    change={draft().map(it => Change.save(:bulletin(it)))}
+    change={draft().map(it => Change.save(:bulletin(it), saved.map(was => Record.bulletin(was))))}
   >
     <div class="fields">
       <NameField label="Number" text={edit @number}/>

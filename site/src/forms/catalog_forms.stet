@@ -3,6 +3,7 @@ import icons { Icon }
 import ../rules/catalog { Kit, KitLine, Model, ModuleType, Part, Quantity, Station }
 import ../rules/changes { Change }
 import ../rules/ids { KitId, ModelId, PartId, TypeId }
+import ../rules/records { Record }
 import ../store
 import ./editor { RecordEditor }
 import ./inputs { NameField, SelectField, filled }
@@ -13,7 +14,8 @@ pub view ModelForm(saved: Model?) {
   live id = saved?.id else ModelId(store.register.next_id)
 
   fn change() -> Change? {
-    :save(:model(Model { id: @id, code: try filled(@code), name: try filled(@name) }))
+    model = Model { id: @id, code: try filled(@code), name: try filled(@name) }
+    :save(:model(model), saved.map(it => Record.model(it)))
   }
 
   <RecordEditor noun="model" record={:model(@id)} change={change()}>
@@ -36,7 +38,7 @@ pub view TypeForm(saved: ModuleType?) {
       station: @station,
     }
 
-    :save(:module_type(drafted))
+    :save(:module_type(drafted), saved.map(it => Record.module_type(it)))
   }
 
   <RecordEditor noun="module type" record={:module_type(@id)} change={change()}>
@@ -57,7 +59,8 @@ pub view PartForm(saved: Part?) {
   live id = saved?.id else PartId(store.register.next_id)
 
   fn change() -> Change? {
-    :save(:part(Part { id: @id, number: try filled(@number), name: try filled(@name) }))
+    part = Part { id: @id, number: try filled(@number), name: try filled(@name) }
+    :save(:part(part), saved.map(it => Record.part(it)))
   }
 
   <RecordEditor noun="part" record={:part(@id)} change={change()}>
@@ -88,7 +91,7 @@ pub view KitForm(saved: Kit?) {
       kit.lines.push(KitLine { part: PartId(try draft.part), quantity: try draft.quantity })
     }
 
-    :save(:kit(kit))
+    :save(:kit(kit), saved.map(it => Record.kit(it)))
   }
 
   <RecordEditor noun="kit" record={:kit(@id)} change={change()}>

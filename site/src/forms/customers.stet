@@ -1,6 +1,7 @@
 // The forms for customers and their sites.
 import ../rules/changes { Change }
 import ../rules/ids { CustomerId, SiteId }
+import ../rules/records { Record }
 import ../rules/register { Customer, Site }
 import ../store
 import ./editor { RecordEditor }
@@ -11,7 +12,8 @@ pub view CustomerForm(saved: Customer?) {
   live id = saved?.id else CustomerId(store.register.next_id)
 
   fn change() -> Change? {
-    :save(:customer(Customer { id: @id, name: try filled(@name) }))
+    customer = Customer { id: @id, name: try filled(@name) }
+    :save(:customer(customer), saved.map(it => Record.customer(it)))
   }
 
   <RecordEditor noun="customer" record={:customer(@id)} change={change()}>
@@ -35,7 +37,7 @@ pub view SiteForm(saved: Site?) {
       notes: @notes.trim(),
     }
 
-    :save(:site(site))
+    :save(:site(site), saved.map(it => Record.site(it)))
   }
 
   <RecordEditor noun="site" record={:site(@id)} change={change()}>

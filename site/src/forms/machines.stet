@@ -26,7 +26,7 @@ pub view MachineForm(saved: Machine?, at_site: SiteId?) {
       serial: @serial,
     }
 
-    if saved is not none { return :save(:machine(machine)) }
+    if saved is some(was) { return :save(:machine(machine), :machine(was)) }
     :add_machine(machine, @types.filter_map(chosen => chosen.map(it => TypeId(it))))
   }
 
@@ -86,7 +86,7 @@ pub view SerialForm(id: MachineId) {
 
   fn change() -> Change? {
     machine = try store.register.machines.get(id)
-    :save(:machine(Machine { ..machine, serial: try @serial }))
+    :save(:machine(Machine { ..machine, serial: try @serial }), :machine(machine))
   }
 
   <Editor title="What does the nameplate say?" done="Serial number recorded" change={change()}>

@@ -8,9 +8,10 @@ import ./refusal { Refusal }
 import ./register { Machine, Register }
 import ./workshop { Operation, covers_changes }
 
+// `over` is the record as its form found it, or none for a new one.
 pub type Change =
   | work(Operation)
-  | save(Record)
+  | save(Record, over: Record?)
   | add_machine(Machine, modules: List<TypeId>)
   | delete(Ref)
 
@@ -31,9 +32,36 @@ spec fn reports_shifts(entry: Entry, before: Register, after: Register) -> Bool 
   }
 }
 
+spec fn Change.writes(self, record: Record) -> Bool {
+  match self {
+    :save(it, _) => record == it
+    :add_machine(it, _) => record == :machine(it)
+    else => false
+  }
+}
+
+spec fn Change.gives_up(self, record: Record) -> Bool {
+  match self {
+    :save(_, over) => over == record
+    :delete(ref) => ref == record.ref()
+    else => false
+  }
+}
+
 // Works on a copy, so a refusal changes nothing, and a form can show the outcome before it's saved.
 pub fn apply(before: Register, change: Change, day: time.Date) -> Outcome {
   claim if succeeds { is_sound(result.register) }
+
+  // What was typed is saved. No record is lost but one that was deleted, or edited just as it was.
+  claim if succeeds {
+    every record: Record {
+      record.is_in(result.register)
+        == (change.writes(record) or (record.is_in(before) and not change.gives_up(record)))
+    }
+  }
+
+  // An edit doesn't bring back a record that has gone.
+  claim if succeeds and change is :save(_, some(edited)) { edited.is_in(before) }
 
   // Only recording a modification, or striking one out, changes what any module has had done.
   claim if succeeds and change is not (:work(:modify(_, _)) | :work(:strike_out(_, _))) {
@@ -62,7 +90,7 @@ pub fn apply(before: Register, change: Change, day: time.Date) -> Outcome {
   }
 
   // Editing a record moves no module. Deleting one scraps just that spare, or that machine's own.
-  claim if succeeds and change is :save(_) { result.register.inventory == before.inventory }
+  claim if succeeds and change is :save(_, _) { result.register.inventory == before.inventory }
   claim if succeeds and change is :delete(ref) {
     every id, module in before.inventory.modules {
       result.register.inventory.modules.get(id)
@@ -85,7 +113,7 @@ pub fn apply(before: Register, change: Change, day: time.Date) -> Outcome {
   var register = before, entries = List<Entry>()
   match change {
     :work(operation) => entries = workshop.carry_out(edit register, operation, day)
-    :save(record) => {
+    :save(record, _) => {
       records.save(edit register, record)
       if record is :machine(machine) and serial_entry(before, machine, day) is some(entry) {
         entries.push(entry)

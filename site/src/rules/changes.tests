@@ -30,7 +30,7 @@ test "a modified module closes a bulletin on its next machine without opening it
 test "the machine that gives a module away is told what that closes and opens on it" {
   var register = small_register()
   unguarded = Bulletin { ..bulletin_for(3, old_drive, :modify), unless: [new_jaws.id] }
-  _ = make(edit register, :save(:bulletin(unguarded)))
+  _ = make(edit register, :save(:bulletin(unguarded), none))
   for it in [new_jaws, old_drive] { _ = make(edit register, :work(:fit_new(it.id, north.id))) }
 
   expect make(edit register, :work(:fit(ModuleId(1), south.id)))
@@ -50,24 +50,20 @@ test "a deleted machine takes only its own modules with it" {
 
 test "names and serial numbers can't be repeated, though any number may be unknown" {
   var register = small_register()
-  expect make(edit register, :save(:customer(Customer {
-    id: CustomerId(10),
-    name: " ACME",
-  }))) fails Refusal.duplicate(_)
+  namesake = Customer { id: CustomerId(10), name: " ACME" }
+  expect make(edit register, :save(:customer(namesake), none)) fails Refusal.duplicate(_)
 
-  expect make(edit register, :save(:machine(Machine {
-    ..south,
-    serial: north.serial,
-  }))) fails Refusal.duplicate(_)
+  twin = Machine { ..south, serial: north.serial }
+  expect make(edit register, :save(:machine(twin), :machine(south))) fails Refusal.duplicate(_)
 
   for it in [north, south] {
-    _ = make(edit register, :save(:machine(Machine { ..it, serial: none })))
+    _ = make(edit register, :save(:machine(Machine { ..it, serial: none }), :machine(it)))
   }
 }
 
 test "a record can't refer to one that has gone" {
   moved = Machine { ..north, site: SiteId(9) }
-  expect apply(small_register(), :save(:machine(moved)), day) fails Refusal.gone
+  expect apply(small_register(), :save(:machine(moved), :machine(north)), day) fails Refusal.gone
 }
 
 test "a bulletin that could never apply, or never be completed, is refused" {
@@ -80,16 +76,19 @@ test "a bulletin that could never apply, or never be completed, is refused" {
     Bulletin { ..rework, remedy: :swap(old_drive.id) },
   )
 
-  expect apply(small_register(), :save(:bulletin(bulletin)), day) fails Refusal.contradiction(_)
+  expect apply(small_register(), :save(:bulletin(bulletin), none), day) fails Refusal.contradiction(
+    _
+  )
+}
+
+fn to_guard(it: ModuleType) -> Change {
+  :save(:module_type(ModuleType { ..it, station: :guard }), :module_type(it))
 }
 
 test "a module type can change its station only while it's unused" {
   var register = small_register()
-  _ = make(edit register, :save(:module_type(ModuleType { ..best_jaws, station: :guard })))
-  expect make(edit register, :save(:module_type(ModuleType {
-    ..new_jaws,
-    station: :guard,
-  }))) fails Refusal.contradiction(_)
+  _ = make(edit register, to_guard(best_jaws))
+  expect make(edit register, to_guard(new_jaws)) fails Refusal.contradiction(_)
 }
 
 // The claims say what a change does if it's accepted. This also shows that the right ones are.

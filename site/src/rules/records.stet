@@ -18,6 +18,33 @@ pub type Record =
   | kit(Kit)
   | part(Part)
 
+pub fn Record.ref(self) -> Ref {
+  match self {
+    :customer(it) => :customer(it.id)
+    :site(it) => :site(it.id)
+    :machine(it) => :machine(it.id)
+    :bulletin(it) => :bulletin(it.id)
+    :model(it) => :model(it.id)
+    :module_type(it) => :module_type(it.id)
+    :kit(it) => :kit(it.id)
+    :part(it) => :part(it.id)
+  }
+}
+
+// Whether the register has just this record, and not some other version of it.
+pub spec fn Record.is_in(self, register: Register) -> Bool {
+  match self {
+    :customer(it) => register.customers.get(it.id) == it
+    :site(it) => register.sites.get(it.id) == it
+    :machine(it) => register.machines.get(it.id) == it
+    :bulletin(it) => register.bulletins.get(it.id) == it
+    :model(it) => register.models.get(it.id) == it
+    :module_type(it) => register.types.get(it.id) == it
+    :kit(it) => register.kits.get(it.id) == it
+    :part(it) => register.parts.get(it.id) == it
+  }
+}
+
 // Adds the record, or replaces the one that has its id.
 pub fn save(edit register: Register, record: Record) {
   // A serial number is unique within its model, and any number of them may be unknown.
