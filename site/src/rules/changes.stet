@@ -2,7 +2,7 @@
 import time
 import ./history { Entry, are_shifts_between, shifts_between }
 import ./ids { TypeId }
-import ./links { Ref, is_sound }
+import ./links { Ref, is_filed_by_id, is_sound }
 import ./records { Record }
 import ./refusal { Refusal }
 import ./register { Machine, Register }
@@ -53,7 +53,7 @@ pub fn apply(before: Register, change: Change, day: time.Date) -> Outcome {
   claim if succeeds { is_sound(result.register) }
 
   // What was typed is saved. No record is lost but one that was deleted, or edited just as it was.
-  claim if succeeds {
+  claim if succeeds and is_filed_by_id(before) {
     every record: Record {
       record.is_in(result.register)
         == (change.writes(record) or (record.is_in(before) and not change.gives_up(record)))
@@ -61,7 +61,9 @@ pub fn apply(before: Register, change: Change, day: time.Date) -> Outcome {
   }
 
   // An edit doesn't bring back a record that has gone.
-  claim if succeeds and change is :save(_, some(edited)) { edited.is_in(before) }
+  claim if succeeds and is_filed_by_id(before) and change is :save(_, some(edited)) {
+    edited.is_in(before)
+  }
 
   // Only recording a modification, or striking one out, changes what any module has had done.
   claim if succeeds and change is not (:work(:modify(_, _)) | :work(:strike_out(_, _))) {
@@ -113,13 +115,15 @@ pub fn apply(before: Register, change: Change, day: time.Date) -> Outcome {
   var register = before, entries = List<Entry>()
   match change {
     :work(operation) => entries = workshop.carry_out(edit register, operation, day)
-    :save(record, _) => {
+    :save(record, over) => {
+      if record.version_in(before) != over { fail Refusal.overtaken }
       records.save(edit register, record)
       if record is :machine(machine) and serial_entry(before, machine, day) is some(entry) {
         entries.push(entry)
       }
     }
     :add_machine(machine, types) => {
+      if before.machines.has(machine.id) { fail Refusal.overtaken }
       records.save(edit register, :machine(machine))
       for id in types {
         _ = workshop.carry_out(edit register, :fit_new(id, machine.id), day)

@@ -45,6 +45,20 @@ pub spec fn Record.is_in(self, register: Register) -> Bool {
   }
 }
 
+// The record that saving this one would replace.
+pub fn Record.version_in(self, register: Register) -> Record? {
+  match self {
+    :customer(it) => :customer(try register.customers.get(it.id))
+    :site(it) => :site(try register.sites.get(it.id))
+    :machine(it) => :machine(try register.machines.get(it.id))
+    :bulletin(it) => :bulletin(try register.bulletins.get(it.id))
+    :model(it) => :model(try register.models.get(it.id))
+    :module_type(it) => :module_type(try register.types.get(it.id))
+    :kit(it) => :kit(try register.kits.get(it.id))
+    :part(it) => :part(try register.parts.get(it.id))
+  }
+}
+
 // Adds the record, or replaces the one that has its id.
 pub fn save(edit register: Register, record: Record) {
   // A serial number is unique within its model, and any number of them may be unknown.

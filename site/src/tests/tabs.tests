@@ -119,3 +119,22 @@ test "an open form doesn't bring back a machine that another tab has deleted" {
   expect other.texts(css("h1")) == ["That machine isn't in the register"]
   expect tab.has_text(css("form .alert"), "since this form was opened")
 }
+
+test "an open form can still be saved after another tab has changed some other record" {
+  (screen, button) = each(
+    ("/", "Edit Alpenhof Molkerei"),
+    ("/sites/1", "Edit site"),
+    ("/machines/1", "Edit machine"),
+    ("/bulletins/1", "Edit bulletin"),
+    ("/catalog?shelf=models", "Edit FW 320"),
+    ("/catalog?shelf=types", "Edit SJ-40"),
+    ("/catalog?shelf=kits", "Edit K-2200"),
+    ("/catalog?shelf=parts", "Edit 100-0620"),
+  )
+
+  tab = open_tab(screen)
+  tab.click(button)
+  add_customer(open_tab("/"), "Brezel AG")
+  tab.click("Save")
+  expect tab.is_enabled("Undo") and saved_text(tab).contains("Brezel AG")
+}
