@@ -138,3 +138,14 @@ test "an open form can still be saved after another tab has changed some other r
   tab.click("Save")
   expect tab.is_enabled("Undo") and saved_text(tab).contains("Brezel AG")
 }
+
+test "a swap that another tab has recorded isn't recorded again" {
+  (tab, other) = (open_tab("/machines/1"), open_tab("/machines/1"))
+  for it in [tab, other] { it.click("Record SB-2304 on Line 1 wrapper") }
+  other.click("Record swap")
+  other.click("Record SB-2502 on Line 1 wrapper")
+  other.click("Record modification")
+  tab.click("Record swap")
+  expect other.texts(css("h1")) == ["Line 1 wrapper 1 open"]
+  expect tab.has_text(css("form .alert"), "since this form was opened")
+}
