@@ -16,14 +16,16 @@ type Source = new(TypeId) | used | nothing
 pub view SwapForm(machine: MachineId, station: Station, suggested: TypeId?) {
   var source = suggested.map(id => Source.new(id))
   var used: ModuleId? = none
-  live outgoing = store.register.module_at(machine, station)
+  // This stays the module that the form opened with, even if another tab swaps it.
+  var replacing = store.register.module_at(machine, station)?.id
+  live outgoing = if @replacing is some(id) { store.register.inventory.modules.get(id) } else { none }
   live types = store.types.filter(it => it.station == station)
 
   fn operation() -> Operation? {
     match try @source {
-      :new(id) => :fit_new(id, machine)
-      :used => :fit(try @used, machine)
-      :nothing => :take_off((try @outgoing).id, machine)
+      :new(id) => :fit_new(id, machine, @replacing)
+      :used => :fit(try @used, machine, @replacing)
+      :nothing => :take_off(try @replacing, machine)
     }
   }
 

@@ -126,7 +126,7 @@ pub fn apply(before: Register, change: Change, day: time.Date) -> Outcome {
       if before.machines.has(machine.id) { fail Refusal.overtaken }
       records.save(edit register, :machine(machine))
       for id in types {
-        _ = workshop.carry_out(edit register, :fit_new(id, machine.id), day)
+        _ = workshop.carry_out(edit register, :fit_new(id, machine.id, none), day)
       }
     }
     :delete(ref) => records.delete(edit register, ref)

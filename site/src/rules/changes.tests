@@ -17,30 +17,33 @@ fn make(edit register: Register, change: Change) -> List<Text> {
 
 test "a modified module closes a bulletin on its next machine without opening its own" {
   var register = small_register()
-  expect make(edit register, :work(:fit_new(old_jaws.id, north.id))) == ["Opens SB-1"]
-  expect make(edit register, :work(:fit_new(old_jaws.id, south.id))) == ["Opens SB-1"]
-  expect make(edit register, :work(:fit_new(new_jaws.id, north.id))) == ["Closes SB-1, Opens SB-2"]
+  expect make(edit register, :work(:fit_new(old_jaws.id, north.id, none))) == ["Opens SB-1"]
+  expect make(edit register, :work(:fit_new(old_jaws.id, south.id, none))) == ["Opens SB-1"]
+  expect make(edit register, :work(:fit_new(new_jaws.id, north.id, ModuleId(1))))
+    == ["Closes SB-1, Opens SB-2"]
   expect make(edit register, :work(:modify(ModuleId(3), BulletinId(2)))) == ["Closes SB-2"]
-  expect make(edit register, :work(:fit(ModuleId(3), south.id))) == ["Closes SB-1", ""]
+  expect make(edit register, :work(:fit(ModuleId(3), south.id, ModuleId(2)))) == ["Closes SB-1", ""]
 
   // The machine that it left keeps no credit for the work.
-  expect make(edit register, :work(:fit_new(new_jaws.id, north.id))) == ["Opens SB-2"]
+  expect make(edit register, :work(:fit_new(new_jaws.id, north.id, none))) == ["Opens SB-2"]
 }
 
 test "the machine that gives a module away is told what that closes and opens on it" {
   var register = small_register()
   unguarded = Bulletin { ..bulletin_for(3, old_drive, :modify), unless: [new_jaws.id] }
   _ = make(edit register, :save(:bulletin(unguarded), none))
-  for it in [new_jaws, old_drive] { _ = make(edit register, :work(:fit_new(it.id, north.id))) }
+  for it in [new_jaws, old_drive] {
+    _ = make(edit register, :work(:fit_new(it.id, north.id, none)))
+  }
 
-  expect make(edit register, :work(:fit(ModuleId(1), south.id)))
+  expect make(edit register, :work(:fit(ModuleId(1), south.id, none)))
     == ["Opens SB-2", "Closes SB-2, Opens SB-3"]
 }
 
 test "a deleted machine takes only its own modules with it" {
   var register = small_register()
   for machine in [north, south] {
-    _ = make(edit register, :work(:fit_new(old_jaws.id, machine.id)))
+    _ = make(edit register, :work(:fit_new(old_jaws.id, machine.id, none)))
   }
 
   _ = make(edit register, :delete(:machine(north.id)))
@@ -108,13 +111,16 @@ data Plain { id: ModuleId, kind: ModuleType, on: Side? = none, is_modified: Bool
 const kinds = [new_jaws, old_jaws, old_drive]
 const sides = [north.id, south.id]
 
-fn put_on(edit modules: List<Plain>, at: Int, side: Side) {
+// Returns the module that was there.
+fn put_on(edit modules: List<Plain>, at: Int, side: Side) -> ModuleId? {
   station = modules[at].kind.station
+  replaced = modules.first_where(it => it.on == side and it.kind.station == station)?.id
   for edit it in modules {
-    if it.on == side and it.kind.station == station { it.on = none }
+    if it.id == replaced { it.on = none }
   }
 
   modules[at].on = side
+  replaced
 }
 
 // Takes the step in the plain list. Returns it as a change, and whether that should be accepted.
@@ -123,13 +129,13 @@ fn take_step(edit modules: List<Plain>, edit made: Int, step: Step) -> (Change, 
     :fit_new(kind, side) => {
       made += 1
       modules.push(Plain { id: ModuleId(made), kind: kinds[kind] })
-      put_on(edit modules, modules.size - 1, side)
-      (:work(:fit_new(kinds[kind].id, sides[side])), true)
+      replaced = put_on(edit modules, modules.size - 1, side)
+      (:work(:fit_new(kinds[kind].id, sides[side], replaced)), true)
     }
     :move(at, side) => {
       it = try modules.get(at)
-      put_on(edit modules, at, side)
-      (:work(:fit(it.id, sides[side])), it.on != side)
+      replaced = put_on(edit modules, at, side)
+      (:work(:fit(it.id, sides[side], replaced)), it.on != side)
     }
     :take_off(at, side) => {
       it = try modules.get(at)

@@ -7,10 +7,11 @@ import ./links { is_whole }
 import ./refusal { Refusal }
 import ./register { Register }
 
+// `replacing` is the module that comes off, or none for an empty station.
 pub type Operation =
   | stock(TypeId)
-  | fit_new(TypeId, MachineId)
-  | fit(ModuleId, MachineId)
+  | fit_new(TypeId, MachineId, replacing: ModuleId?)
+  | fit(ModuleId, MachineId, replacing: ModuleId?)
   | take_off(ModuleId, MachineId)
   | modify(ModuleId, BulletinId)
   | strike_out(ModuleId, BulletinId)
@@ -20,8 +21,8 @@ spec fn is_possible(operation: Operation, register: Register) -> Bool {
   modules = register.inventory.modules
   match operation {
     :stock(type_id) => register.types.has(type_id)
-    :fit_new(type_id, machine) => register.types.has(type_id) and register.machines.has(machine)
-    :fit(id, machine) =>
+    :fit_new(type_id, machine, _) => register.types.has(type_id) and register.machines.has(machine)
+    :fit(id, machine, _) =>
       modules.get(id) is some(it) and it.machine != machine and register.machines.has(machine)
     :take_off(id, machine) => modules.get(id) is some(it) and it.machine == machine
     :modify(id, bulletin) => modules.get(id) is some(it)
@@ -51,14 +52,23 @@ pub spec fn modifications_after(
 // The machine that a module is on, once the operation is on record.
 pub spec fn place_after(operation: Operation, before: Register, module: Module) -> MachineId? {
   match operation {
-    :fit(id, machine) if id == module.id => machine
-    :fit(id, machine)
+    :fit(id, machine, _) if id == module.id => machine
+    :fit(id, machine, _)
       if module.machine == machine
         and before.inventory.modules.get(id)?.station == module.station => none
-    :fit_new(id, machine)
+    :fit_new(id, machine, _)
       if module.machine == machine and before.types.get(id)?.station == module.station => none
     :take_off(id, _) if id == module.id => none
     else => module.machine
+  }
+}
+
+spec fn names(operation: Operation, module: ModuleId) -> Bool {
+  match operation {
+    :stock(_) => false
+    :fit_new(_, _, replacing) => replacing == module
+    :fit(id, _, replacing) => id == module or replacing == module
+    :take_off(id, _) | :modify(id, _) | :strike_out(id, _) => id == module
   }
 }
 
@@ -75,6 +85,11 @@ pub spec fn covers_changes(entries: [Entry], one: Inventory, other: Inventory) -
 pub fn carry_out(edit register: Register, operation: Operation, day: time.Date) -> List<Entry> {
   claim if is_whole(old register) { succeeds == is_possible(operation, old register) }
 
+  // Nothing happens to a module that the engineer didn't name.
+  claim every id, module in old register.inventory.modules {
+    names(operation, id) or register.inventory.modules.get(id) == module
+  }
+
   // However modules are moved about, each keeps exactly the modifications that it had.
   claim if operation is not (:modify(_, _) | :strike_out(_, _)) {
     every id, module in old register.inventory.modules {
@@ -82,7 +97,7 @@ pub fn carry_out(edit register: Register, operation: Operation, day: time.Date) 
     }
   }
 
-  claim if succeeds and operation is :fit(id, machine) {
+  claim if succeeds and operation is :fit(id, machine, _) {
     register.inventory.modules.get(id) is some(module) and module.machine == machine
   }
 
@@ -121,11 +136,11 @@ pub fn carry_out(edit register: Register, operation: Operation, day: time.Date) 
       added = add_module(edit register, type_id)
       [entry_for(added, "Booked {name_of(register, added)} into the store.", day)]
     }
-    :fit_new(type_id, machine) => {
+    :fit_new(type_id, machine, _) => {
       added = add_module(edit register, type_id)
       fit(edit register, added, machine, day)
     }
-    :fit(id, machine) => fit(edit register, find(register, id), machine, day)
+    :fit(id, machine, _) => fit(edit register, find(register, id), machine, day)
     :take_off(id, machine) => [take_off(edit register, find(register, id), machine, day)]
     :modify(id, bulletin) => [modify(edit register, find(register, id), bulletin, day)]
     :strike_out(id, bulletin) => [strike_out(edit register, find(register, id), bulletin, day)]

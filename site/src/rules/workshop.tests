@@ -6,15 +6,15 @@ const second = ModuleId(2)
 // North has new jaws, which have been modified, and South has old ones.
 fn fitted_register() -> Register {
   var register = small_register()
-  _ = carry_out(edit register, :fit_new(new_jaws.id, north.id), day)
-  _ = carry_out(edit register, :fit_new(old_jaws.id, south.id), day)
+  _ = carry_out(edit register, :fit_new(new_jaws.id, north.id, none), day)
+  _ = carry_out(edit register, :fit_new(old_jaws.id, south.id, none), day)
   _ = carry_out(edit register, :modify(first, BulletinId(2)), day)
   register
 }
 
 test "a move is logged on both machines" {
   var register = fitted_register()
-  entries = carry_out(edit register, :fit(first, south.id), day)
+  entries = carry_out(edit register, :fit(first, south.id, second), day)
   expect entries.map(entry => entry.machine) == [south.id, north.id]
   expect entries.map(entry => entry.text) == [
     "Fitted SJ-2 (M-0001) to South at Ulm. SJ-1 (M-0002) went to the store.",
@@ -25,7 +25,7 @@ test "a move is logged on both machines" {
 test "work that's already on record is refused" {
   var register = fitted_register()
   repeated = each(
-    Operation.fit(first, north.id),
+    Operation.fit(first, north.id, none),
     Operation.modify(first, BulletinId(2)),
     Operation.take_off(first, south.id),
     Operation.strike_out(second, BulletinId(2)),

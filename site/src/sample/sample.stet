@@ -79,7 +79,8 @@ fn add_machine(edit register: Register, sample: SampleMachine) {
 // The butter wrapper has modified jaws, which someone can try moving to another machine.
 fn add_history(edit register: Register) {
   butter = SampleMachine.butter.id()
-  record(edit register, "2024-11-12", :work(:fit_new(SampleType.sj45.id(), butter)))
+  worn = register.module_at(butter, :sealing)?.id
+  record(edit register, "2024-11-12", :work(:fit_new(SampleType.sj45.id(), butter, worn)))
   jaws = register.module_at(butter, :sealing) else panic("they were just fitted")
   record(edit register, "2025-06-03", :work(:modify(jaws.id, factory.cut_out_bulletin)))
   record(edit register, "2026-09-21", :work(:stock(SampleType.pc7.id())))
