@@ -1,5 +1,6 @@
 // The work that an engineer does on modules, and what the log says about it.
 import time
+import ./catalog { Station }
 import ./history { Entry }
 import ./ids { BulletinId, MachineId, ModuleId, TypeId }
 import ./inventory { Inventory, Modification, Module }
@@ -16,14 +17,25 @@ pub type Operation =
   | modify(ModuleId, BulletinId)
   | strike_out(ModuleId, BulletinId)
 
+spec fn holds(register: Register, machine: MachineId, station: Station, module: ModuleId?) -> Bool {
+  register.machines.has(machine)
+    and if module is some(id) {
+      register.inventory.modules.get(id) is some(it) and it.is_at(machine, station)
+    } else {
+      every _, it in register.inventory.modules { not it.is_at(machine, station) }
+    }
+}
+
 // Whether everything that the work names is there, and it isn't on record already.
 spec fn is_possible(operation: Operation, register: Register) -> Bool {
   modules = register.inventory.modules
   match operation {
     :stock(type_id) => register.types.has(type_id)
-    :fit_new(type_id, machine, _) => register.types.has(type_id) and register.machines.has(machine)
-    :fit(id, machine, _) =>
-      modules.get(id) is some(it) and it.machine != machine and register.machines.has(machine)
+    :fit_new(type_id, machine, replacing) =>
+      register.types.get(type_id) is some(it) and holds(register, machine, it.station, replacing)
+    :fit(id, machine, replacing) => modules.get(id) is some(it)
+      and it.machine != machine
+      and holds(register, machine, it.station, replacing)
     :take_off(id, machine) => modules.get(id) is some(it) and it.machine == machine
     :modify(id, bulletin) => modules.get(id) is some(it)
       and register.bulletins.get(bulletin) is some(notice)
@@ -136,11 +148,11 @@ pub fn carry_out(edit register: Register, operation: Operation, day: time.Date) 
       added = add_module(edit register, type_id)
       [entry_for(added, "Booked {name_of(register, added)} into the store.", day)]
     }
-    :fit_new(type_id, machine, _) => {
+    :fit_new(type_id, machine, replacing) => {
       added = add_module(edit register, type_id)
-      fit(edit register, added, machine, day)
+      fit(edit register, added, machine, replacing, day)
     }
-    :fit(id, machine, _) => fit(edit register, find(register, id), machine, day)
+    :fit(id, machine, replacing) => fit(edit register, find(register, id), machine, replacing, day)
     :take_off(id, machine) => [take_off(edit register, find(register, id), machine, day)]
     :modify(id, bulletin) => [modify(edit register, find(register, id), bulletin, day)]
     :strike_out(id, bulletin) => [strike_out(edit register, find(register, id), bulletin, day)]
@@ -160,14 +172,18 @@ fn fit(
   edit register: Register,
   incoming: Module,
   machine: MachineId,
+  replacing: ModuleId?,
   day: time.Date,
 ) -> List<Entry> {
   if incoming.machine == machine { fail Refusal.already_done }
   (name, place) = (name_of(register, incoming), place_of(register, machine))
+  fitted = register.module_at(machine, incoming.station)
+  if fitted?.id != replacing { fail Refusal.overtaken }
+
   var entries: List<Entry> = [
     Entry { day, machine, modules: [incoming.id], text: "Fitted {name} to {place}." },
   ]
-  if register.module_at(machine, incoming.station) is some(outgoing) {
+  if fitted is some(outgoing) {
     entries[0].modules.push(outgoing.id)
     entries[0].text += " {name_of(register, outgoing)} went to the store."
   }
