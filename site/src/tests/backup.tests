@@ -89,3 +89,13 @@ test "a change that the browser couldn't save is reported, and is still in a bac
   tab.click("Download a backup")
   expect tab.downloads()[0].text().contains("Fitted PC-7 (M-0113) to Slice packer")
 }
+
+test "work that the browser couldn't save is announced as unsaved, and a reload asks first" {
+  tab = open_tab("/sites/1")
+  tab.set_storage_full(true)
+  tab.click("Record SB-2609 on Line 2 wrapper")
+  tab.click("Record modification")
+  expect tab.is_visible("Not saved in this browser: Modification recorded. Closes SB-2609.")
+  tab.reload()
+  expect tab.browser_messages() == ["Leave site?"]
+}
