@@ -3,6 +3,7 @@ import test_tabs { css, open_tab }
 import ../rules/ids { MachineId }
 import ../rules/register { Machine }
 import ../sample/sample { sample_register }
+import ./writes { Write, add_customer, lead_up_to }
 
 with test_tabs
 
@@ -98,4 +99,29 @@ test "work that the browser couldn't save is announced as unsaved, and a reload 
   expect tab.is_visible("Not saved in this browser: Modification recorded. Closes SB-2609.")
   tab.reload()
   expect tab.browser_messages() == ["Leave site?"]
+}
+
+test "any write is announced as unsaved, and guarded, just when the browser couldn't keep it" {
+  tab = open_tab("/")
+  button = lead_up_to(tab, Write.all[each(0..Write.all.size)])
+  is_full = each(false, true)
+  tab.set_storage_full(is_full)
+  tab.click(button)
+  expect tab.has_text(css("body"), "Not saved in this browser") == is_full
+
+  // Going to another screen loses nothing, so only the reload is asked about.
+  tab.click("Bulletins")
+  tab.reload()
+  expect tab.address() == "/bulletins"
+  expect tab.browser_messages().join("") == if is_full { "Leave site?" } else { "" }
+}
+
+test "a save that works brings the one that failed with it" {
+  tab = open_tab("/")
+  tab.set_storage_full(true)
+  add_customer(tab, "Brezel AG")
+  tab.set_storage_full(false)
+  add_customer(tab, "Zwieback KG")
+  tab.reload()
+  expect tab.is_visible("Edit Brezel AG") and tab.browser_messages().is_empty()
 }

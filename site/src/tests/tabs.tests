@@ -1,13 +1,8 @@
 // Two tabs share one register, and neither may lose what the other has saved.
 import test_tabs { BrowserTab, css, open_tab }
+import ./writes { Write, add_customer, lead_up_to }
 
 with test_tabs
-
-fn add_customer(tab: BrowserTab, name: Str) {
-  tab.click("Add customer")
-  tab.type("Name", name)
-  tab.click("Save")
-}
 
 fn saved_text(tab: BrowserTab) -> Text { tab.stored(:unsent, "register") else "" }
 
@@ -49,28 +44,8 @@ test "undoing a change that couldn't be saved doesn't erase what another tab has
   expect saved_text(other).contains("Brezel AG")
 }
 
-type Write = record | work | deletion | undo | redo | replacement
-
-// Takes every step but the last, and returns the button for that.
-fn lead_up_to(tab: BrowserTab, write: Write) -> Text {
-  clicks: List<Text> = match write {
-    :record => ["Edit Zwieback KG", "Save"]
-    :work => ["Plan a trip to Wangen", "Record SB-2601 on Slice packer", "Record swap"]
-    :deletion => ["Edit Zwieback KG", "Delete", "Yes, delete"]
-    :undo => ["Undo"]
-    :redo => ["Undo", "Redo"]
-    :replacement => ["Backup", "Start an empty register", "Replace"]
-  }
-
-  last = clicks.size - 1
-  for target in clicks[..last] { tab.click(target) }
-
-  clicks[last]
-}
-
 test "nothing is written over a register that the tab wasn't showing" {
   tab = open_tab("/")
-  add_customer(tab, "Zwieback KG")
   button = lead_up_to(tab, Write.all[each(0..Write.all.size)])
   miss_a_save(tab)
   theirs = saved_text(tab)
