@@ -2,6 +2,7 @@
 import browser
 import icons { Icon }
 import json
+import router
 import uploads
 import widgets/dialog
 import widgets/menus
@@ -77,6 +78,15 @@ pub view RestoreForm() {
 }
 
 pub view StorageWarnings() {
+  live leaving = router.hold_before_leaving(store.has_save_failed, "Leave without saving?")
+
+  // Unsaved work outlasts a move to another screen. The browser asks before a reload or a close.
+  task allow_other_screens {
+    run while @leaving.is_held
+
+    @leaving.go_on()
+  }
+
   if store.is_unreadable {
     <div class="alert danger banner" role="alert">
       <span>

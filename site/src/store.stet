@@ -81,7 +81,7 @@ pub fn write(next: Register) {
 pub fn commit(change: Change, label: Str, day: time.Date) {
   outcome = changes.apply(@register, change, day)
   write_step(outcome.register, label)
-  toasts.show("{label}.{effects_of(outcome.entries)}", kind: :success)
+  announce("{label}.{effects_of(outcome.entries)}")
 }
 
 // The first entry is for the machine that was worked on.
@@ -92,7 +92,7 @@ fn effects_of(entries: [Entry]) -> Text {
 
 pub fn replace_all(replacement: Register, label: Str) {
   write_step(replacement, label) catch refusal { return report(refusal) }
-  toasts.show("{label}.", kind: :success)
+  announce("{label}.")
 }
 
 fn write_step(next: Register, label: Str) {
@@ -115,7 +115,16 @@ pub fn redo_change() {
 fn go_to(step: Step, news: Str) {
   write(step.register) catch refusal { return report(refusal) }
   @last_label = step.label
-  toasts.show(news)
+  announce(news)
+}
+
+// The warning at the top of the page may be scrolled out of sight, so the toast has to say it too.
+fn announce(news: Str) {
+  if @has_save_failed {
+    toasts.show("Not saved in this browser: {news}", kind: :error, duration: 20s)
+  } else {
+    toasts.show(news, kind: :success)
+  }
 }
 
 fn report(refusal: Refusal) { toasts.show(refusal.message(), kind: :error) }
