@@ -80,6 +80,15 @@ test "saved text that can't be read is reported, and can be rescued" {
   expect tab.downloads()[0].text() == "damaged"
 }
 
+test "saved text that can't be read can still be rescued after a change to the sample" {
+  tab = open_tab("/")
+  tab.store(:unsent, "register", "damaged")
+  add_customer(tab, "Brezel AG")
+  tab.click("Backup")
+  tab.click("Download the register that couldn't be read")
+  expect tab.downloads()[0].text() == "damaged"
+}
+
 test "a change that the browser couldn't save is reported, and is still in a backup" {
   tab = open_tab("/machines/6")
   tab.set_storage_full(true)
