@@ -89,6 +89,19 @@ test "saved text that can't be read can still be rescued after a change to the s
   expect tab.downloads()[0].text() == "damaged"
 }
 
+test "saved text that can't be read can be rescued after any write, and a reload" {
+  tab = open_tab("/")
+  expect tab.has_text(css("main"), "try anything")
+  tab.store(:unsent, "register", "damaged")
+  expect not tab.has_text(css("main"), "try anything")
+
+  tab.click(lead_up_to(tab, Write.all[each(0..Write.all.size)]))
+  tab.reload()
+  tab.click("Backup")
+  tab.click("Download the register that couldn't be read")
+  expect tab.downloads()[0].text() == "damaged"
+}
+
 test "a change that the browser couldn't save is reported, and is still in a backup" {
   tab = open_tab("/machines/6")
   tab.set_storage_full(true)
