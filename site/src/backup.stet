@@ -15,6 +15,11 @@ pub view BackupMenu() {
   <menus.Menu class="ghost icon" aria-label="Backup" data-tip="Backup">
     view label() { <Icon name={icons.database}/> }
     <menus.MenuItem on.click={download_backup()}>"Download a backup"</menus.MenuItem>
+    if store.unread_text is some(text) {
+      <menus.MenuItem on.click={download(text)}>
+        "Download the register that couldn't be read"
+      </menus.MenuItem>
+    }
     <menus.MenuItem on.click={forms.show(:restore)}>"Restore a backup"</menus.MenuItem>
     <menus.MenuItem on.click={start_afresh()}>"Start an empty register"</menus.MenuItem>
     <menus.MenuItem on.click={replace_with(store.first_register, "the sample")}>
@@ -105,7 +110,7 @@ pub view StorageWarnings() {
 }
 
 pub view SampleNote() {
-  if store.register == store.first_register {
+  if store.register == store.first_register and not store.is_unreadable {
     <div class="alert primary banner">
       <span>
         "These customers are made up, so try anything. Changes are kept in this browser only."

@@ -26,6 +26,11 @@ live saved = storage.slot(
   on.outside_change: @steps.clear(),
 )
 
+// Before the slot saves over text that it can't read, it copies that to this key.
+live set_aside = storage.slot<Text>("{storage_key}.unread", "", from_text: as_it_is, area: :unsent)
+
+fn as_it_is(text: Str) -> Text? { text }
+
 // A state of the register, with the words for the change that led to it.
 data Step { register: Register, label: Text }
 
@@ -38,6 +43,7 @@ pub live can_redo = @steps.can_redo()
 
 pub live register = @saved.value
 pub live is_unreadable = @saved.is_unreadable
+pub live unread_text = @set_aside.found
 pub live has_save_failed = @saved.has_failed
 
 pub live customers = in_order(@register.customers.values(), it => it.name)
