@@ -79,6 +79,16 @@ test "choosing another module forgets the replacement for the last one" {
   expect tab.texts(css(".facts dd"))[1] == "Modify DR-1"
 }
 
+test "a bulletin that's revised to a swap isn't said to be done by its old modification" {
+  tab = open_tab("/bulletins/3")
+  tab.click("Edit bulletin")
+  tab.type("Module to work on", "IF-10 Lug chain")
+  tab.type("What to do", "Swap it for IF-20")
+  tab.click("Save")
+  expect tab.texts(css("tbody tr", showing: "Butter wrapper"))
+    == ["Butter wrapper Wangen 1388 Done The replacement is fitted."]
+}
+
 test "a withdrawn bulletin leaves its machines clear" {
   tab = open_tab("/bulletins/5")
   tab.click("Edit bulletin")
