@@ -23,8 +23,12 @@ claim before store.replace_all(_, _) { dialog.confirm returned true }
 claim never uses Storage.set except [store.write]
 
 // A register is only changed by the rules, put back as it was, or replaced as above.
-claim never uses store.write
-  except [store.commit, store.undo_change, store.redo_change, store.replace_all]
+claim never uses store.write except [
+  store.commit,
+  store.undo_change,
+  store.redo_change,
+  store.replace_all,
+]
 
 view Missing(error: CallError) at else in Shell {
   <title>"Not found · Retrofit Register"</title>

@@ -16,9 +16,15 @@ type Source = new(TypeId) | used | nothing
 pub view SwapForm(machine: MachineId, station: Station, suggested: TypeId?) {
   var source = suggested.map(id => Source.new(id))
   var used: ModuleId? = none
+
   // This stays the module that the form opened with, even if another tab swaps it.
   var replacing = store.register.module_at(machine, station)?.id
-  live outgoing = if @replacing is some(id) { store.register.inventory.modules.get(id) } else { none }
+  live outgoing = if @replacing is some(id) {
+    store.register.inventory.modules.get(id)
+  } else {
+    none
+  }
+
   live types = store.types.filter(it => it.station == station)
 
   fn operation() -> Operation? {
