@@ -40,13 +40,8 @@ pub fn explain(bulletin: Bulletin, build: Build, verdict: Verdict) -> Text {
 }
 
 fn how_done(bulletin: Bulletin, build: Build) -> Text {
-  for module in build.modules {
-    if module.modifications.first_where(it => it.bulletin == bulletin.id) is some(made) {
-      return "{module.tag()} was modified on {locale.date(made.day)}."
-    }
-  }
-
-  "The replacement is fitted."
+  (module, made) = build.modification_for(bulletin) else return "The replacement is fitted."
+  "{module.tag()} was modified on {locale.date(made.day)}."
 }
 
 pub fn modifications_of(module: Module) -> Text {

@@ -2,7 +2,7 @@
 // date after a swap.
 import ./bulletin { Bulletin, Serial }
 import ./ids { ModelId, TypeId }
-import ./inventory { Module }
+import ./inventory { Modification, Module }
 
 // All that a bulletin can ask about a machine.
 pub data Build { model: ModelId, serial: Serial?, modules: List<Module> }
@@ -102,6 +102,25 @@ fn Build.has_untreated_target(self, bulletin: Bulletin) -> Bool {
 
 fn Build.has_replacement(self, bulletin: Bulletin) -> Bool {
   bulletin.remedy is :swap(replacement) and @has(replacement)
+}
+
+// The modification that does what the bulletin asks for today, and the module that has it.
+pub fn Build.modification_for(self, bulletin: Bulletin) -> (Module, Modification)? {
+  claim (result is not none) == (bulletin.remedy == :modify and is_carried_out(bulletin, self))
+  claim if result is some((module, made)) {
+    @modules.has(module)
+      and module.type_id == bulletin.target
+      and module.modifications.has(made)
+      and made.bulletin == bulletin.id
+  }
+
+  for module in @modules {
+    if module.modifications.first_where(it => it.bulletin == bulletin.id) is some(made) {
+      return (module, made)
+    }
+  }
+
+  none
 }
 
 // The answer for a whole machine. One with no modules on record is `unsurveyed`, since no bulletin
