@@ -114,7 +114,9 @@ pub fn Build.modification_for(self, bulletin: Bulletin) -> (Module, Modification
       and made.bulletin == bulletin.id
   }
 
+  if bulletin.remedy != :modify { return none }
   for module in @modules {
+    if module.type_id != bulletin.target { continue }
     if module.modifications.first_where(it => it.bulletin == bulletin.id) is some(made) {
       return (module, made)
     }
