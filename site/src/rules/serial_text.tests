@@ -13,3 +13,7 @@ test "a range may begin and end at one number" {
 test "text that could mean something else is refused" {
   expect read(each("20-10", "-20", "1,000-1,499", "1.000", "10 20", "1-2-3", "10;", "all")) is none
 }
+
+test "a number after an endless range isn't taken for its end" {
+  expect read("3000 onward 3050") is none
+}
