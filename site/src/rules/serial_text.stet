@@ -12,13 +12,17 @@ fn write_range(range: SerialRange) -> Text {
 pub fn read(text: Str) -> List<SerialRange>? {
   var ranges = List<SerialRange>()
   if text.is_blank() { return ranges }
-  plain = text.replace("–", "-").replace("onward", "-").replace(", ", ";")
+  plain = text.replace("–", "-").replace(", ", ";")
   for piece in plain.split(';') { ranges.push(try read_range(piece)) }
 
   ranges
 }
 
 fn read_range(text: Str) -> SerialRange? {
+  if text.trim().strip_suffix("onward") is some(number) {
+    return SerialRange { first: try read_serial(number), last: none }
+  }
+
   (start, rest) = text.cut('-')
   first = try read_serial(start)
   end = rest else return SerialRange { first, last: first }
