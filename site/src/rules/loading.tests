@@ -48,3 +48,7 @@ test "a backup with something that the forms would refuse isn't restored" {
   // Someone who restored one like it in the past can still open their register, and mend it.
   expect read_register(json.encode(it)) == it
 }
+
+test "a backup that has run out of ids isn't restored" {
+  expect read_backup(json.encode(Register { ..small_register(), next_id: Int.max_value() })) is none
+}
