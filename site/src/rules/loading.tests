@@ -1,7 +1,8 @@
 import ./bulletin { Serial }
 import ./catalog { Model }
+import ./changes
 import ./fixtures {
-  bulletin_for, kit_for, new_jaws, north, old_jaws, part_for, small_register, south,
+  bulletin_for, day, kit_for, new_jaws, north, old_jaws, part_for, small_register, south,
 }
 import ./ids { BulletinId, CustomerId, KitId, ModelId, PartId, SiteId }
 import ./register { Customer, Site }
@@ -51,4 +52,17 @@ test "a backup with something that the forms would refuse isn't restored" {
 
 test "a backup that has run out of ids isn't restored" {
   expect read_backup(json.encode(Register { ..small_register(), next_id: Int.max_value() })) is none
+}
+
+test "any backup that's restored can take a new record and a new module" (drawn: Int) {
+  (name, count) = each(("next_id", 10), ("last_id", 0))
+  edited = each(drawn, 1_000_000_000, Int.max_value())
+  text = json.encode(small_register()).replace("\"{name}\":{count}", "\"{name}\":{edited}")
+  restored = read_backup(text) else {
+    expect not (count <= edited <= 1_000_000_000)
+    return
+  }
+
+  expect changes.apply(restored, :save(:part(part_for(restored.next_id)), none), day) succeeds
+  expect changes.apply(restored, :work(:stock(old_jaws.id)), day) succeeds
 }
