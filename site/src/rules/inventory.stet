@@ -42,6 +42,8 @@ pub type Inventory { pub readonly modules: Map<ModuleId, Module> = Map(), last_i
 
 pub fn Inventory.new() -> Inventory { Inventory {} }
 
+pub fn Inventory.ids_used(self) -> Int { @last_id }
+
 // The modules that are on a machine today.
 pub fn Inventory.fitted_to(self, machine: MachineId) -> List<Module> {
   @modules.values().filter(module => module.machine == machine)

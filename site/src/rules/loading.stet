@@ -11,9 +11,13 @@ pub fn read_register(text: Str) -> Register? {
   if is_sound(loaded) { loaded } else { none }
 }
 
+// No amount of use takes a counter this high, or from here to where it would overflow.
+const max_counter = Int.max_value() / 2
+
 pub fn read_backup(text: Str) -> Register? {
   claim if result is some(register) { is_sound(register) }
 
   loaded = try read_register(text)
+  if max(loaded.next_id, loaded.inventory.ids_used()) > max_counter { return none }
   if records.could_be_typed_in(loaded) { loaded } else { none }
 }
