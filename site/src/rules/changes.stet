@@ -1,7 +1,8 @@
 // The one path by which a register changes.
 import time
 import ./history { Entry, are_shifts_between, shifts_between }
-import ./ids { TypeId }
+import ./ids { MachineId, TypeId }
+import ./inventory { Inventory }
 import ./links { Ref, is_filed_by_id, is_sound }
 import ./records { Record }
 import ./refusal { Refusal }
@@ -48,6 +49,21 @@ spec fn Change.gives_up(self, record: Record) -> Bool {
   }
 }
 
+spec fn is_equipped(
+  machine: MachineId,
+  types: [TypeId],
+  before: Inventory,
+  after: Inventory,
+) -> Bool {
+  (every id, module in before.modules { after.modules.get(id) == module })
+    and (every id, module in after.modules {
+      before.modules.has(id) or (module.machine == machine and types.has(module.type_id))
+    })
+    and every type_id in types {
+      any _, module in after.modules { module.machine == machine and module.type_id == type_id }
+    }
+}
+
 // Works on a copy, so a refusal changes nothing, and a form can show the outcome before it's saved.
 pub fn apply(before: Register, change: Change, day: time.Date) -> Outcome {
   claim if succeeds { is_sound(result.register) }
@@ -91,6 +107,16 @@ pub fn apply(before: Register, change: Change, day: time.Date) -> Outcome {
     }
   }
 
+  claim if succeeds and is_filed_by_id(before) and change is :work(operation) {
+    workshop.adds_as_asked(operation, before.inventory, result.register.inventory)
+  }
+
+  // A new machine has new modules of just the types that were chosen, and takes none from
+  // elsewhere.
+  claim if succeeds and is_sound(before) and change is :add_machine(machine, types) {
+    is_equipped(machine.id, types, before.inventory, result.register.inventory)
+  }
+
   // Editing a record moves no module. Deleting one scraps just that spare, or that machine's own.
   claim if succeeds and change is :save(_, _) { result.register.inventory == before.inventory }
   claim if succeeds and change is :delete(ref) {
@@ -125,7 +151,11 @@ pub fn apply(before: Register, change: Change, day: time.Date) -> Outcome {
     :add_machine(machine, types) => {
       if before.machines.has(machine.id) { fail Refusal.overtaken }
       records.save(edit register, :machine(machine))
-      for id in types {
+      for at, id in types {
+        invariant if is_sound(before) {
+          is_equipped(machine.id, types[..at], before.inventory, register.inventory)
+        }
+
         _ = workshop.carry_out(edit register, :fit_new(id, machine.id, none), day)
       }
     }

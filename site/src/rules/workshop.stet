@@ -4,7 +4,7 @@ import ./catalog { Station }
 import ./history { Entry }
 import ./ids { BulletinId, MachineId, ModuleId, TypeId }
 import ./inventory { Inventory, Modification, Module }
-import ./links { is_whole }
+import ./links { is_filed_by_id, is_whole }
 import ./refusal { Refusal }
 import ./register { Register }
 
@@ -84,6 +84,20 @@ spec fn names(operation: Operation, module: ModuleId) -> Bool {
   }
 }
 
+// Whether the operation brings in a new module of this type, at this place.
+spec fn brings_in(operation: Operation, module: Module) -> Bool {
+  match operation {
+    :stock(type_id) => module.type_id == type_id and module.machine is none
+    :fit_new(type_id, machine, _) => module.type_id == type_id and module.machine == machine
+    else => false
+  }
+}
+
+pub spec fn adds_as_asked(operation: Operation, before: Inventory, after: Inventory) -> Bool {
+  after.modules.size == before.modules.size + Int(operation is :stock(_) | :fit_new(_, _, _))
+    and every id, module in after.modules { before.modules.has(id) or brings_in(operation, module) }
+}
+
 // There's an entry for each machine on which some module of `one` isn't just as it is in `other`.
 pub spec fn covers_changes(entries: [Entry], one: Inventory, other: Inventory) -> Bool {
   every id, module in one.modules {
@@ -126,6 +140,17 @@ pub fn carry_out(edit register: Register, operation: Operation, day: time.Date) 
         and kept.type_id == module.type_id
         and kept.machine == place_after(operation, old register, module)
     }
+  }
+
+  // Stocking or fitting a new module adds just that one, and no other work adds any.
+  claim if succeeds and is_filed_by_id(old register) {
+    adds_as_asked(operation, old register.inventory, register.inventory)
+  }
+
+  claim if succeeds
+      and is_filed_by_id(old register)
+      and operation is :stock(_) | :fit_new(_, _, _) {
+    any _, module in register.inventory.modules { brings_in(operation, module) }
   }
 
   // A new module gets no credit for work on the one that it replaces.
