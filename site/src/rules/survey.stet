@@ -16,6 +16,8 @@ pub fn survey_of(register: Register, machine: Machine) -> Survey {
     }
   }
 
+  claim result.standing == standing(register.bulletins.values(), register.build_of(machine))
+
   // Each bulletin is listed once, with its verdict for today's modules.
   claim result.machine == machine and result.build == register.build_of(machine)
   claim is_permutation(result.findings.map(it => it.bulletin), register.bulletins.values())
@@ -27,6 +29,11 @@ pub fn survey_of(register: Register, machine: Machine) -> Survey {
 }
 
 pub fn Survey.open(self) -> List<Bulletin> {
+  claim result.size == @findings.count(it => it.verdict == :open)
+  claim every bulletin: Bulletin {
+    result.has(bulletin) == @findings.has(Finding { bulletin, verdict: :open })
+  }
+
   @findings.filter(finding => finding.verdict == :open).map(finding => finding.bulletin)
 }
 
@@ -43,10 +50,21 @@ pub table Condition | label: Str {
 }
 
 pub fn Survey.module_at(self, station: Station) -> Module? {
+  claim if result is some(it) { @build.modules.has(it) and it.station == station }
+  claim if result is none {
+    every it in @build.modules { it.station != station }
+  }
+
   @build.modules.first_where(module => module.station == station)
 }
 
 pub fn Survey.condition_at(self, station: Station) -> Condition {
+  // The drawing marks a station just when some bulletin is outstanding on its module.
+  claim (result is :open | :check_on_site)
+    == (@module_at(station) is some(fitted) and any it in @findings {
+      it.bulletin.target == fitted.type_id and it.verdict.is_outstanding()
+    })
+
   module = @module_at(station) else return :vacant
   verdicts = @findings.filter(it => it.bulletin.target == module.type_id).map(it => it.verdict)
   if verdicts.has(:open) { return :open }

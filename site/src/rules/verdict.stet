@@ -136,6 +136,7 @@ pub table Standing | label: Str {
 
 pub fn standing(bulletins: [Bulletin], build: Build) -> Standing {
   claim (result == :check_on_site) == (build.serial is none)
+  claim (result == :unsurveyed) == (build.serial is not none and build.modules.is_empty())
   claim (result == :clear)
     == (build.serial is not none
       and not build.modules.is_empty()
