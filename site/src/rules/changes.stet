@@ -67,6 +67,9 @@ spec fn is_equipped(
 // Works on a copy, so a refusal changes nothing, and a form can show the outcome before it's saved.
 pub fn apply(before: Register, change: Change, day: time.Date) -> Outcome {
   claim if succeeds { is_sound(result.register) }
+  claim if is_sound(before) and change is :work(operation) {
+    succeeds == workshop.is_possible(operation, before)
+  }
 
   // What was typed is saved. No record is lost but one that was deleted, or edited just as it was.
   claim if succeeds and is_filed_by_id(before) {

@@ -154,6 +154,9 @@ pub spec fn is_filed_by_id(register: Register) -> Bool {
 pub fn is_sound(register: Register) -> Bool {
   claim if result { is_whole(register) and is_filed_by_id(register) }
 
+  // Refusing a good register would lock its owner out at the next load.
+  claim if is_whole(register) and has_proper_ids(register) { result }
+
   links(register).all(link => link.needs.all(ref => ref.name_in(register) is not none))
     and register.inventory.modules.all((_, it) => register.types[it.type_id].station == it.station)
     and has_proper_ids(register)

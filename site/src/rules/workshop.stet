@@ -27,7 +27,7 @@ spec fn holds(register: Register, machine: MachineId, station: Station, module: 
 }
 
 // Whether everything that the work names is there, and it isn't on record already.
-spec fn is_possible(operation: Operation, register: Register) -> Bool {
+pub spec fn is_possible(operation: Operation, register: Register) -> Bool {
   modules = register.inventory.modules
   match operation {
     :stock(type_id) => register.types.has(type_id)
@@ -110,6 +110,11 @@ pub spec fn covers_changes(entries: [Entry], one: Inventory, other: Inventory) -
 // Returns an entry for each machine that was touched.
 pub fn carry_out(edit register: Register, operation: Operation, day: time.Date) -> List<Entry> {
   claim if is_whole(old register) { succeeds == is_possible(operation, old register) }
+
+  // Work breaks no link, so the check that follows it never turns it down.
+  claim if succeeds and is_whole(old register) and is_filed_by_id(old register) {
+    is_whole(register)
+  }
 
   // Nothing happens to a module that the engineer didn't name.
   claim every id, module in old register.inventory.modules {
