@@ -18,7 +18,11 @@ It opens with a made-up sample. To see what it does:
 
 Customers, sites, machines, modules, bulletins and the catalog can all be maintained. Ctrl+K finds a site, a machine or a bulletin, and Ctrl+Z undoes a change until the page is reloaded.
 
-The register is kept in this browser only, so download a backup from the menu at the top right. Restoring one replaces the whole register, and doesn't merge. A backup is refused if it has been edited to repeat a name or a serial number, or to hold a bulletin that could never apply. After one visit, the built page opens without a network.
+The register is kept in this browser only, so download a backup from the menu at the top right. Restoring one replaces the whole register, and doesn't merge. A backup is refused if it has been edited to repeat a name or a serial number, to hold a bulletin that could never apply, or to use up its ids. After one visit, the built page opens without a network.
+
+If the browser can't save a change, the page says so and asks before you leave. If what was saved can't be read, you get the sample, and can still download the unread text.
+
+Several tabs can be open. An edit or a swap is refused if another tab has changed that record or that station since the form opened. A tab that has missed a save refuses its next change, catches up, and asks you to try again. The browser has no lock, so of two saves within a few milliseconds, one may be lost.
 
 ## The rules
 
@@ -26,7 +30,7 @@ The rules are in site/src/rules, which has no vars or views. A proof covers the 
 
 **Bulletins follow today's modules** (verdict, survey, history, changes)
 
-- Proved: A bulletin is open exactly when it isn't withdrawn, the model, serial number and combination of modules match, and its work isn't done. "Done" means that the replacement or the modification is there, and each reason for "Doesn't apply" is true. A machine is judged against every bulletin, by all of its own modules and no others. No station holds two modules.
+- Proved: A bulletin is open exactly when it isn't withdrawn, the model, serial number and combination of modules match, and its work isn't done. "Done" means that the replacement or the modification is there, and each reason for "Doesn't apply" is true. A machine is judged against every bulletin, by all of its own modules and no others. No station holds two modules. A machine is "Clear" exactly when it has a serial number, some module and nothing outstanding.
 - Proved: Work on a module is logged for each machine that it touches, even one that only gives the module away. Each entry names just the bulletins that opened, closed or fell into doubt there. No change rewrites an earlier entry.
 - Only tested: Choosing between "Done" and "Doesn't apply" when both are true, an entry's date, words and modules, and that a new serial number is logged.
 
@@ -37,22 +41,33 @@ The rules are in site/src/rules, which has no vars or views. A proof covers the 
 
 **A modification travels with its module** (inventory, workshop, changes)
 
-- Proved: A fitted module arrives with its modifications, and only the one that it replaces is moved. Recording a modification adds just that one to just that module, and striking it out removes just that one. No other change alters any, and a new module has none. A fitted module is deleted only with its machine. No machine is asked for a modification that its module already has. Work is refused if it's on record already, or doesn't suit the module.
-- Only tested: That all other work is accepted. The proof of that stops before the last check, for broken links. That a new machine gets the modules chosen for it.
+- Proved: A fitted module arrives with its modifications, and only the one that it replaces is moved. Recording a modification adds just that one to just that module, and striking it out removes just that one. No other change alters any, and a new module has none. A fitted module is deleted only with its machine. No machine is asked for a modification that its module already has. A new module has the type and the place that were asked for, and a new machine has just the types chosen for it.
+- Proved: Work touches only the modules that it names. It's refused if it's on record already, names something that has gone, doesn't suit the module, or would take off some other module than the one named. The rules accept all other work.
 
 **A kit is counted once for the same swap** (jobs, look_ahead, packing, trip)
 
-- Proved: A trip has all the work for its site's machines, and no other. A bulletin is "Due" exactly when it's open, "Check on site" when that depends on the nameplate, and "Follow-up" when it's neither, but the swaps could open it. Two bulletins share a job exactly when they call for the same swap on the same machine. Each job is listed once, as sure as its surest bulletin.
+- Proved: A trip has all the work for its site's machines, and no other. A bulletin is "Due" exactly when it's open, "Check on site" when that depends on the nameplate, and "Follow-up" when it's neither, but making all the planned swaps could open it. Two bulletins share a job exactly when they call for the same swap on the same machine. Each job is listed once, as sure as its surest bulletin.
 - Proved: The packing list has one of a kit for each job that takes it, in the column of the surest bulletin that names it for that job. Each column of a part adds up every line of those kits. Each kit and part that's needed is listed once, under its own number and name, and no other is.
 - Only tested: The order of the lists, and the warning that you may not need both of two jobs. Generated trips are also compared with a plain model that plays out the visit.
 
 **The records fit together** (links, records, loading)
 
-- Checked at every change and load: No record refers to a missing one, and none has an id that a new record will be given. It's proved that this check is made, and that a register which passes it has neither fault.
+- Checked at every change and load: No record refers to a missing one, and none has an id that a new record will be given. It's proved that this check is made, that a register which passes it has neither fault, and that it reports no broken link where there's none.
+- Proved: A saved record is just as it was given. A change loses no record but the one that it deletes, or the very version that it edits, and an edit doesn't bring back a deleted one.
+- Checked at every save: The stored register is still the one that the tab shows. The compiler lets no code save without that check, which is itself only tested.
 - Proved: Saving a machine is refused as a repeat exactly when another of its model has its serial number, and a site when another has its name. Restoring, emptying or loading the sample waits for a yes, if the page behaves as Stet's experimental model of pages says.
-- Only tested: That a sound register passes the check, that a form gives a new record the next id, the other names that can't be repeated, refusing a bulletin that could never apply, holding a backup to the forms' rules, and asking before a deletion.
+- Only tested: That proper ids pass the check, that a form gives a new record the next id and says which version it edits, the other names that can't be repeated, refusing a bulletin that could never apply, holding a backup to the forms' rules, and asking before a deletion.
 
 Every proof stops short of the screen. All that the screens show is only tested, and so are the forms, downloads, saving, Undo, backups and two tabs at once. The page tests compare figures and lists with counts made by hand, and try a register of 500 machines. The print layout and opening offline were only tried by hand, in Chromium.
+
+## Questions for the owner
+
+1. **Should a machine with an empty station be "Clear"?** Take the Powder bagger's jaws off, and its safety bulletin closes and it's clear. So is a new machine whose sealing station was never filled in. The alternative is a "not recorded" choice for each station, which would keep the machine at "Check on site".
+2. **Should the trip pack for swaps made in any order?** Say that A swaps the jaws, B swaps the drive but only with the old jaws, and C modifies the new jaws with the old drive. The trip packs for A and B. But recording A closes B and opens C, whose kit isn't there. Covering every order would bring it, along with kits that a complete visit never uses.
+3. **If two bulletins name different kits for one swap, are both needed?** Both are packed. If each holds the new module, the parts list has two.
+4. **May two customers have sites of one name?** A second "Hamburg" is refused. Allowing it would need the customer's name wherever a site is shown.
+5. **Should a half-filled form ask before it closes?** Escape, Back or a reload drops what was typed.
+6. **Does a revised modification have to be done again?** Changing a bulletin's kits or instructions leaves it "Done" on modules that had the earlier version. To have it redone, enter a new bulletin.
 
 ## Where the brief was silent
 
