@@ -1,0 +1,33 @@
+// Stations that nobody has looked at.
+import test_tabs { BrowserTab, css, open_tab }
+
+with test_tabs
+
+// Adds an FW 320 at Breda, where nothing else is outstanding. Each choice is a station and its
+// option.
+fn add_wrapper(serial: Str, choices: [(Str, Str)]) -> BrowserTab {
+  tab = open_tab("/sites/4")
+  tab.click("Add machine")
+  tab.type("Name", "Mint wrapper")
+  tab.type("Model", "FW 320 Flow wrapper")
+  tab.type("Serial number", serial)
+  for (station, option) in choices { tab.type(station, option) }
+  tab.click("Save")
+  tab
+}
+
+fn add_mint_wrapper() -> BrowserTab { add_wrapper("1250", [("Infeed", "IF-10 Lug chain")]) }
+
+test "a machine isn't clear while nobody has seen its jaws or its hood" {
+  tab = add_mint_wrapper()
+  expect tab.texts(css(".stop .machine", showing: "Mint wrapper"))
+    == ["Mint wrapper FW 320 · no. 1250 Check on site"]
+  expect tab.texts(css(".stats dd")) == ["0", "4", "0", "5"]
+  expect tab.texts(css("#kits tbody tr")) == [
+    "K-2200 Dancer arm reinforcement 0 1 0 1",
+    "K-4501 Long-dwell jaw conversion 0 1 0 1",
+    "K-4510 Servo synchronization 0 1 0 1",
+    "K-4520 Thermal cut-out 0 1 0 1",
+    "K-7100 Hood lock 0 1 0 1",
+  ]
+}
