@@ -9,12 +9,15 @@ import ./editor { Editor, RecordEditor }
 import ./forms
 import ./inputs { NameField, SelectField, filled }
 
+// A station's field holds this, the id of a module type, or nothing if the station isn't recorded.
+const empty_choice = "empty"
+
 pub view MachineForm(saved: Machine?, at_site: SiteId?) {
   var name = saved?.name else ""
   var site = at_site.map(it => Int(it))
   var model = saved.map(machine => Int(machine.model))
   var serial: Serial? = saved?.serial
-  var types = List<Int?>.filled(Station.all.size, none)
+  var choices = List<Text>.filled(Station.all.size, "")
   live id = saved?.id else MachineId(store.register.next_id)
 
   fn change() -> Change? {
@@ -27,7 +30,8 @@ pub view MachineForm(saved: Machine?, at_site: SiteId?) {
     }
 
     if saved is some(was) { return :save(:machine(machine), :machine(was)) }
-    :add_machine(machine, @types.filter_map(chosen => chosen.map(it => TypeId(it))))
+    types = @choices.filter_map(choice => choice.to_int().map(it => TypeId(it)))
+    :add_machine(machine, types, Station.all.filter(it => @choices[Int(it)] == empty_choice))
   }
 
   <RecordEditor noun="machine" record={:machine(@id)} change={change()}>
@@ -52,18 +56,19 @@ pub view MachineForm(saved: Machine?, at_site: SiteId?) {
       <h3>"Modules fitted today"</h3>
       <div class="fields">
         for i, station in Station.all key i {
-          <StationField station={station} chosen={edit @types[i]}/>
+          <StationField station={station} chosen={edit @choices[i]}/>
         }
       </div>
     }
   </RecordEditor>
 }
 
-view StationField(station: Station, edit chosen: Int?) {
+view StationField(station: Station, edit chosen: Text) {
   <label>
     {station.label}
     <select aria-label={station.label} value={edit @chosen}>
-      <option value="">"Empty"</option>
+      <option value="">"Not recorded"</option>
+      <option value={empty_choice}>"Empty"</option>
       for it in store.types if it.station == station {
         <option value="{Int(it.id)}">"{it.code} {it.name}"</option>
       }

@@ -17,6 +17,8 @@
 .is-modified { --ink: var(--done); --wash: 35% }
 .is-vacant { --wash: 0% }
 .is-vacant path { stroke-dasharray: 3 7; opacity: 0.6 }
+.is-unrecorded { --ink: light-dark(#7a5cc2, #b5a0f0); --wash: 14% }
+.is-unrecorded path { stroke-dasharray: 9 6 }
 
 figure { margin-inline: 0 }
 .diagram { max-width: 60rem; margin-inline: auto }
@@ -37,7 +39,8 @@ figcaption { --gap: 0.4rem 1.1rem; font-size: 0.8rem; color: var(--muted-foregro
   background: color-mix(in srgb, var(--ink) var(--wash), var(--card));
 }
 
-.legend.is-vacant::before { border-style: dashed }
+.legend.is-vacant::before { border-style: dotted }
+.legend.is-unrecorded::before { border-style: dashed }
 
 @media (max-width: 40rem) {
   .thumbnail { width: 5.5rem }

@@ -78,7 +78,7 @@ table sign_of(condition: Condition) -> Str {
   :open             => " !"
   :check_on_site    => " ?"
   :modified         => " ✓"
-  :plain or :vacant => ""
+  :plain or :vacant or :unrecorded => ""
 }
 
 pub view Diagram(survey: Survey, on.pick: Station) {
@@ -100,7 +100,8 @@ pub view Diagram(survey: Survey, on.pick: Station) {
 
 view LabeledStation(survey: Survey, station: Station, on.pick) {
   live condition = survey.condition_at(station)
-  live code = survey.module_at(station).map(it => store.register.types[it.type_id].code) else "–"
+  live blank = if @condition == :unrecorded { "?" } else { "–" }
+  live code = survey.module_at(station).map(it => store.register.types[it.type_id].code) else @blank
   live place = caption_at(station)
 
   <g

@@ -1,5 +1,6 @@
 // The one path by which a register changes.
 import time
+import ./catalog { Station }
 import ./history { Entry, are_shifts_between, shifts_between }
 import ./ids { MachineId, TypeId }
 import ./inventory { Inventory }
@@ -13,7 +14,7 @@ import ./workshop { Operation, covers_changes }
 pub type Change =
   | work(Operation)
   | save(Record, over: Record?)
-  | add_machine(Machine, modules: List<TypeId>)
+  | add_machine(Machine, modules: List<TypeId>, empty: List<Station>)
   | delete(Ref)
 
 // `entries` are the ones that the change added to the register's history.
@@ -36,7 +37,7 @@ spec fn reports_shifts(entry: Entry, before: Register, after: Register) -> Bool 
 spec fn Change.writes(self, record: Record) -> Bool {
   match self {
     :save(it, _) => record == it
-    :add_machine(it, _) => record == :machine(it)
+    :add_machine(it, _, _) => record == :machine(it)
     else => false
   }
 }
@@ -116,7 +117,7 @@ pub fn apply(before: Register, change: Change, day: time.Date) -> Outcome {
 
   // A new machine has new modules of just the types that were chosen, and takes none from
   // elsewhere.
-  claim if succeeds and is_sound(before) and change is :add_machine(machine, types) {
+  claim if succeeds and is_sound(before) and change is :add_machine(machine, types, _) {
     is_equipped(machine.id, types, before.inventory, result.register.inventory)
   }
 
@@ -151,7 +152,7 @@ pub fn apply(before: Register, change: Change, day: time.Date) -> Outcome {
         entries.push(entry)
       }
     }
-    :add_machine(machine, types) => {
+    :add_machine(machine, types, empty) => {
       if before.machines.has(machine.id) { fail Refusal.overtaken }
       records.save(edit register, :machine(machine))
       for at, id in types {
@@ -161,6 +162,8 @@ pub fn apply(before: Register, change: Change, day: time.Date) -> Outcome {
 
         _ = workshop.carry_out(edit register, :fit_new(id, machine.id, none), day)
       }
+
+      for station in empty { register.seen_empty.add((machine.id, station)) }
     }
     :delete(ref) => records.delete(edit register, ref)
   }

@@ -101,11 +101,11 @@ test "a module type can change its station only while it's unused" {
 test "entering only part of a machine hides none of the work that the whole of it needs" (
   seed: Int,
 ) {
-  var rng = random.new(seed), fitted = List<TypeId>()
+  var rng = random.new(seed), fitted = List<TypeId>(), empty = List<Station>()
   sample = sample_register()
   for station in Station.all {
     types = sample.types.values().filter(it => it.station == station)
-    if types.get(rng.below(types.size + 1)) is some(it) { fitted.push(it.id) }
+    if types.get(rng.below(types.size + 1)) is some(it) { fitted.push(it.id) } else { empty.push(station) }
   }
 
   machine = Machine {
@@ -115,8 +115,9 @@ test "entering only part of a machine hides none of the work that the whole of i
   }
 
   known = fitted.filter(_ => rng.chance(0.6))
-  whole = apply(sample, :add_machine(machine, fitted), day).register
-  partial = apply(sample, :add_machine(machine, known), day).register
+  known_empty = empty.filter(_ => rng.chance(0.6))
+  whole = apply(sample, :add_machine(machine, fitted, empty), day).register
+  partial = apply(sample, :add_machine(machine, known, known_empty), day).register
   planned = calls_at(partial, machine.site).filter(it => it.machine == machine.id)
   for call in calls_at(whole, machine.site).filter(it => it.machine == machine.id) {
     expect survey_of(partial, machine).standing != :clear

@@ -124,6 +124,7 @@ pub spec fn is_whole(register: Register) -> Bool {
     and (every _, kit in register.kits {
       every line in kit.lines { register.parts.has(line.part) }
     })
+    and (every place in register.seen_empty { register.machines.has(place.0) })
 }
 
 // A form gives a new record the id `next_id`, so that mustn't be any old record's, now or later.
@@ -159,6 +160,7 @@ pub fn is_sound(register: Register) -> Bool {
 
   links(register).all(link => link.needs.all(ref => ref.name_in(register) is not none))
     and register.inventory.modules.all((_, it) => register.types[it.type_id].station == it.station)
+    and register.seen_empty.all(((machine, _)) => register.machines.has(machine))
     and has_proper_ids(register)
 }
 

@@ -1,10 +1,10 @@
 import ./bulletin { Serial }
-import ./catalog { Model }
+import ./catalog { Model, Station }
 import ./changes
 import ./fixtures {
   bulletin_for, day, kit_for, new_jaws, north, old_jaws, part_for, small_register, south,
 }
-import ./ids { BulletinId, CustomerId, KitId, ModelId, PartId, SiteId }
+import ./ids { BulletinId, CustomerId, KitId, MachineId, ModelId, PartId, SiteId }
 import ./register { Customer, Site }
 
 const bagger = ModelId(2)
@@ -65,4 +65,16 @@ test "any backup that's restored can take a new record and a new module" (drawn:
 
   expect changes.apply(restored, :save(:part(part_for(restored.next_id)), none), day) succeeds
   expect changes.apply(restored, :work(:stock(old_jaws.id)), day) succeeds
+}
+
+test "in an older register or backup, a station with no module is not recorded" {
+  older = `{"customers":[[1,{"id":1,"name":"Acme"}]],"sites":[[2,{"id":2,"customer":1,"name":"Ulm"}]],"machines":[[3,{"id":3,"site":2,"name":"North","model":4,"serial":150}]],"models":[[4,{"id":4,"code":"FW","name":"Wrapper"}]],"types":[[5,{"id":5,"code":"IF","name":"Chain","station":"infeed"}]],"inventory":{"modules":[{"id":1,"type_id":5,"station":"infeed","machine":3}],"last_id":1},"next_id":6}`
+  register = each(read_register(older), read_backup(older))
+  expect register?.unrecorded_stations(MachineId(3)) == Station.all.filter(it => it != :infeed)
+}
+
+test "a backup can't have an empty station waiting for the next new machine" {
+  var it = small_register()
+  it.seen_empty.add((MachineId(it.next_id), :sealing))
+  expect read_backup(json.encode(it)) is none
 }

@@ -207,7 +207,10 @@ pub fn delete(edit register: Register, ref: Ref) {
   match ref {
     :customer(id) => register.customers.swap_remove(id)
     :site(id) => register.sites.swap_remove(id)
-    :machine(id) => register.machines.swap_remove(id)
+    :machine(id) => {
+      register.machines.swap_remove(id)
+      register.seen_empty.retain(((machine, _)) => machine != id)
+    }
     :module(id) => register.inventory.scrap(id)
     :bulletin(id) => register.bulletins.swap_remove(id)
     :model(id) => register.models.swap_remove(id)

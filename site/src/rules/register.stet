@@ -36,6 +36,8 @@ pub data Register is Json {
   parts: Map<PartId, Part> = Map(),
   // This has no default, so that some unrelated JSON file can't pass for an empty register.
   inventory: Inventory,
+  // Each station that somebody has seen with no module, even if it has been given one since.
+  seen_empty: Set<(MachineId, Station)> = Set(),
   history: List<Entry> = [],
   next_id: Int = 1,
 }
@@ -55,6 +57,19 @@ pub fn Register.build_of(self, machine: Machine) -> Build {
 
 pub fn Register.module_at(self, machine: MachineId, station: Station) -> Module? {
   @inventory.fitted_to(machine).first_where(module => module.station == station)
+}
+
+// Whether the station is known to hold a module, or known to be empty.
+pub spec fn Register.is_recorded(self, machine: MachineId, station: Station) -> Bool {
+  @seen_empty.has((machine, station))
+    or any _, module in @inventory.modules { module.is_at(machine, station) }
+}
+
+pub fn Register.unrecorded_stations(self, machine: MachineId) -> List<Station> {
+  claim every station: Station { result.has(station) == not @is_recorded(machine, station) }
+
+  fitted = @inventory.fitted_to(machine).map(module => module.station)
+  Station.all.filter(station => not fitted.has(station) and not @seen_empty.has((machine, station)))
 }
 
 pub fn Register.bulletins_by_urgency(self) -> List<Bulletin> {

@@ -6,7 +6,8 @@ import ./register { Machine, Register }
 import ./verdict { Build, Standing, Verdict, judge, standing }
 
 pub data Finding { bulletin: Bulletin, verdict: Verdict }
-pub data Survey { machine: Machine, build: Build, standing: Standing, findings: List<Finding> }
+
+pub data Survey { machine: Machine, build: Build, unrecorded: List<Station>, standing: Standing, findings: List<Finding> }
 
 pub fn survey_of(register: Register, machine: Machine) -> Survey {
   claim (result.standing == :check_on_site) == (machine.serial is none)
@@ -25,7 +26,8 @@ pub fn survey_of(register: Register, machine: Machine) -> Survey {
 
   (build, bulletins) = (register.build_of(machine), register.bulletins_by_urgency())
   findings = bulletins.map(bulletin => Finding { bulletin, verdict: judge(bulletin, build) })
-  Survey { machine, standing: standing(bulletins, build), build, findings }
+  unrecorded = register.unrecorded_stations(machine.id)
+  Survey { machine, standing: standing(bulletins, build), build, unrecorded, findings }
 }
 
 pub fn Survey.open(self) -> List<Bulletin> {
@@ -47,6 +49,7 @@ pub table Condition | label: Str {
   modified          | "modified"
   plain             | "nothing due"
   vacant            | "empty"
+  unrecorded        | "not recorded"
 }
 
 pub fn Survey.module_at(self, station: Station) -> Module? {
@@ -65,7 +68,10 @@ pub fn Survey.condition_at(self, station: Station) -> Condition {
       it.bulletin.target == fitted.type_id and it.verdict.is_outstanding()
     })
 
-  module = @module_at(station) else return :vacant
+  module = @module_at(station) else {
+    return if @unrecorded.has(station) { :unrecorded } else { :vacant }
+  }
+
   verdicts = @findings.filter(it => it.bulletin.target == module.type_id).map(it => it.verdict)
   if verdicts.has(:open) { return :open }
   if verdicts.has(:check_on_site) { return :check_on_site }

@@ -220,6 +220,7 @@ fn fit(
 
   if incoming.machine is some(donor) {
     entries.push(Entry { day, machine: donor, modules: [], text: "Gave {name} to {place}." })
+    register.seen_empty.add((donor, incoming.station))
   }
 
   register.inventory.fit(incoming.id, machine)
@@ -230,6 +231,7 @@ fn take_off(edit register: Register, module: Module, machine: MachineId, day: ti
   if module.machine != machine { fail Refusal.already_done }
   text = "Took {name_of(register, module)} off {place_of(register, machine)}, and into the store."
   register.inventory.take_off(machine, module.station)
+  register.seen_empty.add((machine, module.station))
   entry_for(module, text, day)
 }
 

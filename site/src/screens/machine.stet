@@ -103,7 +103,7 @@ view FindingRow(survey: Survey, finding: Finding) {
 data StationRow {
   station: Station,
   label: Text,
-  fitted: Text = "Empty",
+  fitted: Text,
   tag: Text = "",
   module: Int? = none,
   modifications: Text = "",
@@ -112,7 +112,11 @@ data StationRow {
 pub StationRow is fields.Fields
 
 fn row_for(survey: Survey, station: Station) -> StationRow {
-  module = survey.module_at(station) else return StationRow { station, label: station.label }
+  module = survey.module_at(station) else {
+    fitted = if survey.unrecorded.has(station) { "Not recorded" } else { "Empty" }
+    return StationRow { station, label: station.label, fitted }
+  }
+
   StationRow {
     station,
     label: station.label,

@@ -31,3 +31,16 @@ test "a machine isn't clear while nobody has seen its jaws or its hood" {
     "K-7100 Hood lock 0 1 0 1",
   ]
 }
+
+test "a machine's page and drawing tell a module, an empty station and an unrecorded one apart" {
+  tab = add_wrapper("1250", [("Infeed", "IF-10 Lug chain"), ("Film unwind", "Empty")])
+  tab.click("Mint wrapper")
+  expect tab.texts(css("tbody tr"))[..3]
+    == ["Infeed IF-10 Lug chain M-0113 Swap", "Film unwind Empty Swap", "Forming Not recorded Swap"]
+  expect tab.texts(css(".diagram .type"))[..3] == ["IF-10", "–", "?"]
+  expect tab.is_visible("Film unwind: –, empty") and tab.is_visible("Forming: ?, not recorded")
+
+  // Its empty station doesn't stand in the way of deleting it.
+  for button in ["Edit machine", "Delete", "Yes, delete"] { tab.click(button) }
+  expect tab.is_visible("That machine isn't in the register")
+}
