@@ -55,6 +55,11 @@ pub fn Bulletin.covers_serial(self, serial: Serial) -> Bool {
   @serials.is_empty() or @serials.any(range => range.has(serial))
 }
 
+// Whether having a module of this type has any bearing on whether the bulletin applies.
+pub fn Bulletin.names(self, type_id: TypeId) -> Bool {
+  @target == type_id or @together_with.has(type_id) or @unless.has(type_id)
+}
+
 pub spec fn are_treated_alike(one: Serial, other: Serial, bulletins: [Bulletin]) -> Bool {
   every it in bulletins { it.covers_serial(one) == it.covers_serial(other) }
 }

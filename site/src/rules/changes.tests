@@ -105,7 +105,11 @@ test "entering only part of a machine hides none of the work that the whole of i
   sample = sample_register()
   for station in Station.all {
     types = sample.types.values().filter(it => it.station == station)
-    if types.get(rng.below(types.size + 1)) is some(it) { fitted.push(it.id) } else { empty.push(station) }
+    if types.get(rng.below(types.size + 1)) is some(it) {
+      fitted.push(it.id)
+    } else {
+      empty.push(station)
+    }
   }
 
   machine = Machine {

@@ -1,7 +1,7 @@
 // A small catalog that the tests of the rules share.
 import time
 import ./bulletin { Bulletin, Remedy, Serial, SerialRange }
-import ./catalog { Kit, KitLine, Model, ModuleType, Part, Quantity }
+import ./catalog { Kit, KitLine, Model, ModuleType, Part, Quantity, Station }
 import ./ids { BulletinId, CustomerId, KitId, MachineId, ModelId, ModuleId, PartId, SiteId, TypeId }
 import ./inventory { Module }
 import ./register { Customer, Machine, Register, Site }
@@ -43,7 +43,7 @@ pub fn kit_for(id: Int, lines: [(Int, Quantity)]) -> Kit {
 pub fn build_of(serial: Serial?, types: [ModuleType]) -> Build {
   modules =
     types.map(it => Module { id: ModuleId(Int(it.id)), type_id: it.id, station: it.station })
-  Build { model: wrapper, serial, modules }
+  Build { model: wrapper, serial, modules, unseen: [] }
 }
 
 pub const north = Machine {
@@ -56,13 +56,17 @@ pub const north = Machine {
 
 pub const south = Machine { ..north, id: MachineId(2), name: "South", serial: 160 }
 
-// Two bare machines at one site. SB-1 swaps old jaws for new ones, and SB-2 modifies those.
+// Two machines with every station empty. SB-1 swaps old jaws for new ones, and SB-2 modifies those.
 pub fn small_register() -> Register {
   var register = Register { ..Register(), next_id: 10 }
   register.customers[CustomerId(1)] = Customer { id: CustomerId(1), name: "Acme" }
   register.sites[north.site] = Site { id: north.site, customer: CustomerId(1), name: "Ulm" }
   register.models[wrapper] = Model { id: wrapper, code: "FW", name: "Wrapper" }
-  for machine in [north, south] { register.machines[machine.id] = machine }
+  for machine in [north, south] {
+    register.machines[machine.id] = machine
+    for station in Station.all { register.seen_empty.add((machine.id, station)) }
+  }
+
   for it in [old_jaws, new_jaws, best_jaws, old_drive] { register.types[it.id] = it }
   for it in [bulletin_for(1, old_jaws, :swap(new_jaws.id)), bulletin_for(2, new_jaws, :modify)] {
     register.bulletins[it.id] = it

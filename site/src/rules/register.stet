@@ -52,7 +52,14 @@ pub fn Register.build_of(self, machine: Machine) -> Build {
     if module.machine == machine.id { result.modules.has(module) }
   }
 
-  Build { model: machine.model, serial: machine.serial, modules: @inventory.fitted_to(machine.id) }
+  claim every it: ModuleType {
+    result.unseen.has(it) == (@types.values().has(it) and not @is_recorded(machine.id, it.station))
+  }
+
+  modules = @inventory.fitted_to(machine.id)
+  unrecorded = @unrecorded_beside(modules, machine.id)
+  unseen = @types.values().filter(it => unrecorded.has(it.station))
+  Build { model: machine.model, serial: machine.serial, modules, unseen }
 }
 
 pub fn Register.module_at(self, machine: MachineId, station: Station) -> Module? {
@@ -68,8 +75,11 @@ pub spec fn Register.is_recorded(self, machine: MachineId, station: Station) -> 
 pub fn Register.unrecorded_stations(self, machine: MachineId) -> List<Station> {
   claim every station: Station { result.has(station) == not @is_recorded(machine, station) }
 
-  fitted = @inventory.fitted_to(machine).map(module => module.station)
-  Station.all.filter(station => not fitted.has(station) and not @seen_empty.has((machine, station)))
+  @unrecorded_beside(@inventory.fitted_to(machine), machine)
+}
+
+fn Register.unrecorded_beside(self, fitted: [Module], machine: MachineId) -> List<Station> {
+  Station.all.filter(station => fitted.all(it => it.station != station) and not @seen_empty.has((machine, station)))
 }
 
 pub fn Register.bulletins_by_urgency(self) -> List<Bulletin> {

@@ -51,7 +51,12 @@ fn draw_machine(edit rng: Rng, edit register: Register, id: MachineId) {
   for station in 0..stations {
     module_type = draw_type(edit rng, station)
     module = register.inventory.add(module_type)
-    if rng.chance(0.9) { register.inventory.fit(module, id) }
+    if rng.chance(0.9) {
+      register.inventory.fit(module, id)
+    } else {
+      register.seen_empty.add((id, module_type.station))
+    }
+
     for bulletin, it in register.bulletins {
       if it.target == module_type.id and rng.chance(0.3) {
         register.inventory.modify(module, Modification { bulletin, day })
@@ -62,6 +67,13 @@ fn draw_machine(edit rng: Rng, edit register: Register, id: MachineId) {
 
 fn draw_register(seed: Int) -> Register {
   var rng = random.new(seed), register = Register()
+  for station in 0..stations {
+    for version in 0..types_per_station {
+      it = type_at(station, version)
+      register.types[it.id] = it
+    }
+  }
+
   for id in reverse 0..3 {
     part = part_for(id)
     kit = kit_for(id, List.filled_by(rng.below(4), _ => (rng.below(3), 1 + rng.below(9))))

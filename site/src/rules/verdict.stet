@@ -1,16 +1,31 @@
 // Works out which bulletins apply to a machine. No answer is ever stored, so none can be out of
 // date after a swap.
 import ./bulletin { Bulletin, Serial }
+import ./catalog { ModuleType }
 import ./ids { ModelId, TypeId }
 import ./inventory { Modification, Module }
 
-// All that a bulletin can ask about a machine.
-pub data Build { model: ModelId, serial: Serial?, modules: List<Module> }
+// All that a bulletin can ask about a machine. `unseen` has each type whose station isn't recorded.
+pub data Build { model: ModelId, serial: Serial?, modules: List<Module>, unseen: List<ModuleType> }
 
 pub fn Build.has(self, type_id: TypeId) -> Bool {
   claim result == any module in @modules { module.type_id == type_id }
 
   @modules.any(module => module.type_id == type_id)
+}
+
+pub fn Build.could_hide(self, type_id: TypeId) -> Bool {
+  claim result == any it in @unseen { it.id == type_id }
+
+  @unseen.any(it => it.id == type_id)
+}
+
+// Whether the machine could turn out to have these modules: those on record, and then any others
+// that its unrecorded stations could hold, whatever has been done to them.
+pub spec fn Build.could_have(self, modules: [Module]) -> Bool {
+  modules.size >= @modules.size
+    and (every at in 0..@modules.size { modules[at] == @modules[at] })
+    and (every at in @modules.size..modules.size { @could_hide(modules[at].type_id) })
 }
 
 // Why a bulletin doesn't apply.
@@ -24,17 +39,20 @@ pub fn Verdict.is_outstanding(self) -> Bool {
   self is :open | :check_on_site
 }
 
-// Whether the machine would need the work if its serial number were in range.
+// Whether the machine would need the work if its serial number were in range, and its unrecorded
+// stations held what the bulletin asks for.
 pub spec fn needs_work(bulletin: Bulletin, build: Build) -> Bool {
   not bulletin.is_withdrawn
     and (bulletin.models.is_empty() or bulletin.models.has(build.model))
-    and (any module in build.modules {
+    and (build.could_hide(bulletin.target) or any module in build.modules {
       module.type_id == bulletin.target
         and if bulletin.remedy == :modify {
           every made in module.modifications { made.bulletin != bulletin.id }
         }
     })
-    and (every type_id in bulletin.together_with { build.has(type_id) })
+    and (every type_id in bulletin.together_with {
+      build.has(type_id) or build.could_hide(type_id)
+    })
     and (every type_id in bulletin.unless { not build.has(type_id) })
 }
 
@@ -43,7 +61,9 @@ spec fn is_true_reason(reason: Exemption, bulletin: Bulletin, build: Build) -> B
     :withdrawn => bulletin.is_withdrawn
     :other_model => not bulletin.models.is_empty() and not bulletin.models.has(build.model)
     :other_serial => build.serial is some(serial) and not bulletin.covers_serial(serial)
-    :lacks(id) => (id == bulletin.target or bulletin.together_with.has(id)) and not build.has(id)
+    :lacks(id) => (id == bulletin.target or bulletin.together_with.has(id))
+      and not build.has(id)
+      and not build.could_hide(id)
     :has(id) => bulletin.unless.has(id) and build.has(id)
   }
 }
@@ -58,15 +78,13 @@ spec fn is_carried_out(bulletin: Bulletin, build: Build) -> Bool {
 }
 
 pub fn judge(bulletin: Bulletin, build: Build) -> Verdict {
-  spec is_in_range = if build.serial is some(serial) {
-    bulletin.covers_serial(serial)
-  } else {
-    bulletin.serials.is_empty()
-  }
+  spec may_be_in_range = if build.serial is some(serial) { bulletin.covers_serial(serial) }
+  spec is_in_doubt = (build.serial is none and not bulletin.serials.is_empty())
+    or any it in build.unseen { bulletin.names(it.id) }
 
-  spec is_in_doubt = build.serial is none and not bulletin.serials.is_empty()
-  claim (result == :open) == (needs_work(bulletin, build) and is_in_range)
-  claim (result == :check_on_site) == (needs_work(bulletin, build) and is_in_doubt)
+  claim (result == :open) == (needs_work(bulletin, build) and may_be_in_range and not is_in_doubt)
+  claim (result == :check_on_site)
+    == (needs_work(bulletin, build) and may_be_in_range and is_in_doubt)
   claim if result == :done { is_carried_out(bulletin, build) }
   claim if result is :exempt(reason) { is_true_reason(reason, bulletin, build) }
 
@@ -76,13 +94,14 @@ pub fn judge(bulletin: Bulletin, build: Build) -> Verdict {
     return :exempt(:other_serial)
   }
 
-  is_untreated = build.has_untreated_target(bulletin)
+  is_untreated = build.has_untreated_target(bulletin) or build.could_hide(bulletin.target)
   if not is_untreated and build.has(bulletin.target) { return :done }
   if not is_untreated and not build.has_replacement(bulletin) {
     return :exempt(:lacks(bulletin.target))
   }
 
-  if bulletin.together_with.first_where(it => not build.has(it)) is some(missing) {
+  if bulletin.together_with.first_where(it => not build.has(it) and not build.could_hide(it))
+      is some(missing) {
     return :exempt(:lacks(missing))
   }
 
@@ -91,6 +110,7 @@ pub fn judge(bulletin: Bulletin, build: Build) -> Verdict {
   }
 
   if not is_untreated { return :done }
+  if build.unseen.any(it => bulletin.names(it.id)) { return :check_on_site }
   if build.serial is none and not bulletin.serials.is_empty() { :check_on_site } else { :open }
 }
 
@@ -125,8 +145,8 @@ pub fn Build.modification_for(self, bulletin: Bulletin) -> (Module, Modification
   none
 }
 
-// The answer for a whole machine. One with no modules on record is `unsurveyed`, since no bulletin
-// could match it, and calling it clear would mislead.
+// The answer for a whole machine. One with nothing to check and no modules on record is
+// `unsurveyed`, since calling it clear would mislead.
 pub table Standing | label: Str {
   open             | "Work due"
   check_on_site    | "Check on site"
@@ -135,16 +155,20 @@ pub table Standing | label: Str {
 }
 
 pub fn standing(bulletins: [Bulletin], build: Build) -> Standing {
-  claim (result == :check_on_site) == (build.serial is none)
-  claim (result == :unsurveyed) == (build.serial is not none and build.modules.is_empty())
+  spec is_in_doubt = build.serial is none
+    or any it in bulletins { judge(it, build) == :check_on_site }
+  claim (result == :check_on_site) == is_in_doubt
+  claim (result == :unsurveyed) == (not is_in_doubt and build.modules.is_empty())
   claim (result == :clear)
     == (build.serial is not none
       and not build.modules.is_empty()
       and every bulletin in bulletins { not judge(bulletin, build).is_outstanding() })
 
   if build.serial is none { return :check_on_site }
+  verdicts = bulletins.map(bulletin => judge(bulletin, build))
+  if verdicts.has(:check_on_site) { return :check_on_site }
   if build.modules.is_empty() { return :unsurveyed }
-  if bulletins.any(bulletin => judge(bulletin, build).is_outstanding()) { :open } else { :clear }
+  if verdicts.has(:open) { :open } else { :clear }
 }
 
 // Whatever the nameplate turns out to say, the engineer was warned of the work before the trip.
@@ -154,9 +178,24 @@ pub proof fn an_unknown_serial_hides_no_work(bulletin: Bulletin, build: Build, f
   }
 }
 
+// Whatever the unrecorded stations turn out to hold, the engineer was warned of the work, and what
+// was called open still is.
+pub proof fn an_unrecorded_station_hides_no_work(
+  bulletin: Bulletin,
+  build: Build,
+  serial: Serial,
+  modules: List<Module>,
+) {
+  require build.could_have(modules) and (build.serial is none or build.serial == serial)
+
+  spec found = Build { model: build.model, serial, modules, unseen: [] }
+  claim if judge(bulletin, found) == :open { judge(bulletin, build).is_outstanding() }
+  claim if judge(bulletin, build) == :open { judge(bulletin, found) == :open }
+}
+
 // On whichever machine a modified module ends up, nobody is sent to modify it again.
 pub proof fn no_modification_is_asked_for_twice(bulletin: Bulletin, build: Build) {
-  require bulletin.remedy == :modify
+  require bulletin.remedy == :modify and not build.could_hide(bulletin.target)
 
   spec targets = build.modules.filter(module => module.type_id == bulletin.target)
   claim if every module in targets { module.is_modified_for(bulletin.id) } {

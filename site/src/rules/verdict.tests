@@ -59,3 +59,27 @@ test "a machine is clear only if it has modules on record and nothing is open" {
   expect standing([rework], build_of(150, [])) == :unsurveyed
   expect standing([rework], build_of(150, [new_jaws])) == :clear
 }
+
+test "a bulletin is checked on site if an unrecorded station could open it, or rule it out" {
+  combined = Bulletin { ..rework, together_with: [new_drive.id], unless: [curtain.id] }
+  (fitted, unseen, verdict) = each<(List<ModuleType>, List<ModuleType>, Verdict)>(
+    ([new_drive], [old_jaws, new_jaws], :check_on_site),
+    ([old_jaws], [old_drive, new_drive], :check_on_site),
+    ([old_jaws, new_drive], [curtain], :check_on_site),
+    ([old_drive], [old_jaws, new_jaws], :exempt(:lacks(new_drive.id))),
+    ([curtain], [old_jaws, new_drive], :exempt(:has(curtain.id))),
+  )
+
+  expect judge(combined, Build { ..build_of(each<Serial?>(150, none), fitted), unseen }) == verdict
+  expect judge(combined, Build { ..build_of(200, fitted), unseen }) == :exempt(:other_serial)
+}
+
+test "a station on which no bulletin hangs doesn't keep a machine from being clear" {
+  (serial, fitted, answer) = each<(Serial?, ModuleType, Standing)>(
+    (150, new_jaws, :clear),
+    (150, old_jaws, :open),
+    (none, new_jaws, :check_on_site),
+  )
+
+  expect standing([rework], Build { ..build_of(serial, [fitted]), unseen: [curtain] }) == answer
+}

@@ -49,7 +49,7 @@ view Heading(survey: Survey) {
       <Icon name={icons.pencil}/>"Edit machine"
     </button>
   </header>
-  if survey.standing == :check_on_site {
+  if survey.machine.serial is none {
     <div class="alert warning banner">
       <span>
         "The serial number is unknown, so this machine can't be cleared until someone reads its nameplate."
@@ -94,7 +94,7 @@ view FindingRow(survey: Survey, finding: Finding) {
       <small>{wording.explain(finding.bulletin, survey.build, finding.verdict)}</small>
     </div>
     <AnswerBadge answer={answer_for(finding.verdict)}/>
-    if finding.verdict.is_outstanding() {
+    if finding.verdict.is_outstanding() and survey.build.has(finding.bulletin.target) {
       <RecordButton machine={survey.machine} bulletin={finding.bulletin}/>
     }
   </li>

@@ -8,7 +8,7 @@ import ../parts/labels { BulletinLine, NotFound, SurveyBadges, model_and_serial 
 import ../parts/wording
 import ../rules/ids { KitId, SiteId }
 import ../rules/jobs { JobCard, Need }
-import ../rules/register { Machine, Site }
+import ../rules/register { Site }
 import ../rules/survey { Survey }
 import ../rules/trip { plan_trip }
 import ../shell { Shell }
@@ -34,7 +34,7 @@ view Plan(site: Site) {
     <div><dt>"Jobs due"</dt><dd>"{@plan.jobs.count(job => job.need == :due)}"</dd></div>
     <div><dt>"Jobs that may follow"</dt><dd>"{@plan.jobs.count(job => job.need != :due)}"</dd></div>
     <div>
-      <dt>"Nameplates to read"</dt><dd>"{@surveys.count(it => it.standing == :check_on_site)}"</dd>
+      <dt>"Nameplates to read"</dt><dd>"{@surveys.count(it => it.machine.serial is none)}"</dd>
     </div>
     <div><dt>"Kits to pack"</dt><dd>"{@plan.kits.sum(kit => kit.tally.total())}"</dd></div>
   </dl>
@@ -80,19 +80,21 @@ view Stop(survey: Survey, cards: [JobCard]) {
       if not cards.is_empty() { <Thumbnail survey={survey}/> }
     </div>
     <ul>
-      match survey.standing {
-        :check_on_site => <li class="need-if_confirmed">
+      if survey.machine.serial is none {
+        <li class="need-if_confirmed">
           <strong>"Read the serial number off the nameplate"</strong>
           <SerialButton machine={survey.machine}/>
         </li>
+      }
+      match survey.standing {
         :unsurveyed => <li class="need-if_confirmed">
           <strong>"Record which modules are fitted"</strong>
         </li>
         :clear => <li class="muted">"Nothing is outstanding."</li>
-        :open => {}
+        :open | :check_on_site => {}
       }
       for card in cards {
-        <JobRow machine={survey.machine} card={card} cards={cards}/>
+        <JobRow survey={survey} card={card} cards={cards}/>
       }
     </ul>
   </article>
@@ -104,7 +106,7 @@ table need_tone(need: Need) -> Literal {
   :follow_up    => "primary"
 }
 
-view JobRow(machine: Machine, card: JobCard, cards: [JobCard]) {
+view JobRow(survey: Survey, card: JobCard, cards: [JobCard]) {
   lead = card.bulletins.first() else return
 
   <li class="job need-{card.need.name}">
@@ -116,7 +118,7 @@ view JobRow(machine: Machine, card: JobCard, cards: [JobCard]) {
       for bulletin in card.bulletins { <BulletinLine bulletin={bulletin}/> }
       <small class="muted">{notes_on(card, cards)}</small>
     </div>
-    if card.need != :follow_up { <RecordButton machine={machine} bulletin={lead}/> }
+    if card.need != :follow_up and survey.build.has(card.target) { <RecordButton machine={survey.machine} bulletin={lead}/> }
   </li>
 }
 

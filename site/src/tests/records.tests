@@ -1,4 +1,5 @@
 import test_tabs { css, open_tab }
+import ../rules/catalog { Station }
 
 with test_tabs
 
@@ -58,6 +59,7 @@ test "a new customer's machine is judged as soon as it's added" {
   tab.type("Name", "Pretzel bagger")
   tab.type("Model", "VB 500 Bagger")
   tab.type("Serial number", "1000")
+  for station in Station.all { tab.type(station.label, "Empty") }
   tab.type("Sealing", sealing)
   tab.click("Save")
   expect tab.texts(css(".stop .machine")) == ["Pretzel bagger VB 500 · no. 1000 {badge}"]
@@ -70,6 +72,7 @@ test "a new machine has every module that was chosen, and is judged by their com
   tab.type("Name", "Mint wrapper")
   tab.type("Model", "FW 320 Flow wrapper")
   tab.type("Film unwind", "FU-2 Automatic splicer")
+  tab.type("Sealing", "Empty")
   tab.type("Cutting", "CK-2 Free-running knife")
   tab.type("Guard", "GD-1 Hinged hood")
   tab.click("Save")

@@ -44,3 +44,29 @@ test "a machine's page and drawing tell a module, an empty station and an unreco
   for button in ["Edit machine", "Delete", "Yes, delete"] { tab.click(button) }
   expect tab.is_visible("That machine isn't in the register")
 }
+
+fn restore(tab: BrowserTab, name: Str, text: Str) {
+  tab.add_file(name, "application/json", text.bytes)
+  tab.click("Backup")
+  tab.click("Restore a backup")
+  tab.drop_files(css(".drop-zone"), [name])
+  tab.click("Replace")
+}
+
+test "jaws that were taken off leave an empty station, which an older backup can't vouch for" {
+  tab = open_tab("/machines/3")
+  for button in ["Swap Sealing", "Nothing", "Record swap", "Backup", "Download a backup"] {
+    tab.click(button)
+  }
+
+  expect tab.texts(css("h1")) == ["Powder bagger Clear"] and tab.is_visible("Sealing: –, empty")
+
+  backup = tab.downloads()[0].text()
+  restore(tab, "older.json", backup.replace(`"seen_empty":[[3,"sealing"]],`, ""))
+  expect tab.is_visible("Sealing: ?, not recorded")
+  expect tab.texts(css("h1, .findings .code, .findings .badge"))
+    == ["Powder bagger Check on site", "SB-2304", "Check on site"]
+
+  restore(tab, "newer.json", backup)
+  expect tab.texts(css("h1")) == ["Powder bagger Clear"] and tab.is_visible("Sealing: –, empty")
+}
