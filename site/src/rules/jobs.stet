@@ -1,7 +1,7 @@
 // Turns a machine's outstanding bulletins into jobs. Several bulletins may call for one job.
 import ./bulletin { Bulletin, Serial }
 import ./ids { BulletinId, MachineId, TypeId }
-import ./look_ahead { could_come_up, forecast }
+import ./look_ahead { could_come_up, forecast, may_be_listed }
 import ./verdict { Build, judge }
 
 // How sure it is that something will be needed. The surest comes first.
@@ -52,6 +52,21 @@ pub spec fn is_needed(bulletin: Bulletin, need: Need, build: Build, bulletins: [
   }
 }
 
+// A machine with an unrecorded station may get follow-ups that it doesn't need.
+pub spec fn is_allowed(
+  bulletin: Bulletin,
+  need: Need,
+  build: Build,
+  bulletins: [Bulletin],
+) -> Bool {
+  claim if build.unseen.is_empty() { result == is_needed(bulletin, need, build, bulletins) }
+
+  if need != :follow_up { return is_needed(bulletin, need, build, bulletins) }
+  bulletins.has(bulletin)
+    and not judge(bulletin, build).is_outstanding()
+    and may_be_listed(bulletin, build, bulletins)
+}
+
 // What's outstanding on a machine, and then what doing that work would open.
 pub fn calls_for(machine: MachineId, build: Build, bulletins: [Bulletin]) -> List<Call> {
   claim every bulletin in bulletins {
@@ -71,7 +86,7 @@ pub fn calls_for(machine: MachineId, build: Build, bulletins: [Bulletin]) -> Lis
   }
 
   claim every call in result {
-    call.machine == machine and is_needed(call.bulletin, call.need, build, bulletins)
+    call.machine == machine and is_allowed(call.bulletin, call.need, build, bulletins)
   }
 
   open = bulletins.filter(bulletin => judge(bulletin, build) == :open)

@@ -1,6 +1,6 @@
 import ./bulletin { SerialRange }
 import ./fixtures {
-  best_jaws, build_of, bulletin_for, hundreds, new_drive, new_jaws, old_drive, old_jaws,
+  best_jaws, build_of, bulletin_for, curtain, hundreds, new_drive, new_jaws, old_drive, old_jaws,
 }
 
 const machine = MachineId(1)
@@ -78,6 +78,33 @@ test "a follow-up of one replacement is found, though a rival replacement would 
 
   expect needs(build_of(150, [old_jaws, old_drive]), bulletins)
     == ["SB-1 due", "SB-2 due", "SB-3 follow_up"]
+}
+
+test "a chain of swaps is followed from whatever an unrecorded station could hold" {
+  bulletins = [
+    Bulletin { ..to_new_jaws, together_with: [new_drive.id] },
+    bulletin_for(2, new_jaws, :swap(best_jaws.id)),
+    Bulletin { ..bulletin_for(3, curtain, :modify), unless: [old_jaws.id, new_jaws.id] },
+    Bulletin { ..bulletin_for(4, best_jaws, :modify), serials: [two_hundreds] },
+    Bulletin { ..bulletin_for(5, best_jaws, :modify), unless: [curtain.id] },
+    bulletin_for(6, best_jaws, :modify),
+  ]
+
+  build = Build { ..build_of(150, [old_jaws, curtain]), unseen: [old_drive, new_drive] }
+  expect needs(build, bulletins)
+    == ["SB-1 if_confirmed", "SB-2 follow_up", "SB-3 follow_up", "SB-6 follow_up"]
+}
+
+test "follow-ups stay exact while no swap hangs on an unrecorded station" {
+  bulletins = [
+    to_new_jaws,
+    bulletin_for(2, old_drive, :swap(new_drive.id)),
+    Bulletin { ..bulletin_for(3, new_jaws, :modify), together_with: [old_drive.id] },
+    Bulletin { ..bulletin_for(4, curtain, :modify), together_with: [new_drive.id] },
+  ]
+
+  build = Build { ..build_of(150, [old_jaws, old_drive]), unseen: [curtain] }
+  expect needs(build, bulletins) == ["SB-1 due", "SB-2 due", "SB-4 follow_up"]
 }
 
 test "one card has both bulletins for a swap, and is as sure as the surer of them" {

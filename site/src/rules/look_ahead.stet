@@ -1,6 +1,7 @@
 // Which bulletins an engineer may meet on a machine, as one swap opens the next.
 import ./bulletin { Bulletin, Serial, are_treated_alike, telling_serials }
 import ./inventory { Module }
+import ./reach { within_reach }
 import ./verdict { Build, judge }
 
 // Whether making the planned swaps, with new modules, could turn `modules` into `future`.
@@ -40,16 +41,23 @@ spec fn comes_up(bulletin: Bulletin, build: Build, waiting: [Bulletin]) -> Bool 
   }
 }
 
-// The same, for some serial number that the nameplate could show.
+// The same, for something that the nameplate could show and the unrecorded stations could hold.
 pub spec fn could_come_up(bulletin: Bulletin, build: Build, bulletins: [Bulletin]) -> Bool {
   any serial: Serial {
     (build.serial is none or build.serial == serial)
-      and comes_up(bulletin, Build { ..build, serial }, bulletins)
+      and any modules: List<Module> {
+        build.could_have(modules) and comes_up(bulletin, build.found_with(serial, modules), bulletins)
+      }
   }
 }
 
+// A forecast may have too many, but only if some station isn't recorded.
+pub spec fn may_be_listed(bulletin: Bulletin, build: Build, bulletins: [Bulletin]) -> Bool {
+  if build.unseen.is_empty() { could_come_up(bulletin, build, bulletins) } else { build.is_covered_by(bulletin) }
+}
+
 pub fn forecast(build: Build, bulletins: [Bulletin]) -> List<Bulletin> {
-  claim every it in result { could_come_up(it, build, bulletins) }
+  claim every it in result { may_be_listed(it, build, bulletins) }
   claim every it in bulletins {
     if could_come_up(it, build, bulletins) { result.has(it) }
   }
@@ -72,24 +80,29 @@ pub fn forecast(build: Build, bulletins: [Bulletin]) -> List<Bulletin> {
   found
 }
 
-// The bulletins that are open, those that open once their swaps are made, and so on. Each is taken
-// up once, so this ends even if two bulletins undo each other.
+// The bulletins that are outstanding, those that will be once their swaps are made, and so on. Each
+// is taken up once, so this ends even if two bulletins undo each other.
 fn play_out(build: Build, waiting: [Bulletin]) -> List<Bulletin> {
-  claim every bulletin in result { comes_up(bulletin, build, waiting) }
+  require build.serial is not none
+  claim every bulletin in result { may_be_listed(bulletin, build, waiting) }
   claim every bulletin: Bulletin {
-    if comes_up(bulletin, build, waiting) { result.has(bulletin) }
+    if could_come_up(bulletin, build, waiting) { result.has(bulletin) }
   }
 
-  planned = waiting.filter(bulletin => judge(bulletin, build) == :open)
+  planned = waiting.filter(bulletin => judge(bulletin, build).is_outstanding())
   if planned.all(bulletin => bulletin.remedy == :modify) { return planned }
-  rest = waiting.filter(bulletin => judge(bulletin, build) != :open)
+  if planned.any(it => it.remedy != :modify and judge(it, build) == :check_on_site) {
+    return within_reach(build, waiting)
+  }
+
+  rest = waiting.filter(bulletin => not judge(bulletin, build).is_outstanding())
   futures = after_swaps(planned, build.modules)
   var found = List<Bulletin>()
   for at, modules in futures {
-    invariant every it in found { comes_up(it, build, waiting) }
+    invariant every it in found { may_be_listed(it, build, waiting) }
     invariant every done in futures[..at] {
       every it: Bulletin {
-        if comes_up(it, Build { ..build, modules: done }, rest) { found.has(it) }
+        if could_come_up(it, Build { ..build, modules: done }, rest) { found.has(it) }
       }
     }
 

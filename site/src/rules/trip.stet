@@ -1,6 +1,6 @@
 // The outstanding work at one site, and what to pack for it.
 import ./ids { KitId, SiteId }
-import ./jobs { Call, JobCard, Need, are_cards_for, calls_for, is_needed, job_cards }
+import ./jobs { Call, JobCard, Need, are_cards_for, calls_for, is_allowed, is_needed, job_cards }
 import ./packing { Pick, Tally, count_kit, count_part, kits_needed, parts_needed, picks_for }
 import ./register { Register }
 import ./verdict { judge }
@@ -23,6 +23,19 @@ spec fn is_wanted_at(call: Call, register: Register, site: SiteId) -> Bool {
   }
 }
 
+spec fn is_allowed_at(call: Call, register: Register, site: SiteId) -> Bool {
+  any machine in register.machines.values() {
+    machine.site == site
+      and machine.id == call.machine
+      and is_allowed(
+        call.bulletin,
+        call.need,
+        register.build_of(machine),
+        register.bulletins_by_urgency(),
+      )
+  }
+}
+
 pub fn calls_at(register: Register, site: SiteId) -> List<Call> {
   // No outstanding bulletin on any of the site's machines is left off the trip.
   claim every machine in register.machines.values() {
@@ -33,7 +46,7 @@ pub fn calls_at(register: Register, site: SiteId) -> List<Call> {
     }
   }
 
-  claim every call in result { is_wanted_at(call, register, site) }
+  claim every call in result { is_allowed_at(call, register, site) }
   claim every call: Call {
     if is_wanted_at(call, register, site) { result.has(call) }
   }

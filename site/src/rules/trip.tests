@@ -3,7 +3,7 @@ import random { Rng }
 import ./bulletin { Bulletin, Serial, SerialRange }
 import ./catalog { ModuleType, Station }
 import ./fixtures { bulletin_for, day, kit_for, part_for }
-import ./ids { MachineId, ModelId, TypeId }
+import ./ids { MachineId, ModelId, ModuleId, TypeId }
 import ./inventory { Modification, Module }
 import ./jobs { Need }
 import ./register { Machine }
@@ -149,15 +149,43 @@ fn job_name(machine: MachineId, it: Bulletin) -> Text {
   "{Int(machine)}: {Int(it.target)} to {Int(to)}"
 }
 
-fn wanted_on(register: Register, machine: Machine) -> List<Wanted> {
-  bulletins = register.bulletins.values()
-  modules = register.inventory.modules.values().filter(it => it.machine == machine.id)
+// The modules that a machine would have, for each thing that each unrecorded station could hold.
+fn possible_modules(register: Register, machine: MachineId) -> List<List<Module>> {
+  fitted = register.inventory.modules.values().filter(it => it.machine == machine)
+  var all: List<List<Module>> = [fitted]
+  for station in Station.all {
+    if fitted.any(it => it.station == station) or register.seen_empty.has((machine, station)) {
+      continue
+    }
+
+    without = copy all
+    for type_id, it in register.types {
+      found = Module { id: ModuleId(0), type_id, station }
+      if it.station == station { all += without.map(modules => modules + [found]) }
+    }
+  }
+
+  all
+}
+
+// `listed` may have follow-ups too many, but only if a swap names an unrecorded station's type.
+fn wanted_on(register: Register, machine: Machine, listed: [Bulletin]) -> List<Wanted> {
+  (bulletins, model) = (register.bulletins.values(), machine.model)
+  fillings = possible_modules(register, machine.id)
   serials = List.filled_by(top_serial + 1, it => it).filter(it => it == (machine.serial else it))
-  met = serials.flat_map(serial => could_meet(bulletins, machine.model, serial, modules))
+  cases = serials.flat_map(serial => fillings.map(modules => (serial, copy modules)))
+  var met = cases.flat_map(((serial, modules)) => could_meet(bulletins, model, serial, modules))
+  unseen = fillings.flat_map(modules => modules[fillings[0].size..].map(it => it.type_id))
+  swaps = met.filter(it => it.remedy != :modify)
+  if swaps.any(it => (it.together_with + it.unless + [it.target]).any(id => unseen.has(id))) {
+    met.extend(listed)
+  }
+
   bulletins.filter(it => met.has(it)).map(bulletin => {
-    need: Need = if not serials.any(serial => applies(bulletin, machine.model, serial, modules)) {
+    opening = cases.count(((serial, modules)) => applies(bulletin, model, serial, modules))
+    need: Need = if opening == 0 {
       :follow_up
-    } else if machine.serial is none and not bulletin.serials.is_empty() {
+    } else if opening < cases.size or (machine.serial is none and not bulletin.serials.is_empty()) {
       :if_confirmed
     } else {
       :due
@@ -190,12 +218,14 @@ fn one_by_one(line: Line) -> List<Text> {
     + List.filled(line.tally.if_confirmed, "{line.number} {line.name} if_confirmed")
 }
 
-test "a trip has the jobs, kits and parts that playing out the visit gives" (seed: Int) {
-  register = draw_register(seed)
+fn compare_trips(register: Register) {
   for site in [SiteId(0), SiteId(1)] {
     machines = register.machines.values().filter(it => it.site == site)
-    wanted = machines.flat_map(machine => wanted_on(register, machine))
     trip = plan_trip(register, site)
+    wanted = machines.flat_map(machine => {
+      cards = trip.jobs.filter(card => card.job.machine == machine.id)
+      wanted_on(register, machine, cards.flat_map(card => card.bulletins))
+    })
 
     expect trip.jobs.size == Set.of(wanted.map(it => it.job)).size
     for card in trip.jobs {
@@ -208,4 +238,18 @@ test "a trip has the jobs, kits and parts that playing out the visit gives" (see
     expect lines.flat_map(one_by_one) == lay_out(register, wanted)
     expect lines.all(line => line.tally != Tally {})
   }
+}
+
+test "a trip has the jobs, kits and parts that playing out the visit gives" (seed: Int) {
+  compare_trips(draw_register(seed))
+}
+
+test "a trip has the work for whatever its unrecorded stations could hold" (seed: Int) {
+  set_time_limit(120s)
+  var rng = random.new(seed), register = draw_register(seed)
+  for id in register.inventory.modules.keys() {
+    if rng.chance(0.3) { register.inventory.scrap(id) }
+  }
+
+  compare_trips(register)
 }

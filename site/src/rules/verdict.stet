@@ -28,6 +28,18 @@ pub spec fn Build.could_have(self, modules: [Module]) -> Bool {
     and (every at in @modules.size..modules.size { @could_hide(modules[at].type_id) })
 }
 
+// The machine once everything about it is known.
+pub spec fn Build.found_with(self, serial: Serial, modules: List<Module>) -> Build {
+  Build { model: @model, serial, modules, unseen: [] }
+}
+
+// Whether the bulletin is in force, and could be meant for this model and serial number.
+pub fn Build.is_covered_by(self, bulletin: Bulletin) -> Bool {
+  not bulletin.is_withdrawn
+    and bulletin.covers_model(@model)
+    and not (@serial is some(serial) and not bulletin.covers_serial(serial))
+}
+
 // Why a bulletin doesn't apply.
 pub type Exemption = withdrawn | other_model | other_serial | lacks(TypeId) | has(TypeId)
 
@@ -115,7 +127,7 @@ pub fn judge(bulletin: Bulletin, build: Build) -> Verdict {
 }
 
 // If a bulletin is revised to call for a swap, the modification that it once asked for won't do.
-fn Build.has_untreated_target(self, bulletin: Bulletin) -> Bool {
+pub fn Build.has_untreated_target(self, bulletin: Bulletin) -> Bool {
   if bulletin.remedy is :swap(_) { return @has(bulletin.target) }
   @modules.any(it => it.type_id == bulletin.target and not it.is_modified_for(bulletin.id))
 }
@@ -188,7 +200,7 @@ pub proof fn an_unrecorded_station_hides_no_work(
 ) {
   require build.could_have(modules) and (build.serial is none or build.serial == serial)
 
-  spec found = Build { model: build.model, serial, modules, unseen: [] }
+  spec found = build.found_with(serial, modules)
   claim if judge(bulletin, found) == :open { judge(bulletin, build).is_outstanding() }
   claim if judge(bulletin, build) == :open { judge(bulletin, found) == :open }
 }

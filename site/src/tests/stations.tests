@@ -32,6 +32,21 @@ test "a machine isn't clear while nobody has seen its jaws or its hood" {
   ]
 }
 
+test "a swap that hangs on an unrecorded drive brings its follow-up" {
+  tab = add_wrapper("1630", [
+    ("Sealing", "SJ-40 Rotary jaws"),
+    ("Film unwind", "FU-1 Single reel"),
+    ("Control", "PC-5 Keypad control"),
+  ])
+  expect tab.texts(css(".job .badge, .job .code"))
+    == ["Check on site", "SB-2411", "Follow-up", "SB-2502"]
+  expect tab.texts(css("#kits tbody tr")) == [
+    "K-4501 Long-dwell jaw conversion 0 1 0 1",
+    "K-4510 Servo synchronization 0 1 0 1",
+    "K-4520 Thermal cut-out 0 0 1 1",
+  ]
+}
+
 test "a machine's page and drawing tell a module, an empty station and an unrecorded one apart" {
   tab = add_wrapper("1250", [("Infeed", "IF-10 Lug chain"), ("Film unwind", "Empty")])
   tab.click("Mint wrapper")
