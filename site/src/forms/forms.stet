@@ -9,6 +9,7 @@ import ../rules/register { Customer, Machine, Site }
 import ./bulletin_form { BulletinForm }
 import ./catalog_forms { KitForm, ModelForm, PartForm, TypeForm }
 import ./customers { CustomerForm, SiteForm }
+import ./finding { FindingForm }
 import ./machines { MachineForm, SerialForm }
 import ./module_forms { ScrapForm, SpareForm, StrikeOutForm }
 import ./swap { SwapForm }
@@ -17,6 +18,7 @@ import ./work { ModificationForm }
 // A form that's given none for its record adds a new one.
 pub type Form =
   | swap(MachineId, Station, suggested: TypeId?)
+  | finding(MachineId, Station)
   | modification(ModuleId, BulletinId)
   | strike_out(ModuleId, BulletinId)
   | spare
@@ -52,6 +54,7 @@ pub view OpenForm() {
       station={station}
       suggested={suggested}
     />
+    :finding(machine, station) => <FindingForm machine={machine} station={station}/>
     :modification(module, bulletin) => <ModificationForm module={module} bulletin={bulletin}/>
     :strike_out(module, bulletin) => <StrikeOutForm module={module} bulletin={bulletin}/>
     :spare => <SpareForm/>

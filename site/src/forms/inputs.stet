@@ -14,6 +14,14 @@ pub view NameField(label: Str, edit text: Text) {
   <label>{label} <input required autocomplete="off" value={edit @text}/></label>
 }
 
+// One of a form's radio buttons.
+pub view Choice<T: Copy + Equal + Owned>(edit chosen: T?, option: T, label: Str) {
+  <label>
+    <input type="radio" name="choice" checked={@chosen == option} on.change={@chosen = option}/>
+    {label}
+  </label>
+}
+
 // Chooses one record. Each option is its id and its name.
 pub view SelectField(
   label: Str,

@@ -7,6 +7,7 @@ import ../rules/ids { MachineId, ModuleId, TypeId }
 import ../rules/inventory { Module }
 import ../rules/workshop { Operation }
 import ../store
+import ./inputs { Choice }
 import ./work { WorkForm }
 
 const max_offered = 50
@@ -52,24 +53,17 @@ pub view SwapForm(machine: MachineId, station: Station, suggested: TypeId?) {
     <fieldset on.change={@used = none}>
       <legend>"What goes on"</legend>
       for it in @types {
-        <Choice chosen={edit @source} source={:new(it.id)} label="New {it.code} {it.name}"/>
+        <Choice chosen={edit @source} option={:new(it.id)} label="New {it.code} {it.name}"/>
       }
-      <Choice chosen={edit @source} source={:used} label="One from the store or another machine"/>
+      <Choice chosen={edit @source} option={:used} label="One from the store or another machine"/>
       if @outgoing is not none {
-        <Choice chosen={edit @source} source={:nothing} label="Nothing"/>
+        <Choice chosen={edit @source} option={:nothing} label="Nothing"/>
       }
     </fieldset>
     if @source == :used {
       <ModulePicker machine={machine} station={station} picked={edit @used}/>
     }
   </WorkForm>
-}
-
-view Choice(edit chosen: Source?, source: Source, label: Str) {
-  <label>
-    <input type="radio" name="source" checked={@chosen == source} on.change={@chosen = source}/>
-    {label}
-  </label>
 }
 
 view ModulePicker(machine: MachineId, station: Station, edit picked: ModuleId?) {

@@ -93,7 +93,7 @@ pub view Diagram(survey: Survey, on.pick: Station) {
       for condition in Condition.all {
         <span class="station legend is-{condition.name}">{condition.label}</span>
       }
-      <span class="end">"Choose a station to record a swap."</span>
+      <span class="end">"Choose a station to record a swap or a finding."</span>
     </figcaption>
   </figure>
 }

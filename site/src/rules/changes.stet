@@ -160,10 +160,12 @@ pub fn apply(before: Register, change: Change, day: time.Date) -> Outcome {
           is_equipped(machine.id, types[..at], before.inventory, register.inventory)
         }
 
-        _ = workshop.carry_out(edit register, :fit_new(id, machine.id, none), day)
+        _ = workshop.carry_out(edit register, :found(id, machine.id), day)
       }
 
-      for station in empty { register.seen_empty.add((machine.id, station)) }
+      for station in empty {
+        _ = workshop.carry_out(edit register, :found_empty(station, machine.id), day)
+      }
     }
     :delete(ref) => records.delete(edit register, ref)
   }

@@ -8,9 +8,12 @@ import ./links { is_filed_by_id, is_whole }
 import ./refusal { Refusal }
 import ./register { Register }
 
-// `replacing` is the module that comes off, or none for an empty station.
+// `replacing` is the module that comes off, or none for an empty station. A station that isn't
+// recorded takes no swap until something is `found` there, or it's `found_empty`.
 pub type Operation =
   | stock(TypeId)
+  | found(TypeId, MachineId)
+  | found_empty(Station, MachineId)
   | fit_new(TypeId, MachineId, replacing: ModuleId?)
   | fit(ModuleId, MachineId, replacing: ModuleId?)
   | take_off(ModuleId, MachineId)
@@ -19,6 +22,7 @@ pub type Operation =
 
 spec fn holds(register: Register, machine: MachineId, station: Station, module: ModuleId?) -> Bool {
   register.machines.has(machine)
+    and register.is_recorded(machine, station)
     and if module is some(id) {
       register.inventory.modules.get(id) is some(it) and it.is_at(machine, station)
     } else {
@@ -31,6 +35,11 @@ pub spec fn is_possible(operation: Operation, register: Register) -> Bool {
   modules = register.inventory.modules
   match operation {
     :stock(type_id) => register.types.has(type_id)
+    :found(type_id, machine) => register.types.get(type_id) is some(it)
+      and register.machines.has(machine)
+      and not register.is_recorded(machine, it.station)
+    :found_empty(station, machine) =>
+      register.machines.has(machine) and not register.is_recorded(machine, station)
     :fit_new(type_id, machine, replacing) =>
       register.types.get(type_id) is some(it) and holds(register, machine, it.station, replacing)
     :fit(id, machine, replacing) => modules.get(id) is some(it)
@@ -77,7 +86,7 @@ pub spec fn place_after(operation: Operation, before: Register, module: Module) 
 
 spec fn names(operation: Operation, module: ModuleId) -> Bool {
   match operation {
-    :stock(_) => false
+    :stock(_) | :found(_, _) | :found_empty(_, _) => false
     :fit_new(_, _, replacing) => replacing == module
     :fit(id, _, replacing) => id == module or replacing == module
     :take_off(id, _) | :modify(id, _) | :strike_out(id, _) => id == module
@@ -88,13 +97,15 @@ spec fn names(operation: Operation, module: ModuleId) -> Bool {
 spec fn brings_in(operation: Operation, module: Module) -> Bool {
   match operation {
     :stock(type_id) => module.type_id == type_id and module.machine is none
-    :fit_new(type_id, machine, _) => module.type_id == type_id and module.machine == machine
+    :found(type_id, machine) | :fit_new(type_id, machine, _) =>
+      module.type_id == type_id and module.machine == machine
     else => false
   }
 }
 
 pub spec fn adds_as_asked(operation: Operation, before: Inventory, after: Inventory) -> Bool {
-  after.modules.size == before.modules.size + Int(operation is :stock(_) | :fit_new(_, _, _))
+  after.modules.size
+      == before.modules.size + Int(operation is :stock(_) | :found(_, _) | :fit_new(_, _, _))
     and every id, module in after.modules { before.modules.has(id) or brings_in(operation, module) }
 }
 
@@ -154,7 +165,7 @@ pub fn carry_out(edit register: Register, operation: Operation, day: time.Date) 
 
   claim if succeeds
       and is_filed_by_id(old register)
-      and operation is :stock(_) | :fit_new(_, _, _) {
+      and operation is :stock(_) | :found(_, _) | :fit_new(_, _, _) {
     any _, module in register.inventory.modules { brings_in(operation, module) }
   }
 
@@ -178,6 +189,17 @@ pub fn carry_out(edit register: Register, operation: Operation, day: time.Date) 
       added = add_module(edit register, type_id)
       [entry_for(added, "Booked {name_of(register, added)} into the store.", day)]
     }
+    :found(type_id, machine) => {
+      added = add_module(edit register, type_id)
+      entry = finding(register, machine, added.station, added, day)
+      register.inventory.fit(added.id, machine)
+      [entry]
+    }
+    :found_empty(station, machine) => {
+      entry = finding(register, machine, station, none, day)
+      register.seen_empty.add((machine, station))
+      [entry]
+    }
     :fit_new(type_id, machine, replacing) => {
       added = add_module(edit register, type_id)
       fit(edit register, added, machine, replacing, day)
@@ -198,6 +220,21 @@ fn add_module(edit register: Register, type_id: TypeId) -> Module {
   register.inventory.modules[id]
 }
 
+// The entry for a finding, which fails if the station is on record already.
+fn finding(
+  register: Register,
+  machine: MachineId,
+  station: Station,
+  found: read Module?,
+  day: time.Date,
+) -> Entry {
+  place = "{station.label} on {place_of(register, machine)}"
+  if not register.unrecorded_stations(machine).has(station) { fail Refusal.overtaken }
+  module = found else return Entry { day, machine, modules: [], text: "Finding: {place} is empty." }
+  text = "Finding: {place} holds {name_of(register, module)}."
+  Entry { day, machine, modules: [module.id], text }
+}
+
 fn fit(
   edit register: Register,
   incoming: Module,
@@ -208,7 +245,9 @@ fn fit(
   if incoming.machine == machine { fail Refusal.already_done }
   (name, place) = (name_of(register, incoming), place_of(register, machine))
   fitted = register.module_at(machine, incoming.station)
-  if fitted?.id != replacing { fail Refusal.overtaken }
+  if fitted?.id != replacing or register.unrecorded_stations(machine).has(incoming.station) {
+    fail Refusal.overtaken
+  }
 
   var entries: List<Entry> = [
     Entry { day, machine, modules: [incoming.id], text: "Fitted {name} to {place}." },

@@ -45,3 +45,30 @@ test "striking out one modification leaves the others" {
   _ = carry_out(edit register, :strike_out(first, BulletinId(2)), day)
   expect find(register, first).modifications.map(made => made.bulletin) == [BulletinId(9)]
 }
+
+test "a station takes a finding just while it isn't recorded, and a swap just once it is" {
+  var register = Register { ..small_register(), seen_empty: Set() }
+  findings = [Operation.found(old_jaws.id, north.id), Operation.found_empty(:sealing, north.id)]
+  expect carry_out(
+    edit register,
+    :fit_new(new_jaws.id, north.id, none),
+    day,
+  ) fails Refusal.overtaken
+
+  _ = carry_out(edit register, findings[each(0, 1)], day)
+  expect carry_out(edit register, findings[each(0, 1)], day) fails Refusal.overtaken
+
+  found = register.module_at(north.id, :sealing)?.id
+  expect carry_out(edit register, :fit_new(new_jaws.id, north.id, found), day) succeeds
+}
+
+test "a station whose module is taken off or given away is empty" {
+  var register = Register { ..fitted_register(), seen_empty: Set() }
+  _ = carry_out(
+    edit register,
+    each(Operation.take_off(first, north.id), Operation.fit(first, south.id, second)),
+    day,
+  )
+  expect register.module_at(north.id, :sealing) is none
+  expect register.unrecorded_stations(north.id) == Station.all.filter(it => it != :sealing)
+}

@@ -2,6 +2,7 @@
 import fields
 import icons { Icon }
 import extra/data_table
+import ../forms/finding { FindingButton }
 import ../forms/forms
 import ../forms/machines { SerialButton }
 import ../forms/work { RecordButton }
@@ -21,7 +22,7 @@ view MachineScreen(id: Int) at "/machines/{id}" in Shell {
   if store.surveys.first_where(it => it.machine.id == MachineId(id)) is some(survey) {
     <title>"{survey.machine.name} · Retrofit Register"</title>
     <Heading survey={survey}/>
-    <Diagram survey={survey} on.pick={forms.show(:swap(survey.machine.id, value, none))}/>
+    <Diagram survey={survey} on.pick={open_station(survey, value)}/>
     <div class="columns">
       <Bulletins survey={survey}/>
       <Timeline
@@ -32,6 +33,11 @@ view MachineScreen(id: Int) at "/machines/{id}" in Shell {
   } else {
     <NotFound what="machine"/>
   }
+}
+
+fn open_station(survey: Survey, station: Station) {
+  id = survey.machine.id
+  forms.show(if survey.unrecorded.has(station) { :finding(id, station) } else { :swap(id, station, none) })
 }
 
 view Heading(survey: Survey) {
@@ -133,7 +139,7 @@ view FittedModules(survey: Survey) {
     data_table.column("fitted", "Type"),
     data_table.column("tag", "Module"),
     data_table.column("modifications", "Modifications"),
-    data_table.actions_column("Swap", width: 80),
+    data_table.actions_column("Swap", width: 90),
   ]
   live rows = Station.all.map(station => row_for(survey, station))
   live table = data_table.table(@rows, row => row.label, @columns)
@@ -144,6 +150,8 @@ view FittedModules(survey: Survey) {
       view cell(row, field) {
         if field == "tag" and row.module is some(id) {
           <a class="code" href="/modules/{id}">{row.tag}</a>
+        } else if field == "actions" and survey.unrecorded.has(row.station) {
+          <FindingButton machine={survey.machine} station={row.station} label="Record"/>
         } else if field == "actions" {
           <button
             class="small ghost"

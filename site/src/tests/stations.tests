@@ -50,14 +50,62 @@ test "a swap that hangs on an unrecorded drive brings its follow-up" {
 test "a machine's page and drawing tell a module, an empty station and an unrecorded one apart" {
   tab = add_wrapper("1250", [("Infeed", "IF-10 Lug chain"), ("Film unwind", "Empty")])
   tab.click("Mint wrapper")
-  expect tab.texts(css("tbody tr"))[..3]
-    == ["Infeed IF-10 Lug chain M-0113 Swap", "Film unwind Empty Swap", "Forming Not recorded Swap"]
+  expect tab.texts(css("tbody tr"))[..3] == [
+    "Infeed IF-10 Lug chain M-0113 Swap",
+    "Film unwind Empty Swap",
+    "Forming Not recorded Record",
+  ]
   expect tab.texts(css(".diagram .type"))[..3] == ["IF-10", "–", "?"]
   expect tab.is_visible("Film unwind: –, empty") and tab.is_visible("Forming: ?, not recorded")
 
   // Its empty station doesn't stand in the way of deleting it.
   for button in ["Edit machine", "Delete", "Yes, delete"] { tab.click(button) }
   expect tab.is_visible("That machine isn't in the register")
+}
+
+fn record_finding(tab: BrowserTab, station: Str, found: Str) {
+  tab.click("Record {station} of Mint wrapper")
+  tab.click(found)
+  tab.click("Record finding")
+}
+
+test "a machine is cleared by findings and work, though stations that don't matter aren't recorded" {
+  set_time_limit(120s)
+  tab = add_mint_wrapper()
+  tab.click("Mint wrapper")
+  record_finding(tab, "Sealing", "SJ-40 Rotary jaws")
+  record_finding(tab, "Drive", "DR-1 Line shaft")
+  record_finding(tab, "Cutting", "Empty")
+  tab.press_in("Film unwind: ?, not recorded", "enter")
+  for button in ["Empty", "Record finding"] { tab.click(button) }
+  expect tab.texts(css("h1")) == ["Mint wrapper 1 open"]
+
+  for button in ["Record SB-2304 on Mint wrapper", "Record swap"] { tab.click(button) }
+  expect tab.texts(css(".findings .code, .findings .badge"))
+    == ["SB-2502", "Check on site", "SB-2304", "Done"]
+
+  for button in ["Record SB-2502 on Mint wrapper", "Record modification"] { tab.click(button) }
+  tab.reload()
+  expect tab.texts(css("h1")) == ["Mint wrapper Clear"]
+  expect tab.is_visible("Control: ?, not recorded") and tab.is_visible("Guard: ?, not recorded")
+  expect tab.texts(css(".timeline li > span:not(.badges)"))[2..] == [
+    "Finding: Film unwind on Mint wrapper at Breda is empty.",
+    "Finding: Cutting on Mint wrapper at Breda is empty.",
+    "Finding: Drive on Mint wrapper at Breda holds DR-1 (M-0115).",
+    "Finding: Sealing on Mint wrapper at Breda holds SJ-40 (M-0114).",
+  ]
+}
+
+test "a finding doesn't replace one that another tab has recorded" {
+  tab = add_mint_wrapper()
+  tab.click("Mint wrapper")
+  tab.click("Record Sealing of Mint wrapper")
+  tab.click(each("Empty", "SJ-60 Ultrasonic head"))
+  other = open_tab(tab.address())
+  record_finding(other, "Sealing", "SJ-40 Rotary jaws")
+  tab.click("Record finding")
+  expect tab.has_text(css("form .alert"), "since this form was opened")
+  expect other.is_visible("Sealing: SJ-40, work due")
 }
 
 fn restore(tab: BrowserTab, name: Str, text: Str) {
