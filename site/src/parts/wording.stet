@@ -29,7 +29,7 @@ pub fn remedy_of(bulletin: Bulletin) -> Text {
 pub fn explain(bulletin: Bulletin, build: Build, verdict: Verdict) -> Text {
   match verdict {
     :open => "{remedy_of(bulletin)}."
-    :check_on_site => "{remedy_of(bulletin)} if the nameplate reads {serials_of(bulletin)}."
+    :check_on_site => what_to_check(bulletin, build)
     :done => how_done(bulletin, build)
     :exempt(:withdrawn) => "The factory has withdrawn it."
     :exempt(:other_model) => "It's only for {models_of(bulletin)}."
@@ -37,6 +37,19 @@ pub fn explain(bulletin: Bulletin, build: Build, verdict: Verdict) -> Text {
     :exempt(:lacks(id)) => "No {type_code(id)} is fitted."
     :exempt(:has(id)) => "It isn't needed with {type_code(id)}."
   }
+}
+
+fn what_to_check(bulletin: Bulletin, build: Build) -> Text {
+  var text = remedy_of(bulletin)
+  if build.has_serial_to_check(bulletin) { text += " if the nameplate reads {serials_of(bulletin)}" }
+  where_to_look(bulletin, build).map(it => "{text}. {it}") else "{text}."
+}
+
+pub fn where_to_look(bulletin: Bulletin, build: Build) -> Text? {
+  var labels = build.stations_to_check(bulletin).map(station => station.label)
+  last = try labels.pop()
+  stations = if labels.is_empty() { "{last}" } else { "{labels.join(", ")} and {last}" }
+  "Look at {stations} to see whether it applies."
 }
 
 fn how_done(bulletin: Bulletin, build: Build) -> Text {

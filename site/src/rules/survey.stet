@@ -43,6 +43,12 @@ pub fn Survey.open_for_safety(self) -> Int {
   @open().count(bulletin => bulletin.urgency == :safety)
 }
 
+// The unrecorded stations that any bulletin hangs on.
+pub fn Survey.stations_to_check(self) -> List<Station> {
+  wanted = @findings.flat_map(it => @build.stations_to_check(it.bulletin))
+  @unrecorded.filter(station => wanted.has(station))
+}
+
 pub table Condition | label: Str {
   open              | "work due"
   check_on_site     | "check on site"

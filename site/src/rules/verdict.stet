@@ -1,7 +1,7 @@
 // Works out which bulletins apply to a machine. No answer is ever stored, so none can be out of
 // date after a swap.
 import ./bulletin { Bulletin, Serial }
-import ./catalog { ModuleType }
+import ./catalog { ModuleType, Station }
 import ./ids { ModelId, TypeId }
 import ./inventory { Modification, Module }
 
@@ -123,7 +123,11 @@ pub fn judge(bulletin: Bulletin, build: Build) -> Verdict {
 
   if not is_untreated { return :done }
   if build.unseen.any(it => bulletin.names(it.id)) { return :check_on_site }
-  if build.serial is none and not bulletin.serials.is_empty() { :check_on_site } else { :open }
+  if build.has_serial_to_check(bulletin) { :check_on_site } else { :open }
+}
+
+pub fn Build.has_serial_to_check(self, bulletin: Bulletin) -> Bool {
+  @serial is none and not bulletin.serials.is_empty()
 }
 
 // If a bulletin is revised to call for a swap, the modification that it once asked for won't do.
@@ -134,6 +138,19 @@ pub fn Build.has_untreated_target(self, bulletin: Bulletin) -> Bool {
 
 fn Build.has_replacement(self, bulletin: Bulletin) -> Bool {
   bulletin.remedy is :swap(replacement) and @has(replacement)
+}
+
+// The unrecorded stations that a bulletin hangs on. The one that it works on comes first.
+pub fn Build.stations_to_check(self, bulletin: Bulletin) -> List<Station> {
+  claim every station: Station {
+    result.has(station)
+      == (judge(bulletin, self) == :check_on_site
+        and any it in @unseen { it.station == station and bulletin.names(it.id) })
+  }
+
+  if judge(bulletin, self) != :check_on_site { return [] }
+  named = @unseen.filter(it => bulletin.names(it.id)).sorted_by(it => it.id != bulletin.target)
+  Set.of(named.map(it => it.station)).into_list()
 }
 
 // The modification that does what the bulletin asks for today, and the module that has it.

@@ -20,6 +20,7 @@ li {
 
 li > div { display: grid; gap: 0.25rem }
 li :global(button) { flex: none }
+.to-check .row { --gap: 0.4rem }
 .need-due { --edge: var(--due) }
 .need-if_confirmed { --edge: var(--doubt) }
 .need-follow_up { --edge: var(--steel); border-style: dashed dashed dashed solid }

@@ -1,5 +1,6 @@
 // One site: the work that's outstanding there, machine by machine, and then what to pack.
 import icons { Icon }
+import ../forms/finding { FindingButton }
 import ../forms/forms
 import ../forms/machines { SerialButton }
 import ../forms/work { RecordButton }
@@ -11,6 +12,7 @@ import ../rules/jobs { JobCard, Need }
 import ../rules/register { Site }
 import ../rules/survey { Survey }
 import ../rules/trip { plan_trip }
+import ../rules/verdict { Build, judge }
 import ../shell { Shell }
 import ../store
 import ./packing_list { PackingList }
@@ -91,13 +93,31 @@ view Stop(survey: Survey, cards: [JobCard]) {
           <strong>"Record which modules are fitted"</strong>
         </li>
         :clear => <li class="muted">"Nothing is outstanding."</li>
-        :open | :check_on_site => {}
+        :check_on_site => <StationsToCheck survey={survey}/>
+        :open => {}
       }
       for card in cards {
         <JobRow survey={survey} card={card} cards={cards}/>
       }
     </ul>
   </article>
+}
+
+view StationsToCheck(survey: Survey) {
+  live stations = survey.stations_to_check()
+
+  if not @stations.is_empty() {
+    <li class="to-check need-if_confirmed">
+      <div>
+        <strong>"Record what's at the stations that these jobs name"</strong>
+        <div class="row">
+          for station in @stations {
+            <FindingButton machine={survey.machine} station={station} label={station.label}/>
+          }
+        </div>
+      </div>
+    </li>
+  }
 }
 
 table need_tone(need: Need) -> Literal {
@@ -115,16 +135,20 @@ view JobRow(survey: Survey, card: JobCard, cards: [JobCard]) {
         "{wording.remedy_of(lead)} "
         <span class="badge {need_tone(card.need)}">{card.need.label}</span>
       </h4>
-      for bulletin in card.bulletins { <BulletinLine bulletin={bulletin}/> }
-      <small class="muted">{notes_on(card, cards)}</small>
+      for bulletin in card.bulletins {
+        <BulletinLine bulletin={bulletin}/>
+        if wording.where_to_look(bulletin, survey.build) is some(advice) { <small class="look">{advice}</small> }
+      }
+      <small class="muted">{notes_on(card, cards, survey.build)}</small>
     </div>
     if card.need != :follow_up and survey.build.has(card.target) { <RecordButton machine={survey.machine} bulletin={lead}/> }
   </li>
 }
 
-fn notes_on(card: JobCard, cards: [JobCard]) -> Text {
+fn notes_on(card: JobCard, cards: [JobCard], build: Build) -> Text {
   var notes: List<Text> = [kits_for(card)]
-  if card.need == :if_confirmed {
+  unsure = card.bulletins.filter(it => judge(it, build) == :check_on_site)
+  if card.need == :if_confirmed and unsure.all(it => build.has_serial_to_check(it)) {
     notes.push("It's needed only if the serial number is in range.")
   }
 

@@ -69,6 +69,68 @@ fn record_finding(tab: BrowserTab, station: Str, found: Str) {
   tab.click("Record finding")
 }
 
+fn look_at(stations: [Str]) -> List<Text> {
+  stations.map(it => "Look at {it} to see whether it applies.")
+}
+
+test "the trip and the machine name the stations to look at, and no job can be recorded yet" {
+  tab = add_mint_wrapper()
+  expect tab.texts(css(".job .code")) == ["SB-2304", "SB-2411", "SB-2507", "SB-2502", "SB-2609"]
+  expect tab.texts(css(".job .look")) == look_at([
+    "Sealing",
+    "Sealing and Drive",
+    "Guard and Cutting",
+    "Sealing and Control",
+    "Film unwind",
+  ])
+  expect tab.texts(css(".to-check button"))
+    == ["Film unwind", "Sealing", "Cutting", "Drive", "Control", "Guard"]
+  expect tab.is_visible("Takes K-7100.") and tab.count(css(".job button")) == 0
+
+  tab.click("Mint wrapper")
+  expect tab.texts(css(".findings .code"))
+    == ["SB-2304", "SB-2507", "SB-2502", "SB-2411", "SB-2609"]
+  expect tab.texts(css(".findings .badge")).all(it => it == "Check on site")
+  expect tab.is_visible("Modify GD-1. Look at Guard and Cutting to see whether it applies.")
+  expect tab.count(css(".findings button")) == 0
+  tab.click("Why the others don't apply (1)")
+  expect tab.texts(css("details .code")) == ["SB-2601"]
+}
+
+test "a bulletin can hang on the nameplate and on a station at once" {
+  tab = add_wrapper("", [])
+  expect tab.texts(css(".stats dd")) == ["0", "4", "1", "5"]
+  expect tab.is_visible("Takes K-7100. It's needed only if the serial number is in range.")
+  expect tab.is_visible("Takes K-2200.")
+  tab.click("Mint wrapper")
+  expect tab.texts(css(".findings small"))[0]
+    == "Swap SJ-40 for SJ-45 if the nameplate reads 1000–1499. Look at Sealing to see whether it applies."
+}
+
+test "jaws that are found on the trip make their swap due, as the preview said, until Undo" {
+  tab = add_mint_wrapper()
+  before = tab.texts(css("main"))
+  tab.click("Record Sealing of Mint wrapper")
+  tab.click("SJ-40 Rotary jaws")
+  expect tab.texts(css(".preview .badge")) == ["Closes SB-2502", "Opens SB-2304"]
+  tab.click("Record finding")
+
+  expect tab.texts(css(".stop .machine"))[0]
+    == "Mint wrapper FW 320 · no. 1250 1 open Check on site"
+  expect tab.texts(css(".need-due h4, .need-due .code"))
+    == ["Swap SJ-40 for SJ-45 Due", "SB-2304", "SB-2411"]
+  expect tab.texts(css(".need-due .look")) == look_at(["Drive"])
+  expect tab.count(css(".job button")) == 1 and tab.is_visible("Record SB-2304 on Mint wrapper")
+  expect tab.texts(css("#kits tbody tr"))[1..4] == [
+    "K-4501 Long-dwell jaw conversion 1 0 0 1",
+    "K-4510 Servo synchronization 0 1 0 1",
+    "K-4520 Thermal cut-out 0 0 1 1",
+  ]
+
+  tab.click("Undo")
+  expect tab.texts(css("main")) == before
+}
+
 test "a machine is cleared by findings and work, though stations that don't matter aren't recorded" {
   set_time_limit(120s)
   tab = add_mint_wrapper()
