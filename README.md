@@ -60,22 +60,29 @@ The rules are in site/src/rules, which has no vars or views. A proof covers the 
 
 Every proof stops short of the screen. All that the screens show is only tested, and so are the forms, downloads, saving, Undo, backups and two tabs at once. The page tests compare figures and lists with counts made by hand, and try a register of 500 machines. The print layout and opening offline were only tried by hand, in Chromium.
 
-## Questions for the owner
+## Rules that the brief doesn't give
 
-1. **Should a machine with an empty station be "Clear"?** Take the Powder bagger's jaws off, and its safety bulletin closes and it's clear. So is a new machine whose sealing station was never filled in. The alternative is a "not recorded" choice for each station, which would keep the machine at "Check on site".
-2. **Should the trip pack for swaps made in any order?** Say that A swaps the jaws, B swaps the drive but only with the old jaws, and C modifies the new jaws with the old drive. The trip packs for A and B. But recording A closes B and opens C, whose kit isn't there. Covering every order would bring it, along with kits that a complete visit never uses.
-3. **If two bulletins name different kits for one swap, are both needed?** Both are packed. If each holds the new module, the parts list has two.
-4. **May two customers have sites of one name?** A second "Hamburg" is refused. Allowing it would need the customer's name wherever a site is shown.
-5. **Should a half-filled form ask before it closes?** Escape, Back or a reload drops what was typed.
-6. **Does a revised modification have to be done again?** Changing a bulletin's kits or instructions leaves it "Done" on modules that had the earlier version. To have it redone, enter a new bulletin.
+**Stations**
 
-## Where the brief was silent
+- A station holds a module, is "Empty", or is "Not recorded". A new machine's stations start as "Not recorded". One whose module is taken off or given away is "Empty". In an older register or backup, each station without a module is "Not recorded".
+- An unrecorded station could hold any of the catalog's types for it, or nothing. A bulletin is open only if it's open whatever they hold, and is "Check on site" if something that they could hold would open it. Its machine is then "Check on site" too. A station on which no bulletin hangs doesn't keep a machine from being "Clear".
+- What's found at such a station is recorded as a **finding**. Until then it takes no swap, and a job on its module can't be recorded. A module that's found gets a new tag and no modifications, so record any that it has.
+- A machine with no modules on record isn't called clear. If there's nothing to check, it shows "No modules recorded".
+
+**Bulletins and trips**
 
 - A bulletin for **all** serial numbers is open even if the number is unknown, and one whose modules aren't fitted doesn't apply. Either way, the machine stays "Check on site".
-- A machine with no modules on record isn't called clear. An empty station on any other machine is taken to be really empty.
-- "The same swap" is the same type out and the same type in, on one machine. A kit that only one of the bulletins names is still packed. Two modifications each use up their own kit. So do swaps for different replacements, and the trip warns that you may not need both.
-- The packing list includes kits for work that depends on the nameplate, and for **follow-ups**, which are the bulletins that the planned swaps will open. Each has its own column. The forecast assumes that the planned swaps are all made, with new modules, and then the swaps that those open. It covers every serial number that an unread nameplate could show, and either choice where two swaps compete for one module.
-- A machine has ten stations, and every model is drawn alike. A serial number is a whole number, and is unique within its model. No two sites share a name.
+- Revising a bulletin's kits or instructions doesn't reopen it. Work to be redone needs a new bulletin.
+- "The same swap" is the same type out and the same type in, on one machine. Different kits for one swap are all packed, each once. Two modifications each use up their own kit. So do swaps for different replacements, and the trip warns that you may not need both.
+- The packing total includes kits for work to check on site, and for **follow-ups**, which are the bulletins that the planned swaps will open. Each has its own column. The forecast covers every serial number that an unread nameplate could show, whatever an unrecorded station could hold, and either choice where two swaps compete for one module.
+- The forecast assumes that the planned swaps are all made, with new modules, and then the swaps that those open. So a bulletin that's open only while some of them are made, and others aren't, may have no kit.
+- **A machine may get too many follow-ups if one of its swaps hangs on an unrecorded station.** Trying every combination would slow the trip, so from that swap on, each condition of a bulletin is looked at by itself. Recording the station makes the list exact.
+
+**Records and forms**
+
+- A machine has ten stations, and every model is drawn alike. A serial number is a whole number, and is unique within its model.
+- Two customers may have sites of one name, but one customer may not. Wherever such a site is shown, searched for or chosen, its customer is named too. The history keeps names as they were on the day.
+- A form asks before Escape, Back or a reload drops what was entered. An untouched form closes without a question, as do Cancel and a successful Save.
 - A module that comes off goes to one shared store. Deleting a machine deletes its modules. Nothing else can be deleted while it's in use, so a bulletin that a module carries has to be withdrawn instead.
 - Work takes effect in the order that it's recorded, whatever date it's given.
 
