@@ -41,7 +41,7 @@ fn destinations() -> List<Command<Action>> {
     it => link(:site(Int(it.id)), "{it.name} · {register.customers[it.customer].name}")
   )
     + store.machines.map(
-      it => link(:machine(Int(it.id)), "{register.full_name(it)} · {model_and_serial(it)}")
+      it => link(:machine(Int(it.id)), "{it.full_name(store.site_names)} · {model_and_serial(it)}")
     )
     + register.bulletins.map((id, it) => link(:bulletin(Int(id)), "{it.number} · {it.title}"))
 }

@@ -48,6 +48,7 @@ pub live has_save_failed = @saved.has_failed
 
 pub live customers = in_order(@register.customers.values(), it => it.name)
 pub live sites = in_order(@register.sites.values(), it => it.name)
+pub live site_names = @register.site_names()
 pub live machines = in_order(@register.machines.values(), it => it.name)
 pub live models = in_order(@register.models.values(), it => it.code)
 pub live types = in_order(@register.types.values(), it => it.code)

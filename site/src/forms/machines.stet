@@ -40,7 +40,7 @@ pub view MachineForm(saved: Machine?, at_site: SiteId?) {
       <SelectField
         label="Site"
         chosen={edit @site}
-        options={store.sites.map(it => (Int(it.id), it.name))}
+        options={store.sites.map(it => (Int(it.id), store.site_names[it.id]))}
         if_none="Add a site first."
       />
       <SelectField

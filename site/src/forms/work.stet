@@ -66,7 +66,7 @@ view Effects(entry: Entry) {
   id = entry.machine else return
 
   <div>
-    <strong>{store.register.full_name(store.register.machines[id])}</strong>
+    <strong>{store.register.machines[id].full_name(store.site_names)}</strong>
     if entry.shifts.is_empty() {
       <span class="muted">"No bulletin opens or closes."</span>
     } else {

@@ -63,5 +63,5 @@ pub fn modifications_of(module: Module) -> Text {
 
 pub fn place_of(module: Module) -> Text {
   id = module.machine else return "In the store"
-  store.register.full_name(store.register.machines[id])
+  store.register.machines[id].full_name(store.site_names)
 }

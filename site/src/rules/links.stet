@@ -23,7 +23,7 @@ pub fn Ref.name_in(self, register: Register) -> Text? {
 
   match self {
     :customer(id) => register.customers.get(id)?.name
-    :site(id) => register.sites.get(id)?.name
+    :site(id) => register.sites.get(id).map(site => register.site_names()[site.id])
     :machine(id) => register.machines.get(id)?.name
     :module(id) => register.inventory.modules.get(id)?.tag()
     :bulletin(id) => register.bulletins.get(id)?.number
@@ -88,7 +88,7 @@ fn module_needs(module: Module) -> List<Ref> {
   needs
 }
 
-pub spec fn Ref.is_in(self, register: Register) -> Bool {
+pub fn Ref.is_in(self, register: Register) -> Bool {
   match self {
     :customer(id) => register.customers.has(id)
     :site(id) => register.sites.has(id)
@@ -158,7 +158,7 @@ pub fn is_sound(register: Register) -> Bool {
   // Refusing a good register would lock its owner out at the next load.
   claim if is_whole(register) and has_proper_ids(register) { result }
 
-  links(register).all(link => link.needs.all(ref => ref.name_in(register) is not none))
+  links(register).all(link => link.needs.all(ref => ref.is_in(register)))
     and register.inventory.modules.all((_, it) => register.types[it.type_id].station == it.station)
     and register.seen_empty.all(((machine, _)) => register.machines.has(machine))
     and has_proper_ids(register)

@@ -30,12 +30,19 @@ test "a backup may have unknown serial numbers, or one number on two models" {
   expect read_backup(json.encode(it)) == it
 }
 
+test "a backup may have sites of one name for two customers" {
+  var it = two_of_everything()
+  it.sites[SiteId(2)].name = "ulm"
+  expect read_backup(json.encode(it)) == it
+  expect it.site_names().values() == ["Ulm (Acme)", "ulm (Brezel)"]
+}
+
 test "a backup with something that the forms would refuse isn't restored" {
   var it = two_of_everything()
   match each(1..=9) {
     1 => it.machines[south.id].serial = north.serial
     2 => it.customers[CustomerId(2)].name = "ACME"
-    3 => it.sites[SiteId(2)].name = "ulm"
+    3 => it.sites[SiteId(2)] = Site { id: SiteId(2), customer: CustomerId(1), name: "ulm" }
     4 => it.bulletins[BulletinId(2)].number = "sb-1"
     5 => it.models[bagger].code = "fw"
     6 => it.types[new_jaws.id].code = "sj-1"

@@ -2,7 +2,7 @@
 import unicode
 import ./bulletin { Bulletin }
 import ./catalog { Kit, Model, ModuleType, Part }
-import ./ids { MachineId }
+import ./ids { CustomerId, MachineId }
 import ./links { Ref }
 import ./refusal { Refusal }
 import ./register { Customer, Machine, Register, Site }
@@ -73,7 +73,9 @@ pub fn save(edit register: Register, record: Record) {
 
   claim if record is :site(site) {
     fails == any id, other in old register.sites {
-      id != site.id and unicode.name_key(other.name) == unicode.name_key(site.name)
+      id != site.id
+        and other.customer == site.customer
+        and unicode.name_key(other.name) == unicode.name_key(site.name)
     }
   }
 
@@ -102,8 +104,7 @@ fn duplicate_of(register: Register, record: Record) -> Text? {
   match record {
     :customer(it) if is_taken(register.customers, it.id, it.name, other => other.name) =>
       "a customer of that name"
-    :site(it) if is_taken(register.sites, it.id, it.name, other => other.name) =>
-      "a site of that name"
+    :site(it) if has_namesake(register, it) => "a site of that name for that customer"
     :machine(it) if has_twin(register, it) => "a machine of that model with that serial number"
     :bulletin(it) if is_taken(register.bulletins, it.id, it.number, other => other.number) =>
       "a bulletin with that number"
@@ -123,6 +124,13 @@ fn is_taken<K: Key, V>(records: Map<K, V>, own_id: K, name: Str, name_of: fn(V) 
   wanted = unicode.name_key(name)
   records.any((id, other) => id != own_id and unicode.name_key(name_of(other)) == wanted)
 }
+
+fn has_namesake(register: Register, site: Site) -> Bool {
+  wanted = site_key(site)
+  register.sites.any((id, other) => id != site.id and site_key(other) == wanted)
+}
+
+fn site_key(site: Site) -> (CustomerId, Text) { (site.customer, unicode.name_key(site.name)) }
 
 fn has_twin(register: Register, machine: Machine) -> Bool {
   machine.serial is not none and register.machines.any((id, other) => {
@@ -172,7 +180,7 @@ pub fn could_be_typed_in(register: Register) -> Bool {
   nameplates = register.machines.filter_map((_, it) => it.serial.map(serial => (it.model, serial)))
   Set.of(nameplates).size == nameplates.size
     and all_differ(register.customers, it => it.name)
-    and all_differ(register.sites, it => it.name)
+    and Set.of(register.sites.map((_, site) => site_key(site))).size == register.sites.size
     and all_differ(register.bulletins, it => it.number)
     and all_differ(register.models, it => it.code)
     and all_differ(register.types, it => it.code)

@@ -1,5 +1,6 @@
 // Everything that's saved, and the questions that the page asks of it.
 import json { Json }
+import unicode
 import ./bulletin { Bulletin, Serial }
 import ./catalog { Kit, Model, ModuleType, Part, Station }
 import ./history { Entry }
@@ -88,6 +89,17 @@ pub fn Register.bulletins_by_urgency(self) -> List<Bulletin> {
   @bulletins.values().sorted_by(bulletin => (Int(bulletin.urgency), bulletin.number[..]))
 }
 
-pub fn Register.full_name(self, machine: Machine) -> Text {
-  "{machine.name} at {@sites[machine.site].name}"
+// What to call each site. One that shares its name with another is given its customer's too.
+pub fn Register.site_names(self) -> Map<SiteId, Text> {
+  var uses = Map<Text, Int>()
+  for _, site in @sites { uses.get_or_insert(unicode.name_key(site.name), 0) += 1 }
+
+  Map.of(@sites.values(), site => {
+    is_shared = uses[unicode.name_key(site.name)] > 1
+    (site.id, if is_shared { "{site.name} ({@customers[site.customer].name})" } else { site.name })
+  })
+}
+
+pub fn Machine.full_name(self, site_names: Map<SiteId, Text>) -> Text {
+  "{@name} at {site_names[@site]}"
 }

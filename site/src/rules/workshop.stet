@@ -298,5 +298,6 @@ fn name_of(register: Register, module: Module) -> Text {
 }
 
 fn place_of(register: Register, id: MachineId) -> Text {
-  register.full_name(register.machines.get(id) else fail Refusal.gone)
+  machine = register.machines.get(id) else fail Refusal.gone
+  machine.full_name(register.site_names())
 }

@@ -69,7 +69,7 @@ fn row_for(bulletin: Bulletin, case: Case) -> CaseRow {
   CaseRow {
     id: Int(case.machine.id),
     machine: case.machine.name,
-    site: store.register.sites[case.machine.site].name,
+    site: store.site_names[case.machine.site],
     serial: case.machine.serial,
     answer: answer_for(case.verdict),
     why: wording.explain(bulletin, case.build, case.verdict),

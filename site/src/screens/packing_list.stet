@@ -6,6 +6,7 @@ import icons { Icon }
 import extra/data_table
 import ../rules/register { Site }
 import ../rules/trip { Line, Trip }
+import ../store
 
 data PackingRow {
   number: Text,
@@ -81,7 +82,9 @@ view Lines(label: Str, lines: [Line]) {
 }
 
 view DownloadButton(what: Str, site: Site, lines: [Line]) {
-  <button class="ghost" on.click={Files.download(File([to_csv(lines)], "{site.name} {what}.csv"))}>
+  live name = "{store.site_names[site.id]} {what}.csv"
+
+  <button class="ghost" on.click={Files.download(File([to_csv(lines)], @name))}>
     <Icon name={icons.download}/>"Download {what}"
   </button>
 }

@@ -30,7 +30,7 @@ view Plan(site: Site) {
   live surveys =
     store.surveys.filter(it => it.machine.site == site.id).sorted_by(it => Int(it.standing))
 
-  <title>"Trip to {site.name} · Retrofit Register"</title>
+  <title>"Trip to {store.site_names[site.id]} · Retrofit Register"</title>
   <Heading site={site}/>
   <dl class="stats">
     <div><dt>"Jobs due"</dt><dd>"{@plan.jobs.count(job => job.need == :due)}"</dd></div>
