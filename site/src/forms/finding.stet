@@ -30,9 +30,17 @@ pub view FindingForm(machine: MachineId, station: Station) {
     <fieldset>
       <legend>"Found there"</legend>
       for it in store.types if it.station == station {
-        <Choice chosen={edit @operation} option={Operation.found(it.id, machine)} label="{it.code} {it.name}"/>
+        <Choice
+          chosen={edit @operation}
+          option={Operation.found(it.id, machine)}
+          label="{it.code} {it.name}"
+        />
       }
-      <Choice chosen={edit @operation} option={Operation.found_empty(station, machine)} label="Empty"/>
+      <Choice
+        chosen={edit @operation}
+        option={Operation.found_empty(station, machine)}
+        label="Empty"
+      />
     </fieldset>
   </WorkForm>
 }

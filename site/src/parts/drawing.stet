@@ -75,9 +75,9 @@ table caption_at(station: Station) -> Point {
 
 // A sign goes with each color, for those who can't tell the colors apart.
 table sign_of(condition: Condition) -> Str {
-  :open             => " !"
-  :check_on_site    => " ?"
-  :modified         => " ✓"
+  :open                            => " !"
+  :check_on_site                   => " ?"
+  :modified                        => " ✓"
   :plain or :vacant or :unrecorded => ""
 }
 

@@ -41,7 +41,10 @@ pub fn explain(bulletin: Bulletin, build: Build, verdict: Verdict) -> Text {
 
 fn what_to_check(bulletin: Bulletin, build: Build) -> Text {
   var text = remedy_of(bulletin)
-  if build.has_serial_to_check(bulletin) { text += " if the nameplate reads {serials_of(bulletin)}" }
+  if build.has_serial_to_check(bulletin) {
+    text += " if the nameplate reads {serials_of(bulletin)}"
+  }
+
   where_to_look(bulletin, build).map(it => "{text}. {it}") else "{text}."
 }
 

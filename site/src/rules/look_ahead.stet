@@ -44,16 +44,19 @@ spec fn comes_up(bulletin: Bulletin, build: Build, waiting: [Bulletin]) -> Bool 
 // The same, for something that the nameplate could show and the unrecorded stations could hold.
 pub spec fn could_come_up(bulletin: Bulletin, build: Build, bulletins: [Bulletin]) -> Bool {
   any serial: Serial {
-    (build.serial is none or build.serial == serial)
-      and any modules: List<Module> {
-        build.could_have(modules) and comes_up(bulletin, build.found_with(serial, modules), bulletins)
-      }
+    (build.serial is none or build.serial == serial) and any modules: List<Module> {
+      build.could_have(modules) and comes_up(bulletin, build.found_with(serial, modules), bulletins)
+    }
   }
 }
 
 // A forecast may have too many, but only if some station isn't recorded.
 pub spec fn may_be_listed(bulletin: Bulletin, build: Build, bulletins: [Bulletin]) -> Bool {
-  if build.unseen.is_empty() { could_come_up(bulletin, build, bulletins) } else { build.is_covered_by(bulletin) }
+  if build.unseen.is_empty() {
+    could_come_up(bulletin, build, bulletins)
+  } else {
+    build.is_covered_by(bulletin)
+  }
 }
 
 pub fn forecast(build: Build, bulletins: [Bulletin]) -> List<Bulletin> {
@@ -106,7 +109,7 @@ fn play_out(build: Build, waiting: [Bulletin]) -> List<Bulletin> {
       }
     }
 
-    found += play_out(Build { ..build, modules: copy modules }, rest)
+    found += play_out(Build { ..copy build, modules: copy modules }, rest)
   }
 
   planned + found

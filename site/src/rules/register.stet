@@ -80,7 +80,9 @@ pub fn Register.unrecorded_stations(self, machine: MachineId) -> List<Station> {
 }
 
 fn Register.unrecorded_beside(self, fitted: [Module], machine: MachineId) -> List<Station> {
-  Station.all.filter(station => fitted.all(it => it.station != station) and not @seen_empty.has((machine, station)))
+  Station.all.filter(
+    station => fitted.all(it => it.station != station) and not @seen_empty.has((machine, station))
+  )
 }
 
 pub fn Register.bulletins_by_urgency(self) -> List<Bulletin> {

@@ -7,10 +7,17 @@ import ./verdict { Build, Standing, Verdict, judge, standing }
 
 pub data Finding { bulletin: Bulletin, verdict: Verdict }
 
-pub data Survey { machine: Machine, build: Build, unrecorded: List<Station>, standing: Standing, findings: List<Finding> }
+pub data Survey {
+  machine: Machine,
+  build: Build,
+  unrecorded: List<Station>,
+  standing: Standing,
+  findings: List<Finding>,
+}
 
 pub fn survey_of(register: Register, machine: Machine) -> Survey {
-  claim (result.standing == :check_on_site) == (machine.serial is none or any it in result.findings { it.verdict == :check_on_site })
+  claim (result.standing == :check_on_site)
+    == (machine.serial is none or any it in result.findings { it.verdict == :check_on_site })
   claim if result.standing == :clear {
     every bulletin in register.bulletins.values() {
       not judge(bulletin, register.build_of(machine)).is_outstanding()

@@ -37,7 +37,9 @@ view MachineScreen(id: Int) at "/machines/{id}" in Shell {
 
 fn open_station(survey: Survey, station: Station) {
   id = survey.machine.id
-  forms.show(if survey.unrecorded.has(station) { :finding(id, station) } else { :swap(id, station, none) })
+  forms.show(
+    if survey.unrecorded.has(station) { :finding(id, station) } else { :swap(id, station, none) }
+  )
 }
 
 view Heading(survey: Survey) {

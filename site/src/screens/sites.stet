@@ -75,7 +75,11 @@ view SiteCard(site: Site) {
         <h2>{site.name}</h2>
         <p>{store.register.customers[site.customer].name}</p>
       </hgroup>
-      <a class="button end" href="/sites/{Int(site.id)}" aria-label="Plan a trip to {store.site_names[site.id]}">
+      <a
+        class="button end"
+        href="/sites/{Int(site.id)}"
+        aria-label="Plan a trip to {store.site_names[site.id]}"
+      >
         "Plan a trip"<Icon name={icons.arrow_right}/>
       </a>
     </header>

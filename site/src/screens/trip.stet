@@ -137,11 +137,15 @@ view JobRow(survey: Survey, card: JobCard, cards: [JobCard]) {
       </h4>
       for bulletin in card.bulletins {
         <BulletinLine bulletin={bulletin}/>
-        if wording.where_to_look(bulletin, survey.build) is some(advice) { <small class="look">{advice}</small> }
+        if wording.where_to_look(bulletin, survey.build) is some(advice) {
+          <small class="look">{advice}</small>
+        }
       }
       <small class="muted">{notes_on(card, cards, survey.build)}</small>
     </div>
-    if card.need != :follow_up and survey.build.has(card.target) { <RecordButton machine={survey.machine} bulletin={lead}/> }
+    if card.need != :follow_up and survey.build.has(card.target) {
+      <RecordButton machine={survey.machine} bulletin={lead}/>
+    }
   </li>
 }
 
