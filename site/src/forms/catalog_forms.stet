@@ -6,6 +6,7 @@ import ../rules/ids { KitId, ModelId, PartId, TypeId }
 import ../rules/records { Record }
 import ../store
 import ./editor { RecordEditor }
+import ./forms
 import ./inputs { NameField, SelectField, filled }
 
 pub view ModelForm(saved: Model?) {
@@ -109,6 +110,7 @@ view KitLines(edit drafts: List<LineDraft>) {
   fn add_line() {
     id = (@drafts.last()?.id else 0) + 1
     @drafts.push(LineDraft { id })
+    forms.touch()
   }
 
   for i, draft in @drafts key draft.id {
@@ -127,7 +129,10 @@ view KitLines(edit drafts: List<LineDraft>) {
         type="button"
         class="ghost icon"
         aria-label="Remove part {i + 1}"
-        on.click={_ = @drafts.remove(i)}
+        on.click={
+          _ = @drafts.remove(i)
+          forms.touch()
+        }
       >
         <Icon name={icons.x}/>
       </button>

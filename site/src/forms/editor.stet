@@ -54,8 +54,14 @@ pub view Editor(
   }
 
   // An AlertDialog ignores a stray click outside, which would otherwise lose a half-filled form.
-  <dialog.AlertDialog class="editor" aria-label={title} on.close={forms.close()}>
-    <form on.submit={save()} on.input={@problem = ""}>
+  <dialog.AlertDialog class="editor" aria-label={title} on.close={forms.dismiss()}>
+    <form
+      on.submit={save()}
+      on.input={
+        @problem = ""
+        forms.touch()
+      }
+    >
       <h2>{title}</h2>
       children()
       if not @problem.is_empty() { <p class="alert danger" role="alert">{@problem}</p> }

@@ -1,5 +1,6 @@
 // Which form is open. There's at most one, and any screen can ask for it.
 import router
+import widgets/dialog
 import ../backup { RestoreForm }
 import ../rules/bulletin { Bulletin }
 import ../rules/catalog { Kit, Model, ModuleType, Part, Station }
@@ -34,10 +35,27 @@ pub type Form =
   | kit(Kit?)
   | restore
 
-var open: Form? = none
+const question = "Discard what you entered?"
 
-pub fn show(form: Form) { @open = form }
-pub fn close() { @open = none }
+var open: Form? = none
+var is_touched = false
+
+pub fn show(form: Form) { (@open, @is_touched) = (form, false) }
+pub fn close() { (@open, @is_touched) = (none, false) }
+
+// Notes that something was entered. The Editor hears its fields, but a button has to call this.
+pub fn touch() { @is_touched = true }
+
+fn may_discard() -> Bool {
+  if not @is_touched { return true }
+  await dialog.confirm(question, accept: "Discard", decline: "Keep editing", is_destructive: true)
+}
+
+pub action dismiss() {
+  skip if running
+
+  if await may_discard() { close() }
+}
 
 task close_on_leaving {
   restart on router.url
@@ -46,6 +64,16 @@ task close_on_leaving {
 }
 
 pub view OpenForm() {
+  // This holds Back and Forward. Before a reload or a close, it has the browser ask.
+  live leaving = router.hold_before_leaving(@is_touched, question)
+
+  task ask_before_leaving {
+    run while @leaving.is_held
+
+    dismiss.stop()  // Escape may have asked already, and one question is enough.
+    if await may_discard() { @leaving.go_on() } else { @leaving.cancel() }
+  }
+
   form = @open else return
 
   match form {

@@ -3,6 +3,7 @@ import page
 import text_search
 import unicode
 import widgets/combobox { MultiSelect, Option }
+import ./forms
 
 // The text without the spaces round it, or none if that leaves nothing.
 pub fn filled(text: Str) -> Text? {
@@ -57,7 +58,10 @@ pub view ChipsField(label: Str, if_empty: Str, edit chosen: List<Int>, options: 
       chosen={@chips.map(to_option)}
       options={@matches.map(to_option)}
       on.search={@search = value}
-      on.change={@chosen = value.filter_map(option => option.value.to_int())}
+      on.change={
+        @chosen = value.filter_map(option => option.value.to_int())
+        forms.touch()
+      }
     />
   </div>
 }

@@ -111,12 +111,13 @@ test "a swap on a machine that another tab deleted is refused, and Undo brings t
   expect one.texts(css("h1")) == ["Slice packer 1 open"]
 }
 
-test "Back closes a half-filled form, which starts afresh next time" {
+test "Back closes a half-filled form after a yes, and it starts afresh next time" {
   tab = open_tab("/")
   tab.click("Plan a trip to Breda")
   tab.click("Edit site")
   tab.type("Name", "Bre")
   tab.back()
+  tab.click("Discard")
   tab.click("Add site")
   expect tab.value("Name") == ""
 }
