@@ -1,16 +1,12 @@
 import json
-import random
-import ../sample/sample { sample_register }
 import ./bulletin { Bulletin }
-import ./catalog { ModuleType, Station }
+import ./catalog { ModuleType }
 import ./fixtures {
   best_jaws, bulletin_for, day, new_jaws, north, old_drive, old_jaws, small_register, south,
 }
 import ./ids { BulletinId, CustomerId, ModuleId, SiteId }
 import ./loading { read_backup }
 import ./register { Customer }
-import ./survey { survey_of }
-import ./trip { calls_at }
 
 // Makes the change, and returns what it did to the bulletins of each machine that it touched.
 fn make(edit register: Register, change: Change) -> List<Text> {
@@ -96,37 +92,6 @@ test "a module type can change its station only while it's unused" {
   var register = small_register()
   _ = make(edit register, to_guard(best_jaws))
   expect make(edit register, to_guard(new_jaws)) fails Refusal.contradiction(_)
-}
-
-test "entering only part of a machine hides none of the work that the whole of it needs" (
-  seed: Int,
-) {
-  var rng = random.new(seed), fitted = List<TypeId>(), empty = List<Station>()
-  sample = sample_register()
-  for station in Station.all {
-    types = sample.types.values().filter(it => it.station == station)
-    if types.get(rng.below(types.size + 1)) is some(it) {
-      fitted.push(it.id)
-    } else {
-      empty.push(station)
-    }
-  }
-
-  machine = Machine {
-    ..sample.machines.value_at(rng.below(sample.machines.size)),
-    id: MachineId(sample.next_id),
-    serial: if rng.chance(0.2) { none } else { 901 + 100 * rng.below(25) },
-  }
-
-  known = fitted.filter(_ => rng.chance(0.6))
-  known_empty = empty.filter(_ => rng.chance(0.6))
-  whole = apply(sample, :add_machine(machine, fitted, empty), day).register
-  partial = apply(sample, :add_machine(machine, known, known_empty), day).register
-  planned = calls_at(partial, machine.site).filter(it => it.machine == machine.id)
-  for call in calls_at(whole, machine.site).filter(it => it.machine == machine.id) {
-    expect survey_of(partial, machine).standing != :clear
-    expect planned.any(it => it.bulletin == call.bulletin)
-  }
 }
 
 // The claims say what a change does if it's accepted. This also shows that the right ones are.

@@ -79,7 +79,8 @@ pub fn Register.unrecorded_stations(self, machine: MachineId) -> List<Station> {
   @unrecorded_beside(@inventory.fitted_to(machine), machine)
 }
 
-fn Register.unrecorded_beside(self, fitted: [Module], machine: MachineId) -> List<Station> {
+// The same, for a caller that has the machine's modules already, since finding them is slow.
+pub fn Register.unrecorded_beside(self, fitted: [Module], machine: MachineId) -> List<Station> {
   Station.all.filter(
     station => fitted.all(it => it.station != station) and not @seen_empty.has((machine, station))
   )

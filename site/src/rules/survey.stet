@@ -33,7 +33,7 @@ pub fn survey_of(register: Register, machine: Machine) -> Survey {
 
   (build, bulletins) = (register.build_of(machine), register.bulletins_by_urgency())
   findings = bulletins.map(bulletin => Finding { bulletin, verdict: judge(bulletin, build) })
-  unrecorded = register.unrecorded_stations(machine.id)
+  unrecorded = register.unrecorded_beside(build.modules, machine.id)
   Survey { machine, standing: standing(bulletins, build), build, unrecorded, findings }
 }
 

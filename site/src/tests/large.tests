@@ -56,8 +56,7 @@ test "a register of 500 machines and 66 bulletins can be opened and worked on" {
   expect tab.texts(css(".stats dd")) == ["511", "507", "503", "2", "3"]
 }
 
-test "a trip can be planned for ten unknown serial numbers and 60 different ranges" {
-  set_time_limit(5m)
+fn with_unknown_serials() -> Register {
   var large = large_register()
   for line in 1200..1210 { large.machines[MachineId(line)].serial = none }
   for number in 100..160 {
@@ -65,10 +64,28 @@ test "a trip can be planned for ten unknown serial numbers and 60 different rang
     large.bulletins[BulletinId(number)].serials = [range]
   }
 
+  large
+}
+
+test "a trip can be planned for ten unknown serial numbers and 60 different ranges" {
+  set_time_limit(5m)
   tab = open_tab("/sites/120")
-  tab.store(:unsent, "register", json.encode(large))
+  tab.store(:unsent, "register", json.encode(with_unknown_serials()))
   tab.reload()
 
   // The jobs are those of the test above, but none of them is sure.
   expect tab.texts(css(".stats dd")) == ["0", "230", "10", "240"]
+}
+
+test "that trip can be planned with no station recorded on any machine" {
+  set_time_limit(5m)
+  var large = with_unknown_serials()
+  for id in large.inventory.modules.keys() { large.inventory.scrap(id) }
+
+  tab = open_tab("/sites/120")
+  tab.store(:unsent, "register", json.encode(large))
+  tab.reload()
+
+  // Each machine may also have a splicer, which 11 bulletins would modify.
+  expect tab.texts(css(".stats dd")) == ["0", "340", "10", "350"]
 }
