@@ -130,6 +130,24 @@ pub fn apply(before: Register, change: Change, day: time.Date) -> Outcome {
     }
   }
 
+  // A station counts as empty just when somebody has seen it so.
+  claim if succeeds and change is :work(operation) {
+    workshop.notes_empty_stations(operation, before, result.register)
+  }
+
+  claim if succeeds and change is not :work(_) {
+    every place: (MachineId, Station) {
+      result.register.seen_empty.has(place)
+        == ((before.seen_empty.has(place) and change != :delete(:machine(place.0)))
+          or (change is :add_machine(it, _, empty) and it.id == place.0 and empty.has(place.1)))
+    }
+  }
+
+  // No customer comes to have two sites of one name.
+  claim if succeeds and records.has_distinct_sites(before) {
+    records.has_distinct_sites(result.register)
+  }
+
   // Work is reported for each machine that it touches, even one that only gives a module away.
   claim if succeeds and change is :work(_) {
     covers_changes(result.entries, before.inventory, result.register.inventory)
@@ -163,7 +181,17 @@ pub fn apply(before: Register, change: Change, day: time.Date) -> Outcome {
         _ = workshop.carry_out(edit register, :found(id, machine.id), day)
       }
 
-      for station in empty {
+      for at, station in empty {
+        invariant if is_sound(before) {
+          is_equipped(machine.id, types, before.inventory, register.inventory)
+        }
+
+        invariant every place: (MachineId, Station) {
+          register.seen_empty.has(place)
+            == (before.seen_empty.has(place)
+              or (place.0 == machine.id and empty[..at].has(place.1)))
+        }
+
         _ = workshop.carry_out(edit register, :found_empty(station, machine.id), day)
       }
     }

@@ -15,7 +15,7 @@ pub fn read_register(text: Str) -> Register? {
 const max_counter = Int.max_value() / 2
 
 pub fn read_backup(text: Str) -> Register? {
-  claim if result is some(register) { is_sound(register) }
+  claim if result is some(register) { is_sound(register) and records.has_distinct_sites(register) }
 
   loaded = try read_register(text)
   if max(loaded.next_id, loaded.inventory.ids_used()) > max_counter { return none }

@@ -76,8 +76,8 @@ test "any backup that's restored can take a new record and a new module" (drawn:
 
 test "in an older register or backup, a station with no module is not recorded" {
   older = `{"customers":[[1,{"id":1,"name":"Acme"}]],"sites":[[2,{"id":2,"customer":1,"name":"Ulm"}]],"machines":[[3,{"id":3,"site":2,"name":"North","model":4,"serial":150}]],"models":[[4,{"id":4,"code":"FW","name":"Wrapper"}]],"types":[[5,{"id":5,"code":"IF","name":"Chain","station":"infeed"}]],"inventory":{"modules":[{"id":1,"type_id":5,"station":"infeed","machine":3}],"last_id":1},"next_id":6}`
-  register = each(read_register(older), read_backup(older))
-  expect register?.unrecorded_stations(MachineId(3)) == Station.all.filter(it => it != :infeed)
+  register = each(read_register(older), read_backup(older)) else panic("it should open")
+  expect Station.all.filter(it => register.is_recorded(MachineId(3), it)) == [Station.infeed]
 }
 
 test "a backup can't have an empty station waiting for the next new machine" {

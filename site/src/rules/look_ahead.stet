@@ -2,10 +2,10 @@
 import ./bulletin { Bulletin, Serial, are_treated_alike, telling_serials }
 import ./inventory { Module }
 import ./reach { within_reach }
-import ./verdict { Build, judge }
+import ./verdict { Build, an_unrecorded_station_hides_no_work, judge }
 
 // Whether making the planned swaps, with new modules, could turn `modules` into `future`.
-spec fn is_outcome(future: [Module], planned: [Bulletin], modules: [Module]) -> Bool {
+pub spec fn is_outcome(future: [Module], planned: [Bulletin], modules: [Module]) -> Bool {
   future.size == modules.size
     and every at in 0..modules.size { is_successor(future[at], planned, modules[at]) }
 }
@@ -21,12 +21,13 @@ spec fn is_successor(next: Module, planned: [Bulletin], module: Module) -> Bool 
 }
 
 // Whether a bulletin is open, or could be once the open swaps are made, then theirs, and so on.
-spec fn comes_up(bulletin: Bulletin, build: Build, waiting: [Bulletin]) -> Bool {
+pub spec fn comes_up(bulletin: Bulletin, build: Build, waiting: [Bulletin]) -> Bool {
   decreases waiting.size
 
   // Nobody packs for a bulletin that's withdrawn, or meant for other machines.
   claim if result {
-    not bulletin.is_withdrawn
+    waiting.has(bulletin)
+      and not bulletin.is_withdrawn
       and bulletin.covers_model(build.model)
       and if build.serial is some(serial) { bulletin.covers_serial(serial) }
   }
@@ -45,7 +46,8 @@ spec fn comes_up(bulletin: Bulletin, build: Build, waiting: [Bulletin]) -> Bool 
 pub spec fn could_come_up(bulletin: Bulletin, build: Build, bulletins: [Bulletin]) -> Bool {
   any serial: Serial {
     (build.serial is none or build.serial == serial) and any modules: List<Module> {
-      build.could_have(modules) and comes_up(bulletin, build.found_with(serial, modules), bulletins)
+      build.could_have(serial, modules)
+        and comes_up(bulletin, build.found_with(serial, modules), bulletins)
     }
   }
 }
@@ -72,11 +74,17 @@ pub fn forecast(build: Build, bulletins: [Bulletin]) -> List<Bulletin> {
   found = readings.flat_map(serial => play_out(Build { ..copy build, serial }, bulletins))
   prove every it in bulletins {
     every serial: Serial {
-      if comes_up(it, Build { ..build, serial }, bulletins) { found.has(it) }
+      every modules: List<Module> {
+        if build.could_have(serial, modules)
+            and comes_up(it, build.found_with(serial, modules), bulletins) {
+          found.has(it)
+        }
+      }
     }
   } by {
     if readings.first_where(other => are_treated_alike(serial, other, bulletins)) is some(tried) {
-      alike_serials_lead_alike(it, build, bulletins, serial, tried)
+      alike_serials_lead_alike(it, build.found_with(serial, modules), bulletins, serial, tried)
+      prove could_come_up(it, Build { ..build, serial: tried }, bulletins)
     }
   }
 
@@ -87,13 +95,21 @@ pub fn forecast(build: Build, bulletins: [Bulletin]) -> List<Bulletin> {
 // is taken up once, so this ends even if two bulletins undo each other.
 fn play_out(build: Build, waiting: [Bulletin]) -> List<Bulletin> {
   require build.serial is not none
-  claim every bulletin in result { may_be_listed(bulletin, build, waiting) }
+  claim every it in result { build.is_covered_by(it) }
+  claim every it in result {
+    if build.unseen.is_empty() { comes_up(it, build, waiting) }
+  }
+
   claim every bulletin: Bulletin {
     if could_come_up(bulletin, build, waiting) { result.has(bulletin) }
   }
 
   planned = waiting.filter(bulletin => judge(bulletin, build).is_outstanding())
-  if planned.all(bulletin => bulletin.remedy == :modify) { return planned }
+  if planned.all(bulletin => bulletin.remedy == :modify) {
+    proof nothing_follows_without_a_swap(build, waiting)
+    return planned
+  }
+
   if planned.any(it => it.remedy != :modify and judge(it, build) == :check_on_site) {
     return within_reach(build, waiting)
   }
@@ -102,7 +118,11 @@ fn play_out(build: Build, waiting: [Bulletin]) -> List<Bulletin> {
   futures = after_swaps(planned, build.modules)
   var found = List<Bulletin>()
   for at, modules in futures {
-    invariant every it in found { may_be_listed(it, build, waiting) }
+    invariant every it in found { build.is_covered_by(it) }
+    invariant every it in found {
+      if build.unseen.is_empty() { comes_up(it, build, waiting) }
+    }
+
     invariant every done in futures[..at] {
       every it: Bulletin {
         if could_come_up(it, Build { ..build, modules: done }, rest) { found.has(it) }
@@ -110,6 +130,12 @@ fn play_out(build: Build, waiting: [Bulletin]) -> List<Bulletin> {
     }
 
     found += play_out(Build { ..copy build, modules: copy modules }, rest)
+  }
+
+  prove every it: Bulletin {
+    if could_come_up(it, build, waiting) and not planned.has(it) { found.has(it) }
+  } by {
+    sure_swaps_lead_alike(it, build, waiting, planned, rest, futures)
   }
 
   planned + found
@@ -181,6 +207,121 @@ proof fn alike_serials_lead_alike(
       }
     } by {
       alike_serials_lead_alike(bulletin, Build { ..build, modules }, rest, one, other)
+    }
+  }
+}
+
+proof fn nothing_follows_without_a_swap(build: Build, waiting: [Bulletin]) {
+  require every it in waiting {
+    it.remedy == :modify or not judge(it, build).is_outstanding()
+  }
+
+  claim every it: Bulletin {
+    if could_come_up(it, build, waiting) { waiting.has(it) and judge(it, build).is_outstanding() }
+  }
+
+  prove every it in waiting {
+    every serial: Serial {
+      every modules: List<Module> {
+        if build.could_have(serial, modules)
+            and judge(it, build.found_with(serial, modules)) == :open {
+          judge(it, build).is_outstanding()
+        }
+      }
+    }
+  } by {
+    an_unrecorded_station_hides_no_work(it, build, serial, modules)
+  }
+}
+
+// Whatever the unrecorded stations hold, swaps that don't hang on them are made just the same.
+proof fn sure_swaps_lead_alike(
+  bulletin: Bulletin,
+  build: Build,
+  waiting: [Bulletin],
+  planned: [Bulletin],
+  rest: [Bulletin],
+  futures: [List<Module>],
+) {
+  require every it: Bulletin {
+    planned.has(it) == (waiting.has(it) and judge(it, build).is_outstanding())
+  }
+
+  require every it: Bulletin { rest.has(it) == (waiting.has(it) and not planned.has(it)) }
+  require every it in planned { it.remedy == :modify or judge(it, build) == :open }
+  require every future: List<Module> {
+    if is_outcome(future, planned, build.modules) { futures.has(future) }
+  }
+
+  require could_come_up(bulletin, build, waiting) and not planned.has(bulletin)
+
+  spec follows = any modules in futures {
+    could_come_up(bulletin, Build { ..build, modules }, rest)
+  }
+
+  claim follows
+
+  prove every serial: Serial {
+    every modules: List<Module> {
+      if build.could_have(serial, modules)
+          and comes_up(bulletin, build.found_with(serial, modules), waiting) {
+        follows
+      }
+    }
+  } by {
+    found = build.found_with(serial, modules)
+    open = waiting.filter(it => judge(it, found) == :open)
+    later = waiting.filter(it => judge(it, found) != :open)
+    prove every it in open { planned.has(it) } by {
+      an_unrecorded_station_hides_no_work(it, build, serial, modules)
+    }
+
+    prove every it in planned {
+      it.remedy == :modify or (open.has(it) and not build.could_hide(it.target))
+    } by {
+      an_unrecorded_station_hides_no_work(it, build, serial, modules)
+    }
+
+    prove every future: List<Module> {
+      if is_outcome(future, open, modules)
+          and comes_up(bulletin, Build { ..found, modules: future }, later) {
+        follows
+      }
+    } by {
+      only_swaps_lead_on(bulletin, Build { ..found, modules: future }, later, rest)
+      prove is_outcome(future, planned, modules)
+      prove is_outcome(future[..build.modules.size], planned, build.modules)
+      prove futures.has(future[..build.modules.size])
+      if futures.first_where(it => it == future[..build.modules.size]) is some(recorded) {
+        prove Build { ..build, modules: recorded }.could_have(serial, future)
+        prove could_come_up(bulletin, Build { ..build, modules: recorded }, rest)
+      }
+    }
+  }
+}
+
+// Whether a bulletin comes up doesn't depend on which other modifications are waiting.
+proof fn only_swaps_lead_on(bulletin: Bulletin, build: Build, one: [Bulletin], other: [Bulletin]) {
+  require every it: Bulletin {
+    if it == bulletin or it.remedy != :modify { one.has(it) == other.has(it) }
+  }
+
+  decreases one.size
+  claim if comes_up(bulletin, build, one) { comes_up(bulletin, build, other) }
+
+  (open, other_open) =
+    (one.filter(it => judge(it, build) == :open), other.filter(it => judge(it, build) == :open))
+  (rest, other_rest) =
+    (one.filter(it => judge(it, build) != :open), other.filter(it => judge(it, build) != :open))
+  if rest.size < one.size {
+    prove every modules: List<Module> {
+      if is_outcome(modules, open, build.modules)
+          and comes_up(bulletin, Build { ..build, modules }, rest) {
+        is_outcome(modules, other_open, build.modules)
+          and comes_up(bulletin, Build { ..build, modules }, other_rest)
+      }
+    } by {
+      only_swaps_lead_on(bulletin, Build { ..build, modules }, rest, other_rest)
     }
   }
 }

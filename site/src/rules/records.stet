@@ -59,6 +59,16 @@ pub fn Record.version_in(self, register: Register) -> Record? {
   }
 }
 
+pub spec fn has_distinct_sites(register: Register) -> Bool {
+  every id, site in register.sites {
+    every other_id, other in register.sites {
+      id == other_id
+        or site.customer != other.customer
+        or unicode.name_key(site.name) != unicode.name_key(other.name)
+    }
+  }
+}
+
 // Adds the record, or replaces the one that has its id.
 pub fn save(edit register: Register, record: Record) {
   // A serial number is unique within its model, and any number of them may be unknown.
@@ -173,6 +183,8 @@ fn check_station(register: Register, module_type: ModuleType) {
 
 // Whether `save` would accept every record. It doesn't compare each pair, which would be slow.
 pub fn could_be_typed_in(register: Register) -> Bool {
+  claim if result { has_distinct_sites(register) }
+
   for _, bulletin in register.bulletins {
     check_conditions(register, bulletin) catch _ { return false }
   }

@@ -58,29 +58,39 @@ pub fn Register.build_of(self, machine: Machine) -> Build {
   }
 
   modules = @inventory.fitted_to(machine.id)
-  unrecorded = @unrecorded_beside(modules, machine.id)
+  unrecorded = @unrecorded_stations(machine.id, modules)
   unseen = @types.values().filter(it => unrecorded.has(it.station))
   Build { model: machine.model, serial: machine.serial, modules, unseen }
 }
 
 pub fn Register.module_at(self, machine: MachineId, station: Station) -> Module? {
+  claim if result is some(it) {
+    @inventory.modules.get(it.id) == it and it.is_at(machine, station)
+  }
+
+  claim every _, it in @inventory.modules {
+    if it.is_at(machine, station) { result == it }
+  }
+
   @inventory.fitted_to(machine).first_where(module => module.station == station)
 }
 
 // Whether the station is known to hold a module, or known to be empty.
-pub spec fn Register.is_recorded(self, machine: MachineId, station: Station) -> Bool {
-  @seen_empty.has((machine, station))
-    or any _, module in @inventory.modules { module.is_at(machine, station) }
+pub fn Register.is_recorded(self, machine: MachineId, station: Station) -> Bool {
+  claim result
+    == (@seen_empty.has((machine, station))
+      or any _, it in @inventory.modules { it.is_at(machine, station) })
+
+  @seen_empty.has((machine, station)) or @module_at(machine, station) is not none
 }
 
-pub fn Register.unrecorded_stations(self, machine: MachineId) -> List<Station> {
-  claim every station: Station { result.has(station) == not @is_recorded(machine, station) }
+// `fitted` are the machine's modules, which would be slow to find again.
+pub fn Register.unrecorded_stations(self, machine: MachineId, fitted: [Module]) -> List<Station> {
+  claim every station: Station {
+    result.has(station)
+      == not (@seen_empty.has((machine, station)) or any it in fitted { it.station == station })
+  }
 
-  @unrecorded_beside(@inventory.fitted_to(machine), machine)
-}
-
-// The same, for a caller that has the machine's modules already, since finding them is slow.
-pub fn Register.unrecorded_beside(self, fitted: [Module], machine: MachineId) -> List<Station> {
   Station.all.filter(
     station => fitted.all(it => it.station != station) and not @seen_empty.has((machine, station))
   )

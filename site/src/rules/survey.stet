@@ -26,6 +26,10 @@ pub fn survey_of(register: Register, machine: Machine) -> Survey {
 
   claim result.standing == standing(register.bulletins.values(), register.build_of(machine))
 
+  claim every it: Station {
+    result.unrecorded.has(it) == not register.is_recorded(machine.id, it)
+  }
+
   // Each bulletin is listed once, with its verdict for today's modules.
   claim result.machine == machine and result.build == register.build_of(machine)
   claim is_permutation(result.findings.map(it => it.bulletin), register.bulletins.values())
@@ -33,7 +37,7 @@ pub fn survey_of(register: Register, machine: Machine) -> Survey {
 
   (build, bulletins) = (register.build_of(machine), register.bulletins_by_urgency())
   findings = bulletins.map(bulletin => Finding { bulletin, verdict: judge(bulletin, build) })
-  unrecorded = register.unrecorded_beside(build.modules, machine.id)
+  unrecorded = register.unrecorded_stations(machine.id, build.modules)
   Survey { machine, standing: standing(bulletins, build), build, unrecorded, findings }
 }
 
@@ -80,6 +84,8 @@ pub fn Survey.condition_at(self, station: Station) -> Condition {
     == (@module_at(station) is some(fitted) and any it in @findings {
       it.bulletin.target == fitted.type_id and it.verdict.is_outstanding()
     })
+
+  claim (result == :unrecorded) == (@module_at(station) is none and @unrecorded.has(station))
 
   module = @module_at(station) else {
     return if @unrecorded.has(station) { :unrecorded } else { :vacant }

@@ -53,7 +53,37 @@ pub fn calls_at(register: Register, site: SiteId) -> List<Call> {
 
   bulletins = register.bulletins_by_urgency()
   machines = register.machines.values().filter(machine => machine.site == site)
-  machines.flat_map(machine => calls_for(machine.id, register.build_of(machine), bulletins))
+  calls = machines.flat_map(machine => calls_for(machine.id, register.build_of(machine), bulletins))
+  prove every machine in machines { register.build_of(machine) returns _ }
+  prove every machine in machines {
+    calls_for(machine.id, register.build_of(machine), bulletins) returns _
+  }
+
+  prove every machine in machines {
+    every call in calls_for(machine.id, register.build_of(machine), bulletins) { calls.has(call) }
+  }
+
+  prove every machine in machines {
+    every call: Call {
+      if call.machine == machine.id
+          and is_needed(call.bulletin, call.need, register.build_of(machine), bulletins) {
+        calls.has(call)
+      }
+    }
+  }
+
+  prove every machine in machines {
+    every bulletin in bulletins {
+      if judge(bulletin, register.build_of(machine)).is_outstanding() {
+        calls.has(Call { machine: machine.id, bulletin, need: :due })
+          or calls.has(Call { machine: machine.id, bulletin, need: :if_confirmed })
+      }
+    }
+  }
+
+  prove every bulletin in register.bulletins.values() { bulletins.has(bulletin) }
+
+  calls
 }
 
 spec fn takes(card: JobCard, kit: KitId) -> Bool {

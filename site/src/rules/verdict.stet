@@ -20,10 +20,11 @@ pub fn Build.could_hide(self, type_id: TypeId) -> Bool {
   @unseen.any(it => it.id == type_id)
 }
 
-// Whether the machine could turn out to have these modules: those on record, and then any others
-// that its unrecorded stations could hold, whatever has been done to them.
-pub spec fn Build.could_have(self, modules: [Module]) -> Bool {
-  modules.size >= @modules.size
+// Whether the machine could turn out to have this serial number and these modules: those on record,
+// and then any others that its unrecorded stations could hold, whatever has been done to them.
+pub spec fn Build.could_have(self, serial: Serial, modules: [Module]) -> Bool {
+  (@serial is none or @serial == serial)
+    and modules.size >= @modules.size
     and (every at in 0..@modules.size { modules[at] == @modules[at] })
     and (every at in @modules.size..modules.size { @could_hide(modules[at].type_id) })
 }
@@ -149,8 +150,11 @@ pub fn Build.stations_to_check(self, bulletin: Bulletin) -> List<Station> {
   }
 
   if judge(bulletin, self) != :check_on_site { return [] }
-  named = @unseen.filter(it => bulletin.names(it.id)).sorted_by(it => it.id != bulletin.target)
-  Set.of(named.map(it => it.station)).into_list()
+  named = @unseen.filter(it => bulletin.names(it.id))
+  worked_on = named.first_where(it => it.id == bulletin.target)?.station
+  Station.all
+    .filter(station => named.any(it => it.station == station))
+    .sorted_by(it => it != worked_on)
 }
 
 // The modification that does what the bulletin asks for today, and the module that has it.
@@ -215,7 +219,7 @@ pub proof fn an_unrecorded_station_hides_no_work(
   serial: Serial,
   modules: List<Module>,
 ) {
-  require build.could_have(modules) and (build.serial is none or build.serial == serial)
+  require build.could_have(serial, modules)
 
   spec found = build.found_with(serial, modules)
   claim if judge(bulletin, found) == :open { judge(bulletin, build).is_outstanding() }

@@ -109,6 +109,28 @@ pub spec fn adds_as_asked(operation: Operation, before: Inventory, after: Invent
     and every id, module in after.modules { before.modules.has(id) or brings_in(operation, module) }
 }
 
+// Whether the engineer who does the work sees this station with no module.
+spec fn shows_empty(
+  operation: Operation,
+  before: Register,
+  machine: MachineId,
+  station: Station,
+) -> Bool {
+  match operation {
+    :found_empty(at, id) => id == machine and at == station
+    :take_off(id, _) | :fit(id, _, _) =>
+      before.inventory.modules.get(id) is some(it) and it.is_at(machine, station)
+    else => false
+  }
+}
+
+pub spec fn notes_empty_stations(operation: Operation, before: Register, after: Register) -> Bool {
+  every place: (MachineId, Station) {
+    after.seen_empty.has(place)
+      == (before.seen_empty.has(place) or shows_empty(operation, before, place.0, place.1))
+  }
+}
+
 // There's an entry for each machine on which some module of `one` isn't just as it is in `other`.
 pub spec fn covers_changes(entries: [Entry], one: Inventory, other: Inventory) -> Bool {
   every id, module in one.modules {
@@ -182,7 +204,12 @@ pub fn carry_out(edit register: Register, operation: Operation, day: time.Date) 
     covers_changes(result, register.inventory, old register.inventory)
   }
 
-  claim identical(register, Register { ..old register, inventory: register.inventory })
+  claim if succeeds { notes_empty_stations(operation, old register, register) }
+  claim identical(register, Register {
+    ..old register,
+    inventory: register.inventory,
+    seen_empty: register.seen_empty,
+  })
 
   match operation {
     :stock(type_id) => {
@@ -228,8 +255,11 @@ fn finding(
   found: read Module?,
   day: time.Date,
 ) -> Entry {
+  claim succeeds == (register.machines.has(machine) and not register.is_recorded(machine, station))
+  claim if succeeds { result.machine == machine }
+
   place = "{station.label} on {place_of(register, machine)}"
-  if not register.unrecorded_stations(machine).has(station) { fail Refusal.overtaken }
+  if register.is_recorded(machine, station) { fail Refusal.overtaken }
   module = found else return Entry { day, machine, modules: [], text: "Finding: {place} is empty." }
   text = "Finding: {place} holds {name_of(register, module)}."
   Entry { day, machine, modules: [module.id], text }
@@ -245,7 +275,7 @@ fn fit(
   if incoming.machine == machine { fail Refusal.already_done }
   (name, place) = (name_of(register, incoming), place_of(register, machine))
   fitted = register.module_at(machine, incoming.station)
-  if fitted?.id != replacing or register.unrecorded_stations(machine).has(incoming.station) {
+  if fitted?.id != replacing or not register.is_recorded(machine, incoming.station) {
     fail Refusal.overtaken
   }
 
@@ -298,6 +328,8 @@ fn name_of(register: Register, module: Module) -> Text {
 }
 
 fn place_of(register: Register, id: MachineId) -> Text {
+  claim succeeds == register.machines.has(id)
+
   machine = register.machines.get(id) else fail Refusal.gone
   machine.full_name(register.site_names())
 }

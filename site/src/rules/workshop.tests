@@ -70,5 +70,5 @@ test "a station whose module is taken off or given away is empty" {
     day,
   )
   expect register.module_at(north.id, :sealing) is none
-  expect register.unrecorded_stations(north.id) == Station.all.filter(it => it != :sealing)
+  expect Station.all.filter(it => register.is_recorded(north.id, it)) == [Station.sealing]
 }
