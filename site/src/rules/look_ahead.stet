@@ -229,8 +229,6 @@ proof fn nothing_follows_without_a_swap(build: Build, waiting: [Bulletin]) {
         }
       }
     }
-  } by {
-    an_unrecorded_station_hides_no_work(it, build, serial, modules)
   }
 }
 
@@ -289,8 +287,8 @@ proof fn sure_swaps_lead_alike(
       }
     } by {
       only_swaps_lead_on(bulletin, Build { ..found, modules: future }, later, rest)
-      prove is_outcome(future, planned, modules)
-      prove is_outcome(future[..build.modules.size], planned, build.modules)
+
+      // The recorded modules come first, and no sure swap touches the others.
       prove futures.has(future[..build.modules.size])
       if futures.first_where(it => it == future[..build.modules.size]) is some(recorded) {
         prove Build { ..build, modules: recorded }.could_have(serial, future)

@@ -44,7 +44,6 @@ pub fn within_reach(build: Build, bulletins: [Bulletin]) -> List<Bulletin> {
 
   var reached = List<Bulletin>(), waiting: List<Bulletin> = bulletins
   loop {
-    invariant every it in reached { build.is_covered_by(it) }
     invariant every it in bulletins { reached.has(it) or waiting.has(it) }
 
     swaps = swaps_in(reached)

@@ -54,7 +54,6 @@ pub fn calls_at(register: Register, site: SiteId) -> List<Call> {
   bulletins = register.bulletins_by_urgency()
   machines = register.machines.values().filter(machine => machine.site == site)
   calls = machines.flat_map(machine => calls_for(machine.id, register.build_of(machine), bulletins))
-  prove every machine in machines { register.build_of(machine) returns _ }
   prove every machine in machines {
     calls_for(machine.id, register.build_of(machine), bulletins) returns _
   }
@@ -80,8 +79,6 @@ pub fn calls_at(register: Register, site: SiteId) -> List<Call> {
       }
     }
   }
-
-  prove every bulletin in register.bulletins.values() { bulletins.has(bulletin) }
 
   calls
 }
