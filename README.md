@@ -15,6 +15,7 @@ It opens with a made-up sample. To see what it does:
 2. **Record** that swap. Before you save, it shows that two bulletins close and a third opens.
 3. Undo it, open Line 1, click its sealing station, and fit the Butter wrapper's jaws instead. They've been modified already, so the third bulletin stays closed.
 4. **Enter the serial number** of Line 2. Until you do, its answer is "Check on site".
+5. **Add a machine** at Breda, an FW 320 with no. 1250, and leave its stations "Not recorded". The trip says which ones to look at, and has a button to record what you find at each.
 
 Customers, sites, machines, modules, bulletins and the catalog can all be maintained. Ctrl+K finds a site, a machine or a bulletin, and Ctrl+Z undoes a change until the page is reloaded.
 
@@ -30,7 +31,7 @@ The rules are in site/src/rules, which has no vars or views. A proof covers the 
 
 **Bulletins follow today's modules** (verdict, survey, history, changes)
 
-- Proved: A bulletin is open exactly when it isn't withdrawn, the model, serial number and combination of modules match, and its work isn't done. "Done" means that the replacement or the modification is there, and each reason for "Doesn't apply" is true. A machine is judged against every bulletin, by all of its own modules and no others. No station holds two modules. A machine is "Clear" exactly when it has a serial number, some module and nothing outstanding.
+- Proved: A bulletin is open exactly when it isn't withdrawn, the model, serial number and combination of modules match, its work isn't done, and it hangs on no unrecorded station. "Done" means that the replacement or the modification is there, and each reason for "Doesn't apply" is true. A machine is judged against every bulletin, by all of its own modules and no others. No station holds two modules. A machine is "Clear" exactly when it has a serial number, some module and nothing outstanding.
 - Proved: Work on a module is logged for each machine that it touches, even one that only gives the module away. Each entry names just the bulletins that opened, closed or fell into doubt there. No change rewrites an earlier entry.
 - Only tested: Choosing between "Done" and "Doesn't apply" when both are true, an entry's date, words and modules, and that a new serial number is logged.
 
@@ -39,14 +40,20 @@ The rules are in site/src/rules, which has no vars or views. A proof covers the 
 - Proved: Such a machine's answer is always "Check on site". Any bulletin that some serial number would open is outstanding, and any follow-up that it would lead to is on the trip. A clear machine has nothing outstanding.
 - Only tested: Reading the serial numbers and ranges that people type.
 
+**A station that nobody has looked at hides no work** (register, verdict, look_ahead, reach, workshop)
+
+- Proved: Whatever the unrecorded stations hold, a bulletin that's then open was outstanding, so it was on the trip and the machine wasn't "Clear". One that was called open still is. Every follow-up that they could lead to is on the trip too. A machine is "Check on site" exactly when one of its bulletins is, or its serial number is unknown.
+- Proved: A station is noted as empty just when it's entered or found so, or its module is taken off or given away. A finding is accepted only at an unrecorded station, and a swap only at a recorded one. The stations named for a bulletin to check are just the unrecorded ones whose types it mentions.
+- Only tested: That a bulletin is "Check on site" only if something could open it, and that follow-ups are exact while no swap hangs on an unrecorded station. Both are compared with a plain model that tries every module in every such station. Opening an older register is only tested too.
+
 **A modification travels with its module** (inventory, workshop, changes)
 
 - Proved: A fitted module arrives with its modifications, and only the one that it replaces is moved. Recording a modification adds just that one to just that module, and striking it out removes just that one. No other change alters any, and a new module has none. A fitted module is deleted only with its machine. No machine is asked for a modification that its module already has. A new module has the type and the place that were asked for, and a new machine has just the types chosen for it.
-- Proved: Work touches only the modules that it names. It's refused if it's on record already, names something that has gone, doesn't suit the module, or would take off some other module than the one named. The rules accept all other work.
+- Proved: Work touches only the modules that it names. It's refused if it's on record already, names something that has gone, doesn't suit the module or the station, or would take off some other module than the one named. The rules accept all other work.
 
 **A kit is counted once for the same swap** (jobs, look_ahead, packing, trip)
 
-- Proved: A trip has all the work for its site's machines, and no other. A bulletin is "Due" exactly when it's open, "Check on site" when that depends on the nameplate, and "Follow-up" when it's neither, but making all the planned swaps could open it. Two bulletins share a job exactly when they call for the same swap on the same machine. Each job is listed once, as sure as its surest bulletin.
+- Proved: A trip has all the work for its site's machines. A bulletin is "Due" exactly when it's open, "Check on site" when that depends on the nameplate or an unrecorded station, and "Follow-up" when it's neither, but making all the planned swaps could open it. It has no other work, except that a machine with an unrecorded station may have more follow-ups, from bulletins in force for its model and serial number. Two bulletins share a job exactly when they call for the same swap on the same machine. Each job is listed once, as sure as its surest bulletin.
 - Proved: The packing list has one of a kit for each job that takes it, in the column of the surest bulletin that names it for that job. Each column of a part adds up every line of those kits. Each kit and part that's needed is listed once, under its own number and name, and no other is.
 - Only tested: The order of the lists, and the warning that you may not need both of two jobs. Generated trips are also compared with a plain model that plays out the visit.
 
@@ -55,8 +62,8 @@ The rules are in site/src/rules, which has no vars or views. A proof covers the 
 - Checked at every change and load: No record refers to a missing one, and none has an id that a new record will be given. It's proved that this check is made, that a register which passes it has neither fault, and that it reports no broken link where there's none.
 - Proved: A saved record is just as it was given. A change loses no record but the one that it deletes, or the very version that it edits, and an edit doesn't bring back a deleted one.
 - Checked at every save: The stored register is still the one that the tab shows. The compiler lets no code save without that check, which is itself only tested.
-- Proved: Saving a machine is refused as a repeat exactly when another of its model has its serial number, and a site when another has its name. Restoring, emptying or loading the sample waits for a yes, if the page behaves as Stet's experimental model of pages says.
-- Only tested: That proper ids pass the check, that a form gives a new record the next id and says which version it edits, the other names that can't be repeated, refusing a bulletin that could never apply, holding a backup to the forms' rules, and asking before a deletion.
+- Proved: Saving a machine is refused as a repeat exactly when another of its model has its serial number, and a site when another of its customer's has its name. No change or restored backup gives a customer two sites of one name. Restoring, emptying or loading the sample waits for a yes, if the page behaves as Stet's experimental model of pages says.
+- Only tested: That proper ids pass the check, that a form gives a new record the next id and says which version it edits, the other names that can't be repeated, refusing a bulletin that could never apply, holding a backup to the forms' other rules, naming a site's customer, and asking before a deletion or before a form is dropped.
 
 Every proof stops short of the screen. All that the screens show is only tested, and so are the forms, downloads, saving, Undo, backups and two tabs at once. The page tests compare figures and lists with counts made by hand, and try a register of 500 machines. The print layout and opening offline were only tried by hand, in Chromium.
 
