@@ -1,7 +1,9 @@
 import ./bulletin { SerialRange }
 import ./fixtures {
-  best_jaws, build_of, bulletin_for, curtain, hundreds, new_drive, new_jaws, old_drive, old_jaws,
+  best_jaws, build_of, bulletin_for, curtain, day, hundreds, new_drive, new_jaws, old_drive,
+  old_jaws,
 }
+import ./inventory { Modification }
 
 const machine = MachineId(1)
 const two_hundreds = SerialRange { first: 200, last: 299 }
@@ -93,6 +95,13 @@ test "a chain of swaps is followed from whatever an unrecorded station could hol
   build = Build { ..build_of(150, [old_jaws, curtain]), unseen: [old_drive, new_drive] }
   expect needs(build, bulletins)
     == ["SB-1 if_confirmed", "SB-2 follow_up", "SB-3 follow_up", "SB-6 follow_up"]
+}
+
+test "a swap in doubt doesn't bring back a modification that's done" {
+  rework = bulletin_for(2, curtain, :modify)
+  var build = Build { ..build_of(150, [curtain]), unseen: [old_jaws, new_jaws] }
+  build.modules[0].modifications.push(Modification { bulletin: rework.id, day })
+  expect needs(build, [to_new_jaws, rework]) == ["SB-1 if_confirmed"]
 }
 
 test "follow-ups stay exact while no swap hangs on an unrecorded station" {

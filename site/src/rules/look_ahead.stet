@@ -45,7 +45,7 @@ pub spec fn comes_up(bulletin: Bulletin, build: Build, waiting: [Bulletin]) -> B
 // The same, for something that the nameplate could show and the unrecorded stations could hold.
 pub spec fn could_come_up(bulletin: Bulletin, build: Build, bulletins: [Bulletin]) -> Bool {
   any serial: Serial {
-    (build.serial is none or build.serial == serial) and any modules: List<Module> {
+    any modules: List<Module> {
       build.could_have(serial, modules)
         and comes_up(bulletin, build.found_with(serial, modules), bulletins)
     }
