@@ -85,6 +85,26 @@ Every proof stops short of the screen. All that the screens show is only tested,
 - The forecast assumes that the planned swaps are all made, with new modules, and then the swaps that those open. So a bulletin that's open only while some of them are made, and others aren't, may have no kit.
 - **A machine may get too many follow-ups if one of its swaps hangs on an unrecorded station.** Trying every combination would slow the trip, so from that swap on, each condition of a bulletin is looked at by itself. Recording the station makes the list exact.
 
+**Decisions**
+
+- The customer can **decline** a job that's "Due" or "Check on site", or **put it off until** a day after the day decided, which is today or earlier. The decision names who made it, and may give a reason. It goes on each of the job's outstanding bulletins on that machine, in place of any earlier one. Taking it back clears them all.
+- Safety work can't be declined, and can be put off for at most 90 days from the day decided. That goes for the whole job if any of its outstanding bulletins is for safety.
+- A decision ends for good if it's taken back, if its bulletin stops being outstanding on that machine, is made more urgent or prescribes other work, or if the machine passes to another customer. "Other work" is another module to work on or another thing to do to it, and not other kits or instructions. A decision stays with the machine, whatever module is fitted, and is still shown after its "until" day.
+- Making a decision goes in the history under the day decided, and taking it back under today. One that ends by itself gets no entry.
+- A backup is refused if it has a decision that the form would refuse, or one on a bulletin that isn't outstanding. Its day decided may be as late as tomorrow, since it may come from another time zone.
+- A decision never closes a bulletin, or changes a machine's answer or its count of open ones.
+
+**A trip's date, and what it leaves out**
+
+- A trip is for today, unless a later day is picked. It **leaves out** a bulletin that's declined, or put off until after that day, and is worked out as if that bulletin didn't exist on that machine. So a safety bulletin is never left out of a trip 90 days or more after its decision.
+- If another bulletin calls for the same swap, the job stays, as sure as the others make it, even if that's only a follow-up. It takes the left-out bulletin's kits too, in the less sure of that bulletin's column and the job's.
+- Any other left-out job is listed apart under its machine, and counts only as "Left out". It can still be recorded, or decided again. So every outstanding bulletin is on its site's trip.
+- On paper, a trip also gives each bulletin's instructions. If a nameplate is unread, each of that machine's bulletins gives its serial ranges.
+
+**The visit report**
+
+- It's for a span of days that includes both ends, and has the machines that are at the site now. Their entries are in order of date, and then as they were recorded. The answers, bulletins and decisions are today's, whatever the span.
+
 **Records and forms**
 
 - A machine has ten stations, and every model is drawn alike. A serial number is a whole number, and is unique within its model.
