@@ -62,7 +62,8 @@ pub view RestoreForm() {
 
     file = files.first() else return
     @problem = ""
-    if await Files.read_text(file) is some(text) and read_backup(text) is some(restored) {
+    if await Files.read_text(file) is some(text)
+        and read_backup(text, store.today()) is some(restored) {
       replace_with(restored, "the backup")
     } else {
       @problem = "That file isn't a complete backup of a register, so nothing was changed."

@@ -1,9 +1,12 @@
 // The one path by which a register changes.
 import time
 import ./catalog { Station }
+import ./decision { Decision }
+import ./decisions
 import ./history { Entry, are_shifts_between, shifts_between }
 import ./ids { MachineId, TypeId }
 import ./inventory { Inventory }
+import ./jobs { Job }
 import ./links { Ref, is_filed_by_id, is_sound }
 import ./records { Record }
 import ./refusal { Refusal }
@@ -16,6 +19,8 @@ pub type Change =
   | save(Record, over: Record?)
   | add_machine(Machine, modules: List<TypeId>, empty: List<Station>)
   | delete(Ref)
+  | decide(Job, Decision)
+  | take_back(Job)
 
 // `entries` are the ones that the change added to the register's history.
 pub data Outcome { register: Register, entries: List<Entry> }
@@ -196,8 +201,11 @@ pub fn apply(before: Register, change: Change, day: time.Date) -> Outcome {
       }
     }
     :delete(ref) => records.delete(edit register, ref)
+    :decide(job, decision) => entries.push(decisions.decide(edit register, job, decision, day))
+    :take_back(job) => entries.push(decisions.take_back(edit register, job, day))
   }
 
+  register.decisions = decisions.lasting(before, register)
   if not is_sound(register) { fail Refusal.gone }
   for edit entry in entries { note_shifts(edit entry, before, register) }
   register.history += entries

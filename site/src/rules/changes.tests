@@ -180,5 +180,5 @@ test "any run of work agrees with a plain list, and can be restored from a backu
     }
   }
 
-  expect read_backup(json.encode(register)) == register
+  expect read_backup(json.encode(register), day) == register
 }

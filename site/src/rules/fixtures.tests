@@ -2,6 +2,7 @@
 import time
 import ./bulletin { Bulletin, Remedy, Serial, SerialRange }
 import ./catalog { Kit, KitLine, Model, ModuleType, Part, Quantity, Station }
+import ./decision { Decision, Stance }
 import ./ids { BulletinId, CustomerId, KitId, MachineId, ModelId, ModuleId, PartId, SiteId, TypeId }
 import ./inventory { Module }
 import ./register { Customer, Machine, Register, Site }
@@ -16,6 +17,9 @@ pub const new_drive = ModuleType { id: TypeId(5), code: "DR-2", name: "Servo", s
 pub const curtain = ModuleType { id: TypeId(6), code: "GD-1", name: "Curtain", station: :guard }
 pub const hundreds = SerialRange { first: 100, last: 199 }
 pub const day = time.Date.of(2026, 3, 9) else panic("that's a date")
+
+pub fn days_on(count: Int) -> time.Date { day.plus_days(count) else panic("that's a date") }
+pub fn decided(stance: Stance) -> Decision { Decision { stance, by: "Ada", day } }
 
 pub fn bulletin_for(id: Int, target: ModuleType, remedy: Remedy, kits: List<Int> = []) -> Bulletin {
   Bulletin {

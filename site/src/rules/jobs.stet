@@ -23,13 +23,15 @@ pub data Job { machine: MachineId, work: Work }
 // One bulletin's call for work on one machine.
 pub data Call { machine: MachineId, bulletin: Bulletin, need: Need }
 
-pub fn Call.job(self) -> Job {
-  work: Work = match @bulletin.remedy {
-    :swap(replacement) => :swap(@bulletin.target, replacement)
-    :modify => :modify(@bulletin.id)
+pub fn Call.job(self) -> Job { job_of(@machine, @bulletin) }
+
+pub fn job_of(machine: MachineId, bulletin: Bulletin) -> Job {
+  work: Work = match bulletin.remedy {
+    :swap(replacement) => :swap(bulletin.target, replacement)
+    :modify => :modify(bulletin.id)
   }
 
-  Job { machine: @machine, work }
+  Job { machine, work }
 }
 
 // Two bulletins share a job just when they call for the same swap on the same machine.

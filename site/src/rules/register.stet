@@ -3,6 +3,7 @@ import json { Json }
 import unicode
 import ./bulletin { Bulletin, Serial }
 import ./catalog { Kit, Model, ModuleType, Part, Station }
+import ./decision { Decision }
 import ./history { Entry }
 import ./ids { BulletinId, CustomerId, KitId, MachineId, ModelId, PartId, SiteId, TypeId }
 import ./inventory { Inventory, Module }
@@ -39,6 +40,7 @@ pub data Register is Json {
   inventory: Inventory,
   // Each station that somebody has seen with no module, even if it has been given one since.
   seen_empty: Set<(MachineId, Station)> = Set(),
+  decisions: Map<(MachineId, BulletinId), Decision> = Map(),
   history: List<Entry> = [],
   next_id: Int = 1,
 }
@@ -94,6 +96,10 @@ pub fn Register.unrecorded_stations(self, machine: MachineId, fitted: [Module]) 
   Station.all.filter(
     station => fitted.all(it => it.station != station) and not @seen_empty.has((machine, station))
   )
+}
+
+pub fn Register.customer_of(self, machine: MachineId) -> CustomerId? {
+  @sites.get((try @machines.get(machine)).site)?.customer
 }
 
 pub fn Register.bulletins_by_urgency(self) -> List<Bulletin> {
