@@ -24,6 +24,8 @@ main { overflow-wrap: anywhere }
 .list small { white-space: normal }
 .stats { margin-block: 1.5rem }
 .bulletin-line { display: flex; flex-wrap: wrap; align-items: baseline; gap: 0.1rem 0.6rem }
+.decision { margin: 0; font-size: 0.85rem; font-weight: 600; white-space: normal }
+.decision span { margin-inline-end: 0.6rem }
 
 .facts { display: flex; flex-wrap: wrap; gap: 0.8rem 2.5rem }
 .facts > div { display: block; margin: 0; padding: 0; border: none }

@@ -134,4 +134,4 @@ fn announce(news: Str) {
   }
 }
 
-fn report(refusal: Refusal) { toasts.show(refusal.message(), kind: :error) }
+pub fn report(refusal: Refusal) { toasts.show(refusal.message(), kind: :error) }

@@ -6,10 +6,12 @@ import ../rules/bulletin { Bulletin }
 import ../rules/catalog { Kit, Model, ModuleType, Part, Station }
 import ../rules/ids { BulletinId, MachineId, ModuleId, SiteId, TypeId }
 import ../rules/inventory { Module }
+import ../rules/jobs { Job }
 import ../rules/register { Customer, Machine, Site }
 import ./bulletin_form { BulletinForm }
 import ./catalog_forms { KitForm, ModelForm, PartForm, TypeForm }
 import ./customers { CustomerForm, SiteForm }
+import ./deciding { DecisionForm }
 import ./finding { FindingForm }
 import ./machines { MachineForm, SerialForm }
 import ./module_forms { ScrapForm, SpareForm, StrikeOutForm }
@@ -22,6 +24,7 @@ pub type Form =
   | finding(MachineId, Station)
   | modification(ModuleId, BulletinId)
   | strike_out(ModuleId, BulletinId)
+  | decision(Job)
   | spare
   | scrap(Module)
   | serial(MachineId)
@@ -85,6 +88,7 @@ pub view OpenForm() {
     :finding(machine, station) => <FindingForm machine={machine} station={station}/>
     :modification(module, bulletin) => <ModificationForm module={module} bulletin={bulletin}/>
     :strike_out(module, bulletin) => <StrikeOutForm module={module} bulletin={bulletin}/>
+    :decision(job) => <DecisionForm job={job}/>
     :spare => <SpareForm/>
     :scrap(module) => <ScrapForm module={module}/>
     :serial(id) => <SerialForm id={id}/>

@@ -1,6 +1,7 @@
 // Puts what the rules have worked out into an engineer's words.
 import locale
 import ../rules/bulletin { Bulletin }
+import ../rules/decision { Decision }
 import ../rules/ids { TypeId }
 import ../rules/inventory { Module }
 import ../rules/serial_text
@@ -58,6 +59,16 @@ pub fn where_to_look(bulletin: Bulletin, build: Build) -> Text? {
 fn how_done(bulletin: Bulletin, build: Build) -> Text {
   (module, made) = build.modification_for(bulletin) else return "The replacement is fitted."
   "{module.tag()} was modified on {locale.date(made.day)}."
+}
+
+pub fn describe(decision: Decision) -> Text {
+  what = match decision.stance {
+    :declined => "Declined"
+    :put_off(until) => "Put off until {locale.date(until)}"
+  }
+
+  reason = if decision.reason.is_empty() { "" } else { " Reason: {decision.reason}" }
+  "{what} by {decision.by} on {locale.date(decision.day)}.{reason}"
 }
 
 pub fn modifications_of(module: Module) -> Text {

@@ -62,7 +62,7 @@ view Fact(name: Str, text: Str) {
   if not text.is_empty() { <div><dt>{name}</dt><dd>{text}</dd></div> }
 }
 
-data CaseRow { id: Int, machine: Text, site: Text, serial: Int?, answer: Answer, why: Text }
+data CaseRow { id: Int, machine: Text, site: Text, serial: Int?, answer: Answer, why: Text, decision: Text }
 pub CaseRow is fields.Fields
 
 fn row_for(bulletin: Bulletin, case: Case) -> CaseRow {
@@ -73,6 +73,7 @@ fn row_for(bulletin: Bulletin, case: Case) -> CaseRow {
     serial: case.machine.serial,
     answer: answer_for(case.verdict),
     why: wording.explain(bulletin, case.build, case.verdict),
+    decision: store.register.decisions.get((case.machine.id, bulletin.id)).map(it => wording.describe(it)) else "",
   }
 }
 
@@ -83,6 +84,7 @@ view Machines(bulletin: Bulletin, cases: [Case]) {
     data_table.column("serial", "Serial"),
     data_table.column("answer", "Answer"),
     data_table.column("why", "Details", cell_class: "wrap"),
+    data_table.column("decision", "Decision", cell_class: "wrap"),
   ]
   live rows = cases.map(case => row_for(bulletin, case))
   live table = data_table.table(@rows, row => "{row.id}", @columns, default_sort: "answer")

@@ -2,6 +2,7 @@
 import fields
 import icons { Icon }
 import extra/data_table
+import ../forms/deciding { DecisionNote }
 import ../forms/finding { FindingButton }
 import ../forms/forms
 import ../forms/machines { SerialButton }
@@ -100,6 +101,7 @@ view FindingRow(survey: Survey, finding: Finding) {
     <div>
       <BulletinLine bulletin={finding.bulletin}/>
       <small>{wording.explain(finding.bulletin, survey.build, finding.verdict)}</small>
+      <DecisionNote machine={survey.machine} bulletin={finding.bulletin}/>
     </div>
     <AnswerBadge answer={answer_for(finding.verdict)}/>
     if finding.verdict.is_outstanding() and survey.build.has(finding.bulletin.target) {

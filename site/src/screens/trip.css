@@ -20,6 +20,7 @@ li {
 
 li > div { display: grid; gap: 0.25rem }
 li :global(button) { flex: none }
+.actions { flex: none }
 .to-check .row { --gap: 0.4rem }
 .need-due { --edge: var(--due) }
 .need-if_confirmed { --edge: var(--doubt) }
@@ -27,6 +28,8 @@ li :global(button) { flex: none }
 
 @media screen and (max-width: 44rem) {
   .stop { grid-template-columns: 1fr }
+  .job { flex-direction: column; align-items: stretch; gap: 0.5rem }
+  li > .actions { display: flex }
   .machine :global(svg) { display: none }
 }
 

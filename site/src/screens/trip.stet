@@ -1,5 +1,6 @@
 // One site: the work that's outstanding there, machine by machine, and then what to pack.
 import icons { Icon }
+import ../forms/deciding { DecideButton, DecisionNote }
 import ../forms/finding { FindingButton }
 import ../forms/forms
 import ../forms/machines { SerialButton }
@@ -140,11 +141,17 @@ view JobRow(survey: Survey, card: JobCard, cards: [JobCard]) {
         if wording.where_to_look(bulletin, survey.build) is some(advice) {
           <small class="look">{advice}</small>
         }
+        <DecisionNote machine={survey.machine} bulletin={bulletin}/>
       }
       <small class="muted">{notes_on(card, cards, survey.build)}</small>
     </div>
-    if card.need != :follow_up and survey.build.has(card.target) {
-      <RecordButton machine={survey.machine} bulletin={lead}/>
+    if card.need != :follow_up {
+      <div class="actions">
+        if survey.build.has(card.target) {
+          <RecordButton machine={survey.machine} bulletin={lead}/>
+        }
+        <DecideButton machine={survey.machine} bulletin={lead}/>
+      </div>
     }
   </li>
 }

@@ -85,7 +85,8 @@ test "the trip and the machine name the stations to look at, and no job can be r
   ])
   expect tab.texts(css(".to-check button"))
     == ["Film unwind", "Sealing", "Cutting", "Drive", "Control", "Guard"]
-  expect tab.is_visible("Takes K-7100.") and tab.count(css(".job button")) == 0
+  expect tab.is_visible("Takes K-7100.")
+  expect tab.texts(css(".job button")) == List<Text>.filled(4, "Put off or decline")
 
   tab.click("Mint wrapper")
   expect tab.texts(css(".findings .code"))
@@ -120,7 +121,8 @@ test "jaws that are found on the trip make their swap due, as the preview said, 
   expect tab.texts(css(".need-due h4, .need-due .code"))
     == ["Swap SJ-40 for SJ-45 Due", "SB-2304", "SB-2411"]
   expect tab.texts(css(".need-due .look")) == look_at(["Drive"])
-  expect tab.count(css(".job button")) == 1 and tab.is_visible("Record SB-2304 on Mint wrapper")
+  expect tab.texts(css(".job button")) == ["Record"] + List<Text>.filled(3, "Put off or decline")
+  expect tab.is_visible("Record SB-2304 on Mint wrapper")
   expect tab.texts(css("#kits tbody tr"))[1..4] == [
     "K-4501 Long-dwell jaw conversion 1 0 0 1",
     "K-4510 Servo synchronization 0 1 0 1",

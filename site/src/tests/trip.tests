@@ -77,7 +77,8 @@ test "a job that isn't due says what it waits for, and a follow-up can't be reco
     == ["Takes K-4501. It's needed only if the serial number is in range."]
   expect tab.texts(css(".job.need-follow_up small"))[0]
     == "Takes K-4520. It applies only after the swaps above."
-  expect tab.count(css(".job button")) == 5 and tab.count(css(".need-follow_up button")) == 0
+  expect tab.texts(css(".job .actions")) == List<Text>.filled(5, "Record Put off or decline")
+  expect tab.count(css(".need-follow_up button")) == 0
 }
 
 test "a site whose machines are clear has nothing to pack" {

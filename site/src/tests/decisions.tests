@@ -1,0 +1,86 @@
+import test_tabs { css, open_tab }
+import ./deciding { begin_decision, decline, put_off }
+
+with test_tabs
+
+const splicer = "SB-2609 on Line 2 wrapper"
+const line_1_swap = "SB-2304 on Line 1 wrapper"
+const take_back_splicer = "Take back the decision on SB-2609 for Line 2 wrapper"
+
+test "a decision shows on its machine and its bulletin, and changes no answer" {
+  tab = open_tab("/sites/1")
+  decline(tab, splicer, reason: "The line is being sold")
+  note = "Declined by Works manager on Mar 1, 2027. Reason: The line is being sold"
+  tab.click("Sites")
+  expect tab.texts(css(".stats dd")) == ["11", "6", "3", "2", "4"]
+  tab.visit("/bulletins/6")
+  expect tab.texts(css("tbody tr")).filter(row => row.contains("Declined"))
+    == ["Line 2 wrapper Kempten Unknown Open Modify FU-2. {note}"]
+
+  tab.visit("/machines/2")
+  expect tab.texts(css("h1")) == ["Line 2 wrapper 1 open Check on site"]
+  expect tab.texts(css(".decision span")) == [note]
+  tab.click(take_back_splicer)
+  expect tab.count(css(".decision")) == 0
+  expect tab.texts(css(".timeline li")) == [
+    "Mar 1, 2027 The decision on SB-2609 was taken back.",
+    "Mar 1, 2027 Works manager declined SB-2609. Reason: The line is being sold",
+  ]
+
+  tab.click("Undo")
+  expect tab.texts(css(".decision span")) == [note] and tab.count(css(".timeline li")) == 1
+}
+
+test "a decision is refused without who decided, or with its days out of order" {
+  set_time_limit(120s)
+  (field, text, problem) = each<(Str, Str, List<Text>)>(
+    ("Who decided", "", []),
+    ("Who decided", "  ", ["Say who decided."]),
+    ("Day decided", "2027-03-02", []),
+    ("Until", "2027-03-01", ["It has to be put off until later than the day decided."]),
+  )
+
+  tab = open_tab("/sites/1")
+  begin_decision(tab, splicer, until: "2027-04-01")
+  tab.type(field, text)
+  tab.click("Record decision")
+
+  // The browser stops the form itself where there's no message.
+  expect tab.is_visible("Record decision") and tab.texts(css("form .alert")) == problem
+  expect tab.stored(:unsent, "register") is none
+}
+
+test "a swap that's for safety can't be declined, and can be put off for 90 days" {
+  tab = open_tab("/sites/1")
+  decline(tab, line_1_swap)
+  expect tab.texts(css("form .alert")) == ["SB-2304 is for safety, so it can't be declined."]
+  tab.click("Cancel")
+  put_off(tab, line_1_swap, "2027-05-31")
+  expect tab.has_text(css("form .alert"), "can be put off for at most 90 days")
+  tab.type("Until", "2027-05-30")
+  tab.click("Record decision")
+
+  tab.visit("/machines/1")
+  note = "Put off until May 30, 2027 by Works manager on Mar 1, 2027."
+  expect tab.texts(css(".decision span")) == [note, note]
+  tab.click("Take back the decision on SB-2411 for Line 1 wrapper")
+  expect tab.count(css(".decision")) == 0
+}
+
+test "a decision is refused if another tab has done the job since its form opened" {
+  (tab, other) = (open_tab("/sites/1"), open_tab("/sites/1"))
+  begin_decision(tab, splicer)
+  other.click("Record {splicer}")
+  other.click("Record modification")
+  tab.click("Record decision")
+  expect tab.has_text(css("form .alert"), "since this form was opened")
+}
+
+test "two tabs each keep the other's decision" {
+  (tab, other) = (open_tab("/sites/1"), open_tab("/sites/1"))
+  begin_decision(tab, splicer)
+  put_off(other, "SB-2304 on Line 2 wrapper", "2027-04-01")
+  tab.click("Record decision")
+  other.visit("/machines/2")
+  expect other.count(css(".decision")) == 2
+}
