@@ -67,6 +67,16 @@ pub fn today() -> time.Date {
   locale.local_date(Clock.now()) else panic("the device has no date")
 }
 
+// Today, for a screen to show. A page may be left open overnight.
+pub var date = today()
+
+task follow_the_date {
+  loop {
+    await sleep(1m)
+    @date = today()
+  }
+}
+
 // A tab that's frozen doesn't hear of another's saves.
 pub fn catch_up() { @saved.read_again() }
 

@@ -91,14 +91,19 @@ pub fn calls_for(machine: MachineId, build: Build, bulletins: [Bulletin]) -> Lis
     call.machine == machine and is_allowed(call.bulletin, call.need, build, bulletins)
   }
 
-  open = bulletins.filter(bulletin => judge(bulletin, build) == :open)
-  unsure = bulletins.filter(bulletin => judge(bulletin, build) == :check_on_site)
   opened = forecast(build, bulletins)
   later = bulletins.filter(it => opened.has(it) and not judge(it, build).is_outstanding())
 
+  outstanding_calls(machine, build, bulletins)
+    + later.map(bulletin => Call { machine, bulletin, need: :follow_up })
+}
+
+pub fn outstanding_calls(machine: MachineId, build: Build, bulletins: [Bulletin]) -> List<Call> {
+  open = bulletins.filter(bulletin => judge(bulletin, build) == :open)
+  unsure = bulletins.filter(bulletin => judge(bulletin, build) == :check_on_site)
+
   open.map(bulletin => Call { machine, bulletin, need: :due })
     + unsure.map(bulletin => Call { machine, bulletin, need: :if_confirmed })
-    + later.map(bulletin => Call { machine, bulletin, need: :follow_up })
 }
 
 // Whatever the nameplate turns out to say, the work that it leads to was on the trip.

@@ -1,16 +1,20 @@
 // The outstanding work at one site, and what to pack for it.
+import time
 import ./ids { KitId, SiteId }
 import ./jobs { Call, JobCard, Need, are_cards_for, calls_for, is_allowed, is_needed, job_cards }
+import ./leaving_out { is_left_out, kept_in, left_out_at, riders, set_apart }
 import ./packing { Pick, Tally, count_kit, count_part, kits_needed, parts_needed, picks_for }
 import ./register { Register }
 import ./verdict { judge }
 
 // A kit or a part, and how many to take.
 pub data Line { number: Text, name: Text, tally: Tally }
-pub data Trip { jobs: List<JobCard>, kits: List<Line>, parts: List<Line> }
+
+// The jobs that are `left_out` take no kits or parts.
+pub data Trip { jobs: List<JobCard>, left_out: List<JobCard>, kits: List<Line>, parts: List<Line> }
 
 // Whether one of the site's machines needs this work, and needs it just this surely.
-spec fn is_wanted_at(call: Call, register: Register, site: SiteId) -> Bool {
+spec fn is_wanted_at(call: Call, register: Register, site: SiteId, day: time.Date) -> Bool {
   any machine in register.machines.values() {
     machine.site == site
       and machine.id == call.machine
@@ -18,12 +22,12 @@ spec fn is_wanted_at(call: Call, register: Register, site: SiteId) -> Bool {
         call.bulletin,
         call.need,
         register.build_of(machine),
-        register.bulletins_by_urgency(),
+        kept_in(register.bulletins_by_urgency(), register, machine.id, day),
       )
   }
 }
 
-spec fn is_allowed_at(call: Call, register: Register, site: SiteId) -> Bool {
+spec fn is_allowed_at(call: Call, register: Register, site: SiteId, day: time.Date) -> Bool {
   any machine in register.machines.values() {
     machine.site == site
       and machine.id == call.machine
@@ -31,48 +35,72 @@ spec fn is_allowed_at(call: Call, register: Register, site: SiteId) -> Bool {
         call.bulletin,
         call.need,
         register.build_of(machine),
-        register.bulletins_by_urgency(),
+        kept_in(register.bulletins_by_urgency(), register, machine.id, day),
       )
   }
 }
 
-pub fn calls_at(register: Register, site: SiteId) -> List<Call> {
-  // No outstanding bulletin on any of the site's machines is left off the trip.
+// The work that a trip would have if each machine's left-out bulletins didn't exist.
+pub fn calls_at(register: Register, site: SiteId, day: time.Date) -> List<Call> {
+  // No outstanding bulletin on any of the site's machines is left off the trip undecided.
   claim every machine in register.machines.values() {
     every bulletin in register.bulletins.values() {
-      if machine.site == site and judge(bulletin, register.build_of(machine)).is_outstanding() {
+      if machine.site == site
+          and judge(bulletin, register.build_of(machine)).is_outstanding()
+          and not is_left_out(register, machine.id, bulletin, day) {
         any call in result { call.machine == machine.id and call.bulletin == bulletin }
       }
     }
   }
 
-  claim every call in result { is_allowed_at(call, register, site) }
+  claim every call in result { is_allowed_at(call, register, site, day) }
   claim every call: Call {
-    if is_wanted_at(call, register, site) { result.has(call) }
+    if is_wanted_at(call, register, site, day) { result.has(call) }
   }
 
   bulletins = register.bulletins_by_urgency()
   machines = register.machines.values().filter(machine => machine.site == site)
-  calls = machines.flat_map(machine => calls_for(machine.id, register.build_of(machine), bulletins))
+  calls = machines.flat_map(
+    machine => calls_for(
+      machine.id,
+      register.build_of(machine),
+      kept_in(bulletins, register, machine.id, day),
+    )
+  )
   prove every machine in machines {
-    calls_for(machine.id, register.build_of(machine), bulletins) returns _
+    calls_for(
+      machine.id,
+      register.build_of(machine),
+      kept_in(bulletins, register, machine.id, day),
+    ) returns _
   }
 
   prove every machine in machines {
-    every call in calls_for(machine.id, register.build_of(machine), bulletins) { calls.has(call) }
+    every call in calls_for(
+      machine.id,
+      register.build_of(machine),
+      kept_in(bulletins, register, machine.id, day),
+    ) {
+      calls.has(call)
+    }
   }
 
   prove every machine in machines {
     every call: Call {
       if call.machine == machine.id
-          and is_needed(call.bulletin, call.need, register.build_of(machine), bulletins) {
+          and is_needed(
+            call.bulletin,
+            call.need,
+            register.build_of(machine),
+            kept_in(bulletins, register, machine.id, day),
+          ) {
         calls.has(call)
       }
     }
   }
 
   prove every machine in machines {
-    every bulletin in bulletins {
+    every bulletin in kept_in(bulletins, register, machine.id, day) {
       if judge(bulletin, register.build_of(machine)).is_outstanding() {
         calls.has(Call { machine: machine.id, bulletin, need: :due })
           or calls.has(Call { machine: machine.id, bulletin, need: :if_confirmed })
@@ -81,6 +109,12 @@ pub fn calls_at(register: Register, site: SiteId) -> List<Call> {
   }
 
   calls
+}
+
+// That work, and the left-out bulletins that its swaps close too.
+spec fn all_calls(register: Register, site: SiteId, day: time.Date) -> [Call] {
+  planned = calls_at(register, site, day)
+  planned + riders(left_out_at(register, site, day), job_cards(planned))
 }
 
 spec fn takes(card: JobCard, kit: KitId) -> Bool {
@@ -95,9 +129,9 @@ spec fn lists_the_needed(listed: [Line], catalog: [Line]) -> Bool {
   )
 }
 
-pub fn plan_trip(register: Register, site: SiteId) -> Trip {
-  spec wanted = picks_for(calls_at(register, site))
-  claim are_cards_for(result.jobs, calls_at(register, site))
+pub fn plan_trip(register: Register, site: SiteId, day: time.Date) -> Trip {
+  spec wanted = picks_for(all_calls(register, site, day))
+  claim are_cards_for(result.jobs, all_calls(register, site, day))
 
   // A kit is counted once for each job on the trip that takes it, however many bulletins say so.
   claim every id, _ in register.kits {
@@ -108,7 +142,9 @@ pub fn plan_trip(register: Register, site: SiteId) -> Trip {
   claim lists_the_needed(result.kits, kit_lines(register, wanted))
   claim lists_the_needed(result.parts, part_lines(register, wanted))
 
-  calls = calls_at(register, site)
+  (planned, left_out) = (calls_at(register, site, day), left_out_at(register, site, day))
+  staying = job_cards(planned)
+  calls = planned + riders(left_out, staying)
   picks = picks_for(calls)
   (kits, parts) = (kit_lines(register, picks), part_lines(register, picks))
   cards = job_cards(calls)
@@ -118,7 +154,12 @@ pub fn plan_trip(register: Register, site: SiteId) -> Trip {
     each_card_has_one_pick(calls, picks, cards, id)
   }
 
-  Trip { jobs: cards, kits: needed(kits), parts: needed(parts) }
+  Trip {
+    jobs: cards,
+    left_out: job_cards(set_apart(left_out, staying)),
+    kits: needed(kits),
+    parts: needed(parts),
+  }
 }
 
 fn kit_lines(register: Register, picks: Map<Pick, Need>) -> List<Line> {

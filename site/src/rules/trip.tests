@@ -2,7 +2,8 @@
 import random { Rng }
 import ./bulletin { Bulletin, Serial, SerialRange }
 import ./catalog { ModuleType, Station }
-import ./fixtures { bulletin_for, day, kit_for, part_for }
+import ./decision { Decision, Stance }
+import ./fixtures { bulletin_for, day, days_on, decided, kit_for, part_for }
 import ./ids { MachineId, ModelId, ModuleId, TypeId }
 import ./inventory { Modification, Module }
 import ./jobs { Need }
@@ -169,8 +170,13 @@ fn possible_modules(register: Register, machine: MachineId) -> List<List<Module>
 }
 
 // `listed` may have follow-ups too many, but only if a swap names an unrecorded station's type.
-fn wanted_on(register: Register, machine: Machine, listed: [Bulletin]) -> List<Wanted> {
-  (bulletins, model) = (register.bulletins.values(), machine.model)
+fn wanted_on(
+  register: Register,
+  machine: Machine,
+  bulletins: [Bulletin],
+  listed: [Bulletin],
+) -> List<Wanted> {
+  model = machine.model
   fillings = possible_modules(register, machine.id)
   serials = List.filled_by(top_serial + 1, it => it).filter(it => it == (machine.serial else it))
   cases = serials.flat_map(serial => fillings.map(modules => (serial, copy modules)))
@@ -218,21 +224,58 @@ fn one_by_one(line: Line) -> List<Text> {
     + List.filled(line.tally.if_confirmed, "{line.number} {line.name} if_confirmed")
 }
 
+fn is_off(register: Register, machine: MachineId, it: Bulletin) -> Bool {
+  match register.decisions.get((machine, it.id))?.stance {
+    some(:declined) => true
+    some(:put_off(until)) => until > day
+    none => false
+  }
+}
+
+// The work that's planned for one machine, and the work that's listed apart.
+fn split_work(
+  register: Register,
+  machine: Machine,
+  listed: [Bulletin],
+) -> (List<Wanted>, List<Wanted>) {
+  off = register.bulletins.values().filter(it => is_off(register, machine.id, it))
+  others = register.bulletins.values().filter(it => not off.has(it))
+  planned = wanted_on(register, machine, others, listed)
+  var wanted = copy planned, apart = List<Wanted>()
+  for it in wanted_on(register, machine, off, []) {
+    if planned.filter(other => other.job == it.job).map(other => Int(other.need)).min()
+        is some(surest) {
+      wanted.push(Wanted { ..it, need: Need.all[max(surest, Int(it.need))] })
+    } else {
+      apart.push(it)
+    }
+  }
+
+  (wanted, apart)
+}
+
+fn compare_cards(cards: [JobCard], wanted: [Wanted]) {
+  expect cards.size == Set.of(wanted.map(it => it.job)).size
+  for card in cards {
+    sharing = wanted.filter(it => it.job == job_name(card.job.machine, card.bulletins[0]))
+    expect card.bulletins.sorted_by(it => Int(it.id))
+      == sharing.map(it => it.bulletin).sorted_by(it => Int(it.id))
+    expect sharing.min_by(it => Int(it.need))?.need == card.need
+  }
+}
+
 fn compare_trips(register: Register) {
   for site in [SiteId(0), SiteId(1)] {
     machines = register.machines.values().filter(it => it.site == site)
-    trip = plan_trip(register, site)
-    wanted = machines.flat_map(machine => {
+    trip = plan_trip(register, site, day)
+    work = machines.map(machine => {
       cards = trip.jobs.filter(card => card.job.machine == machine.id)
-      wanted_on(register, machine, cards.flat_map(card => card.bulletins))
+      split_work(register, machine, cards.flat_map(card => card.bulletins))
     })
 
-    expect trip.jobs.size == Set.of(wanted.map(it => it.job)).size
-    for card in trip.jobs {
-      sharing = wanted.filter(it => it.job == job_name(card.job.machine, card.bulletins[0]))
-      expect card.bulletins.sorted_by(it => Int(it.id)) == sharing.map(it => it.bulletin)
-      expect sharing.min_by(it => Int(it.need))?.need == card.need
-    }
+    wanted = work.flat_map(it => it.0)
+    compare_cards(trip.jobs, wanted)
+    compare_cards(trip.left_out, work.flat_map(it => it.1))
 
     lines = trip.kits + trip.parts
     expect lines.flat_map(one_by_one) == lay_out(register, wanted)
@@ -249,6 +292,29 @@ test "a trip has the work for whatever its unrecorded stations could hold" (seed
   var rng = random.new(seed), register = draw_register(seed)
   for id in register.inventory.modules.keys() {
     if rng.chance(0.3) { register.inventory.scrap(id) }
+  }
+
+  compare_trips(register)
+}
+
+test "a trip leaves out what's declined or put off, but for the kits of a swap that stays" (
+  seed: Int,
+) {
+  set_time_limit(120s)
+  var rng = random.new(seed), register = draw_register(seed)
+  for id in register.inventory.modules.keys() {
+    if rng.chance(0.1) { register.inventory.scrap(id) }
+  }
+
+  for machine in register.machines.values() {
+    for it in wanted_on(register, machine, register.bulletins.values(), []) {
+      if it.need == :follow_up or rng.chance(0.5) { continue }
+      stance: Stance = if rng.chance(0.4) { :declined } else { :put_off(days_on(rng.below(3) - 1)) }
+      register.decisions[(machine.id, it.bulletin.id)] = Decision {
+        ..decided(stance),
+        day: days_on(-9),
+      }
+    }
   }
 
   compare_trips(register)

@@ -25,10 +25,12 @@ li :global(button) { flex: none }
 .need-due { --edge: var(--due) }
 .need-if_confirmed { --edge: var(--doubt) }
 .need-follow_up { --edge: var(--steel); border-style: dashed dashed dashed solid }
+.left-out { --edge: var(--frame-edge); background: var(--muted) }
+.job + .left-out { margin-block-start: 0.6rem }
 
 @media screen and (max-width: 44rem) {
   .stop { grid-template-columns: 1fr }
-  .job { flex-direction: column; align-items: stretch; gap: 0.5rem }
+  .job, .left-out { flex-direction: column; align-items: stretch; gap: 0.5rem }
   li > .actions { display: flex }
   .machine :global(svg) { display: none }
 }

@@ -8,6 +8,7 @@ import ../forms/work { RecordButton }
 import ../parts/drawing { Thumbnail }
 import ../parts/labels { BulletinLine, NotFound, SurveyBadges, model_and_serial }
 import ../parts/wording
+import ../rules/bulletin { Bulletin }
 import ../rules/ids { KitId, SiteId }
 import ../rules/jobs { JobCard, Need }
 import ../rules/register { Site }
@@ -27,7 +28,7 @@ view TripScreen(id: Int) at "/sites/{id}" in Shell {
 }
 
 view Plan(site: Site) {
-  live plan = plan_trip(store.register, site.id)
+  live plan = plan_trip(store.register, site.id, store.date)
   live surveys =
     store.surveys.filter(it => it.machine.site == site.id).sorted_by(it => Int(it.standing))
 
@@ -36,6 +37,7 @@ view Plan(site: Site) {
   <dl class="stats">
     <div><dt>"Jobs due"</dt><dd>"{@plan.jobs.count(job => job.need == :due)}"</dd></div>
     <div><dt>"Jobs that may follow"</dt><dd>"{@plan.jobs.count(job => job.need != :due)}"</dd></div>
+    <div><dt>"Left out"</dt><dd>"{@plan.left_out.size}"</dd></div>
     <div>
       <dt>"Nameplates to read"</dt><dd>"{@surveys.count(it => it.machine.serial is none)}"</dd>
     </div>
@@ -48,6 +50,7 @@ view Plan(site: Site) {
       <Stop
         survey={survey}
         cards={@plan.jobs.filter(card => card.job.machine == survey.machine.id)}
+        left_out={@plan.left_out.filter(card => card.job.machine == survey.machine.id)}
       />
     }
   </section>
@@ -74,7 +77,7 @@ view Heading(site: Site) {
   </header>
 }
 
-view Stop(survey: Survey, cards: [JobCard]) {
+view Stop(survey: Survey, cards: [JobCard], left_out: [JobCard]) {
   <article class="stop">
     <div class="machine">
       <h3><a href="/machines/{Int(survey.machine.id)}">{survey.machine.name}</a></h3>
@@ -100,6 +103,7 @@ view Stop(survey: Survey, cards: [JobCard]) {
       for card in cards {
         <JobRow survey={survey} card={card} cards={cards}/>
       }
+      for card in left_out { <LeftOutRow survey={survey} card={card}/> }
     </ul>
   </article>
 }
@@ -136,24 +140,41 @@ view JobRow(survey: Survey, card: JobCard, cards: [JobCard]) {
         "{wording.remedy_of(lead)} "
         <span class="badge {need_tone(card.need)}">{card.need.label}</span>
       </h4>
-      for bulletin in card.bulletins {
-        <BulletinLine bulletin={bulletin}/>
-        if wording.where_to_look(bulletin, survey.build) is some(advice) {
-          <small class="look">{advice}</small>
-        }
-        <DecisionNote machine={survey.machine} bulletin={bulletin}/>
-      }
+      <Reasons survey={survey} card={card}/>
       <small class="muted">{notes_on(card, cards, survey.build)}</small>
     </div>
-    if card.need != :follow_up {
-      <div class="actions">
-        if survey.build.has(card.target) {
-          <RecordButton machine={survey.machine} bulletin={lead}/>
-        }
-        <DecideButton machine={survey.machine} bulletin={lead}/>
-      </div>
-    }
+    if card.need != :follow_up { <Actions survey={survey} lead={lead}/> }
   </li>
+}
+
+view LeftOutRow(survey: Survey, card: JobCard) {
+  lead = card.bulletins.first() else return
+
+  <li class="left-out">
+    <div>
+      <h4>"{wording.remedy_of(lead)} " <span class="badge">"Left out"</span></h4>
+      <Reasons survey={survey} card={card}/>
+    </div>
+    <Actions survey={survey} lead={lead}/>
+  </li>
+}
+
+// The bulletins that call for a job.
+view Reasons(survey: Survey, card: JobCard) {
+  for bulletin in card.bulletins {
+    <BulletinLine bulletin={bulletin}/>
+    if wording.where_to_look(bulletin, survey.build) is some(advice) {
+      <small class="look">{advice}</small>
+    }
+    <DecisionNote machine={survey.machine} bulletin={bulletin}/>
+  }
+}
+
+view Actions(survey: Survey, lead: Bulletin) {
+  <div class="actions">
+    if survey.build.has(lead.target) { <RecordButton machine={survey.machine} bulletin={lead}/> }
+    <DecideButton machine={survey.machine} bulletin={lead}/>
+  </div>
 }
 
 fn notes_on(card: JobCard, cards: [JobCard], build: Build) -> Text {

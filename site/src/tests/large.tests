@@ -48,10 +48,10 @@ test "a register of 500 machines and 66 bulletins can be opened and worked on" {
   tab.reload()
 
   // Each machine has one shared swap with two kits, 11 hood locks and 11 cut-outs to follow.
-  expect tab.texts(css(".stats dd")) == ["120", "110", "0", "240"]
+  expect tab.texts(css(".stats dd")) == ["120", "110", "0", "0", "240"]
   tab.click("Record SB-2507 on Line 1200")
   tab.click("Record modification")
-  expect tab.texts(css(".stats dd")) == ["119", "110", "0", "239"]
+  expect tab.texts(css(".stats dd")) == ["119", "110", "0", "0", "239"]
   tab.click("Sites")
   expect tab.texts(css(".stats dd")) == ["511", "507", "503", "2", "3"]
 }
@@ -74,7 +74,7 @@ test "a trip can be planned for ten unknown serial numbers and 60 different rang
   tab.reload()
 
   // The jobs are those of the test above, but none of them is sure.
-  expect tab.texts(css(".stats dd")) == ["0", "230", "10", "240"]
+  expect tab.texts(css(".stats dd")) == ["0", "230", "0", "10", "240"]
 }
 
 test "that trip can be planned with no station recorded on any machine" {
@@ -87,5 +87,5 @@ test "that trip can be planned with no station recorded on any machine" {
   tab.reload()
 
   // Each machine may also have a splicer, which 11 bulletins would modify.
-  expect tab.texts(css(".stats dd")) == ["0", "340", "10", "350"]
+  expect tab.texts(css(".stats dd")) == ["0", "340", "0", "10", "350"]
 }

@@ -33,8 +33,8 @@ test "entering only part of a machine hides none of the work that the whole of i
   known_empty = empty.filter(_ => rng.chance(0.6))
   whole = apply(sample, :add_machine(machine, fitted, empty), day).register
   partial = apply(sample, :add_machine(machine, known, known_empty), day).register
-  planned = calls_at(partial, machine.site).filter(it => it.machine == machine.id)
-  for call in calls_at(whole, machine.site).filter(it => it.machine == machine.id) {
+  planned = calls_at(partial, machine.site, day).filter(it => it.machine == machine.id)
+  for call in calls_at(whole, machine.site, day).filter(it => it.machine == machine.id) {
     expect survey_of(partial, machine).standing != :clear
     expect planned.any(it => it.bulletin == call.bulletin)
   }

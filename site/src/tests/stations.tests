@@ -22,7 +22,7 @@ test "a machine isn't clear while nobody has seen its jaws or its hood" {
   tab = add_mint_wrapper()
   expect tab.texts(css(".stop .machine", showing: "Mint wrapper"))
     == ["Mint wrapper FW 320 · no. 1250 Check on site"]
-  expect tab.texts(css(".stats dd")) == ["0", "4", "0", "5"]
+  expect tab.texts(css(".stats dd")) == ["0", "4", "0", "0", "5"]
   expect tab.texts(css("#kits tbody tr")) == [
     "K-2200 Dancer arm reinforcement 0 1 0 1",
     "K-4501 Long-dwell jaw conversion 0 1 0 1",
@@ -100,7 +100,7 @@ test "the trip and the machine name the stations to look at, and no job can be r
 
 test "a bulletin can hang on the nameplate and on a station at once" {
   tab = add_wrapper("", [])
-  expect tab.texts(css(".stats dd")) == ["0", "4", "1", "5"]
+  expect tab.texts(css(".stats dd")) == ["0", "4", "0", "1", "5"]
   expect tab.is_visible("Takes K-7100. It's needed only if the serial number is in range.")
   expect tab.is_visible("Takes K-2200.")
   tab.click("Mint wrapper")

@@ -5,7 +5,7 @@ with test_tabs
 test "a trip lists each machine's jobs, with one swap for two bulletins" {
   tab = open_tab("/")
   tab.click("Plan a trip to Kempten")
-  expect tab.texts(css(".stats dd")) == ["4", "3", "1", "8"]
+  expect tab.texts(css(".stats dd")) == ["4", "3", "0", "1", "8"]
   expect tab.texts(css(".stop h3, .job h4")) == [
     "Line 1 wrapper", "Swap SJ-40 for SJ-45 Due", "Modify GD-1 Due", "Modify SJ-45 Follow-up",
     "Powder bagger", "Swap SJ-40 for SJ-45 Due",
@@ -83,7 +83,7 @@ test "a job that isn't due says what it waits for, and a follow-up can't be reco
 
 test "a site whose machines are clear has nothing to pack" {
   tab = open_tab("/sites/4")
-  expect tab.texts(css(".stats dd")) == ["0", "0", "0", "0"]
+  expect tab.texts(css(".stats dd")) == ["0", "0", "0", "0", "0"]
   expect tab.is_visible("There's nothing to pack.")
 }
 
