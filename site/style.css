@@ -27,6 +27,8 @@ main { overflow-wrap: anywhere }
 .decision { margin: 0; font-size: 0.85rem; font-weight: 600; white-space: normal }
 .decision span { margin-inline-end: 0.6rem }
 
+.dates { align-items: end }
+
 .facts { display: flex; flex-wrap: wrap; gap: 0.8rem 2.5rem }
 .facts > div { display: block; margin: 0; padding: 0; border: none }
 .facts dt { font-size: 0.8rem; color: var(--muted-foreground) }
@@ -57,5 +59,5 @@ dialog.editor { width: min(36rem, 100vw - 1.5rem); max-width: none; max-height: 
 }
 
 @media print {
-  main button:not(th *), .shell > header { display: none }
+  main button:not(th *), .shell > header, .screen-only { display: none }
 }

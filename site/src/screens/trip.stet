@@ -1,5 +1,7 @@
 // One site: the work that's outstanding there, machine by machine, and then what to pack.
 import icons { Icon }
+import locale
+import time
 import ../forms/deciding { DecideButton, DecisionNote }
 import ../forms/finding { FindingButton }
 import ../forms/forms
@@ -19,21 +21,24 @@ import ../shell { Shell }
 import ../store
 import ./packing_list { PackingList }
 
-view TripScreen(id: Int) at "/sites/{id}" in Shell {
+// A date that was picked is in the address, so that it outlasts a reload or a look at a machine.
+view TripScreen(id: Int, edit day: time.Date? = none) at "/sites/{id}" in Shell {
   if store.register.sites.get(SiteId(id)) is some(site) {
-    <Plan site={site}/>
+    <Plan site={site} picked={edit @day}/>
   } else {
     <NotFound what="site"/>
   }
 }
 
-view Plan(site: Site) {
-  live plan = plan_trip(store.register, site.id, store.date)
+view Plan(site: Site, edit picked: time.Date?) {
+  live day = if @picked is some(later) and later > store.date { later } else { store.date }
+  live plan = plan_trip(store.register, site.id, @day)
   live surveys =
     store.surveys.filter(it => it.machine.site == site.id).sorted_by(it => Int(it.standing))
 
   <title>"Trip to {store.site_names[site.id]} · Retrofit Register"</title>
-  <Heading site={site}/>
+  <Heading site={site} day={@day}/>
+  <DateField key={store.date} day={@day} on.pick={@picked = value}/>
   <dl class="stats">
     <div><dt>"Jobs due"</dt><dd>"{@plan.jobs.count(job => job.need == :due)}"</dd></div>
     <div><dt>"Jobs that may follow"</dt><dd>"{@plan.jobs.count(job => job.need != :due)}"</dd></div>
@@ -57,13 +62,14 @@ view Plan(site: Site) {
   <PackingList site={site} plan={@plan}/>
 }
 
-view Heading(site: Site) {
+view Heading(site: Site, day: time.Date) {
   live facts = [store.register.customers[site.customer].name, site.address, site.notes]
 
   <header>
     <hgroup>
       <h1>"Trip to {site.name}"</h1>
       <p>{@facts.filter(fact => not fact.is_empty()).join(" · ")}</p>
+      <p class="day">{locale.date(day, style: :full)}</p>
     </hgroup>
     <div class="row">
       <button class="ghost" on.click={forms.show(:site(site))}>
@@ -75,6 +81,18 @@ view Heading(site: Site) {
       <button class="primary" on.click={Window.print()}><Icon name={icons.printer}/>"Print"</button>
     </div>
   </header>
+}
+
+view DateField(day: time.Date, on.pick: time.Date?) {
+  var entered: time.Date? = day
+
+  <div class="row dates screen-only">
+    <label>
+      "Date of the trip"
+      <input type="date" min="{store.date}" value={edit @entered} on.input={on.pick(@entered)}/>
+    </label>
+    if @entered != day { <p class="warning" role="status">"This trip is for today, unless you pick a later day."</p> }
+  </div>
 }
 
 view Stop(survey: Survey, cards: [JobCard], left_out: [JobCard]) {

@@ -1,5 +1,5 @@
 // What a trip packs once the customer has decided against some of its work.
-import test_tabs { BrowserTab, css, open_tab, role }
+import test_tabs { BrowserTab, css, open_tab, role, wait }
 import ./deciding { decline, put_off }
 
 with test_tabs
@@ -63,6 +63,42 @@ test "a decision outlasts a reload and a backup, until it's taken back" {
   expect figures(tab) == "3 3 1 1 7"
   tab.click("Take back the decision on SB-2609 for Line 2 wrapper")
   expect figures(tab) == "4 3 0 1 8"
+}
+
+test "a job that's put off is left out of a trip before its day, and is back on that day" {
+  set_time_limit(120s)
+  tab = open_tab("/sites/1")
+  expect tab.value("Date of the trip") == "2027-03-01"
+  put_off(tab, "SB-2304 on Line 1 wrapper", "2027-05-30")
+  without: List<Text> = ["K-2200 1 0 0", "K-4501 1 1 0", "K-4520 0 0 1", "K-7100 1 0 0"]
+  expect figures(tab) == "3 2 1 1 5" and kits(tab) == without
+  tab.type("Date of the trip", "2027-05-29")
+  expect figures(tab) == "3 2 1 1 5" and kits(tab) == without
+  tab.type("Date of the trip", "2027-05-30")
+  expect figures(tab) == "4 3 0 1 8"
+
+  tab.click("Line 1 wrapper")
+  tab.back()
+  tab.reload()
+  expect figures(tab) == "4 3 0 1 8" and tab.value("Date of the trip") == "2027-05-30"
+  expect tab.texts(css(".day")) == ["Sunday, May 30, 2027"]
+}
+
+test "a trip is never for a day that has passed" {
+  tab = open_tab("/sites/1?day=2027-02-01")
+  expect tab.texts(css(".day")) == ["Monday, March 1, 2027"]
+  tab.type("Date of the trip", each("2027-02-28", ""))
+  expect tab.texts(css(".day")) == ["Monday, March 1, 2027"]
+  expect tab.is_visible("This trip is for today, unless you pick a later day.")
+}
+
+test "a trip that's left open overnight takes in the work that was put off until the morning" {
+  set_time_limit(120s)
+  tab = open_tab("/sites/1")
+  put_off(tab, splicer, "2027-03-02")
+  expect figures(tab) == "3 3 1 1 7"
+  wait(16h)
+  expect figures(tab) == "4 3 0 1 8" and tab.texts(css(".day")) == ["Tuesday, March 2, 2027"]
 }
 
 test "a job that's left out can still be recorded, or decided again" {
