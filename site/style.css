@@ -58,6 +58,13 @@ dialog.editor { width: min(36rem, 100vw - 1.5rem); max-width: none; max-height: 
   .stats dt { font-size: 0.75rem }
 }
 
+@media screen {
+  .print-only { display: none }
+}
+
 @media print {
   main button:not(th *), .shell > header, .screen-only { display: none }
+
+  /* On paper, the icon for sorting would follow a heading, and push it away from its figures. */
+  th .table-icon { display: none }
 }

@@ -21,6 +21,8 @@ li {
 
 li > div { display: grid; gap: 0.25rem }
 li :global(button) { flex: none }
+.instructions, .ranges { margin: 0; font-size: 0.85rem; white-space: pre-line }
+.ranges { font-weight: 600 }
 .actions { flex: none }
 .to-check .row { --gap: 0.4rem }
 .need-due { --edge: var(--due) }
@@ -38,4 +40,6 @@ li :global(button) { flex: none }
 
 @media print {
   .stop { grid-template-columns: 10rem 1fr }
+  li { break-inside: avoid }
+  li > .actions { display: none }
 }

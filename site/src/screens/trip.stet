@@ -181,6 +181,10 @@ view LeftOutRow(survey: Survey, card: JobCard) {
 view Reasons(survey: Survey, card: JobCard) {
   for bulletin in card.bulletins {
     <BulletinLine bulletin={bulletin}/>
+    if not bulletin.details.is_empty() { <p class="instructions print-only">{bulletin.details}</p> }
+    if survey.build.has_serial_to_check(bulletin) {
+      <p class="ranges print-only">"Only if the nameplate reads {wording.serials_of(bulletin)}."</p>
+    }
     if wording.where_to_look(bulletin, survey.build) is some(advice) {
       <small class="look">{advice}</small>
     }
