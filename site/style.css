@@ -44,6 +44,13 @@ main { overflow-wrap: anywhere }
 
 /* It hangs from the top, so that its fields stay put when a preview or a message appears. */
 dialog.editor { width: min(36rem, 100vw - 1.5rem); max-width: none; max-height: 90dvh; margin: 5dvh auto auto }
+
+/* The buttons, and the reason for a refusal, stay in view while a long form scrolls. */
+dialog.editor { scroll-padding-block-end: 6rem }
+dialog.editor:has(.pinned) { padding-block-end: 0 }
+.pinned { position: sticky; inset-block-end: 0; flex-wrap: wrap; margin-inline: -0.5rem; padding: 1rem 0.5rem 1.5rem; background: var(--popover) }
+.pinned .alert { flex-basis: 100%; margin: 0 0 0.5rem }
+
 .apart { margin-inline-end: auto }
 .fields { display: grid; grid-template-columns: repeat(auto-fit, minmax(11rem, 1fr)); gap: 1rem; align-items: start }
 

@@ -64,8 +64,8 @@ pub view Editor(
     >
       <h2>{title}</h2>
       children()
-      if not @problem.is_empty() { <p class="alert danger" role="alert">{@problem}</p> }
-      <footer>
+      <footer class="pinned">
+        if not @problem.is_empty() { <p class="alert danger" role="alert">{@problem}</p> }
         if deletes is some(record) {
           <button type="button" class="ghost danger apart" on.click={delete(record)}>
             "Delete"

@@ -1,4 +1,4 @@
-import test_tabs { css, open_tab, role }
+import test_tabs { BrowserTab, css, open_tab, role }
 
 with test_tabs
 
@@ -122,4 +122,19 @@ test "a range with no end is shaded past the last machine" {
   tab = open_tab("/bulletins/5")
   band = tab.bounding_box(css(".range"))
   expect band.x < tab.bounding_box(css(".pin", text: "3105")).x < band.x + band.width
+}
+
+test "Save is in view on a laptop's screen, and so is the reason if it's refused" {
+  tab = open_tab("/bulletins/1")
+  tab.resize(1280, 800)
+  tab.click("Edit bulletin")
+  expect is_in_view(tab, "Save")
+  tab.type(css("dialog input:focus"), "SB-2411")
+  tab.press("enter")
+  expect is_in_view(tab, "Save") and is_in_view(tab, css("form .alert.danger"))
+}
+
+fn is_in_view(tab: BrowserTab, target: Str) -> Bool {
+  (box, frame) = (tab.bounding_box(target), tab.bounding_box(css("dialog.editor")))
+  frame.y <= box.y and box.y + box.height <= min(frame.y + frame.height, 800.0)
 }
