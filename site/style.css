@@ -27,6 +27,7 @@ main { overflow-wrap: anywhere }
 .decision { margin: 0; font-size: 0.85rem; font-weight: 600; white-space: normal }
 .decision span { margin-inline-end: 0.6rem }
 
+hgroup .day { font-weight: 600; color: var(--foreground) }
 .dates { align-items: end }
 
 .facts { display: flex; flex-wrap: wrap; gap: 0.8rem 2.5rem }

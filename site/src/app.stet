@@ -8,6 +8,7 @@ import ./screens/catalog_screen
 import ./screens/machine
 import ./screens/module
 import ./screens/modules
+import ./screens/report
 import ./screens/sites
 import ./screens/trip
 import ./shell { Shell }

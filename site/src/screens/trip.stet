@@ -78,6 +78,9 @@ view Heading(site: Site, day: time.Date) {
       <button class="ghost" on.click={forms.show(:machine(none, site.id))}>
         <Icon name={icons.plus}/>"Add machine"
       </button>
+      <a class="button ghost screen-only" href="/sites/{Int(site.id)}/report">
+        <Icon name={icons.clipboard_pen}/>"Visit report"
+      </a>
       <button class="primary" on.click={Window.print()}><Icon name={icons.printer}/>"Print"</button>
     </div>
   </header>

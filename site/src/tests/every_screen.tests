@@ -4,7 +4,7 @@ with test_tabs
 
 const screens = [
   "/", "/sites/1", "/machines/2", "/modules", "/modules/111", "/bulletins", "/bulletins/4",
-  "/catalog",
+  "/catalog", "/sites/1/report",
 ]
 
 test "every screen fits a phone" {
