@@ -62,8 +62,8 @@ dialog.editor:has(.pinned) { padding-block-end: 0 }
 
 @media print, (max-width: 48rem) {
   .stats { display: flex; flex-wrap: wrap; gap: 0.75rem }
-  .stats > div { display: grid; flex: 1; align-content: space-between; min-width: 3.5rem }
-  .stats dt { font-size: 0.75rem }
+  .stats > div { display: grid; flex: 1 1 3.5rem; align-content: space-between; min-width: min-content }
+  .stats dt { font-size: 0.75rem; overflow-wrap: normal }
 }
 
 @media screen {

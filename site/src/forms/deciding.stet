@@ -1,7 +1,7 @@
 // Recording that the customer has declined a job or put it off, and taking that back.
 import time
 import unicode
-import ../parts/labels { BulletinLine }
+import ../parts/labels { UrgencyMark }
 import ../parts/wording
 import ../rules/bulletin { Bulletin }
 import ../rules/changes { Change }
@@ -50,7 +50,9 @@ pub view DecisionForm(job: Job) {
     if @bulletins.first() is some(lead) {
       <div>
         <strong>"{wording.remedy_of(lead)} on {store.register.machines[job.machine].name}"</strong>
-        for bulletin in @bulletins { <BulletinLine bulletin={bulletin}/> }
+        for bulletin in @bulletins {
+          <div>"{bulletin.number}: {bulletin.title} " <UrgencyMark urgency={bulletin.urgency}/></div>
+        }
       </div>
     }
     if @bulletins.any(it => it.urgency == :safety) {

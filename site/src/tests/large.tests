@@ -1,9 +1,12 @@
 import json
 import test_tabs { css, open_tab }
 import ../rules/bulletin { Bulletin, SerialRange }
+import ../rules/decision { Decision }
+import ../rules/fixtures { day }
 import ../rules/ids { BulletinId, MachineId, SiteId }
 import ../rules/register { Machine, Register, Site }
 import ../sample/sample { sample_register }
+import ./deciding { put_off }
 
 with test_tabs
 
@@ -88,4 +91,27 @@ test "that trip can be planned with no station recorded on any machine" {
 
   // Each machine may also have a splicer, which 11 bulletins would modify.
   expect tab.texts(css(".stats dd")) == ["0", "340", "0", "10", "350"]
+}
+
+test "a trip can be planned and reported in a register with 3,300 decisions" {
+  set_time_limit(5m)
+  var large = large_register()
+  for id in large.machines.keys().filter(it => Int(it) >= 1000) {
+    for bulletin in large.bulletins.values().filter(it => it.title.starts_with("Weak seals")) {
+      if large.machines[id].serial is some(serial) and bulletin.covers_serial(serial) {
+        large.decisions[(id, bulletin.id)] = Decision { stance: :declined, by: "Ada", day }
+      }
+    }
+  }
+
+  tab = open_tab("/sites/120")
+  tab.store(:unsent, "register", json.encode(large))
+  tab.reload()
+
+  // Each swap stays for its safety bulletins. Putting one off takes two kits and 11 cut-outs away.
+  expect tab.texts(css(".stats dd")) == ["120", "110", "0", "0", "240"]
+  put_off(tab, "SB-102 on Line 1200", "2027-04-01")
+  expect tab.texts(css(".stats dd")) == ["119", "99", "1", "0", "227"]
+  tab.click("Visit report")
+  expect tab.count(css(".outstanding li")) == 330 and tab.count(css(".decision")) == 121
 }
