@@ -72,6 +72,7 @@ dialog.editor:has(.pinned) { padding-block-end: 0 }
 
 @media print {
   main button:not(th *), .shell > header, .screen-only { display: none }
+  section > header { break-after: avoid }
 
   /* On paper, the icon for sorting would follow a heading, and push it away from its figures. */
   th .table-icon { display: none }
