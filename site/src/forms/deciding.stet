@@ -35,10 +35,12 @@ pub view DecisionForm(job: Job) {
 
   fn change() -> Change? {
     stance: Stance = if try @is_declined { :declined } else { :put_off(try @until) }
-    :decide(
-      job,
-      Decision { stance, by: unicode.trim(@decider), reason: unicode.trim(@reason), day: try @day },
-    )
+    :decide(job, Decision {
+      stance,
+      by: unicode.trim(@decider),
+      reason: unicode.trim(@reason),
+      day: try @day,
+    })
   }
 
   <Editor
@@ -51,7 +53,9 @@ pub view DecisionForm(job: Job) {
       <div>
         <strong>"{wording.remedy_of(lead)} on {store.register.machines[job.machine].name}"</strong>
         for bulletin in @bulletins {
-          <div>"{bulletin.number}: {bulletin.title} " <UrgencyMark urgency={bulletin.urgency}/></div>
+          <div>
+            "{bulletin.number}: {bulletin.title} " <UrgencyMark urgency={bulletin.urgency}/>
+          </div>
         }
       </div>
     }

@@ -2,7 +2,7 @@
 import time
 import ./catalog { Station }
 import ./decision { Decision }
-import ./decisions
+import ./decisions { Subject, is_part_of, keeps_the_limits, outlasts }
 import ./history { Entry, are_shifts_between, shifts_between }
 import ./ids { MachineId, TypeId }
 import ./inventory { Inventory }
@@ -68,6 +68,14 @@ spec fn is_equipped(
     and every type_id in types {
       any _, module in after.modules { module.machine == machine and module.type_id == type_id }
     }
+}
+
+spec fn decision_after(subject: Subject, change: Change, before: Register) -> Decision? {
+  match change {
+    :decide(job, decision) if is_part_of(subject, job, before) => decision
+    :take_back(job) if is_part_of(subject, job, before) => none
+    else => before.decisions.get(subject)
+  }
 }
 
 // Works on a copy, so a refusal changes nothing, and a form can show the outcome before it's saved.
@@ -151,6 +159,38 @@ pub fn apply(before: Register, change: Change, day: time.Date) -> Outcome {
   // No customer comes to have two sites of one name.
   claim if succeeds and records.has_distinct_sites(before) {
     records.has_distinct_sites(result.register)
+  }
+
+  // A decision is made or taken back only as asked, and any change may end it for good.
+  claim if succeeds and is_filed_by_id(before) {
+    every subject: Subject {
+      result.register.decisions.get(subject)
+        == if outlasts(subject, before, result.register) {
+          decision_after(subject, change, before)
+        } else {
+          none
+        }
+    }
+  }
+
+  claim if is_sound(before) and change is :decide(job, decision) {
+    succeeds == decisions.can_be_made(decision, job, before, day)
+  }
+
+  // No change leaves safety work declined, or put off for too long.
+  claim if succeeds and is_filed_by_id(before) and keeps_the_limits(before) {
+    keeps_the_limits(result.register)
+  }
+
+  // Deciding is logged, and touches nothing that a machine is judged by.
+  claim if succeeds and change is :decide(job, _) | :take_back(job) {
+    result.entries.size == 1
+      and result.entries[0].machine == job.machine
+      and identical(result.register, Register {
+        ..before,
+        decisions: result.register.decisions,
+        history: result.register.history,
+      })
   }
 
   // Work is reported for each machine that it touches, even one that only gives a module away.

@@ -98,7 +98,19 @@ pub fn calls_for(machine: MachineId, build: Build, bulletins: [Bulletin]) -> Lis
     + later.map(bulletin => Call { machine, bulletin, need: :follow_up })
 }
 
+pub spec fn is_outstanding_as(bulletin: Bulletin, need: Need, build: Build) -> Bool {
+  (need == :due and judge(bulletin, build) == :open)
+    or (need == :if_confirmed and judge(bulletin, build) == :check_on_site)
+}
+
 pub fn outstanding_calls(machine: MachineId, build: Build, bulletins: [Bulletin]) -> List<Call> {
+  claim every call: Call {
+    result.has(call)
+      == (call.machine == machine
+        and bulletins.has(call.bulletin)
+        and is_outstanding_as(call.bulletin, call.need, build))
+  }
+
   open = bulletins.filter(bulletin => judge(bulletin, build) == :open)
   unsure = bulletins.filter(bulletin => judge(bulletin, build) == :check_on_site)
 

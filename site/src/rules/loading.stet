@@ -7,7 +7,7 @@ import ./records
 import ./register { Register }
 
 pub fn read_register(text: Str) -> Register? {
-  claim if result is some(register) { is_sound(register) }
+  claim if result is some(register) { is_sound(register) and decisions.keeps_the_limits(register) }
 
   loaded = try json.try_decode<Register>(text)
   if is_sound(loaded) and decisions.are_allowed(loaded) { loaded } else { none }
@@ -18,6 +18,7 @@ const max_counter = Int.max_value() / 2
 
 pub fn read_backup(text: Str, today: time.Date) -> Register? {
   claim if result is some(register) { is_sound(register) and records.has_distinct_sites(register) }
+  claim if result is some(register) { decisions.keeps_the_limits(register) }
 
   loaded = try read_register(text)
   if max(loaded.next_id, loaded.inventory.ids_used()) > max_counter { return none }

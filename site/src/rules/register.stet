@@ -99,6 +99,10 @@ pub fn Register.unrecorded_stations(self, machine: MachineId, fitted: [Module]) 
 }
 
 pub fn Register.customer_of(self, machine: MachineId) -> CustomerId? {
+  claim if @machines.get(machine) is some(it) and @sites.get(it.site) is some(site) {
+    result == site.customer
+  }
+
   @sites.get((try @machines.get(machine)).site)?.customer
 }
 

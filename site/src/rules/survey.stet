@@ -107,3 +107,14 @@ pub fn cases_of(bulletin: Bulletin, surveys: [Survey]) -> List<Case> {
     verdict: judge(bulletin, survey.build),
   })
 }
+
+// Whatever has been decided or logged, a machine has the same answers.
+pub proof fn a_decision_changes_no_answer(register: Register, other: Register, machine: Machine) {
+  require identical(other, Register {
+    ..register,
+    decisions: other.decisions,
+    history: other.history,
+  })
+
+  claim survey_of(other, machine) == survey_of(register, machine)
+}

@@ -1,10 +1,12 @@
 // The outstanding work at one site, and what to pack for it.
 import time
-import ./ids { KitId, SiteId }
+import ./bulletin { Bulletin }
+import ./decisions { keeps_the_limits }
+import ./ids { KitId, MachineId, SiteId }
 import ./jobs { Call, JobCard, Need, are_cards_for, calls_for, is_allowed, is_needed, job_cards }
-import ./leaving_out { is_left_out, kept_in, left_out_at, riders, set_apart }
+import ./leaving_out { agenda_for, is_left_out, kept_in, left_out_at }
 import ./packing { Pick, Tally, count_kit, count_part, kits_needed, parts_needed, picks_for }
-import ./register { Register }
+import ./register { Machine, Register }
 import ./verdict { judge }
 
 // A kit or a part, and how many to take.
@@ -60,48 +62,16 @@ pub fn calls_at(register: Register, site: SiteId, day: time.Date) -> List<Call> 
 
   bulletins = register.bulletins_by_urgency()
   machines = register.machines.values().filter(machine => machine.site == site)
-  calls = machines.flat_map(
-    machine => calls_for(
-      machine.id,
-      register.build_of(machine),
-      kept_in(bulletins, register, machine.id, day),
-    )
-  )
+  calls = machines.flat_map(machine => calls_on(register, machine, bulletins, day))
+  prove every machine in machines { calls_on(register, machine, bulletins, day) returns _ }
   prove every machine in machines {
-    calls_for(
-      machine.id,
-      register.build_of(machine),
-      kept_in(bulletins, register, machine.id, day),
-    ) returns _
+    every call in calls_on(register, machine, bulletins, day) { calls.has(call) }
   }
 
   prove every machine in machines {
-    every call in calls_for(
-      machine.id,
-      register.build_of(machine),
-      kept_in(bulletins, register, machine.id, day),
-    ) {
-      calls.has(call)
-    }
-  }
-
-  prove every machine in machines {
-    every call: Call {
-      if call.machine == machine.id
-          and is_needed(
-            call.bulletin,
-            call.need,
-            register.build_of(machine),
-            kept_in(bulletins, register, machine.id, day),
-          ) {
-        calls.has(call)
-      }
-    }
-  }
-
-  prove every machine in machines {
-    every bulletin in kept_in(bulletins, register, machine.id, day) {
-      if judge(bulletin, register.build_of(machine)).is_outstanding() {
+    every bulletin in bulletins {
+      if judge(bulletin, register.build_of(machine)).is_outstanding()
+          and not is_left_out(register, machine.id, bulletin, day) {
         calls.has(Call { machine: machine.id, bulletin, need: :due })
           or calls.has(Call { machine: machine.id, bulletin, need: :if_confirmed })
       }
@@ -111,10 +81,37 @@ pub fn calls_at(register: Register, site: SiteId, day: time.Date) -> List<Call> 
   calls
 }
 
-// That work, and the left-out bulletins that its swaps close too.
-spec fn all_calls(register: Register, site: SiteId, day: time.Date) -> [Call] {
-  planned = calls_at(register, site, day)
-  planned + riders(left_out_at(register, site, day), job_cards(planned))
+fn calls_on(
+  register: Register,
+  machine: Machine,
+  bulletins: [Bulletin],
+  day: time.Date,
+) -> List<Call> {
+  spec build = register.build_of(machine)
+  spec kept = kept_in(bulletins, register, machine.id, day)
+  claim every call in result {
+    call.machine == machine.id and is_allowed(call.bulletin, call.need, build, kept)
+  }
+
+  claim every call: Call {
+    if call.machine == machine.id and is_needed(call.bulletin, call.need, build, kept) {
+      result.has(call)
+    }
+  }
+
+  claim every bulletin in bulletins {
+    if judge(bulletin, build).is_outstanding()
+        and not is_left_out(register, machine.id, bulletin, day) {
+      result.has(Call { machine: machine.id, bulletin, need: :due })
+        or result.has(Call { machine: machine.id, bulletin, need: :if_confirmed })
+    }
+  }
+
+  calls_for(machine.id, register.build_of(machine), kept_in(bulletins, register, machine.id, day))
+}
+
+spec fn has_card(cards: [JobCard], machine: MachineId, bulletin: Bulletin) -> Bool {
+  any card in cards { card.job.machine == machine and card.bulletins.has(bulletin) }
 }
 
 spec fn takes(card: JobCard, kit: KitId) -> Bool {
@@ -130,8 +127,41 @@ spec fn lists_the_needed(listed: [Line], catalog: [Line]) -> Bool {
 }
 
 pub fn plan_trip(register: Register, site: SiteId, day: time.Date) -> Trip {
-  spec wanted = picks_for(all_calls(register, site, day))
-  claim are_cards_for(result.jobs, all_calls(register, site, day))
+  spec expected = agenda_for(calls_at(register, site, day), left_out_at(register, site, day))
+  spec wanted = picks_for(expected.packed)
+  claim are_cards_for(result.jobs, expected.packed)
+  claim are_cards_for(result.left_out, expected.apart)
+
+  // Every outstanding bulletin is on the trip, and is planned unless a decision leaves it out.
+  claim every machine in register.machines.values() {
+    every bulletin in register.bulletins.values() {
+      if machine.site == site and judge(bulletin, register.build_of(machine)).is_outstanding() {
+        has_card(result.jobs, machine.id, bulletin)
+          or (is_left_out(register, machine.id, bulletin, day)
+            and has_card(result.left_out, machine.id, bulletin))
+      }
+    }
+  }
+
+  // From 90 days after its decision, outstanding safety work is planned.
+  claim every machine in register.machines.values() {
+    every id, bulletin in register.bulletins {
+      if machine.site == site
+          and bulletin.id == id
+          and bulletin.urgency == :safety
+          and judge(bulletin, register.build_of(machine)).is_outstanding()
+          and keeps_the_limits(register)
+          and register.decisions.get((machine.id, id)) is some(decision)
+          and time.days_between(decision.day, day) >= 90 {
+        not is_left_out(register, machine.id, bulletin, day)
+          and has_card(result.jobs, machine.id, bulletin)
+      }
+    }
+  }
+
+  claim if register.decisions.is_empty() {
+    expected.packed == calls_at(register, site, day) and result.left_out.is_empty()
+  }
 
   // A kit is counted once for each job on the trip that takes it, however many bulletins say so.
   claim every id, _ in register.kits {
@@ -143,23 +173,34 @@ pub fn plan_trip(register: Register, site: SiteId, day: time.Date) -> Trip {
   claim lists_the_needed(result.parts, part_lines(register, wanted))
 
   (planned, left_out) = (calls_at(register, site, day), left_out_at(register, site, day))
-  staying = job_cards(planned)
-  calls = planned + riders(left_out, staying)
+  agenda = agenda_for(planned, left_out)
+  calls = agenda.packed
   picks = picks_for(calls)
   (kits, parts) = (kit_lines(register, picks), part_lines(register, picks))
-  cards = job_cards(calls)
+  (cards, apart) = (job_cards(calls), job_cards(agenda.apart))
+  prove every call in planned { has_card(cards, call.machine, call.bulletin) }
+  prove every call in left_out {
+    has_card(cards, call.machine, call.bulletin) or has_card(apart, call.machine, call.bulletin)
+  }
+
+  prove every machine in register.machines.values() {
+    every bulletin in register.bulletins.values() {
+      if machine.site == site
+          and judge(bulletin, register.build_of(machine)).is_outstanding()
+          and is_left_out(register, machine.id, bulletin, day) {
+        left_out.has(Call { machine: machine.id, bulletin, need: :due })
+          or left_out.has(Call { machine: machine.id, bulletin, need: :if_confirmed })
+      }
+    }
+  }
+
   prove every id, _ in register.kits {
     picks.keys().count(pick => pick.kit == id) == cards.count(card => takes(card, id))
   } by {
     each_card_has_one_pick(calls, picks, cards, id)
   }
 
-  Trip {
-    jobs: cards,
-    left_out: job_cards(set_apart(left_out, staying)),
-    kits: needed(kits),
-    parts: needed(parts),
-  }
+  Trip { jobs: cards, left_out: apart, kits: needed(kits), parts: needed(parts) }
 }
 
 fn kit_lines(register: Register, picks: Map<Pick, Need>) -> List<Line> {

@@ -62,7 +62,16 @@ view Fact(name: Str, text: Str) {
   if not text.is_empty() { <div><dt>{name}</dt><dd>{text}</dd></div> }
 }
 
-data CaseRow { id: Int, machine: Text, site: Text, serial: Int?, answer: Answer, why: Text, decision: Text }
+data CaseRow {
+  id: Int,
+  machine: Text,
+  site: Text,
+  serial: Int?,
+  answer: Answer,
+  why: Text,
+  decision: Text,
+}
+
 pub CaseRow is fields.Fields
 
 fn row_for(bulletin: Bulletin, case: Case) -> CaseRow {
@@ -73,7 +82,9 @@ fn row_for(bulletin: Bulletin, case: Case) -> CaseRow {
     serial: case.machine.serial,
     answer: answer_for(case.verdict),
     why: wording.explain(bulletin, case.build, case.verdict),
-    decision: store.register.decisions.get((case.machine.id, bulletin.id)).map(it => wording.describe(it)) else "",
+    decision: store.register.decisions.get((case.machine.id, bulletin.id))
+        .map(it => wording.describe(it))
+      else "",
   }
 }
 

@@ -94,7 +94,9 @@ view DateField(day: time.Date, on.pick: time.Date?) {
       "Date of the trip"
       <input type="date" min="{store.date}" value={edit @entered} on.input={on.pick(@entered)}/>
     </label>
-    if @entered != day { <p class="warning" role="status">"This trip is for today, unless you pick a later day."</p> }
+    if @entered != day {
+      <p class="warning" role="status">"This trip is for today, unless you pick a later day."</p>
+    }
   </div>
 }
 
