@@ -16,10 +16,11 @@ It opens with a made-up sample. To see what it does:
 3. Undo it, open Line 1, click its sealing station, and fit the Butter wrapper's jaws instead. They've been modified already, so the third bulletin stays closed.
 4. **Enter the serial number** of Line 2. Until you do, its answer is "Check on site".
 5. **Add a machine** at Breda, an FW 320 with no. 1250, and leave its stations "Not recorded". The trip says which ones to look at, and has a button to record what you find at each.
+6. Back at Kempten, **put off or decline** Line 2's "Modify FU-2". It's listed apart, and its kit stays at home. The **Visit report** has the decision, and lines to sign.
 
 Customers, sites, machines, modules, bulletins and the catalog can all be maintained. Ctrl+K finds a site, a machine or a bulletin, and Ctrl+Z undoes a change until the page is reloaded.
 
-The register is kept in this browser only, so download a backup from the menu at the top right. Restoring one replaces the whole register, and doesn't merge. A backup is refused if it has been edited to repeat a name or a serial number, to hold a bulletin that could never apply, or to use up its ids. After one visit, the built page opens without a network.
+The register is kept in this browser only, so download a backup from the menu at the top right. Restoring one replaces the whole register, and doesn't merge. A backup is refused if it has been edited to repeat a name or a serial number, to hold a bulletin that could never apply or a decision that isn't allowed, or to use up its ids. After one visit, the built page opens without a network.
 
 If the browser can't save a change, the page says so and asks before you leave. If what was saved can't be read, you get the sample, and can still download the unread text.
 
@@ -37,12 +38,12 @@ The rules are in site/src/rules, which has no vars or views. A proof covers the 
 
 **An unknown serial number never clears a machine** (verdict, survey, jobs)
 
-- Proved: Such a machine's answer is always "Check on site". Any bulletin that some serial number would open is outstanding, and any follow-up that it would lead to is on the trip. A clear machine has nothing outstanding.
+- Proved: Such a machine's answer is always "Check on site". Any bulletin that some serial number would open is outstanding, and any follow-up that it would lead to is on the trip, unless it needs a swap that's left out. A clear machine has nothing outstanding.
 - Only tested: Reading the serial numbers and ranges that people type.
 
 **A station that nobody has looked at hides no work** (register, verdict, look_ahead, reach, workshop)
 
-- Proved: Whatever the unrecorded stations hold, a bulletin that's then open was outstanding, so it was on the trip and the machine wasn't "Clear". One that was called open still is. Every follow-up that they could lead to is on the trip too. A machine is "Check on site" exactly when one of its bulletins is, or its serial number is unknown.
+- Proved: Whatever the unrecorded stations hold, a bulletin that's then open was outstanding, so it was on the trip and the machine wasn't "Clear". One that was called open still is. Every follow-up that they could lead to is on the trip too, unless it needs a swap that's left out. A machine is "Check on site" exactly when one of its bulletins is, or its serial number is unknown.
 - Proved: A station is noted as empty just when it's entered or found so, or its module is taken off or given away. A finding is accepted only at an unrecorded station, and a swap only at a recorded one. The stations named for a bulletin to check are just the unrecorded ones whose types it mentions.
 - Only tested: That a bulletin is "Check on site" only if something could open it, and that follow-ups are exact while no swap hangs on an unrecorded station. Both are compared with a plain model that tries every module in every such station. Opening an older register is only tested too.
 
@@ -53,9 +54,22 @@ The rules are in site/src/rules, which has no vars or views. A proof covers the 
 
 **A kit is counted once for the same swap** (jobs, look_ahead, packing, trip)
 
-- Proved: A trip has all the work for its site's machines. A bulletin is "Due" exactly when it's open, "Check on site" when that depends on the nameplate or an unrecorded station, and "Follow-up" when it's neither, but making all the planned swaps could open it. It has no other work, except that a machine with an unrecorded station may have more follow-ups, from bulletins in force for its model and serial number. Two bulletins share a job exactly when they call for the same swap on the same machine. Each job is listed once, as sure as its surest bulletin.
+- Proved: Apart from the bulletins that it leaves out (below), a trip has all the work for its site's machines. A bulletin is "Due" exactly when it's open, "Check on site" when that depends on the nameplate or an unrecorded station, and "Follow-up" when it's neither, but making all the planned swaps could open it. It has no other work, except that a machine with an unrecorded station may have more follow-ups, from bulletins in force for its model and serial number. Two bulletins share a job exactly when they call for the same swap on the same machine. Each job is listed once, as sure as its surest bulletin.
 - Proved: The packing list has one of a kit for each job that takes it, in the column of the surest bulletin that names it for that job. Each column of a part adds up every line of those kits. Each kit and part that's needed is listed once, under its own number and name, and no other is.
 - Only tested: The order of the lists, and the warning that you may not need both of two jobs. Generated trips are also compared with a plain model that plays out the visit.
+
+**The customer decides what's done, but can't close a bulletin** (decision, decisions, changes, leaving_out, trip)
+
+- Proved: A decision is accepted exactly when the job has an outstanding bulletin, someone is named, its days are in order, and it neither declines safety work nor puts it off for over 90 days. It goes on just that job's outstanding bulletins, and taking it back clears just those. Either adds one entry for that machine to the history, and changes no machine's answers.
+- Proved: After any change, a decision is still there exactly when it wasn't replaced or taken back, its bulletin is outstanding, asks for the same work and is no more urgent, and its machine has the same customer. Nothing but deciding adds one. No change, saved register or restored backup has safety work declined, or put off for over 90 days from the day decided.
+- Proved: A bulletin is left out exactly when it's declined, or put off until after the trip's date. Every outstanding bulletin is on its site's trip, and is planned unless it's left out. Safety work is always planned from 90 days after its decision. With no decisions, nothing is left out, and the trip goes by every bulletin.
+- Proved: A left-out bulletin joins a planned job exactly when that's the same swap, with its kits in the less sure of its own column and the job's. Any other is listed apart, and adds no kit or part.
+- Only tested: The words and date of a decision's entry, when taking one back is refused, refusing a backup whose decision is dated ahead or isn't for outstanding work, and that the page gives the rules the right day. Generated trips with decisions are also compared with the plain model.
+
+**The visit report** (report)
+
+- Proved: A span is refused exactly when it ends before it begins. A machine's entries are just its own from those days, each once, oldest first.
+- Only tested: The order within a day, and the rest of what the report shows.
 
 **The records fit together** (links, records, loading)
 
@@ -65,7 +79,7 @@ The rules are in site/src/rules, which has no vars or views. A proof covers the 
 - Proved: Saving a machine is refused as a repeat exactly when another of its model has its serial number, and a site when another of its customer's has its name. No change or restored backup gives a customer two sites of one name. Restoring, emptying or loading the sample waits for a yes, if the page behaves as Stet's experimental model of pages says.
 - Only tested: That proper ids pass the check, that a form gives a new record the next id and says which version it edits, the other names that can't be repeated, refusing a bulletin that could never apply, holding a backup to the forms' other rules, naming a site's customer, and asking before a deletion or before a form is dropped.
 
-Every proof stops short of the screen. All that the screens show is only tested, and so are the forms, downloads, saving, Undo, backups and two tabs at once. The page tests compare figures and lists with counts made by hand, and try a register of 500 machines. The print layout and opening offline were only tried by hand, in Chromium.
+Every proof stops short of the screen. All that the screens show is only tested, and so are the forms, downloads, saving, Undo, backups and two tabs at once. The page tests compare figures and lists with counts made by hand, and try a register of 500 machines. They read the trip and the report in their print styles too. How those break into sheets, and opening offline, were only tried by hand, in Chromium.
 
 ## Rules that the brief doesn't give
 
@@ -92,11 +106,11 @@ Every proof stops short of the screen. All that the screens show is only tested,
 - A decision ends for good if it's taken back, if its bulletin stops being outstanding on that machine, is made more urgent or prescribes other work, or if the machine passes to another customer. "Other work" is another module to work on or another thing to do to it, and not other kits or instructions. A decision stays with the machine, whatever module is fitted, and is still shown after its "until" day.
 - Making a decision goes in the history under the day decided, and taking it back under today. One that ends by itself gets no entry.
 - A backup is refused if it has a decision that the form would refuse, or one on a bulletin that isn't outstanding. Its day decided may be as late as tomorrow, since it may come from another time zone.
-- A decision never closes a bulletin, or changes a machine's answer or its count of open ones.
+- A decision never closes a bulletin, or changes a machine's answer or its count of open ones. An older register opens with none.
 
 **A trip's date, and what it leaves out**
 
-- A trip is for today, unless a later day is picked. It **leaves out** a bulletin that's declined, or put off until after that day, and is worked out as if that bulletin didn't exist on that machine. So a safety bulletin is never left out of a trip 90 days or more after its decision.
+- A trip is for today, unless a later day is picked, which is kept in its address. It **leaves out** a bulletin that's declined, or put off until after that day, and is worked out as if that bulletin didn't exist on that machine. So a safety bulletin is never left out of a trip 90 days or more after its decision.
 - If another bulletin calls for the same swap, the job stays, as sure as the others make it, even if that's only a follow-up. It takes the left-out bulletin's kits too, in the less sure of that bulletin's column and the job's.
 - Any other left-out job is listed apart under its machine, and counts only as "Left out". It can still be recorded, or decided again. So every outstanding bulletin is on its site's trip.
 - On paper, a trip also gives each bulletin's instructions, and its serial ranges if the machine's nameplate is unread.
@@ -104,6 +118,7 @@ Every proof stops short of the screen. All that the screens show is only tested,
 **The visit report**
 
 - It's for a span of days that includes both ends, and has the machines that are at the site now. Their entries are in order of date, and then as they were recorded. The answers, bulletins and decisions are today's, whatever the span.
+- An entry is printed as it was written. So it may name another customer's site that a module came from or went to, or be from before the machine was this customer's.
 
 **Records and forms**
 
