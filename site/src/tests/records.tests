@@ -5,8 +5,8 @@ with test_tabs
 
 test "the nameplate decides whether the unsure work is due" {
   (serial, toast, figures) = each(
-    ("1499", "Serial number recorded. Opens SB-2304.", "5 2 0 8"),
-    ("1500", "Serial number recorded. Closes SB-2304.", "4 1 0 6"),
+    ("1499", "Serial number recorded. Opens SB-2304.", "5 2 0 0 8"),
+    ("1500", "Serial number recorded. Closes SB-2304.", "4 1 0 0 6"),
   )
 
   tab = open_tab("/sites/1")

@@ -45,7 +45,7 @@ test "the search tells the two sites apart, and says whose a machine is" {
   expect tab.is_visible("Kempten · Alpenhof Molkerei")
   expect tab.is_visible("Powder bagger at {first} · VB 500 · no. 1410")
   tab.click("Kempten · Nordkorn Backwaren")
-  expect tab.texts(css("hgroup")) == ["Trip to Kempten Nordkorn Backwaren"]
+  expect tab.texts(css("hgroup")) == ["Trip to Kempten Nordkorn Backwaren Monday, March 1, 2027"]
 }
 
 test "a site that shares its name has its customer's wherever it's chosen or shown" {
