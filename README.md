@@ -120,6 +120,12 @@ Every proof stops short of the screen. All that the screens show is only tested,
 - It's for a span of days that includes both ends, and has the machines that are at the site now. Their entries are in order of date, and then as they were recorded. The answers, bulletins and decisions are today's, whatever the span.
 - An entry is printed as it was written. So it may name another customer's site that a module came from or went to, or be from before the machine was this customer's.
 
+**Machines with nothing to do**
+
+- A trip and a report gather these into one list, in order of name, in place of their blocks. It ends the trip's "Work on site", and is just above the report's lines to sign. With no such machine there's no list. Every machine at the site appears once, in a block or in the list.
+- A trip lists a machine that's "Clear" and has no job. A job that's left out is still a job. A report lists one that's "Clear" and has no entry in the span.
+- **A machine whose serial number is unknown, or that has no modules on record, keeps its block on both,** even with no job, entry or outstanding bulletin. "Nothing to do" would clear it, and somebody still has to read its nameplate or record its modules. The sample's Rusk bagger is one.
+
 **Records and forms**
 
 - A machine has ten stations, and every model is drawn alike. A serial number is a whole number, and is unique within its model.
