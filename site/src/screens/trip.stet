@@ -8,12 +8,14 @@ import ../forms/forms
 import ../forms/machines { SerialButton }
 import ../forms/work { RecordButton }
 import ../parts/drawing { Thumbnail }
+import ../parts/idle_list { IdleList }
 import ../parts/labels { BulletinLine, NotFound, SurveyBadges, model_and_serial }
 import ../parts/wording
 import ../rules/bulletin { Bulletin }
 import ../rules/ids { KitId, SiteId }
 import ../rules/jobs { JobCard, Need }
 import ../rules/register { Site }
+import ../rules/roll { roll_for_trip }
 import ../rules/survey { Survey }
 import ../rules/trip { plan_trip }
 import ../rules/verdict { Build, judge }
@@ -33,8 +35,8 @@ view TripScreen(id: Int, edit day: time.Date? = none) at "/sites/{id}" in Shell 
 view Plan(site: Site, edit picked: time.Date?) {
   live day = if @picked is some(later) and later > store.date { later } else { store.date }
   live plan = plan_trip(store.register, site.id, @day)
-  live surveys =
-    store.surveys.filter(it => it.machine.site == site.id).sorted_by(it => Int(it.standing))
+  live surveys = store.surveys.filter(it => it.machine.site == site.id)
+  live roll = roll_for_trip(@surveys, @plan)
 
   <title>"Trip to {store.site_names[site.id]} · Retrofit Register"</title>
   <Heading site={site} day={@day}/>
@@ -51,13 +53,14 @@ view Plan(site: Site, edit picked: time.Date?) {
   <section tabindex="-1">
     <h2>"Work on site"</h2>
     if @surveys.is_empty() { <p class="empty">"No machines are recorded here yet."</p> }
-    for survey in @surveys key survey.machine.id {
+    for survey in @roll.blocks.sorted_by(it => Int(it.standing)) key survey.machine.id {
       <Stop
         survey={survey}
         cards={@plan.jobs.filter(card => card.job.machine == survey.machine.id)}
         left_out={@plan.left_out.filter(card => card.job.machine == survey.machine.id)}
       />
     }
+    <IdleList surveys={@roll.idle}/>
   </section>
   <PackingList site={site} plan={@plan}/>
 }
@@ -119,9 +122,8 @@ view Stop(survey: Survey, cards: [JobCard], left_out: [JobCard]) {
         :unsurveyed => <li class="need-if_confirmed">
           <strong>"Record which modules are fitted"</strong>
         </li>
-        :clear => <li class="muted">"Nothing is outstanding."</li>
         :check_on_site => <StationsToCheck survey={survey}/>
-        :open => {}
+        :open | :clear => {}
       }
       for card in cards {
         <JobRow survey={survey} card={card} cards={cards}/>

@@ -11,9 +11,9 @@ test "a trip lists each machine's jobs, with one swap for two bulletins" {
     "Powder bagger", "Swap SJ-40 for SJ-45 Due",
     "Line 2 wrapper", "Modify FU-2 Due", "Swap SJ-40 for SJ-45 Check on site",
     "Modify SJ-45 Follow-up",
-    "Cheese packer",
   ]
 
+  expect tab.texts(css(".idle a")) == ["Cheese packer"]
   expect tab.is_visible("Takes K-4501 + K-4510, counted once for 2 bulletins.")
 }
 

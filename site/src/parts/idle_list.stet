@@ -1,0 +1,20 @@
+// The machines that have nothing to do, run together like a sentence.
+import ../rules/survey { Survey }
+import ./labels { model_and_serial }
+
+pub view IdleList(surveys: [Survey]) {
+  if surveys.is_empty() { return }
+
+  <div class="idle">
+    <h3>"Nothing to do on {surveys.size.with_noun("machine", "machines")}"</h3>
+    <p>
+      for at, survey in surveys key survey.machine.id {
+        stop = if at + 1 < surveys.size { "," } else { "." }
+        <a href="/machines/{Int(survey.machine.id)}">{survey.machine.name}</a>
+        " "
+        <span class="muted">"({model_and_serial(survey.machine)}){stop}"</span>
+        " "
+      }
+    </p>
+  </div>
+}

@@ -1,0 +1,95 @@
+// The list of the machines that have nothing to do.
+import test_tabs { BrowserTab, css, open_tab }
+import ./deciding { decline }
+
+with test_tabs
+
+const cheese_packer: List<Text> = [
+  "Nothing to do on 1 machine",
+  "Cheese packer (TF 700 · no. 3105).",
+]
+
+const butter_wrapper: List<Text> = [
+  "Nothing to do on 1 machine",
+  "Butter wrapper (FW 320 · no. 1388).",
+]
+
+fn stops(tab: BrowserTab) -> List<Text> { tab.texts(css(".stop h3")) }
+
+// The list's heading and its sentence.
+fn listed(tab: BrowserTab) -> List<Text> { tab.texts(css(".idle > *")) }
+
+fn record_powder_swap(tab: BrowserTab) {
+  for button in ["Record SB-2304 on Powder bagger", "Record swap"] { tab.click(button) }
+}
+
+test "a trip lists a machine with no jobs after the blocks, and links to its page" {
+  tab = open_tab("/sites/1")
+  expect stops(tab) == ["Line 1 wrapper", "Powder bagger", "Line 2 wrapper"]
+  expect listed(tab) == cheese_packer and tab.count(css(".stop + .idle:last-child")) == 1
+  expect tab.texts(css(".stats dd")) == ["4", "3", "0", "1", "8"]
+  tab.click("Cheese packer")
+  expect tab.address() == "/machines/4"
+}
+
+test "a trip with no jobs has just the list, which a machine leaves when it gets one" {
+  set_time_limit(120s)
+  tab = open_tab("/sites/4")
+  tab.resize(390, 800)
+  expect stops(tab).is_empty() and not tab.overflows_horizontally(css("html"))
+  expect listed(tab) == [
+    "Nothing to do on 2 machines",
+    "Licorice bagger (VB 500 · no. 2610), Toffee wrapper (FW 320 · no. 1620).",
+  ]
+
+  for button in ["Toffee wrapper", "Swap Film unwind", "One from the store or another machine"] {
+    tab.click(button)
+  }
+
+  tab.type("Used module", "Biscuit")
+  for button in ["M-0062 · FU-2 · Biscuit wrapper at Lübeck", "Record swap"] { tab.click(button) }
+  tab.back()
+  expect tab.texts(css(".stop h3, .job h4")) == ["Toffee wrapper", "Modify FU-2 Due"]
+  expect tab.texts(css("#kits td:is(.code, :last-child)")) == ["K-2200", "1"]
+  expect listed(tab) == ["Nothing to do on 1 machine", "Licorice bagger (VB 500 · no. 2610)."]
+}
+
+test "recording a machine's last job moves it to the list, and Undo brings back its block" {
+  tab = open_tab("/sites/1")
+  record_powder_swap(tab)
+  expect stops(tab) == ["Line 1 wrapper", "Line 2 wrapper"]
+  expect tab.texts(css(".stats dd")) == ["3", "3", "0", "1", "7"]
+  expect listed(tab) == [
+    "Nothing to do on 2 machines",
+    "Cheese packer (TF 700 · no. 3105), Powder bagger (VB 500 · no. 1410).",
+  ]
+
+  tab.click("Undo")
+  expect stops(tab) == ["Line 1 wrapper", "Powder bagger", "Line 2 wrapper"]
+  expect tab.texts(css(".stats dd")) == ["4", "3", "0", "1", "8"] and listed(tab) == cheese_packer
+}
+
+test "a printed trip has the list" {
+  tab = open_tab("/sites/2")
+  tab.set_printing(true)
+  expect stops(tab) == ["Slice packer"] and listed(tab) == butter_wrapper
+}
+
+test "a machine with no jobs keeps its block on the trip until its nameplate is read" {
+  tab = open_tab("/sites/3")
+  expect stops(tab) == ["Biscuit wrapper", "Muesli bagger", "Rusk bagger"]
+  expect tab.is_visible("Read the serial number off the nameplate") and listed(tab).is_empty()
+
+  tab.click("Enter serial number of Rusk bagger")
+  tab.type("Serial number", "2700")
+  tab.click("Save")
+  expect stops(tab) == ["Biscuit wrapper", "Muesli bagger"]
+  expect listed(tab) == ["Nothing to do on 1 machine", "Rusk bagger (VB 500 · no. 2700)."]
+}
+
+test "a machine whose only job is left out keeps its block" {
+  tab = open_tab("/sites/2")
+  decline(tab, "SB-2601 on Slice packer")
+  expect tab.count(css(".job")) == 0 and tab.count(css(".left-out")) == 1
+  expect stops(tab) == ["Slice packer"] and listed(tab) == butter_wrapper
+}
