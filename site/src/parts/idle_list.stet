@@ -2,19 +2,18 @@
 import ../rules/survey { Survey }
 import ./labels { model_and_serial }
 
-pub view IdleList(surveys: [Survey]) {
-  if surveys.is_empty() { return }
+pub fn idle_heading(surveys: [Survey]) -> Text {
+  "Nothing to do on {surveys.size.with_noun("machine", "machines")}"
+}
 
-  <div class="idle">
-    <h3>"Nothing to do on {surveys.size.with_noun("machine", "machines")}"</h3>
-    <p>
-      for at, survey in surveys key survey.machine.id {
-        stop = if at + 1 < surveys.size { "," } else { "." }
-        <a href="/machines/{Int(survey.machine.id)}">{survey.machine.name}</a>
-        " "
-        <span class="muted">"({model_and_serial(survey.machine)}){stop}"</span>
-        " "
-      }
-    </p>
-  </div>
+pub view IdleList(surveys: [Survey]) {
+  <p>
+    for at, survey in surveys key survey.machine.id {
+      stop = if at + 1 < surveys.size { "," } else { "." }
+      <a href="/machines/{Int(survey.machine.id)}">{survey.machine.name}</a>
+      " "
+      <span class="muted">"({model_and_serial(survey.machine)}){stop}"</span>
+      " "
+    }
+  </p>
 }

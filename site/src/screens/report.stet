@@ -2,6 +2,7 @@
 import icons { Icon }
 import locale
 import time
+import ../parts/idle_list { IdleList, idle_heading }
 import ../parts/labels {
   AnswerBadge, BulletinLine, NotFound, ShiftBadges, SurveyBadges, answer_for, model_and_serial,
 }
@@ -9,6 +10,7 @@ import ../parts/wording
 import ../rules/ids { SiteId }
 import ../rules/register { Site }
 import ../rules/report { Span, entries_in, span_of }
+import ../rules/roll { roll_for_report }
 import ../rules/survey { Survey }
 import ../shell { Shell }
 import ../store
@@ -34,12 +36,19 @@ view Report(site: Site) {
     <label>"Last day" <input type="date" value={edit @last}/></label>
   </div>
   if @span is some(days) {
+    roll = roll_for_report(@surveys, days, store.register.history)
     if @surveys.is_empty() { <p class="empty">"No machines are recorded here yet."</p> }
-    for survey in @surveys key survey.machine.id {
+    for survey in roll.blocks key survey.machine.id {
       <section class="reported">
         <hgroup><h2>{survey.machine.name}</h2><p>{model_and_serial(survey.machine)}</p></hgroup>
         <Entries survey={survey} span={days}/>
         <Outstanding survey={survey}/>
+      </section>
+    }
+    if not roll.idle.is_empty() {
+      <section class="idle">
+        <h2>{idle_heading(roll.idle)}</h2>
+        <IdleList surveys={roll.idle}/>
       </section>
     }
     <div class="signatures">

@@ -1,6 +1,6 @@
 .stop { display: grid; grid-template-columns: 14rem 1fr; gap: 0.75rem 1.5rem; margin: 0; padding-block: 1.1rem; break-inside: avoid }
-.stop + .stop { border-block-start: 1px solid var(--border) }
-.stop + :global(.idle) { border-block-start: 1px solid var(--border) }
+.stop + .stop, .stop + .idle { border-block-start: 1px solid var(--border) }
+.idle { padding-block-start: 1.1rem }
 .machine { display: grid; gap: 0.35rem; align-content: start }
 h3, h4 { margin: 0; font-size: 1rem }
 h4 .badge { margin-inline-start: 0.3rem }

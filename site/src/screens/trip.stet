@@ -8,7 +8,7 @@ import ../forms/forms
 import ../forms/machines { SerialButton }
 import ../forms/work { RecordButton }
 import ../parts/drawing { Thumbnail }
-import ../parts/idle_list { IdleList }
+import ../parts/idle_list { IdleList, idle_heading }
 import ../parts/labels { BulletinLine, NotFound, SurveyBadges, model_and_serial }
 import ../parts/wording
 import ../rules/bulletin { Bulletin }
@@ -60,7 +60,12 @@ view Plan(site: Site, edit picked: time.Date?) {
         left_out={@plan.left_out.filter(card => card.job.machine == survey.machine.id)}
       />
     }
-    <IdleList surveys={@roll.idle}/>
+    if not @roll.idle.is_empty() {
+      <div class="idle">
+        <h3>{idle_heading(@roll.idle)}</h3>
+        <IdleList surveys={@roll.idle}/>
+      </div>
+    }
   </section>
   <PackingList site={site} plan={@plan}/>
 }

@@ -15,6 +15,7 @@ const butter_wrapper: List<Text> = [
 ]
 
 fn stops(tab: BrowserTab) -> List<Text> { tab.texts(css(".stop h3")) }
+fn reported(tab: BrowserTab) -> List<Text> { tab.texts(css(".reported h2")) }
 
 // The list's heading and its sentence.
 fn listed(tab: BrowserTab) -> List<Text> { tab.texts(css(".idle > *")) }
@@ -92,4 +93,42 @@ test "a machine whose only job is left out keeps its block" {
   decline(tab, "SB-2601 on Slice packer")
   expect tab.count(css(".job")) == 0 and tab.count(css(".left-out")) == 1
   expect stops(tab) == ["Slice packer"] and listed(tab) == butter_wrapper
+}
+
+test "a report keeps the block of a machine that was worked on, and has the list last" {
+  tab = open_tab("/sites/1")
+  record_powder_swap(tab)
+  tab.click("Visit report")
+  expect reported(tab) == ["Line 1 wrapper", "Line 2 wrapper", "Powder bagger"]
+  expect tab.texts(css(".outstanding .code"))
+    == ["SB-2304", "SB-2507", "SB-2411", "SB-2304", "SB-2609"]
+  expect tab.texts(css(".entries .badge")) == ["Closes SB-2304"]
+  expect tab.texts(css(".answer .badges")) == ["3 open", "1 open Check on site", "Clear"]
+  expect listed(tab) == cheese_packer and tab.count(css(".reported + .idle + .signatures")) == 1
+}
+
+test "a report lists a clear machine only while its span has none of that machine's entries" {
+  tab = open_tab("/sites/2/report")
+  expect reported(tab) == ["Slice packer"] and listed(tab) == butter_wrapper
+  tab.type("First day", "2025-01-01")
+  tab.type("Last day", "2025-06-03")
+  expect reported(tab) == ["Butter wrapper", "Slice packer"] and listed(tab).is_empty()
+  tab.type("Last day", "2025-06-02")
+  expect reported(tab) == ["Slice packer"] and listed(tab) == butter_wrapper
+}
+
+test "a report doesn't say that there's nothing to do on a machine with an unread nameplate" {
+  tab = open_tab("/sites/3/report")
+  expect reported(tab) == ["Biscuit wrapper", "Muesli bagger", "Rusk bagger"]
+  expect tab.texts(css(".answer .badges"))[2] == "Check on site" and listed(tab).is_empty()
+}
+
+test "a site with no machines has no list on its trip or its report" {
+  tab = open_tab("/")
+  tab.click("Add site")
+  tab.type(css("dialog select"), "Alpenhof Molkerei")
+  tab.type("Name", "Ulm")
+  for button in ["Save", "Plan a trip to Ulm"] { tab.click(button) }
+  if each(false, true) { tab.click("Visit report") }
+  expect tab.is_visible("No machines are recorded here yet.") and listed(tab).is_empty()
 }

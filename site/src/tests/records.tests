@@ -52,7 +52,7 @@ test "a new customer's machine is judged as soon as it's added" {
   tab.type("Name", "Ulm")
   tab.click("Save")
   tab.click("Plan a trip to Ulm")
-  expect tab.is_visible("No machines are recorded here yet.") and tab.count(css(".idle")) == 0
+  expect tab.is_visible("No machines are recorded here yet.")
 
   (sealing, badge) = each(("SJ-40 Rotary jaws", "1 open"), ("Empty", "No modules recorded"))
   tab.click("Add machine")
@@ -65,6 +65,11 @@ test "a new customer's machine is judged as soon as it's added" {
   expect tab.texts(css(".stop .machine")) == ["Pretzel bagger VB 500 · no. 1000 {badge}"]
   expect tab.is_visible("Record which modules are fitted") == (sealing == "Empty")
   expect tab.count(css(".idle")) == 0
+
+  // On a day when nothing was recorded, it's still not a machine with nothing to do.
+  tab.click("Visit report")
+  for field in ["First day", "Last day"] { tab.type(field, "2027-02-01") }
+  expect tab.texts(css(".answer .badges")) == [badge] and tab.count(css(".idle")) == 0
 }
 
 test "a new machine has every module that was chosen, and is judged by their combination" {

@@ -20,8 +20,6 @@ test "a report gives each machine's entries for today, its answer and what's out
   ]
 
   expect lines(tab) == [
-    "Cheese packer TF 700 · no. 3105",
-    "Today, Mar 1, 2027: Clear",
     "Line 1 wrapper FW 320 · no. 1240",
     "Mar 1, 2027 Fitted SJ-45 (M-0113) to Line 1 wrapper at Kempten. SJ-40 (M-0004) went to the store. Closes SB-2304 Closes SB-2411 Opens SB-2502",
     "Today, Mar 1, 2027: 2 open",
@@ -37,6 +35,7 @@ test "a report gives each machine's entries for today, its answer and what's out
     "Open SB-2304 Rotary jaw heaters can overheat Safety",
   ]
 
+  expect tab.texts(css(".idle p")) == ["Cheese packer (TF 700 · no. 3105)."]
   expect tab.texts(css(".signatures p"))
     == ["Engineer: name, date and signature", "Customer: name, date and signature"]
 }
@@ -56,8 +55,8 @@ test "a report has the entries of its span, both ends included" {
 
 test "a span that ends before it begins, or has no end, is refused" {
   tab = open_tab("/sites/2/report")
-  expect tab.is_enabled("Print") and tab.count(css(".reported, .signatures")) == 3
+  expect tab.is_enabled("Print") and tab.count(css(".reported, .idle, .signatures")) == 3
   tab.type("Last day", each("2027-02-28", ""))
   expect tab.has_text(css("main .alert"), "The last can't be before the first.")
-  expect tab.is_disabled("Print") and tab.count(css(".reported, .signatures")) == 0
+  expect tab.is_disabled("Print") and tab.count(css(".reported, .idle, .signatures")) == 0
 }
