@@ -8,6 +8,8 @@ import ./ids { MachineId, ModelId, ModuleId, TypeId }
 import ./inventory { Modification, Module }
 import ./jobs { Need }
 import ./register { Machine }
+import ./roll { roll_for_trip }
+import ./survey { survey_of }
 
 // There's little of everything, so that bulletins often overlap, compete and lead to each other.
 const top_serial = 4
@@ -264,6 +266,17 @@ fn compare_cards(cards: [JobCard], wanted: [Wanted]) {
   }
 }
 
+// A machine has nothing to do if it has no work, no nameplate to read and some module on record.
+fn compare_idle(register: Register, machines: [Machine], trip: Trip, has_work: [Bool]) {
+  roll = roll_for_trip(machines.map(it => survey_of(register, it)), trip)
+  for at, machine in machines {
+    has_modules = register.inventory.modules.any((_, it) => it.machine == machine.id)
+    is_idle = not has_work[at] and machine.serial is not none and has_modules
+    expect roll.idle.count(it => it.machine == machine) == Int(is_idle)
+    expect roll.blocks.count(it => it.machine == machine) == Int(not is_idle)
+  }
+}
+
 fn compare_trips(register: Register) {
   for site in [SiteId(0), SiteId(1)] {
     machines = register.machines.values().filter(it => it.site == site)
@@ -276,6 +289,7 @@ fn compare_trips(register: Register) {
     wanted = work.flat_map(it => it.0)
     compare_cards(trip.jobs, wanted)
     compare_cards(trip.left_out, work.flat_map(it => it.1))
+    compare_idle(register, machines, trip, work.map(it => it.0.size + it.1.size > 0))
 
     lines = trip.kits + trip.parts
     expect lines.flat_map(one_by_one) == lay_out(register, wanted)

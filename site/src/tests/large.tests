@@ -35,8 +35,8 @@ fn large_register() -> Register {
   large
 }
 
-fn add_copy(edit large: Register, original: Register, id: MachineId, site: SiteId) {
-  machine = original.machines[MachineId(1)]
+fn add_copy(edit large: Register, original: Register, id: MachineId, site: SiteId, of: Int = 1) {
+  machine = original.machines[MachineId(of)]
   large.machines[id] = Machine { ..machine, id, site, name: "Line {Int(id)}", serial: Int(id) }
   for module in original.inventory.fitted_to(machine.id) {
     added = large.inventory.add(original.types[module.type_id])
@@ -114,4 +114,26 @@ test "a trip can be planned and reported in a register with 3,300 decisions" {
   expect tab.texts(css(".stats dd")) == ["119", "99", "1", "0", "227"]
   tab.click("Visit report")
   expect tab.count(css(".outstanding li")) == 330 and tab.count(css(".decision")) == 121
+}
+
+test "each of 504 machines at one site is on its trip and its report once, and they fit a phone" {
+  set_time_limit(5m)
+  original = sample_register()
+  var large = Register { ..original, next_id: 10_000 }
+
+  // These are copies of the Cheese packer, added against the order of their names.
+  for id in reverse 4000..4500 {
+    add_copy(edit large, original, MachineId(id), SiteId(1), of: 4)
+  }
+
+  long_name = "Zusatzverpackungsmaschine".repeat(4)
+  large.machines[MachineId(4)].name = long_name
+
+  (screen, blocks) = each(("/sites/1", ".stop"), ("/sites/1/report", ".reported"))
+  tab = open_tab(screen)
+  tab.store(:unsent, "register", json.encode(large))
+  tab.resize(390, 800)
+  expect tab.count(css(blocks)) == 3 and tab.is_visible("Nothing to do on 501 machines")
+  expect tab.texts(css(".idle a")) == List.filled_by(500, it => "Line {4000 + it}") + [long_name]
+  expect not tab.overflows_horizontally(css("html"))
 }
