@@ -10,9 +10,10 @@ pub view IdleList(surveys: [Survey]) {
   <p>
     for at, survey in surveys key survey.machine.id {
       stop = if at + 1 < surveys.size { "," } else { "." }
-      <a href="/machines/{Int(survey.machine.id)}">{survey.machine.name}</a>
-      " "
-      <span class="muted">"({model_and_serial(survey.machine)}){stop}"</span>
+      <span>
+        <a href="/machines/{Int(survey.machine.id)}">{survey.machine.name}</a>
+        " ({model_and_serial(survey.machine)}){stop}"
+      </span>
       " "
     }
   </p>
