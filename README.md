@@ -11,7 +11,7 @@ A register of packaging machines at customer sites. It works out which service b
 
 It opens with a made-up sample. To see what it does:
 
-1. **Plan a trip** to Kempten. You get each machine's jobs, the kits to pack and a combined parts list, to print or download. Two bulletins want the same swap on Line 1, so its kit is counted once.
+1. **Plan a trip** to Kempten. You get each machine's jobs, the kits to pack and a combined parts list, to print or download. Two bulletins want the same swap on Line 1, so its kit is counted once. The Cheese packer is only named, under "Nothing to do".
 2. **Record** that swap. Before you save, it shows that two bulletins close and a third opens.
 3. Undo it, open Line 1, click its sealing station, and fit the Butter wrapper's jaws instead. They've been modified already, so the third bulletin stays closed.
 4. **Enter the serial number** of Line 2. Until you do, its answer is "Check on site".
@@ -71,6 +71,11 @@ The rules are in site/src/rules, which has no vars or views. A proof covers the 
 - Proved: A span is refused exactly when it ends before it begins. A machine's entries are just its own from those days, each once, oldest first.
 - Only tested: The order within a day, and the rest of what the report shows.
 
+**"Nothing to do" hides no work** (roll)
+
+- Proved: Each machine that a trip or a report is given goes in a block or in the list, and just once. A trip lists exactly those that are "Clear" and have no job, planned or left out. A report lists exactly those that are "Clear" and have no entry in its span. A listed machine has a serial number, some module and no outstanding bulletin.
+- Only tested: That the screens give those rules all of the site's machines, in order of name, and that a clear machine never has a job. The lists of generated trips are compared with the plain model too.
+
 **The records fit together** (links, records, loading)
 
 - Checked at every change and load: No record refers to a missing one, and none has an id that a new record will be given. It's proved that this check is made, that a register which passes it has neither fault, and that it reports no broken link where there's none.
@@ -79,7 +84,7 @@ The rules are in site/src/rules, which has no vars or views. A proof covers the 
 - Proved: Saving a machine is refused as a repeat exactly when another of its model has its serial number, and a site when another of its customer's has its name. No change or restored backup gives a customer two sites of one name. Restoring, emptying or loading the sample waits for a yes, if the page behaves as Stet's experimental model of pages says.
 - Only tested: That proper ids pass the check, that a form gives a new record the next id and says which version it edits, the other names that can't be repeated, refusing a bulletin that could never apply, holding a backup to the forms' other rules, naming a site's customer, and asking before a deletion or before a form is dropped.
 
-Every proof stops short of the screen. All that the screens show is only tested, and so are the forms, downloads, saving, Undo, backups and two tabs at once. The page tests compare figures and lists with counts made by hand, and try a register of 500 machines. They read the trip and the report in their print styles too. How those break into sheets, and opening offline, were only tried by hand, in Chromium.
+Every proof stops short of the screen. All that the screens show is only tested, and so are the forms, downloads, saving, Undo, backups and two tabs at once. The page tests compare figures and lists with counts made by hand, and try a register of 500 machines, and a site with as many. They read the trip and the report in their print styles too. How those break into sheets, and opening offline, were only tried by hand, in Chromium.
 
 ## Rules that the brief doesn't give
 
