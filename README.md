@@ -24,11 +24,17 @@ The register is kept in this browser only, so download a backup from the menu at
 
 If the browser can't save a change, the page says so and asks before you leave. If what was saved can't be read, you get the sample, and can still download the unread text.
 
-Several tabs can be open. An edit or a swap is refused if another tab has changed that record or that station since the form opened. A tab that has missed a save refuses its next change, catches up, and asks you to try again. The browser has no lock, so of two saves within a few milliseconds, one may be lost.
+Several tabs can be open. An edit or a swap is refused if another tab has changed that record or that station since the form opened. "Enter serial number" doesn't yet refuse it (bug 1 in REVIEWS.md). A tab that has missed a save refuses its next change, catches up, and asks you to try again. But one that holds a change it couldn't save doesn't catch up, and goes on warning that its work isn't saved. The browser has no lock, so of two saves within a few milliseconds, one may be lost.
 
 ## The rules
 
-The rules are in site/src/rules, which has no vars or views. A proof covers the calls that return. That none panics or runs for ever is only tested. The claims about a change leave out Undo and replacing the whole register.
+The rules are in site/src/rules, which has no vars or views. A bulletin is **outstanding** on a machine if it's open or "Check on site". A **follow-up** is one that the trip's swaps would open.
+
+The proofs share three limits:
+
+- They say that an answer is right, but not that it comes. Crashes and speed are only tested, and one kind of trip takes minutes (bug 2 in REVIEWS.md).
+- What they say about a change leaves out Undo, and replacing the whole register.
+- What they say about follow-ups assumes that every planned swap is made, with a new module. A visit that's only partly done can open a bulletin that has no kit on the trip.
 
 **Bulletins follow today's modules** (verdict, survey, history, changes)
 
@@ -38,19 +44,20 @@ The rules are in site/src/rules, which has no vars or views. A proof covers the 
 
 **An unknown serial number never clears a machine** (verdict, survey, jobs)
 
-- Proved: Such a machine's answer is always "Check on site". Any bulletin that some serial number would open is outstanding, and any follow-up that it would lead to is on the trip, unless it needs a swap that's left out. A clear machine has nothing outstanding.
+- Proved: Such a machine's answer is always "Check on site". Any bulletin that some serial number would open is outstanding. Any follow-up that some serial number would lead to is on the trip, unless it needs a swap that's left out.
 - Only tested: Reading the serial numbers and ranges that people type.
 
 **A station that nobody has looked at hides no work** (register, verdict, look_ahead, reach, workshop)
 
-- Proved: Whatever the unrecorded stations hold, a bulletin that's then open was outstanding, so it was on the trip and the machine wasn't "Clear". One that was called open still is. Every follow-up that they could lead to is on the trip too, unless it needs a swap that's left out. A machine is "Check on site" exactly when one of its bulletins is, or its serial number is unknown.
+- Proved: If anything that the unrecorded stations could hold would open a bulletin, it's outstanding. So it's on the trip, and the machine isn't "Clear". A bulletin that's called open is open whatever they hold. Every follow-up that they could lead to is on the trip too, unless it needs a swap that's left out. A machine is "Check on site" exactly when one of its bulletins is, or its serial number is unknown.
 - Proved: A station is noted as empty just when it's entered or found so, or its module is taken off or given away. A finding is accepted only at an unrecorded station, and a swap only at a recorded one. The stations named for a bulletin to check are just the unrecorded ones whose types it mentions.
 - Only tested: That a bulletin is "Check on site" only if something could open it, and that follow-ups are exact while no swap hangs on an unrecorded station. Both are compared with a plain model that tries every module in every such station. Opening an older register is only tested too.
 
 **A modification travels with its module** (inventory, workshop, changes)
 
-- Proved: A fitted module arrives with its modifications, and only the one that it replaces is moved. Recording a modification adds just that one to just that module, and striking it out removes just that one. No other change alters any, and a new module has none. A fitted module is deleted only with its machine. No machine is asked for a modification that its module already has. A new module has the type and the place that were asked for, and a new machine has just the types chosen for it.
+- Proved: A fitted module arrives with its modifications, and only the one that it replaces is moved. Recording a modification adds just that one to just that module, and striking it out removes just that one. No other change alters any, and a new module has none. A fitted module is deleted only with its machine. A modification that a module already has is never outstanding on its machine. A new module has the type and the place that were asked for, and a new machine has just the types chosen for it.
 - Proved: Work touches only the modules that it names. It's refused if it's on record already, names something that has gone, doesn't suit the module or the station, or would take off some other module than the one named. The rules accept all other work.
+- Only tested: That a finished modification doesn't come back as a follow-up on a machine with an unrecorded station.
 
 **A kit is counted once for the same swap** (jobs, look_ahead, packing, trip)
 
@@ -61,9 +68,9 @@ The rules are in site/src/rules, which has no vars or views. A proof covers the 
 **The customer decides what's done, but can't close a bulletin** (decision, decisions, changes, leaving_out, trip)
 
 - Proved: A decision is accepted exactly when the job has an outstanding bulletin, someone is named, its days are in order, and it neither declines safety work nor puts it off for over 90 days. It goes on just that job's outstanding bulletins, and taking it back clears just those. Either adds one entry for that machine to the history, and changes no machine's answers.
-- Proved: After any change, a decision is still there exactly when it wasn't replaced or taken back, its bulletin is outstanding, asks for the same work and is no more urgent, and its machine has the same customer. Nothing but deciding adds one. No change, saved register or restored backup has safety work declined, or put off for over 90 days from the day decided.
-- Proved: A bulletin is left out exactly when it's declined, or put off until after the trip's date. Every outstanding bulletin is on its site's trip, and is planned unless it's left out. Safety work is always planned from 90 days after its decision. With no decisions, nothing is left out, and the trip goes by every bulletin.
-- Proved: A left-out bulletin joins a planned job exactly when that's the same swap, with its kits in the less sure of its own column and the job's. Any other is listed apart, and adds no kit or part.
+- Proved: A decision lasts until it's replaced or taken back, or its machine passes to another customer, or its bulletin stops being outstanding, asks for other work or is made more urgent. Nothing else ends one, and nothing but deciding adds one. No change, saved register or restored backup has safety work declined, or put off for over 90 days from the day decided.
+- Proved: A bulletin is left out exactly when it's declined, or put off until after the trip's date. Every outstanding bulletin is on its site's trip, and is planned unless it's left out. Safety work is always planned from 90 days after its latest decision. Nothing stops it from being put off again. With no decisions, nothing is left out, and the trip goes by every bulletin.
+- Proved: If a planned job makes the same swap as a left-out bulletin, that bulletin joins the job. Its kits go in its own column or the job's, whichever is less sure. Any other left-out bulletin is listed apart, and adds no kit or part.
 - Only tested: The words and date of a decision's entry, when taking one back is refused, refusing a backup whose decision is dated ahead or isn't for outstanding work, and that the page gives the rules the right day. Generated trips with decisions are also compared with the plain model.
 
 **The visit report** (report)
@@ -73,16 +80,17 @@ The rules are in site/src/rules, which has no vars or views. A proof covers the 
 
 **"Nothing to do" hides no work** (roll)
 
-- Proved: Each machine that a trip or a report is given goes in a block or in the list, and just once. A trip lists exactly those that are "Clear" and have no job, planned or left out. A report lists exactly those that are "Clear" and have no entry in its span. A listed machine has a serial number, some module and no outstanding bulletin.
-- Only tested: That the screens give those rules all of the site's machines, in order of name, and that a clear machine never has a job. The lists of generated trips are compared with the plain model too.
+- Proved: A trip or a report puts each of its machines in a block or in the list, and just once. A trip lists exactly those that are "Clear" and have no job, planned or left out. A report lists exactly those that are "Clear" and have no entry in its span. A listed machine has a serial number, at least one module and no outstanding bulletin. It may still have stations that are empty or not recorded.
+- Only tested: That a trip and a report start from all of the site's machines, in order of name, and that a clear machine never has a job. The lists of generated trips are compared with the plain model too.
 
 **The records fit together** (links, records, loading)
 
-- Checked at every change and load: No record refers to a missing one, and none has an id that a new record will be given. It's proved that this check is made, that a register which passes it has neither fault, and that it reports no broken link where there's none.
-- Proved: A saved record is just as it was given. A change loses no record but the one that it deletes, or the very version that it edits, and an edit doesn't bring back a deleted one.
+- Checked at every change and load: No record refers to a missing one, and none has an id that a new record will be given. It's proved that the check is made, that it misses neither fault, and that it never calls a record missing that's there.
+- Proved: A saved record is just as it was given. A change loses no record but the one that it deletes, or the version that its form says it's editing. An edit doesn't bring back a deleted record.
 - Checked at every save: The stored register is still the one that the tab shows. The compiler lets no code save without that check, which is itself only tested.
 - Proved: Saving a machine is refused as a repeat exactly when another of its model has its serial number, and a site when another of its customer's has its name. No change or restored backup gives a customer two sites of one name. Restoring, emptying or loading the sample waits for a yes, if the page behaves as Stet's experimental model of pages says.
-- Only tested: That proper ids pass the check, that a form gives a new record the next id and says which version it edits, the other names that can't be repeated, refusing a bulletin that could never apply, holding a backup to the forms' other rules, naming a site's customer, and asking before a deletion or before a form is dropped.
+- Only tested: That a form names the version that it opened with, which is what protects another tab's edit. "Enter serial number" doesn't.
+- Only tested: That proper ids pass the check, that a form gives a new record the next id, the other names that can't be repeated, refusing a bulletin that could never apply, holding a backup to the forms' other rules, naming a site's customer, and asking before a deletion or before a form is dropped.
 
 Every proof stops short of the screen. All that the screens show is only tested, and so are the forms, downloads, saving, Undo, backups and two tabs at once. The page tests compare figures and lists with counts made by hand, and try a register of 500 machines, and a site with as many. They read the trip and the report in their print styles too. How those break into sheets, and opening offline, were only tried by hand, in Chromium.
 
