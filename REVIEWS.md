@@ -30,3 +30,35 @@ These look deliberate, or follow from rules in README.md. I tried each, starting
 5. **Is it acceptable that two tabs can lose a save?** With both saving a new customer in the same millisecond, one customer was lost in all 8 tries, and neither tab showed a warning. A person is unlikely to manage that.
 6. **What should a tab do when it has unsaved work, and another tab saves?** Fill the storage, add a customer, free the storage, and add another in a second tab. The first tab doesn't catch up. It goes on taking changes, saves none, and advises a backup, which would lack the second tab's customer.
 7. **Should the Rusk bagger be under "Nothing to do"?** It has no job, so the ticket's words would list it. It keeps its block, since its serial number is unknown. I think that SPEC.md requires that.
+
+## 8 January 2027, a second review, of 35be0f7
+
+I looked where the first review didn't, in the built page in Chromium. I printed trips and reports to A4, in dark mode too, and read the sheets. I tried widths from 320 to 1,280; a parts list of 308 lines; the keyboard, double clicks, search and the pickers; three time zones and a trip left open overnight; killing the browser just after a save; the other forms in two tabs; correcting earlier entries; and registers with 5,000 parts, or with 800 sites and 10,000 entries. I also made 336 random changes from a trip, with random bulletins and every station recorded. After each, its figures and parts matched a model of my own, and the trip matched a second tab and a reload.
+
+I saw no wrong figure and no lost data, and both bugs are in the layout. The numbers go on from the first review's.
+
+### Bugs
+
+**3. On a tablet, the parts list cuts off long part numbers, so that different parts show the same one.**
+
+- Input: In the sample's catalog, give part 450-0045 the number 6ES7214-1AG40-0XB0, and 450-0400 the number 6ES7214-1AG40-0XB1. Open Kempten's trip in a window 820 wide.
+- Right answer: Both numbers in full, since the engineer packs by them. Bought-in parts often have numbers this long.
+- What it did: Both rows read "6ES7214-1AG40…", though the columns of figures beside them are mostly blank. They were cut at each width that I tried from 780 to 1,000. They're whole at 768 and at 1,024, and long numbers are whole on paper.
+
+**4. A job that's longer than a sheet puts blank sheets into the printed trip.**
+
+- Input: Give the sample's SB-2304 instructions of 55 short lines, and print Kempten's trip on A4.
+- Right answer: The work starts under "Work on site", and no sheet is blank. A blank one looks like work that failed to print.
+- What it did: It printed 11 sheets. The first stops at the heading "Work on site", the second is blank, and the fifth has only a ruled line. I saw no text missing.
+- The untouched sample has a smaller fault. "Combined parts list" ends sheet 2, and all its rows are on sheet 3. Commit cdbf4be meant to keep them together.
+
+### For the owner to decide
+
+I tried each, starting from the sample.
+
+8. **Should changing a bulletin's module turn its swap into a modification?** Edit SB-2304, press Down and then Up in "Module to work on", and save. The module is SJ-40 as before, but "What to do" has gone back to "Modify it", with no message. The trip then gives the safety job as "Modify SJ-40".
+9. **Should the customer sign a sheet with nothing else on it?** Kempten's report for today takes two sheets of A4. The second has only the lines to sign, and the report puts no site, date or sheet number there.
+10. **Should changing a machine's model be logged?** Make the Powder bagger a TF 700. Its safety bulletin closes, and the report lists it under "Nothing to do". The page says only "Saved the machine.", and its history stays empty. A changed serial number is logged.
+11. **How should a wrongly entered module be corrected, once Undo has gone?** Add a machine with an SJ-45 that's really an SJ-40. Its page offers only a swap. That puts an SJ-45 that never existed in the store, and work that nobody did on the report.
+12. **Should a decision or a modification be refused if another tab has overtaken its form,** as an edit or a swap is? Open the decision on Line 2's SB-2609 in two tabs, put it off in one, and decline it in the other. The second replaces the first without a question. Or open "Record" for Line 1's SB-2507, and fit a new hood in another tab. The modification is saved on the old hood, now in the store, and the bulletin stays open.
+13. **Will the catalog have thousands of parts?** With 5,000, a kit of 60 lines took 9 seconds to open for editing, 6 to add a line and 6 to cancel. The trip took 2.
