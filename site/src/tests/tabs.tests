@@ -124,3 +124,40 @@ test "a swap that another tab has recorded isn't recorded again" {
   expect other.texts(css("h1")) == ["Line 1 wrapper 1 open"]
   expect tab.has_text(css("form .alert"), "since this form was opened")
 }
+
+const enter_serial = "Enter serial number of Line 2 wrapper"
+
+fn save_serial(tab: BrowserTab, serial: Str) {
+  tab.type("Serial number", serial)
+  tab.click("Save")
+}
+
+test "a serial number doesn't replace one that another tab has entered" {
+  (tab, other) = (open_tab("/sites/1"), open_tab("/sites/1"))
+  for it in [tab, other] { it.click(enter_serial) }
+  save_serial(other, "1250")
+  theirs = saved_text(other)
+  save_serial(tab, each("2650", "1250"))
+  expect saved_text(tab) == theirs
+  expect tab.has_text(css("form .alert"), "since this form was opened")
+
+  tab.click("Cancel")
+  expect tab.texts(css(".stats dd")) == ["5", "2", "0", "0", "8"]
+  tab.click("Line 2 wrapper")
+  expect tab.has_text(css("hgroup"), "no. 1250")
+  expect tab.texts(css(".timeline li > span:not(.badges)"))
+    == ["Recorded the serial number as 1250."]
+
+  tab.click("Edit machine")
+  save_serial(tab, "2650")
+  expect other.texts(css(".stats dd")) == ["4", "1", "0", "0", "6"]
+}
+
+test "a serial number can be entered after another tab has added a customer" {
+  (tab, other) = (open_tab("/sites/1"), open_tab("/"))
+  tab.click(enter_serial)
+  add_customer(other, "Brezel AG")
+  save_serial(tab, "1250")
+  other.reload()
+  expect other.is_visible("Edit Brezel AG") and other.is_visible("FW 320 · no. 1250")
+}
