@@ -24,7 +24,7 @@ The register is kept in this browser only, so download a backup from the menu at
 
 If the browser can't save a change, the page says so and asks before you leave. If what was saved can't be read, you get the sample, and can still download the unread text.
 
-Several tabs can be open. An edit or a swap is refused if another tab has changed that record or that station since the form opened. "Enter serial number" doesn't yet refuse it (bug 1 in REVIEWS.md). A tab that has missed a save refuses its next change, catches up, and asks you to try again. But one that holds a change it couldn't save doesn't catch up, and goes on warning that its work isn't saved. The browser has no lock, so of two saves within a few milliseconds, one may be lost.
+Several tabs can be open. No form saves over a change that another tab has made since the form opened. It's refused, with a message, and nothing is changed or logged. A change to some other record is no reason to refuse. A tab that has missed a save refuses its next change, catches up, and asks you to try again. But one that holds a change it couldn't save doesn't catch up, and goes on warning that its work isn't saved. The browser has no lock, so of two saves within a few milliseconds, one may be lost.
 
 ## The rules
 
@@ -89,8 +89,12 @@ The proofs share three limits:
 - Proved: A saved record is just as it was given. A change loses no record but the one that it deletes, or the version that its form says it's editing. An edit doesn't bring back a deleted record.
 - Checked at every save: The stored register is still the one that the tab shows. The compiler lets no code save without that check, which is itself only tested.
 - Proved: Saving a machine is refused as a repeat exactly when another of its model has its serial number, and a site when another of its customer's has its name. No change or restored backup gives a customer two sites of one name. Restoring, emptying or loading the sample waits for a yes, if the page behaves as Stet's experimental model of pages says.
-- Only tested: That a form names the version that it opened with, which is what protects another tab's edit. "Enter serial number" doesn't.
 - Only tested: That proper ids pass the check, that a form gives a new record the next id, the other names that can't be repeated, refusing a bulletin that could never apply, holding a backup to the forms' other rules, naming a site's customer, and asking before a deletion or before a form is dropped.
+
+**No form saves over another tab's change** (overtaking)
+
+- Proved: If a record has been added or edited since a form opened, the form's change neither replaces nor deletes it. A module that has been fitted since then stays on its machine, and a modification stays on its module. No decision replaces one that has been made or taken back since then. If nothing has been saved meanwhile, this check refuses nothing.
+- Only tested: That a form gives the check the register that it opened with, that an unrelated change is no reason to refuse, that a station just found empty isn't deleted with its machine, and refusing to replace the whole register. Each form that changes what's on record is tried in two tabs.
 
 Every proof stops short of the screen. All that the screens show is only tested, and so are the forms, downloads, saving, Undo, backups and two tabs at once. The page tests compare figures and lists with counts made by hand, and try a register of 500 machines, and a site with as many. They read the trip and the report in their print styles too. How those break into sheets, and opening offline, were only tried by hand, in Chromium.
 
@@ -143,6 +147,7 @@ Every proof stops short of the screen. All that the screens show is only tested,
 
 - A machine has ten stations, and every model is drawn alike. A serial number is a whole number, and is unique within its model.
 - Two customers may have sites of one name, but one customer may not. Wherever such a site is shown, searched for or chosen, its customer is named too. The history keeps names as they were on the day.
+- Saving over another tab's change includes deleting what it has edited or worked on, taking a module from where it has fitted it, and deciding a job that it has decided. Replacing the whole register is refused if another tab has saved anything since the form or the question opened. A modification is still recorded on its module if another tab has moved that, and another tab's decision still ends in any of the usual ways.
 - A form asks before Escape, Back or a reload drops what was entered. An untouched form closes without a question, as do Cancel and a successful Save.
 - A module that comes off goes to one shared store. Deleting a machine deletes its modules. Nothing else can be deleted while it's in use, so a bulletin that a module carries has to be withdrawn instead.
 - Work takes effect in the order that it's recorded, whatever date it's given.

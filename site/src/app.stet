@@ -18,7 +18,7 @@ import ./store
 const config = site.Config { offline: site.Offline { files: ["icon.svg"] } }
 
 // The whole register is never replaced without a yes.
-claim before store.replace_all(_, _) { dialog.confirm returned true }
+claim before store.replace_all(_, _, _) { dialog.confirm returned true }
 
 // Nothing is saved without the check that another tab hasn't got there first.
 claim never uses Storage.set except [store.write]

@@ -22,7 +22,7 @@ pub view BackupMenu() {
     }
     <menus.MenuItem on.click={forms.show(:restore)}>"Restore a backup"</menus.MenuItem>
     <menus.MenuItem on.click={start_afresh()}>"Start an empty register"</menus.MenuItem>
-    <menus.MenuItem on.click={replace_with(store.first_register, "the sample")}>
+    <menus.MenuItem on.click={replace_with(store.register, store.first_register, "the sample")}>
       "Load the sample"
     </menus.MenuItem>
   </menus.Menu>
@@ -37,9 +37,9 @@ fn download(text: Str) {
   Files.download(File([text], "retrofit-register-{store.today()}.json"))
 }
 
-fn start_afresh() { replace_with(Register(), "an empty one") }
+fn start_afresh() { replace_with(store.register, Register(), "an empty one") }
 
-action replace_with(replacement: Register, name: Text) {
+action replace_with(seen: Register, replacement: Register, name: Text) {
   skip if running
 
   detail = "It has {store.register.machines.size.with_noun("machine", "machines")} now, and would have {replacement.machines.size}."
@@ -49,7 +49,7 @@ action replace_with(replacement: Register, name: Text) {
     accept: "Replace",
     is_destructive: true,
   ) {
-    store.replace_all(replacement, "Replaced the register with {name}")
+    store.replace_all(seen, replacement, "Replaced the register with {name}")
     forms.close()
   }
 }
@@ -64,7 +64,7 @@ pub view RestoreForm() {
     @problem = ""
     if await Files.read_text(file) is some(text)
         and read_backup(text, store.today()) is some(restored) {
-      replace_with(restored, "the backup")
+      replace_with(forms.seen, restored, "the backup")
     } else {
       @problem = "That file isn't a complete backup of a register, so nothing was changed."
     }

@@ -7,6 +7,7 @@ import widgets/toasts
 import ./rules/changes { Change }
 import ./rules/history { Entry }
 import ./rules/loading { read_register }
+import ./rules/overtaking { apply_since }
 import ./rules/refusal { Refusal }
 import ./rules/register { Register }
 import ./rules/survey { Survey, survey_of }
@@ -94,9 +95,10 @@ pub fn write(next: Register) {
   }
 }
 
-// Saves a change, or fails with a Refusal. `label` says what was done, as in "Swap recorded".
-pub fn commit(change: Change, label: Str, day: time.Date) {
-  outcome = changes.apply(@register, change, day)
+// Saves a change, or fails with a Refusal. `seen` is the register as it was when the change was
+// begun, and `label` says what was done, as in "Swap recorded".
+pub fn commit(seen: Register, change: Change, label: Str, day: time.Date) {
+  outcome = apply_since(seen, @register, change, day)
   write_step(outcome.register, label)
   announce("{label}.{effects_of(outcome.entries)}")
 }
@@ -107,7 +109,8 @@ fn effects_of(entries: [Entry]) -> Text {
   entry.shifts.map(shift => " {shift.label()}.").join("")
 }
 
-pub fn replace_all(replacement: Register, label: Str) {
+pub fn replace_all(seen: Register, replacement: Register, label: Str) {
+  if @register != seen { return report(:out_of_date) }
   write_step(replacement, label) catch refusal { return report(refusal) }
   announce("{label}.")
 }

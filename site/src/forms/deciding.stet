@@ -84,7 +84,7 @@ pub view DecisionForm(job: Job) {
 pub view DecisionNote(machine: Machine, bulletin: Bulletin) {
   fn take_back() {
     change = Change.take_back(job_of(machine.id, bulletin))
-    store.commit(change, "Decision taken back", store.today()) catch refusal {
+    store.commit(store.register, change, "Decision taken back", store.today()) catch refusal {
       store.report(refusal)
     }
   }

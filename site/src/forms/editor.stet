@@ -45,7 +45,7 @@ pub view Editor(
   }
 
   fn commit(wanted: Change, label: Str) {
-    store.commit(wanted, label, day else store.today()) catch refusal {
+    store.commit(forms.seen, wanted, label, day else store.today()) catch refusal {
       @problem = refusal.message()
       return
     }

@@ -7,7 +7,8 @@ import ../rules/catalog { Kit, Model, ModuleType, Part, Station }
 import ../rules/ids { BulletinId, MachineId, ModuleId, SiteId, TypeId }
 import ../rules/inventory { Module }
 import ../rules/jobs { Job }
-import ../rules/register { Customer, Machine, Site }
+import ../rules/register { Customer, Machine, Register, Site }
+import ../store
 import ./bulletin_form { BulletinForm }
 import ./catalog_forms { KitForm, ModelForm, PartForm, TypeForm }
 import ./customers { CustomerForm, SiteForm }
@@ -27,7 +28,7 @@ pub type Form =
   | decision(Job)
   | spare
   | scrap(Module)
-  | serial(MachineId)
+  | serial(Machine)
   | customer(Customer?)
   | site(Site?)
   | machine(Machine?, SiteId?)
@@ -43,7 +44,10 @@ const question = "Discard what you entered?"
 var open: Form? = none
 var is_touched = false
 
-pub fn show(form: Form) { (@open, @is_touched) = (form, false) }
+// The register as it was when the form opened. Another tab may have saved since.
+pub var seen = Register()
+
+pub fn show(form: Form) { (@open, @is_touched, @seen) = (form, false, store.register) }
 pub fn close() { (@open, @is_touched) = (none, false) }
 
 // Notes that something was entered. The Editor hears its fields, but a button has to call this.
@@ -91,7 +95,7 @@ pub view OpenForm() {
     :decision(job) => <DecisionForm job={job}/>
     :spare => <SpareForm/>
     :scrap(module) => <ScrapForm module={module}/>
-    :serial(id) => <SerialForm id={id}/>
+    :serial(saved) => <SerialForm saved={saved}/>
     :customer(saved) => <CustomerForm key={saved?.id} saved={saved}/>
     :site(saved) => <SiteForm key={saved?.id} saved={saved}/>
     :machine(saved, site) => <MachineForm key={saved?.id} saved={saved} at_site={site}/>

@@ -80,18 +80,17 @@ pub view SerialButton(machine: Machine) {
   <button
     class="small"
     aria-label="Enter serial number of {machine.name}"
-    on.click={forms.show(:serial(machine.id))}
+    on.click={forms.show(:serial(machine))}
   >
     "Enter serial number"
   </button>
 }
 
-pub view SerialForm(id: MachineId) {
+pub view SerialForm(saved: Machine) {
   var serial: Serial? = none
 
   fn change() -> Change? {
-    machine = try store.register.machines.get(id)
-    :save(:machine(Machine { ..machine, serial: try @serial }), :machine(machine))
+    :save(:machine(Machine { ..saved, serial: try @serial }), :machine(saved))
   }
 
   <Editor title="What does the nameplate say?" done="Serial number recorded" change={change()}>

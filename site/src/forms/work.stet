@@ -5,6 +5,7 @@ import ../rules/bulletin { Bulletin }
 import ../rules/changes { Change }
 import ../rules/history { Entry }
 import ../rules/ids { BulletinId, ModuleId }
+import ../rules/overtaking { apply_since }
 import ../rules/register { Machine }
 import ../rules/workshop { Operation }
 import ../store
@@ -58,7 +59,10 @@ pub view WorkForm(title: Str, submit: Str, done: Str, operation: Operation?, chi
 
 // A change that would be refused has no preview. The reason is given if it's submitted.
 fn preview(change: Change?, day: time.Date) -> List<Entry> {
-  outcome = changes.apply(store.register, change else return [], day) catch _ { return [] }
+  outcome = apply_since(forms.seen, store.register, change else return [], day) catch _ {
+    return []
+  }
+
   outcome.entries
 }
 

@@ -90,7 +90,7 @@ fn pairs() -> List<(Task, Task)> {
 }
 
 test "the second form is refused just when the first has changed what it's about" {
-  set_time_limit(5m)
+  set_time_limit(120s)
   (first, second) = pairs()[each(0..pairs().size)]
   if first == second and first is :deletion | :scrap { return }  // There's nothing left to lose.
   store_register()
