@@ -138,3 +138,19 @@ fn is_in_view(tab: BrowserTab, target: Str) -> Bool {
   (box, frame) = (tab.bounding_box(target), tab.bounding_box(css("dialog.editor")))
   frame.y <= box.y and box.y + box.height <= min(frame.y + frame.height, 800.0)
 }
+
+test "a swap whose module is changed, and changed back, has to be chosen again" {
+  tab = open_tab("/bulletins/1")
+  tab.click("Edit bulletin")
+  for it in ["SJ-45 Long-dwell jaws", "SJ-40 Rotary jaws"] { tab.type("Module to work on", it) }
+  tab.click("Save")
+  expect tab.stored(:unsent, "register") is none
+  expect tab.texts(css("[aria-label='What to do'] :checked")) == ["Choose…"]
+
+  tab.type("What to do", "Swap it for SJ-45")
+  tab.click("Save")
+  expect tab.is_visible("Saved the bulletin.")
+  tab.visit("/sites/1")
+  expect tab.texts(css(".stop h3, .job h4"))[4..6] == ["Powder bagger", "Swap SJ-40 for SJ-45 Due"]
+  expect tab.texts(css(".stats dd")) == ["4", "3", "0", "1", "8"]
+}
