@@ -110,6 +110,7 @@ Every proof stops short of the screen. All that the screens show is only tested,
 **Bulletins and trips**
 
 - A bulletin for **all** serial numbers is open even if the number is unknown, and one whose modules aren't fitted doesn't apply. Either way, the machine stays "Check on site".
+- A bulletin prescribes only the work that somebody chose for it. If a swap's module is changed in the form, even back again, "What to do" is left unchosen, and Save is refused until it's chosen. A modification stays a modification, and a new bulletin starts as one.
 - Revising a bulletin's kits or instructions doesn't reopen it. Work to be redone needs a new bulletin.
 - "The same swap" is the same type out and the same type in, on one machine. Different kits for one swap are all packed, each once. Two modifications each use up their own kit. So do swaps for different replacements, and the trip warns that you may not need both.
 - The packing total includes kits for work to check on site, and for **follow-ups**, which are the bulletins that the planned swaps will open. Each has its own column. The forecast covers every serial number that an unread nameplate could show, whatever an unrecorded station could hold, and either choice where two swaps compete for one module.

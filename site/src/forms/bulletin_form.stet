@@ -9,6 +9,17 @@ import ../store
 import ./editor { RecordEditor }
 import ./inputs { ChipsField, NameField, SelectField, filled }
 
+// "What to do" holds this, the id of a replacement, or nothing until it's chosen.
+const modify_choice = "modify"
+
+fn choice_for(remedy: Remedy) -> Text {
+  if remedy is :swap(replacement) { "{Int(replacement)}" } else { modify_choice }
+}
+
+fn remedy_for(choice: Str) -> Remedy? {
+  if choice == modify_choice { :modify } else { :swap(TypeId(try choice.to_int())) }
+}
+
 pub view BulletinForm(saved: Bulletin?) {
   var number = saved?.number else ""
   var title = saved?.title else ""
@@ -17,7 +28,7 @@ pub view BulletinForm(saved: Bulletin?) {
   var serials = serial_text.write(saved?.serials else [])
   var models = (saved?.models else []).map(it => Int(it))
   var target = saved.map(it => Int(it.target))
-  var replacement: Int? = if saved?.remedy is some(:swap(type_id)) { Int(type_id) } else { none }
+  var remedy = choice_for(saved?.remedy else :modify)
   var together_with = (saved?.together_with else []).map(it => Int(it))
   var unless = (saved?.unless else []).map(it => Int(it))
   var kits = (saved?.kits else []).map(it => Int(it))
@@ -37,7 +48,7 @@ pub view BulletinForm(saved: Bulletin?) {
       target: TypeId(try @target),
       together_with: @together_with.map(it => TypeId(it)),
       unless: @unless.map(it => TypeId(it)),
-      remedy: @replacement.map(it => Remedy.swap(TypeId(it))) else :modify,
+      remedy: try remedy_for(@remedy),
       kits: @kits.map(it => KitId(it)),
       is_withdrawn: @is_withdrawn,
     }
@@ -57,10 +68,11 @@ pub view BulletinForm(saved: Bulletin?) {
     </div>
     <NameField label="Title" text={edit @title}/>
     <div class="fields">
-      <div on.change={@replacement = none}>
+      // A replacement was chosen for one module, so it doesn't carry over to another.
+      <div on.change={if @remedy != modify_choice { @remedy = "" }}>
         <SelectField label="Module to work on" chosen={edit @target} options={@types}/>
       </div>
-      <RemedyField target={@target} replacement={edit @replacement}/>
+      <RemedyField target={@target} chosen={edit @remedy}/>
       <ChipsField
         label="Models"
         if_empty="All"
@@ -104,13 +116,14 @@ view UrgencyField(edit urgency: Urgency) {
   </label>
 }
 
-view RemedyField(target: Int?, edit replacement: Int?) {
+view RemedyField(target: Int?, edit chosen: Text) {
   live station = store.types.first_where(it => Int(it.id) == target)?.station
 
   <label>
     "What to do"
-    <select aria-label="What to do" value={edit @replacement}>
-      <option value="">"Modify it"</option>
+    <select required aria-label="What to do" value={edit @chosen}>
+      <option value="">"Choose…"</option>
+      <option value={modify_choice}>"Modify it"</option>
       for it in store.types if it.station == @station and Int(it.id) != target {
         <option value="{Int(it.id)}">"Swap it for {it.code}"</option>
       }

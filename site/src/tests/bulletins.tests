@@ -75,6 +75,8 @@ test "choosing another module forgets the replacement for the last one" {
   tab = open_tab("/bulletins/1")
   tab.click("Edit bulletin")
   tab.type("Module to work on", "DR-1 Line shaft")
+  expect tab.value("What to do") == ""
+  tab.type("What to do", "Modify it")
   tab.click("Save")
   expect tab.texts(css(".facts dd"))[1] == "Modify DR-1"
 }
@@ -145,7 +147,7 @@ test "a swap whose module is changed, and changed back, has to be chosen again" 
   for it in ["SJ-45 Long-dwell jaws", "SJ-40 Rotary jaws"] { tab.type("Module to work on", it) }
   tab.click("Save")
   expect tab.stored(:unsent, "register") is none
-  expect tab.texts(css("[aria-label='What to do'] :checked")) == ["Choose…"]
+  expect tab.value("What to do") == ""
 
   tab.type("What to do", "Swap it for SJ-45")
   tab.click("Save")
