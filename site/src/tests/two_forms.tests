@@ -64,8 +64,8 @@ fn enter(tab: BrowserTab, button: Str, field: Str, entry: Str) {
   tab.type(role(:field, field), entry)
 }
 
-// The sample, with Line 1's infeed not recorded.
-fn store_register() {
+// The sample has every station recorded, so this leaves one on Line 1 to be found.
+fn forget_an_infeed() {
   var register = sample_register()
   register.inventory.scrap(ModuleId(1))
   open_tab("/").store(:unsent, "register", json.encode(register))
@@ -93,7 +93,7 @@ test "the second form is refused just when the first has changed what it's about
   set_time_limit(120s)
   (first, second) = pairs()[each(0..pairs().size)]
   if first == second and first is :deletion | :scrap { return }  // There's nothing left to lose.
-  store_register()
+  if first == :finding or second == :finding { forget_an_infeed() }
   (tab, other) = (fill_in(second, "2650"), fill_in(first, "1250"))
   expect is_saved(other, first.submit)
   expect is_saved(tab, second.submit) == (first.about != second.about)
