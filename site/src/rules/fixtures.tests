@@ -78,3 +78,32 @@ pub fn small_register() -> Register {
 
   register
 }
+
+// North, as no. 1200, with the oldest of this many types at each station. There's a bulletin, with
+// a kit of its own, to swap each type for each later one.
+pub fn rival_register(type_counts: [Int]) -> Register {
+  var register = Register { ..small_register(), types: Map(), bulletins: Map(), next_id: 10_000 }
+  register.machines[north.id].serial = 1200
+  for at, count in type_counts {
+    types = List.filled_by(count, version => ModuleType {
+      id: TypeId(at * 100 + version),
+      code: "T-{at}-{version}",
+      name: "Type",
+      station: Station.all[at],
+    })
+
+    for version, it in types {
+      register.types[it.id] = it
+      for later in types[version + 1..] {
+        id = register.bulletins.size + 1
+        register.kits[KitId(id)] = kit_for(id, [])
+        register.bulletins[BulletinId(id)] = bulletin_for(id, it, :swap(later.id), kits: [id])
+      }
+    }
+
+    oldest = register.inventory.add(types[0])
+    register.inventory.fit(oldest, north.id)
+  }
+
+  register
+}

@@ -1,0 +1,58 @@
+// Trips to a machine on which swaps compete for the same modules.
+import json
+import test_tabs { BrowserTab, css, open_tab, role }
+import ../rules/bulletin { SerialRange }
+import ../rules/fixtures { north, rival_register }
+import ../rules/register { Register }
+
+with test_tabs
+
+fn open_trip(register: Register) -> BrowserTab {
+  tab = open_tab("/sites/1")
+  tab.store(:unsent, "register", json.encode(register))
+  tab.reload()
+  tab
+}
+
+test "a trip opens for rival swaps among five types at eight stations" {
+  expect open_trip(rival_register(List.filled(8, 5))).texts(css(".stats dd"))
+    == ["32", "48", "0", "0", "80"]
+}
+
+test "a trip opens for rival swaps at ten stations, each for its own range of serial numbers" {
+  var register = rival_register(List.filled(10, 4))
+  register.machines[north.id].serial = none
+  for at, id in register.bulletins.keys() {
+    register.bulletins[id].serials = [SerialRange { first: 1001 + at, last: 2001 + at }]
+  }
+
+  expect open_trip(register).texts(css(".stats dd")) == ["0", "60", "0", "1", "60"]
+}
+
+test "a few rival swaps bring no follow-up that the visit couldn't open" {
+  tab = open_tab("/bulletins/5")
+  tab.click("Edit bulletin")
+  pick_wrapper(tab)
+  tab.type("Serial numbers", "1240, 3000-")
+  tab.click("Save")
+
+  tab.visit("/bulletins")
+  tab.click("Add bulletin")
+  for it in ["Number", "Title"] { tab.type(role(:field, it), "SB-2701") }
+  tab.type("Module to work on", "SJ-40 Rotary jaws")
+  tab.type("What to do", "Swap it for SJ-60")
+  pick_wrapper(tab)
+  tab.type("Serial numbers", "1240")
+  tab.click("Save")
+
+  tab.visit("/sites/1")
+  expect tab.texts(css(".stop h3, .job h4"))[..6] == [
+    "Line 1 wrapper", "Swap SJ-40 for SJ-45 Due", "Modify GD-1 Due", "Swap PC-5 for PC-7 Due",
+    "Swap SJ-40 for SJ-60 Due", "Powder bagger",
+  ]
+}
+
+fn pick_wrapper(tab: BrowserTab) {
+  tab.type("Models", "FW")
+  tab.click(role(:option, "FW 320"))
+}
