@@ -4,6 +4,7 @@ A register of packaging machines at customer sites. It works out which service b
 
     stet run --watch    # serves it, and prints the address
     stet test           # needs Node 22.15 or later, and Chromium
+    stet test --scripts # also runs test/ on the built page, and needs Python 3
     stet prove
     stet release        # writes site/dist, for a host that answers every path with index.html
 
@@ -32,7 +33,7 @@ The rules are in site/src/rules, which has no vars or views. A bulletin is **out
 
 The proofs share three limits:
 
-- They say that an answer is right, but not that it comes. Crashes and speed are only tested, and one kind of trip takes minutes (bug 2 in REVIEWS.md).
+- They say that an answer is right, but not that it comes. Crashes and speed are only tested.
 - What they say about a change leaves out Undo, and replacing the whole register.
 - What they say about follow-ups assumes that every planned swap is made, with a new module. A visit that's only partly done can open a bulletin that has no kit on the trip.
 
@@ -51,7 +52,7 @@ The proofs share three limits:
 
 - Proved: If anything that the unrecorded stations could hold would open a bulletin, it's outstanding. So it's on the trip, and the machine isn't "Clear". A bulletin that's called open is open whatever they hold. Every follow-up that they could lead to is on the trip too, unless it needs a swap that's left out. A machine is "Check on site" exactly when one of its bulletins is, or its serial number is unknown.
 - Proved: A station is noted as empty just when it's entered or found so, or its module is taken off or given away. A finding is accepted only at an unrecorded station, and a swap only at a recorded one. The stations named for a bulletin to check are just the unrecorded ones whose types it mentions.
-- Only tested: That a bulletin is "Check on site" only if something could open it, and that follow-ups are exact while no swap hangs on an unrecorded station. Both are compared with a plain model that tries every module in every such station. Opening an older register is only tested too.
+- Only tested: That a bulletin is "Check on site" only if something could open it, and that follow-ups are exact while no swap hangs on an unrecorded station and the combinations are within the limit. Both are compared with a plain model that tries every module in every such station. Opening an older register is only tested too.
 
 **A modification travels with its module** (inventory, workshop, changes)
 
@@ -61,9 +62,9 @@ The proofs share three limits:
 
 **A kit is counted once for the same swap** (jobs, look_ahead, packing, trip)
 
-- Proved: Apart from the bulletins that it leaves out (below), a trip has all the work for its site's machines. A bulletin is "Due" exactly when it's open, "Check on site" when that depends on the nameplate or an unrecorded station, and "Follow-up" when it's neither, but making all the planned swaps could open it. It has no other work, except that a machine with an unrecorded station may have more follow-ups, from bulletins in force for its model and serial number. Two bulletins share a job exactly when they call for the same swap on the same machine. Each job is listed once, as sure as its surest bulletin.
+- Proved: Apart from the bulletins that it leaves out (below), a trip has all the work for its site's machines. A bulletin is "Due" exactly when it's open, "Check on site" when that depends on the nameplate or an unrecorded station, and "Follow-up" when it's neither, but making all the planned swaps could open it. It has no other work, except that a machine with an unrecorded station, or with over 2,000 combinations (below), may have more follow-ups, from bulletins in force for its model and serial number. Two bulletins share a job exactly when they call for the same swap on the same machine. Each job is listed once, as sure as its surest bulletin.
 - Proved: The packing list has one of a kit for each job that takes it, in the column of the surest bulletin that names it for that job. Each column of a part adds up every line of those kits. Each kit and part that's needed is listed once, under its own number and name, and no other is.
-- Only tested: The order of the lists, and the warning that you may not need both of two jobs. Generated trips are also compared with a plain model that plays out the visit.
+- Only tested: The order of the lists, and the warning that you may not need both of two jobs. So is counting an unknown serial number's stretches for that limit, and that passing the limit drops none of the extra follow-ups that an unrecorded station brings. Generated trips are also compared with a plain model that plays out the visit.
 
 **The customer decides what's done, but can't close a bulletin** (decision, decisions, changes, leaving_out, trip)
 
@@ -115,7 +116,8 @@ Every proof stops short of the screen. All that the screens show is only tested,
 - "The same swap" is the same type out and the same type in, on one machine. Different kits for one swap are all packed, each once. Two modifications each use up their own kit. So do swaps for different replacements, and the trip warns that you may not need both.
 - The packing total includes kits for work to check on site, and for **follow-ups**, which are the bulletins that the planned swaps will open. Each has its own column. The forecast covers every serial number that an unread nameplate could show, whatever an unrecorded station could hold, and either choice where two swaps compete for one module.
 - The forecast assumes that the planned swaps are all made, with new modules, and then the swaps that those open. So a bulletin that's open only while some of them are made, and others aren't, may have no kit.
-- **A machine may get too many follow-ups if one of its swaps hangs on an unrecorded station.** Trying every combination would slow the trip, so from that swap on, each condition of a bulletin is looked at by itself. Recording the station makes the list exact.
+- **A machine may get too many follow-ups if one of its swaps hangs on an unrecorded station.** Trying every combination would slow the trip, so from that swap on, each condition of a bulletin is looked at by itself. Recording the station removes that doubt.
+- **A machine may also get too many follow-ups if its rival swaps give it more than 2,000 combinations.** It misses none, and its jobs that are "Due" or "Check on site" stay exact. To count them, follow any one course of the visit, and multiply the numbers of replacements wherever swaps compete for a module. Three modules with four replacements each give 64. An unknown serial number multiplies that by the number of stretches that the bulletins' ranges cut the serial numbers into. A machine with no rival swaps never reaches the limit.
 
 **Decisions**
 

@@ -107,3 +107,18 @@ pub fn rival_register(type_counts: [Int]) -> Register {
 
   register
 }
+
+// Gives the machine a module at each of the last few stations, and bulletins with this many
+// replacements for each. No other bulletin names their types.
+pub fn with_rivals(build: Build, bulletins: [Bulletin], counts: [Int]) -> (Build, List<Bulletin>) {
+  var extended = build, all: List<Bulletin> = bulletins
+  for at, count in counts {
+    id = 1000 * (at + 1)
+    station = Station.all[Station.all.size - 1 - at]
+    fitted = ModuleType { id: TypeId(id), code: "", name: "", station }
+    extended.modules.push(Module { id: ModuleId(id), type_id: fitted.id, station })
+    all += List.filled_by(count, it => bulletin_for(id + it, fitted, :swap(TypeId(id + it + 1))))
+  }
+
+  (extended, all)
+}

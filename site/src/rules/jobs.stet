@@ -1,7 +1,7 @@
 // Turns a machine's outstanding bulletins into jobs. Several bulletins may call for one job.
 import ./bulletin { Bulletin, Serial }
 import ./ids { BulletinId, MachineId, TypeId }
-import ./look_ahead { could_come_up, forecast, may_be_listed }
+import ./look_ahead { could_come_up, forecast, is_forecast_exactly, may_be_listed }
 import ./verdict { Build, judge }
 
 // How sure it is that something will be needed. The surest comes first.
@@ -54,14 +54,16 @@ pub spec fn is_needed(bulletin: Bulletin, need: Need, build: Build, bulletins: [
   }
 }
 
-// A machine with an unrecorded station may get follow-ups that it doesn't need.
+// A machine with an unrecorded station, or too many combinations, may get needless follow-ups.
 pub spec fn is_allowed(
   bulletin: Bulletin,
   need: Need,
   build: Build,
   bulletins: [Bulletin],
 ) -> Bool {
-  claim if build.unseen.is_empty() { result == is_needed(bulletin, need, build, bulletins) }
+  claim if is_forecast_exactly(build, bulletins) {
+    result == is_needed(bulletin, need, build, bulletins)
+  }
 
   if need != :follow_up { return is_needed(bulletin, need, build, bulletins) }
   bulletins.has(bulletin)

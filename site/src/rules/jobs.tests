@@ -1,7 +1,7 @@
-import ./bulletin { SerialRange }
+import ./bulletin { Serial, SerialRange }
 import ./fixtures {
   best_jaws, build_of, bulletin_for, curtain, day, hundreds, new_drive, new_jaws, old_drive,
-  old_jaws,
+  old_jaws, with_rivals,
 }
 import ./inventory { Modification }
 
@@ -114,6 +114,44 @@ test "follow-ups stay exact while no swap hangs on an unrecorded station" {
 
   build = Build { ..build_of(150, [old_jaws, old_drive]), unseen: [curtain] }
   expect needs(build, bulletins) == ["SB-1 due", "SB-2 due", "SB-4 follow_up"]
+}
+
+// The jaws and the drive are swapped together, so SB-3 never opens.
+const swapped_together = [
+  to_new_jaws,
+  bulletin_for(2, old_drive, :swap(new_drive.id)),
+  Bulletin { ..bulletin_for(3, new_jaws, :modify), together_with: [old_drive.id] },
+]
+
+fn is_exact(serial: Serial?, rivals: [Int], more: [Bulletin] = []) -> Bool {
+  (build, bulletins) =
+    with_rivals(build_of(serial, [old_jaws, old_drive]), swapped_together + more, rivals)
+  not needs(build, bulletins).has("SB-3 follow_up")
+}
+
+test "follow-ups are exact up to 2,000 combinations" {
+  expect is_exact(150, [40, 50]) and not is_exact(150, [3, 23, 29])
+}
+
+test "rivals that come up later multiply the combinations, but two bulletins for a swap don't" {
+  later = [
+    bulletin_for(4, new_jaws, :swap(best_jaws.id)),
+    bulletin_for(5, new_jaws, :swap(old_jaws.id)),
+  ]
+  expect is_exact(150, [40, 25], more: later) and not is_exact(150, [7, 11, 13], more: later)
+  expect is_exact(150, [40, 50], more: [Bulletin { ..to_new_jaws, number: "SB-4" }])
+}
+
+// The ranges cut the numbers into 0-99, 100-199, 200-299 and the rest.
+test "an unknown serial number multiplies the combinations by its stretches" {
+  ranged = [Bulletin { ..bulletin_for(4, curtain, :modify), serials: [hundreds, two_hundreds] }]
+  expect is_exact(none, [20, 25], more: ranged) and not is_exact(none, [3, 167], more: ranged)
+  expect is_exact(150, [3, 167], more: ranged)
+}
+
+test "a machine with no rival swaps is exact, however many stretches there are" {
+  serials = List.filled_by(1100, it => SerialRange { first: 2 * it, last: 2 * it })
+  expect is_exact(none, [], more: [Bulletin { ..bulletin_for(4, curtain, :modify), serials }])
 }
 
 test "one card has both bulletins for a swap, and is as sure as the surer of them" {

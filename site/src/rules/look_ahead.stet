@@ -4,6 +4,9 @@ import ./inventory { Module }
 import ./reach { within_reach }
 import ./verdict { Build, an_unrecorded_station_hides_no_work, judge }
 
+// Rival swaps multiply, so beyond this a forecast looks at each condition by itself.
+const max_combinations = 2000
+
 // Whether making the planned swaps, with new modules, could turn `modules` into `future`.
 pub spec fn is_outcome(future: [Module], planned: [Bulletin], modules: [Module]) -> Bool {
   future.size == modules.size
@@ -52,9 +55,53 @@ pub spec fn could_come_up(bulletin: Bulletin, build: Build, bulletins: [Bulletin
   }
 }
 
-// A forecast may have too many, but only if some station isn't recorded.
+// How many different replacements the planned swaps have for a module.
+spec fn replacements_for(module: Module, planned: [Bulletin]) -> Int {
+  claim result >= 0
+
+  last = planned.last() else return 0
+  earlier = planned[..planned.size - 1]
+  is_new = every it in earlier { it.target != last.target or it.remedy != last.remedy }
+  replacements_for(module, earlier)
+    + Int(last.target == module.type_id and last.remedy != :modify and is_new)
+}
+
+spec fn ways_to_swap(planned: [Bulletin], modules: [Module]) -> Int {
+  claim result >= 1
+
+  last = modules.last() else return 1
+  ways_to_swap(planned, modules[..modules.size - 1]) * max(1, replacements_for(last, planned))
+}
+
+// Whether rival swaps multiply `so_far` to more than 2,000, on some course of the visit.
+spec fn passes_the_limit(build: Build, waiting: [Bulletin], so_far: Int) -> Bool {
+  decreases waiting.size
+
+  open = waiting.filter(it => judge(it, build) == :open)
+  rest = waiting.filter(it => judge(it, build) != :open)
+  if open.all(it => it.remedy == :modify) { return false }
+  count = so_far * ways_to_swap(open, build.modules)
+  (count > so_far and count > 2000) or any modules: List<Module> {
+    is_outcome(modules, open, build.modules)
+      and passes_the_limit(Build { ..build, modules }, rest, count)
+  }
+}
+
+// An unknown serial number counts once for each reading that has to be tried.
+pub spec fn has_too_many_combinations(build: Build, bulletins: [Bulletin]) -> Bool {
+  if build.serial is not none { return passes_the_limit(build, bulletins, 1) }
+  any serial: Serial {
+    passes_the_limit(Build { ..build, serial }, bulletins, telling_serials(bulletins).size)
+  }
+}
+
+pub spec fn is_forecast_exactly(build: Build, bulletins: [Bulletin]) -> Bool {
+  build.unseen.is_empty() and not has_too_many_combinations(build, bulletins)
+}
+
+// A forecast that isn't exact may have too many, but only from the bulletins for that machine.
 pub spec fn may_be_listed(bulletin: Bulletin, build: Build, bulletins: [Bulletin]) -> Bool {
-  if build.unseen.is_empty() {
+  if is_forecast_exactly(build, bulletins) {
     could_come_up(bulletin, build, bulletins)
   } else {
     build.is_covered_by(bulletin)
@@ -67,11 +114,25 @@ pub fn forecast(build: Build, bulletins: [Bulletin]) -> List<Bulletin> {
     if could_come_up(it, build, bulletins) { result.has(it) }
   }
 
-  if build.serial is not none { return play_out(build, bulletins) }
+  if build.serial is not none {
+    return play_out(build, bulletins, 1) else within_reach(build, bulletins)
+  }
 
   // The nameplate may rule some of the unsure work in and the rest out, so try each reading.
   readings = telling_serials(bulletins)
-  found = readings.flat_map(serial => play_out(Build { ..copy build, serial }, bulletins))
+  var found = List<Bulletin>()
+  for at, serial in readings {
+    invariant every it in found { may_be_listed(it, build, bulletins) }
+    invariant every done in readings[..at] {
+      every it: Bulletin {
+        if could_come_up(it, Build { ..build, serial: done }, bulletins) { found.has(it) }
+      }
+    }
+
+    found += play_out(Build { ..copy build, serial }, bulletins, readings.size)
+      else return within_reach(build, bulletins)
+  }
+
   prove every it in bulletins {
     every serial: Serial {
       every modules: List<Module> {
@@ -92,16 +153,23 @@ pub fn forecast(build: Build, bulletins: [Bulletin]) -> List<Bulletin> {
 }
 
 // The bulletins that are outstanding, those that will be once their swaps are made, and so on. Each
-// is taken up once, so this ends even if two bulletins undo each other.
-fn play_out(build: Build, waiting: [Bulletin]) -> List<Bulletin> {
-  require build.serial is not none
-  claim every it in result { build.is_covered_by(it) }
-  claim every it in result {
-    if build.unseen.is_empty() { comes_up(it, build, waiting) }
+// is taken up once, so this ends even if two bulletins undo each other. It gives up if rival swaps
+// multiply the combinations `so_far` to too many.
+fn play_out(build: Build, waiting: [Bulletin], so_far: Int) -> List<Bulletin>? {
+  require build.serial is not none and so_far >= 1
+  claim if result is none and build.unseen.is_empty() { passes_the_limit(build, waiting, so_far) }
+  claim if result is some(listed) {
+    every it in listed { build.is_covered_by(it) }
   }
 
-  claim every bulletin: Bulletin {
-    if could_come_up(bulletin, build, waiting) { result.has(bulletin) }
+  claim if result is some(listed) and build.unseen.is_empty() {
+    every it in listed { comes_up(it, build, waiting) }
+  }
+
+  claim if result is some(listed) {
+    every bulletin: Bulletin {
+      if could_come_up(bulletin, build, waiting) { listed.has(bulletin) }
+    }
   }
 
   planned = waiting.filter(bulletin => judge(bulletin, build).is_outstanding())
@@ -114,6 +182,7 @@ fn play_out(build: Build, waiting: [Bulletin]) -> List<Bulletin> {
     return within_reach(build, waiting)
   }
 
+  count = try combinations(so_far, planned, build.modules)
   rest = waiting.filter(bulletin => not judge(bulletin, build).is_outstanding())
   futures = after_swaps(planned, build.modules)
   var found = List<Bulletin>()
@@ -129,7 +198,7 @@ fn play_out(build: Build, waiting: [Bulletin]) -> List<Bulletin> {
       }
     }
 
-    found += play_out(Build { ..copy build, modules: copy modules }, rest)
+    found += try play_out(Build { ..copy build, modules: copy modules }, rest, count)
   }
 
   prove every it: Bulletin {
@@ -139,6 +208,18 @@ fn play_out(build: Build, waiting: [Bulletin]) -> List<Bulletin> {
   }
 
   planned + found
+}
+
+// Counts the outcomes before they're made, since there may be too many even to list.
+fn combinations(so_far: Int, planned: [Bulletin], modules: [Module]) -> Int? {
+  require so_far >= 1
+  spec whole = so_far * ways_to_swap(planned, modules)
+  claim if result is some(count) { count == whole } else { whole > so_far and whole > 2000 }
+
+  last = modules.last() else return so_far
+  earlier = try combinations(so_far, planned, modules[..modules.size - 1])
+  count = earlier * successors(last, planned).size
+  if count > so_far and count > max_combinations { none } else { count }
 }
 
 // If two bulletins want different replacements for one module, there's a result for each choice.
@@ -163,10 +244,18 @@ fn after_swaps(planned: [Bulletin], modules: [Module]) -> List<List<Module>> {
 
 fn successors(module: Module, planned: [Bulletin]) -> List<Module> {
   claim every next: Module { result.has(next) == is_successor(next, planned, module) }
+  claim result.size == max(1, replacements_for(module, planned))
 
   var replacements = List<Module>()
   for at, bulletin in planned {
-    invariant every next in replacements { is_successor(next, planned, module) }
+    invariant replacements.size == replacements_for(module, planned[..at])
+    invariant every next in replacements {
+      next == Module { ..module, type_id: next.type_id, modifications: [] }
+        and any it in planned[..at] {
+          it.target == module.type_id and it.remedy == :swap(next.type_id)
+        }
+    }
+
     invariant every it in planned[..at] {
       if it.target == module.type_id and it.remedy is :swap(type_id) {
         replacements.has(Module { ..module, type_id, modifications: [] })

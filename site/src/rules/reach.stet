@@ -1,6 +1,7 @@
-// Which bulletins could open once a swap hangs on a station that isn't recorded. Trying all that
-// such stations could hold would take millions of cases. So each condition of a bulletin is looked
-// at by itself, which misses none, but may find some whose conditions can't all hold at once.
+// Which bulletins could open once a swap hangs on a station that isn't recorded, or rival swaps
+// have too many combinations. Trying them all could take millions of cases. So each condition of a
+// bulletin is looked at by itself, which misses none, but may find some whose conditions can't all
+// hold at once.
 import ./bulletin { Bulletin, Serial }
 import ./ids { TypeId }
 import ./inventory { Module }

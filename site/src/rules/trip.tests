@@ -3,7 +3,7 @@ import random { Rng }
 import ./bulletin { Bulletin, Serial, SerialRange }
 import ./catalog { ModuleType, Station }
 import ./decision { Decision, Stance }
-import ./fixtures { bulletin_for, day, days_on, decided, kit_for, part_for }
+import ./fixtures { bulletin_for, day, days_on, decided, kit_for, part_for, with_rivals }
 import ./ids { MachineId, ModelId, ModuleId, TypeId }
 import ./inventory { Modification, Module }
 import ./jobs { Need }
@@ -309,6 +309,26 @@ test "a trip has the work for whatever its unrecorded stations could hold" (seed
   }
 
   compare_trips(register)
+}
+
+test "too many combinations change no job that's due or to check, and drop no follow-up" (
+  seed: Int,
+) {
+  set_time_limit(120s)
+  var rng = random.new(seed), register = draw_register(seed)
+  for id in register.inventory.modules.keys() {
+    if rng.chance(0.2) { register.inventory.scrap(id) }
+  }
+
+  bulletins = register.bulletins.values()
+  for id, machine in register.machines {
+    build = register.build_of(machine)
+    (crowded, all) = with_rivals(build, bulletins, [13, 13, 13])
+    before = calls_for(id, build, bulletins)
+    after = calls_for(id, crowded, all).filter(it => bulletins.has(it.bulletin))
+    expect after.filter(it => it.need != :follow_up) == before.filter(it => it.need != :follow_up)
+    expect before.all(it => after.has(it))
+  }
 }
 
 test "a trip leaves out what's declined or put off, but for the kits of a swap that stays" (
