@@ -133,6 +133,7 @@ Every proof stops short of the screen. All that the screens show is only tested,
 - A trip is for today, unless a later day is picked, which is kept in its address. It **leaves out** a bulletin that's declined, or put off until after that day, and is worked out as if that bulletin didn't exist on that machine. So a safety bulletin is never left out of a trip 90 days or more after its decision.
 - If another bulletin calls for the same swap, the job stays, as sure as the others make it, even if that's only a follow-up. It takes the left-out bulletin's kits too, in the less sure of that bulletin's column and the job's.
 - Any other left-out job is listed apart under its machine, and counts only as "Left out". It can still be recorded, or decided again. So every outstanding bulletin is on its site's trip.
+- A trip's part and kit numbers are whole at every width from 320 up, and wrap if they have to.
 - On paper, a trip also gives each bulletin's instructions, and its serial ranges if the machine's nameplate is unread.
 
 **The visit report**

@@ -18,7 +18,7 @@
 
 main { overflow-wrap: anywhere }
 .badges { display: inline-flex; flex-wrap: wrap; gap: 0.3rem; vertical-align: middle; letter-spacing: 0 }
-.code { font-family: var(--font-code); font-size: 0.92em; font-weight: 600; white-space: nowrap }
+.code { font-family: var(--font-code); font-size: 0.92em; font-weight: 600; white-space: normal }
 .banner { display: flex; flex-wrap: wrap; align-items: center; justify-content: space-between; gap: 0.5rem 1rem }
 .banner button { background: var(--card); border-color: var(--border) }
 .list small { white-space: normal }
@@ -76,4 +76,7 @@ dialog.editor:has(.pinned) { padding-block-end: 0 }
 
   /* On paper, the icon for sorting would follow a heading, and push it away from its figures. */
   th .table-icon { display: none }
+
+  /* A sheet is narrow, so the figures take only the room that they need. */
+  .data-table th { width: auto }
 }

@@ -60,10 +60,10 @@ view Lines(label: Str, lines: [Line]) {
   live columns = [
     data_table.column("number", label, cell_class: "code"),
     data_table.column("name", "Name", cell_class: "wrap"),
-    data_table.column("due", "Due", cell_class: "wide-only"),
-    data_table.column("if_confirmed", "Check on site", cell_class: "wide-only"),
-    data_table.column("follow_up", "Follow-up", cell_class: "wide-only"),
-    data_table.column("total", "Pack"),
+    data_table.column("due", "Due", width: 80, cell_class: "wide-only"),
+    data_table.column("if_confirmed", "Check on site", width: 136, cell_class: "wide-only"),
+    data_table.column("follow_up", "Follow-up", width: 116, cell_class: "wide-only"),
+    data_table.column("total", "Pack", width: 88),
   ]
   live table = data_table.table(lines.map(row_for), row => row.number, @columns, is_paged: false)
 
