@@ -1,5 +1,6 @@
 """Drives the built page in Chromium, for what page tests can't see: real time, and sheets of paper."""
 import base64
+import glob
 import http.server
 import json
 import os
@@ -10,6 +11,14 @@ import subprocess
 import tempfile
 import threading
 import time
+
+
+def eventually(find, what):
+    deadline = time.monotonic() + 60
+    while not (found := find()):
+        assert time.monotonic() < deadline, f"{what} never appeared"
+        time.sleep(0.02)
+    return found
 
 
 class Site(http.server.SimpleHTTPRequestHandler):
@@ -74,10 +83,7 @@ class Tab:
         return reply["result"].get("value")
 
     def wait_for(self, selector):
-        deadline = time.monotonic() + 60
-        while not self.run(f"document.querySelector({json.dumps(selector)}) != null"):
-            assert time.monotonic() < deadline, f"{selector} never appeared"
-            time.sleep(0.02)
+        eventually(lambda: self.run(f"!!document.querySelector({json.dumps(selector)})"), selector)
 
     def visit(self, path, selector):
         """Loads a screen, and waits until it shows a match for the selector."""
@@ -94,6 +100,16 @@ class Tab:
         self.run(f"document.querySelector({json.dumps(selector)}).focus()")
         for kind in ["keyDown", "keyUp"]:
             self.send("Input.dispatchKeyEvent", type=kind, key="Enter", text="\r")
+
+    def backup(self):
+        """The register, as "Download a backup" gives it."""
+        self.send("Page.setDownloadBehavior", behavior="allow", downloadPath=self.profile)
+        self.visit("/", ".stats")
+        self.press("[aria-label=Backup]")
+        self.press("[role=menuitem]:nth-child(1)")
+        saved = eventually(lambda: glob.glob(f"{self.profile}/retrofit-register-*.json"), "a backup")
+        with open(saved[0]) as file:
+            return json.load(file)
 
     def restore(self, register):
         """Replaces the register, as a person would from a backup."""
