@@ -41,7 +41,79 @@ def check_a_long_job(tab, sample):
     assert all("".join(sheets).count(squeezed(step)) == 3 for step in steps(55))
 
 
+# Puts a tiny label at both ends of each heading and each job, by which to find them on paper. It
+# returns the pairs of labels that have to share a sheet.
+LABEL_PAIRS = """{
+  const all = selector => [...document.querySelectorAll(selector)], pairs = []
+  let count = 0
+  function label(element, at_end) {
+    const texts = [], walker = document.createTreeWalker(element, NodeFilter.SHOW_TEXT)
+    while (walker.nextNode()) texts.push(walker.currentNode)
+    const shown = texts.filter(it => it.data.trim() && it.parentElement.checkVisibility())
+    const text = shown.at(at_end ? -1 : 0), tag = document.createElement("i")
+    tag.style.cssText = "font: 1px/0 sans-serif"
+    tag.textContent = `[${++count}]`
+    at_end ? text.after(tag) : text.before(tag)
+    return tag.textContent
+  }
+
+  // What a heading heads starts with the next job, row or line of a list.
+  const starts = all("main :is(li, .bulletin-line, tbody tr, .idle p, .reported > p, section > p)")
+  for (const heading of all("main :is(h2, h3, h4)")) {
+    const start = starts.find(it => heading.compareDocumentPosition(it) == 4)
+    if (start && !heading.matches(".answer:has(+ :empty)")) {
+      pairs.push([`"${heading.textContent}" is stranded`, label(heading), label(start)])
+    }
+  }
+
+  // The first job needs room for "Work on site" too.
+  for (const job of all(".stop li")) {
+    const room = innerHeight - (job == all(".stop li")[0] ? 100 : 20)
+    if (job.offsetHeight <= room) pairs.push(["a job is split", label(job), label(job, true)])
+  }
+
+  pairs
+}"""
+
+
+def check_the_rules(tab, register, name, path="/sites/1", ready="#parts td"):
+    tab.restore(register)
+    tab.visit(path, ready)
+    with tab.laid_out_for_a4():
+        pairs = tab.run(LABEL_PAIRS)
+    sheets = sheets_of(tab.print_to_a4())
+    assert all(sheets), f"{name}: a sheet has no text"
+    for fault, one, other in pairs:
+        assert sheet_with(sheets, one) == sheet_with(sheets, other), f"{name}: {fault}"
+
+
+def with_copies(sample, number, count):
+    """The sample, with more modifications like one of its own."""
+    register = {**sample, "next_id": 1000}
+    original = next(it for _, it in sample["bulletins"] if it["number"] == number)
+    register["bulletins"] = sample["bulletins"] + [
+        [id, {**original, "id": id, "number": f"SB-{id}"}] for id in range(100, 100 + count)]
+    return register
+
+
+# Each length moves the ends of the sheets, so that they fall by every heading in turn.
+def check_every_length(tab, sample):
+    for count in [*range(1, 62, 4), 150]:
+        for number in ["SB-2304", "SB-2609"]:
+            register = with_instructions(sample, number, steps(count))
+            check_the_rules(tab, register, f"{number} with {count} lines")
+
+    check_the_rules(tab, with_instructions(sample, "SB-2304", [" ".join(steps(600))]), "a paragraph")
+    for count in range(1, 24, 4):
+        register = with_copies(sample, "SB-2507", count)
+        check_the_rules(tab, register, f"{count} more jobs")
+    for count in range(1, 60, 8):
+        register = with_copies(sample, "SB-2507", count)
+        check_the_rules(tab, register, f"a report of {count} more", "/sites/1/report", ".reported")
+
+
 with Tab() as tab:
     sample = tab.backup()
+    check_every_length(tab, sample)
     check_the_sample(tab, sample)
     check_a_long_job(tab, sample)

@@ -1,5 +1,6 @@
 """Drives the built page in Chromium, for what page tests can't see: real time, and sheets of paper."""
 import base64
+import contextlib
 import glob
 import http.server
 import json
@@ -126,6 +127,16 @@ class Tab:
         self.press("[role=alertdialog] button.danger")
         self.wait_for("[aria-label=Undo]:enabled")
 
-    def print_to_a4(self, **options):
-        reply = self.send("Page.printToPDF", paperWidth=8.27, paperHeight=11.69, **options)
-        return base64.b64decode(reply["data"])
+    @contextlib.contextmanager
+    def laid_out_for_a4(self):
+        """Gives the page its print styles, in a window the size of what a sheet has room for."""
+        self.send("Emulation.setEmulatedMedia", media="print")
+        self.send("Emulation.setScrollbarsHidden", hidden=True)
+        self.send("Emulation.setDeviceMetricsOverride",
+                  width=718, height=1046, deviceScaleFactor=1, mobile=False)
+        yield
+        self.send("Emulation.setEmulatedMedia", media="")
+        self.send("Emulation.clearDeviceMetricsOverride")
+
+    def print_to_a4(self):
+        return base64.b64decode(self.send("Page.printToPDF", paperWidth=8.27, paperHeight=11.69)["data"])
