@@ -97,7 +97,7 @@ The proofs share three limits:
 - Proved: If a record has been added or edited since a form opened, the form's change neither replaces nor deletes it. A module that has been fitted since then stays on its machine, and a modification stays on its module. No decision replaces one that has been made or taken back since then. If nothing has been saved meanwhile, this check refuses nothing.
 - Only tested: That a form gives the check the register that it opened with, that an unrelated change is no reason to refuse, that a station just found empty isn't deleted with its machine, and refusing to replace the whole register. Each form that changes what's on record is tried in two tabs.
 
-Every proof stops short of the screen. All that the screens show is only tested, and so are the forms, downloads, saving, Undo, backups and two tabs at once. The page tests compare figures and lists with counts made by hand, and try a register of 500 machines, and a site with as many. They read the trip and the report in their print styles too. How those break into sheets, and opening offline, were only tried by hand, in Chromium.
+Every proof stops short of the screen. All that the screens show is only tested, and so are the forms, downloads, saving, Undo, backups and two tabs at once. The page tests compare figures and lists with counts made by hand, and try a register of 500 machines, and a site with as many. They read the trip and the report in their print styles too. The scripts in test/ drive the built page in Chromium. One prints trips and reports of many lengths on A4, and reads the sheets. The other times trips with rival swaps and up to 433 bulletins, each of which has to open within 5 seconds. No other browser's sheets have been tried, and opening offline was only tried by hand.
 
 ## Rules that the brief doesn't give
 
@@ -135,6 +135,7 @@ Every proof stops short of the screen. All that the screens show is only tested,
 - Any other left-out job is listed apart under its machine, and counts only as "Left out". It can still be recorded, or decided again. So every outstanding bulletin is on its site's trip.
 - A trip's part and kit numbers are whole at every width from 320 up, and wrap if they have to.
 - On paper, a trip also gives each bulletin's instructions, and its serial ranges if the machine's nameplate is unread.
+- Every printed sheet has text, and a heading is on the same sheet as the start of what it heads. A job or a machine's block stays whole if it fits on a sheet, which for the first means under "Work on site". A longer one starts where it is, and runs on. A list of kits or parts starts a fresh sheet unless all of it fits on the last.
 
 **The visit report**
 

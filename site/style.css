@@ -72,7 +72,13 @@ dialog.editor:has(.pinned) { padding-block-end: 0 }
 
 @media print {
   main button:not(th *), .shell > header, .screen-only { display: none }
-  section > header { break-after: avoid }
+  section > header, h2, h3, h4 { break-after: avoid }
+
+  /* Chromium can't keep a table's first row with its heading, so a list that won't fit starts a sheet. */
+  #kits, #parts, tr { break-inside: avoid }
+
+  /* Padding could run on to a sheet by itself. */
+  main { padding-block-end: 0 }
 
   /* On paper, the icon for sorting would follow a heading, and push it away from its figures. */
   th .table-icon { display: none }

@@ -68,7 +68,7 @@ LABEL_PAIRS = """{
 
   // The first job needs room for "Work on site" too.
   for (const job of all(".stop li")) {
-    const room = innerHeight - (job == all(".stop li")[0] ? 100 : 20)
+    const room = innerHeight - (job == all(".stop li")[0] ? 62 : 2)
     if (job.offsetHeight <= room) pairs.push(["a job is split", label(job), label(job, true)])
   }
 

@@ -37,6 +37,7 @@ class Tab:
     def __enter__(self):
         self.server = http.server.ThreadingHTTPServer(
             ("127.0.0.1", 0), lambda *request: Site(*request, directory=os.environ["SITE"]))
+        self.server.handle_error = lambda *_: None  # Leaving a screen drops its downloads.
         threading.Thread(target=self.server.serve_forever, daemon=True).start()
 
         self.profile = tempfile.mkdtemp()

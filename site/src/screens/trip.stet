@@ -165,13 +165,15 @@ view JobRow(survey: Survey, card: JobCard, cards: [JobCard]) {
   lead = card.bulletins.first() else return
 
   <li class="job need-{card.need.name}">
-    <div>
-      <h4>
-        "{wording.remedy_of(lead)} "
-        <span class="badge {need_tone(card.need)}">{card.need.label}</span>
-      </h4>
-      <Reasons survey={survey} card={card}/>
-      <small class="muted">{notes_on(card, cards, survey.build)}</small>
+    <div class="body">
+      <div>
+        <h4>
+          "{wording.remedy_of(lead)} "
+          <span class="badge {need_tone(card.need)}">{card.need.label}</span>
+        </h4>
+        <Reasons survey={survey} card={card}/>
+        <small class="muted">{notes_on(card, cards, survey.build)}</small>
+      </div>
     </div>
     if card.need != :follow_up { <Actions survey={survey} lead={lead}/> }
   </li>
@@ -181,9 +183,11 @@ view LeftOutRow(survey: Survey, card: JobCard) {
   lead = card.bulletins.first() else return
 
   <li class="left-out">
-    <div>
-      <h4>"{wording.remedy_of(lead)} " <span class="badge">"Left out"</span></h4>
-      <Reasons survey={survey} card={card}/>
+    <div class="body">
+      <div>
+        <h4>"{wording.remedy_of(lead)} " <span class="badge">"Left out"</span></h4>
+        <Reasons survey={survey} card={card}/>
+      </div>
     </div>
     <Actions survey={survey} lead={lead}/>
   </li>
