@@ -157,6 +157,13 @@ Every proof stops short of the screen. All that the screens show is only tested,
 - A module that comes off goes to one shared store. Deleting a machine deletes its modules. Nothing else can be deleted while it's in use, so a bulletin that a module carries has to be withdrawn instead.
 - Work takes effect in the order that it's recorded, whatever date it's given.
 
+## Limits
+
+- Changing a machine's model isn't logged, though it may open or close bulletins.
+- A wrongly entered module is corrected by a swap, once Undo has gone. That's logged as work, and puts the wrong module in the store.
+- A report's lines to sign may fall on a sheet of their own.
+- With thousands of parts, a long kit is slow to edit.
+
 ## Stet's parts
 
 It uses the look, data_table, undo, uploads, icons, dialog, toasts, tabs, menus, tooltips, shortcuts and combobox. It leaves tree_view, since the first screen should show every machine without opening branches, and sortable, since nothing is put in order by hand and a swap needs a date and a preview.
