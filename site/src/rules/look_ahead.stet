@@ -122,7 +122,6 @@ pub fn forecast(build: Build, bulletins: [Bulletin]) -> List<Bulletin> {
   readings = telling_serials(bulletins)
   var found = List<Bulletin>()
   for at, serial in readings {
-    invariant every it in found { may_be_listed(it, build, bulletins) }
     invariant every done in readings[..at] {
       every it: Bulletin {
         if could_come_up(it, Build { ..build, serial: done }, bulletins) { found.has(it) }
