@@ -19,7 +19,7 @@ It opens with a made-up sample. To see what it does:
 5. **Add a machine** at Breda, an FW 320 with no. 1250, and leave its stations "Not recorded". The trip says which ones to look at, and has a button to record what you find at each.
 6. Back at Kempten, **put off or decline** Line 2's "Modify FU-2". It's listed apart, and its kit stays at home. The **Visit report** has the decision, and lines to sign.
 
-Customers, sites, machines, modules, bulletins and the catalog can all be maintained. Ctrl+K finds a site, a machine or a bulletin, and Ctrl+Z undoes a change until the page is reloaded.
+Customers, sites, machines, modules, bulletins and the catalog can all be maintained. Ctrl+K finds a site, a machine or a bulletin, and Ctrl+Z undoes a change. Undo reaches back 50 changes, until the page is reloaded.
 
 The register is kept in this browser only, so download a backup from the menu at the top right. Restoring one replaces the whole register, and doesn't merge. A backup is refused if it has been edited to repeat a name or a serial number, to hold a bulletin that could never apply or a decision that isn't allowed, or to use up its ids. After one visit, the built page opens without a network.
 
@@ -117,7 +117,7 @@ Every proof stops short of the screen. All that the screens show is only tested,
 - The packing total includes kits for work to check on site, and for **follow-ups**, which are the bulletins that the planned swaps will open. Each has its own column. The forecast covers every serial number that an unread nameplate could show, whatever an unrecorded station could hold, and either choice where two swaps compete for one module.
 - The forecast assumes that the planned swaps are all made, with new modules, and then the swaps that those open. So a bulletin that's open only while some of them are made, and others aren't, may have no kit.
 - **A machine may get too many follow-ups if one of its swaps hangs on an unrecorded station.** Trying every combination would slow the trip, so from that swap on, each condition of a bulletin is looked at by itself. Recording the station removes that doubt.
-- **A machine may also get too many follow-ups if its rival swaps give it more than 2,000 combinations.** It misses none, and its jobs that are "Due" or "Check on site" stay exact. To count them, follow any one course of the visit, and multiply the numbers of replacements wherever swaps compete for a module. Three modules with four replacements each give 64. An unknown serial number multiplies that by the number of stretches that the bulletins' ranges cut the serial numbers into. A machine with no rival swaps never reaches the limit.
+- **A machine may also get too many follow-ups if its rival swaps give it more than 2,000 combinations.** It misses none, and its jobs that are "Due" or "Check on site" stay exact. To count them, follow any one course of the visit, and multiply the numbers of replacements wherever swaps compete for a module. Three modules with four replacements each give 64. An unknown serial number multiplies that by the number of stretches that the ranges cut the serial numbers into. Every bulletin's ranges count, even those of one for another model. A machine with no rival swaps never reaches the limit.
 
 **Decisions**
 
