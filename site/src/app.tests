@@ -1,10 +1,11 @@
 import test_tabs { css, open_tab }
+import ./tests/steps { figures, record_swap }
 
 with test_tabs
 
 test "the first screen shows how each of the sample's machines stands" {
   tab = open_tab("/")
-  expect tab.texts(css(".stats dd")) == ["11", "6", "3", "2", "4"]
+  expect figures(tab) == "11 6 3 2 4"
   expect tab.texts(css(".site h2")) == ["Kempten", "Wangen", "Lübeck", "Breda"]
   expect tab.texts(css(".site:first-child .machine")) == [
     "Cheese packer TF 700 · no. 3105 Clear",
@@ -19,8 +20,7 @@ test "the search finds a machine by its serial number, and the keys undo and red
   tab.press("ctrl+k")
   tab.type(css("dialog input"), "3022")
   tab.press("enter")
-  tab.click("Record SB-2601 on Slice packer")
-  tab.click("Record swap")
+  record_swap(tab, "SB-2601 on Slice packer")
   tab.press("ctrl+z")
   expect tab.texts(css("h1")) == ["Slice packer 1 open"]
   tab.press("ctrl+shift+z")

@@ -3,30 +3,28 @@ import test_tabs { css, open_tab }
 import ../rules/ids { MachineId }
 import ../rules/register { Machine }
 import ../sample/sample { sample_register }
-import ./writes { Write, add_customer, lead_up_to }
+import ./steps {
+  Write, add_customer, begin_restore, download_backup, figures, lead_up_to, record_modification,
+  record_swap, store_text,
+}
 
 with test_tabs
 
 test "a backup brings back recorded work after the register has been emptied" {
   tab = open_tab("/sites/2")
-  tab.click("Record SB-2601 on Slice packer")
-  tab.click("Record swap")
-  tab.click("Backup")
-  tab.click("Download a backup")
+  record_swap(tab, "SB-2601 on Slice packer")
+  backup = download_backup(tab)
   tab.click("Sites")
   tab.click("Backup")
   tab.click("Start an empty register")
   tab.click("Replace")
-  expect tab.texts(css(".stats dd")) == ["0", "0", "0", "0", "0"]
+  expect figures(tab) == "0 0 0 0 0"
 
-  tab.add_file("backup.json", "application/json", tab.downloads()[0].body)
-  tab.click("Backup")
-  tab.click("Restore a backup")
-  tab.drop_files(css(".drop-zone"), ["backup.json"])
+  begin_restore(tab, backup)
   expect tab.is_visible("It has 0 machines now, and would have 11.")
   tab.click("Replace")
   tab.reload()
-  expect tab.texts(css(".stats dd")) == ["11", "5", "3", "2", "5"]
+  expect figures(tab) == "11 5 3 2 5"
 }
 
 test "emptying the register can be declined, or undone" {
@@ -52,10 +50,7 @@ test "a file that isn't a whole register is refused" {
   orphan = `{"inventory":{"modules":[],"last_id":0},"next_id":9,"sites":[[1,{"id":1,"customer":2,"name":"Ulm"}]]}`
   text = each("", "\{}", "not JSON", orphan)
   tab = open_tab("/")
-  tab.add_file("other.json", "application/json", text.bytes)
-  tab.click("Backup")
-  tab.click("Restore a backup")
-  tab.drop_files(css(".drop-zone"), ["other.json"])
+  begin_restore(tab, text)
   expect tab.has_text(css("dialog .alert"), "nothing was changed") and tab.count(css(".site")) == 4
 }
 
@@ -65,16 +60,13 @@ test "a backup in which the next new machine would overwrite an old one is refus
   register.machines[id] = Machine { ..register.machines[MachineId(2)], id }
 
   tab = open_tab("/")
-  tab.add_file("backup.json", "application/json", json.encode(register).bytes)
-  tab.click("Backup")
-  tab.click("Restore a backup")
-  tab.drop_files(css(".drop-zone"), ["backup.json"])
+  begin_restore(tab, json.encode(register))
   expect tab.has_text(css("dialog .alert"), "nothing was changed")
 }
 
 test "saved text that can't be read is reported, and can be rescued" {
   tab = open_tab("/")
-  tab.store(:unsent, "register", "damaged")
+  store_text(tab, "damaged")
   tab.reload()
   tab.click("Download what was saved")
   expect tab.downloads()[0].text() == "damaged"
@@ -82,7 +74,7 @@ test "saved text that can't be read is reported, and can be rescued" {
 
 test "saved text that can't be read can still be rescued after a change to the sample" {
   tab = open_tab("/")
-  tab.store(:unsent, "register", "damaged")
+  store_text(tab, "damaged")
   add_customer(tab, "Brezel AG")
   tab.click("Backup")
   tab.click("Download the register that couldn't be read")
@@ -92,7 +84,7 @@ test "saved text that can't be read can still be rescued after a change to the s
 test "saved text that can't be read can be rescued after any write, and a reload" {
   tab = open_tab("/")
   expect tab.has_text(css("main"), "try anything")
-  tab.store(:unsent, "register", "damaged")
+  store_text(tab, "damaged")
   expect not tab.has_text(css("main"), "try anything")
 
   tab.click(lead_up_to(tab, Write.all[each(0..Write.all.size)]))
@@ -105,19 +97,15 @@ test "saved text that can't be read can be rescued after any write, and a reload
 test "a change that the browser couldn't save is reported, and is still in a backup" {
   tab = open_tab("/machines/6")
   tab.set_storage_full(true)
-  tab.click("Record SB-2601 on Slice packer")
-  tab.click("Record swap")
+  record_swap(tab, "SB-2601 on Slice packer")
   expect tab.has_text(css("main > .alert"), "couldn't save the latest change")
-  tab.click("Backup")
-  tab.click("Download a backup")
-  expect tab.downloads()[0].text().contains("Fitted PC-7 (M-0113) to Slice packer")
+  expect download_backup(tab).contains("Fitted PC-7 (M-0113) to Slice packer")
 }
 
 test "work that the browser couldn't save is announced as unsaved, and a reload asks first" {
   tab = open_tab("/sites/1")
   tab.set_storage_full(true)
-  tab.click("Record SB-2609 on Line 2 wrapper")
-  tab.click("Record modification")
+  record_modification(tab, "SB-2609 on Line 2 wrapper")
   expect tab.is_visible("Not saved in this browser: Modification recorded. Closes SB-2609.")
   tab.reload()
   expect tab.browser_messages() == ["Leave site?"]

@@ -1,4 +1,5 @@
 import test_tabs { BrowserTab, css, open_tab, role }
+import ./steps { figures, saved_text }
 
 with test_tabs
 
@@ -146,7 +147,7 @@ test "a swap whose module is changed, and changed back, has to be chosen again" 
   tab.click("Edit bulletin")
   for it in ["SJ-45 Long-dwell jaws", "SJ-40 Rotary jaws"] { tab.type("Module to work on", it) }
   tab.click("Save")
-  expect tab.stored(:unsent, "register") is none
+  expect saved_text(tab) is none
   expect tab.value("What to do") == ""
 
   tab.type("What to do", "Swap it for SJ-45")
@@ -154,5 +155,5 @@ test "a swap whose module is changed, and changed back, has to be chosen again" 
   expect tab.is_visible("Saved the bulletin.")
   tab.visit("/sites/1")
   expect tab.texts(css(".stop h3, .job h4"))[4..6] == ["Powder bagger", "Swap SJ-40 for SJ-45 Due"]
-  expect tab.texts(css(".stats dd")) == ["4", "3", "0", "1", "8"]
+  expect figures(tab) == "4 3 0 1 8"
 }

@@ -1,5 +1,5 @@
 import test_tabs { css, open_tab }
-import ./deciding { begin_decision, decline, put_off }
+import ./steps { begin_decision, decline, figures, put_off, record_modification, saved_text }
 
 with test_tabs
 
@@ -12,7 +12,7 @@ test "a decision shows on its machine and its bulletin, and changes no answer" {
   decline(tab, splicer, reason: "The line is being sold")
   note = "Declined by Works manager on Mar 1, 2027. Reason: The line is being sold"
   tab.click("Sites")
-  expect tab.texts(css(".stats dd")) == ["11", "6", "3", "2", "4"]
+  expect figures(tab) == "11 6 3 2 4"
   tab.visit("/bulletins/6")
   expect tab.texts(css("tbody tr")).filter(row => row.contains("Declined"))
     == ["Line 2 wrapper Kempten Unknown Open Modify FU-2. {note}"]
@@ -47,7 +47,7 @@ test "a decision is refused without who decided, or with its days out of order" 
 
   // The browser stops the form itself where there's no message.
   expect tab.is_visible("Record decision") and tab.texts(css("form .alert")) == problem
-  expect tab.stored(:unsent, "register") is none
+  expect saved_text(tab) is none
 }
 
 test "a swap that's for safety can't be declined, and can be put off for 90 days" {
@@ -70,8 +70,7 @@ test "a swap that's for safety can't be declined, and can be put off for 90 days
 test "a decision is refused if another tab has done the job since its form opened" {
   (tab, other) = (open_tab("/sites/1"), open_tab("/sites/1"))
   begin_decision(tab, splicer)
-  other.click("Record {splicer}")
-  other.click("Record modification")
+  record_modification(other, splicer)
   tab.click("Record decision")
   expect tab.has_text(css("form .alert"), "since this form was opened")
 }

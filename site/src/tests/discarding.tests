@@ -1,6 +1,6 @@
 // A form asks before it drops what was entered.
 import test_tabs { BrowserTab, css, open_tab, role }
-import ./writes { add_customer }
+import ./steps { add_customer }
 
 with test_tabs
 

@@ -1,6 +1,6 @@
 // The list of the machines that have nothing to do.
 import test_tabs { BrowserTab, css, open_tab }
-import ./deciding { decline }
+import ./steps { decline, figures, pick_used, record_swap, save_serial }
 
 with test_tabs
 
@@ -20,15 +20,11 @@ fn reported(tab: BrowserTab) -> List<Text> { tab.texts(css(".reported h2")) }
 // The list's heading and its sentence.
 fn listed(tab: BrowserTab) -> List<Text> { tab.texts(css(".idle > *")) }
 
-fn record_powder_swap(tab: BrowserTab) {
-  for button in ["Record SB-2304 on Powder bagger", "Record swap"] { tab.click(button) }
-}
-
 test "a trip lists a machine with no jobs after the blocks, and links to its page" {
   tab = open_tab("/sites/1")
   expect stops(tab) == ["Line 1 wrapper", "Powder bagger", "Line 2 wrapper"]
   expect listed(tab) == cheese_packer and tab.count(css(".stop + .idle:last-child")) == 1
-  expect tab.texts(css(".stats dd")) == ["4", "3", "0", "1", "8"]
+  expect figures(tab) == "4 3 0 1 8"
   tab.click("Cheese packer")
   expect tab.address() == "/machines/4"
 }
@@ -43,12 +39,9 @@ test "a trip with no jobs has just the list, which a machine leaves when it gets
     "Licorice bagger (VB 500 · no. 2610), Toffee wrapper (FW 320 · no. 1620).",
   ]
 
-  for button in ["Toffee wrapper", "Swap Film unwind", "One from the store or another machine"] {
-    tab.click(button)
-  }
-
-  tab.type("Used module", "Biscuit")
-  for button in ["M-0062 · FU-2 · Biscuit wrapper at Lübeck", "Record swap"] { tab.click(button) }
+  for button in ["Toffee wrapper", "Swap Film unwind"] { tab.click(button) }
+  pick_used(tab, "Biscuit", "M-0062 · FU-2 · Biscuit wrapper at Lübeck")
+  tab.click("Record swap")
   tab.back()
   expect tab.texts(css(".stop h3, .job h4")) == ["Toffee wrapper", "Modify FU-2 Due"]
   expect tab.texts(css("#kits td:is(.code, :last-child)")) == ["K-2200", "1"]
@@ -57,9 +50,9 @@ test "a trip with no jobs has just the list, which a machine leaves when it gets
 
 test "recording a machine's last job moves it to the list, and Undo brings back its block" {
   tab = open_tab("/sites/1")
-  record_powder_swap(tab)
+  record_swap(tab, "SB-2304 on Powder bagger")
   expect stops(tab) == ["Line 1 wrapper", "Line 2 wrapper"]
-  expect tab.texts(css(".stats dd")) == ["3", "3", "0", "1", "7"]
+  expect figures(tab) == "3 3 0 1 7"
   expect listed(tab) == [
     "Nothing to do on 2 machines",
     "Cheese packer (TF 700 · no. 3105), Powder bagger (VB 500 · no. 1410).",
@@ -67,7 +60,7 @@ test "recording a machine's last job moves it to the list, and Undo brings back 
 
   tab.click("Undo")
   expect stops(tab) == ["Line 1 wrapper", "Powder bagger", "Line 2 wrapper"]
-  expect tab.texts(css(".stats dd")) == ["4", "3", "0", "1", "8"] and listed(tab) == cheese_packer
+  expect figures(tab) == "4 3 0 1 8" and listed(tab) == cheese_packer
 }
 
 test "a printed trip has the list" {
@@ -82,8 +75,7 @@ test "a machine with no jobs keeps its block on the trip until its nameplate is 
   expect tab.is_visible("Read the serial number off the nameplate") and listed(tab).is_empty()
 
   tab.click("Enter serial number of Rusk bagger")
-  tab.type("Serial number", "2700")
-  tab.click("Save")
+  save_serial(tab, "2700")
   expect stops(tab) == ["Biscuit wrapper", "Muesli bagger"]
   expect listed(tab) == ["Nothing to do on 1 machine", "Rusk bagger (VB 500 · no. 2700)."]
 }
@@ -97,7 +89,7 @@ test "a machine whose only job is left out keeps its block" {
 
 test "a report keeps the block of a machine that was worked on, and has the list last" {
   tab = open_tab("/sites/1")
-  record_powder_swap(tab)
+  record_swap(tab, "SB-2304 on Powder bagger")
   tab.click("Visit report")
   expect reported(tab) == ["Line 1 wrapper", "Line 2 wrapper", "Powder bagger"]
   expect tab.texts(css(".outstanding .code"))

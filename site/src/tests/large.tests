@@ -1,4 +1,3 @@
-import json
 import test_tabs { css, open_tab }
 import ../rules/bulletin { Bulletin, SerialRange }
 import ../rules/decision { Decision }
@@ -6,7 +5,7 @@ import ../rules/fixtures { day }
 import ../rules/ids { BulletinId, MachineId, SiteId }
 import ../rules/register { Machine, Register, Site }
 import ../sample/sample { sample_register }
-import ./deciding { put_off }
+import ./steps { figures, open_with, put_off, record_modification, store_register }
 
 with test_tabs
 
@@ -46,17 +45,14 @@ fn add_copy(edit large: Register, original: Register, id: MachineId, site: SiteI
 
 test "a register of 500 machines and 66 bulletins can be opened and worked on" {
   set_time_limit(5m)
-  tab = open_tab("/sites/120")
-  tab.store(:unsent, "register", json.encode(large_register()))
-  tab.reload()
+  tab = open_with(large_register(), "/sites/120")
 
   // Each machine has one shared swap with two kits, 11 hood locks and 11 cut-outs to follow.
-  expect tab.texts(css(".stats dd")) == ["120", "110", "0", "0", "240"]
-  tab.click("Record SB-2507 on Line 1200")
-  tab.click("Record modification")
-  expect tab.texts(css(".stats dd")) == ["119", "110", "0", "0", "239"]
+  expect figures(tab) == "120 110 0 0 240"
+  record_modification(tab, "SB-2507 on Line 1200")
+  expect figures(tab) == "119 110 0 0 239"
   tab.click("Sites")
-  expect tab.texts(css(".stats dd")) == ["511", "507", "503", "2", "3"]
+  expect figures(tab) == "511 507 503 2 3"
 }
 
 fn with_unknown_serials() -> Register {
@@ -72,12 +68,10 @@ fn with_unknown_serials() -> Register {
 
 test "a trip can be planned for ten unknown serial numbers and 60 different ranges" {
   set_time_limit(5m)
-  tab = open_tab("/sites/120")
-  tab.store(:unsent, "register", json.encode(with_unknown_serials()))
-  tab.reload()
+  tab = open_with(with_unknown_serials(), "/sites/120")
 
   // The jobs are those of the test above, but none of them is sure.
-  expect tab.texts(css(".stats dd")) == ["0", "230", "0", "10", "240"]
+  expect figures(tab) == "0 230 0 10 240"
 }
 
 test "that trip can be planned with no station recorded on any machine" {
@@ -85,12 +79,10 @@ test "that trip can be planned with no station recorded on any machine" {
   var large = with_unknown_serials()
   for id in large.inventory.modules.keys() { large.inventory.scrap(id) }
 
-  tab = open_tab("/sites/120")
-  tab.store(:unsent, "register", json.encode(large))
-  tab.reload()
+  tab = open_with(large, "/sites/120")
 
   // Each machine may also have a splicer, which 11 bulletins would modify.
-  expect tab.texts(css(".stats dd")) == ["0", "340", "0", "10", "350"]
+  expect figures(tab) == "0 340 0 10 350"
 }
 
 test "a trip can be planned and reported in a register with 3,300 decisions" {
@@ -104,14 +96,12 @@ test "a trip can be planned and reported in a register with 3,300 decisions" {
     }
   }
 
-  tab = open_tab("/sites/120")
-  tab.store(:unsent, "register", json.encode(large))
-  tab.reload()
+  tab = open_with(large, "/sites/120")
 
   // Each swap stays for its safety bulletins. Putting one off takes two kits and 11 cut-outs away.
-  expect tab.texts(css(".stats dd")) == ["120", "110", "0", "0", "240"]
+  expect figures(tab) == "120 110 0 0 240"
   put_off(tab, "SB-102 on Line 1200", "2027-04-01")
-  expect tab.texts(css(".stats dd")) == ["119", "99", "1", "0", "227"]
+  expect figures(tab) == "119 99 1 0 227"
   tab.click("Visit report")
   expect tab.count(css(".outstanding li")) == 330 and tab.count(css(".decision")) == 121
 }
@@ -131,7 +121,7 @@ test "each of 504 machines at one site is on its trip and its report once, and t
 
   (screen, blocks) = each(("/sites/1", ".stop"), ("/sites/1/report", ".reported"))
   tab = open_tab(screen)
-  tab.store(:unsent, "register", json.encode(large))
+  store_register(tab, large)
   tab.resize(390, 800)
   expect tab.count(css(blocks)) == 3 and tab.is_visible("Nothing to do on 501 machines")
   expect tab.texts(css(".idle a")) == List.filled_by(500, it => "Line {4000 + it}") + [long_name]

@@ -1,13 +1,12 @@
 // What a trip packs once the customer has decided against some of its work.
 import test_tabs { BrowserTab, css, open_tab, role, wait }
-import ./deciding { decline, put_off }
+import ./steps {
+  decline, download_backup, figures, pick_used, put_off, record_modification, restore, save_serial,
+}
 
 with test_tabs
 
 const splicer = "SB-2609 on Line 2 wrapper"
-
-// Jobs due, jobs that may follow, jobs left out, nameplates and kits.
-fn figures(tab: BrowserTab) -> Text { tab.texts(css(".stats dd")).join(" ") }
 
 // Each kit's number, and how many are due, to check on site and for follow-ups.
 fn kits(tab: BrowserTab) -> List<Text> {
@@ -51,15 +50,10 @@ test "a decision outlasts a reload and a backup, until it's taken back" {
   tab.reload()
   expect figures(tab) == "3 3 1 1 7"
 
-  for button in ["Backup", "Download a backup", "Backup", "Load the sample", "Replace"] {
-    tab.click(button)
-  }
-
+  backup = download_backup(tab)
+  for button in ["Backup", "Load the sample", "Replace"] { tab.click(button) }
   expect figures(tab) == "4 3 0 1 8"
-  tab.add_file("backup.json", "application/json", tab.downloads()[0].body)
-  for button in ["Backup", "Restore a backup"] { tab.click(button) }
-  tab.drop_files(css(".drop-zone"), ["backup.json"])
-  tab.click("Replace")
+  restore(tab, backup)
   expect figures(tab) == "3 3 1 1 7"
   tab.click("Take back the decision on SB-2609 for Line 2 wrapper")
   expect figures(tab) == "4 3 0 1 8"
@@ -107,7 +101,7 @@ test "a job that's left out can still be recorded, or decided again" {
   put_off(tab, splicer, "2027-04-01")
   expect tab.texts(css(".decision span"))
     == ["Put off until Apr 1, 2027 by Works manager on Mar 1, 2027."]
-  for button in ["Record {splicer}", "Record modification"] { tab.click(button) }
+  record_modification(tab, splicer)
   expect figures(tab) == "3 3 0 1 7"
 }
 
@@ -120,16 +114,14 @@ test "decisions outlast the reading of a nameplate, unless it closes their bulle
   expect kits(tab) == ["K-4501 2 0 0", "K-4510 1 0 0", "K-4520 0 0 1", "K-7100 1 0 0"]
 
   tab.click("Enter serial number of Line 2 wrapper")
-  tab.type("Serial number", "1300")
-  tab.click("Save")
+  save_serial(tab, "1300")
   expect tab.has_text(css(".stop:has(.left-out) .machine"), "2 open")
     and figures(tab) == "3 1 2 0 5"
 
   tab.click("Line 2 wrapper")
   for serial in ["1600", "1300"] {
     tab.click("Edit machine")
-    tab.type("Serial number", serial)
-    tab.click("Save")
+    save_serial(tab, serial)
   }
 
   tab.click("Kempten")
@@ -188,9 +180,7 @@ fn splicer_at(tab: BrowserTab, site: Int) -> List<Text> {
 fn fit_splicer(tab: BrowserTab, machine: Int, from: Str) {
   tab.visit("/machines/{machine}")
   tab.click("Swap Film unwind")
-  tab.click("One from the store or another machine")
-  tab.type("Used module", from)
-  tab.click("M-0062 · FU-2 · {from}")
+  pick_used(tab, from, "M-0062 · FU-2 · {from}")
   tab.click("Record swap")
 }
 

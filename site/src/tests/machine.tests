@@ -1,4 +1,5 @@
 import test_tabs { css, open_tab }
+import ./steps { record_swap }
 
 with test_tabs
 
@@ -35,8 +36,7 @@ test "the drawing tells work that's due from work that depends on the nameplate"
 
 test "a bulletin that another module rules out names that module" {
   tab = open_tab("/machines/3")
-  tab.click("Record SB-2304 on Powder bagger")
-  tab.click("Record swap")
+  record_swap(tab, "SB-2304 on Powder bagger")
   tab.click(css("summary"))
   expect tab.is_visible("It isn't needed with PC-7.")
 }

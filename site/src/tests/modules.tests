@@ -1,4 +1,5 @@
 import test_tabs { css, open_tab }
+import ./steps { pick_used }
 
 with test_tabs
 
@@ -13,9 +14,7 @@ test "a spare that's modified in the workshop opens nothing when it's fitted" {
 
   tab.visit("/machines/1")
   tab.click("Sealing: SJ-40, work due")
-  tab.click("One from the store or another machine")
-  tab.type("Used module", "0113")
-  tab.click("M-0113 · SJ-45 with SB-2502 · In the store")
+  pick_used(tab, "0113", "M-0113 · SJ-45 with SB-2502 · In the store")
   tab.click("Record swap")
   expect tab.is_visible("Swap recorded. Closes SB-2304. Closes SB-2411.")
 
@@ -49,9 +48,7 @@ test "a spare can be scrapped, unless another tab has fitted it meanwhile" {
   if is_fitted {
     other = open_tab("/machines/6")
     other.click("Control: PC-5, work due")
-    other.click("One from the store or another machine")
-    other.type("Used module", "0112")
-    other.click("M-0112 · PC-7 · In the store")
+    pick_used(other, "0112", "M-0112 · PC-7 · In the store")
     other.click("Record swap")
   }
 

@@ -1,17 +1,10 @@
 // An engineer packs by the numbers of parts and kits, so none may be cut off.
-import json
-import test_tabs { BrowserTab, css, open_tab }
+import test_tabs { css }
 import ../rules/ids { KitId, PartId }
-import ../rules/register { Register }
 import ../sample/sample { sample_register }
+import ./steps { open_with }
 
 with test_tabs
-
-fn open_with(register: Register, screen: Str) -> BrowserTab {
-  tab = open_tab(screen)
-  tab.store(:unsent, "register", json.encode(register))
-  tab
-}
 
 test "two parts whose long numbers differ only at the end can be told apart" {
   set_time_limit(120s)

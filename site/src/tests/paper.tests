@@ -1,12 +1,11 @@
 // A trip in its print styles, at the width of a sheet of A4.
-import json
 import test_tabs { BrowserTab, css, open_tab }
 import ../rules/catalog { KitLine }
 import ../rules/fixtures { part_for }
 import ../rules/ids { KitId }
 import ../rules/register { Register }
 import ../sample/sample { sample_register }
-import ./deciding { put_off }
+import ./steps { open_with, put_off }
 
 with test_tabs
 
@@ -57,8 +56,7 @@ test "a long parts list is printed in full" {
     register.kits[KitId(1)].lines.push(KitLine { part: part.id, quantity: 1 })
   }
 
-  tab = open_tab("/sites/1")
-  tab.store(:unsent, "register", json.encode(register))
+  tab = open_with(register, "/sites/1")
   print(tab)
   expect tab.texts(css("#parts td.code")).size == 308
 }

@@ -1,27 +1,26 @@
 import test_tabs { css, open_tab }
 import ../rules/catalog { Station }
+import ./steps { figures, save_serial }
 
 with test_tabs
 
 test "the nameplate decides whether the unsure work is due" {
-  (serial, toast, figures) = each(
+  (serial, toast, expected) = each(
     ("1499", "Serial number recorded. Opens SB-2304.", "5 2 0 0 8"),
     ("1500", "Serial number recorded. Closes SB-2304.", "4 1 0 0 6"),
   )
 
   tab = open_tab("/sites/1")
   tab.click("Enter serial number of Line 2 wrapper")
-  tab.type("Serial number", serial)
-  tab.click("Save")
+  save_serial(tab, serial)
   expect tab.is_visible(toast)
-  expect tab.texts(css(".stats dd")).join(" ") == figures
+  expect figures(tab) == expected
 }
 
 test "a serial number that's mistyped, or is another machine's, isn't saved" {
   tab = open_tab("/machines/10")
   tab.click("Edit machine")
-  tab.type("Serial number", each("16x0", "-5", "1240"))
-  tab.click("Save")
+  save_serial(tab, each("16x0", "-5", "1240"))
   expect tab.is_visible("Edit Toffee wrapper")
   tab.click("Cancel")
   expect tab.has_text(css("hgroup"), "no. 1620") and tab.is_disabled("Undo")
@@ -30,8 +29,7 @@ test "a serial number that's mistyped, or is another machine's, isn't saved" {
 test "a clear machine stops being clear when its serial number is erased" {
   tab = open_tab("/machines/10")
   tab.click("Edit machine")
-  tab.type("Serial number", "")
-  tab.click("Save")
+  save_serial(tab, "")
   expect tab.texts(css("h1")) == ["Toffee wrapper Check on site"]
   expect tab.texts(css(".timeline li > span"))
     == ["Recorded the serial number as unknown.", "Check on site: SB-2304"]

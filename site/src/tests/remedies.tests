@@ -4,6 +4,7 @@ import test_tabs { open_tab, role }
 import ../rules/ids { BulletinId }
 import ../rules/register { Register }
 import ../sample/factory { SampleType }
+import ./steps { saved_text }
 
 with test_tabs
 
@@ -54,7 +55,7 @@ test "a bulletin prescribes just the work that was chosen for its module" (
   }
 
   tab.click("Save")
-  stored = tab.stored(:unsent, "register")
+  stored = saved_text(tab)
   expect (stored is not none) == (module is not none and work is not none)
   if stored is some(text) {
     register = json.decode<Register>(text)

@@ -1,5 +1,5 @@
 import test_tabs { BrowserTab, css, open_tab }
-import ./deciding { decline }
+import ./steps { decline, record_swap }
 
 with test_tabs
 
@@ -9,7 +9,7 @@ fn lines(tab: BrowserTab) -> List<Text> { tab.texts(css(".reported :is(hgroup, .
 test "a report gives each machine's entries for today, its answer and what's outstanding" {
   set_time_limit(120s)
   tab = open_tab("/sites/1")
-  for button in ["Record SB-2304 on Line 1 wrapper", "Record swap"] { tab.click(button) }
+  record_swap(tab, "SB-2304 on Line 1 wrapper")
   decline(tab, "SB-2609 on Line 2 wrapper", reason: "The line is being sold")
   tab.click("Visit report")
   tab.set_printing(true)

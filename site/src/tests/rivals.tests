@@ -1,22 +1,13 @@
 // Trips to a machine on which swaps compete for the same modules.
-import json
 import test_tabs { BrowserTab, css, open_tab, role }
 import ../rules/bulletin { SerialRange }
 import ../rules/fixtures { north, rival_register }
-import ../rules/register { Register }
+import ./steps { figures, open_with }
 
 with test_tabs
 
-fn open_trip(register: Register) -> BrowserTab {
-  tab = open_tab("/sites/1")
-  tab.store(:unsent, "register", json.encode(register))
-  tab.reload()
-  tab
-}
-
 test "a trip opens for rival swaps among five types at eight stations" {
-  expect open_trip(rival_register(List.filled(8, 5))).texts(css(".stats dd"))
-    == ["32", "48", "0", "0", "80"]
+  expect figures(open_with(rival_register(List.filled(8, 5)), "/sites/1")) == "32 48 0 0 80"
 }
 
 test "a trip opens for rival swaps at ten stations, each for its own range of serial numbers" {
@@ -26,7 +17,7 @@ test "a trip opens for rival swaps at ten stations, each for its own range of se
     register.bulletins[id].serials = [SerialRange { first: 1001 + at, last: 2001 + at }]
   }
 
-  expect open_trip(register).texts(css(".stats dd")) == ["0", "60", "0", "1", "60"]
+  expect figures(open_with(register, "/sites/1")) == "0 60 0 1 60"
 }
 
 test "a few rival swaps bring no follow-up that the visit couldn't open" {

@@ -1,5 +1,6 @@
 // Stations that nobody has looked at.
 import test_tabs { BrowserTab, css, open_tab }
+import ./steps { download_backup, figures, record_modification, record_swap, restore }
 
 with test_tabs
 
@@ -22,7 +23,7 @@ test "a machine isn't clear while nobody has seen its jaws or its hood" {
   tab = add_mint_wrapper()
   expect tab.texts(css(".stop .machine", showing: "Mint wrapper"))
     == ["Mint wrapper FW 320 · no. 1250 Check on site"]
-  expect tab.texts(css(".stats dd")) == ["0", "4", "0", "0", "5"]
+  expect figures(tab) == "0 4 0 0 5"
   expect tab.texts(css("#kits tbody tr")) == [
     "K-2200 Dancer arm reinforcement 0 1 0 1",
     "K-4501 Long-dwell jaw conversion 0 1 0 1",
@@ -100,7 +101,7 @@ test "the trip and the machine name the stations to look at, and no job can be r
 
 test "a bulletin can hang on the nameplate and on a station at once" {
   tab = add_wrapper("", [])
-  expect tab.texts(css(".stats dd")) == ["0", "4", "0", "1", "5"]
+  expect figures(tab) == "0 4 0 1 5"
   expect tab.is_visible("Takes K-7100. It's needed only if the serial number is in range.")
   expect tab.is_visible("Takes K-2200.")
   tab.click("Mint wrapper")
@@ -144,11 +145,11 @@ test "a machine is cleared by findings and work, though stations that don't matt
   for button in ["Empty", "Record finding"] { tab.click(button) }
   expect tab.texts(css("h1")) == ["Mint wrapper 1 open"]
 
-  for button in ["Record SB-2304 on Mint wrapper", "Record swap"] { tab.click(button) }
+  record_swap(tab, "SB-2304 on Mint wrapper")
   expect tab.texts(css(".findings .code, .findings .badge"))
     == ["SB-2502", "Check on site", "SB-2304", "Done"]
 
-  for button in ["Record SB-2502 on Mint wrapper", "Record modification"] { tab.click(button) }
+  record_modification(tab, "SB-2502 on Mint wrapper")
   tab.reload()
   expect tab.texts(css("h1")) == ["Mint wrapper Clear"]
   expect tab.is_visible("Control: ?, not recorded") and tab.is_visible("Guard: ?, not recorded")
@@ -172,28 +173,17 @@ test "a finding doesn't replace one that another tab has recorded" {
   expect other.is_visible("Sealing: SJ-40, work due")
 }
 
-fn restore(tab: BrowserTab, name: Str, text: Str) {
-  tab.add_file(name, "application/json", text.bytes)
-  tab.click("Backup")
-  tab.click("Restore a backup")
-  tab.drop_files(css(".drop-zone"), [name])
-  tab.click("Replace")
-}
-
 test "jaws that were taken off leave an empty station, which an older backup can't vouch for" {
   tab = open_tab("/machines/3")
-  for button in ["Swap Sealing", "Nothing", "Record swap", "Backup", "Download a backup"] {
-    tab.click(button)
-  }
-
+  for button in ["Swap Sealing", "Nothing", "Record swap"] { tab.click(button) }
   expect tab.texts(css("h1")) == ["Powder bagger Clear"] and tab.is_visible("Sealing: –, empty")
 
-  backup = tab.downloads()[0].text()
-  restore(tab, "older.json", backup.replace(`"seen_empty":[[3,"sealing"]],`, ""))
+  backup = download_backup(tab)
+  restore(tab, backup.replace(`"seen_empty":[[3,"sealing"]],`, ""))
   expect tab.is_visible("Sealing: ?, not recorded")
   expect tab.texts(css("h1, .findings .code, .findings .badge"))
     == ["Powder bagger Check on site", "SB-2304", "Check on site"]
 
-  restore(tab, "newer.json", backup)
+  restore(tab, backup)
   expect tab.texts(css("h1")) == ["Powder bagger Clear"] and tab.is_visible("Sealing: –, empty")
 }

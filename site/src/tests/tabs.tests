@@ -1,24 +1,29 @@
 // Two tabs share one register, and neither may lose what the other has saved.
 import test_tabs { BrowserTab, css, open_tab }
-import ./writes { Write, add_customer, lead_up_to }
+import ./steps {
+  Write, add_customer, download_backup, figures, lead_up_to, record_modification, save_serial,
+  saved_text, store_text,
+}
 
 with test_tabs
 
-fn saved_text(tab: BrowserTab) -> Text { tab.stored(:unsent, "register") else "" }
+fn has_saved(tab: BrowserTab, name: Str) -> Bool {
+  saved_text(tab) is some(it) and it.contains(name)
+}
 
 // Another tab adds Brezel AG, and this one doesn't hear of it, as happens while it's frozen.
 fn miss_a_save(tab: BrowserTab) {
   other = open_tab("/", browser: "other")
-  other.store(:unsent, "register", tab.stored(:unsent, "register"))
+  store_text(other, saved_text(tab))
   add_customer(other, "Brezel AG")
-  tab.store(:unsent, "register", saved_text(other), is_heard: false)
+  store_text(tab, saved_text(other), is_heard: false)
 }
 
 test "a new customer doesn't replace one that its tab hasn't heard of" {
   tab = open_tab("/")
   miss_a_save(tab)
   add_customer(tab, "Zwieback KG")
-  expect saved_text(tab).contains("Brezel AG")
+  expect has_saved(tab, "Brezel AG")
 
   // The form has kept what was typed, and a second try is saved.
   tab.click("Save")
@@ -31,7 +36,7 @@ test "Undo doesn't erase a customer that its tab hasn't heard of" {
   add_customer(tab, "Zwieback KG")
   miss_a_save(tab)
   tab.click("Undo")
-  expect saved_text(tab).contains("Brezel AG")
+  expect has_saved(tab, "Brezel AG")
 }
 
 test "undoing a change that couldn't be saved doesn't erase what another tab has saved since" {
@@ -41,7 +46,7 @@ test "undoing a change that couldn't be saved doesn't erase what another tab has
   tab.set_storage_full(false)
   add_customer(other, "Brezel AG")
   tab.click("Undo")
-  expect saved_text(other).contains("Brezel AG")
+  expect has_saved(other, "Brezel AG")
 }
 
 test "nothing is written over a register that the tab wasn't showing" {
@@ -58,9 +63,7 @@ test "nothing is written over a register that the tab wasn't showing" {
 test "a backup has a save that its tab hadn't heard of" {
   tab = open_tab("/")
   miss_a_save(tab)
-  tab.click("Backup")
-  tab.click("Download a backup")
-  expect tab.downloads()[0].text() == saved_text(tab)
+  expect download_backup(tab) == saved_text(tab)
 }
 
 test "a change that couldn't be saved is still in its tab's backup after another tab has saved" {
@@ -69,16 +72,13 @@ test "a change that couldn't be saved is still in its tab's backup after another
   add_customer(tab, "Zwieback KG")
   tab.set_storage_full(false)
   add_customer(other, "Brezel AG")
-  tab.click("Backup")
-  tab.click("Download a backup")
-  expect tab.downloads()[0].text().contains("Zwieback KG")
+  expect download_backup(tab).contains("Zwieback KG")
 }
 
 test "renaming a machine doesn't put back a serial number that another tab has corrected" {
   (tab, other) = (open_tab("/machines/10"), open_tab("/machines/10"))
   for it in [tab, other] { it.click("Edit machine") }
-  other.type("Serial number", "1260")
-  other.click("Save")
+  save_serial(other, "1260")
   tab.type("Name", "Fudge wrapper")
   tab.click("Save")
   expect other.texts(css("h1")) == ["Toffee wrapper 1 open"]
@@ -111,26 +111,20 @@ test "an open form can still be saved after another tab has changed some other r
   tab.click(button)
   add_customer(open_tab("/"), "Brezel AG")
   tab.click("Save")
-  expect tab.is_enabled("Undo") and saved_text(tab).contains("Brezel AG")
+  expect tab.is_enabled("Undo") and has_saved(tab, "Brezel AG")
 }
 
 test "a swap that another tab has recorded isn't recorded again" {
   (tab, other) = (open_tab("/machines/1"), open_tab("/machines/1"))
   for it in [tab, other] { it.click("Record SB-2304 on Line 1 wrapper") }
   other.click("Record swap")
-  other.click("Record SB-2502 on Line 1 wrapper")
-  other.click("Record modification")
+  record_modification(other, "SB-2502 on Line 1 wrapper")
   tab.click("Record swap")
   expect other.texts(css("h1")) == ["Line 1 wrapper 1 open"]
   expect tab.has_text(css("form .alert"), "since this form was opened")
 }
 
 const enter_serial = "Enter serial number of Line 2 wrapper"
-
-fn save_serial(tab: BrowserTab, serial: Str) {
-  tab.type("Serial number", serial)
-  tab.click("Save")
-}
 
 test "a serial number doesn't replace one that another tab has entered" {
   (tab, other) = (open_tab("/sites/1"), open_tab("/sites/1"))
@@ -142,7 +136,7 @@ test "a serial number doesn't replace one that another tab has entered" {
   expect tab.has_text(css("form .alert"), "since this form was opened")
 
   tab.click("Cancel")
-  expect tab.texts(css(".stats dd")) == ["5", "2", "0", "0", "8"]
+  expect figures(tab) == "5 2 0 0 8"
   tab.click("Line 2 wrapper")
   expect tab.has_text(css("hgroup"), "no. 1250")
   expect tab.texts(css(".timeline li > span:not(.badges)"))
@@ -150,7 +144,7 @@ test "a serial number doesn't replace one that another tab has entered" {
 
   tab.click("Edit machine")
   save_serial(tab, "2650")
-  expect other.texts(css(".stats dd")) == ["4", "1", "0", "0", "6"]
+  expect figures(other) == "4 1 0 0 6"
 }
 
 test "a serial number can be entered after another tab has added a customer" {

@@ -1,11 +1,12 @@
 import test_tabs { css, open_tab }
+import ./steps { figures, record_swap }
 
 with test_tabs
 
 test "a trip lists each machine's jobs, with one swap for two bulletins" {
   tab = open_tab("/")
   tab.click("Plan a trip to Kempten")
-  expect tab.texts(css(".stats dd")) == ["4", "3", "0", "1", "8"]
+  expect figures(tab) == "4 3 0 1 8"
   expect tab.texts(css(".stop h3, .job h4")) == [
     "Line 1 wrapper", "Swap SJ-40 for SJ-45 Due", "Modify GD-1 Due", "Modify SJ-45 Follow-up",
     "Powder bagger", "Swap SJ-40 for SJ-45 Due",
@@ -42,8 +43,7 @@ test "the kits and parts for a trip match a count by hand" {
 
 test "recording a job takes its kits off the list, and makes its follow-up due" {
   tab = open_tab("/sites/1")
-  tab.click("Record SB-2304 on Line 1 wrapper")
-  tab.click("Record swap")
+  record_swap(tab, "SB-2304 on Line 1 wrapper")
   expect tab.texts(css("#kits tbody tr"))[1..3]
     == ["K-4501 Long-dwell jaw conversion 1 1 0 2", "K-4520 Thermal cut-out 1 0 1 2"]
 }
@@ -83,7 +83,7 @@ test "a job that isn't due says what it waits for, and a follow-up can't be reco
 
 test "a site whose machines are clear has nothing to pack" {
   tab = open_tab("/sites/4")
-  expect tab.texts(css(".stats dd")) == ["0", "0", "0", "0", "0"]
+  expect figures(tab) == "0 0 0 0 0"
   expect tab.is_visible("There's nothing to pack.")
 }
 

@@ -3,7 +3,9 @@ import json
 import test_tabs { BrowserTab, css, open_tab, role }
 import ../rules/ids { ModuleId }
 import ../sample/sample { sample_register }
-import ./deciding { begin_decision }
+import ./steps {
+  begin_decision, drop_backup, open_restore_form, pick_used, saved_text, store_register,
+}
 
 with test_tabs
 
@@ -39,9 +41,8 @@ fn fill_in(task: Task, entry: Str) -> BrowserTab {
     :decline => begin_decision(tab, "SB-2609 on Biscuit wrapper")
     :put_off => begin_decision(tab, "SB-2609 on Biscuit wrapper", until: "2027-04-01")
     :fit_here | :fit_there => {
-      for it in ["Swap Control", "One from the store or another machine"] { tab.click(it) }
-      tab.type("Used module", "0112")
-      tab.click("M-0112 · PC-7 · In the store")
+      tab.click("Swap Control")
+      pick_used(tab, "0112", "M-0112 · PC-7 · In the store")
     }
     :scrap => tab.click("Scrap")
     :finding => for it in ["Record Infeed of Line 1 wrapper", "Empty"] { tab.click(it) }
@@ -68,14 +69,14 @@ fn enter(tab: BrowserTab, button: Str, field: Str, entry: Str) {
 fn forget_an_infeed() {
   var register = sample_register()
   register.inventory.scrap(ModuleId(1))
-  open_tab("/").store(:unsent, "register", json.encode(register))
+  store_register(open_tab("/"), register)
 }
 
 // Whether the form was saved. If it wasn't, it has to say why, and change nothing.
 fn is_saved(tab: BrowserTab, submit: Str) -> Bool {
-  before = tab.stored(:unsent, "register")
+  before = saved_text(tab)
   tab.click(submit)
-  is_changed = tab.stored(:unsent, "register") != before
+  is_changed = saved_text(tab) != before
   expect tab.is_visible(role(:alert)) != is_changed
   is_changed
 }
@@ -101,13 +102,11 @@ test "the second form is refused just when the first has changed what it's about
 
 test "a backup isn't restored over what another tab has saved since its form opened" {
   tab = open_tab("/")
-  tab.add_file("backup.json", "application/json", json.encode(sample_register()).bytes)
-  tab.click("Backup")
-  tab.click("Restore a backup")
+  open_restore_form(tab)
   expect is_saved(fill_in(:serial, "1250"), "Save")
-  tab.drop_files(css(".drop-zone"), ["backup.json"])
-  theirs = tab.stored(:unsent, "register")
+  drop_backup(tab, json.encode(sample_register()))
+  theirs = saved_text(tab)
   tab.click("Replace")
-  expect tab.stored(:unsent, "register") == theirs
+  expect saved_text(tab) == theirs
   expect tab.has_text(css("body"), "Another tab has changed the register")
 }

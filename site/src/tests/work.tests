@@ -1,8 +1,8 @@
 import test_tabs { css, open_tab }
+import ./steps { pick_used, record_modification, record_swap, used_choice }
 
 with test_tabs
 
-const used = "One from the store or another machine"
 const modified_jaws = "M-0111 · SJ-45 with SB-2502 · Butter wrapper at Wangen"
 
 test "a swap closes two bulletins and opens a third, as its preview said" {
@@ -18,17 +18,14 @@ test "a swap closes two bulletins and opens a third, as its preview said" {
   expect tab.texts(css(".findings .badge")) == ["Open", "Open", "Done", "Done"]
   expect tab.texts(css(".timeline small")) == ["Feb 3, 2020"]
 
-  tab.click("Record SB-2502 on Line 1 wrapper")
-  tab.click("Record modification")
+  record_modification(tab, "SB-2502 on Line 1 wrapper")
   expect tab.texts(css("h1")) == ["Line 1 wrapper 1 open"]
 }
 
 test "modified jaws bring their modification to another machine, and leave none behind" {
   tab = open_tab("/machines/7")
   tab.click("Sealing: SJ-45, work due")
-  tab.click(used)
-  tab.type("Used module", "butter")
-  tab.click(modified_jaws)
+  pick_used(tab, "butter", modified_jaws)
   expect tab.texts(css(".preview > div")) == [
     "Biscuit wrapper at Lübeck Closes SB-2502",
     "Butter wrapper at Wangen No bulletin opens or closes.",
@@ -46,15 +43,12 @@ test "modified jaws bring their modification to another machine, and leave none 
 
 test "taking another machine's module shows what that opens there, before and afterward" {
   tab = open_tab("/machines/3")
-  tab.click("Record SB-2304 on Powder bagger")
-  tab.click("Record swap")
+  record_swap(tab, "SB-2304 on Powder bagger")
 
   // The bagger's new jaws need no cut-out only because it has the touch control.
   tab.visit("/machines/6")
   tab.click("Control: PC-5, work due")
-  tab.click(used)
-  tab.type("Used module", "powder")
-  tab.click("M-0029 · PC-7 · Powder bagger at Kempten")
+  pick_used(tab, "powder", "M-0029 · PC-7 · Powder bagger at Kempten")
   expect tab.texts(css(".preview > div"))
     == ["Slice packer at Wangen Closes SB-2601", "Powder bagger at Kempten Opens SB-2502"]
 
@@ -74,14 +68,12 @@ test "a swap at one station can close a bulletin on another" {
 test "typing over a picked module, or choosing again, takes the pick back" {
   tab = open_tab("/machines/7")
   tab.click("Sealing: SJ-45, work due")
-  tab.click(used)
-  tab.type("Used module", "butter")
-  tab.click(modified_jaws)
+  pick_used(tab, "butter", modified_jaws)
   if each(true, false) {
     tab.type("Used module", "something else")
   } else {
     tab.click("Nothing")
-    tab.click(used)
+    tab.click(used_choice)
   }
 
   tab.click("Record swap")
@@ -105,8 +97,7 @@ test "a canceled swap changes nothing, and a recorded one can be undone and redo
 
 test "two tabs can't record one modification twice, or undo each other's work" {
   (one, other) = (open_tab("/machines/7"), open_tab("/machines/7"))
-  other.click("Record SB-2609 on Biscuit wrapper")
-  other.click("Record modification")
+  record_modification(other, "SB-2609 on Biscuit wrapper")
   for tab in [one, other] { tab.click("Record SB-2502 on Biscuit wrapper") }
   for tab in [one, other] { tab.click("Record modification") }
 
