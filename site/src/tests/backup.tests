@@ -3,10 +3,7 @@ import test_tabs { css, open_tab }
 import ../rules/ids { MachineId }
 import ../rules/register { Machine }
 import ../sample/sample { sample_register }
-import ./steps {
-  Write, add_customer, begin_restore, download_backup, figures, lead_up_to, record_modification,
-  record_swap, store_text,
-}
+import ./steps { Write, add_customer, begin_restore, download_backup, figures, lead_up_to, record_modification, record_swap, store_text }
 
 with test_tabs
 

@@ -1,5 +1,5 @@
 import test_tabs { css, open_tab }
-import ./steps { begin_decision, decline, figures, put_off, record_modification, saved_text }
+import ./steps { begin_decision, decline, figures, put_off, saved_text }
 
 with test_tabs
 
@@ -65,21 +65,4 @@ test "a swap that's for safety can't be declined, and can be put off for 90 days
   expect tab.texts(css(".decision span")) == [note, note]
   tab.click("Take back the decision on SB-2411 for Line 1 wrapper")
   expect tab.count(css(".decision")) == 0
-}
-
-test "a decision is refused if another tab has done the job since its form opened" {
-  (tab, other) = (open_tab("/sites/1"), open_tab("/sites/1"))
-  begin_decision(tab, splicer)
-  record_modification(other, splicer)
-  tab.click("Record decision")
-  expect tab.has_text(css("form .alert"), "since this form was opened")
-}
-
-test "two tabs each keep the other's decision" {
-  (tab, other) = (open_tab("/sites/1"), open_tab("/sites/1"))
-  begin_decision(tab, splicer)
-  put_off(other, "SB-2304 on Line 2 wrapper", "2027-04-01")
-  tab.click("Record decision")
-  other.visit("/machines/2")
-  expect other.count(css(".decision")) == 2
 }

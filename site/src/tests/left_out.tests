@@ -1,8 +1,6 @@
 // What a trip packs once the customer has decided against some of its work.
 import test_tabs { BrowserTab, css, open_tab, role, wait }
-import ./steps {
-  decline, download_backup, figures, pick_used, put_off, record_modification, restore, save_serial,
-}
+import ./steps { decline, download_backup, figures, pick_used, put_off, record_modification, restore, save_serial }
 
 with test_tabs
 

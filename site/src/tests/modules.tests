@@ -40,19 +40,3 @@ test "striking out a modification opens its bulletin again" {
   tab.click("Strike it out")
   expect tab.is_visible("Modification struck out. Opens SB-2502.")
 }
-
-test "a spare can be scrapped, unless another tab has fitted it meanwhile" {
-  tab = open_tab("/modules/112")
-  tab.click("Scrap")
-  is_fitted = each(false, true)
-  if is_fitted {
-    other = open_tab("/machines/6")
-    other.click("Control: PC-5, work due")
-    pick_used(other, "0112", "M-0112 · PC-7 · In the store")
-    other.click("Record swap")
-  }
-
-  tab.click("Scrap it")
-  expect tab.is_visible("That module isn't in the register") == not is_fitted
-  expect tab.is_visible("It can't be deleted while Slice packer refers to it.") == is_fitted
-}

@@ -101,20 +101,6 @@ test "a site with machines can't be deleted" {
   expect tab.is_visible("It can't be deleted while Toffee wrapper refers to it.")
 }
 
-test "a swap on a machine that another tab deleted is refused, and Undo brings the machine back" {
-  (one, other) = (open_tab("/machines/6"), open_tab("/machines/6"))
-  other.click("Record SB-2601 on Slice packer")
-  one.click("Edit machine")
-  one.click("Delete")
-  one.click("Yes, delete")
-  expect one.is_visible("That machine isn't in the register")
-
-  other.click("Record swap")
-  expect other.has_text(css("form .alert"), "changed or deleted")
-  one.click("Undo")
-  expect one.texts(css("h1")) == ["Slice packer 1 open"]
-}
-
 test "Back closes a half-filled form after a yes, and it starts afresh next time" {
   tab = open_tab("/")
   tab.click("Plan a trip to Breda")

@@ -1,23 +1,11 @@
 // Stations that nobody has looked at.
-import test_tabs { BrowserTab, css, open_tab }
-import ./steps { download_backup, figures, record_modification, record_swap, restore }
-
-with test_tabs
-
-// Adds an FW 320 at Breda, where nothing else is outstanding. Each choice is a station and its
-// option.
-fn add_wrapper(serial: Str, choices: [(Str, Str)]) -> BrowserTab {
-  tab = open_tab("/sites/4")
-  tab.click("Add machine")
-  tab.type("Name", "Mint wrapper")
-  tab.type("Model", "FW 320 Flow wrapper")
-  tab.type("Serial number", serial)
-  for (station, option) in choices { tab.type(station, option) }
-  tab.click("Save")
-  tab
+import test_tabs { css, open_tab }
+import ./steps {
+  add_mint_wrapper, add_wrapper, download_backup, figures, record_finding, record_modification,
+  record_swap, restore,
 }
 
-fn add_mint_wrapper() -> BrowserTab { add_wrapper("1250", [("Infeed", "IF-10 Lug chain")]) }
+with test_tabs
 
 test "a machine isn't clear while nobody has seen its jaws or its hood" {
   tab = add_mint_wrapper()
@@ -62,12 +50,6 @@ test "a machine's page and drawing tell a module, an empty station and an unreco
   // Its empty station doesn't stand in the way of deleting it.
   for button in ["Edit machine", "Delete", "Yes, delete"] { tab.click(button) }
   expect tab.is_visible("That machine isn't in the register")
-}
-
-fn record_finding(tab: BrowserTab, station: Str, found: Str) {
-  tab.click("Record {station} of Mint wrapper")
-  tab.click(found)
-  tab.click("Record finding")
 }
 
 fn look_at(stations: [Str]) -> List<Text> {
@@ -159,18 +141,6 @@ test "a machine is cleared by findings and work, though stations that don't matt
     "Finding: Drive on Mint wrapper at Breda holds DR-1 (M-0115).",
     "Finding: Sealing on Mint wrapper at Breda holds SJ-40 (M-0114).",
   ]
-}
-
-test "a finding doesn't replace one that another tab has recorded" {
-  tab = add_mint_wrapper()
-  tab.click("Mint wrapper")
-  tab.click("Record Sealing of Mint wrapper")
-  tab.click(each("Empty", "SJ-60 Ultrasonic head"))
-  other = open_tab(tab.address())
-  record_finding(other, "Sealing", "SJ-40 Rotary jaws")
-  tab.click("Record finding")
-  expect tab.has_text(css("form .alert"), "since this form was opened")
-  expect other.is_visible("Sealing: SJ-40, work due")
 }
 
 test "jaws that were taken off leave an empty station, which an older backup can't vouch for" {

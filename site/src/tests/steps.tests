@@ -57,6 +57,28 @@ pub fn add_customer(tab: BrowserTab, name: Str) {
   tab.click("Save")
 }
 
+// Adds an FW 320 at Breda, where nothing else is outstanding. Each choice is a station and its
+// option.
+pub fn add_wrapper(serial: Str, choices: [(Str, Str)]) -> BrowserTab {
+  tab = open_tab("/sites/4")
+  tab.click("Add machine")
+  tab.type("Name", "Mint wrapper")
+  tab.type("Model", "FW 320 Flow wrapper")
+  tab.type("Serial number", serial)
+  for (station, option) in choices { tab.type(station, option) }
+  tab.click("Save")
+  tab
+}
+
+pub fn add_mint_wrapper() -> BrowserTab { add_wrapper("1250", [("Infeed", "IF-10 Lug chain")]) }
+
+// Records what's at one of the stations of that wrapper.
+pub fn record_finding(tab: BrowserTab, station: Str, found: Str) {
+  tab.click("Record {station} of Mint wrapper")
+  tab.click(found)
+  tab.click("Record finding")
+}
+
 // Fills in a form that's open, and saves it.
 pub fn save_serial(tab: BrowserTab, serial: Str) {
   tab.type("Serial number", serial)

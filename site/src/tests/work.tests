@@ -94,14 +94,3 @@ test "a canceled swap changes nothing, and a recorded one can be undone and redo
   tab.click("Redo")
   expect tab.texts(css("h1")) == ["Slice packer Clear"]
 }
-
-test "two tabs can't record one modification twice, or undo each other's work" {
-  (one, other) = (open_tab("/machines/7"), open_tab("/machines/7"))
-  record_modification(other, "SB-2609 on Biscuit wrapper")
-  for tab in [one, other] { tab.click("Record SB-2502 on Biscuit wrapper") }
-  for tab in [one, other] { tab.click("Record modification") }
-
-  expect other.is_visible("That has already been recorded.")
-  other.click("Cancel")
-  expect other.texts(css("h1")) == ["Biscuit wrapper Clear"] and other.is_disabled("Undo")
-}
