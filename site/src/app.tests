@@ -1,3 +1,4 @@
+// The first screen, the search and addresses. The other page tests are in tests/.
 import test_tabs { css, open_tab }
 import ./tests/steps { figures, record_swap }
 
@@ -25,4 +26,8 @@ test "the search finds a machine by its serial number, and the keys undo and red
   expect tab.texts(css("h1")) == ["Slice packer 1 open"]
   tab.press("ctrl+shift+z")
   expect tab.texts(css("h1")) == ["Slice packer Clear"]
+}
+
+test "an address for a machine that isn't there says so" {
+  expect open_tab("/machines/99").is_visible("That machine isn't in the register")
 }

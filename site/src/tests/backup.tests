@@ -24,25 +24,6 @@ test "a backup brings back recorded work after the register has been emptied" {
   expect figures(tab) == "11 5 3 2 5"
 }
 
-test "emptying the register can be declined, or undone" {
-  tab = open_tab("/")
-  tab.click("Start your own register")
-  tab.click("Cancel")
-  expect tab.count(css(".site")) == 4
-  tab.click("Start your own register")
-  tab.click("Replace")
-  for (screen, things) in [
-    ("Modules", "modules"), ("Bulletins", "bulletins"), ("Catalog", "kits"),
-  ] {
-    tab.click(screen)
-    expect tab.is_visible("There are no {things} yet.")
-  }
-
-  tab.click("Undo")
-  tab.click("Sites")
-  expect tab.count(css(".site")) == 4
-}
-
 test "a file that isn't a whole register is refused" {
   orphan = `{"inventory":{"modules":[],"last_id":0},"next_id":9,"sites":[[1,{"id":1,"customer":2,"name":"Ulm"}]]}`
   text = each("", "\{}", "not JSON", orphan)

@@ -1,3 +1,4 @@
+// Models, module types, parts and kits.
 import test_tabs { css, open_tab, role }
 
 with test_tabs

@@ -98,3 +98,14 @@ test "what's entered by a click counts too" {
   tab.press("escape")
   expect tab.is_visible(question)
 }
+
+test "Back closes a half-filled form after a yes, and it starts afresh next time" {
+  tab = open_tab("/")
+  tab.click("Plan a trip to Breda")
+  tab.click("Edit site")
+  tab.type("Name", "Bre")
+  tab.back()
+  tab.click("Discard")
+  tab.click("Add site")
+  expect tab.value("Name") == ""
+}

@@ -1,3 +1,4 @@
+// What has to hold on all the screens.
 import test_tabs { css, open_tab }
 
 with test_tabs

@@ -1,3 +1,4 @@
+// Registers of hundreds of machines.
 import test_tabs { css, open_tab }
 import ../rules/bulletin { Bulletin, SerialRange }
 import ../rules/decision { Decision }

@@ -1,3 +1,4 @@
+// The list of modules, and one module's screen.
 import test_tabs { css, open_tab }
 import ./steps { pick_used }
 

@@ -1,3 +1,4 @@
+// The visit report.
 import test_tabs { BrowserTab, css, open_tab }
 import ./steps { decline, record_swap }
 

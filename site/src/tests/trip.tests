@@ -1,3 +1,4 @@
+// A trip's jobs, kits and parts.
 import test_tabs { css, open_tab }
 import ./steps { figures, record_swap }
 

@@ -3,11 +3,7 @@ import json
 import test_tabs { BrowserTab, css, open_tab, role }
 import ../rules/ids { ModuleId }
 import ../sample/sample { sample_register }
-import ./steps {
-  Write, add_customer, add_mint_wrapper, begin_decision, download_backup, drop_backup, figures,
-  lead_up_to, open_restore_form, pick_used, put_off, record_finding, record_modification,
-  save_serial, saved_text, store_register, store_text,
-}
+import ./steps { Write, add_customer, add_mint_wrapper, begin_decision, download_backup, drop_backup, figures, lead_up_to, open_restore_form, pick_used, put_off, record_finding, record_modification, save_serial, saved_text, store_register, store_text }
 
 with test_tabs
 

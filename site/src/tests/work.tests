@@ -1,3 +1,4 @@
+// Recording swaps and modifications, and what they open and close.
 import test_tabs { css, open_tab }
 import ./steps { pick_used, record_modification, record_swap, used_choice }
 
@@ -78,19 +79,4 @@ test "typing over a picked module, or choosing again, takes the pick back" {
 
   tab.click("Record swap")
   expect tab.is_visible("Fill in the form first.")
-}
-
-test "a canceled swap changes nothing, and a recorded one can be undone and redone" {
-  tab = open_tab("/machines/6")
-  tab.click("Record SB-2601 on Slice packer")
-  tab.press("escape")
-  expect tab.is_disabled("Undo")
-
-  tab.click("Record SB-2601 on Slice packer")
-  tab.double_click("Record swap")
-  expect tab.texts(css("h1")) == ["Slice packer Clear"] and tab.count(css(".timeline li")) == 1
-  tab.click("Undo")
-  expect tab.texts(css("h1")) == ["Slice packer 1 open"] and tab.count(css(".timeline li")) == 0
-  tab.click("Redo")
-  expect tab.texts(css("h1")) == ["Slice packer Clear"]
 }

@@ -1,12 +1,12 @@
 // Machines drawn from the sample's catalog, entered once whole and once in part.
 import random
-import ../rules/catalog { Station }
-import ../rules/changes { apply }
-import ../rules/fixtures { day }
-import ../rules/ids { MachineId, TypeId }
-import ../rules/register { Machine }
-import ../rules/survey { survey_of }
-import ../rules/trip { calls_at }
+import ./catalog { Station }
+import ./changes { apply }
+import ./fixtures { day }
+import ./ids { MachineId, TypeId }
+import ./register { Machine }
+import ./survey { survey_of }
+import ./trip { calls_at }
 import ../sample/sample { sample_register }
 
 test "entering only part of a machine hides none of the work that the whole of it needs" (

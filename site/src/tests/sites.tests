@@ -1,4 +1,4 @@
-// Two customers may have sites of one name.
+// Adding, editing and deleting sites. Two customers may have sites of one name.
 import test_tabs { BrowserTab, css, open_tab }
 
 with test_tabs
@@ -76,4 +76,28 @@ test "a site goes by its own name again once its namesake is deleted" {
   expect tab.is_visible("Delete {second}?")
   for button in ["Yes, delete", "Sites"] { tab.click(button) }
   expect tab.is_visible("Plan a trip to Kempten")
+}
+
+test "a site keeps its address and notes when it passes to another customer" {
+  tab = open_tab("/sites/1")
+  tab.click("Edit site")
+  tab.type("Customer", "Van Doorn Zoetwaren")
+  tab.click("Save")
+  expect tab.is_visible(
+    "Van Doorn Zoetwaren · Illerau 12, 87437 Kempten · Ask for Frau Brandl at gate 2."
+  )
+  tab.click("Sites")
+  expect tab.texts(css("tbody tr")) == [
+    "Alpenhof Molkerei Wangen",
+    "Nordkorn Backwaren Lübeck",
+    "Van Doorn Zoetwaren Breda, Kempten",
+  ]
+}
+
+test "a site with machines can't be deleted" {
+  tab = open_tab("/sites/4")
+  tab.click("Edit site")
+  tab.click("Delete")
+  tab.click("Yes, delete")
+  expect tab.is_visible("It can't be deleted while Toffee wrapper refers to it.")
 }
