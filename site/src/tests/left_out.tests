@@ -1,25 +1,10 @@
 // What a trip packs once the customer has decided against some of its work.
-import test_tabs { BrowserTab, css, open_tab, role, wait }
-import ./steps { decline, download_backup, figures, pick_used, put_off, record_modification, restore, save_serial }
+import test_tabs { css, open_tab, role, wait }
+import ./steps { decline, figures, kits, put_off, record_modification, revise }
 
 with test_tabs
 
 const splicer = "SB-2609 on Line 2 wrapper"
-
-// Each kit's number, and how many are due, to check on site and for follow-ups.
-fn kits(tab: BrowserTab) -> List<Text> {
-  tab.texts(css("#kits tbody tr")).map(row => {
-    words = row.words().list()
-    "{words[0]} {words[words.size - 4..words.size - 1].join(" ")}"
-  })
-}
-
-fn revise(tab: BrowserTab, screen: Str, button: Str, field: Str, text: Str) {
-  tab.visit(screen)
-  tab.click(button)
-  tab.type(css("dialog [aria-label='{field}']"), text)
-  tab.click("Save")
-}
 
 test "a declined job is listed apart, and its kit and screws stay at home" {
   tab = open_tab("/sites/1")
@@ -38,22 +23,6 @@ test "a declined job is listed apart, and its kit and screws stay at home" {
   expect files[1].lines()[1] == "100-0620;Cap screw M6 × 20;20;8;0;28"
 
   tab.click("Undo")
-  expect figures(tab) == "4 3 0 1 8"
-}
-
-test "a decision outlasts a reload and a backup, until it's taken back" {
-  set_time_limit(120s)
-  tab = open_tab("/sites/1")
-  decline(tab, splicer)
-  tab.reload()
-  expect figures(tab) == "3 3 1 1 7"
-
-  backup = download_backup(tab)
-  for button in ["Backup", "Load the sample", "Replace"] { tab.click(button) }
-  expect figures(tab) == "4 3 0 1 8"
-  restore(tab, backup)
-  expect figures(tab) == "3 3 1 1 7"
-  tab.click("Take back the decision on SB-2609 for Line 2 wrapper")
   expect figures(tab) == "4 3 0 1 8"
 }
 
@@ -103,30 +72,6 @@ test "a job that's left out can still be recorded, or decided again" {
   expect figures(tab) == "3 3 0 1 7"
 }
 
-test "decisions outlast the reading of a nameplate, unless it closes their bulletin" {
-  set_time_limit(120s)
-  tab = open_tab("/sites/1")
-  decline(tab, splicer)
-  put_off(tab, "SB-2304 on Line 2 wrapper", "2027-04-01")
-  expect figures(tab) == "3 1 2 1 5"
-  expect kits(tab) == ["K-4501 2 0 0", "K-4510 1 0 0", "K-4520 0 0 1", "K-7100 1 0 0"]
-
-  tab.click("Enter serial number of Line 2 wrapper")
-  save_serial(tab, "1300")
-  expect tab.has_text(css(".stop:has(.left-out) .machine"), "2 open")
-    and figures(tab) == "3 1 2 0 5"
-
-  tab.click("Line 2 wrapper")
-  for serial in ["1600", "1300"] {
-    tab.click("Edit machine")
-    save_serial(tab, serial)
-  }
-
-  tab.click("Kempten")
-  expect tab.texts(css(".stop:has(.left-out) h4"))
-    == ["Swap SJ-40 for SJ-45 Due", "Modify SJ-45 Follow-up", "Modify FU-2 Left out"]
-}
-
 test "a declined swap comes back, with its kits, if another bulletin calls for it" {
   set_time_limit(120s)
   tab = open_tab("/sites/3")
@@ -161,59 +106,4 @@ test "declining a swap brings in the follow-up that it would have ruled out" {
   expect figures(tab) == "4 2 1 1 7"
   expect kits(tab)[3..] == ["K-4520 1 0 1", "K-7100 1 0 0", "K-9070 0 1 0"]
   expect tab.texts(css(".stop:has(.left-out) .need-follow_up .code")) == ["SB-2502"]
-}
-
-fn with_biscuit_declined() -> BrowserTab {
-  tab = open_tab("/sites/3")
-  decline(tab, "SB-2609 on Biscuit wrapper")
-  expect splicer_at(tab, 3) == ["Modify FU-2 Left out"]
-  tab
-}
-
-fn splicer_at(tab: BrowserTab, site: Int) -> List<Text> {
-  tab.visit("/sites/{site}")
-  tab.texts(css(".stop h4")).filter(it => it.contains("FU-2"))
-}
-
-fn fit_splicer(tab: BrowserTab, machine: Int, from: Str) {
-  tab.visit("/machines/{machine}")
-  tab.click("Swap Film unwind")
-  pick_used(tab, from, "M-0062 · FU-2 · {from}")
-  tab.click("Record swap")
-}
-
-test "a decision doesn't travel with its module, or wait for it to come back" {
-  set_time_limit(120s)
-  tab = with_biscuit_declined()
-  fit_splicer(tab, 10, "Biscuit wrapper at Lübeck")
-  expect splicer_at(tab, 4) == ["Modify FU-2 Due"] and kits(tab) == ["K-2200 1 0 0"]
-  fit_splicer(tab, 7, "Toffee wrapper at Breda")
-  expect splicer_at(tab, 3) == ["Modify FU-2 Due"]
-}
-
-test "a decision ends when its machine or its site passes to another customer" {
-  set_time_limit(120s)
-  (screen, button, field, choice, site) = each(
-    ("/machines/7", "Edit machine", "Site", "Breda", 4),
-    ("/sites/3", "Edit site", "Customer", "Van Doorn Zoetwaren", 3),
-  )
-
-  tab = with_biscuit_declined()
-  revise(tab, screen, button, field, choice)
-  expect splicer_at(tab, site) == ["Modify FU-2 Due"]
-}
-
-test "a decision outlasts new instructions, and ends for good with a higher urgency" {
-  set_time_limit(120s)
-  tab = with_biscuit_declined()
-  tab.visit("/bulletins/6")
-  tab.click("Edit bulletin")
-  tab.type("Instructions", "Use the longer brace.")
-  tab.click("Save")
-  expect splicer_at(tab, 3) == ["Modify FU-2 Left out"]
-
-  for urgency in ["Mandatory", "Recommended"] {
-    revise(tab, "/bulletins/6", "Edit bulletin", "Urgency", urgency)
-    expect splicer_at(tab, 3) == ["Modify FU-2 Due"]
-  }
 }

@@ -7,6 +7,14 @@ import ../rules/register { Register }
 // A trip's are its jobs due, jobs that may follow, jobs left out, nameplates and kits.
 pub fn figures(tab: BrowserTab) -> Text { tab.texts(css(".stats dd")).join(" ") }
 
+// Each of a trip's kits: its number, and how many are due, to check on site and for follow-ups.
+pub fn kits(tab: BrowserTab) -> List<Text> {
+  tab.texts(css("#kits tbody tr")).map(row => {
+    words = row.words().list()
+    "{words[0]} {words[words.size - 4..words.size - 1].join(" ")}"
+  })
+}
+
 pub fn saved_text(tab: BrowserTab) -> Text? { tab.stored(:unsent, "register") }
 
 // The page takes this for another tab's save.
@@ -77,6 +85,14 @@ pub fn record_finding(tab: BrowserTab, station: Str, found: Str) {
   tab.click("Record {station} of Mint wrapper")
   tab.click(found)
   tab.click("Record finding")
+}
+
+// Opens a record's form, changes one field and saves it.
+pub fn revise(tab: BrowserTab, screen: Str, button: Str, field: Str, text: Str) {
+  tab.visit(screen)
+  tab.click(button)
+  tab.type(css("dialog [aria-label='{field}']"), text)
+  tab.click("Save")
 }
 
 // Fills in a form that's open, and saves it.

@@ -47,3 +47,15 @@ fn pick_wrapper(tab: BrowserTab) {
   tab.type("Models", "FW")
   tab.click(role(:option, "FW 320"))
 }
+
+test "two bulletins that want different replacements are two jobs, and each says so" {
+  tab = open_tab("/bulletins/2")
+  tab.click("Edit bulletin")
+  tab.type("What to do", "Swap it for SJ-60")
+  tab.click("Save")
+  tab.visit("/sites/1")
+  warning = "so you may not need both."
+  expect tab.is_visible("Takes K-4501. Another job swaps this module for SJ-60, {warning}")
+  expect tab.is_visible("Takes K-4501 + K-4510. Another job swaps this module for SJ-45, {warning}")
+  expect tab.texts(css("#kits tbody tr"))[1] == "K-4501 Long-dwell jaw conversion 3 1 0 4"
+}
