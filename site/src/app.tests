@@ -28,6 +28,16 @@ test "the search finds a machine by its serial number, and the keys undo and red
   expect tab.texts(css("h1")) == ["Slice packer Clear"]
 }
 
-test "an address for a machine that isn't there says so" {
-  expect open_tab("/machines/99").is_visible("That machine isn't in the register")
+test "an address for a record that isn't there says so, and leads back to the sites" {
+  (address, what) = each(
+    ("/machines/99", "machine"),
+    ("/sites/99", "site"),
+    ("/sites/99/report", "site"),
+    ("/bulletins/99", "bulletin"),
+  )
+
+  tab = open_tab(address)
+  expect tab.is_visible("That {what} isn't in the register")
+  tab.click("Go to the sites")
+  expect tab.address() == "/"
 }

@@ -41,6 +41,15 @@ test "saving a bulletin untouched keeps every condition" {
   expect tab.is_visible("Saved the bulletin.") and tab.texts(css("hgroup, .facts")) == before
 }
 
+test "a bulletin can't ask for two modules at one station" {
+  tab = open_tab("/bulletins/1")
+  tab.click("Edit bulletin")
+  tab.type("Only with all of", "SJ-60")
+  tab.click(css("[role=option]", text: "SJ-60 Ultrasonic head"))
+  tab.click("Save")
+  expect tab.is_visible("SJ-60 and SJ-40 share a station, so no machine has both.")
+}
+
 test "a kit that's typed but not picked stops the form" {
   tab = open_tab("/bulletins/6")
   tab.click("Edit bulletin")

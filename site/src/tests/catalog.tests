@@ -1,5 +1,6 @@
 // Models, module types, parts and kits.
 import test_tabs { css, open_tab, role }
+import ./steps { revise }
 
 with test_tabs
 
@@ -40,6 +41,12 @@ test "a new module type is offered at its own station" {
   tab.visit("/machines/1")
   tab.click("Coding: CD-4, nothing due")
   expect tab.texts(css("fieldset label"))[..2] == ["New CD-4 Thermal printer", "New CD-9 Laser"]
+}
+
+test "a module type that's in use can't move to another station" {
+  tab = open_tab("/")
+  revise(tab, "/catalog?shelf=types", "Edit SJ-40", "Station", "Guard")
+  expect tab.is_visible("SJ-40 is in use, so its station can't be changed.")
 }
 
 test "a model can be renamed, but not to another's code" {

@@ -87,3 +87,16 @@ test "a site whose machines are clear has nothing to pack" {
   expect figures(tab) == "0 0 0 0 0"
   expect tab.is_visible("There's nothing to pack.")
 }
+
+test "a job with no kit says so, and leaves nothing to pack" {
+  tab = open_tab("/sites/2")
+  expect tab.is_visible("Combined parts list")
+  tab.visit("/bulletins/5")
+  for button in ["Edit bulletin", "Remove: K-9070 Touch control upgrade", "Save"] {
+    tab.click(button)
+  }
+
+  tab.visit("/sites/2")
+  expect figures(tab) == "1 0 0 0 0" and tab.texts(css(".job small")) == ["No kit is listed."]
+  expect tab.is_visible("There's nothing to pack.") and not tab.is_visible("Combined parts list")
+}

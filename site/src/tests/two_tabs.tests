@@ -3,7 +3,11 @@ import json
 import test_tabs { BrowserTab, css, open_tab, role }
 import ../rules/ids { ModuleId }
 import ../sample/sample { sample_register }
-import ./steps { Write, add_customer, add_mint_wrapper, begin_decision, download_backup, drop_backup, figures, lead_up_to, open_restore_form, pick_used, put_off, record_finding, record_modification, save_serial, saved_text, store_register, store_text }
+import ./steps {
+  Write, add_customer, add_mint_wrapper, begin_decision, download_backup, drop_backup, figures,
+  lead_up_to, open_restore_form, pick_used, put_off, record_finding, record_modification, revise,
+  save_serial, saved_text, store_register, store_text,
+}
 
 with test_tabs
 
@@ -79,6 +83,9 @@ test "a change that couldn't be saved is still in its tab's backup after another
 
 // Next, a form that's open while the other tab saves.
 
+const changed_since_opened =
+  "This has been changed or deleted since this form was opened. Cancel, and look again."
+
 test "renaming a machine doesn't put back a serial number that another tab has corrected" {
   (tab, other) = (open_tab("/machines/10"), open_tab("/machines/10"))
   for it in [tab, other] { it.click("Edit machine") }
@@ -116,6 +123,65 @@ test "an open form can still be saved after another tab has changed some other r
   add_customer(open_tab("/"), "Brezel AG")
   tab.click("Save")
   expect tab.is_enabled("Undo") and has_saved(tab, "Brezel AG")
+}
+
+test "an edit is refused if another tab has made the same one, but not if it has changed it back" {
+  set_time_limit(120s)
+  (names, is_refused) =
+    each<(List<Text>, Bool)>((["Alpenhof AG"], true), (["Alpenhof KG", "Alpenhof Molkerei"], false))
+
+  (tab, other) = (open_tab("/"), open_tab("/"))
+  var current: Text = "Alpenhof Molkerei"
+  enter(tab, "Edit {current}", "Name", "Alpenhof AG")
+  for name in names {
+    enter(other, "Edit {current}", "Name", name)
+    other.click("Save")
+    current = name
+  }
+
+  expect is_saved(tab, "Save") != is_refused
+  expect tab.is_visible(changed_since_opened) == is_refused and other.is_visible("Edit Alpenhof AG")
+}
+
+test "an edit that another tab has overtaken is refused for that, whatever else is wrong with it" {
+  (tab, other) = (open_tab("/"), open_tab("/"))
+  enter(tab, "Edit Alpenhof Molkerei", "Name", "Nordkorn Backwaren")
+  enter(other, "Edit Alpenhof Molkerei", "Name", "Alpenhof KG")
+  for it in [other, tab] { it.click("Save") }
+  expect tab.texts(css("form .alert")) == [changed_since_opened]
+}
+
+// Undo frees the other tab's id, so both of these forms save a customer under that.
+test "once another tab has undone a new customer, a form can add one, but not bring that one back" {
+  (button, is_accepted) = each(("Add customer", true), ("Edit Brezel AG", false))
+  (tab, other) = (open_tab("/"), open_tab("/"))
+  add_customer(other, "Brezel AG")
+  enter(tab, button, "Name", "Zwieback KG")
+  other.click("Undo")
+  expect is_saved(tab, "Save") == is_accepted
+}
+
+test "a modification is recorded on its module, though another tab has sent that to the store" {
+  set_time_limit(120s)
+  (tab, other) = (open_tab("/sites/1"), open_tab("/machines/1"))
+  tab.click("Record SB-2507 on Line 1 wrapper")
+  for button in ["Swap Guard", "New GD-1 Hinged hood", "Record swap"] { other.click(button) }
+  expect is_saved(tab, "Record modification") and figures(tab) == "4 3 0 1 8"
+  expect tab.texts(css(".stop h3, .job h4"))[..3]
+    == ["Line 1 wrapper", "Swap SJ-40 for SJ-45 Due", "Modify GD-1 Due"]
+
+  tab.visit("/modules/10")
+  expect tab.has_text(css("hgroup"), "M-0010") and tab.has_text(css("hgroup"), "In the store")
+  expect tab.texts(css(".list .code, .list .badge")) == ["SB-2507", "Done Mar 1, 2027"]
+}
+
+test "a modification is refused if another tab has turned its bulletin to other work" {
+  (tab, other) = (open_tab("/sites/1"), open_tab("/"))
+  tab.click("Record SB-2507 on Line 1 wrapper")
+  revise(other, "/bulletins/4", "Edit bulletin", "What to do", "Swap it for GD-2")
+  expect not is_saved(tab, "Record modification")
+  expect tab.texts(css("form .alert"))
+    == ["Something that this refers to has been changed or deleted, perhaps in another tab."]
 }
 
 test "a swap that another tab has recorded isn't recorded again" {

@@ -1,5 +1,6 @@
 // Undo and Redo.
 import test_tabs { css, open_tab }
+import ./steps { add_customer, figures, record_swap }
 
 with test_tabs
 
@@ -35,4 +36,23 @@ test "emptying the register can be declined, or undone" {
   tab.click("Undo")
   tab.click("Sites")
   expect tab.count(css(".site")) == 4
+}
+
+test "Undo and Redo say what they did, and the trip follows" {
+  tab = open_tab("/sites/2")
+  record_swap(tab, "SB-2601 on Slice packer")
+  tab.click("Undo")
+  expect tab.is_visible("Undone: Swap recorded.") and figures(tab) == "1 0 0 0 1"
+  tab.click("Redo")
+  expect tab.is_visible("Redone: Swap recorded.") and figures(tab) == "0 0 0 0 0"
+}
+
+test "Undo reaches back 50 changes" {
+  set_time_limit(5m)
+  tab = open_tab("/")
+  for number in 1..=51 { add_customer(tab, "C{number}") }
+  for _ in 0..50 { tab.click("Undo") }
+  expect tab.is_disabled("Undo")
+  expect tab.texts(css("tbody td:first-child"))
+    == ["Alpenhof Molkerei", "C1", "Nordkorn Backwaren", "Van Doorn Zoetwaren"]
 }

@@ -66,6 +66,20 @@ test "a swap at one station can close a bulletin on another" {
   expect tab.is_visible("Swap recorded. Closes SB-2507.")
 }
 
+test "used modules in the store are offered first, and taking a fitted one brings a warning" {
+  tab = open_tab("/machines/6")
+  for button in ["Swap Control", used_choice] { tab.click(button) }
+  tab.type("Used module", "PC-7")
+  expect tab.texts(css(".picker [role=option]")) == [
+    "M-0112 · PC-7 · In the store",
+    "M-0029 · PC-7 · Powder bagger at Kempten",
+    "M-0039 · PC-7 · Cheese packer at Kempten",
+  ]
+
+  tab.click("M-0029 · PC-7 · Powder bagger at Kempten")
+  expect tab.is_visible("This leaves the station empty on Powder bagger at Kempten.")
+}
+
 test "typing over a picked module, or choosing again, takes the pick back" {
   tab = open_tab("/machines/7")
   tab.click("Sealing: SJ-45, work due")
