@@ -86,7 +86,7 @@ pub fn catch_up() { @saved.read_again() }
 pub fn write(next: Register) {
   shown = copy @register
   @saved.change(current => {
-    if current != shown { fail Refusal.out_of_date }
+    if current != shown { fail Refusal.missed_save }
     current = copy next
   }) catch refusal {
     catch_up()
@@ -110,7 +110,7 @@ fn effects_of(entries: [Entry]) -> Text {
 }
 
 pub fn replace_all(seen: Register, replacement: Register, label: Str) {
-  if @register != seen { return report(:out_of_date) }
+  if @register != seen { return report(:missed_save) }
   write_step(replacement, label) catch refusal { return report(refusal) }
   announce("{label}.")
 }

@@ -209,14 +209,14 @@ pub fn apply(before: Register, change: Change, day: time.Date) -> Outcome {
   match change {
     :work(operation) => entries = workshop.carry_out(edit register, operation, day)
     :save(record, over) => {
-      if record.version_in(before) != over { fail Refusal.overtaken }
+      if record.version_in(before) != over { fail Refusal.changed_since_opened }
       records.save(edit register, record)
       if record is :machine(machine) and serial_entry(before, machine, day) is some(entry) {
         entries.push(entry)
       }
     }
     :add_machine(machine, types, empty) => {
-      if before.machines.has(machine.id) { fail Refusal.overtaken }
+      if before.machines.has(machine.id) { fail Refusal.changed_since_opened }
       records.save(edit register, :machine(machine))
       for at, id in types {
         invariant if is_sound(before) {
@@ -246,7 +246,7 @@ pub fn apply(before: Register, change: Change, day: time.Date) -> Outcome {
   }
 
   register.decisions = decisions.lasting(before, register)
-  if not is_sound(register) { fail Refusal.gone }
+  if not is_sound(register) { fail Refusal.missing_record }
   for edit entry in entries { note_shifts(edit entry, before, register) }
   register.history += entries
   Outcome { register, entries }

@@ -66,7 +66,11 @@ test "names and serial numbers can't be repeated, though any number may be unkno
 
 test "a record can't refer to one that has gone" {
   moved = Machine { ..north, site: SiteId(9) }
-  expect apply(small_register(), :save(:machine(moved), :machine(north)), day) fails Refusal.gone
+  expect apply(
+    small_register(),
+    :save(:machine(moved), :machine(north)),
+    day,
+  ) fails Refusal.missing_record
 }
 
 test "a bulletin that could never apply, or never be completed, is refused" {

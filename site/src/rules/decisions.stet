@@ -77,7 +77,7 @@ pub fn decide(edit register: Register, job: Job, decision: Decision, today: time
   }
 
   bulletins = outstanding_for(register, job)
-  if bulletins.is_empty() { fail Refusal.overtaken }
+  if bulletins.is_empty() { fail Refusal.changed_since_opened }
   if days_between(today, decision.day) > 0 {
     fail Refusal.contradiction("The day decided has to be today or earlier.")
   }

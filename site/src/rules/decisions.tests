@@ -70,7 +70,11 @@ test "a decision goes on the job's outstanding bulletins, replaces an earlier on
 
 test "a follow-up takes no decision" {
   follow_up = job_of(north.id, bulletin_for(2, new_jaws, :modify))
-  expect apply(with_old_jaws(), :decide(follow_up, declined), day) fails Refusal.overtaken
+  expect apply(
+    with_old_jaws(),
+    :decide(follow_up, declined),
+    day,
+  ) fails Refusal.changed_since_opened
 }
 
 test "a decision needs a name, a day that has come, and an end that's later" {

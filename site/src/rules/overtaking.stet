@@ -50,7 +50,7 @@ pub fn apply_since(seen: Register, before: Register, change: Change, day: time.D
 
   outcome = apply(before, change, day)
   if is_decided_since(seen, before, change) or not keeps_news(seen, before, outcome.register) {
-    fail Refusal.overtaken
+    fail Refusal.changed_since_opened
   }
 
   outcome

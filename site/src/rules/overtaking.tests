@@ -47,7 +47,7 @@ test "a modification isn't struck out once another tab has recorded it afresh" {
   strike_out = Change.work(:strike_out(spare, BulletinId(2)))
   seen = after(small_register(), List.filled(3, :work(:stock(new_jaws.id))) + [modify_spare])
   before = apply(after(seen, [strike_out]), modify_spare, days_on(-1)).register
-  expect apply_since(seen, before, strike_out, day) fails Refusal.overtaken
+  expect apply_since(seen, before, strike_out, day) fails Refusal.changed_since_opened
 }
 
 test "a module can be fitted that another tab has just modified, or put in the store" {

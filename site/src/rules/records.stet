@@ -151,7 +151,7 @@ fn has_twin(register: Register, machine: Machine) -> Bool {
 // A bulletin that no machine could match would leave every machine looking clear.
 fn check_conditions(register: Register, bulletin: Bulletin) {
   required = (bulletin.together_with + [bulletin.target]).map(
-    id => register.types.get(id) else fail Refusal.gone
+    id => register.types.get(id) else fail Refusal.missing_record
   )
   for wanted in required {
     if bulletin.unless.has(wanted.id) {
@@ -167,7 +167,7 @@ fn check_conditions(register: Register, bulletin: Bulletin) {
   }
 
   :swap(id) = bulletin.remedy else return
-  replacement = register.types.get(id) else fail Refusal.gone
+  replacement = register.types.get(id) else fail Refusal.missing_record
   if id == bulletin.target or replacement.station != register.types[bulletin.target].station {
     fail Refusal.contradiction("The replacement has to be another type for the same station.")
   }

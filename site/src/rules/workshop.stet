@@ -239,11 +239,11 @@ pub fn carry_out(edit register: Register, operation: Operation, day: time.Date) 
 }
 
 fn find(register: Register, id: ModuleId) -> Module {
-  register.inventory.modules.get(id) else fail Refusal.gone
+  register.inventory.modules.get(id) else fail Refusal.missing_record
 }
 
 fn add_module(edit register: Register, type_id: TypeId) -> Module {
-  id = register.inventory.add(register.types.get(type_id) else fail Refusal.gone)
+  id = register.inventory.add(register.types.get(type_id) else fail Refusal.missing_record)
   register.inventory.modules[id]
 }
 
@@ -259,7 +259,7 @@ fn finding(
   claim if succeeds { result.machine == machine }
 
   place = "{station.label} on {place_of(register, machine)}"
-  if register.is_recorded(machine, station) { fail Refusal.overtaken }
+  if register.is_recorded(machine, station) { fail Refusal.changed_since_opened }
   module = found else return Entry { day, machine, modules: [], text: "Finding: {place} is empty." }
   text = "Finding: {place} holds {name_of(register, module)}."
   Entry { day, machine, modules: [module.id], text }
@@ -276,7 +276,7 @@ fn fit(
   (name, place) = (name_of(register, incoming), place_of(register, machine))
   fitted = register.module_at(machine, incoming.station)
   if fitted?.id != replacing or not register.is_recorded(machine, incoming.station) {
-    fail Refusal.overtaken
+    fail Refusal.changed_since_opened
   }
 
   var entries: List<Entry> = [
@@ -305,15 +305,18 @@ fn take_off(edit register: Register, module: Module, machine: MachineId, day: ti
 }
 
 fn modify(edit register: Register, module: Module, id: BulletinId, day: time.Date) -> Entry {
-  bulletin = register.bulletins.get(id) else fail Refusal.gone
-  if bulletin.remedy != :modify or bulletin.target != module.type_id { fail Refusal.gone }
+  bulletin = register.bulletins.get(id) else fail Refusal.missing_record
+  if bulletin.remedy != :modify or bulletin.target != module.type_id {
+    fail Refusal.unsuited_bulletin
+  }
+
   if module.is_modified_for(id) { fail Refusal.already_done }
   register.inventory.modify(module.id, Modification { bulletin: id, day })
   entry_for(module, "Modified {name_of(register, module)} as {bulletin.number} prescribes.", day)
 }
 
 fn strike_out(edit register: Register, module: Module, id: BulletinId, day: time.Date) -> Entry {
-  bulletin = register.bulletins.get(id) else fail Refusal.gone
+  bulletin = register.bulletins.get(id) else fail Refusal.missing_record
   if not module.is_modified_for(id) { fail Refusal.already_done }
   register.inventory.strike_out(module.id, id)
   entry_for(module, "Struck {bulletin.number} off the record of {name_of(register, module)}.", day)
@@ -330,6 +333,6 @@ fn name_of(register: Register, module: Module) -> Text {
 fn place_of(register: Register, id: MachineId) -> Text {
   claim succeeds == register.machines.has(id)
 
-  machine = register.machines.get(id) else fail Refusal.gone
+  machine = register.machines.get(id) else fail Refusal.missing_record
   machine.full_name(register.site_names())
 }

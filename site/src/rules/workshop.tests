@@ -36,7 +36,8 @@ test "work that's already on record is refused" {
 
 test "a swap can't be recorded as a modification, and nor can another type's bulletin" {
   var register = fitted_register()
-  expect carry_out(edit register, :modify(second, BulletinId(each(1, 2))), day) fails Refusal.gone
+  work = Operation.modify(second, BulletinId(each(1, 2)))
+  expect carry_out(edit register, work, day) fails Refusal.unsuited_bulletin
 }
 
 test "striking out one modification leaves the others" {
@@ -53,10 +54,10 @@ test "a station takes a finding just while it isn't recorded, and a swap just on
     edit register,
     :fit_new(new_jaws.id, north.id, none),
     day,
-  ) fails Refusal.overtaken
+  ) fails Refusal.changed_since_opened
 
   _ = carry_out(edit register, findings[each(0, 1)], day)
-  expect carry_out(edit register, findings[each(0, 1)], day) fails Refusal.overtaken
+  expect carry_out(edit register, findings[each(0, 1)], day) fails Refusal.changed_since_opened
 
   found = register.module_at(north.id, :sealing)?.id
   expect carry_out(edit register, :fit_new(new_jaws.id, north.id, found), day) succeeds
