@@ -92,7 +92,7 @@ The proofs share three limits:
 - Proved: Saving a machine is refused as a repeat exactly when another of its model has its serial number, and a site when another of its customer's has its name. No change or restored backup gives a customer two sites of one name. Restoring, emptying or loading the sample waits for a yes, if the page behaves as Stet's experimental model of pages says.
 - Only tested: That proper ids pass the check, that a form gives a new record the next id, the other names that can't be repeated, refusing a bulletin that could never apply, holding a backup to the forms' other rules, naming a site's customer, and asking before a deletion or before a form is dropped.
 
-**No form saves over another tab's change** (overtaking)
+**No form saves over another tab's change** (two_tabs)
 
 - Proved: If a record has been added or edited since a form opened, the form's change neither replaces nor deletes it. A module that has been fitted since then stays on its machine, and a modification stays on its module. No decision replaces one that has been made or taken back since then. If nothing has been saved meanwhile, this check refuses nothing.
 - Only tested: That a form gives the check the register that it opened with, that an unrelated change is no reason to refuse, that a station just found empty isn't deleted with its machine, and refusing to replace the whole register. Each form that changes what's on record is tried in two tabs.

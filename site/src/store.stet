@@ -1,4 +1,4 @@
-// The register as this browser has saved it.
+// The register as this browser has saved it. rules/two_tabs.stet explains the checks on other tabs.
 import locale
 import storage
 import time
@@ -7,10 +7,10 @@ import widgets/toasts
 import ./rules/changes { Change }
 import ./rules/history { Entry }
 import ./rules/loading { read_register }
-import ./rules/overtaking { apply_since }
 import ./rules/refusal { Refusal }
 import ./rules/register { Register }
 import ./rules/survey { Survey, survey_of }
+import ./rules/two_tabs { apply_since, check_unchanged }
 import ./sample/sample { sample_register }
 
 const storage_key = "register"
@@ -86,7 +86,7 @@ pub fn catch_up() { @saved.read_again() }
 pub fn write(next: Register) {
   shown = copy @register
   @saved.change(current => {
-    if current != shown { fail Refusal.missed_save }
+    check_unchanged(shown, current)
     current = copy next
   }) catch refusal {
     catch_up()
@@ -110,7 +110,7 @@ fn effects_of(entries: [Entry]) -> Text {
 }
 
 pub fn replace_all(seen: Register, replacement: Register, label: Str) {
-  if @register != seen { return report(:missed_save) }
+  check_unchanged(seen, @register) catch refusal { return report(refusal) }
   write_step(replacement, label) catch refusal { return report(refusal) }
   announce("{label}.")
 }

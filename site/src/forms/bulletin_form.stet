@@ -1,6 +1,5 @@
 // The form for a bulletin, which counts the machines that it would reach as it's filled in.
 import ../rules/bulletin { Bulletin, Remedy, Urgency }
-import ../rules/changes { Change }
 import ../rules/ids { BulletinId, KitId, ModelId, TypeId }
 import ../rules/records { Record }
 import ../rules/serial_text
@@ -60,7 +59,7 @@ pub view BulletinForm(saved: Bulletin?) {
     hint={
       if serial_text.read(@serials) is none { "The serial numbers can't be read." } else { none }
     }
-    change={draft().map(it => Change.save(:bulletin(it), saved.map(was => Record.bulletin(was))))}
+    draft={draft().map(it => Record.bulletin(it))}
   >
     <div class="fields">
       <NameField label="Number" text={edit @number}/>

@@ -1,7 +1,6 @@
 // The forms for models, module types, parts and kits.
 import icons { Icon }
 import ../rules/catalog { Kit, KitLine, Model, ModuleType, Part, Quantity, Station }
-import ../rules/changes { Change }
 import ../rules/ids { KitId, ModelId, PartId, TypeId }
 import ../rules/records { Record }
 import ../store
@@ -14,12 +13,11 @@ pub view ModelForm(saved: Model?) {
   var name = saved?.name else ""
   live id = saved?.id else ModelId(store.register.next_id)
 
-  fn change() -> Change? {
-    model = Model { id: @id, code: try filled(@code), name: try filled(@name) }
-    :save(:model(model), saved.map(it => Record.model(it)))
+  fn draft() -> Record? {
+    :model(Model { id: @id, code: try filled(@code), name: try filled(@name) })
   }
 
-  <RecordEditor noun="model" record={:model(@id)} change={change()}>
+  <RecordEditor noun="model" record={:model(@id)} draft={draft()}>
     <NameField label="Code" text={edit @code}/>
     <NameField label="Name" text={edit @name}/>
   </RecordEditor>
@@ -31,18 +29,16 @@ pub view TypeForm(saved: ModuleType?) {
   var station = saved?.station else Station.infeed
   live id = saved?.id else TypeId(store.register.next_id)
 
-  fn change() -> Change? {
-    drafted = ModuleType {
+  fn draft() -> Record? {
+    :module_type(ModuleType {
       id: @id,
       code: try filled(@code),
       name: try filled(@name),
       station: @station,
-    }
-
-    :save(:module_type(drafted), saved.map(it => Record.module_type(it)))
+    })
   }
 
-  <RecordEditor noun="module type" record={:module_type(@id)} change={change()}>
+  <RecordEditor noun="module type" record={:module_type(@id)} draft={draft()}>
     <NameField label="Code" text={edit @code}/>
     <NameField label="Name" text={edit @name}/>
     <label>
@@ -59,12 +55,11 @@ pub view PartForm(saved: Part?) {
   var name = saved?.name else ""
   live id = saved?.id else PartId(store.register.next_id)
 
-  fn change() -> Change? {
-    part = Part { id: @id, number: try filled(@number), name: try filled(@name) }
-    :save(:part(part), saved.map(it => Record.part(it)))
+  fn draft() -> Record? {
+    :part(Part { id: @id, number: try filled(@number), name: try filled(@name) })
   }
 
-  <RecordEditor noun="part" record={:part(@id)} change={change()}>
+  <RecordEditor noun="part" record={:part(@id)} draft={draft()}>
     <NameField label="Number" text={edit @number}/>
     <NameField label="Name" text={edit @name}/>
   </RecordEditor>
@@ -86,16 +81,16 @@ pub view KitForm(saved: Kit?) {
   var drafts = drafts_of(saved?.lines else [])
   live id = saved?.id else KitId(store.register.next_id)
 
-  fn change() -> Change? {
+  fn draft() -> Record? {
     var kit = Kit { id: @id, number: try filled(@number), name: try filled(@name), lines: [] }
-    for draft in @drafts {
-      kit.lines.push(KitLine { part: PartId(try draft.part), quantity: try draft.quantity })
+    for line in @drafts {
+      kit.lines.push(KitLine { part: PartId(try line.part), quantity: try line.quantity })
     }
 
-    :save(:kit(kit), saved.map(it => Record.kit(it)))
+    :kit(kit)
   }
 
-  <RecordEditor noun="kit" record={:kit(@id)} change={change()}>
+  <RecordEditor noun="kit" record={:kit(@id)} draft={draft()}>
     <div class="fields">
       <NameField label="Number" text={edit @number}/>
       <NameField label="Name" text={edit @name}/>

@@ -1,5 +1,4 @@
 // The forms for customers and their sites.
-import ../rules/changes { Change }
 import ../rules/ids { CustomerId, SiteId }
 import ../rules/records { Record }
 import ../rules/register { Customer, Site }
@@ -11,12 +10,9 @@ pub view CustomerForm(saved: Customer?) {
   var name = saved?.name else ""
   live id = saved?.id else CustomerId(store.register.next_id)
 
-  fn change() -> Change? {
-    customer = Customer { id: @id, name: try filled(@name) }
-    :save(:customer(customer), saved.map(it => Record.customer(it)))
-  }
+  fn draft() -> Record? { :customer(Customer { id: @id, name: try filled(@name) }) }
 
-  <RecordEditor noun="customer" record={:customer(@id)} change={change()}>
+  <RecordEditor noun="customer" record={:customer(@id)} draft={draft()}>
     <NameField label="Name" text={edit @name}/>
   </RecordEditor>
 }
@@ -28,19 +24,17 @@ pub view SiteForm(saved: Site?) {
   var notes = saved?.notes else ""
   live id = saved?.id else SiteId(store.register.next_id)
 
-  fn change() -> Change? {
-    site = Site {
+  fn draft() -> Record? {
+    :site(Site {
       id: @id,
       customer: CustomerId(try @customer),
       name: try filled(@name),
       address: @address.trim(),
       notes: @notes.trim(),
-    }
-
-    :save(:site(site), saved.map(it => Record.site(it)))
+    })
   }
 
-  <RecordEditor noun="site" record={:site(@id)} change={change()}>
+  <RecordEditor noun="site" record={:site(@id)} draft={draft()}>
     <SelectField
       label="Customer"
       chosen={edit @customer}

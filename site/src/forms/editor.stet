@@ -3,6 +3,7 @@ import time
 import widgets/dialog
 import ../rules/changes { Change }
 import ../rules/links { Ref }
+import ../rules/records { Record }
 import ../store
 import ./forms
 
@@ -78,19 +79,27 @@ pub view Editor(
   </dialog.AlertDialog>
 }
 
-// Adds `record` if it isn't in the register yet, and otherwise edits or deletes it.
+// Adds `record` if it wasn't in the register when the form opened, and otherwise edits or deletes
+// it. `draft` is none until the fields are complete. `addition` is for a record that takes more
+// than `:add` to add.
 pub view RecordEditor(
   noun: Str,
   record: Ref,
-  change: Change?,
+  draft: Record?,
+  addition: Change? = none,
   hint: Str? = none,
   children: view(),
 ) {
+  var is_new = not record.is_in(forms.seen)
   live name = record.name_in(store.register)
+
+  fn change() -> Change? {
+    if @is_new { addition else :add(try draft) } else { :update(try draft) }
+  }
 
   <Editor
     title={@name.map(it => "Edit {it}") else "New {noun}"}
-    change={change}
+    change={change()}
     hint={hint}
     done="Saved the {noun}"
     deletes={@name.map(_ => record)}

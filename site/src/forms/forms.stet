@@ -44,7 +44,7 @@ const question = "Discard what you entered?"
 var open: Form? = none
 var is_touched = false
 
-// The register as it was when the form opened. Another tab may have saved since.
+// The register as it was when the form opened. See rules/two_tabs.stet.
 pub var seen = Register()
 
 pub fn show(form: Form) { (@open, @is_touched, @seen) = (form, false, store.register) }

@@ -3,6 +3,7 @@ import ../rules/bulletin { Serial }
 import ../rules/catalog { Station }
 import ../rules/changes { Change }
 import ../rules/ids { MachineId, ModelId, SiteId, TypeId }
+import ../rules/records { Record }
 import ../rules/register { Machine }
 import ../store
 import ./editor { Editor, RecordEditor }
@@ -20,21 +21,27 @@ pub view MachineForm(saved: Machine?, at_site: SiteId?) {
   var choices = List<Text>.filled(Station.all.size, "")
   live id = saved?.id else MachineId(store.register.next_id)
 
-  fn change() -> Change? {
-    machine = Machine {
+  fn draft() -> Machine? {
+    Machine {
       id: @id,
       site: SiteId(try @site),
       name: try filled(@name),
       model: ModelId(try @model),
       serial: @serial,
     }
-
-    if saved is some(was) { return :save(:machine(machine), :machine(was)) }
-    types = @choices.filter_map(choice => choice.to_int().map(it => TypeId(it)))
-    :add_machine(machine, types, Station.all.filter(it => @choices[Int(it)] == empty_choice))
   }
 
-  <RecordEditor noun="machine" record={:machine(@id)} change={change()}>
+  fn addition() -> Change? {
+    types = @choices.filter_map(choice => choice.to_int().map(it => TypeId(it)))
+    :add_machine(try draft(), types, Station.all.filter(it => @choices[Int(it)] == empty_choice))
+  }
+
+  <RecordEditor
+    noun="machine"
+    record={:machine(@id)}
+    draft={draft().map(it => Record.machine(it))}
+    addition={addition()}
+  >
     <div class="fields">
       <NameField label="Name" text={edit @name}/>
       <SelectField
@@ -89,9 +96,7 @@ pub view SerialButton(machine: Machine) {
 pub view SerialForm(saved: Machine) {
   var serial: Serial? = none
 
-  fn change() -> Change? {
-    :save(:machine(Machine { ..saved, serial: try @serial }), :machine(saved))
-  }
+  fn change() -> Change? { :update(:machine(Machine { ..saved, serial: try @serial })) }
 
   <Editor title="What does the nameplate say?" done="Serial number recorded" change={change()}>
     <label>"Serial number" <input inputmode="numeric" required value={edit @serial}/></label>

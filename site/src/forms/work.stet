@@ -5,8 +5,8 @@ import ../rules/bulletin { Bulletin }
 import ../rules/changes { Change }
 import ../rules/history { Entry }
 import ../rules/ids { BulletinId, ModuleId }
-import ../rules/overtaking { apply_since }
 import ../rules/register { Machine }
+import ../rules/two_tabs { apply_since }
 import ../rules/workshop { Operation }
 import ../store
 import ./editor { Editor }

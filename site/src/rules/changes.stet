@@ -13,10 +13,10 @@ import ./refusal { Refusal }
 import ./register { Machine, Register }
 import ./workshop { Operation, covers_changes }
 
-// `over` is the record as its form found it, or none for a new one.
 pub type Change =
   | work(Operation)
-  | save(Record, over: Record?)
+  | add(Record)
+  | update(Record)
   | add_machine(Machine, modules: List<TypeId>, empty: List<Station>)
   | delete(Ref)
   | decide(Job, Decision)
@@ -41,7 +41,7 @@ spec fn reports_shifts(entry: Entry, before: Register, after: Register) -> Bool 
 
 spec fn Change.writes(self, record: Record) -> Bool {
   match self {
-    :save(it, _) => record == it
+    :add(it) | :update(it) => record == it
     :add_machine(it, _, _) => record == :machine(it)
     else => false
   }
@@ -49,7 +49,7 @@ spec fn Change.writes(self, record: Record) -> Bool {
 
 spec fn Change.gives_up(self, record: Record) -> Bool {
   match self {
-    :save(_, over) => over == record
+    :update(it) => it.ref() == record.ref()
     :delete(ref) => ref == record.ref()
     else => false
   }
@@ -85,7 +85,7 @@ pub fn apply(before: Register, change: Change, day: time.Date) -> Outcome {
     succeeds == workshop.is_possible(operation, before)
   }
 
-  // What was typed is saved. No record is lost but one that was deleted, or edited just as it was.
+  // What was typed is saved. No record is lost but one that was deleted or edited.
   claim if succeeds and is_filed_by_id(before) {
     every record: Record {
       record.is_in(result.register)
@@ -94,9 +94,7 @@ pub fn apply(before: Register, change: Change, day: time.Date) -> Outcome {
   }
 
   // An edit doesn't bring back a record that has gone.
-  claim if succeeds and is_filed_by_id(before) and change is :save(_, some(edited)) {
-    edited.is_in(before)
-  }
+  claim if succeeds and change is :update(edited) { edited.ref().is_in(before) }
 
   // Only recording a modification, or striking one out, changes what any module has had done.
   claim if succeeds and change is not (:work(:modify(_, _)) | :work(:strike_out(_, _))) {
@@ -135,7 +133,10 @@ pub fn apply(before: Register, change: Change, day: time.Date) -> Outcome {
   }
 
   // Editing a record moves no module. Deleting one scraps just that spare, or that machine's own.
-  claim if succeeds and change is :save(_, _) { result.register.inventory == before.inventory }
+  claim if succeeds and change is :add(_) | :update(_) {
+    result.register.inventory == before.inventory
+  }
+
   claim if succeeds and change is :delete(ref) {
     every id, module in before.inventory.modules {
       result.register.inventory.modules.get(id)
@@ -208,8 +209,12 @@ pub fn apply(before: Register, change: Change, day: time.Date) -> Outcome {
   var register = before, entries = List<Entry>()
   match change {
     :work(operation) => entries = workshop.carry_out(edit register, operation, day)
-    :save(record, over) => {
-      if record.version_in(before) != over { fail Refusal.changed_since_opened }
+    :add(record) => {
+      if record.ref().is_in(before) { fail Refusal.changed_since_opened }
+      records.save(edit register, record)
+    }
+    :update(record) => {
+      if not record.ref().is_in(before) { fail Refusal.changed_since_opened }
       records.save(edit register, record)
       if record is :machine(machine) and serial_entry(before, machine, day) is some(entry) {
         entries.push(entry)

@@ -31,7 +31,7 @@ test "a modified module closes a bulletin on its next machine without opening it
 test "the machine that gives a module away is told what that closes and opens on it" {
   var register = small_register()
   unguarded = Bulletin { ..bulletin_for(3, old_drive, :modify), unless: [new_jaws.id] }
-  _ = make(edit register, :save(:bulletin(unguarded), none))
+  _ = make(edit register, :add(:bulletin(unguarded)))
   for it in [new_jaws, old_drive] {
     _ = make(edit register, :work(:fit_new(it.id, north.id, none)))
   }
@@ -54,23 +54,25 @@ test "a deleted machine takes only its own modules with it" {
 test "names and serial numbers can't be repeated, though any number may be unknown" {
   var register = small_register()
   namesake = Customer { id: CustomerId(10), name: " ACME" }
-  expect make(edit register, :save(:customer(namesake), none)) fails Refusal.duplicate(_)
+  expect make(edit register, :add(:customer(namesake))) fails Refusal.duplicate(_)
 
   twin = Machine { ..south, serial: north.serial }
-  expect make(edit register, :save(:machine(twin), :machine(south))) fails Refusal.duplicate(_)
+  expect make(edit register, :update(:machine(twin))) fails Refusal.duplicate(_)
 
   for it in [north, south] {
-    _ = make(edit register, :save(:machine(Machine { ..it, serial: none }), :machine(it)))
+    _ = make(edit register, :update(:machine(Machine { ..it, serial: none })))
   }
 }
 
 test "a record can't refer to one that has gone" {
   moved = Machine { ..north, site: SiteId(9) }
-  expect apply(
-    small_register(),
-    :save(:machine(moved), :machine(north)),
-    day,
-  ) fails Refusal.missing_record
+  expect apply(small_register(), :update(:machine(moved)), day) fails Refusal.missing_record
+}
+
+test "adding a record replaces none, and editing one adds none" {
+  stranger = Machine { ..north, id: MachineId(9), serial: none }
+  change = each(Change.add(:machine(north)), Change.update(:machine(stranger)))
+  expect apply(small_register(), change, day) fails Refusal.changed_since_opened
 }
 
 test "a bulletin that could never apply, or never be completed, is refused" {
@@ -83,13 +85,11 @@ test "a bulletin that could never apply, or never be completed, is refused" {
     Bulletin { ..rework, remedy: :swap(old_drive.id) },
   )
 
-  expect apply(small_register(), :save(:bulletin(bulletin), none), day) fails Refusal.contradiction(
-    _
-  )
+  expect apply(small_register(), :add(:bulletin(bulletin)), day) fails Refusal.contradiction(_)
 }
 
 fn to_guard(it: ModuleType) -> Change {
-  :save(:module_type(ModuleType { ..it, station: :guard }), :module_type(it))
+  :update(:module_type(ModuleType { ..it, station: :guard }))
 }
 
 test "a module type can change its station only while it's unused" {

@@ -19,14 +19,8 @@ fn make(edit register: Register, change: Change) {
 }
 
 fn revise(edit register: Register, it: Bulletin) {
-  make(
-    edit register,
-    :save(:bulletin(it), register.bulletins.get(it.id).map(was => :bulletin(was))),
-  )
-}
-
-fn edit_north(edit register: Register, it: Machine) {
-  make(edit register, :save(:machine(it), :machine(register.machines[north.id])))
+  is_new = not register.bulletins.has(it.id)
+  make(edit register, if is_new { :add(:bulletin(it)) } else { :update(:bulletin(it)) })
 }
 
 // SB-1 is open on both machines.
@@ -70,11 +64,8 @@ test "a decision goes on the job's outstanding bulletins, replaces an earlier on
 
 test "a follow-up takes no decision" {
   follow_up = job_of(north.id, bulletin_for(2, new_jaws, :modify))
-  expect apply(
-    with_old_jaws(),
-    :decide(follow_up, declined),
-    day,
-  ) fails Refusal.changed_since_opened
+  change = Change.decide(follow_up, declined)
+  expect apply(with_old_jaws(), change, day) fails Refusal.changed_since_opened
 }
 
 test "a decision needs a name, a day that has come, and an end that's later" {
@@ -162,11 +153,13 @@ test "a decision ends if its bulletin is turned to another of the machine's modu
 
 test "a decision goes with its machine to another site, but not to another customer" {
   var register = with_refusal()
-  make(edit register, :save(:customer(Customer { id: CustomerId(2), name: "Brezel" }), none))
+  make(edit register, :add(:customer(Customer { id: CustomerId(2), name: "Brezel" })))
   owner = each(1, 2)
   kiel = Site { id: SiteId(2), customer: CustomerId(owner), name: "Kiel" }
-  make(edit register, :save(:site(kiel), none))
-  for it in [Machine { ..north, site: kiel.id }, north] { edit_north(edit register, it) }
+  make(edit register, :add(:site(kiel)))
+  for it in [Machine { ..north, site: kiel.id }, north] {
+    make(edit register, :update(:machine(it)))
+  }
 
   expect register.decisions.size == Int(owner == 1)
 }

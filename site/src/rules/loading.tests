@@ -71,7 +71,7 @@ test "any backup that's restored can take a new record and a new module" (drawn:
     return
   }
 
-  expect changes.apply(restored, :save(:part(part_for(restored.next_id)), none), day) succeeds
+  expect changes.apply(restored, :add(:part(part_for(restored.next_id))), day) succeeds
   expect changes.apply(restored, :work(:stock(old_jaws.id)), day) succeeds
 }
 

@@ -1,6 +1,9 @@
 // Which decisions can be made, and how long they last. left_out.tests has what they do to a trip.
 import test_tabs { BrowserTab, css, open_tab }
-import ./steps { begin_decision, decline, download_backup, figures, kits, pick_used, put_off, restore, revise, save_serial, saved_text }
+import ./steps {
+  begin_decision, decline, download_backup, figures, kits, pick_used, put_off, restore, revise,
+  save_serial, saved_text,
+}
 
 with test_tabs
 

@@ -1,6 +1,9 @@
 // Stations that nobody has looked at.
 import test_tabs { css, open_tab }
-import ./steps { add_mint_wrapper, add_wrapper, download_backup, figures, record_finding, record_modification, record_swap, restore }
+import ./steps {
+  add_mint_wrapper, add_wrapper, download_backup, figures, record_finding, record_modification,
+  record_swap, restore,
+}
 
 with test_tabs
 

@@ -1,6 +1,8 @@
 // What happens when the browser can't read the saved register, or can't save a change.
 import test_tabs { css, open_tab }
-import ./steps { Write, add_customer, download_backup, lead_up_to, record_modification, record_swap, store_text }
+import ./steps {
+  Write, add_customer, download_backup, lead_up_to, record_modification, record_swap, store_text,
+}
 
 with test_tabs
 

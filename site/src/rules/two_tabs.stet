@@ -1,4 +1,21 @@
-// A form may stay open while another tab saves, and mustn't then undo what that tab has done.
+// No tab undoes what another has saved. This file has each comparison that sees to that.
+//
+// A new form needs no check of its own. It opens by `forms.show`, which keeps the register of that
+// moment as `seen`, and gives its Change to an Editor, which saves by `store.commit`. A new kind of
+// saved data needs a line in `keeps_news`.
+//
+// A tab may have heard of the other's save, or not, and each check catches what the others can't:
+//
+// - `apply_since` is for a save that was heard while a form was open. The tab then shows the latest
+//   register, but the form was filled in from `seen`. Only a change that would undo some of that
+//   save is refused, as `changed_since_opened`.
+// - `check_unchanged` is for a write that replaces the whole register, and so would undo any save.
+//   It refuses as `missed_save`. `store.write` uses it for a save that wasn't heard, as in a frozen
+//   tab, which no other check can know of. `store.replace_all` uses it for one that was heard while
+//   its form or question was open, since it has no Change to give `apply_since`.
+//
+// `changes.apply` knows nothing of `seen`. It refuses a change that doesn't fit the register, such
+// as work that's done already, and it makes no difference there which tab is the cause.
 import time
 import ./changes { Change, Outcome, apply }
 import ./decisions { Subject, is_part_of, outstanding_for }
@@ -12,6 +29,13 @@ import ./register { Register }
 pub fn apply_since(seen: Register, before: Register, change: Change, day: time.Date) -> Outcome {
   claim if succeeds { identical(result, apply(before, change, day)) }
   claim if identical(seen, before) and apply(before, change, day) returns _ { succeeds }
+
+  // An edit replaces only the version that its form opened with.
+  claim if succeeds and change is :update(edited) {
+    every record: Record {
+      if record.ref() == edited.ref() { record.is_in(before) == record.is_in(seen) }
+    }
+  }
 
   // A record that has been added or edited meanwhile is neither replaced nor deleted.
   claim if succeeds {
@@ -48,6 +72,7 @@ pub fn apply_since(seen: Register, before: Register, change: Change, day: time.D
     }
   }
 
+  if is_edited_since(seen, before, change) { fail Refusal.changed_since_opened }
   outcome = apply(before, change, day)
   if is_decided_since(seen, before, change) or not keeps_news(seen, before, outcome.register) {
     fail Refusal.changed_since_opened
@@ -56,6 +81,20 @@ pub fn apply_since(seen: Register, before: Register, change: Change, day: time.D
   outcome
 }
 
+// `known` is the register that the write was meant to replace.
+pub fn check_unchanged(known: Register, current: Register) {
+  claim succeeds == (current == known)
+
+  if current != known { fail Refusal.missed_save }
+}
+
+// `keeps_news` would let through an edit that's just like the other tab's. This is asked before
+// `apply`, so that nobody is told to correct a form that can't be saved anyway.
+fn is_edited_since(seen: Register, before: Register, change: Change) -> Bool {
+  change is :update(record) and record.version_in(before) != record.version_in(seen)
+}
+
+// `keeps_news` can't look at decisions, since other changes may end one that's new, and rightly.
 fn is_decided_since(seen: Register, before: Register, change: Change) -> Bool {
   claim if not result and is_filed_by_id(before) and change is :decide(job, _) {
     every subject: Subject {
@@ -72,7 +111,8 @@ fn is_decided_since(seen: Register, before: Register, change: Change) -> Bool {
   })
 }
 
-// Whether `after` still has whatever `before` has and `seen` didn't.
+// Whether `after` still has whatever `before` has and `seen` didn't. This catches what a change
+// does along the way, as when deleting a machine would scrap a module that has just been fitted.
 fn keeps_news(seen: Register, before: Register, after: Register) -> Bool {
   keeps_records(seen.customers, before.customers, after.customers)
     and keeps_records(seen.sites, before.sites, after.sites)
@@ -92,7 +132,8 @@ fn keeps_records<K: Key, V: Equal>(seen: Map<K, V>, before: Map<K, V>, after: Ma
   before.all((id, it) => seen.get(id) == it or after.get(id) == it)
 }
 
-// A module that has only come into the store may be taken out of it.
+// A module that has only come into the store may be taken out of it, and one that has moved may
+// still be modified.
 fn keeps_work(seen: read Module?, before: Module, after: read Module?) -> Bool {
   (before.machine is none or seen?.machine == before.machine or after?.machine == before.machine)
     and before.modifications.all(

@@ -68,5 +68,5 @@ test "a decision replaces only the one that its form opened with" {
 
 test "another tab's decision doesn't stop the work from being recorded, or the machine edited" {
   expect is_accepted([decline], swap_jaws)
-  expect is_accepted([decline], :save(:machine(Machine { ..north, serial: 7 }), :machine(north)))
+  expect is_accepted([decline], :update(:machine(Machine { ..north, serial: 7 })))
 }
