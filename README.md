@@ -66,7 +66,7 @@ The proofs share three limits:
 - Proved: The packing list has one of a kit for each job that takes it, in the column of the surest bulletin that names it for that job. Each column of a part adds up every line of those kits. Each kit and part that's needed is listed once, under its own number and name, and no other is.
 - Only tested: The order of the lists, and the warning that you may not need both of two jobs. So is counting an unknown serial number's stretches for that limit, and that passing the limit drops none of the extra follow-ups that an unrecorded station brings. Generated trips are also compared with a plain model that plays out the visit.
 
-**The customer decides what's done, but can't close a bulletin** (decision, decisions, changes, leaving_out, trip)
+**The customer decides what's done, but can't close a bulletin** (decision, recorded_decisions, changes, leaving_out, trip)
 
 - Proved: A decision is accepted exactly when the job has an outstanding bulletin, someone is named, its days are in order, and it neither declines safety work nor puts it off for over 90 days. It goes on just that job's outstanding bulletins, and taking it back clears just those. Either adds one entry for that machine to the history, and changes no machine's answers.
 - Proved: A decision lasts until it's replaced or taken back, or its machine passes to another customer, or its bulletin stops being outstanding, asks for other work or is made more urgent. Nothing else ends one, and nothing but deciding adds one. No change, saved register or restored backup has safety work declined, or put off for over 90 days from the day decided.

@@ -6,8 +6,8 @@ import ../parts/wording
 import ../rules/bulletin { Bulletin }
 import ../rules/changes { Change }
 import ../rules/decision { Decision, Stance, max_safety_delay }
-import ../rules/decisions { outstanding_for }
 import ../rules/jobs { Job, job_of }
+import ../rules/recorded_decisions { outstanding_for }
 import ../rules/register { Machine }
 import ../store
 import ./editor { Editor }

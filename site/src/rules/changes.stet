@@ -2,12 +2,12 @@
 import time
 import ./catalog { Station }
 import ./decision { Decision }
-import ./decisions { Subject, is_part_of, keeps_the_limits, outlasts }
 import ./history { Entry, are_shifts_between, shifts_between }
 import ./ids { MachineId, TypeId }
 import ./inventory { Inventory }
 import ./jobs { Job }
 import ./links { Ref, is_filed_by_id, is_sound }
+import ./recorded_decisions { Subject, is_part_of, keeps_the_limits, outlasts }
 import ./records { Record }
 import ./refusal { Refusal }
 import ./register { Machine, Register }
@@ -175,7 +175,7 @@ pub fn apply(before: Register, change: Change, day: time.Date) -> Outcome {
   }
 
   claim if is_sound(before) and change is :decide(job, decision) {
-    succeeds == decisions.can_be_made(decision, job, before, day)
+    succeeds == recorded_decisions.can_be_made(decision, job, before, day)
   }
 
   // No change leaves safety work declined, or put off for too long.
@@ -246,11 +246,12 @@ pub fn apply(before: Register, change: Change, day: time.Date) -> Outcome {
       }
     }
     :delete(ref) => records.delete(edit register, ref)
-    :decide(job, decision) => entries.push(decisions.decide(edit register, job, decision, day))
-    :take_back(job) => entries.push(decisions.take_back(edit register, job, day))
+    :decide(job, decision) =>
+      entries.push(recorded_decisions.decide(edit register, job, decision, day))
+    :take_back(job) => entries.push(recorded_decisions.take_back(edit register, job, day))
   }
 
-  register.decisions = decisions.lasting(before, register)
+  register.decisions = recorded_decisions.lasting(before, register)
   if not is_sound(register) { fail Refusal.missing_record }
   for edit entry in entries { note_shifts(edit entry, before, register) }
   register.history += entries

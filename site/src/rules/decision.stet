@@ -1,4 +1,5 @@
-// A customer's word that some work won't be done, or won't be done yet.
+// One decision: a customer's word that some work won't be done, or won't be done yet. What becomes
+// of it in a register is in recorded_decisions.stet.
 import json { Json }
 import time { days_between }
 import unicode

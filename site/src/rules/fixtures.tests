@@ -47,7 +47,7 @@ pub fn kit_for(id: Int, lines: [(Int, Quantity)]) -> Kit {
 pub fn build_of(serial: Serial?, types: [ModuleType]) -> Build {
   modules =
     types.map(it => Module { id: ModuleId(Int(it.id)), type_id: it.id, station: it.station })
-  Build { model: wrapper, serial, modules, unseen: [] }
+  Build { model: wrapper, serial, modules, unrecorded_types: [] }
 }
 
 pub const north = Machine {

@@ -55,7 +55,7 @@ pub spec fn is_needed(bulletin: Bulletin, need: Need, build: Build, bulletins: [
 }
 
 // A machine with an unrecorded station, or too many combinations, may get needless follow-ups.
-pub spec fn is_allowed(
+pub spec fn may_be_planned(
   bulletin: Bulletin,
   need: Need,
   build: Build,
@@ -90,7 +90,7 @@ pub fn calls_for(machine: MachineId, build: Build, bulletins: [Bulletin]) -> Lis
   }
 
   claim every call in result {
-    call.machine == machine and is_allowed(call.bulletin, call.need, build, bulletins)
+    call.machine == machine and may_be_planned(call.bulletin, call.need, build, bulletins)
   }
 
   opened = forecast(build, bulletins)

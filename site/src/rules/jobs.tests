@@ -92,14 +92,14 @@ test "a chain of swaps is followed from whatever an unrecorded station could hol
     bulletin_for(6, best_jaws, :modify),
   ]
 
-  build = Build { ..build_of(150, [old_jaws, curtain]), unseen: [old_drive, new_drive] }
+  build = Build { ..build_of(150, [old_jaws, curtain]), unrecorded_types: [old_drive, new_drive] }
   expect needs(build, bulletins)
     == ["SB-1 if_confirmed", "SB-2 follow_up", "SB-3 follow_up", "SB-6 follow_up"]
 }
 
 test "a swap in doubt doesn't bring back a modification that's done" {
   rework = bulletin_for(2, curtain, :modify)
-  var build = Build { ..build_of(150, [curtain]), unseen: [old_jaws, new_jaws] }
+  var build = Build { ..build_of(150, [curtain]), unrecorded_types: [old_jaws, new_jaws] }
   build.modules[0].modifications.push(Modification { bulletin: rework.id, day })
   expect needs(build, [to_new_jaws, rework]) == ["SB-1 if_confirmed"]
 }
@@ -112,7 +112,7 @@ test "follow-ups stay exact while no swap hangs on an unrecorded station" {
     Bulletin { ..bulletin_for(4, curtain, :modify), together_with: [new_drive.id] },
   ]
 
-  build = Build { ..build_of(150, [old_jaws, old_drive]), unseen: [curtain] }
+  build = Build { ..build_of(150, [old_jaws, old_drive]), unrecorded_types: [curtain] }
   expect needs(build, bulletins) == ["SB-1 due", "SB-2 due", "SB-4 follow_up"]
 }
 

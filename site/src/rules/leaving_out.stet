@@ -2,9 +2,9 @@
 // will close anyway.
 import time { days_between }
 import ./bulletin { Bulletin }
-import ./decisions { keeps_the_limits }
 import ./ids { MachineId, SiteId }
 import ./jobs { Call, is_outstanding_as, outstanding_calls }
+import ./recorded_decisions { keeps_the_limits }
 import ./register { Machine, Register }
 
 pub fn is_left_out(

@@ -96,7 +96,7 @@ pub spec fn has_too_many_combinations(build: Build, bulletins: [Bulletin]) -> Bo
 }
 
 pub spec fn is_forecast_exactly(build: Build, bulletins: [Bulletin]) -> Bool {
-  build.unseen.is_empty() and not has_too_many_combinations(build, bulletins)
+  build.unrecorded_types.is_empty() and not has_too_many_combinations(build, bulletins)
 }
 
 // A forecast that isn't exact may have too many, but only from the bulletins for that machine.
@@ -156,12 +156,15 @@ pub fn forecast(build: Build, bulletins: [Bulletin]) -> List<Bulletin> {
 // multiply the combinations `so_far` to too many.
 fn play_out(build: Build, waiting: [Bulletin], so_far: Int) -> List<Bulletin>? {
   require build.serial is not none and so_far >= 1
-  claim if result is none and build.unseen.is_empty() { passes_the_limit(build, waiting, so_far) }
+  claim if result is none and build.unrecorded_types.is_empty() {
+    passes_the_limit(build, waiting, so_far)
+  }
+
   claim if result is some(listed) {
     every it in listed { build.is_covered_by(it) }
   }
 
-  claim if result is some(listed) and build.unseen.is_empty() {
+  claim if result is some(listed) and build.unrecorded_types.is_empty() {
     every it in listed { comes_up(it, build, waiting) }
   }
 
@@ -188,7 +191,7 @@ fn play_out(build: Build, waiting: [Bulletin], so_far: Int) -> List<Bulletin>? {
   for at, modules in futures {
     invariant every it in found { build.is_covered_by(it) }
     invariant every it in found {
-      if build.unseen.is_empty() { comes_up(it, build, waiting) }
+      if build.unrecorded_types.is_empty() { comes_up(it, build, waiting) }
     }
 
     invariant every done in futures[..at] {

@@ -56,13 +56,14 @@ pub fn Register.build_of(self, machine: Machine) -> Build {
   }
 
   claim every it: ModuleType {
-    result.unseen.has(it) == (@types.values().has(it) and not @is_recorded(machine.id, it.station))
+    result.unrecorded_types.has(it)
+      == (@types.values().has(it) and not @is_recorded(machine.id, it.station))
   }
 
   modules = @inventory.fitted_to(machine.id)
-  unrecorded = @unrecorded_stations(machine.id, modules)
-  unseen = @types.values().filter(it => unrecorded.has(it.station))
-  Build { model: machine.model, serial: machine.serial, modules, unseen }
+  stations = @unrecorded_stations(machine.id, modules)
+  unrecorded_types = @types.values().filter(it => stations.has(it.station))
+  Build { model: machine.model, serial: machine.serial, modules, unrecorded_types }
 }
 
 pub fn Register.module_at(self, machine: MachineId, station: Station) -> Module? {

@@ -5,19 +5,20 @@ import ./inventory { Module }
 import ./register { Machine, Register }
 import ./verdict { Build, Standing, Verdict, judge, standing }
 
-pub data Finding { bulletin: Bulletin, verdict: Verdict }
+// What `judge` says of one bulletin on the machine.
+pub data Judgment { bulletin: Bulletin, verdict: Verdict }
 
 pub data Survey {
   machine: Machine,
   build: Build,
-  unrecorded: List<Station>,
+  unrecorded_stations: List<Station>,
   standing: Standing,
-  findings: List<Finding>,
+  judgments: List<Judgment>,
 }
 
 pub fn survey_of(register: Register, machine: Machine) -> Survey {
   claim (result.standing == :check_on_site)
-    == (machine.serial is none or any it in result.findings { it.verdict == :check_on_site })
+    == (machine.serial is none or any it in result.judgments { it.verdict == :check_on_site })
   claim if result.standing == :clear {
     every bulletin in register.bulletins.values() {
       not judge(bulletin, register.build_of(machine)).is_outstanding()
@@ -27,27 +28,27 @@ pub fn survey_of(register: Register, machine: Machine) -> Survey {
   claim result.standing == standing(register.bulletins.values(), register.build_of(machine))
 
   claim every it: Station {
-    result.unrecorded.has(it) == not register.is_recorded(machine.id, it)
+    result.unrecorded_stations.has(it) == not register.is_recorded(machine.id, it)
   }
 
   // Each bulletin is listed once, with its verdict for today's modules.
   claim result.machine == machine and result.build == register.build_of(machine)
-  claim is_permutation(result.findings.map(it => it.bulletin), register.bulletins.values())
-  claim every it in result.findings { it.verdict == judge(it.bulletin, result.build) }
+  claim is_permutation(result.judgments.map(it => it.bulletin), register.bulletins.values())
+  claim every it in result.judgments { it.verdict == judge(it.bulletin, result.build) }
 
   (build, bulletins) = (register.build_of(machine), register.bulletins_by_urgency())
-  findings = bulletins.map(bulletin => Finding { bulletin, verdict: judge(bulletin, build) })
-  unrecorded = register.unrecorded_stations(machine.id, build.modules)
-  Survey { machine, standing: standing(bulletins, build), build, unrecorded, findings }
+  judgments = bulletins.map(bulletin => Judgment { bulletin, verdict: judge(bulletin, build) })
+  unrecorded_stations = register.unrecorded_stations(machine.id, build.modules)
+  Survey { machine, standing: standing(bulletins, build), build, unrecorded_stations, judgments }
 }
 
 pub fn Survey.open(self) -> List<Bulletin> {
-  claim result.size == @findings.count(it => it.verdict == :open)
+  claim result.size == @judgments.count(it => it.verdict == :open)
   claim every bulletin: Bulletin {
-    result.has(bulletin) == @findings.has(Finding { bulletin, verdict: :open })
+    result.has(bulletin) == @judgments.has(Judgment { bulletin, verdict: :open })
   }
 
-  @findings.filter(finding => finding.verdict == :open).map(finding => finding.bulletin)
+  @judgments.filter(judgment => judgment.verdict == :open).map(judgment => judgment.bulletin)
 }
 
 pub fn Survey.open_for_safety(self) -> Int {
@@ -56,8 +57,8 @@ pub fn Survey.open_for_safety(self) -> Int {
 
 // The unrecorded stations that any bulletin hangs on.
 pub fn Survey.stations_to_check(self) -> List<Station> {
-  wanted = @findings.flat_map(it => @build.stations_to_check(it.bulletin))
-  @unrecorded.filter(station => wanted.has(station))
+  wanted = @judgments.flat_map(it => @build.stations_to_check(it.bulletin))
+  @unrecorded_stations.filter(station => wanted.has(station))
 }
 
 pub table Condition | label: Str {
@@ -81,17 +82,18 @@ pub fn Survey.module_at(self, station: Station) -> Module? {
 pub fn Survey.condition_at(self, station: Station) -> Condition {
   // The drawing marks a station just when some bulletin is outstanding on its module.
   claim (result is :open | :check_on_site)
-    == (@module_at(station) is some(fitted) and any it in @findings {
+    == (@module_at(station) is some(fitted) and any it in @judgments {
       it.bulletin.target == fitted.type_id and it.verdict.is_outstanding()
     })
 
-  claim (result == :unrecorded) == (@module_at(station) is none and @unrecorded.has(station))
+  claim (result == :unrecorded)
+    == (@module_at(station) is none and @unrecorded_stations.has(station))
 
   module = @module_at(station) else {
-    return if @unrecorded.has(station) { :unrecorded } else { :vacant }
+    return if @unrecorded_stations.has(station) { :unrecorded } else { :vacant }
   }
 
-  verdicts = @findings.filter(it => it.bulletin.target == module.type_id).map(it => it.verdict)
+  verdicts = @judgments.filter(it => it.bulletin.target == module.type_id).map(it => it.verdict)
   if verdicts.has(:open) { return :open }
   if verdicts.has(:check_on_site) { return :check_on_site }
   if module.modifications.is_empty() { :plain } else { :modified }

@@ -1,11 +1,13 @@
 // The outstanding work at one site, and what to pack for it.
 import time
 import ./bulletin { Bulletin }
-import ./decisions { keeps_the_limits }
 import ./ids { KitId, MachineId, SiteId }
-import ./jobs { Call, JobCard, Need, are_cards_for, calls_for, is_allowed, is_needed, job_cards }
+import ./jobs {
+  Call, JobCard, Need, are_cards_for, calls_for, is_needed, job_cards, may_be_planned,
+}
 import ./leaving_out { agenda_for, is_left_out, kept_in, left_out_at }
 import ./packing { Pick, Tally, count_kit, count_part, kits_needed, parts_needed, picks_for }
+import ./recorded_decisions { keeps_the_limits }
 import ./register { Machine, Register }
 import ./verdict { judge }
 
@@ -16,7 +18,7 @@ pub data Line { number: Text, name: Text, tally: Tally }
 pub data Trip { jobs: List<JobCard>, left_out: List<JobCard>, kits: List<Line>, parts: List<Line> }
 
 // Whether one of the site's machines needs this work, and needs it just this surely.
-spec fn is_wanted_at(call: Call, register: Register, site: SiteId, day: time.Date) -> Bool {
+spec fn is_needed_at(call: Call, register: Register, site: SiteId, day: time.Date) -> Bool {
   any machine in register.machines.values() {
     machine.site == site
       and machine.id == call.machine
@@ -29,11 +31,12 @@ spec fn is_wanted_at(call: Call, register: Register, site: SiteId, day: time.Dat
   }
 }
 
-spec fn is_allowed_at(call: Call, register: Register, site: SiteId, day: time.Date) -> Bool {
+// Whether the work is needed at the site, or is one of a forecast's follow-ups too many.
+spec fn may_be_planned_at(call: Call, register: Register, site: SiteId, day: time.Date) -> Bool {
   any machine in register.machines.values() {
     machine.site == site
       and machine.id == call.machine
-      and is_allowed(
+      and may_be_planned(
         call.bulletin,
         call.need,
         register.build_of(machine),
@@ -55,9 +58,9 @@ pub fn calls_at(register: Register, site: SiteId, day: time.Date) -> List<Call> 
     }
   }
 
-  claim every call in result { is_allowed_at(call, register, site, day) }
+  claim every call in result { may_be_planned_at(call, register, site, day) }
   claim every call: Call {
-    if is_wanted_at(call, register, site, day) { result.has(call) }
+    if is_needed_at(call, register, site, day) { result.has(call) }
   }
 
   bulletins = register.bulletins_by_urgency()
@@ -90,7 +93,7 @@ fn calls_on(
   spec build = register.build_of(machine)
   spec kept = kept_in(bulletins, register, machine.id, day)
   claim every call in result {
-    call.machine == machine.id and is_allowed(call.bulletin, call.need, build, kept)
+    call.machine == machine.id and may_be_planned(call.bulletin, call.need, build, kept)
   }
 
   claim every call: Call {

@@ -183,9 +183,11 @@ fn wanted_on(
   serials = List.filled_by(top_serial + 1, it => it).filter(it => it == (machine.serial else it))
   cases = serials.flat_map(serial => fillings.map(modules => (serial, copy modules)))
   var met = cases.flat_map(((serial, modules)) => could_meet(bulletins, model, serial, modules))
-  unseen = fillings.flat_map(modules => modules[fillings[0].size..].map(it => it.type_id))
+  unrecorded_types = fillings.flat_map(modules => modules[fillings[0].size..].map(it => it.type_id))
   swaps = met.filter(it => it.remedy != :modify)
-  if swaps.any(it => (it.together_with + it.unless + [it.target]).any(id => unseen.has(id))) {
+  if swaps.any(
+    it => (it.together_with + it.unless + [it.target]).any(id => unrecorded_types.has(id))
+  ) {
     met.extend(listed)
   }
 

@@ -18,9 +18,9 @@
 // as work that's done already, and it makes no difference there which tab is the cause.
 import time
 import ./changes { Change, Outcome, apply }
-import ./decisions { Subject, is_part_of, outstanding_for }
 import ./inventory { Module }
 import ./links { is_filed_by_id }
+import ./recorded_decisions { Subject, is_part_of, outstanding_for }
 import ./records { Record }
 import ./refusal { Refusal }
 import ./register { Register }

@@ -5,8 +5,14 @@ import ./catalog { ModuleType, Station }
 import ./ids { ModelId, TypeId }
 import ./inventory { Modification, Module }
 
-// All that a bulletin can ask about a machine. `unseen` has each type whose station isn't recorded.
-pub data Build { model: ModelId, serial: Serial?, modules: List<Module>, unseen: List<ModuleType> }
+// All that a bulletin can ask about a machine. `unrecorded_types` are those that its unrecorded
+// stations could hold.
+pub data Build {
+  model: ModelId,
+  serial: Serial?,
+  modules: List<Module>,
+  unrecorded_types: List<ModuleType>,
+}
 
 pub fn Build.has(self, type_id: TypeId) -> Bool {
   claim result == any module in @modules { module.type_id == type_id }
@@ -15,9 +21,9 @@ pub fn Build.has(self, type_id: TypeId) -> Bool {
 }
 
 pub fn Build.could_hide(self, type_id: TypeId) -> Bool {
-  claim result == any it in @unseen { it.id == type_id }
+  claim result == any it in @unrecorded_types { it.id == type_id }
 
-  @unseen.any(it => it.id == type_id)
+  @unrecorded_types.any(it => it.id == type_id)
 }
 
 // Whether the machine could turn out to have this serial number and these modules: those on record,
@@ -31,7 +37,7 @@ pub spec fn Build.could_have(self, serial: Serial, modules: [Module]) -> Bool {
 
 // The machine once everything about it is known.
 pub spec fn Build.found_with(self, serial: Serial, modules: List<Module>) -> Build {
-  Build { model: @model, serial, modules, unseen: [] }
+  Build { model: @model, serial, modules, unrecorded_types: [] }
 }
 
 // Whether the bulletin is in force, and could be meant for this model and serial number.
@@ -93,7 +99,7 @@ spec fn is_carried_out(bulletin: Bulletin, build: Build) -> Bool {
 pub fn judge(bulletin: Bulletin, build: Build) -> Verdict {
   spec may_be_in_range = if build.serial is some(serial) { bulletin.covers_serial(serial) }
   spec is_in_doubt = (build.serial is none and not bulletin.serials.is_empty())
-    or any it in build.unseen { bulletin.names(it.id) }
+    or any it in build.unrecorded_types { bulletin.names(it.id) }
 
   claim (result == :open) == (needs_work(bulletin, build) and may_be_in_range and not is_in_doubt)
   claim (result == :check_on_site)
@@ -123,7 +129,7 @@ pub fn judge(bulletin: Bulletin, build: Build) -> Verdict {
   }
 
   if not is_untreated { return :done }
-  if build.unseen.any(it => bulletin.names(it.id)) { return :check_on_site }
+  if build.unrecorded_types.any(it => bulletin.names(it.id)) { return :check_on_site }
   if build.has_serial_to_check(bulletin) { :check_on_site } else { :open }
 }
 
@@ -146,11 +152,11 @@ pub fn Build.stations_to_check(self, bulletin: Bulletin) -> List<Station> {
   claim every station: Station {
     result.has(station)
       == (judge(bulletin, self) == :check_on_site
-        and any it in @unseen { it.station == station and bulletin.names(it.id) })
+        and any it in @unrecorded_types { it.station == station and bulletin.names(it.id) })
   }
 
   if judge(bulletin, self) != :check_on_site { return [] }
-  named = @unseen.filter(it => bulletin.names(it.id))
+  named = @unrecorded_types.filter(it => bulletin.names(it.id))
   worked_on = named.first_where(it => it.id == bulletin.target)?.station
   Station.all
     .filter(station => named.any(it => it.station == station))

@@ -62,7 +62,7 @@ test "a machine is clear only if it has modules on record and nothing is open" {
 
 test "a bulletin is checked on site if an unrecorded station could open it, or rule it out" {
   combined = Bulletin { ..rework, together_with: [new_drive.id], unless: [curtain.id] }
-  (fitted, unseen, verdict) = each<(List<ModuleType>, List<ModuleType>, Verdict)>(
+  (fitted, unrecorded_types, verdict) = each<(List<ModuleType>, List<ModuleType>, Verdict)>(
     ([new_drive], [old_jaws, new_jaws], :check_on_site),
     ([old_jaws], [old_drive, new_drive], :check_on_site),
     ([old_jaws, new_drive], [curtain], :check_on_site),
@@ -70,8 +70,10 @@ test "a bulletin is checked on site if an unrecorded station could open it, or r
     ([curtain], [old_jaws, new_drive], :exempt(:has(curtain.id))),
   )
 
-  expect judge(combined, Build { ..build_of(each<Serial?>(150, none), fitted), unseen }) == verdict
-  expect judge(combined, Build { ..build_of(200, fitted), unseen }) == :exempt(:other_serial)
+  expect judge(combined, Build { ..build_of(each<Serial?>(150, none), fitted), unrecorded_types })
+    == verdict
+  expect judge(combined, Build { ..build_of(200, fitted), unrecorded_types })
+    == :exempt(:other_serial)
 }
 
 test "a station on which no bulletin hangs doesn't keep a machine from being clear" {
@@ -81,5 +83,6 @@ test "a station on which no bulletin hangs doesn't keep a machine from being cle
     (none, new_jaws, :check_on_site),
   )
 
-  expect standing([rework], Build { ..build_of(serial, [fitted]), unseen: [curtain] }) == answer
+  expect standing([rework], Build { ..build_of(serial, [fitted]), unrecorded_types: [curtain] })
+    == answer
 }

@@ -15,7 +15,7 @@ import ../parts/timeline { Timeline }
 import ../parts/wording
 import ../rules/catalog { Station }
 import ../rules/ids { MachineId }
-import ../rules/survey { Finding, Survey }
+import ../rules/survey { Judgment, Survey }
 import ../shell { Shell }
 import ../store
 
@@ -39,7 +39,11 @@ view MachineScreen(id: Int) at "/machines/{id}" in Shell {
 fn open_station(survey: Survey, station: Station) {
   id = survey.machine.id
   forms.show(
-    if survey.unrecorded.has(station) { :finding(id, station) } else { :swap(id, station, none) }
+    if survey.unrecorded_stations.has(station) {
+      :finding(id, station)
+    } else {
+      :swap(id, station, none)
+    }
   )
 }
 
@@ -69,26 +73,26 @@ view Heading(survey: Survey) {
 }
 
 view Bulletins(survey: Survey) {
-  live outstanding = survey.findings.filter(it => it.verdict.is_outstanding())
-  live done = survey.findings.filter(it => it.verdict == :done)
-  live exempt = survey.findings.filter(it => it.verdict is :exempt(_))
+  live outstanding = survey.judgments.filter(it => it.verdict.is_outstanding())
+  live done = survey.judgments.filter(it => it.verdict == :done)
+  live exempt = survey.judgments.filter(it => it.verdict is :exempt(_))
 
   <section class="wide" tabindex="-1">
     <h2>"Bulletins"</h2>
     if @outstanding.is_empty() {
       <p class="muted">"None is outstanding for the modules on record."</p>
     }
-    <ul class="list findings">
-      for finding in @outstanding + @done key finding.bulletin.id {
-        <FindingRow survey={survey} finding={finding}/>
+    <ul class="list judgments">
+      for judgment in @outstanding + @done key judgment.bulletin.id {
+        <JudgmentRow survey={survey} judgment={judgment}/>
       }
     </ul>
     if not @exempt.is_empty() {
       <details>
         <summary>"Why the others don't apply ({@exempt.size})"</summary>
         <ul class="list">
-          for finding in @exempt key finding.bulletin.id {
-            <FindingRow survey={survey} finding={finding}/>
+          for judgment in @exempt key judgment.bulletin.id {
+            <JudgmentRow survey={survey} judgment={judgment}/>
           }
         </ul>
       </details>
@@ -96,16 +100,16 @@ view Bulletins(survey: Survey) {
   </section>
 }
 
-view FindingRow(survey: Survey, finding: Finding) {
+view JudgmentRow(survey: Survey, judgment: Judgment) {
   <li>
     <div>
-      <BulletinLine bulletin={finding.bulletin}/>
-      <small>{wording.explain(finding.bulletin, survey.build, finding.verdict)}</small>
-      <DecisionNote machine={survey.machine} bulletin={finding.bulletin}/>
+      <BulletinLine bulletin={judgment.bulletin}/>
+      <small>{wording.explain(judgment.bulletin, survey.build, judgment.verdict)}</small>
+      <DecisionNote machine={survey.machine} bulletin={judgment.bulletin}/>
     </div>
-    <AnswerBadge answer={answer_for(finding.verdict)}/>
-    if finding.verdict.is_outstanding() and survey.build.has(finding.bulletin.target) {
-      <RecordButton machine={survey.machine} bulletin={finding.bulletin}/>
+    <AnswerBadge answer={answer_for(judgment.verdict)}/>
+    if judgment.verdict.is_outstanding() and survey.build.has(judgment.bulletin.target) {
+      <RecordButton machine={survey.machine} bulletin={judgment.bulletin}/>
     }
   </li>
 }
@@ -123,7 +127,7 @@ pub StationRow is fields.Fields
 
 fn row_for(survey: Survey, station: Station) -> StationRow {
   module = survey.module_at(station) else {
-    fitted = if survey.unrecorded.has(station) { "Not recorded" } else { "Empty" }
+    fitted = if survey.unrecorded_stations.has(station) { "Not recorded" } else { "Empty" }
     return StationRow { station, label: station.label, fitted }
   }
 
@@ -154,7 +158,7 @@ view FittedModules(survey: Survey) {
       view cell(row, field) {
         if field == "tag" and row.module is some(id) {
           <a class="code" href="/modules/{id}">{row.tag}</a>
-        } else if field == "actions" and survey.unrecorded.has(row.station) {
+        } else if field == "actions" and survey.unrecorded_stations.has(row.station) {
           <FindingButton machine={survey.machine} station={row.station} label="Record"/>
         } else if field == "actions" {
           <button

@@ -105,12 +105,12 @@ view Entries(survey: Survey, span: Span) {
 view Outstanding(survey: Survey) {
   <h3 class="answer">"Today, {locale.date(store.date)}: " <SurveyBadges survey={survey}/></h3>
   <ul class="outstanding">
-    for finding in survey.findings if finding.verdict.is_outstanding() key finding.bulletin.id {
+    for judgment in survey.judgments if judgment.verdict.is_outstanding() key judgment.bulletin.id {
       <li>
-        <span><AnswerBadge answer={answer_for(finding.verdict)}/></span>
+        <span><AnswerBadge answer={answer_for(judgment.verdict)}/></span>
         <div>
-          <BulletinLine bulletin={finding.bulletin}/>
-          if store.register.decisions.get((survey.machine.id, finding.bulletin.id)) is some(it) {
+          <BulletinLine bulletin={judgment.bulletin}/>
+          if store.register.decisions.get((survey.machine.id, judgment.bulletin.id)) is some(it) {
             <p class="decision">{wording.describe(it)}</p>
           }
         </div>

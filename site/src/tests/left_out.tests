@@ -86,7 +86,7 @@ test "a declined swap comes back, with its kits, if another bulletin calls for i
   expect kits(tab)
     == ["K-2200 1 0 0", "K-4501 1 0 0", "K-4510 1 0 0", "K-4520 1 0 1", "K-7100 1 0 0"]
   tab.click("Muesli bagger")
-  expect tab.texts(css(".findings li:has(.decision) .code")) == ["SB-2411"]
+  expect tab.texts(css(".judgments li:has(.decision) .code")) == ["SB-2411"]
   expect tab.texts(css(".decision span")) == ["Declined by Works manager on Mar 1, 2027."]
 }
 

@@ -8,8 +8,8 @@ with test_tabs
 test "a machine's screen says how each bulletin stands, and why" {
   tab = open_tab("/machines/5")
   expect tab.texts(css("h1")) == ["Butter wrapper Clear"]
-  expect tab.texts(css(".findings .code")) == ["SB-2304", "SB-2502"]
-  expect tab.texts(css(".findings small"))
+  expect tab.texts(css(".judgments .code")) == ["SB-2304", "SB-2502"]
+  expect tab.texts(css(".judgments small"))
     == ["The replacement is fitted.", "M-0111 was modified on Jun 3, 2025."]
 
   tab.click("Why the others don't apply (4)")
@@ -31,8 +31,8 @@ test "the drawing tells work that's due from work that depends on the nameplate"
     == ["IF-10", "FU-2 !", "FB-5", "SJ-40 ?", "CK-3", "CD-4", "OF-10", "DR-1", "PC-5", "GD-1"]
 
   expect tab.texts(css(".is-open .type")) == ["FU-2 !"]
-  expect tab.texts(css(".findings .badge")) == ["Check on site", "Open"]
-  expect tab.texts(css(".findings small"))
+  expect tab.texts(css(".judgments .badge")) == ["Check on site", "Open"]
+  expect tab.texts(css(".judgments small"))
     == ["Swap SJ-40 for SJ-45 if the nameplate reads 1000–1499.", "Modify FU-2."]
 }
 

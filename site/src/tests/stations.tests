@@ -72,11 +72,11 @@ test "the trip and the machine name the stations to look at, and no job can be r
   expect tab.texts(css(".job button")) == List<Text>.filled(4, "Put off or decline")
 
   tab.click("Mint wrapper")
-  expect tab.texts(css(".findings .code"))
+  expect tab.texts(css(".judgments .code"))
     == ["SB-2304", "SB-2507", "SB-2502", "SB-2411", "SB-2609"]
-  expect tab.texts(css(".findings .badge")).all(it => it == "Check on site")
+  expect tab.texts(css(".judgments .badge")).all(it => it == "Check on site")
   expect tab.is_visible("Modify GD-1. Look at Guard and Cutting to see whether it applies.")
-  expect tab.count(css(".findings button")) == 0
+  expect tab.count(css(".judgments button")) == 0
   tab.click("Why the others don't apply (1)")
   expect tab.texts(css("details .code")) == ["SB-2601"]
 }
@@ -87,7 +87,7 @@ test "a bulletin can hang on the nameplate and on a station at once" {
   expect tab.is_visible("Takes K-7100. It's needed only if the serial number is in range.")
   expect tab.is_visible("Takes K-2200.")
   tab.click("Mint wrapper")
-  expect tab.texts(css(".findings small"))[0]
+  expect tab.texts(css(".judgments small"))[0]
     == "Swap SJ-40 for SJ-45 if the nameplate reads 1000–1499. Look at Sealing to see whether it applies."
 }
 
@@ -128,7 +128,7 @@ test "a machine is cleared by findings and work, though stations that don't matt
   expect tab.texts(css("h1")) == ["Mint wrapper 1 open"]
 
   record_swap(tab, "SB-2304 on Mint wrapper")
-  expect tab.texts(css(".findings .code, .findings .badge"))
+  expect tab.texts(css(".judgments .code, .judgments .badge"))
     == ["SB-2502", "Check on site", "SB-2304", "Done"]
 
   record_modification(tab, "SB-2502 on Mint wrapper")
@@ -151,7 +151,7 @@ test "jaws that were taken off leave an empty station, which an older backup can
   backup = download_backup(tab)
   restore(tab, backup.replace(`"seen_empty":[[3,"sealing"]],`, ""))
   expect tab.is_visible("Sealing: ?, not recorded")
-  expect tab.texts(css("h1, .findings .code, .findings .badge"))
+  expect tab.texts(css("h1, .judgments .code, .judgments .badge"))
     == ["Powder bagger Check on site", "SB-2304", "Check on site"]
 
   restore(tab, backup)

@@ -15,8 +15,8 @@ test "a swap closes two bulletins and opens a third, as its preview said" {
   expect tab.is_visible("Swap recorded. Closes SB-2304. Closes SB-2411. Opens SB-2502.")
 
   tab.reload()
-  expect tab.texts(css(".findings .code")) == ["SB-2507", "SB-2502", "SB-2304", "SB-2411"]
-  expect tab.texts(css(".findings .badge")) == ["Open", "Open", "Done", "Done"]
+  expect tab.texts(css(".judgments .code")) == ["SB-2507", "SB-2502", "SB-2304", "SB-2411"]
+  expect tab.texts(css(".judgments .badge")) == ["Open", "Open", "Done", "Done"]
   expect tab.texts(css(".timeline small")) == ["Feb 3, 2020"]
 
   record_modification(tab, "SB-2502 on Line 1 wrapper")

@@ -1,5 +1,6 @@
-// Making decisions, taking them back, and ending those that a change has overtaken. A decision is
-// recorded for a machine and a bulletin, so no module can take it elsewhere.
+// The decisions that a register has on record: making them, taking them back, and ending those that
+// don't outlast a change. A decision is recorded for a machine and a bulletin, so no module can
+// take it elsewhere.
 import time { days_between }
 import ./bulletin { Bulletin }
 import ./decision { Decision }
