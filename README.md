@@ -48,7 +48,7 @@ The proofs share three limits:
 - Proved: Such a machine's answer is always "Check on site". Any bulletin that some serial number would open is outstanding. Any follow-up that some serial number would lead to is on the trip, unless it needs a swap that's left out.
 - Only tested: Reading the serial numbers and ranges that people type.
 
-**A station that nobody has looked at hides no work** (register, verdict, look_ahead, reach, workshop)
+**A station that nobody has looked at hides no work** (register, verdict, look_ahead, workshop)
 
 - Proved: If anything that the unrecorded stations could hold would open a bulletin, it's outstanding. So it's on the trip, and the machine isn't "Clear". A bulletin that's called open is open whatever they hold. Every follow-up that they could lead to is on the trip too, unless it needs a swap that's left out. A machine is "Check on site" exactly when one of its bulletins is, or its serial number is unknown.
 - Proved: A station is noted as empty just when it's entered or found so, or its module is taken off or given away. A finding is accepted only at an unrecorded station, and a swap only at a recorded one. The stations named for a bulletin to check are just the unrecorded ones whose types it mentions.

@@ -1,7 +1,8 @@
 // Turns a machine's outstanding bulletins into jobs. Several bulletins may call for one job.
 import ./bulletin { Bulletin, Serial }
 import ./ids { BulletinId, MachineId, TypeId }
-import ./look_ahead { could_come_up, forecast, is_forecast_exactly, may_be_listed }
+import ./look_ahead/follow_up { could_come_up }
+import ./look_ahead/forecast { forecast, is_forecast_exactly, may_be_listed }
 import ./verdict { Build, judge }
 
 // How sure it is that something will be needed. The surest comes first.

@@ -2,11 +2,11 @@
 // have too many combinations. Trying them all could take millions of cases. So each condition of a
 // bulletin is looked at by itself, which misses none, but may find some whose conditions can't all
 // hold at once.
-import ./bulletin { Bulletin, Serial }
-import ./ids { TypeId }
-import ./inventory { Module }
-import ./look_ahead { comes_up, could_come_up, is_outcome }
-import ./verdict { Build, judge }
+import ../bulletin { Bulletin, Serial }
+import ../ids { TypeId }
+import ../inventory { Module }
+import ../verdict { Build, judge }
+import ./follow_up { comes_up, could_come_up, is_outcome }
 
 // The types that some swaps would take off, and those that they would put on.
 data Swaps { off: List<TypeId>, on: List<TypeId> }
