@@ -25,7 +25,8 @@ spec fn ways_to_swap(planned: [Bulletin], modules: [Module]) -> Int {
   ways_to_swap(planned, modules[..modules.size - 1]) * max(1, replacements_for(last, planned))
 }
 
-// Whether rival swaps multiply `so_far` to more than 2,000, on some course of the visit.
+// Whether rival swaps multiply `so_far` to more than 2,000, on some course of the visit. A round of
+// swaps with no rivals leaves `count` at `so_far`, and so never passes the limit.
 pub spec fn passes_the_limit(build: Build, waiting: [Bulletin], so_far: Int) -> Bool {
   decreases waiting.size
 
@@ -39,7 +40,8 @@ pub spec fn passes_the_limit(build: Build, waiting: [Bulletin], so_far: Int) -> 
   }
 }
 
-// An unknown serial number counts once for each reading that has to be tried.
+// An unknown serial number counts once for each reading that has to be tried. Every bulletin's
+// ranges add readings, whichever models it's for.
 pub spec fn has_too_many_combinations(build: Build, bulletins: [Bulletin]) -> Bool {
   if build.serial is not none { return passes_the_limit(build, bulletins, 1) }
   any serial: Serial {
@@ -47,7 +49,9 @@ pub spec fn has_too_many_combinations(build: Build, bulletins: [Bulletin]) -> Bo
   }
 }
 
-// Counts the outcomes before they're made, since there may be too many even to list.
+// Multiplies `so_far` by the ways in which the planned swaps could turn out, or returns none if
+// that passes the limit. They're counted before they're made, since there may be too many even to
+// list.
 pub fn count_combinations(so_far: Int, planned: [Bulletin], modules: [Module]) -> Int? {
   require so_far >= 1
   spec whole = so_far * ways_to_swap(planned, modules)
@@ -56,7 +60,11 @@ pub fn count_combinations(so_far: Int, planned: [Bulletin], modules: [Module]) -
   last = modules.last() else return so_far
   earlier = try count_combinations(so_far, planned, modules[..modules.size - 1])
   count = earlier * successors(last, planned).size
-  if count > so_far and count > max_combinations { none } else { count }
+
+  // Only rival swaps raise the count. A machine without any is spared, even if the readings of its
+  // nameplate put `so_far` over the limit by themselves.
+  has_rivals = count > so_far
+  if has_rivals and count > max_combinations { none } else { count }
 }
 
 // If two bulletins want different replacements for one module, there's a result for each choice.

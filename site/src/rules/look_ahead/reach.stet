@@ -37,15 +37,16 @@ fn Swaps.could_open(self, bulletin: Bulletin, build: Build) -> Bool {
     and bulletin.unless.all(it => not build.has(it) or @off.has(it))
 }
 
-pub fn within_reach(build: Build, bulletins: [Bulletin]) -> List<Bulletin> {
+pub fn within_reach(build: Build, take bulletins: List<Bulletin>) -> List<Bulletin> {
   claim every it in result { build.is_covered_by(it) }
   claim every it: Bulletin {
     if could_come_up(it, build, bulletins) { result.has(it) }
   }
 
-  var reached = List<Bulletin>(), waiting: List<Bulletin> = bulletins
+  spec given = bulletins
+  var reached = List<Bulletin>(), waiting = bulletins
   loop {
-    invariant every it in bulletins { reached.has(it) or waiting.has(it) }
+    invariant every it in given { reached.has(it) or waiting.has(it) }
 
     swaps = swaps_in(reached)
     opened = waiting.filter(it => swaps.could_open(it, build))
@@ -54,13 +55,13 @@ pub fn within_reach(build: Build, bulletins: [Bulletin]) -> List<Bulletin> {
         every serial: Serial {
           every modules: List<Module> {
             if build.could_have(serial, modules)
-                and comes_up(it, build.found_with(serial, modules), bulletins) {
+                and comes_up(it, build.found_with(serial, modules), given) {
               reached.has(it)
             }
           }
         }
       } by {
-        nothing_else_comes_up(it, build, swaps, serial, modules, bulletins)
+        nothing_else_comes_up(it, build, swaps, serial, modules, given)
       }
 
       return reached
