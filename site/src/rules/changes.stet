@@ -4,9 +4,9 @@ import ./catalog { Station }
 import ./decision { Decision }
 import ./history { Entry, are_shifts_between, shifts_between }
 import ./ids { MachineId, TypeId }
-import ./inventory { Inventory }
 import ./jobs { Job }
 import ./links { Ref, is_filed_by_id, is_sound }
+import ./new_machine { is_equipped }
 import ./recorded_decisions { Subject, is_part_of, keeps_the_limits, outlasts }
 import ./records { Record }
 import ./refusal { Refusal }
@@ -53,21 +53,6 @@ spec fn Change.gives_up(self, record: Record) -> Bool {
     :delete(ref) => ref == record.ref()
     else => false
   }
-}
-
-spec fn is_equipped(
-  machine: MachineId,
-  types: [TypeId],
-  before: Inventory,
-  after: Inventory,
-) -> Bool {
-  (every id, module in before.modules { after.modules.get(id) == module })
-    and (every id, module in after.modules {
-      before.modules.has(id) or (module.machine == machine and types.has(module.type_id))
-    })
-    and every type_id in types {
-      any _, module in after.modules { module.machine == machine and module.type_id == type_id }
-    }
 }
 
 spec fn decision_after(subject: Subject, change: Change, before: Register) -> Decision? {
@@ -209,41 +194,12 @@ pub fn apply(before: Register, change: Change, day: time.Date) -> Outcome {
   var register = before, entries = List<Entry>()
   match change {
     :work(operation) => entries = workshop.carry_out(edit register, operation, day)
-    :add(record) => {
-      if record.ref().is_in(before) { fail Refusal.changed_since_opened }
-      records.save(edit register, record)
-    }
-    :update(record) => {
-      if not record.ref().is_in(before) { fail Refusal.changed_since_opened }
-      records.save(edit register, record)
-      if record is :machine(machine) and serial_entry(before, machine, day) is some(entry) {
-        entries.push(entry)
-      }
-    }
+    :add(record) => add(edit register, record)
+    :update(record) => entries = update(edit register, record, day)
     :add_machine(machine, types, empty) => {
-      if before.machines.has(machine.id) { fail Refusal.changed_since_opened }
-      records.save(edit register, :machine(machine))
-      for at, id in types {
-        invariant if is_sound(before) {
-          is_equipped(machine.id, types[..at], before.inventory, register.inventory)
-        }
-
-        _ = workshop.carry_out(edit register, :found(id, machine.id), day)
-      }
-
-      for at, station in empty {
-        invariant if is_sound(before) {
-          is_equipped(machine.id, types, before.inventory, register.inventory)
-        }
-
-        invariant every place: (MachineId, Station) {
-          register.seen_empty.has(place)
-            == (before.seen_empty.has(place)
-              or (place.0 == machine.id and empty[..at].has(place.1)))
-        }
-
-        _ = workshop.carry_out(edit register, :found_empty(station, machine.id), day)
-      }
+      add(edit register, :machine(machine))
+      new_machine.fit_modules(edit register, machine.id, types, day)
+      new_machine.note_empty(edit register, machine.id, empty, day)
     }
     :delete(ref) => records.delete(edit register, ref)
     :decide(job, decision) =>
@@ -256,6 +212,19 @@ pub fn apply(before: Register, change: Change, day: time.Date) -> Outcome {
   for edit entry in entries { note_shifts(edit entry, before, register) }
   register.history += entries
   Outcome { register, entries }
+}
+
+fn add(edit register: Register, record: Record) {
+  if record.ref().is_in(register) { fail Refusal.changed_since_opened }
+  records.save(edit register, record)
+}
+
+// Of all edits, only a new serial number is logged.
+fn update(edit register: Register, record: Record, day: time.Date) -> List<Entry> {
+  if not record.ref().is_in(register) { fail Refusal.changed_since_opened }
+  entry = if record is :machine(machine) { serial_entry(register, machine, day) } else { none }
+  records.save(edit register, record)
+  if entry is some(it) { [it] } else { [] }
 }
 
 fn serial_entry(before: Register, machine: Machine, day: time.Date) -> Entry? {
