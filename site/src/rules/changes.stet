@@ -4,14 +4,15 @@ import ./catalog { Station }
 import ./decision { Decision }
 import ./history { Entry, are_shifts_between, shifts_between }
 import ./ids { MachineId, TypeId }
+import ./inventory { Inventory }
 import ./jobs { Job }
 import ./links { Ref, is_filed_by_id, is_sound }
 import ./new_machine { is_equipped }
 import ./recorded_decisions { Subject, is_part_of, keeps_the_limits, outlasts }
-import ./records { Record }
+import ./records { Record, has_distinct_sites }
 import ./refusal { Refusal }
 import ./register { Machine, Register }
-import ./workshop { Operation, covers_changes }
+import ./workshop { Operation }
 
 pub type Change =
   | work(Operation)
@@ -55,6 +56,43 @@ spec fn Change.gives_up(self, record: Record) -> Bool {
   }
 }
 
+spec fn saves_as_asked(change: Change, before: Register, after: Register) -> Bool {
+  every record: Record {
+    record.is_in(after)
+      == (change.writes(record) or (record.is_in(before) and not change.gives_up(record)))
+  }
+}
+
+// Each module still has what it had done, unless it has been deleted.
+spec fn keeps_modifications(change: Change, before: Inventory, after: Inventory) -> Bool {
+  every id, module in before.modules {
+    if after.modules.get(id) is some(kept) {
+      kept.modifications == module.modifications
+    } else {
+      change is :delete(_)
+    }
+  }
+}
+
+// Deleting scraps just that spare, or that machine's own modules.
+spec fn scraps_as_asked(deleted: Ref, before: Inventory, after: Inventory) -> Bool {
+  every id, module in before.modules {
+    after.modules.get(id) == if records.goes_with(module, deleted) { none } else { some(module) }
+  }
+}
+
+spec fn notes_empty_as_asked(change: Change, before: Register, after: Register) -> Bool {
+  if change is :work(operation) {
+    return workshop.notes_empty_stations(operation, before, after)
+  }
+
+  every place: (MachineId, Station) {
+    after.seen_empty.has(place)
+      == ((before.seen_empty.has(place) and change != :delete(:machine(place.0)))
+        or (change is :add_machine(it, _, empty) and it.id == place.0 and empty.has(place.1)))
+  }
+}
+
 spec fn decision_after(subject: Subject, change: Change, before: Register) -> Decision? {
   match change {
     :decide(job, decision) if is_part_of(subject, job, before) => decision
@@ -63,133 +101,92 @@ spec fn decision_after(subject: Subject, change: Change, before: Register) -> De
   }
 }
 
+// A decision is made or taken back only as asked, and any change may end it for good.
+spec fn decides_as_asked(change: Change, before: Register, after: Register) -> Bool {
+  every subject: Subject {
+    after.decisions.get(subject)
+      == if outlasts(subject, before, after) {
+        decision_after(subject, change, before)
+      } else {
+        none
+      }
+  }
+}
+
 // Works on a copy, so a refusal changes nothing, and a form can show the outcome before it's saved.
 pub fn apply(before: Register, change: Change, day: time.Date) -> Outcome {
-  claim if succeeds { is_sound(result.register) }
+  spec after = result.register
+
+  // Records: they fit together, what was typed is saved, and none is lost unless it's deleted or
+  // edited. An edit doesn't bring back one that has gone.
+  claim if succeeds { is_sound(after) }
+  claim if succeeds and is_filed_by_id(before) { saves_as_asked(change, before, after) }
+  claim if succeeds and change is :update(edited) { edited.ref().is_in(before) }
+  claim if succeeds and has_distinct_sites(before) { has_distinct_sites(after) }
+
+  // Modules: they come, go and move just as asked, and no work that's possible is refused.
   claim if is_sound(before) and change is :work(operation) {
     succeeds == workshop.is_possible(operation, before)
   }
 
-  // What was typed is saved. No record is lost but one that was deleted or edited.
-  claim if succeeds and is_filed_by_id(before) {
-    every record: Record {
-      record.is_in(result.register)
-        == (change.writes(record) or (record.is_in(before) and not change.gives_up(record)))
-    }
-  }
-
-  // An edit doesn't bring back a record that has gone.
-  claim if succeeds and change is :update(edited) { edited.ref().is_in(before) }
-
-  // Only recording a modification, or striking one out, changes what any module has had done.
-  claim if succeeds and change is not (:work(:modify(_, _)) | :work(:strike_out(_, _))) {
-    every id, module in before.inventory.modules {
-      if result.register.inventory.modules.get(id) is some(kept) {
-        kept.modifications == module.modifications
-      } else {
-        change is :delete(_)
-      }
-    }
-  }
-
-  // Those two change just that modification, on just that module.
   claim if succeeds and change is :work(operation) {
-    every id, module in before.inventory.modules {
-      result.register.inventory.modules.get(id) is some(kept)
-        and kept.modifications == workshop.modifications_after(operation, day, module)
-        and kept.machine == workshop.place_after(operation, before, module)
-    }
-  }
-
-  claim if succeeds {
-    every id, module in result.register.inventory.modules {
-      before.inventory.modules.has(id) or module.modifications.is_empty()
-    }
+    workshop.leaves_as_asked(operation, day, before, after.inventory)
   }
 
   claim if succeeds and is_filed_by_id(before) and change is :work(operation) {
-    workshop.adds_as_asked(operation, before.inventory, result.register.inventory)
+    workshop.adds_as_asked(operation, before.inventory, after.inventory)
   }
 
-  // A new machine has new modules of just the types that were chosen, and takes none from
-  // elsewhere.
   claim if succeeds and is_sound(before) and change is :add_machine(machine, types, _) {
-    is_equipped(machine.id, types, before.inventory, result.register.inventory)
+    is_equipped(machine.id, types, before.inventory, after.inventory)
   }
 
-  // Editing a record moves no module. Deleting one scraps just that spare, or that machine's own.
-  claim if succeeds and change is :add(_) | :update(_) {
-    result.register.inventory == before.inventory
-  }
-
+  claim if succeeds and change is :add(_) | :update(_) { after.inventory == before.inventory }
   claim if succeeds and change is :delete(ref) {
-    every id, module in before.inventory.modules {
-      result.register.inventory.modules.get(id)
-        == if records.goes_with(module, ref) { none } else { some(module) }
-    }
+    scraps_as_asked(ref, before.inventory, after.inventory)
   }
 
-  // A station counts as empty just when somebody has seen it so.
-  claim if succeeds and change is :work(operation) {
-    workshop.notes_empty_stations(operation, before, result.register)
+  // Modifications: only recording one or striking one out changes any, and a new module has none.
+  claim if succeeds and change is not (:work(:modify(_, _)) | :work(:strike_out(_, _))) {
+    keeps_modifications(change, before.inventory, after.inventory)
   }
 
-  claim if succeeds and change is not :work(_) {
-    every place: (MachineId, Station) {
-      result.register.seen_empty.has(place)
-        == ((before.seen_empty.has(place) and change != :delete(:machine(place.0)))
-          or (change is :add_machine(it, _, empty) and it.id == place.0 and empty.has(place.1)))
-    }
+  claim if succeeds {
+    workshop.adds_only_unmodified(before.inventory, after.inventory)
   }
 
-  // No customer comes to have two sites of one name.
-  claim if succeeds and records.has_distinct_sites(before) {
-    records.has_distinct_sites(result.register)
-  }
+  // Stations: one counts as empty just when somebody has seen it so.
+  claim if succeeds { notes_empty_as_asked(change, before, after) }
 
-  // A decision is made or taken back only as asked, and any change may end it for good.
-  claim if succeeds and is_filed_by_id(before) {
-    every subject: Subject {
-      result.register.decisions.get(subject)
-        == if outlasts(subject, before, result.register) {
-          decision_after(subject, change, before)
-        } else {
-          none
-        }
-    }
-  }
-
+  // Decisions: just the proper ones are accepted, and no change leaves safety work declined, or put
+  // off for too long. Deciding touches nothing that a machine is judged by.
   claim if is_sound(before) and change is :decide(job, decision) {
     succeeds == recorded_decisions.can_be_made(decision, job, before, day)
   }
 
-  // No change leaves safety work declined, or put off for too long.
+  claim if succeeds and is_filed_by_id(before) { decides_as_asked(change, before, after) }
   claim if succeeds and is_filed_by_id(before) and keeps_the_limits(before) {
-    keeps_the_limits(result.register)
+    keeps_the_limits(after)
   }
 
-  // Deciding is logged, and touches nothing that a machine is judged by.
-  claim if succeeds and change is :decide(job, _) | :take_back(job) {
-    result.entries.size == 1
-      and result.entries[0].machine == job.machine
-      and identical(result.register, Register {
-        ..before,
-        decisions: result.register.decisions,
-        history: result.register.history,
-      })
+  claim if succeeds and change is :decide(_, _) | :take_back(_) {
+    identical(after, Register { ..before, decisions: after.decisions, history: after.history })
   }
 
-  // Work is reported for each machine that it touches, even one that only gives a module away.
+  // History: work and decisions are logged with what they open and close, and nothing is rewritten.
   claim if succeeds and change is :work(_) {
-    covers_changes(result.entries, before.inventory, result.register.inventory)
-      and covers_changes(result.entries, result.register.inventory, before.inventory)
+    workshop.logs_each_machine(result.entries, before.inventory, after.inventory)
+  }
+
+  claim if succeeds and change is :decide(job, _) | :take_back(job) {
+    result.entries.size == 1 and result.entries[0].machine == job.machine
   }
 
   claim if succeeds {
-    every entry in result.entries { reports_shifts(entry, before, result.register) }
+    every entry in result.entries { reports_shifts(entry, before, after) }
   }
 
-  claim if succeeds { result.register.history == before.history + result.entries }
+  claim if succeeds { after.history == before.history + result.entries }
 
   var register = before, entries = List<Entry>()
   match change {
@@ -198,8 +195,7 @@ pub fn apply(before: Register, change: Change, day: time.Date) -> Outcome {
     :update(record) => entries = update(edit register, record, day)
     :add_machine(machine, types, empty) => {
       add(edit register, :machine(machine))
-      new_machine.fit_modules(edit register, machine.id, types, day)
-      new_machine.note_empty(edit register, machine.id, empty, day)
+      new_machine.equip(edit register, machine.id, types, empty, day)
     }
     :delete(ref) => records.delete(edit register, ref)
     :decide(job, decision) =>

@@ -91,9 +91,6 @@ pub fn Inventory.fit(edit self, incoming: ModuleId, machine: MachineId) {
       }
   }
 
-  // No swap loses anyone's work, or credits a module with work that was done on another.
-  claim every id, module in old @modules { @modules.get(id)?.modifications == module.modifications }
-
   station = @modules[incoming].station
   @take_off(machine, station)
   @modules[incoming].machine = machine

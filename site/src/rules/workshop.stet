@@ -56,7 +56,7 @@ pub spec fn is_possible(operation: Operation, register: Register) -> Bool {
 }
 
 // What a module has had done, once the operation is on record.
-pub spec fn modifications_after(
+spec fn modifications_after(
   operation: Operation,
   day: time.Date,
   module: Module,
@@ -71,7 +71,7 @@ pub spec fn modifications_after(
 }
 
 // The machine that a module is on, once the operation is on record.
-pub spec fn place_after(operation: Operation, before: Register, module: Module) -> MachineId? {
+spec fn place_after(operation: Operation, before: Register, module: Module) -> MachineId? {
   match operation {
     :fit(id, machine, _) if id == module.id => machine
     :fit(id, machine, _)
@@ -81,6 +81,21 @@ pub spec fn place_after(operation: Operation, before: Register, module: Module) 
       if module.machine == machine and before.types.get(id)?.station == module.station => none
     :take_off(id, _) if id == module.id => none
     else => module.machine
+  }
+}
+
+// Each module that was there still is, where the work leaves it and with what it has had done.
+pub spec fn leaves_as_asked(
+  operation: Operation,
+  day: time.Date,
+  before: Register,
+  after: Inventory,
+) -> Bool {
+  every id, module in before.inventory.modules {
+    after.modules.get(id) is some(kept)
+      and kept.type_id == module.type_id
+      and kept.machine == place_after(operation, before, module)
+      and kept.modifications == modifications_after(operation, day, module)
   }
 }
 
@@ -103,10 +118,16 @@ spec fn brings_in(operation: Operation, module: Module) -> Bool {
   }
 }
 
+// Stocking, finding or fitting a new module adds just that one, and no other work adds any.
 pub spec fn adds_as_asked(operation: Operation, before: Inventory, after: Inventory) -> Bool {
   after.modules.size
       == before.modules.size + Int(operation is :stock(_) | :found(_, _) | :fit_new(_, _, _))
     and every id, module in after.modules { before.modules.has(id) or brings_in(operation, module) }
+}
+
+// A new module gets no credit for work on the one that it replaces.
+pub spec fn adds_only_unmodified(before: Inventory, after: Inventory) -> Bool {
+  every id, module in after.modules { before.modules.has(id) or module.modifications.is_empty() }
 }
 
 // Whether the engineer who does the work sees this station with no module.
@@ -132,7 +153,7 @@ pub spec fn notes_empty_stations(operation: Operation, before: Register, after: 
 }
 
 // There's an entry for each machine on which some module of `one` isn't just as it is in `other`.
-pub spec fn covers_changes(entries: [Entry], one: Inventory, other: Inventory) -> Bool {
+spec fn covers_changes(entries: [Entry], one: Inventory, other: Inventory) -> Bool {
   every id, module in one.modules {
     if module.machine is not none and other.modules.get(id) != module {
       any entry in entries { entry.machine == module.machine }
@@ -140,76 +161,50 @@ pub spec fn covers_changes(entries: [Entry], one: Inventory, other: Inventory) -
   }
 }
 
+// Work is logged for each machine that it touches, even one that only gives a module away.
+pub spec fn logs_each_machine(entries: [Entry], before: Inventory, after: Inventory) -> Bool {
+  covers_changes(entries, before, after) and covers_changes(entries, after, before)
+}
+
 // Returns an entry for each machine that was touched.
 pub fn carry_out(edit register: Register, operation: Operation, day: time.Date) -> List<Entry> {
-  claim if is_whole(old register) { succeeds == is_possible(operation, old register) }
+  spec before = old register
 
-  // Work breaks no link, so the check that follows it never turns it down.
-  claim if succeeds and is_whole(old register) and is_filed_by_id(old register) {
-    is_whole(register)
+  // Just the work that's possible is accepted, and work that's refused alters no module.
+  claim if succeeds { is_possible(operation, before) }
+  claim if is_whole(before) and is_possible(operation, before) { succeeds }
+  claim if fails {
+    every id, module in before.inventory.modules { register.inventory.modules.get(id) == module }
   }
 
-  // Nothing happens to a module that the engineer didn't name.
-  claim every id, module in old register.inventory.modules {
-    names(operation, id) or register.inventory.modules.get(id) == module
-  }
-
-  // However modules are moved about, each keeps exactly the modifications that it had.
-  claim if operation is not (:modify(_, _) | :strike_out(_, _)) {
-    every id, module in old register.inventory.modules {
-      register.inventory.modules.get(id)?.modifications == module.modifications
-    }
-  }
-
-  claim if succeeds and operation is :fit(id, machine, _) {
-    register.inventory.modules.get(id) is some(module) and module.machine == machine
-  }
-
-  claim if succeeds {
-    every id, module in old register.inventory.modules {
-      register.inventory.modules.get(id) is some(kept)
-        and kept.modifications == modifications_after(operation, day, module)
-    }
-  }
-
-  claim if succeeds {
-    every id, module in old register.inventory.modules {
-      register.inventory.modules.get(id) is some(kept)
-        and kept.type_id == module.type_id
-        and kept.machine == place_after(operation, old register, module)
-    }
-  }
-
-  // Stocking or fitting a new module adds just that one, and no other work adds any.
-  claim if succeeds and is_filed_by_id(old register) {
-    adds_as_asked(operation, old register.inventory, register.inventory)
-  }
-
-  claim if succeeds
-      and is_filed_by_id(old register)
-      and operation is :stock(_) | :found(_, _) | :fit_new(_, _, _) {
-    any _, module in register.inventory.modules { brings_in(operation, module) }
-  }
-
-  // A new module gets no credit for work on the one that it replaces.
-  claim every id, module in register.inventory.modules {
-    (old register.inventory.modules).has(id) or module.modifications.is_empty()
-  }
-
-  claim if succeeds {
-    covers_changes(result, old register.inventory, register.inventory)
-  }
-
-  claim if succeeds {
-    covers_changes(result, register.inventory, old register.inventory)
-  }
-
-  claim if succeeds { notes_empty_stations(operation, old register, register) }
+  // Records: work changes none and breaks no link, so the check that follows never turns it down.
   claim identical(register, Register {
-    ..old register,
+    ..before,
     inventory: register.inventory,
     seen_empty: register.seen_empty,
   })
+
+  claim if succeeds and is_whole(before) and is_filed_by_id(before) { is_whole(register) }
+
+  // Modules: each ends up as asked, and nothing happens to one that the engineer didn't name.
+  claim if succeeds { leaves_as_asked(operation, day, before, register.inventory) }
+  claim every id, module in before.inventory.modules {
+    names(operation, id) or register.inventory.modules.get(id) == module
+  }
+
+  claim if succeeds and is_filed_by_id(before) {
+    adds_as_asked(operation, before.inventory, register.inventory)
+  }
+
+  claim adds_only_unmodified(before.inventory, register.inventory)
+
+  // Stations: one is noted as empty just when the engineer sees it so.
+  claim if succeeds { notes_empty_stations(operation, before, register) }
+
+  // History: no machine that was touched is left without an entry.
+  claim if succeeds {
+    logs_each_machine(result, before.inventory, register.inventory)
+  }
 
   match operation {
     :stock(type_id) => {
