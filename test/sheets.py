@@ -7,6 +7,11 @@ sys.dont_write_bytecode = True
 from support.browser import Tab
 from support.pdf import sheets_of, squeezed
 
+# A job has to be whole if it fits on a sheet with these pixels to spare. They go with the print rules
+# in site/src/screens/trip.css, but aren't read from there, so that a slip there shows here.
+HEADING = 60  # "Work on site" and the space below it, above the first job. It's --heading there.
+ROUNDING = 2  # The pixel that --job-frame spares, and one since the heights here are whole numbers.
+
 
 def steps(count):
     return [f"Step {number}." for number in range(1, count + 1)]
@@ -33,6 +38,14 @@ def check_the_sample(tab, sample):
     assert sheet_with(sheets, "Combined parts list") == sheet_with(sheets, "100-0620")
 
 
+def check_the_heading(tab):
+    tab.visit("/sites/1", ".job")
+    with tab.laid_out_for_a4():
+        section, job = (tab.run(f"document.querySelector('{it}').getBoundingClientRect().top")
+                        for it in ["section:has(.stop)", ".stop li"])
+    assert job - section <= HEADING, '"Work on site" has outgrown HEADING, and --heading in trip.css'
+
+
 def check_a_long_job(tab, sample):
     sheets = print_trip(tab, with_instructions(sample, "SB-2304", steps(55)))
     assert all(sheets), "a sheet has no text"
@@ -43,7 +56,7 @@ def check_a_long_job(tab, sample):
 
 # Puts a tiny label at both ends of each heading and each job, by which to find them on paper. It
 # returns the pairs of labels that have to share a sheet.
-LABEL_PAIRS = """{
+LABEL_PAIRS = """(heading_room, rounding) => {
   const all = selector => [...document.querySelectorAll(selector)], pairs = []
   let count = 0
   function label(element, at_end) {
@@ -68,11 +81,11 @@ LABEL_PAIRS = """{
 
   // The first job needs room for "Work on site" too.
   for (const job of all(".stop li")) {
-    const room = innerHeight - (job == all(".stop li")[0] ? 62 : 2)
+    const room = innerHeight - rounding - (job == all(".stop li")[0] ? heading_room : 0)
     if (job.offsetHeight <= room) pairs.push(["a job is split", label(job), label(job, true)])
   }
 
-  pairs
+  return pairs
 }"""
 
 
@@ -80,7 +93,7 @@ def check_the_rules(tab, register, name, path="/sites/1", ready="#parts td"):
     tab.restore(register)
     tab.visit(path, ready)
     with tab.laid_out_for_a4():
-        pairs = tab.run(LABEL_PAIRS)
+        pairs = tab.run(f"({LABEL_PAIRS})({HEADING}, {ROUNDING})")
     sheets = sheets_of(tab.print_to_a4())
     assert all(sheets), f"{name}: a sheet has no text"
     for fault, one, other in pairs:
@@ -114,6 +127,7 @@ def check_every_length(tab, sample):
 
 with Tab() as tab:
     sample = tab.backup()
+    check_the_heading(tab)
     check_every_length(tab, sample)
     check_the_sample(tab, sample)
     check_a_long_job(tab, sample)

@@ -162,34 +162,39 @@ table need_tone(need: Need) -> Literal {
 }
 
 view JobRow(survey: Survey, card: JobCard, cards: [JobCard]) {
-  lead = card.bulletins.first() else return
-
-  <li class="job need-{card.need.name}">
-    <div class="body">
-      <div>
-        <h4>
-          "{wording.remedy_of(lead)} "
-          <span class="badge {need_tone(card.need)}">{card.need.label}</span>
-        </h4>
-        <Reasons survey={survey} card={card}/>
-        <small class="muted">{notes_on(card, cards, survey.build)}</small>
-      </div>
-    </div>
-    if card.need != :follow_up { <Actions survey={survey} lead={lead}/> }
-  </li>
+  <CardRow
+    class="job need-{card.need.name}"
+    survey={survey}
+    card={card}
+    notes={notes_on(card, cards, survey.build)}
+  >
+    view badge() {
+      <span class="badge {need_tone(card.need)}">{card.need.label}</span>
+    }
+  </CardRow>
 }
 
 view LeftOutRow(survey: Survey, card: JobCard) {
+  <CardRow class="left-out" survey={survey} card={card}>
+    view badge() { <span class="badge">"Left out"</span> }
+  </CardRow>
+}
+
+// A job, whether it's planned or left out.
+view CardRow(survey: Survey, card: JobCard, badge: view(), notes: Str? = none, ...li) {
   lead = card.bulletins.first() else return
 
-  <li class="left-out">
+  <li ...>
+    // These two boxes are for paper. There `body` is a grid of one cell, which holds the inner box
+    // and, behind it, the empty one by which trip.css keeps a job on one sheet.
     <div class="body">
       <div>
-        <h4>"{wording.remedy_of(lead)} " <span class="badge">"Left out"</span></h4>
+        <h4>"{wording.remedy_of(lead)} " badge()</h4>
         <Reasons survey={survey} card={card}/>
+        if notes is some(text) { <small class="muted">{text}</small> }
       </div>
     </div>
-    <Actions survey={survey} lead={lead}/>
+    if card.need != :follow_up { <Actions survey={survey} lead={lead}/> }
   </li>
 }
 
