@@ -9,10 +9,12 @@
 // - `apply_since` is for a save that was heard while a form was open. The tab then shows the latest
 //   register, but the form was filled in from `seen`. Only a change that would undo some of that
 //   save is refused, as `changed_since_opened`.
-// - `check_unchanged` is for a write that replaces the whole register, and so would undo any save.
-//   It refuses as `missed_save`. `store.write` uses it for a save that wasn't heard, as in a frozen
-//   tab, which no other check can know of. `store.replace_all` uses it for one that was heard while
-//   its form or question was open, since it has no Change to give `apply_since`.
+// - `check_unchanged`, in `store.write`, is for a save that wasn't heard, as in a frozen tab. Every
+//   write stores a whole register, Undo's too, so any such save is a reason to refuse, as
+//   `missed_save`.
+// - `check_unchanged`, in `store.replace_all`, is for a save that was heard while its form or its
+//   question was open. `store.write` would let that through, and there's no Change for
+//   `apply_since` to judge.
 //
 // `changes.apply` knows nothing of `seen`. It refuses a change that doesn't fit the register, such
 // as work that's done already, and it makes no difference there which tab is the cause.

@@ -86,6 +86,20 @@ test "a change that couldn't be saved is still in its tab's backup after another
 const changed_since_opened =
   "This has been changed or deleted since this form was opened. Cancel, and look again."
 
+fn enter(tab: BrowserTab, button: Str, field: Str, entry: Str) {
+  tab.click(button)
+  tab.type(role(:field, field), entry)
+}
+
+// Whether the form was saved. If it wasn't, it has to say why, and change nothing.
+fn is_saved(tab: BrowserTab, submit: Str) -> Bool {
+  before = saved_text(tab)
+  tab.click(submit)
+  is_changed = saved_text(tab) != before
+  expect tab.is_visible(role(:alert)) != is_changed
+  is_changed
+}
+
 test "renaming a machine doesn't put back a serial number that another tab has corrected" {
   (tab, other) = (open_tab("/machines/10"), open_tab("/machines/10"))
   for it in [tab, other] { it.click("Edit machine") }
@@ -351,25 +365,11 @@ fn fill_in(task: Task, entry: Str) -> BrowserTab {
   tab
 }
 
-fn enter(tab: BrowserTab, button: Str, field: Str, entry: Str) {
-  tab.click(button)
-  tab.type(role(:field, field), entry)
-}
-
 // The sample has every station recorded, so this leaves one on Line 1 to be found.
 fn forget_an_infeed() {
   var register = sample_register()
   register.inventory.scrap(ModuleId(1))
   store_register(open_tab("/"), register)
-}
-
-// Whether the form was saved. If it wasn't, it has to say why, and change nothing.
-fn is_saved(tab: BrowserTab, submit: Str) -> Bool {
-  before = saved_text(tab)
-  tab.click(submit)
-  is_changed = saved_text(tab) != before
-  expect tab.is_visible(role(:alert)) != is_changed
-  is_changed
 }
 
 // Each task comes after each one that's about the same thing, and after one that isn't.
