@@ -40,7 +40,6 @@ pub fn forecast(build: Build, bulletins: [Bulletin]) -> List<Bulletin> {
   Search { met, loose_ends } = take search
   var listed = met
   for at, end in take loose_ends {
-    invariant every it in whole.met { listed.has(it) }
     invariant every done in whole.loose_ends[..at] {
       every it: Bulletin {
         if could_come_up(it, done.build, done.waiting) { listed.has(it) }

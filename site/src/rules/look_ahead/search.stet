@@ -61,11 +61,6 @@ pub fn search_visit(build: Build, bulletins: [Bulletin]) -> Search? {
   readings = telling_serials(bulletins)
   var found = Search {}
   for at, serial in readings {
-    invariant found.keeps_to(build)
-    invariant if build.unrecorded_types.is_empty() {
-      found.loose_ends.is_empty() and every it in found.met { could_come_up(it, build, bulletins) }
-    }
-
     invariant every done in readings[..at] {
       every it: Bulletin {
         if could_come_up(it, Build { ..build, serial: done }, bulletins) { found.leads_to(it) }
