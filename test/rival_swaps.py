@@ -7,27 +7,13 @@ import time
 
 sys.dont_write_bytecode = True
 from support.browser import Tab
-
-STATIONS = "infeed film forming sealing cutting coding outfeed drive control guard".split()
-
-
-def type_at(station, version):
-    return station * 100 + version
-
-
-def swap(station, old, new, **conditions):
-    return {"target": type_at(station, old), "remedy": {"swap": type_at(station, new)}, **conditions}
+from support.registers import forks, register_for, swap, type_at
 
 
 def ladders(stations, types):
     """At each station, a swap of each type for each later one."""
     return [swap(at, *pair) for at in range(stations)
             for pair in itertools.combinations(range(types), 2)]
-
-
-def forks(*widths, old=0):
-    """At each station, this many replacements for one type."""
-    return [swap(at, old, old + 1 + new) for at, width in enumerate(widths) for new in range(width)]
 
 
 def with_ranges(bulletins):
@@ -58,30 +44,6 @@ def drawn(seed):
     return bulletins
 
 
-def register_for(bulletins, serial, recorded):
-    """One machine, with the oldest type at each of its first `recorded` stations."""
-    def filed(records):
-        return [[it["id"], it] for it in records]
-
-    types = {type_at(at, version) for at in range(10) for version in range(45)}
-    return {
-        "customers": filed([{"id": 1, "name": "Acme"}]),
-        "sites": filed([{"id": 1, "customer": 1, "name": "Ulm"}]),
-        "models": filed([{"id": 1, "code": "FW", "name": "Wrapper"}]),
-        "machines": filed([{"id": 1, "site": 1, "name": "North", "model": 1, "serial": serial}]),
-        "types": filed({"id": id, "code": f"T-{id}", "name": "Type", "station": STATIONS[id // 100]}
-                       for id in types),
-        "kits": filed({"id": id, "number": f"K-{id}", "name": "Kit", "lines": []}
-                      for id in range(len(bulletins))),
-        "bulletins": filed({"id": id, "number": f"SB-{id}", "title": "Swap", "kits": [id], **it}
-                           for id, it in enumerate(bulletins)),
-        "inventory": {"last_id": 10, "modules": [
-            {"id": at, "type_id": type_at(at, 0), "station": STATIONS[at], "machine": 1}
-            for at in range(recorded)]},
-        "next_id": 10_000,
-    }
-
-
 # Each has a name, its bulletins, the machine's serial number and its count of recorded stations.
 TRIPS = [
     ("eight stations of five types", ladders(8, 5), 1200, 10),
@@ -105,7 +67,7 @@ TRIPS = [
 
 for name, bulletins, serial, recorded in TRIPS:
     with Tab() as tab:
-        tab.restore(register_for(bulletins, serial, recorded))
+        tab.restore(register_for(bulletins, [serial], recorded))
         start = time.monotonic()
         tab.visit("/sites/1", ".job")
         seconds = time.monotonic() - start
