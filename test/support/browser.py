@@ -103,6 +103,12 @@ class Tab:
         for kind in ["keyDown", "keyUp"]:
             self.send("Input.dispatchKeyEvent", type=kind, key="Enter", text="\r")
 
+    def busy_seconds(self):
+        """The processor time that the page has used, which other programs hardly disturb."""
+        self.send("Performance.enable")
+        metrics = self.send("Performance.getMetrics")["metrics"]
+        return next(it["value"] for it in metrics if it["name"] == "ThreadTime")
+
     def backup(self):
         """The register, as "Download a backup" gives it."""
         self.send("Page.setDownloadBehavior", behavior="allow", downloadPath=self.profile)
