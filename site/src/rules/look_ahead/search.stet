@@ -8,8 +8,9 @@ import ./combinations {
 import ./follow_up { comes_up, could_come_up }
 import ./lemmas { alike_serials_lead_alike, nothing_follows_without_a_swap, sure_swaps_lead_alike }
 
-// The machine as the search left it, and the bulletins that it hadn't yet taken up.
-pub data LooseEnd { build: Build, waiting: List<Bulletin> }
+// The machine as the search left it, and the bulletins that it hadn't yet taken up. A search may
+// leave thousands of these, each with hundreds of bulletins, so the type forbids copying one.
+pub unique data LooseEnd { build: Build, waiting: List<Bulletin> }
 
 pub data Search { met: List<Bulletin> = [], loose_ends: List<LooseEnd> = [] }
 
