@@ -46,7 +46,7 @@ pub fn forecast(build: Build, bulletins: [Bulletin]) -> List<Bulletin> {
       }
     }
 
-    listed += within_reach(end.build, take end.waiting)
+    listed.append(within_reach(end.build, take end.waiting))
   }
 
   listed

@@ -67,7 +67,7 @@ pub fn within_reach(build: Build, take bulletins: List<Bulletin>) -> List<Bullet
       return reached
     }
 
-    reached += opened
+    reached.append(opened)
     waiting.retain(it => not swaps.could_open(it, build))
   }
 }

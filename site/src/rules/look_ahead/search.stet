@@ -35,8 +35,8 @@ fn Search.add(edit self, take other: Search) {
   claim every it: Bulletin { @leads_to(it) == (old @leads_to(it) or other.leads_to(it)) }
 
   Search { met, loose_ends } = take other
-  @met += met
-  @loose_ends += loose_ends
+  @met.append(met)
+  @loose_ends.append(loose_ends)
 }
 
 // Returns none if there are too many combinations.
@@ -124,7 +124,15 @@ fn play_out(build: Build, waiting: [Bulletin], so_far: Int) -> Search? {
   count = try count_combinations(so_far, planned, build.modules)
   rest = waiting.filter(bulletin => not judge(bulletin, build).is_outstanding())
   futures = after_swaps(planned, build.modules)
-  var found = Search {}
+  prove every it: Bulletin {
+    if could_come_up(it, build, waiting) and not planned.has(it) {
+      any modules in futures { could_come_up(it, Build { ..build, modules }, rest) }
+    }
+  } by {
+    sure_swaps_lead_alike(it, build, waiting, planned, rest, futures)
+  }
+
+  var found = Search { met: planned }
   for at, modules in futures {
     invariant found.keeps_to(build)
     invariant if build.unrecorded_types.is_empty() {
@@ -140,12 +148,5 @@ fn play_out(build: Build, waiting: [Bulletin], so_far: Int) -> Search? {
     found.add(try play_out(Build { ..copy build, modules: copy modules }, rest, count))
   }
 
-  prove every it: Bulletin {
-    if could_come_up(it, build, waiting) and not planned.has(it) { found.leads_to(it) }
-  } by {
-    sure_swaps_lead_alike(it, build, waiting, planned, rest, futures)
-  }
-
-  Search { met, loose_ends } = take found
-  Search { met: planned + met, loose_ends }
+  found
 }
