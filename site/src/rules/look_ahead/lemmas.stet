@@ -108,7 +108,7 @@ pub proof fn sure_swaps_lead_alike(
         follows
       }
     } by {
-      only_swaps_lead_on(bulletin, Build { ..found, modules: future }, later, rest)
+      only_its_own_swaps_lead_on(bulletin, Build { ..found, modules: future }, later, rest)
 
       // The recorded modules come first, and no sure swap touches the others.
       prove futures.has(future[..build.modules.size])
@@ -120,10 +120,18 @@ pub proof fn sure_swaps_lead_alike(
   }
 }
 
-// Whether a bulletin comes up doesn't depend on which other modifications are waiting.
-proof fn only_swaps_lead_on(bulletin: Bulletin, build: Build, one: [Bulletin], other: [Bulletin]) {
+// Whether a bulletin comes up doesn't depend on which other modifications are waiting, or on any
+// bulletin that isn't for this machine.
+pub proof fn only_its_own_swaps_lead_on(
+  bulletin: Bulletin,
+  build: Build,
+  one: [Bulletin],
+  other: [Bulletin],
+) {
   require every it: Bulletin {
-    if it == bulletin or it.remedy != :modify { one.has(it) == other.has(it) }
+    if build.is_covered_by(it) and (it == bulletin or it.remedy != :modify) {
+      one.has(it) == other.has(it)
+    }
   }
 
   decreases one.size
@@ -141,7 +149,7 @@ proof fn only_swaps_lead_on(bulletin: Bulletin, build: Build, one: [Bulletin], o
           and comes_up(bulletin, Build { ..build, modules }, other_rest)
       }
     } by {
-      only_swaps_lead_on(bulletin, Build { ..build, modules }, rest, other_rest)
+      only_its_own_swaps_lead_on(bulletin, Build { ..build, modules }, rest, other_rest)
     }
   }
 }

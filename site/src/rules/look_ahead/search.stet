@@ -6,7 +6,10 @@ import ./combinations {
   after_swaps, count_combinations, has_too_many_combinations, passes_the_limit,
 }
 import ./follow_up { comes_up, could_come_up }
-import ./lemmas { alike_serials_lead_alike, nothing_follows_without_a_swap, sure_swaps_lead_alike }
+import ./lemmas {
+  alike_serials_lead_alike, nothing_follows_without_a_swap, only_its_own_swaps_lead_on,
+  sure_swaps_lead_alike,
+}
 
 // The machine as the search left it, and the bulletins that it hadn't yet taken up. A search may
 // leave thousands of these, each with hundreds of bulletins, so the type forbids copying one.
@@ -14,8 +17,27 @@ pub unique data LooseEnd { build: Build, waiting: List<Bulletin> }
 
 pub data Search { met: List<Bulletin> = [], loose_ends: List<LooseEnd> = [] }
 
+// Loose ends are all held until the search is over, so each keeps only its own machine's bulletins.
 pub fn stopped_at(build: Build, waiting: [Bulletin]) -> Search {
-  Search { loose_ends: [LooseEnd { build, waiting }] }
+  claim every it: Bulletin {
+    if could_come_up(it, build, waiting) { result.leads_to(it) }
+  }
+
+  covering = waiting.filter(it => build.is_covered_by(it))
+  prove every it: Bulletin {
+    every serial: Serial {
+      every modules: List<Module> {
+        if build.could_have(serial, modules)
+            and comes_up(it, build.found_with(serial, modules), waiting) {
+          could_come_up(it, build, covering)
+        }
+      }
+    }
+  } by {
+    only_its_own_swaps_lead_on(it, build.found_with(serial, modules), waiting, covering)
+  }
+
+  Search { loose_ends: [LooseEnd { build, waiting: covering }] }
 }
 
 // Whether the bulletin was met, or could come up beyond a loose end.
