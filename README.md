@@ -45,7 +45,7 @@ The proofs have four limits:
 - What they say about a change leaves out Undo, and replacing the whole register.
 - What they say about follow-ups assumes that every planned swap is made, with a new module. A visit that's only partly done can open a bulletin whose kit wasn't packed.
 
-The tests compare the screens with counts made by hand, and generated trips with a plain model that plays out the visit. They open each form that changes what's on record in two tabs at once. They also try a register of 500 machines, and a site with as many. Two scripts drive the built page in Chromium. One reads back sheets printed on A4, and the other requires trips with up to 433 bulletins to open within 5 seconds. No other browser's sheets have been tried, and opening offline was only tried by hand.
+The tests compare the screens with counts made by hand, and generated trips with a plain model that plays out the visit. They open each form that changes what's on record in two tabs at once. They also try a register of 500 machines, and a site with as many. Three scripts drive the built page in Chromium. One reads back sheets printed on A4, and one requires a machine's trip with up to 433 bulletins to open within 5 seconds. The third requires a trip to several machines with unrecorded stations, and up to 600 bulletins, to take at most four times as long as it does once they're recorded. No other browser's sheets have been tried, and opening offline was only tried by hand.
 
 ## The rules
 
